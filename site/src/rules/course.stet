@@ -1,0 +1,117 @@
+// A course is a ship's way through the water, in short stretches that each have one speed limit.
+import ./chart { Chart, Limit, Pace, Point, fastest_pace, slowest_pace }
+
+pub const hour = 3600
+
+pub data Stretch { from: Point, to: Point, miles: Size, limit: Limit, is_lane: Bool }
+
+// A ship that's cruising at some pace slows down wherever the limit asks for it.
+pub fn Stretch.pace(self, cruising: Pace) -> Pace { max(cruising, @limit.pace) }
+
+pub fn Stretch.seconds(self, cruising: Pace) -> Int { @miles * @pace(cruising) }
+
+// It's counted as no shorter than it is, and no water that it crosses has a stricter limit.
+pub spec fn Stretch.heeds(self, chart: Chart) -> Bool {
+  (across, down) = (@to.x - @from.x, @to.y - @from.y)
+  @miles * @miles >= across * across + down * down and every point: Point {
+    if point.is_between(@from, @to) { @limit.knots <= chart.limit_at(point).knots }
+  }
+}
+
+fn Stretch.survey(from: Point, to: Point, chart: Chart) -> Stretch {
+  claim result.heeds(chart) and result.from == from and result.to == to
+
+  Stretch {
+    from,
+    to,
+    miles: from.miles_to(to),
+    limit: chart.limit_between(from, to),
+    is_lane: chart.is_lane[from.cell()] and chart.is_lane[to.cell()],
+  }
+}
+
+// The miles under each limit. Planning tries many speeds, and this saves going over each stretch.
+pub data Mileage { open: Size = 0, gentle: Size = 0, slow: Size = 0 }
+
+pub fn Mileage.total(self) -> Int { @open + @gentle + @slow }
+
+pub fn Mileage.seconds(self, cruising: Pace) -> Int {
+  @open * cruising
+    + @gentle * max(cruising, Limit.gentle.pace)
+    + @slow * max(cruising, Limit.slow.pace)
+}
+
+fn Mileage.add(edit self, stretch: Stretch) {
+  claim every pace: Pace {
+    @seconds(pace) == (old self).seconds(pace) + stretch.seconds(pace)
+  }
+
+  match stretch.limit {
+    :open => @open += stretch.miles
+    :gentle => @gentle += stretch.miles
+    :slow => @slow += stretch.miles
+  }
+}
+
+// The slowest cruising pace that arrives within the time, or flat out if none does.
+pub fn Mileage.pace_for(self, seconds: Int) -> Pace {
+  claim if @seconds(fastest_pace) <= seconds { @seconds(result) <= seconds }
+  claim result == slowest_pace or @seconds(result + 1) > seconds
+
+  var fast_enough: Pace = fastest_pace, too_slow = slowest_pace + 1
+  while fast_enough + 1 < too_slow {
+    middle = (fast_enough + too_slow) / 2
+    if @seconds(middle) <= seconds { fast_enough = middle } else { too_slow = middle }
+  }
+
+  fast_enough
+}
+
+// The fuel for a mile goes up with the square of the speed, so that for an hour goes up with its
+// cube. This is 60 kg a mile at 10 knots, and 240 kg at 20.
+fn kilograms(miles: Size, pace: Pace) -> Int { miles * 7_776_000 / (pace * pace) }
+
+pub fn Mileage.fuel_kilograms(self, cruising: Pace) -> Int {
+  kilograms(@open, cruising)
+    + kilograms(@gentle, max(cruising, Limit.gentle.pace))
+    + kilograms(@slow, max(cruising, Limit.slow.pace))
+}
+
+pub type Course {
+  pub readonly stretches: List<Stretch>,
+  pub readonly mileage: Mileage,
+  pub readonly lane_miles: Int,
+}
+  claim @stretches.size >= 1
+  // The mileage gives the same time as sailing each stretch does.
+  claim every pace: Pace {
+    @mileage.seconds(pace) == @stretches.sum(stretch => stretch.seconds(pace))
+  }
+
+pub spec fn Course.heeds(self, chart: Chart) -> Bool {
+  every stretch in @stretches { stretch.heeds(chart) }
+}
+
+// Measures a line of points against the chart.
+pub fn Course.survey(points: [Point], chart: Chart) -> Course {
+  require points.size >= 2
+  claim result.heeds(chart)
+  claim result.stretches.size == points.size - 1
+  claim every i, stretch in result.stretches {
+    stretch.from == points[i] and stretch.to == points[i + 1]
+  }
+
+  var stretches = List<Stretch>(), mileage = Mileage {}, lane_miles = 0
+  for i in 1..points.size {
+    stretch = Stretch.survey(points[i - 1], points[i], chart)
+    mileage.add(stretch)
+    if stretch.is_lane { lane_miles += stretch.miles }
+    stretches.push(stretch)
+  }
+
+  Course { stretches, mileage, lane_miles }
+}
+
+pub fn Course.points(self) -> List<Point> {
+  [@stretches[0].from] + @stretches.map(stretch => stretch.to)
+}
