@@ -13,6 +13,9 @@ pub type Easting = Int where 0 <= it < width
 pub type Southing = Int where 0 <= it < height
 pub data Point { x: Easting, y: Southing }
 
+// The bound is far beyond any voyage, and shows the prover that a course's times can't overflow.
+pub type Miles = Int where 0 <= it <= 1_000_000_000
+
 // Speeds are kept as a pace, in seconds to the mile, so that every time is a whole number. A larger
 // pace is slower. These run from about 22 knots, which is flat out, down to 8.
 pub const fastest_pace = 164
@@ -52,13 +55,13 @@ pub fn Point.is_between(self, a: Point, b: Point) -> Bool {
 }
 
 // The distance is rounded up, so that a ship never covers more water than its speed allows.
-pub fn Point.miles_to(self, other: Point) -> Size {
+pub fn Point.miles_to(self, other: Point) -> Miles {
   spec squared = (@x - other.x) * (@x - other.x) + (@y - other.y) * (@y - other.y)
   claim result * result >= squared
   claim result == 0 or (result - 1) * (result - 1) < squared
 
   (across, down) = (@x - other.x, @y - other.y)
-  var miles: Size = 0
+  var miles: Miles = 0
   while miles * miles < across * across + down * down { miles += 1 }
   miles
 }

@@ -1,9 +1,9 @@
 // A course is a ship's way through the water, in short stretches that each have one speed limit.
-import ./chart { Chart, Limit, Pace, Point, fastest_pace, slowest_pace }
+import ./chart { Chart, Limit, Miles, Pace, Point, fastest_pace, slowest_pace }
 
 pub const hour = 3600
 
-pub data Stretch { from: Point, to: Point, miles: Size, limit: Limit, is_lane: Bool }
+pub data Stretch { from: Point, to: Point, miles: Miles, limit: Limit, is_lane: Bool }
 
 // A ship that's cruising at some pace slows down wherever the limit asks for it.
 pub fn Stretch.pace(self, cruising: Pace) -> Pace { max(cruising, @limit.pace) }
@@ -31,7 +31,7 @@ fn Stretch.survey(from: Point, to: Point, chart: Chart) -> Stretch {
 }
 
 // The miles under each limit. Planning tries many speeds, and this saves going over each stretch.
-pub data Mileage { open: Size = 0, gentle: Size = 0, slow: Size = 0 }
+pub data Mileage { open: Miles = 0, gentle: Miles = 0, slow: Miles = 0 }
 
 pub fn Mileage.total(self) -> Int { @open + @gentle + @slow }
 
@@ -69,7 +69,7 @@ pub fn Mileage.pace_for(self, seconds: Int) -> Pace {
 
 // The fuel for a mile goes up with the square of the speed, so that for an hour goes up with its
 // cube. This is 60 kg a mile at 10 knots, and 240 kg at 20.
-fn kilograms(miles: Size, pace: Pace) -> Int { miles * 7_776_000 / (pace * pace) }
+fn kilograms(miles: Miles, pace: Pace) -> Int { miles * 7_776_000 / (pace * pace) }
 
 pub fn Mileage.fuel_kilograms(self, cruising: Pace) -> Int {
   kilograms(@open, cruising)

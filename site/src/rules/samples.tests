@@ -1,6 +1,7 @@
 // Simple charts and courses for the rules' tests, whose answers can be worked out by hand.
 import ./chart { Chart, Limit, Point, cell_count, cell_miles, center_of }
 import ./course { Course }
+import ./timetable { Leg, Way }
 
 // Points from west to east along one line, a cell apart.
 pub fn eastward(cells: Int, y: Int = 100) -> List<Point> {
@@ -15,4 +16,9 @@ pub fn banded(from: Int, to: Int, limit: Limit) -> Chart {
   }
 
   banded
+}
+
+// A straight leg of so many cells, with a day in port at its end.
+pub fn leg(cells: Int, chart: Chart = Chart.blank(), load: Size = 100, way: Way = :direct) -> Leg {
+  Leg { course: Frozen.of(Course.survey(eastward(cells), chart)), way, load, stay: 24 }
 }

@@ -1,0 +1,112 @@
+// A timetable fits one round trip into a whole number of weeks, so that each port is called at on
+// the same day of every week.
+import ./chart { Pace, fastest_pace, slowest_pace }
+import ./course { Course, hour }
+
+pub const week_hours = 168
+pub const week = week_hours * hour
+
+const dollars_per_tonne = 600
+pub const rebate_per_lane_mile = 80
+
+pub type Weeks = Int where it >= 1
+
+// How a leg's course was found: straight there, around the slow zones, or along the lanes.
+pub type Way = direct | detour | lane
+
+// `load` is a percentage of the usual fuel burn, which is higher for a ship that's deep with cargo.
+// `stay` is the hours in the port at the end of the leg.
+pub data Leg { course: Frozen<Course>, way: Way, load: Size, stay: Size }
+
+// The legs of a round trip, in order.
+pub type Route = List<Leg> where it.size >= 1
+
+// The fewest whole hours in which it can be sailed, going flat out wherever that's allowed.
+pub fn Leg.least_hours(self) -> Int {
+  claim (result - 1) * hour < @course.mileage.seconds(fastest_pace) <= result * hour
+
+  @course.mileage.seconds(fastest_pace).ceil_div(hour)
+}
+
+pub fn least_hours(route: Route) -> Int {
+  route.sum(leg => leg.least_hours()) + route.sum(leg => leg.stay)
+}
+
+pub fn fits(route: Route, weeks: Int) -> Bool { least_hours(route) <= weeks * week_hours }
+
+// `hours` has the time at sea for each leg.
+pub type Timetable {
+  pub readonly route: Route,
+  pub readonly weeks: Weeks,
+  pub readonly hours: List<Int>,
+}
+  claim @hours.size == @route.size
+  // The legs and the port stays total a whole number of weeks.
+  claim @hours.sum() + @route.sum(leg => leg.stay) == @weeks * week_hours
+  // Every leg has time to be sailed.
+  claim every i, leg in @route { @hours[i] >= leg.least_hours() }
+
+// Each leg gets the hours that it needs, and the rest go one by one to where they save most fuel.
+pub fn Timetable.of(route: Route, weeks: Weeks) -> Timetable? {
+  claim (result is not none) == fits(route, weeks)
+  claim if result is some(timetable) { timetable.route == route and timetable.weeks == weeks }
+
+  if not fits(route, weeks) { return none }
+  var hours = route.map(leg => leg.least_hours())
+  var savings = route.map(leg => leg.saving(leg.least_hours()))
+  for _ in least_hours(route)..weeks * week_hours {
+    neediest = place_of_largest(savings)
+    hours[neediest] += 1
+    savings[neediest] = route[neediest].saving(hours[neediest])
+  }
+
+  Timetable { route, weeks, hours }
+}
+
+// A measure of the fuel that one more hour would save, which goes up with the load and with the
+// cube of the speed. A ship that can go no slower would only spend the hour waiting.
+fn Leg.saving(self, hours: Int) -> Int {
+  pace = @course.mileage.pace_for(hours * hour)
+  if pace == slowest_pace { -hours } else { @load * 1_000_000_000_000 / (pace * pace * pace) }
+}
+
+fn place_of_largest(numbers: [Int]) -> Size {
+  var largest: Size = 0
+  for i, number in numbers {
+    if number > numbers[largest] { largest = i }
+  }
+
+  largest
+}
+
+// The cruising pace on a leg. Sailing each of its stretches at that pace, or at the limit where
+// that's slower, reaches the next port on time.
+pub fn Timetable.pace(self, leg: Size) -> Pace {
+  require leg < @route.size
+  claim @route[leg].course.stretches.sum(stretch => stretch.seconds(result)) <= @hours[leg] * hour
+
+  @route[leg].course.mileage.pace_for(@hours[leg] * hour)
+}
+
+// The hours from the start of the round trip to the start of a leg.
+pub fn Timetable.departure(self, leg: Size) -> Int {
+  @hours[..leg].sum() + @route[..leg].sum(earlier => earlier.stay)
+}
+
+pub fn Timetable.arrival(self, leg: Size) -> Int { @departure(leg) + @hours[leg] }
+
+// What one round trip burns. One ends every week, so that's also what the fleet burns in a week.
+pub fn Timetable.fuel_tonnes(self) -> Int {
+  var kilograms = 0
+  for i, leg in @route {
+    kilograms += leg.course.mileage.fuel_kilograms(@pace(i)) * leg.load / 100
+  }
+
+  kilograms / 1000
+}
+
+// The dollars for one round trip: its fuel, less the ports' rebate for keeping to the lanes.
+pub fn Timetable.cost(self) -> Int {
+  @fuel_tonnes() * dollars_per_tonne
+    - @route.sum(leg => leg.course.lane_miles) * rebate_per_lane_mile
+}
