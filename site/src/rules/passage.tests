@@ -1,0 +1,11 @@
+import ./samples { eastward }
+
+fn passage(ways: [Way]) -> Passage {
+  Passage { tracks: ways.map(way => Track { way, points: eastward(3) }), load: 100, stay: 24 }
+}
+
+test "every mix of the legs' tracks is compared" {
+  passages = [passage([:direct, :detour]), passage([:direct]), passage([:direct, :lane])]
+  expect routes(passages, Chart.blank()).map(route => route.map(leg => leg.way.name).join(" "))
+    == ["direct direct direct", "direct direct lane", "detour direct direct", "detour direct lane"]
+}

@@ -1,0 +1,77 @@
+// One ship's plan for getting from a place to its next port.
+import ./chart { Chart, Miles, Pace, Point }
+import ./course { Course, Stretch }
+
+// Seconds on the world's clock, which can run for thirty million years.
+pub type Time = Int where 0 <= it <= 1 << 50
+
+// The ship waits at the start of its course until `departs`.
+pub data Voyage { course: Frozen<Course>, departs: Time, due: Time, cruising: Pace }
+
+// It sails no faster than it has to, so a late start or a new zone is made up in open water.
+pub fn Voyage.new(course: Frozen<Course>, departs: Time, due: Time) -> Voyage {
+  Voyage { course, departs, due, cruising: course.mileage.pace_for(due - departs) }
+}
+
+pub fn Voyage.arrives(self) -> Time { @departs + @course.mileage.seconds(@cruising) }
+
+// A ship is `done` seconds into a stretch that takes `seconds`.
+pub data Progress { index: Size, done: Time, seconds: Time } where done <= seconds and seconds >= 1
+
+pub fn Voyage.progress(self, now: Time) -> Progress {
+  claim result.index < @course.stretches.size
+
+  var left: Time = max(now - @departs, 0)
+  for index, stretch in @course.stretches {
+    seconds = stretch.seconds(@cruising)
+    if left < seconds { return Progress { index, done: left, seconds } }
+    left -= seconds
+  }
+
+  Progress { index: @course.stretches.size - 1, done: 1, seconds: 1 }
+}
+
+// Where a ship is, to the mile, and how fast it plans to be going there.
+pub data Fix { at: Point, pace: Pace }
+
+pub fn Voyage.fix(self, now: Time) -> Fix {
+  claim any stretch in @course.stretches {
+    result.at.is_between(stretch.from, stretch.to) and result.pace >= stretch.limit.pace
+  }
+
+  progress = @progress(now)
+  stretch = @course.stretches[progress.index]
+  at = Point {
+    x: part_way(stretch.from.x, stretch.to.x, progress),
+    y: part_way(stretch.from.y, stretch.to.y, progress),
+  }
+
+  Fix { at, pace: stretch.pace(@cruising) }
+}
+
+fn part_way(from: Miles, to: Miles, progress: Progress) -> Int {
+  claim min(from, to) <= result <= max(from, to)
+
+  from + (to - from) * progress.done / progress.seconds
+}
+
+// The ship keeps its heading when the chart changes, but plans its speeds again from where it is.
+pub fn Voyage.resurveyed(self, chart: Chart, now: Time) -> Voyage {
+  claim result.course.heeds(chart) and result.due == @due
+
+  ahead = @course.stretches[@progress(now).index..].map(stretch => stretch.to)
+  course = Course.survey([@fix(now).at] + ahead, chart)
+  Voyage(Frozen.of(course), max(now, @departs), @due)
+}
+
+// At no moment, now or later, does the voyage go faster than the limit of the water that it's in.
+pub spec fn Voyage.never_speeds(self, chart: Chart) -> Bool {
+  every time: Time {
+    @fix(time).pace * chart.limit_at(@fix(time).at).knots >= 3600
+  }
+}
+
+pub proof fn heeding_is_enough(voyage: Voyage, chart: Chart) {
+  require voyage.course.heeds(chart)
+  claim voyage.never_speeds(chart)
+}
