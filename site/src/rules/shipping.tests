@@ -1,0 +1,101 @@
+import ./chart { Limit }
+import ./course { hour }
+import ./passage { Track }
+import ./samples { banded, eastward }
+import ./timetable { week }
+
+// Out for 2,400 miles and back, which takes two weeks in open water.
+fn shuttle() -> List<Passage> {
+  [eastward(75), eastward(75).reversed()].map(points => Passage {
+    tracks: [Track { way: :direct, points }],
+    load: 100,
+    stay: 24,
+  })
+}
+
+fn under_way() -> Shipping {
+  var shipping = Shipping(Chart.blank())
+  shipping.add_service(shuttle(), 2, 5 * hour)
+  shipping.advance(3 * week)
+  shipping
+}
+
+// When ships leave on a leg over the next four weeks, in hours from the start of this one.
+fn departures(edit shipping: Shipping, leg: Size) -> List<Int> {
+  var hours = List<Int>()
+  start = shipping.now / week * week
+  for _ in 0..4 * 168 {
+    for ship in shipping.services[0].fleet {
+      departs = ship.voyage.departs
+      if ship.leg == leg and shipping.now <= departs < shipping.now + hour {
+        hours.push((departs - start) / hour)
+      }
+    }
+
+    shipping.advance(hour)
+  }
+
+  hours
+}
+
+test "a ship leaves each port at the same hour of every week" {
+  var shipping = under_way()
+  expect departures(edit shipping, 0) == [5, 173, 341, 509]
+  expect departures(edit shipping, 1) == [5, 173, 341, 509]
+}
+
+test "a ship is added when the schedule no longer fits, and goes when it fits again" {
+  var shipping = under_way()
+  shipping.rechart(banded(0, 50, :slow), [shuttle()])
+  expect shipping.services[0].fleet.map(ship => ship.id).sorted() == [0, 1, 2]
+
+  shipping.advance(4 * week + 50 * hour)
+  shipping.rechart(Chart.blank(), [shuttle()])
+  expect (shipping.services[0].fleet.size, shipping.services[0].leaving.size) == (2, 1)
+
+  shipping.advance(week)
+  expect shipping.services[0].leaving.is_empty()
+}
+
+test "a ship at sea stays where it is when the chart changes twice in one instant" {
+  var shipping = under_way()
+  shipping.advance(6 * hour)
+  for _ in 0..2 { shipping.rechart(Chart.blank(), [shuttle()]) }
+  places = shipping.services[0].fleet.map(ship => ship.voyage.fix(shipping.now).at.x)
+  expect places.sorted() == [16, 2384]
+}
+
+type Column = Int where 0 <= it <= 80
+data Change { from: Column, to: Column, limit: Limit, hours_later: u8 }
+
+test "whatever the zones do, no ship jumps or speeds, and the weekly sailings come back" (
+  changes: [Change; 4],
+) {
+  var shipping = under_way()
+  for change in changes {
+    before = shipping.services[0].ships()
+    shipping.rechart(banded(change.from, change.to, change.limit), [shuttle()])
+    for ship in shipping.services[0].ships() {
+      earlier = before.first_where(other => other.id == ship.id) else continue
+      expect ship.voyage.fix(shipping.now).at == earlier.voyage.fix(shipping.now).at
+    }
+
+    sail_watching_speeds(edit shipping, change.hours_later)
+  }
+
+  shipping.advance(20 * week - shipping.now % week)
+  expect departures(edit shipping, 0) == [5, 173, 341, 509]
+}
+
+// This goes by the miles that are made good in each hour, and not by what the ship says of itself.
+fn sail_watching_speeds(edit shipping: Shipping, hours: Int) {
+  for _ in 0..hours {
+    for ship in shipping.services[0].ships() {
+      (from, to) = (ship.voyage.fix(shipping.now).at, ship.voyage.fix(shipping.now + hour).at)
+      limit = max(shipping.chart.limit_at(from).knots, shipping.chart.limit_at(to).knots)
+      expect from.miles_to(to) <= limit
+    }
+
+    shipping.advance(hour)
+  }
+}
