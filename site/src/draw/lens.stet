@@ -1,0 +1,26 @@
+// What part of the ocean the window shows.
+import shading { Camera2d, Vec2, smoothstep, vec2 }
+import ../rules/chart
+
+pub const chart_size = vec2(F32(chart.width), F32(chart.height))
+
+// `size` is the canvas's, in CSS pixels, and `scale` is the miles that one of them covers.
+pub data Lens { center: Vec2, scale: F32, size: Vec2 }
+
+// Shows the whole chart.
+pub fn Lens.fitting(size: Vec2) -> Lens {
+  scale = max(chart_size.x / size.x, chart_size.y / size.y)
+  Lens { center: chart_size / 2, scale, size }
+}
+
+pub fn Lens.camera(self) -> Camera2d {
+  Camera2d { top_left: @place_under(Vec2.zero()), size: @size * @scale }
+}
+
+pub fn Lens.place_under(self, pixel: Vec2) -> Vec2 { @center + (pixel - @size / 2) * @scale }
+
+pub fn Lens.pixel_of(self, place: Vec2) -> Vec2 { (place - @center) / @scale + @size / 2 }
+
+// How much of a pixel is covered by a shape whose edge is this many miles away. The distance is
+// negative inside the shape.
+pub fn Lens.cover(self, distance: F32) -> F32 { smoothstep(0.6, -0.6, distance / @scale) }
