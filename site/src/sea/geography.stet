@@ -1,6 +1,7 @@
 // The shape of the ocean. Ships and whales steer by the same formula that the shaders draw.
 import shading { Vec2, noise, saturate, vec2 }
 import ../rules/chart { Cell, Point, cell_count, center_of }
+import ./curves { distance_to_segment }
 
 // Land is built from thick strokes, whose edges are then roughened.
 data Ridge { from: Vec2, to: Vec2, radius: F32 }
@@ -40,11 +41,6 @@ const ridges: [Ridge; _] = [
   ridge(2590, 1890, 2600, 1880, 32),
 ]
 
-fn Ridge.distance_to(self, at: Vec2) -> F32 {
-  along = saturate((at - @from).dot(@to - @from) / (@to - @from).length_squared())
-  (at - @from.mix(@to, along)).length() - @radius
-}
-
 // Noise at five scales, from -0.5 to 0.5. Each is turned as well as shrunk, which hides its grid.
 pub fn roughness(at: Vec2) -> F32 {
   var sum: F32 = 0, weight: F32 = 0.5, place = at
@@ -63,7 +59,7 @@ pub fn offshore(at: Vec2) -> F32 {
   var nearest: F32 = 9999
   for land in ridges {
     // Strokes that come close are blended, so that they meet in a bay and not in a crease.
-    distance = land.distance_to(bent)
+    distance = distance_to_segment(bent, land.from, land.to) - land.radius
     overlap = saturate(1 - (distance - nearest).abs() / 120)
     nearest = min(nearest, distance) - overlap * overlap * 30
   }
