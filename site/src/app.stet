@@ -5,6 +5,7 @@ import graphics
 import shading { vec2 }
 import ./draw/lens { Lens }
 import ./draw/scene { Scene }
+import ./ui/session
 
 var screen: HTMLCanvasElement? = none
 var has_gpu: Bool? = none
@@ -26,11 +27,16 @@ task play {
   run while @has_gpu == true and @screen is some(canvas)
 
   var scene = Scene(Lens.fitting(vec2(1, 1)))
+  var last_frame = await Window.next_frame()
   loop {
     now = await Window.next_frame()
+
+    // A hidden tab gets no frames, so the gap is limited.
+    session.pass_time(min(now - last_frame, 250.0) / 1000.0)
+    last_frame = now
     graphics.resize_to_display(canvas)
     lens = Lens.fitting(vec2(F32(max(canvas.client_width, 1)), F32(max(canvas.client_height, 1))))
-    scene.draw(canvas, lens, F32(now / 1000.0))
+    scene.draw(canvas, session.world, lens, F32(now / 1000.0))
   }
 }
 

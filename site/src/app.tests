@@ -1,38 +1,53 @@
-import shading { Vec2 }
-import test_tabs { BrowserTab, TestColor, css, open_blank_tab, open_tab, wait }
+import shading { direction }
+import test_tabs { open_tab, wait }
+import ./sea/geography { place_of }
+import ./sea/lines { Line, Port }
+import ./watching { Watch, is_open_sea }
 
 with test_tabs
 
-const canvas = css("canvas")
-
-fn open_ocean() -> BrowserTab {
-  tab = open_blank_tab()
-  tab.add_gpu()
-  tab.resize(896, 640)
-  tab.set_frame_rate(10)
-  tab.visit("/")
-  wait(200ms)
-  tab
-}
-
-fn color_at(tab: BrowserTab, place: Vec2) -> TestColor {
-  box = tab.bounding_box(canvas)
-  pixel = Lens.fitting(vec2(F32(box.width), F32(box.height))).pixel_of(place)
-  tab.color_at(canvas, F64(pixel.x), F64(pixel.y))
-}
-
 test "the sea is blue and the land isn't, even after the GPU has been lost" {
   set_time_limit(2m)
-  tab = open_ocean()
+  watch = Watch()
   for _ in 0..2 {
-    (sea, island) = (color_at(tab, vec2(1900, 2480)), color_at(tab, vec2(1780, 1210)))
-    expect sea.b > sea.g > sea.r
+    island = watch.color_at(vec2(1780, 1210))
+    expect is_open_sea(watch.color_at(vec2(1900, 2480)))
     expect island.g > island.b and island.r > 40
-    tab.lose_gpu(missing_for: 1s)
+    watch.tab.lose_gpu(missing_for: 1s)
     wait(2500ms)
   }
 }
 
 test "a browser with no GPU is told so" {
   expect open_tab("/").is_visible("This page needs WebGPU.")
+}
+
+test "each port is lit" {
+  set_time_limit(2m)
+  watch = Watch()
+  for port in Port.all { expect watch.color_at(port.town).r > 240 }
+}
+
+test "ships are where their voyages put them, in their lines' colors, with a white bridge astern" {
+  set_time_limit(2m)
+  var watch = Watch()
+  watch.run(40)
+  at_sea = watch.twin.traffic.vessels.filter(vessel => vessel.knots > 0)
+  expect at_sea.size >= 10
+  for vessel in at_sea {
+    if at_sea.count(other => (other.at - vessel.at).length() < 110) > 1 { continue }
+    (hold, bridge) =
+      (watch.color_at(vessel.at), watch.color_at(vessel.at - direction(vessel.heading) * 37))
+    expect min(bridge.r, min(bridge.g, bridge.b)) > 150
+    if vessel.line == :meridian { expect hold.r > hold.g > hold.b + 40 }
+    if vessel.line == :aurora { expect hold.b > hold.g > hold.r + 30 }
+  }
+}
+
+test "a route is dotted in its line's color" {
+  set_time_limit(2m)
+  watch = Watch()
+  leg = watch.twin.shipping.services[Int(Line.monsoon)].plan.timetable.route[2]
+  colors = leg.course.points()[40..70].map(point => watch.color_at(place_of(point)))
+  expect colors.count(color => color.r > color.g) >= 3 and colors.count(is_open_sea) >= 3
 }

@@ -24,3 +24,7 @@ pub fn Lens.pixel_of(self, place: Vec2) -> Vec2 { (place - @center) / @scale + @
 // How much of a pixel is covered by a shape whose edge is this many miles away. The distance is
 // negative inside the shape.
 pub fn Lens.cover(self, distance: F32) -> F32 { smoothstep(0.6, -0.6, distance / @scale) }
+
+// Ships and whales are drawn far larger than life. They grow more slowly than the chart does as
+// it's zoomed, so they're never too small to see or so large that they cover it.
+pub fn Lens.enlargement(self) -> F32 { (@scale / 3.5).sqrt() }

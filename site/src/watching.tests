@@ -1,0 +1,47 @@
+// Helpers for the tests that look at the page. A test can't see the page's own world, so it keeps a
+// twin, moves that on in step with the page, and asks it where to look.
+import shading { Vec2, vec2 }
+import test_tabs { BrowserTab, TestColor, css, open_blank_tab, wait }
+import ./draw/lens { Lens }
+import ./sea/world { World }
+
+pub const canvas = css("canvas")
+
+// At ten frames a second, each frame is 42 minutes at sea.
+const frame = 100ms
+const frame_seconds = 2520
+
+pub data Watch { tab: BrowserTab, twin: World }
+
+pub fn Watch.new() -> Watch {
+  tab = open_blank_tab()
+  tab.add_gpu()
+  tab.resize(1216, 640)
+  tab.set_frame_rate(10)
+  tab.visit("/")
+  wait(frame * 2)
+  var twin = World()
+  for _ in 0..2 { twin.advance(frame_seconds) }
+  Watch { tab, twin }
+}
+
+// Only the last frame is drawn, since drawing is slow in a test.
+pub fn Watch.run(edit self, frames: Int) {
+  @tab.set_gpu_drawing(false)
+  wait(frame * (frames - 1))
+  @tab.set_gpu_drawing(true)
+  wait(frame)
+  for _ in 0..frames { @twin.advance(frame_seconds) }
+}
+
+pub fn Watch.pixel_of(self, place: Vec2) -> Vec2 {
+  box = @tab.bounding_box(canvas)
+  Lens.fitting(vec2(F32(box.width), F32(box.height))).pixel_of(place)
+}
+
+pub fn Watch.color_at(self, place: Vec2) -> TestColor {
+  pixel = @pixel_of(place)
+  @tab.color_at(canvas, F64(pixel.x), F64(pixel.y))
+}
+
+pub fn is_open_sea(color: TestColor) -> Bool { color.r < 40 and color.r < color.g < color.b < 130 }
