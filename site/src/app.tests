@@ -51,3 +51,18 @@ test "a route is dotted in its line's color" {
   colors = leg.course.points()[40..70].map(point => watch.color_at(place_of(point)))
   expect colors.count(color => color.r > color.g) >= 3 and colors.count(is_open_sea) >= 3
 }
+
+test "a fast ship's wake is redder than a slower one's" {
+  set_time_limit(2m)
+  var watch = Watch()
+  watch.run(40)
+  vessels = watch.twin.traffic.vessels
+  ripples = vessels
+    .flat_map(vessel => vessel.wake.filter(ripple => ripple.age < 8))
+    .filter(ripple => vessels.all(vessel => (vessel.at - ripple.at).length() > 75))
+  slowest = ripples.min_by(ripple => ripple.knots) else panic("ships are at sea")
+  fastest = ripples.max_by(ripple => ripple.knots) else panic("ships are at sea")
+  (slow, fast) = (watch.color_at(slowest.at), watch.color_at(fastest.at))
+  expect slow.r > 170 and slow.g > 140 and slow.b < 130
+  expect fast.r > 170 and fast.g < 120 and fast.b < 90
+}

@@ -10,7 +10,7 @@ data Rib { at: Vec2, side: Vec2, along: F32, color: Rgba }
 pub data Piece { from: Rib, to: Rib }
 
 // What a shader is given. `across` runs from -1.0 at one edge to 1.0 at the other.
-pub data Spot { across: F32, along: F32, color: Rgba }
+pub data Spot { at: Vec2, across: F32, along: F32, color: Rgba }
 
 // `style` gives the half width and the color at each of the line's places.
 pub fn add(edit pieces: List<Piece>, line: [Vec2], style: fn(Size) -> (F32, Rgba)) {
@@ -39,10 +39,8 @@ pub needs_grant(gpu.each) fn draw(
       piece = try buffer.items().get(index)
       rib = if corner < 2 { piece.from } else { piece.to }
       across: F32 = if corner % 2 == 0 { -1 } else { 1 }
-      (
-        camera.project(rib.at + rib.side * across),
-        Spot { across, along: rib.along, color: rib.color },
-      )
+      at = rib.at + rib.side * across
+      (camera.project(at), Spot { at, across, along: rib.along, color: rib.color })
     },
     (_, spot, _) => shade(spot),
   )

@@ -7,6 +7,7 @@ import ./lens { Lens }
 import ./routes
 import ./ships
 import ./terrain { Terrain }
+import ./wakes
 import ./water
 
 // All that's kept on the GPU. It can be made again at any time, so a lost GPU loses nothing.
@@ -23,6 +24,7 @@ pub fn Scene.draw(edit self, canvas: HTMLCanvasElement, world: World, lens: Lens
     pass.camera = lens.camera()
     pass.fill(pixel => water.surface(pixel.sample(ground, pixel.uv), pixel.position_2d(), time))
     routes.draw(edit pass, world.shipping, lens, time)
+    wakes.draw(edit pass, world.traffic.vessels, lens)
     ships.draw_ports(edit pass, lens)
     ships.draw(edit pass, world.traffic.vessels, lens)
   })

@@ -1,11 +1,17 @@
 // The ships as they're seen. The rules say where each one is, and this adds what the eye needs: a
-// heading that swings round, and a ship that fades in or out when the fleet changes.
+// wake, a heading that swings round, and a ship that fades in or out when the fleet changes.
 import shading { Vec2, direction, exp, saturate }
 import ../rules/ship { Ship }
 import ../rules/shipping { Shipping }
 import ../rules/voyage { Time }
 import ./geography { place_of }
 import ./lines { Line }
+
+pub const wake_hours: F32 = 54
+const ripple_spacing = 20
+
+// A place that a ship has passed, `age` hours ago.
+pub data Ripple { at: Vec2, knots: F32, age: F32 = 0 }
 
 // `heading` is an angle, `knots` is 0 in port, and `presence` runs from 0.0 to 1.0.
 pub data Vessel {
@@ -16,6 +22,7 @@ pub data Vessel {
   knots: F32 = 0,
   presence: F32 = 0,
   is_in_service: Bool = true,
+  wake: List<Ripple> = [],
 }
 
 pub type Traffic { pub readonly vessels: List<Vessel> }
@@ -33,6 +40,7 @@ pub fn Traffic.follow(edit self, shipping: Shipping, hours: F32) {
     if not vessel.is_in_service { vessel.knots = 0 }
     change = if vessel.is_in_service { hours } else { -hours }
     vessel.presence = saturate(vessel.presence + change / 6)
+    vessel.leave_wake(hours)
   }
 
   @vessels.retain(vessel => vessel.is_in_service or vessel.presence > 0)
@@ -58,6 +66,18 @@ fn Traffic.track(edit self, line: Line, ship: Ship, now: Time, hours: F32) {
     turning_hours: F32 = if ship.is_at_sea(now) { 1.2 } else { 5 }
     vessel.heading += turn_between(vessel.heading, bearing) * (1 - exp(-hours / turning_hours))
   }
+}
+
+// The last ripple goes along with the ship, until it's far enough from the one before to be left.
+fn Vessel.leave_wake(edit self, hours: F32) {
+  for edit ripple in @wake { ripple.age += hours }
+  @wake.retain(ripple => ripple.age < wake_hours)
+  if @knots == 0 { return }
+  if @wake is [.., before, last] and (last.at - before.at).length() < ripple_spacing {
+    _ = @wake.pop()
+  }
+
+  @wake.push(Ripple { at: @at, knots: @knots })
 }
 
 // The shorter way round from one angle to another.
