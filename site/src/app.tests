@@ -66,3 +66,21 @@ test "a fast ship's wake is redder than a slower one's" {
   expect slow.r > 170 and slow.g > 140 and slow.b < 130
   expect fast.r > 170 and fast.g < 120 and fast.b < 90
 }
+
+test "whales are pale shapes where the herds are, in water that glows" {
+  set_time_limit(2m)
+  var watch = Watch()
+  watch.run(40)
+  whales = watch.twin.whales.filter(whale => watch.is_clear_of_wakes(whale.at))
+  expect whales.size >= 25
+  for whale in whales {
+    color = watch.color_at(whale.at)
+    expect color.r > 70 and color.b > 140
+  }
+
+  // The water beside a whale is brighter than it was before the herd came, or will be after.
+  beside = whales.map(whale => whale.at + direction(whale.heading).perpendicular() * -45)
+  with_whales = beside.sum(place => watch.color_at(place).b)
+  watch.run(700)
+  expect with_whales > beside.sum(place => watch.color_at(place).b) + 15 * beside.size
+}

@@ -45,3 +45,10 @@ pub fn Watch.color_at(self, place: Vec2) -> TestColor {
 }
 
 pub fn is_open_sea(color: TestColor) -> Bool { color.r < 40 and color.r < color.g < color.b < 130 }
+
+pub fn Watch.is_clear_of_wakes(self, place: Vec2) -> Bool {
+  @twin.traffic.vessels.all(vessel => {
+    (vessel.at - place).length() > 80
+      and vessel.wake.all(ripple => (ripple.at - place).length() > 55)
+  })
+}

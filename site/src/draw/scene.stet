@@ -9,6 +9,7 @@ import ./ships
 import ./terrain { Terrain }
 import ./wakes
 import ./water
+import ./whales
 
 // All that's kept on the GPU. It can be made again at any time, so a lost GPU loses nothing.
 pub type Scene { terrain: Terrain }
@@ -23,7 +24,9 @@ pub fn Scene.draw(edit self, canvas: HTMLCanvasElement, world: World, lens: Lens
   frame.render_to_screen(black, (edit pass) => {
     pass.camera = lens.camera()
     pass.fill(pixel => water.surface(pixel.sample(ground, pixel.uv), pixel.position_2d(), time))
+    whales.draw_grounds(edit pass, world.whales, time)
     routes.draw(edit pass, world.shipping, lens, time)
+    whales.draw(edit pass, world.whales, lens)
     wakes.draw(edit pass, world.traffic.vessels, lens)
     ships.draw_ports(edit pass, lens)
     ships.draw(edit pass, world.traffic.vessels, lens)

@@ -2,32 +2,33 @@
 import ../rules/chart { Chart }
 import ../rules/course { hour }
 import ../rules/shipping { Shipping }
-import ../rules/timetable { week }
+import ./calendar { hours_in, opening, years_at }
 import ./geography
 import ./lines { Line }
 import ./navigator { Navigator }
 import ./traffic { Traffic }
-
-// The ships set out this long before anyone is watching, so that they're spread along their routes.
-const opening = 4 * week
+import ./whales { Whale, herds, swim }
 
 // Things that steer or turn go wrong if they're moved by much more than this at once.
 const longest_step = hour
 
 pub type World {
+  soundings: List<F32>,
   navigator: Navigator,
   pub readonly shipping: Shipping,
   pub readonly traffic: Traffic,
+  pub readonly whales: List<Whale>,
 }
 
 pub fn World.new() -> World {
-  navigator = Navigator(geography.soundings())
+  soundings = geography.soundings()
+  navigator = Navigator(soundings)
   var shipping = Shipping(Chart.blank())
   for i, passages in navigator.propose(shipping.chart) {
     shipping.add_service(passages, Line.all[i].usual_weeks, Line.all[i].first_hour * hour)
   }
 
-  var world = World { navigator, shipping, traffic: Traffic() }
+  var world = World { soundings, navigator, shipping, traffic: Traffic(), whales: herds() }
   world.advance(opening)
   world
 }
@@ -38,5 +39,7 @@ pub fn World.advance(edit self, seconds: Size) {
 
 fn World.step(edit self, seconds: Size) {
   @shipping.advance(seconds)
-  @traffic.follow(@shipping, F32(seconds) / F32(hour))
+  hours = hours_in(seconds)
+  @traffic.follow(@shipping, hours)
+  swim(edit @whales, @soundings, years_at(@shipping.now), hours)
 }
