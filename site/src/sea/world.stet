@@ -5,6 +5,7 @@ import ../rules/shipping { Shipping }
 import ./calendar { hours_in, opening, years_at }
 import ./geography
 import ./lines { Line }
+import ./marks { Marks }
 import ./navigator { Navigator }
 import ./traffic { Traffic }
 import ./whales { Whale, herds, swim }
@@ -15,6 +16,7 @@ const longest_step = hour
 pub type World {
   soundings: List<F32>,
   navigator: Navigator,
+  pub readonly marks: Marks = Marks(),
   pub readonly shipping: Shipping,
   pub readonly traffic: Traffic,
   pub readonly whales: List<Whale>,
@@ -31,6 +33,13 @@ pub fn World.new() -> World {
   var world = World { soundings, navigator, shipping, traffic: Traffic(), whales: herds() }
   world.advance(opening)
   world
+}
+
+// Every service and every ship plans again at once.
+pub fn World.set_marks(edit self, take marks: Marks) {
+  @marks = marks
+  chart = marks.to_chart()
+  if chart != @shipping.chart { @shipping.rechart(chart, @navigator.propose(chart)) }
 }
 
 pub fn World.advance(edit self, seconds: Size) {

@@ -1,3 +1,18 @@
+import shading { Vec2, vec2 }
+import ../rules/timetable { Way }
+import ./marks { Pen, Stroke }
+
+fn draw(edit world: World, pen: Pen, from: Vec2, to: Vec2, radius: F32 = 120) {
+  var stroke = Stroke(pen, from, radius), marks = world.marks
+  stroke.extend(to)
+  marks.apply(stroke)
+  world.set_marks(marks)
+}
+
+fn ways(world: World, line: Line) -> List<Way> {
+  world.shipping.services[Int(line)].plan.timetable.route.map(leg => leg.way)
+}
+
 test "with no zones, each line runs its usual fleet at between 15 and 21 knots" {
   world = World()
   for i, service in world.shipping.services {
@@ -17,4 +32,30 @@ test "each ship is seen where the rules have it" {
       expect (geography.place_of(ship.voyage.fix(world.shipping.now).at) - vessel.at).length() < 2
     }
   }
+}
+
+test "a service goes round a small zone" {
+  var world = World()
+  draw(edit world, :zone(:slow), vec2(1100, 560), vec2(1400, 560))
+  expect ways(world, :aurora) == [:detour, :detour]
+  expect world.shipping.services[Int(Line.aurora)].fleet.size == 2
+}
+
+test "a zone that can't be avoided is crossed slowly, and a wide one takes another ship" {
+  var world = World()
+  draw(edit world, :zone(:slow), vec2(1300, 0), vec2(1300, 2560), radius: 60)
+  expect world.shipping.services[Int(Line.aurora)].fleet.size == 2
+  draw(edit world, :zone(:slow), vec2(1300, 0), vec2(1300, 2560), radius: 350)
+  expect world.shipping.services[Int(Line.aurora)].fleet.size == 3
+
+  world.advance(12 * hour)
+  expect world.traffic.vessels.count(vessel => vessel.line == :aurora) == 3
+}
+
+test "a service takes a lane that's near its way, and not one that's far off" {
+  var world = World()
+  draw(edit world, :lane, vec2(800, 1500), vec2(1400, 1500))
+  expect ways(world, :aurora) == [:direct, :direct]
+  draw(edit world, :lane, vec2(900, 760), vec2(2000, 760))
+  expect ways(world, :aurora) == [:lane, :lane]
 }

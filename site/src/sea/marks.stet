@@ -1,0 +1,84 @@
+// What the person has put on the chart: slow zones and lanes.
+import shading { Vec2 }
+import ../rules/chart { Cell, Chart, Limit, cell_count, cell_miles, columns }
+import ./curves { distance_to_segment, length_of, resampled, smoothed }
+import ./geography { middle_of, point_at }
+
+pub const lane_reach: F32 = 56
+const shortest_lane = 150
+
+pub type Pen = zone(Limit) | lane | eraser
+
+// One drag of the pointer. `is_covered` has an entry for each cell.
+pub type Stroke {
+  pub readonly pen: Pen,
+  pub readonly places: List<Vec2>,
+  pub readonly is_covered: List<Bool>,
+  radius: F32,
+}
+
+pub fn Stroke.new(pen: Pen, at: Vec2, radius: F32) -> Stroke {
+  var stroke = Stroke { pen, places: [at], is_covered: List.filled(cell_count, false), radius }
+  stroke.extend(at)
+  stroke
+}
+
+pub fn Stroke.extend(edit self, to: Vec2) {
+  for cell in cells_along(@places[@places.size - 1], to, @radius) { @is_covered[cell] = true }
+  @places.push(to)
+}
+
+pub fn Stroke.covers(self, at: Vec2) -> Bool { @is_covered[point_at(at).cell()] }
+
+// The lane that a stroke would make, with the wobbles of the hand taken out.
+pub fn Stroke.as_lane(self) -> List<Vec2> { smoothed(resampled(@places, 30), 10) }
+
+// The cells whose middles are within `radius` of a straight line.
+pub fn cells_along(from: Vec2, to: Vec2, radius: F32) -> List<Cell> {
+  (first, last) = (point_at(from.min(to) - radius), point_at(from.max(to) + radius))
+  var cells = List<Cell>()
+  for row in first.y / cell_miles..=last.y / cell_miles {
+    for column in first.x / cell_miles..=last.x / cell_miles {
+      cell = row * columns + column
+      if distance_to_segment(middle_of(cell), from, to) <= radius { cells.push(cell) }
+    }
+  }
+
+  cells
+}
+
+pub type Marks { limits: List<Limit>, pub readonly lanes: List<List<Vec2>> }
+  where limits.size == cell_count
+
+pub fn Marks.new() -> Marks {
+  Marks { limits: List.filled(cell_count, Limit.open), lanes: [] }
+}
+
+// A zone is painted over whatever was there. The eraser takes all of any lane that it touches.
+pub fn Marks.apply(edit self, stroke: Stroke) {
+  match stroke.pen {
+    :zone(limit) => @paint(stroke, limit)
+    :lane => if length_of(stroke.places) >= shortest_lane { @lanes.push(stroke.as_lane()) }
+    :eraser => {
+      @paint(stroke, :open)
+      @lanes.retain(lane => not lane.any(at => stroke.covers(at)))
+    }
+  }
+}
+
+fn Marks.paint(edit self, stroke: Stroke, limit: Limit) {
+  for cell, is_covered in stroke.is_covered {
+    if is_covered { @limits[cell] = limit }
+  }
+}
+
+pub fn Marks.to_chart(self) -> Chart {
+  var is_lane = List.filled(cell_count, false)
+  for lane in @lanes {
+    for i in 1..lane.size {
+      for cell in cells_along(lane[i - 1], lane[i], lane_reach) { is_lane[cell] = true }
+    }
+  }
+
+  Chart { limits: @limits, is_lane }
+}

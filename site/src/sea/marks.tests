@@ -1,0 +1,43 @@
+import shading { vec2 }
+import ./geography { cell_at }
+
+fn stroke(pen: Pen, from: Vec2, to: Vec2) -> Stroke {
+  var stroke = Stroke(pen, from, 100)
+  stroke.extend(to)
+  stroke
+}
+
+fn limits_at(marks: Marks, places: [Vec2]) -> List<Limit> {
+  places.map(at => marks.to_chart().limits[cell_at(at)])
+}
+
+test "a quick stroke paints all the way along, over what was there" {
+  var marks = Marks()
+  marks.apply(stroke(:zone(:slow), vec2(500, 1000), vec2(1500, 1000)))
+  marks.apply(stroke(:zone(:gentle), vec2(1000, 500), vec2(1000, 1500)))
+  marks.apply(stroke(:eraser, vec2(1500, 1000), vec2(1500, 1000)))
+  places = [vec2(750, 1060), vec2(750, 1140), vec2(1000, 1000), vec2(1250, 1000), vec2(1500, 1000)]
+  expect limits_at(marks, places) == [:slow, :open, :gentle, :slow, :open]
+}
+
+test "a stroke off the edge of the chart paints only what's on it" {
+  var marks = Marks()
+  marks.apply(stroke(:zone(:slow), vec2(-900, -900), vec2(9000, -400)))
+  expect marks == Marks()
+}
+
+test "a lane marks the cells along it, and goes when any of it is erased" {
+  var marks = Marks()
+  marks.apply(stroke(:lane, vec2(500, 1000), vec2(1500, 1000)))
+  is_lane = marks.to_chart().is_lane
+  expect is_lane[cell_at(vec2(1000, 1030))] and not is_lane[cell_at(vec2(1000, 1090))]
+
+  marks.apply(stroke(:eraser, vec2(600, 1000), vec2(600, 1000)))
+  expect marks == Marks()
+}
+
+test "a tap makes no lane" {
+  var marks = Marks()
+  marks.apply(stroke(:lane, vec2(500, 1000), vec2(500, 1000)))
+  expect marks.lanes.is_empty()
+}
