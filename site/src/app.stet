@@ -3,9 +3,11 @@ import browser
 import gpu
 import graphics
 import shading { vec2 }
-import ./draw/lens { Lens }
+import widgets/tooltips { Tooltips }
 import ./draw/scene { Scene }
+import ./ui/hand
 import ./ui/session
+import ./ui/toolbar { Toolbar }
 
 var screen: HTMLCanvasElement? = none
 var has_gpu: Bool? = none
@@ -23,26 +25,44 @@ task find_gpu {
   }
 }
 
+// The world keeps going while there's no GPU, and the scene is made again when one comes back.
 task play {
-  run while @has_gpu == true and @screen is some(canvas)
+  run while @screen is some(canvas)
 
-  var scene = Scene(Lens.fitting(vec2(1, 1)))
+  var scene: Scene? = none
   var last_frame = await Window.next_frame()
   loop {
     now = await Window.next_frame()
 
     // A hidden tab gets no frames, so the gap is limited.
-    session.pass_time(min(now - last_frame, 250.0) / 1000.0)
+    seconds = min(now - last_frame, 250.0) / 1000.0
     last_frame = now
-    graphics.resize_to_display(canvas)
-    lens = Lens.fitting(vec2(F32(max(canvas.client_width, 1)), F32(max(canvas.client_height, 1))))
-    scene.draw(canvas, session.world, lens, F32(now / 1000.0))
+    hand.resize(vec2(F32(max(canvas.client_width, 1)), F32(max(canvas.client_height, 1))))
+    session.pass_time(seconds)
+
+    scene = if @has_gpu == true { scene.take() else Scene(hand.lens) } else { none }
+    if edit scene is some(shown) {
+      graphics.resize_to_display(canvas)
+      shown.draw(canvas, session.world, hand.viewpoint(), F32(seconds))
+    }
   }
 }
 
 view Page() {
-  <main>
-    <canvas role="img" aria-label="A chart of the ocean" on.mount={@screen = element}></canvas>
-    if @has_gpu == false { <p>"This page needs WebGPU."</p> }
+  <main class="dark">
+    <div class="ocean">
+      <canvas
+        role="img"
+        aria-label="A chart of an ocean, with ships and whales. Drag on it to paint slow zones and draw lanes."
+        on.mount={@screen = element}
+        on.pointerdown={hand.press(event)}
+        on.pointermove={hand.move(event)}
+        on.pointerup={hand.lift()}
+        on.pointercancel={hand.cancel()}
+      ></canvas>
+      if @has_gpu == false { <p class="no-gpu">"This page needs WebGPU."</p> }
+      <Toolbar/>
+    </div>
+    <Tooltips/>
   </main>
 }

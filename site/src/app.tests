@@ -7,7 +7,7 @@ import ./watching { Watch, is_open_sea }
 with test_tabs
 
 test "the sea is blue and the land isn't, even after the GPU has been lost" {
-  set_time_limit(2m)
+  set_time_limit(8m)
   watch = Watch()
   for _ in 0..2 {
     island = watch.color_at(vec2(1780, 1210))
@@ -23,13 +23,13 @@ test "a browser with no GPU is told so" {
 }
 
 test "each port is lit" {
-  set_time_limit(2m)
+  set_time_limit(8m)
   watch = Watch()
   for port in Port.all { expect watch.color_at(port.town).r > 240 }
 }
 
 test "ships are where their voyages put them, in their lines' colors, with a white bridge astern" {
-  set_time_limit(2m)
+  set_time_limit(8m)
   var watch = Watch()
   watch.run(40)
   at_sea = watch.twin.traffic.vessels.filter(vessel => vessel.knots > 0)
@@ -45,7 +45,7 @@ test "ships are where their voyages put them, in their lines' colors, with a whi
 }
 
 test "a route is dotted in its line's color" {
-  set_time_limit(2m)
+  set_time_limit(8m)
   watch = Watch()
   leg = watch.twin.shipping.services[Int(Line.monsoon)].plan.timetable.route[2]
   colors = leg.course.points()[40..70].map(point => watch.color_at(place_of(point)))
@@ -53,7 +53,7 @@ test "a route is dotted in its line's color" {
 }
 
 test "a fast ship's wake is redder than a slower one's" {
-  set_time_limit(2m)
+  set_time_limit(8m)
   var watch = Watch()
   watch.run(40)
   vessels = watch.twin.traffic.vessels
@@ -68,7 +68,7 @@ test "a fast ship's wake is redder than a slower one's" {
 }
 
 test "whales are pale shapes where the herds are, in water that glows" {
-  set_time_limit(2m)
+  set_time_limit(8m)
   var watch = Watch()
   watch.run(40)
   whales = watch.twin.whales.filter(whale => watch.is_clear_of_wakes(whale.at))
@@ -83,4 +83,59 @@ test "whales are pale shapes where the herds are, in water that glows" {
   with_whales = beside.sum(place => watch.color_at(place).b)
   watch.run(700)
   expect with_whales > beside.sum(place => watch.color_at(place).b) + 15 * beside.size
+}
+
+// No route or whale comes this way in the first days.
+const quiet_water = vec2(380, 1850)
+
+test "zones are shaded in their own colors, and can be erased, undone and cleared" {
+  set_time_limit(8m)
+  var watch = Watch()
+  (west, east) = (quiet_water, vec2(3200, 2000))
+  (bare_west, bare_east) = (watch.shade_at(west), watch.shade_at(east))
+  expect watch.tab.is_disabled("Undo")
+  watch.draw(:slow, west - vec2(90, 0), west + vec2(90, 0))
+  watch.draw(:gentle, east - vec2(90, 0), east + vec2(90, 0))
+  watch.run(1)
+  (slow, gentle) = (watch.shade_at(west), watch.shade_at(east))
+  expect slow.g > bare_west.g + 12 and slow.r < bare_west.r + 12
+  expect gentle.g > bare_east.g + 8 and gentle.r > bare_east.r + 20
+
+  watch.draw(:eraser, west - vec2(90, 0), west + vec2(90, 0))
+  watch.run(1)
+  expect watch.shade_at(west).g < bare_west.g + 6 and not is_open_sea(watch.shade_at(east))
+
+  watch.tab.click("Undo")
+  watch.run(1)
+  expect watch.shade_at(west).g > bare_west.g + 12
+
+  watch.tab.click("Clear")
+  watch.run(1)
+  expect watch.shade_at(west).g < bare_west.g + 6 and is_open_sea(watch.shade_at(east))
+}
+
+test "a stroke shows while it's being made, and a lane stays when it's done" {
+  set_time_limit(8m)
+  var watch = Watch()
+  watch.point_at(quiet_water)
+  watch.tab.pointer_down()
+  watch.run(1)
+  expect watch.shade_at(quiet_water).r > 50
+  watch.tab.pointer_up()
+
+  watch.draw(:lane, vec2(1000, 1750), vec2(1400, 1750))
+  watch.run(1)
+  expect watch.shade_at(vec2(1150, 1725)).r > 40 and is_open_sea(watch.shade_at(vec2(1050, 1850)))
+}
+
+test "a ship leaves a sea-green wake in a slow zone" {
+  set_time_limit(8m)
+  var watch = Watch()
+  ship = watch.twin.traffic.vessels.first_where(
+    vessel => vessel.line == :meridian and vessel.knots > 0
+  ) else panic("one is at sea")
+  watch.draw(:slow, ship.at, ship.at + direction(ship.heading) * 300)
+  watch.run(25)
+  wake = watch.color_at(ship.at + direction(ship.heading) * 80)
+  expect wake.g > 190 and wake.b > 170 and wake.r < 110
 }

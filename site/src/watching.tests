@@ -3,7 +3,9 @@
 import shading { Vec2, vec2 }
 import test_tabs { BrowserTab, TestColor, css, open_blank_tab, wait }
 import ./draw/lens { Lens }
+import ./sea/marks { Stroke }
 import ./sea/world { World }
+import ./ui/hand { Tool, brush_radius, pen_of }
 
 pub const canvas = css("canvas")
 
@@ -34,10 +36,12 @@ pub fn Watch.run(edit self, frames: Int) {
   for _ in 0..frames { @twin.advance(frame_seconds) }
 }
 
-pub fn Watch.pixel_of(self, place: Vec2) -> Vec2 {
+fn Watch.lens(self) -> Lens {
   box = @tab.bounding_box(canvas)
-  Lens.fitting(vec2(F32(box.width), F32(box.height))).pixel_of(place)
+  Lens.fitting(vec2(F32(box.width), F32(box.height)))
 }
+
+pub fn Watch.pixel_of(self, place: Vec2) -> Vec2 { @lens().pixel_of(place) }
 
 pub fn Watch.color_at(self, place: Vec2) -> TestColor {
   pixel = @pixel_of(place)
@@ -51,4 +55,34 @@ pub fn Watch.is_clear_of_wakes(self, place: Vec2) -> Bool {
     (vessel.at - place).length() > 80
       and vessel.wake.all(ripple => (ripple.at - place).length() > 55)
   })
+}
+
+pub fn Watch.point_at(self, place: Vec2) {
+  pixel = @pixel_of(place)
+  @tab.point_at(canvas, F64(pixel.x), F64(pixel.y))
+}
+
+// Drags a tool across the page, and makes the same stroke in the twin.
+pub fn Watch.draw(edit self, tool: Tool, from: Vec2, to: Vec2) {
+  @tab.click(tool.label)
+  @point_at(from)
+  @tab.pointer_down()
+  @point_at(to)
+  @tab.pointer_up()
+
+  var stroke = Stroke(pen_of(tool), from, brush_radius(@lens())), marks = @twin.marks
+  stroke.extend(to)
+  marks.apply(stroke)
+  @twin.set_marks(marks)
+}
+
+// The mean color of a few pixels in a row, which evens out hatching and ripples.
+pub fn Watch.shade_at(self, place: Vec2) -> TestColor {
+  colors = List.filled_by(6, i => @color_at(place + vec2(F32(i) * 8 - 20, 0)))
+  TestColor {
+    r: colors.sum(color => color.r) / 6,
+    g: colors.sum(color => color.g) / 6,
+    b: colors.sum(color => color.b) / 6,
+    a: 255,
+  }
 }

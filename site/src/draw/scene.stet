@@ -1,9 +1,12 @@
 // Draws one frame, from the sea floor up.
 import browser
 import graphics as g
-import shading { black }
+import shading { Rgb, Rgba, Vec2, black, smoothstep }
+import ../sea/marks { Stroke }
 import ../sea/world { World }
-import ./lens { Lens }
+import ./lanes
+import ./lens { Lens, chart_size }
+import ./overlay
 import ./routes
 import ./ships
 import ./terrain { Terrain }
@@ -11,24 +14,52 @@ import ./wakes
 import ./water
 import ./whales
 
+// What the person is looking at, and what they're in the middle of drawing.
+pub data Viewpoint { lens: Lens, stroke: Stroke? }
+
 // All that's kept on the GPU. It can be made again at any time, so a lost GPU loses nothing.
-pub type Scene { terrain: Terrain }
+// `time` is in seconds of watching, and goes on while the world is paused.
+pub type Scene { terrain: Terrain, time: F32 = 0 }
 
 pub fn Scene.new(lens: Lens) -> Scene { Scene { terrain: Terrain(1, 1, lens) } }
 
-// `time` is in seconds of watching, and goes on while the world is paused.
-pub fn Scene.draw(edit self, canvas: HTMLCanvasElement, world: World, lens: Lens, time: F32) {
+pub fn Scene.draw(
+  edit self,
+  canvas: HTMLCanvasElement,
+  world: World,
+  view: Viewpoint,
+  seconds: F32,
+) {
+  @time += seconds
   var frame = g.Frame.new(canvas)
-  @terrain.follow(frame.width, frame.height, lens)
-  ground = @terrain.texture
+  @terrain.follow(frame.width, frame.height, view.lens)
+  blurred = overlay.blur(edit frame, world, view.stroke, seconds)
+  (ground, lens, time) = (@terrain.texture, view.lens, @time)
   frame.render_to_screen(black, (edit pass) => {
     pass.camera = lens.camera()
-    pass.fill(pixel => water.surface(pixel.sample(ground, pixel.uv), pixel.position_2d(), time))
+    pass.fill(
+      pixel => backdrop(pixel.sample(ground, pixel.uv), blurred, pixel.position_2d(), lens, time)
+    )
     whales.draw_grounds(edit pass, world.whales, time)
+    lanes.draw(edit pass, world.marks.lanes + drafted_lanes(view.stroke), lens)
     routes.draw(edit pass, world.shipping, lens, time)
     whales.draw(edit pass, world.whales, lens)
     wakes.draw(edit pass, world.traffic.vessels, lens)
     ships.draw_ports(edit pass, lens)
     ships.draw(edit pass, world.traffic.vessels, lens)
   })
+}
+
+// Nothing is shaded on land, and what's beyond the chart is left in shadow.
+fn backdrop(ground: Rgba, blurred: g.Texture, at: Vec2, lens: Lens, time: F32) -> Rgb {
+  surface = water.surface(ground, at, time)
+  past_edges = (at - chart_size / 2).abs() - chart_size / 2
+  beyond = max(past_edges.x, past_edges.y)
+  charted =
+    surface.mix(overlay.tint(surface, blurred, at, lens), lens.cover(max(beyond, -ground.a)))
+  charted * (1 - smoothstep(-120, 420, beyond) * 0.72)
+}
+
+fn drafted_lanes(stroke: Stroke?) -> List<List<Vec2>> {
+  if stroke is some(made) and made.pen is :lane { [made.as_lane()] } else { [] }
 }

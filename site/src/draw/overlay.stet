@@ -1,0 +1,76 @@
+// What's shaded on the chart cell by cell. The cells are first blurred onto a small texture, so
+// that a zone's edge can be drawn as a smooth line.
+import gpu
+import graphics as g
+import shading { Rgb, Rgba, Vec2, abs, floor, fract, rgba, saturate, smoothstep, srgb, transparent }
+import ../rules/chart { cell_count, cell_miles, columns, rows }
+import ../sea/marks { Stroke }
+import ../sea/world { World }
+import ./lens { Lens, chart_size }
+
+const slow_green = srgb(0x3fe8d2)
+const gentle_green = srgb(0xc4ee84)
+const chalk = srgb(0xffffff)
+
+const texels_per_cell = 4
+
+// Red is the slow zones, green is zones of either kind, and alpha is the stroke that's being made.
+// Each frame moves toward the new picture, so that zones swell and shrink.
+pub fn blur(edit frame: g.Frame, world: World, stroke: Stroke?, seconds: F32) -> g.Texture {
+  limits = world.shipping.chart.limits
+  cells = gpu.Buffer.of(List.filled_by(cell_count, cell => {
+    is_drafted = stroke is some(made) and made.pen is not :lane and made.is_covered[cell]
+    bits(limits[cell] == :slow, 0) | bits(limits[cell] != :open, 8) | bits(is_drafted, 24)
+  }))
+
+  (width, height) = (columns * texels_per_cell, rows * texels_per_cell)
+  frame.render_to_persistent_texture(0, width, height, (edit pass, before) => {
+    pass.fill_with_alpha(:replace, pixel => {
+      pixel.sample(before, pixel.uv).mix(spline(cells, pixel.uv), saturate(seconds * 11))
+    })
+  })
+}
+
+fn bits(is_set: Bool, shift: u8) -> u32 {
+  if is_set { u32(255) << shift } else { 0 }
+}
+
+// A cubic B-spline through the sixteen nearest cells.
+fn spline(cells: gpu.Buffer<u32>, uv: Vec2) -> Rgba {
+  at = uv * chart_size / F32(cell_miles) - 0.5
+  var sum = transparent
+  for down in -1..=2 {
+    for across in -1..=2 {
+      (x, y) = (floor(at.x) + F32(across), floor(at.y) + F32(down))
+      cell = y.to_int_clamped(0, rows - 1) * columns + x.to_int_clamped(0, columns - 1)
+      sum += Rgba.from_bytes(cells.items()[cell]) * (weight(at.x - x) * weight(at.y - y))
+    }
+  }
+
+  sum
+}
+
+fn weight(offset: F32) -> F32 {
+  (max(2 - abs(offset), 0).powi(3) - 4 * max(1 - abs(offset), 0).powi(3)) / 6
+}
+
+// Shades the water at one place.
+pub fn tint(water: Rgb, blurred: g.Texture, at: Vec2, lens: Lens) -> Rgb {
+  cell = blurred.sample(at / chart_size)
+  stripe = abs(fract((at.x + at.y) / lens.scale / 11) - 0.5) * 11
+  hatching = smoothstep(1.2, 0.2, stripe)
+  (slow, gentle, draft) = (edge(cell.r), edge(cell.g - cell.r), edge(cell.a))
+  water
+    .mix(gentle_green, zone(gentle, hatching * 0.4, lens))
+    .mix(slow_green, zone(slow, hatching, lens))
+    .mix(chalk, zone(draft, 0, lens) + lens.cover(draft) * 0.04)
+}
+
+// Roughly the miles to the edge of a blurred shape, which are negative inside it.
+fn edge(level: F32) -> F32 { (0.5 - level) * F32(cell_miles) * 1.4 }
+
+fn zone(distance: F32, hatching: F32, lens: Lens) -> F32 {
+  outline = lens.cover(abs(distance) - min(lens.scale * 0.6, 5))
+  outline * 0.6
+    + lens.cover(distance) * (0.03 + hatching * 0.085 + saturate(1 + distance / 22) * 0.05)
+}

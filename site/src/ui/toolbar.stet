@@ -1,0 +1,43 @@
+// The buttons along the bottom of the chart.
+import icons { Icon }
+import ./hand { Tool }
+import ./session
+
+pub view Toolbar() {
+  <div class="toolbar" role="toolbar" aria-label="Tools">
+    for tool in Tool.all {
+      <button
+        class="ghost tool-{tool.name}"
+        aria-pressed={hand.tool == tool}
+        aria-label={tool.label}
+        data-tip={tool.tip}
+        on.click={hand.pick_up(tool)}
+      >
+        match tool {
+          :slow | :gentle => <Icon name={icons.paintbrush}/>
+          :lane => <Icon name={icons.route}/>
+          :eraser => <Icon name={icons.eraser}/>
+        }
+        <span>{tool.label}</span>
+      </button>
+    }
+    <hr/>
+    <button
+      class="ghost icon"
+      aria-label="Undo"
+      data-tip="Undo"
+      disabled={not session.can_undo}
+      on.click={session.undo_last()}
+    >
+      <Icon name={icons.undo_2}/>
+    </button>
+    <button
+      class="ghost icon"
+      aria-label="Clear"
+      data-tip="Clear all that you've drawn"
+      on.click={session.clear()}
+    >
+      <Icon name={icons.trash_2}/>
+    </button>
+  </div>
+}
