@@ -1,6 +1,6 @@
-import shading { direction }
+import shading { Vec2, direction }
 import test_tabs { open_tab, wait }
-import ./sea/geography { place_of }
+import ./sea/geography { middle_of, place_of }
 import ./sea/lines { Line, Port }
 import ./watching { Watch, is_open_sea }
 
@@ -128,14 +128,44 @@ test "a stroke shows while it's being made, and a lane stays when it's done" {
   expect watch.shade_at(vec2(1150, 1725)).r > 40 and is_open_sea(watch.shade_at(vec2(1050, 1850)))
 }
 
+// A fresh part of a wake that was made at ten knots, and isn't under a ship.
+fn slow_ripple(watch: Watch) -> Vec2? {
+  vessels = watch.twin.traffic.vessels
+  vessels
+    .flat_map(vessel => vessel.wake.filter(ripple => ripple.knots == 10 and ripple.age < 14))
+    .map(ripple => ripple.at)
+    .last_where(at => vessels.all(vessel => (vessel.at - at).length() > 75))
+}
+
 test "a ship leaves a sea-green wake in a slow zone" {
   set_time_limit(8m)
   var watch = Watch()
-  ship = watch.twin.traffic.vessels.first_where(
-    vessel => vessel.line == :meridian and vessel.knots > 0
-  ) else panic("one is at sea")
-  watch.draw(:slow, ship.at, ship.at + direction(ship.heading) * 300)
-  watch.run(25)
-  wake = watch.color_at(ship.at + direction(ship.heading) * 80)
+  watch.draw(:slow, vec2(1300, 300), vec2(1300, 2100))
+  watch.draw(:slow, vec2(2300, 300), vec2(2300, 2100))
+  while slow_ripple(watch) is none { watch.run_unseen(5) }
+  watch.run(1)
+  wake = watch.color_at(slow_ripple(watch) else panic("it lasts"))
   expect wake.g > 190 and wake.b > 170 and wake.r < 110
+}
+
+test "the water is stained pink where the risk has been greatest" {
+  set_time_limit(8m)
+  watch = Watch()
+  stains = watch.twin.risk.stains
+  cells = List.filled_by(stains.size, cell => cell).filter(cell => watch.is_clear(middle_of(cell)))
+  worst = cells.max_by(cell => stains[cell]) else panic("some water is clear")
+  shade = watch.shade_at(middle_of(worst))
+  expect shade.r > shade.g + 30 and shade.b > shade.g
+}
+
+test "a ring marks a whale that a fast ship has just missed" {
+  set_time_limit(8m)
+  var watch = Watch()
+  while not watch.twin.risk.alarms.any(alarm => 1 < alarm.age < 2) { watch.run_unseen(1) }
+  watch.run(1)
+  alarm = watch.twin.risk.alarms.first_where(alarm => 1.5 < alarm.age < 3) else panic("it lasts")
+  whale = watch.twin.whales[alarm.whale]
+  radius = 80 * (0.25 + (alarm.age / 12).sqrt() * 0.75)
+  ring = List.filled_by(16, i => watch.color_at(whale.at + direction(F32(i) * 0.39) * radius))
+  expect ring.count(color => color.r > 170 and color.b > color.g + 25) >= 6
 }

@@ -27,13 +27,18 @@ pub fn Watch.new() -> Watch {
   Watch { tab, twin }
 }
 
+pub fn Watch.run_unseen(edit self, frames: Int) {
+  @tab.set_gpu_drawing(false)
+  wait(frame * frames)
+  for _ in 0..frames { @twin.advance(frame_seconds) }
+}
+
 // Only the last frame is drawn, since drawing is slow in a test.
 pub fn Watch.run(edit self, frames: Int) {
-  @tab.set_gpu_drawing(false)
-  wait(frame * (frames - 1))
+  @run_unseen(frames - 1)
   @tab.set_gpu_drawing(true)
   wait(frame)
-  for _ in 0..frames { @twin.advance(frame_seconds) }
+  @twin.advance(frame_seconds)
 }
 
 fn Watch.lens(self) -> Lens {
@@ -57,6 +62,10 @@ pub fn Watch.is_clear_of_wakes(self, place: Vec2) -> Bool {
   })
 }
 
+pub fn Watch.is_clear(self, place: Vec2) -> Bool {
+  @twin.whales.all(whale => (whale.at - place).length() > 80) and @is_clear_of_wakes(place)
+}
+
 pub fn Watch.point_at(self, place: Vec2) {
   pixel = @pixel_of(place)
   @tab.point_at(canvas, F64(pixel.x), F64(pixel.y))
@@ -64,6 +73,7 @@ pub fn Watch.point_at(self, place: Vec2) {
 
 // Drags a tool across the page, and makes the same stroke in the twin.
 pub fn Watch.draw(edit self, tool: Tool, from: Vec2, to: Vec2) {
+  @tab.set_gpu_drawing(false)
   @tab.click(tool.label)
   @point_at(from)
   @tab.pointer_down()

@@ -2,7 +2,9 @@
 // that a zone's edge can be drawn as a smooth line.
 import gpu
 import graphics as g
-import shading { Rgb, Rgba, Vec2, abs, floor, fract, rgba, saturate, smoothstep, srgb, transparent }
+import shading {
+  Rgb, Rgba, Vec2, abs, direction, floor, fract, rgba, saturate, smoothstep, srgb, transparent,
+}
 import ../rules/chart { cell_count, cell_miles, columns, rows }
 import ../sea/marks { Stroke }
 import ../sea/world { World }
@@ -10,17 +12,24 @@ import ./lens { Lens, chart_size }
 
 const slow_green = srgb(0x3fe8d2)
 const gentle_green = srgb(0xc4ee84)
+const bruise = srgb(0x8c1f86)
+const wound = srgb(0xff4fae)
 const chalk = srgb(0xffffff)
 
 const texels_per_cell = 4
 
-// Red is the slow zones, green is zones of either kind, and alpha is the stroke that's being made.
-// Each frame moves toward the new picture, so that zones swell and shrink.
+// A stain this deep is about two thirds as bright as one can be.
+const deep_stain: F32 = 420
+
+// Red is the slow zones, green is zones of either kind, blue is the risk, and alpha is the stroke
+// that's being made. Each frame moves toward the new picture, so that zones swell and shrink.
 pub fn blur(edit frame: g.Frame, world: World, stroke: Stroke?, seconds: F32) -> g.Texture {
   limits = world.shipping.chart.limits
   cells = gpu.Buffer.of(List.filled_by(cell_count, cell => {
     is_drafted = stroke is some(made) and made.pen is not :lane and made.is_covered[cell]
-    bits(limits[cell] == :slow, 0) | bits(limits[cell] != :open, 8) | bits(is_drafted, 24)
+    risk = world.risk.stains[cell] / (world.risk.stains[cell] + deep_stain / 2)
+    rgba(level(limits[cell] == :slow), level(limits[cell] != :open), risk, level(is_drafted))
+      .to_bytes()
   }))
 
   (width, height) = (columns * texels_per_cell, rows * texels_per_cell)
@@ -31,8 +40,8 @@ pub fn blur(edit frame: g.Frame, world: World, stroke: Stroke?, seconds: F32) ->
   })
 }
 
-fn bits(is_set: Bool, shift: u8) -> u32 {
-  if is_set { u32(255) << shift } else { 0 }
+fn level(is_set: Bool) -> F32 {
+  if is_set { 1 } else { 0 }
 }
 
 // A cubic B-spline through the sixteen nearest cells.
@@ -60,14 +69,22 @@ pub fn tint(water: Rgb, blurred: g.Texture, at: Vec2, lens: Lens) -> Rgb {
   stripe = abs(fract((at.x + at.y) / lens.scale / 11) - 0.5) * 11
   hatching = smoothstep(1.2, 0.2, stripe)
   (slow, gentle, draft) = (edge(cell.r), edge(cell.g - cell.r), edge(cell.a))
-  water
+  stained(water, cell.b, at, lens)
     .mix(gentle_green, zone(gentle, hatching * 0.4, lens))
     .mix(slow_green, zone(slow, hatching, lens))
     .mix(chalk, zone(draft, 0, lens) + lens.cover(draft) * 0.04)
 }
 
+// Risk is a wash of purple under a screen of dots, which swell where it's greater.
+fn stained(water: Rgb, risk: F32, at: Vec2, lens: Lens) -> Rgb {
+  screen = (at / lens.scale / 5.5).rotate(direction(0.785))
+  from_dot = (screen.map(fract) - 0.5).length() * 5.5
+  dot = smoothstep(0.6, -0.6, from_dot - risk * 2.3) * smoothstep(0.06, 0.3, risk)
+  water.mix(bruise, risk * risk * 0.75).mix(wound, dot * (0.2 + risk * 0.5))
+}
+
 // Roughly the miles to the edge of a blurred shape, which are negative inside it.
-fn edge(level: F32) -> F32 { (0.5 - level) * F32(cell_miles) * 1.4 }
+fn edge(amount: F32) -> F32 { (0.5 - amount) * F32(cell_miles) * 1.4 }
 
 fn zone(distance: F32, hatching: F32, lens: Lens) -> F32 {
   outline = lens.cover(abs(distance) - min(lens.scale * 0.6, 5))

@@ -45,6 +45,7 @@ pub fn Scene.draw(
     routes.draw(edit pass, world.shipping, lens, time)
     whales.draw(edit pass, world.whales, lens)
     wakes.draw(edit pass, world.traffic.vessels, lens)
+    whales.draw_alarms(edit pass, world.risk.alarms, world.whales, lens)
     ships.draw_ports(edit pass, lens)
     ships.draw(edit pass, world.traffic.vessels, lens)
   })

@@ -7,11 +7,13 @@ import shading {
   srgb, vec2,
 }
 import ../sea/curves { distance_to_segment }
+import ../sea/risk { Alarm, alarm_hours }
 import ../sea/whales { Species, Whale }
 import ./lens { Lens }
 
 const plankton = srgb(0x4f9fd8)
 const depths = srgb(0x2a6c9c)
+const warning = srgb(0xff7cc4)
 const spray = srgb(0xf2fbff)
 
 // `girth` and `flipper` are in half lengths of the whale.
@@ -95,15 +97,19 @@ fn Figure.color_at(self, place: Vec2, lens: Lens) -> Rgba {
   x = offset.dot(@forward)
   sway = (x - 0.3).powi(2) * (@bend * 0.2 + sin(@stroke + x * 2) * 0.045)
   at = vec2(x, abs(offset.dot(@forward.perpendicular()) - sway))
-  cover = lens.cover(min(@trunk(at), min(@flukes(at), @flippers(at))) * @build.half_length)
+  outside = min(@trunk(at), min(@flukes(at), @flippers(at)))
+  cover = lens.cover(outside * @build.half_length)
 
   risen = smoothstep(-0.7, 0.8, cos((@breath - 0.12) * tau))
   back = saturate(-@trunk(at) / @build.girth)
   mottle = noise(vec2(x, offset.dot(@forward.perpendicular())) * 9)
   skin = depths.mix(@skin * (0.6 + back * 0.55 + mottle * 0.15), 0.3 + risen * 0.7)
   blow = @blow(offset - @forward * 0.55)
-  alpha = max(cover * mix(0.75, 1, risen), blow)
-  skin.mix(spray, blow / max(alpha, 0.001)).with_alpha(alpha)
+
+  // A dark edge keeps the whale from being lost against the shading under it.
+  shadow = smoothstep(0.16, 0, outside) * 0.6
+  alpha = max(max(cover * mix(0.85, 1, risen), shadow), blow)
+  (depths * 0.1).mix(skin, cover).mix(spray, blow / max(alpha, 0.001)).with_alpha(alpha)
 }
 
 // These three give the distance to the edge of a part, on one side of the body.
@@ -131,4 +137,19 @@ fn Figure.blow(self, from_blowhole: Vec2) -> F32 {
   puff = exp(-(distance / (0.05 + age * 0.25)).powi(2)) * (1 - age)
   ring = smoothstep(0.05, 0, abs(distance - age.sqrt() * 0.75)) * (1 - age) * 0.45
   max(puff, ring) * saturate(age * 10)
+}
+
+// A ring spreads from a whale that a fast ship has only just missed.
+pub fn draw_alarms(edit pass: g.RenderPass, alarms: [Alarm], whales: [Whale], lens: Lens) {
+  radius = 75 * lens.enlargement()
+  pass.draw_quads(
+    gpu.Buffer.of(alarms.map(alarm => (whales[alarm.whale].at, alarm.age / alarm_hours))),
+    :alpha,
+    ((at, _)) => Quad.square(at, radius * 1.1),
+    (pixel, ring) => {
+      (at, age) = ring
+      distance = abs((pixel.position_2d() - at).length() - radius * (0.25 + age.sqrt() * 0.75))
+      warning.with_alpha(lens.cover(distance - lens.scale * 0.8) * (1 - age).powi(2))
+    },
+  )
 }

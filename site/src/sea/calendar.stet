@@ -3,11 +3,12 @@ import ../rules/course { hour }
 import ../rules/timetable { week }
 import ../rules/voyage { Time }
 
-pub const year_weeks = 16
+pub const year_weeks = 24
+pub const day = 24 * hour
 
 // The clock starts at midwinter, and the ships and whales have this long to spread out before
 // anyone is watching.
-pub const opening = 4 * week
+pub const opening = 5 * week
 
 pub fn hours_in(seconds: Int) -> F32 { F32(seconds) / F32(hour) }
 

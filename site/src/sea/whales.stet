@@ -5,6 +5,8 @@ import ./geography { cell_at }
 import ./pathfinding { cheapest_path }
 import ./traffic { turn_between }
 
+const turning_miles = 32
+
 // `lateness` is the part of a year by which the herd trails the seasons.
 pub table Species | label: Str        | count: Size | lateness: F32 {
   gray            | "gray whales"     | 12          | -0.05
@@ -63,8 +65,8 @@ pub fn swim(edit whales: List<Whale>, soundings: [F32], years: F32, hours: F32) 
     to_goal = whale.next_mark(goal, soundings) - whale.at
     wish =
       to_goal / max(to_goal.length(), 130) + whale.elbow_room(places) + whale.seaward(soundings)
-    whale.steer(wish, hours)
     knots = mix(1.7, 5, smoothstep(70, 320, (goal - whale.at).length()))
+    whale.steer(wish, knots, hours)
     whale.stroke = (whale.stroke + (0.2 + knots * 0.09) * hours) % (tau * 100)
 
     // A whale that has run out of water turns on the spot until it finds some.
@@ -118,8 +120,9 @@ fn Whale.seaward(self, soundings: [F32]) -> Vec2 {
   vec2(slope[0], slope[1]).normalize_or_zero() * (nearness * 1.6)
 }
 
-fn Whale.steer(edit self, wish: Vec2, hours: F32) {
+// It turns faster as it swims faster, or a hurrying whale would swing wide of its marks.
+fn Whale.steer(edit self, wish: Vec2, knots: F32, hours: F32) {
   turn = turn_between(@heading, wish.y.atan2(wish.x)).clamp(-1, 1)
   @bend = mix(@bend, turn, saturate(hours / 4))
-  @heading = (@heading + @bend * 0.07 * hours) % tau
+  @heading = (@heading + @bend * knots * hours / turning_miles) % tau
 }

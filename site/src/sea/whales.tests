@@ -1,3 +1,4 @@
+import ./calendar { year_weeks }
 import ./geography { offshore, soundings }
 
 fn middle(whales: [Whale], species: Species) -> Vec2 {
@@ -11,7 +12,7 @@ fn middle(whales: [Whale], species: Species) -> Vec2 {
 
 test "for three years, the herds go north in summer and south in winter, and never strand" {
   depths = soundings()
-  year_hours = 16 * 168
+  year_hours = year_weeks * 168
   var whales = herds()
   for hour in 1..=3 * year_hours {
     years = F32(hour) / F32(year_hours)

@@ -7,17 +7,21 @@ import ./geography
 import ./lines { Line }
 import ./marks { Marks }
 import ./navigator { Navigator }
+import ./risk { Risk }
 import ./traffic { Traffic }
 import ./whales { Whale, herds, swim }
 
 // Things that steer or turn go wrong if they're moved by much more than this at once.
 const longest_step = hour
 
+// `unguarded` is the same services on a blank chart. It's never seen, and is only for comparison.
 pub type World {
   soundings: List<F32>,
   navigator: Navigator,
   pub readonly marks: Marks = Marks(),
   pub readonly shipping: Shipping,
+  pub readonly unguarded: Shipping,
+  pub readonly risk: Risk = Risk(),
   pub readonly traffic: Traffic,
   pub readonly whales: List<Whale>,
 }
@@ -30,7 +34,15 @@ pub fn World.new() -> World {
     shipping.add_service(passages, Line.all[i].usual_weeks, Line.all[i].first_hour * hour)
   }
 
-  var world = World { soundings, navigator, shipping, traffic: Traffic(), whales: herds() }
+  var world = World {
+    soundings,
+    navigator,
+    shipping,
+    unguarded: shipping,
+    traffic: Traffic(),
+    whales: herds(),
+  }
+
   world.advance(opening)
   world
 }
@@ -48,7 +60,9 @@ pub fn World.advance(edit self, seconds: Size) {
 
 fn World.step(edit self, seconds: Size) {
   @shipping.advance(seconds)
+  @unguarded.advance(seconds)
   hours = hours_in(seconds)
   @traffic.follow(@shipping, hours)
   swim(edit @whales, @soundings, years_at(@shipping.now), hours)
+  @risk.record(@shipping, @unguarded, @whales, hours)
 }
