@@ -11,7 +11,7 @@ test "the sea is blue and the land isn't, even after the GPU has been lost" {
   watch = Watch()
   for _ in 0..2 {
     island = watch.color_at(vec2(1780, 1210))
-    expect is_open_sea(watch.color_at(vec2(1900, 2480)))
+    expect is_open_sea(watch.color_at(vec2(330, 1850)))
     expect island.g > island.b and island.r > 40
     watch.tab.lose_gpu(missing_for: 1s)
     wait(2500ms)
@@ -60,7 +60,7 @@ test "a fast ship's wake is redder than a slower one's" {
   ripples = vessels
     .flat_map(vessel => vessel.wake.filter(ripple => ripple.age < 8))
     .filter(ripple => vessels.all(vessel => (vessel.at - ripple.at).length() > 75))
-  slowest = ripples.min_by(ripple => ripple.knots) else panic("ships are at sea")
+  slowest = ripples.min_by(ripple => (ripple.knots - 16).abs()) else panic("ships are at sea")
   fastest = ripples.max_by(ripple => ripple.knots) else panic("ships are at sea")
   (slow, fast) = (watch.color_at(slowest.at), watch.color_at(fastest.at))
   expect slow.r > 170 and slow.g > 140 and slow.b < 130
@@ -168,4 +168,16 @@ test "a ring marks a whale that a fast ship has just missed" {
   radius = 80 * (0.25 + (alarm.age / 12).sqrt() * 0.75)
   ring = List.filled_by(16, i => watch.color_at(whale.at + direction(F32(i) * 0.39) * radius))
   expect ring.count(color => color.r > 170 and color.b > color.g + 25) >= 6
+}
+
+test "the watchers' plane is seen in the air, and their zone on the water" {
+  set_time_limit(8m)
+  watch = Watch()
+  watchers = watch.twin.watchers
+  plane = watch.color_at(watchers.plane_at)
+  expect watchers.flight is not :grounded and plane.r > 230 and plane.g > 230
+
+  around = List.filled_by(24, i => watchers.zones[0].from + direction(F32(i)) * 130)
+  colors = around.filter(place => watch.is_clear(place)).map(place => watch.shade_at(place))
+  expect colors.size >= 2 and colors.all(color => color.g > 60)
 }

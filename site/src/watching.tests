@@ -80,10 +80,9 @@ pub fn Watch.draw(edit self, tool: Tool, from: Vec2, to: Vec2) {
   @point_at(to)
   @tab.pointer_up()
 
-  var stroke = Stroke(pen_of(tool), from, brush_radius(@lens())), marks = @twin.marks
+  var stroke = Stroke(pen_of(tool), from, brush_radius(@lens()))
   stroke.extend(to)
-  marks.apply(stroke)
-  @twin.set_marks(marks)
+  @twin.apply(stroke)
 }
 
 // The mean color of a few pixels in a row, which evens out hatching and ripples.

@@ -7,6 +7,7 @@ import ../sea/world { World }
 import ./lanes
 import ./lens { Lens, chart_size }
 import ./overlay
+import ./plane
 import ./routes
 import ./ships
 import ./terrain { Terrain }
@@ -48,6 +49,7 @@ pub fn Scene.draw(
     whales.draw_alarms(edit pass, world.risk.alarms, world.whales, lens)
     ships.draw_ports(edit pass, lens)
     ships.draw(edit pass, world.traffic.vessels, lens)
+    plane.draw(edit pass, world.watchers, lens)
   })
 }
 

@@ -17,11 +17,11 @@ pub table Port | label: Str   | town: Vec2       | berth: Vec2 {
 // `stay` is the hours in each port, and `first_hour` is when in the week a round trip begins.
 pub table Line | label: Str  | color: u32 | usual_weeks: Size | stay: Size | first_hour: Size {
   aurora       | "Aurora"    | 0x6fb4ff   | 2                 | 26         | 10
-  meridian     | "Meridian"  | 0xffd45e   | 2                 | 18         | 58
+  meridian     | "Meridian"  | 0xffd45e   | 2                 | 22         | 58
   monsoon      | "Monsoon"   | 0xff8f6b   | 2                 | 18         | 106
   albatross    | "Albatross" | 0xf2f2ea   | 3                 | 44         | 82
   zephyr       | "Zephyr"    | 0x8fe07a   | 3                 | 48         | 34
-  clipper      | "Clipper"   | 0xff8fc0   | 2                 | 38         | 130
+  clipper      | "Clipper"   | 0xff8fc0   | 2                 | 47         | 130
   petrel       | "Petrel"    | 0xb49cff   | 4                 | 46         | 154
 }
 
@@ -31,11 +31,11 @@ pub data Call { port: Port, load: Size }
 pub fn Line.calls(self) -> List<Call> {
   calls: List<(Port, Size)> = match self {
     :aurora => [(:kittiwake, 125), (:norhaven, 75)]
-    :meridian => [(:merrow, 120), (:halfway, 105), (:ansel, 80)]
+    :meridian => [(:merrow, 112), (:halfway, 105), (:ansel, 92)]
     :monsoon => [(:saltmarch, 85), (:coralie, 90), (:tamarind, 115)]
     :albatross => [(:tamarind, 130), (:halfway, 115), (:kittiwake, 75)]
     :zephyr => [(:saltmarch, 80), (:norhaven, 100), (:skerry, 125)]
-    :clipper => [(:norhaven, 120), (:ansel, 110), (:tamarind, 80)]
+    :clipper => [(:norhaven, 112), (:ansel, 108), (:tamarind, 92)]
     :petrel => [(:skerry, 120), (:merrow, 90), (:tamarind, 115), (:coralie, 75)]
   }
 

@@ -58,6 +58,15 @@ pub fn herds() -> List<Whale> {
   }))
 }
 
+pub fn middle_of_herd(whales: [Whale], species: Species) -> Vec2 {
+  var sum = Vec2.zero()
+  for whale in whales {
+    if whale.species == species { sum += whale.at }
+  }
+
+  sum / F32(species.count)
+}
+
 pub fn swim(edit whales: List<Whale>, soundings: [F32], years: F32, hours: F32) {
   places = whales.map(whale => whale.at)
   for edit whale in whales {

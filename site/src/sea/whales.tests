@@ -1,15 +1,6 @@
 import ./calendar { year_weeks }
 import ./geography { offshore, soundings }
 
-fn middle(whales: [Whale], species: Species) -> Vec2 {
-  var sum = Vec2.zero()
-  for whale in whales {
-    if whale.species == species { sum += whale.at }
-  }
-
-  sum / F32(species.count)
-}
-
 test "for three years, the herds go north in summer and south in winter, and never strand" {
   depths = soundings()
   year_hours = year_weeks * 168
@@ -24,8 +15,8 @@ test "for three years, the herds go north in summer and south in winter, and nev
     }
 
     for species in Species.all {
-      if hour % year_hours == 0 { expect middle(whales, species).y > 1600 }
-      if hour % year_hours == year_hours / 2 { expect middle(whales, species).y < 1000 }
+      if hour % year_hours == 0 { expect middle_of_herd(whales, species).y > 1600 }
+      if hour % year_hours == year_hours / 2 { expect middle_of_herd(whales, species).y < 1000 }
     }
   }
 }

@@ -5,14 +5,16 @@ import ../rules/shipping { Shipping }
 import ./calendar { hours_in, opening, years_at }
 import ./geography
 import ./lines { Line }
-import ./marks { Marks }
+import ./marks { Marks, Stroke }
 import ./navigator { Navigator }
 import ./risk { Risk }
 import ./traffic { Traffic }
+import ./watchers { Watchers }
 import ./whales { Whale, herds, swim }
 
 // Things that steer or turn go wrong if they're moved by much more than this at once.
 const longest_step = hour
+const watchers_start = 72 * hour
 
 // `unguarded` is the same services on a blank chart. It's never seen, and is only for comparison.
 pub type World {
@@ -24,9 +26,10 @@ pub type World {
   pub readonly risk: Risk = Risk(),
   pub readonly traffic: Traffic,
   pub readonly whales: List<Whale>,
+  pub readonly watchers: Watchers,
 }
 
-pub fn World.new() -> World {
+pub fn World.new(has_watchers: Bool = true) -> World {
   soundings = geography.soundings()
   navigator = Navigator(soundings)
   var shipping = Shipping(Chart.blank())
@@ -41,16 +44,36 @@ pub fn World.new() -> World {
     unguarded: shipping,
     traffic: Traffic(),
     whales: herds(),
+    watchers: Watchers(false),
   }
 
-  world.advance(opening)
+  // The watchers start late, so that their first zone is in place and the second is on its way.
+  world.advance(opening - watchers_start)
+  world.set_watchers(has_watchers)
+  world.advance(watchers_start)
   world
 }
 
-// Every service and every ship plans again at once.
 pub fn World.set_marks(edit self, take marks: Marks) {
   @marks = marks
-  chart = marks.to_chart()
+  @publish_chart()
+}
+
+pub fn World.apply(edit self, stroke: Stroke) {
+  @marks.apply(stroke)
+  if stroke.pen is :eraser { @watchers.erase(stroke) }
+  @publish_chart()
+}
+
+pub fn World.set_watchers(edit self, is_on_duty: Bool) {
+  @watchers.set_on_duty(is_on_duty)
+  @publish_chart()
+}
+
+// Every service and every ship plans again at once.
+fn World.publish_chart(edit self) {
+  var chart = @marks.to_chart()
+  @watchers.mark(edit chart)
   if chart != @shipping.chart { @shipping.rechart(chart, @navigator.propose(chart)) }
 }
 
@@ -65,4 +88,8 @@ fn World.step(edit self, seconds: Size) {
   @traffic.follow(@shipping, hours)
   swim(edit @whales, @soundings, years_at(@shipping.now), hours)
   @risk.record(@shipping, @unguarded, @whales, hours)
+
+  zones = copy @watchers.zones
+  @watchers.step(@whales, @risk.stains, @shipping.now, hours)
+  if @watchers.zones != zones { @publish_chart() }
 }

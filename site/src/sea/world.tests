@@ -1,12 +1,12 @@
 import shading { Vec2, vec2 }
 import ../rules/timetable { Way }
-import ./marks { Pen, Stroke }
+import ./marks { Pen }
+import ./risk { Tally }
 
 fn draw(edit world: World, pen: Pen, from: Vec2, to: Vec2, radius: F32 = 120) {
-  var stroke = Stroke(pen, from, radius), marks = world.marks
+  var stroke = Stroke(pen, from, radius)
   stroke.extend(to)
-  marks.apply(stroke)
-  world.set_marks(marks)
+  world.apply(stroke)
 }
 
 fn ways(world: World, line: Line) -> List<Way> {
@@ -14,7 +14,7 @@ fn ways(world: World, line: Line) -> List<Way> {
 }
 
 test "with no zones, each line runs its usual fleet at between 15 and 21 knots" {
-  world = World()
+  world = World(has_watchers: false)
   for i, service in world.shipping.services {
     timetable = service.plan.timetable
     expect service.fleet.size == Line.all[i].usual_weeks
@@ -23,7 +23,7 @@ test "with no zones, each line runs its usual fleet at between 15 and 21 knots" 
 }
 
 test "each ship is seen where the rules have it" {
-  var world = World()
+  var world = World(has_watchers: false)
   for _ in 0..30 {
     world.advance(7 * hour + 13)
     expect world.traffic.vessels.size == 18
@@ -35,14 +35,14 @@ test "each ship is seen where the rules have it" {
 }
 
 test "a service goes round a small zone" {
-  var world = World()
+  var world = World(has_watchers: false)
   draw(edit world, :zone(:slow), vec2(1100, 560), vec2(1400, 560))
   expect ways(world, :aurora) == [:detour, :detour]
   expect world.shipping.services[Int(Line.aurora)].fleet.size == 2
 }
 
 test "a zone that can't be avoided is crossed slowly, and a wide one takes another ship" {
-  var world = World()
+  var world = World(has_watchers: false)
   draw(edit world, :zone(:slow), vec2(1300, 0), vec2(1300, 2560), radius: 60)
   expect world.shipping.services[Int(Line.aurora)].fleet.size == 2
   draw(edit world, :zone(:slow), vec2(1300, 0), vec2(1300, 2560), radius: 350)
@@ -53,9 +53,41 @@ test "a zone that can't be avoided is crossed slowly, and a wide one takes anoth
 }
 
 test "a service takes a lane that's near its way, and not one that's far off" {
-  var world = World()
+  var world = World(has_watchers: false)
   draw(edit world, :lane, vec2(800, 1500), vec2(1400, 1500))
   expect ways(world, :aurora) == [:direct, :direct]
   draw(edit world, :lane, vec2(900, 760), vec2(2000, 760))
   expect ways(world, :aurora) == [:lane, :lane]
+}
+
+test "left alone for a year, the watchers keep up to two zones, over whales, and cut the risk" {
+  var world = World(), declared = 0, year = Tally {}
+  for _ in 0..calendar.year_weeks * 7 {
+    before = copy world.watchers.zones
+    world.advance(calendar.day)
+    year += world.risk.days[world.risk.days.size - 2]
+    expect world.watchers.zones.size <= 2
+    for zone in world.watchers.zones.filter(zone => not before.has(zone)) {
+      declared += 1
+      herd = world.whales.filter(whale => whale.species == zone.species)
+      inside =
+        herd.count(whale => world.shipping.chart.limits[geography.cell_at(whale.at)] == :slow)
+      expect inside * 2 >= herd.size
+    }
+  }
+
+  expect declared >= 10
+  expect 0.3 < year.actual / year.unguarded < 0.8
+}
+
+test "a watchers' zone goes when it's erased, and all go when they're stood down" {
+  var world = World()
+  world.advance(4 * calendar.day)
+  expect world.watchers.zones.size == 2
+  draw(edit world, :eraser, world.watchers.zones[0].from, world.watchers.zones[0].from, radius: 30)
+  expect world.watchers.zones.size == 1
+
+  world.set_watchers(false)
+  world.advance(4 * calendar.day)
+  expect world.shipping.chart == Chart.blank() and world.watchers.flight is :grounded
 }

@@ -16,9 +16,9 @@ pub fn pass_time(seconds: F64) {
 }
 
 pub fn finish(stroke: Stroke) {
-  var marks = @world.marks
-  @history.change(edit marks, it => it.apply(stroke))
-  @world.set_marks(marks)
+  before = copy @world.marks
+  @world.apply(stroke)
+  if @world.marks != before { @history.record(before) }
 }
 
 pub fn clear() {
