@@ -7,6 +7,7 @@
   --font-heading: "Iowan Old Style", Palatino, Georgia, serif;
   --night: #08131f;
   --glass: #08131fd9;
+  --risk: #ff6cba;
   --edge: #ffffff1f;
 
   /* The colors of wakes at 10, 14, 18 and 22 knots, as in draw/wakes.stet. */
@@ -17,7 +18,11 @@
 }
 
 html, body { height: 100%; overflow: hidden; background: var(--night); }
-main { position: fixed; inset: 0; display: grid; }
+main { position: fixed; inset: 0; display: grid; grid-template-columns: 1fr 320px; }
 .ocean { position: relative; overflow: hidden; }
 canvas { position: absolute; width: 100%; height: 100%; touch-action: none; cursor: crosshair; }
 .no-gpu { position: absolute; inset: 45% 0 auto; text-align: center; }
+
+@media (max-width: 760px) and (orientation: portrait) {
+  main { grid-template: 58% 42% / 100%; }
+}

@@ -6,6 +6,7 @@ import shading { vec2 }
 import widgets/tooltips { Tooltips }
 import ./draw/scene { Scene }
 import ./ui/hand
+import ./ui/panel { Panel }
 import ./ui/session
 import ./ui/toolbar { Toolbar }
 
@@ -63,6 +64,7 @@ view Page() {
       if @has_gpu == false { <p class="no-gpu">"This page needs WebGPU."</p> }
       <Toolbar/>
     </div>
+    <Panel/>
     <Tooltips/>
   </main>
 }

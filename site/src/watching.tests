@@ -15,9 +15,9 @@ const frame_seconds = 2520
 
 pub data Watch { tab: BrowserTab, twin: World }
 
-pub fn Watch.new() -> Watch {
+pub fn Watch.new(has_gpu: Bool = true) -> Watch {
   tab = open_blank_tab()
-  tab.add_gpu()
+  if has_gpu { tab.add_gpu() }
   tab.resize(1216, 640)
   tab.set_frame_rate(10)
   tab.visit("/")

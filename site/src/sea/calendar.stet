@@ -13,3 +13,19 @@ pub const opening = 5 * week
 pub fn hours_in(seconds: Int) -> F32 { F32(seconds) / F32(hour) }
 
 pub fn years_at(now: Time) -> F32 { F32(F64(now) / F64(year_weeks * week)) }
+
+// Such as "Spring, week 2, Friday". Midwinter is in the middle of winter's weeks.
+pub fn date_at(now: Time) -> Text {
+  season_weeks = year_weeks / 4
+  weeks = now / week + season_weeks / 2
+  season = ["Winter", "Spring", "Summer", "Autumn"][weeks / season_weeks % 4]
+  "{season}, week {weeks % season_weeks + 1}, {weekday_at(now)}"
+}
+
+pub fn weekday_at(time: Int) -> Text {
+  ["Monday", "Tuesday", "Wednesday", "Thursday", "Friday", "Saturday", "Sunday"][time / day % 7]
+}
+
+expect date_at(0) == "Winter, week 4, Monday"
+expect date_at(4 * week + 4 * day) == "Spring, week 2, Friday"
+expect date_at(21 * week - 1) == "Autumn, week 6, Sunday"

@@ -3,13 +3,27 @@ import extra/undo
 import ../rules/course { hour }
 import ../sea/marks { Marks, Stroke }
 import ../sea/world { World }
+import ./summary { Summary }
 
 const hours_a_second = 7.0
 
 pub var world = World()
 var history = undo.History<Marks>.new(max_steps: 100)
 
+pub var summary = Summary.of(@world)
+
 pub live can_undo = @history.can_undo()
+pub live has_watchers = @world.watchers.is_on_duty
+
+// The world changes on every frame, which is more often than anyone can read about it.
+task keep_figures_fresh {
+  loop {
+    await sleep(200ms)
+    @summary = Summary.of(@world)
+  }
+}
+
+pub fn set_watchers(is_on_duty: Bool) { @world.set_watchers(is_on_duty) }
 
 pub fn pass_time(seconds: F64) {
   @world.advance((seconds * hours_a_second * F64(hour)).round().to_int_clamped(0, 100 * hour))

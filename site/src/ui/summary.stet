@@ -1,0 +1,43 @@
+// The figures for the whole ocean, each set against a sea with no zones or lanes.
+import ../rules/shipping { Shipping }
+import ../sea/calendar { date_at, day }
+import ../sea/risk { Tally, total }
+import ../sea/world { World }
+
+// The changes are percentages. `weeks` has the risk for each week, from the oldest.
+pub data Summary {
+  date: Text,
+  risk_change: Int,
+  fuel_change: Int,
+  ships: Int,
+  extra_ships: Int,
+  weeks: List<Tally>,
+}
+
+pub fn Summary.of(world: World) -> Summary {
+  fuel = F64(fuel_tonnes(world.shipping)) / F64(fuel_tonnes(world.unguarded))
+
+  // The tallies run up to today, so the first week may have lost some of its days.
+  days = world.risk.days
+  days_this_week = world.shipping.now / day % 7 + 1
+  Summary {
+    date: date_at(world.shipping.now),
+    risk_change: world.risk.percent_change(),
+    fuel_change: ((fuel - 1) * 100).round().to_int_clamped(),
+    ships: ships(world.shipping),
+    extra_ships: ships(world.shipping) - ships(world.unguarded),
+    weeks: days[(days.size - days_this_week) % 7..].chunks(7).map(week => total(week)),
+  }
+}
+
+fn fuel_tonnes(shipping: Shipping) -> Int {
+  shipping.services.sum(service => service.plan.timetable.fuel_tonnes())
+}
+
+fn ships(shipping: Shipping) -> Int { shipping.services.sum(service => service.fleet.size) }
+
+pub fn Summary.meets_aim(self) -> Bool { @risk_change <= -75 and @extra_ships <= 2 }
+
+pub fn signed_percent(percent: Int) -> Text {
+  if percent > 0 { "+{percent}%" } else if percent < 0 { "−{-percent}%" } else { "0%" }
+}
