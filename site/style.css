@@ -18,6 +18,7 @@
 }
 
 html, body { height: 100%; overflow: hidden; background: var(--night); }
+main.dark { --background: var(--night); background: var(--night); }
 main { position: fixed; inset: 0; display: grid; grid-template-columns: 1fr 320px; }
 .ocean { position: relative; overflow: hidden; }
 canvas { position: absolute; width: 100%; height: 100%; touch-action: none; cursor: crosshair; }

@@ -181,3 +181,17 @@ test "the watchers' plane is seen in the air, and their zone on the water" {
   colors = around.filter(place => watch.is_clear(place)).map(place => watch.shade_at(place))
   expect colors.size >= 2 and colors.all(color => color.g > 60)
 }
+
+test "a chosen service's route is a solid line, and the track that it turned down is dashed" {
+  set_time_limit(8m)
+  var watch = Watch()
+  watch.draw(:slow, vec2(1100, 560), vec2(1400, 560))
+  watch.tab.click("Aurora")
+  watch.run(1)
+  plan = watch.twin.shipping.services[Int(Line.aurora)].plan
+  taken =
+    plan.timetable.route[0].course.points()[24..36].map(point => watch.color_at(place_of(point)))
+  direct = plan.routes[0][0].course.points()[24..36].map(point => watch.color_at(place_of(point)))
+  expect taken.all(color => color.r > 200 and color.b < 110)
+  expect 2 <= direct.count(color => color.r > 110 and color.b > 130) <= 10
+}

@@ -24,3 +24,27 @@ test "the figures follow the chart, and the watchers can be stood down" {
   expect watch.tab.count(css(".history .actual")) == 6
   expect watch.tab.is_visible("Can you cut the risk by 75%, and add two ships at most?")
 }
+
+test "a service opens to show its legs, and the routes that it compared, cheapest first" {
+  set_time_limit(4m)
+  var watch = Watch(has_gpu: false)
+  watch.draw(:slow, vec2(1100, 560), vec2(1400, 560))
+  watch.tab.click("Aurora")
+  watch.run_unseen(3)
+  expect watch.tab.texts(css(".open .heading > :not(svg)")) == ["Aurora", "detour", "2 ships"]
+  expect watch.tab.texts(css(".services b")).size == 7
+
+  plan = watch.twin.shipping.services[0].plan
+  hours = plan.timetable.hours
+  expect hours.sum() == 2 * 168 - 2 * 26
+  expect watch.tab.texts(css(".legs td:nth-child(1)")) == ["Norhaven", "Kittiwake"]
+  expect watch.tab.texts(css(".legs td:nth-child(3)")) == hours.map(count => "{count}")
+
+  costs = plan.prices.filter_map(price => price).sorted().map(price => "${(price + 500) / 1000}k")
+  expect costs.size == 3
+  expect watch.tab.texts(css(".routes td:nth-child(3)")) == costs + ["too slow"]
+  expect watch.tab.texts(css(".routes td:nth-child(1) .taken")) == ["detour, detour"]
+
+  watch.tab.click("Aurora")
+  expect watch.tab.count(css(".details")) == 0
+}

@@ -2,6 +2,7 @@
 import browser
 import graphics as g
 import shading { Rgb, Rgba, Vec2, black, smoothstep }
+import ../sea/lines { Line }
 import ../sea/marks { Stroke }
 import ../sea/world { World }
 import ./lanes
@@ -16,7 +17,7 @@ import ./water
 import ./whales
 
 // What the person is looking at, and what they're in the middle of drawing.
-pub data Viewpoint { lens: Lens, stroke: Stroke? }
+pub data Viewpoint { lens: Lens, stroke: Stroke?, selected: Line? }
 
 // All that's kept on the GPU. It can be made again at any time, so a lost GPU loses nothing.
 // `time` is in seconds of watching, and goes on while the world is paused.
@@ -43,7 +44,7 @@ pub fn Scene.draw(
     )
     whales.draw_grounds(edit pass, world.whales, time)
     lanes.draw(edit pass, world.marks.lanes + drafted_lanes(view.stroke), lens)
-    routes.draw(edit pass, world.shipping, lens, time)
+    routes.draw(edit pass, world.shipping, view.selected, lens, time)
     whales.draw(edit pass, world.whales, lens)
     wakes.draw(edit pass, world.traffic.vessels, lens)
     whales.draw_alarms(edit pass, world.risk.alarms, world.whales, lens)

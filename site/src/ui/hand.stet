@@ -25,7 +25,9 @@ pub var tool = Tool.slow
 pub var stroke: Stroke? = none
 pub var lens = Lens.fitting(vec2(1, 1))
 
-pub fn viewpoint() -> Viewpoint { Viewpoint { lens: @lens, stroke: @stroke } }
+pub fn viewpoint() -> Viewpoint {
+  Viewpoint { lens: @lens, stroke: @stroke, selected: session.selected }
+}
 
 pub fn pick_up(chosen: Tool) { @tool = chosen }
 

@@ -1,5 +1,6 @@
 // The panel beside the chart, which says how the whales and the shipping lines are faring.
 import ../sea/risk { Tally }
+import ./services { Services }
 import ./session
 import ./summary { Summary, signed_percent }
 
@@ -10,6 +11,7 @@ pub view Panel() {
       <p class="date">{session.summary.date}</p>
     </header>
     <Figures summary={session.summary}/>
+    <Services/>
     <label class="watchers">
       <input
         type="checkbox"
@@ -56,6 +58,7 @@ view Figures(summary: Summary) {
 view RiskByWeek(weeks: List<Tally>) {
   tallest = weeks.map(week => F64(max(week.actual, week.unguarded))).max() else 0.0
   scale = 30 / max(tallest, 1)
+
   <svg
     class="history"
     viewBox="0 -30 120 30"

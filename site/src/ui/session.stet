@@ -1,8 +1,10 @@
 // The world that's being watched, and what the person has done to it.
 import extra/undo
 import ../rules/course { hour }
+import ../sea/lines { Line }
 import ../sea/marks { Marks, Stroke }
 import ../sea/world { World }
+import ./schedule { Schedule }
 import ./summary { Summary }
 
 const hours_a_second = 7.0
@@ -11,6 +13,8 @@ pub var world = World()
 var history = undo.History<Marks>.new(max_steps: 100)
 
 pub var summary = Summary.of(@world)
+pub var schedules = schedules_of(@world)
+pub var selected: Line? = none
 
 pub live can_undo = @history.can_undo()
 pub live has_watchers = @world.watchers.is_on_duty
@@ -20,8 +24,15 @@ task keep_figures_fresh {
   loop {
     await sleep(200ms)
     @summary = Summary.of(@world)
+    @schedules = schedules_of(@world)
   }
 }
+
+fn schedules_of(shown: World) -> List<Schedule> {
+  Line.all.map(line => Schedule.of(line, shown.shipping.services[Int(line)], shown.shipping.now))
+}
+
+pub fn select(line: Line?) { @selected = line }
 
 pub fn set_watchers(is_on_duty: Bool) { @world.set_watchers(is_on_duty) }
 

@@ -1,0 +1,39 @@
+import ../rules/passage { Passage, Track }
+import ../rules/samples { banded, eastward }
+
+// Each leg is 2,400 miles, of which 192 are slow. The way out has a detour of 3,520 miles.
+fn aurora(now: Time) -> Schedule {
+  direct = Track { way: :direct, points: eastward(75) }
+  passages = [
+    Passage {
+      tracks: [direct, Track { way: :detour, points: eastward(110) }],
+      load: 100,
+      stay: 24,
+    },
+    Passage { tracks: [direct], load: 100, stay: 24 },
+  ]
+
+  Schedule.of(:aurora, Service(passages, 2, 0, banded(10, 15, :slow)), now)
+}
+
+test "each leg shows its day, its hours and its speed" {
+  expect aurora(0).legs == [
+    LegRow { label: "Norhaven", leaves: "Mon", hours: 144, spare: 24, knots: "17.7" },
+    LegRow { label: "Kittiwake", leaves: "Mon", hours: 144, spare: 24, knots: "17.7" },
+  ]
+}
+
+test "the spans change speed at the zone, and leave a gap for each port" {
+  spans = aurora(0).spans
+  expect spans.map(span => span.knots.to_fixed(0)) == ["18", "10", "18", "18", "10", "18"]
+  expect spans.map(span => span.from.to_fixed(0)) == ["0", "16", "35", "168", "184", "203"]
+}
+
+test "a route that misses its port times has no cost" {
+  expect aurora(0).routes == [
+    RouteRow { ways: "direct, direct", miles: 4800, cost: 514, is_taken: true },
+    RouteRow { ways: "detour, direct", miles: 5920, cost: none, is_taken: false },
+  ]
+}
+
+expect aurora(50 * hour).ship_hours.map(hours => hours.to_fixed(0)) == ["50", "0"]
