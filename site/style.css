@@ -18,10 +18,12 @@
 }
 
 html, body { height: 100%; overflow: hidden; background: var(--night); }
-main.dark { --background: var(--night); background: var(--night); }
+main.dark { --background: var(--night); --card: var(--night); background: var(--night); }
 main { position: fixed; inset: 0; display: grid; grid-template-columns: 1fr 320px; }
 .ocean { position: relative; overflow: hidden; }
 canvas { position: absolute; width: 100%; height: 100%; touch-action: none; cursor: crosshair; }
+canvas.looking { cursor: grab; }
+.zoom { position: absolute; top: 3.4rem; right: 0.25rem; width: 10rem; }
 .no-gpu { position: absolute; inset: 45% 0 auto; text-align: center; }
 
 @media (max-width: 760px) and (orientation: portrait) {

@@ -3,9 +3,12 @@ import browser
 import gpu
 import graphics
 import shading { vec2 }
+import extra/gestures
+import extra/zoomable/buttons
 import widgets/tooltips { Tooltips }
 import ./draw/scene { Scene }
 import ./ui/hand
+import ./ui/labels { Labels }
 import ./ui/panel { Panel }
 import ./ui/session
 import ./ui/toolbar { Toolbar }
@@ -58,11 +61,23 @@ view Page() {
         on.mount={@screen = element}
         on.pointerdown={hand.press(event)}
         on.pointermove={hand.move(event)}
-        on.pointerup={hand.lift()}
-        on.pointercancel={hand.cancel()}
+        on.pointerup={hand.lift(event)}
+        on.pointercancel={hand.cancel(event)}
+        on.pointerleave={hand.leave()}
+        on.contextmenu={event.prevent_default()}
+        on.wheel.prevent={hand.follow(gestures.wheel(event, always_zooms: true))}
+        class.looking={hand.tool is :look}
       ></canvas>
       if @has_gpu == false { <p class="no-gpu">"This page needs WebGPU."</p> }
+      if @has_gpu == true { <Labels/> }
       <Toolbar/>
+      <div class="zoom">
+        <buttons.Buttons
+          can_zoom_in={hand.lens.can_zoom_in()}
+          can_zoom_out={hand.lens.can_zoom_out()}
+          on.zoom={hand.zoom(value)}
+        />
+      </div>
     </div>
     <Panel/>
     <Tooltips/>

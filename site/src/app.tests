@@ -1,8 +1,8 @@
 import shading { Vec2, direction }
-import test_tabs { open_tab, wait }
+import test_tabs { css, open_tab, wait }
 import ./sea/geography { middle_of, place_of }
 import ./sea/lines { Line, Port }
-import ./watching { Watch, is_open_sea }
+import ./watching { Watch, canvas, is_open_sea }
 
 with test_tabs
 
@@ -194,4 +194,41 @@ test "a chosen service's route is a solid line, and the track that it turned dow
   direct = plan.routes[0][0].course.points()[24..36].map(point => watch.color_at(place_of(point)))
   expect taken.all(color => color.r > 200 and color.b < 110)
   expect 2 <= direct.count(color => color.r > 110 and color.b > 130) <= 10
+}
+
+test "the chart zooms in and out, and the labels go with it" {
+  set_time_limit(8m)
+  var watch = Watch()
+  expect watch.tab.texts(css(".port")) == Port.all.map(port => Text(port.label))
+  expect watch.tab.texts(css(".herd")).has("humpback whales")
+
+  // The button zooms about the middle of the canvas, so the town goes twice as far from there.
+  (middle, town) = (vec2(448, 320), watch.pixel_of(Port.coralie.town))
+  watch.tab.set_gpu_drawing(true)
+  watch.tab.click("Zoom in")
+  watch.run(1)
+  moved = middle + (town - middle) * 2
+  expect watch.tab.color_at(canvas, F64(moved.x), F64(moved.y)).r > 240
+  label = watch.tab.bounding_box(css(".port", text: "Coralie"))
+  expect (label.x + label.width / 2 - F64(moved.x)).abs() < 2 and 0 < label.y - F64(moved.y) < 15
+
+  watch.tab.set_gpu_drawing(false)
+  for _ in 0..8 { watch.tab.scroll_by(canvas, 0.0, 120.0) }
+  watch.run(1)
+  expect watch.tab.is_disabled("Zoom out")
+}
+
+test "a click on a ship opens its service, and shows its speed" {
+  set_time_limit(8m)
+  var watch = Watch()
+  watch.run_unseen(1)
+  ship = watch.twin.traffic.vessels.first_where(
+    vessel => vessel.line == :clipper and vessel.knots > 0
+  ) else panic("one is at sea")
+  watch.tab.click("Look")
+  watch.point_at(ship.at)
+  watch.tab.pointer_down()
+  watch.tab.pointer_up()
+  expect watch.tab.texts(css(".open b")) == ["Clipper"] and watch.tab.is_disabled("Undo")
+  expect watch.tab.texts(css(".speed")).has("{ship.knots.to_fixed(0)} knots")
 }

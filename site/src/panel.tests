@@ -16,7 +16,7 @@ test "the figures follow the chart, and the watchers can be stood down" {
   expect watch.tab.texts(css(".figures dd"))[1..] == ["0%", "18"]
 
   // Two of the services that cross this band can't make up the time.
-  for x in [1000, 1200, 1400] { watch.draw(:slow, vec2(F32(x), 100), vec2(F32(x), 1500)) }
+  for x in [1000, 1200, 1400] { watch.draw(:slow, vec2(F32(x), 200), vec2(F32(x), 1500)) }
   watch.run_unseen(40)
   expect watch.tab.texts(css(".date")) == ["Spring, week 3, Tuesday"]
   expect watch.tab.texts(css(".figures dd"))[2] == "20 +2"

@@ -5,7 +5,7 @@ import test_tabs { BrowserTab, TestColor, css, open_blank_tab, wait }
 import ./draw/lens { Lens }
 import ./sea/marks { Stroke }
 import ./sea/world { World }
-import ./ui/hand { Tool, brush_radius, pen_of }
+import ./ui/hand { Tool, brush_radius }
 
 pub const canvas = css("canvas")
 
@@ -80,7 +80,7 @@ pub fn Watch.draw(edit self, tool: Tool, from: Vec2, to: Vec2) {
   @point_at(to)
   @tab.pointer_up()
 
-  var stroke = Stroke(pen_of(tool), from, brush_radius(@lens()))
+  var stroke = Stroke(tool.pen else panic("it draws"), from, brush_radius(@lens()))
   stroke.extend(to)
   @twin.apply(stroke)
 }

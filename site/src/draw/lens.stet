@@ -7,10 +7,26 @@ pub const chart_size = vec2(F32(chart.width), F32(chart.height))
 // `size` is the canvas's, in CSS pixels, and `scale` is the miles that one of them covers.
 pub data Lens { center: Vec2, scale: F32, size: Vec2 }
 
-// Shows the whole chart.
+// The view is set a little to the south, so that the toolbar doesn't cover the ships there.
+const home = chart_size / 2 + vec2(0, 150)
+const most_zoom = 6
+
+// Shows as much as there is to see.
 pub fn Lens.fitting(size: Vec2) -> Lens {
-  scale = max(chart_size.x / size.x, chart_size.y / size.y)
-  Lens { center: chart_size / 2, scale, size }
+  Lens { center: home, scale: max(chart_size.x / size.x, chart_size.y / size.y), size }
+}
+
+pub fn Lens.can_zoom_in(self) -> Bool { @scale > Lens.fitting(@size).scale / most_zoom }
+pub fn Lens.can_zoom_out(self) -> Bool { @scale < Lens.fitting(@size).scale }
+
+// What was under the pixel `from` goes to `to`, and everything grows about it, as far as the view
+// can go without leaving the chart.
+pub fn Lens.moved(self, from: Vec2, to: Vec2, growth: F32) -> Lens {
+  widest = Lens.fitting(@size).scale
+  scale = (@scale / max(growth, 0.001)).clamp(widest / most_zoom, widest)
+  center = @place_under(from) - (to - @size / 2) * scale
+  leeway = chart_size / 2 * (1 - scale / widest)
+  Lens { center: center.max(home - leeway).min(home + leeway), scale, size: @size }
 }
 
 pub fn Lens.camera(self) -> Camera2d {
@@ -27,4 +43,6 @@ pub fn Lens.cover(self, distance: F32) -> F32 { smoothstep(0.6, -0.6, distance /
 
 // Ships and whales are drawn far larger than life. They grow more slowly than the chart does as
 // it's zoomed, so they're never too small to see or so large that they cover it.
-pub fn Lens.enlargement(self) -> F32 { (@scale / 3.5).sqrt() }
+pub fn Lens.enlargement(self) -> F32 {
+  (@scale / 3.5).pow(if @scale > 3.5 { 0.5 } else { 0.28 })
+}

@@ -3,7 +3,8 @@
 import gpu
 import graphics as g
 import shading {
-  Rgb, Rgba, Vec2, abs, direction, floor, fract, rgba, saturate, smoothstep, srgb, transparent,
+  Quad, Rgb, Rgba, Vec2, abs, direction, floor, fract, rgba, saturate, smoothstep, srgb,
+  transparent,
 }
 import ../rules/chart { cell_count, cell_miles, columns, rows }
 import ../sea/marks { Stroke }
@@ -69,10 +70,10 @@ pub fn tint(water: Rgb, blurred: g.Texture, at: Vec2, lens: Lens) -> Rgb {
   stripe = abs(fract((at.x + at.y) / lens.scale / 11) - 0.5) * 11
   hatching = smoothstep(1.2, 0.2, stripe)
   (slow, gentle, draft) = (edge(cell.r), edge(cell.g - cell.r), edge(cell.a))
-  stained(water, cell.b, at, lens)
+  zoned = water
     .mix(gentle_green, zone(gentle, hatching * 0.4, lens))
     .mix(slow_green, zone(slow, hatching, lens))
-    .mix(chalk, zone(draft, 0, lens) + lens.cover(draft) * 0.04)
+  stained(zoned, cell.b, at, lens).mix(chalk, zone(draft, 0, lens) + lens.cover(draft) * 0.04)
 }
 
 // Risk is a wash of purple under a screen of dots, which swell where it's greater.
@@ -90,4 +91,19 @@ fn zone(distance: F32, hatching: F32, lens: Lens) -> F32 {
   outline = lens.cover(abs(distance) - min(lens.scale * 0.6, 5))
   outline * 0.6
     + lens.cover(distance) * (0.03 + hatching * 0.085 + saturate(1 + distance / 22) * 0.05)
+}
+
+pub data Brush { at: Vec2, radius: F32 }
+
+// A ring shows how much the next touch would paint.
+pub fn draw_brush(edit pass: g.RenderPass, brush: Brush, lens: Lens) {
+  pass.draw_quads(
+    gpu.Buffer.of([brush]),
+    :alpha,
+    ring => Quad.square(ring.at, ring.radius * 1.1),
+    (pixel, ring) => {
+      distance = abs((pixel.position_2d() - ring.at).length() - ring.radius)
+      chalk.with_alpha(lens.cover(distance - lens.scale * 0.5) * 0.45)
+    },
+  )
 }

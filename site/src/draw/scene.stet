@@ -7,7 +7,7 @@ import ../sea/marks { Stroke }
 import ../sea/world { World }
 import ./lanes
 import ./lens { Lens, chart_size }
-import ./overlay
+import ./overlay { Brush }
 import ./plane
 import ./routes
 import ./ships
@@ -17,7 +17,7 @@ import ./water
 import ./whales
 
 // What the person is looking at, and what they're in the middle of drawing.
-pub data Viewpoint { lens: Lens, stroke: Stroke?, selected: Line? }
+pub data Viewpoint { lens: Lens, stroke: Stroke?, brush: Brush?, selected: Line? }
 
 // All that's kept on the GPU. It can be made again at any time, so a lost GPU loses nothing.
 // `time` is in seconds of watching, and goes on while the world is paused.
@@ -51,6 +51,7 @@ pub fn Scene.draw(
     ships.draw_ports(edit pass, lens)
     ships.draw(edit pass, world.traffic.vessels, lens)
     plane.draw(edit pass, world.watchers, lens)
+    if view.brush is some(brush) { overlay.draw_brush(edit pass, brush, lens) }
   })
 }
 

@@ -1,32 +1,40 @@
 // The pointer on the chart, and the tool that it holds.
 import shading { Vec2, vec2 }
+import extra/gestures
 import ../draw/lens { Lens }
+import ../draw/overlay { Brush }
 import ../draw/scene { Viewpoint }
 import ../sea/marks { Pen, Stroke }
 import ./session
 
-pub table Tool | label: Str | tip: Str {
-  slow         | "10 knots" | "Paint a zone that's slow enough for whales"
-  gentle       | "14 knots" | "Paint a milder zone, which costs ships less time"
-  lane         | "Lane"     | "Draw a lane. Ships earn a rebate for using it"
-  eraser       | "Erase"    | "Rub out zones and lanes"
-}
-
-pub table pen_of(tool: Tool) -> Pen {
-  :slow   => :zone(:slow)
-  :gentle => :zone(:gentle)
-  :lane   => :lane
-  :eraser => :eraser
+// A tool with no pen moves the chart.
+pub table Tool | label: Str | pen: Pen?            | tip: Str {
+  look         | "Look"     | none                 | "Drag the chart, or click a ship to see its service"
+  slow         | "10 knots" | some(:zone(:slow))   | "Paint a zone that's slow enough for whales"
+  gentle       | "14 knots" | some(:zone(:gentle)) | "Paint a milder zone, which costs ships less time"
+  lane         | "Lane"     | some(:lane)          | "Draw a lane. Ships earn a rebate for using it"
+  eraser       | "Erase"    | some(:eraser)        | "Rub out zones and lanes"
 }
 
 pub fn brush_radius(lens: Lens) -> F32 { 115 * lens.enlargement() }
 
 pub var tool = Tool.slow
-pub var stroke: Stroke? = none
 pub var lens = Lens.fitting(vec2(1, 1))
+var stroke: Stroke? = none
+var pointers = gestures.Pointers.new()
+
+// The pixel that a mouse is over.
+var hover: Vec2? = none
 
 pub fn viewpoint() -> Viewpoint {
-  Viewpoint { lens: @lens, stroke: @stroke, selected: session.selected }
+  is_brush = @tool.pen is some(:zone(_) | :eraser)
+  brush = if is_brush and @hover is some(pixel) {
+    Brush { at: @lens.place_under(pixel), radius: brush_radius(@lens) }
+  } else {
+    none
+  }
+
+  Viewpoint { lens: @lens, stroke: @stroke, brush, selected: session.selected }
 }
 
 pub fn pick_up(chosen: Tool) { @tool = chosen }
@@ -35,18 +43,56 @@ pub fn resize(size: Vec2) {
   if size != @lens.size { @lens = Lens.fitting(size) }
 }
 
-fn place_of(event: PointerEvent) -> Vec2 { @lens.place_under(vec2(F32(event.x), F32(event.y))) }
+fn pixel_of(event: PointerEvent) -> Vec2 { vec2(F32(event.x), F32(event.y)) }
 
+// A second finger, or any button but the main one, moves the chart whatever the tool is.
 pub fn press(event: PointerEvent) {
-  @stroke = Stroke(pen_of(@tool), place_of(event), brush_radius(@lens))
+  @pointers.press(event)
+  @stroke = if @pointers.count() == 1 and event.button == 0 and @tool.pen is some(pen) {
+    Stroke(pen, @lens.place_under(pixel_of(event)), brush_radius(@lens))
+  } else {
+    none
+  }
 }
 
 pub fn move(event: PointerEvent) {
-  if edit @stroke is some(made) { made.extend(place_of(event)) }
+  @hover = if event.touch { none } else { pixel_of(event) }
+  motion = @pointers.move(event) else return
+  if edit @stroke is some(made) {
+    made.extend(@lens.place_under(pixel_of(event)))
+  } else {
+    follow(motion)
+  }
 }
 
-pub fn lift() {
-  if @stroke.take() is some(made) { session.finish(made) }
+pub fn lift(event: PointerEvent) {
+  is_tap = @pointers.lift(event)
+  if @stroke.take() is some(made) {
+    session.finish(made)
+  } else if is_tap {
+    select_ship_near(@lens.place_under(pixel_of(event)))
+  }
 }
 
-pub fn cancel() { @stroke = none }
+pub fn cancel(event: PointerEvent) {
+  @pointers.cancel(event)
+  @stroke = none
+}
+
+pub fn leave() { @hover = none }
+
+pub fn follow(motion: gestures.Motion) {
+  to = vec2(F32(motion.x), F32(motion.y))
+  @lens = @lens.moved(to - vec2(F32(motion.dx), F32(motion.dy)), to, F32(motion.scale))
+}
+
+pub fn zoom(growth: F64) {
+  @lens = @lens.moved(@lens.size / 2, @lens.size / 2, F32(growth))
+}
+
+fn select_ship_near(place: Vec2) {
+  near = session.world.traffic.vessels.filter(
+    vessel => (vessel.at - place).length() < 95 * @lens.enlargement()
+  )
+  session.select(near.min_by(vessel => (vessel.at - place).length())?.line)
+}

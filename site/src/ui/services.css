@@ -15,6 +15,7 @@ b { font-weight: 500; }
 .marker { fill: white; stroke: var(--night); stroke-width: 1; }
 
 .details { display: grid; grid-template-columns: 100%; gap: 0.4rem; padding: 0.2rem 0.5rem 0.5rem; }
+.details :global(tr) { --row-background: var(--night); }
 .details :global(.routes) { max-height: 10.5rem; }
 .details :global(:is(table, th, td, th button)) { font-size: 12px; }
 .details :global(:is(th, td)) { height: auto; padding: 0.2rem 0.35rem; }

@@ -14,6 +14,7 @@ pub view Toolbar() {
         on.click={hand.pick_up(tool)}
       >
         match tool {
+          :look => <Icon name={icons.hand}/>
           :slow | :gentle => <Icon name={icons.paintbrush}/>
           :lane => <Icon name={icons.route}/>
           :eraser => <Icon name={icons.eraser}/>

@@ -1,0 +1,45 @@
+// Names that float over the chart: the ports, the herds, and the speeds of the chosen service's
+// ships.
+import shading { Vec2, vec2 }
+import ../sea/lines { Port }
+import ../sea/whales { Species, middle_of_herd }
+import ./hand
+import ./session
+
+pub view Labels() {
+  <div class="labels">
+    for port in Port.all {
+      // A name goes on the landward side of its town, where no ship will cover it.
+      drop = if port.berth.y > port.town.y + 30 { -15 } else { 15 }
+      <Label class="port" at={port.town} drop={drop}>{port.label}</Label>
+    }
+    <Herds/>
+    <Speeds/>
+  </div>
+}
+
+view Herds() {
+  for species in Species.all {
+    <Label class="herd" at={middle_of_herd(session.world.whales, species) + vec2(0, 190)} drop={10}>
+      {species.label}
+    </Label>
+  }
+}
+
+view Speeds() {
+  vessels = session.world.traffic.vessels.filter(vessel => vessel.line == session.selected)
+
+  for vessel in vessels key vessel.id {
+    <Label class="speed" at={vessel.at} drop={-22}>
+      if vessel.knots > 0 { "{vessel.knots.to_fixed(0)} knots" } else { "in port" }
+    </Label>
+  }
+}
+
+// The label is `drop` pixels below its place.
+view Label(at: Vec2, drop: Int, children: view(), ...span) {
+  pixel = hand.lens.pixel_of(at)
+  <span ... style.transform="translate({F64(pixel.x)}px, {F64(pixel.y) + F64(drop)}px)">
+    children()
+  </span>
+}
