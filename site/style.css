@@ -29,3 +29,8 @@ canvas.looking { cursor: grab; }
 @media (max-width: 760px) and (orientation: portrait) {
   main { grid-template: 58% 42% / 100%; }
 }
+
+/* News goes over the northern shore, and lets a stroke pass under it. */
+.toasts { --toasts-inset: 0.75rem auto auto 0.75rem; pointer-events: none; }
+.toast { padding-block: 0.4rem; font-size: 13px; background: var(--glass); pointer-events: none; }
+.toast button { pointer-events: auto; }

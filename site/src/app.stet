@@ -5,6 +5,7 @@ import graphics
 import shading { vec2 }
 import extra/gestures
 import extra/zoomable/buttons
+import widgets/toasts { ToastList }
 import widgets/tooltips { Tooltips }
 import ./draw/scene { Scene }
 import ./ui/hand
@@ -81,5 +82,6 @@ view Page() {
     </div>
     <Panel/>
     <Tooltips/>
+    <ToastList/>
   </main>
 }

@@ -48,3 +48,13 @@ test "a service opens to show its legs, and the routes that it compared, cheapes
   watch.tab.click("Aurora")
   expect watch.tab.count(css(".details")) == 0
 }
+
+test "there's news of what the services do, and of the watchers' zones" {
+  set_time_limit(4m)
+  var watch = Watch(has_gpu: false)
+  watch.draw(:slow, vec2(1100, 560), vec2(1400, 560))
+  watch.run_unseen(3)
+  expect watch.tab.has_text(css(".toasts"), "Aurora detours.")
+  watch.run_unseen(50)
+  expect watch.tab.has_text(css(".toasts"), "Watchers declare a slow zone for the humpback whales.")
+}

@@ -1,9 +1,11 @@
 // The world that's being watched, and what the person has done to it.
 import extra/undo
+import widgets/toasts
 import ../rules/course { hour }
 import ../sea/lines { Line }
 import ../sea/marks { Marks, Stroke }
 import ../sea/world { World }
+import ./news { Situation }
 import ./schedule { Schedule }
 import ./summary { Summary }
 
@@ -21,10 +23,16 @@ pub live has_watchers = @world.watchers.is_on_duty
 
 // The world changes on every frame, which is more often than anyone can read about it.
 task keep_figures_fresh {
+  var told = Situation.of(@world)
   loop {
     await sleep(200ms)
     @summary = Summary.of(@world)
     @schedules = schedules_of(@world)
+
+    situation = Situation.of(@world)
+    words = situation.news_since(told)
+    if not words.is_empty() { toasts.show(words, duration: 6s) }
+    told = situation
   }
 }
 

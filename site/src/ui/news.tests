@@ -1,0 +1,16 @@
+const usual = Stance { weeks: 2, detours: 0, lanes: 0, fuel: 1000 }
+
+fn news_of(changes: [Stance]) -> Text {
+  before = Situation { stances: List.filled(7, usual), zones: [] }
+  stances = List.filled_by(7, i => changes.get(i) else usual)
+  Situation { stances, zones: [] }.news_since(before)
+}
+
+expect news_of([Stance { ..usual, fuel: 1020 }]) == ""
+expect news_of([usual, Stance { ..usual, fuel: 900 }]) == "Meridian eases off."
+
+test "services that answer alike share a sentence, and the largest answers come first" {
+  (hurrying, grown) = (Stance { ..usual, fuel: 1200 }, Stance { ..usual, weeks: 3, detours: 1 })
+  expect news_of([hurrying, hurrying, grown, hurrying])
+    == "Monsoon adds a ship. Aurora, Meridian and Albatross speed up to make up time."
+}
