@@ -30,7 +30,14 @@ canvas.looking { cursor: grab; }
   main { grid-template: 58% 42% / 100%; }
 }
 
-/* News goes over the northern shore, and lets a stroke pass under it. */
-.toasts { --toasts-inset: 0.75rem auto auto 0.75rem; pointer-events: none; }
-.toast { padding-block: 0.4rem; font-size: 13px; background: var(--glass); pointer-events: none; }
+/* Only the latest news is shown, over the northern shore, and a stroke can pass under it. */
+.toasts {
+  --toasts-inset: 0.75rem auto auto 0.75rem;
+  width: fit-content;
+  max-width: max(100vw - 480px, 14rem);
+  pointer-events: none;
+}
+
+.toast { padding-block: 0.3rem; font-size: 13px; background: var(--glass); pointer-events: none; }
+.toast ~ .toast { display: none; }
 .toast button { pointer-events: auto; }

@@ -8,7 +8,9 @@ import extra/zoomable/buttons
 import widgets/toasts { ToastList }
 import widgets/tooltips { Tooltips }
 import ./draw/scene { Scene }
+import ./ui/commands
 import ./ui/hand
+import ./ui/help { Help }
 import ./ui/labels { Labels }
 import ./ui/panel { Panel }
 import ./ui/session
@@ -54,7 +56,7 @@ task play {
 }
 
 view Page() {
-  <main class="dark">
+  <main class="dark" on.keydown={commands.press(event)}>
     <div class="ocean">
       <canvas
         role="img"
@@ -81,6 +83,7 @@ view Page() {
       </div>
     </div>
     <Panel/>
+    if commands.shows_help { <Help/> }
     <Tooltips/>
     <ToastList/>
   </main>

@@ -1,7 +1,8 @@
 // What the page says in words and figures. These need no GPU.
 import shading { vec2 }
-import test_tabs { css }
+import test_tabs { css, wait }
 import ./app
+import ./sea/marks { Marks }
 import ./watching { Watch }
 
 with test_tabs
@@ -10,7 +11,9 @@ test "the figures follow the chart, and the watchers can be stood down" {
   set_time_limit(4m)
   var watch = Watch(has_gpu: false)
   watch.tab.click("Volunteer watchers paint zones too")
+  watch.tab.click("Clear")
   watch.twin.set_watchers(false)
+  watch.twin.set_marks(Marks())
   watch.run_unseen(4)
   expect watch.tab.texts(css(".date")) == ["Spring, week 3, Monday"]
   expect watch.tab.texts(css(".figures dd"))[1..] == ["0%", "18"]
@@ -57,4 +60,43 @@ test "there's news of what the services do, and of the watchers' zones" {
   expect watch.tab.has_text(css(".toasts"), "Aurora detours.")
   watch.run_unseen(50)
   expect watch.tab.has_text(css(".toasts"), "Watchers declare a slow zone for the humpback whales.")
+}
+
+test "time can be paused and hurried, by the buttons or the keys" {
+  set_time_limit(4m)
+  tab = Watch(has_gpu: false).tab
+  tab.click("Pause")
+  wait(20s)
+  expect tab.texts(css(".date")) == ["Spring, week 3, Monday"]
+  tab.press("f")
+  wait(3s)
+  expect tab.texts(css(".date")) == ["Spring, week 3, Thursday"]
+  tab.press("f")
+  wait(3s)
+  expect tab.texts(css(".date")) == ["Spring, week 3, Friday"]
+}
+
+test "the keys choose a tool, undo a stroke and open the help" {
+  set_time_limit(4m)
+  var watch = Watch(has_gpu: false)
+  expect watch.tab.count(css(".hint")) == 1
+  watch.draw(:slow, vec2(1100, 560), vec2(1400, 560))
+  expect watch.tab.count(css(".hint")) == 0 and not watch.tab.is_disabled("Undo")
+  watch.tab.press("control+z")
+  expect watch.tab.is_disabled("Undo")
+  watch.tab.press("4")
+  expect watch.tab.attribute("Lane", "aria-pressed") == "true"
+  watch.tab.press("?")
+  expect watch.tab.has_text(css("dialog"), "it earns $80 a mile")
+  watch.tab.click("Back to sea")
+  expect watch.tab.count(css("dialog")) == 0
+}
+
+test "the toolbar and the panel fit a phone" {
+  set_time_limit(4m)
+  tab = Watch(has_gpu: false).tab
+  tab.resize(360, 740)
+  (toolbar, panel) = (tab.bounding_box(css(".toolbar")), tab.bounding_box(css("aside")))
+  expect toolbar.x >= 0 and toolbar.x + toolbar.width <= 360
+  expect toolbar.y + toolbar.height <= panel.y and panel.width == 360
 }

@@ -5,7 +5,7 @@ import ../sea/marks { lane_reach }
 import ./lens { Lens }
 import ./ribbons { Piece }
 
-const ink = srgb(0xdcecff)
+const ink = srgb(0xa9d2ff)
 
 pub fn draw(edit pass: g.RenderPass, lanes: [List<Vec2>], lens: Lens) {
   var pieces = List<Piece>()
@@ -22,6 +22,6 @@ pub fn draw(edit pass: g.RenderPass, lanes: [List<Vec2>], lens: Lens) {
     dashed =
       lens.cover(out - lens.scale * 0.5) * smoothstep(0.3, 0.26, abs(fract(spot.along / 64) - 0.5))
     road = lens.cover(out - lane_reach * 0.85)
-    spot.color.rgb().with_alpha((road * 0.04 + ruled * 0.42 + dashed * 0.3) * spot.color.a)
+    spot.color.rgb().with_alpha((road * 0.05 + ruled * 0.55 + dashed * 0.45) * spot.color.a)
   })
 }

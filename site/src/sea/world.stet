@@ -1,11 +1,12 @@
 // The whole ocean, and all that moves on it. There's nothing here about drawing or the page.
+import shading { vec2 }
 import ../rules/chart { Chart }
 import ../rules/course { hour }
 import ../rules/shipping { Shipping }
 import ./calendar { hours_in, opening, years_at }
 import ./geography
 import ./lines { Line }
-import ./marks { Marks, Stroke }
+import ./marks { Marks, Stroke, lane_reach }
 import ./navigator { Navigator }
 import ./risk { Risk }
 import ./traffic { Traffic }
@@ -49,9 +50,17 @@ pub fn World.new(has_watchers: Bool = true) -> World {
 
   // The watchers start late, so that their first zone is in place and the second is on its way.
   world.advance(opening - watchers_start)
+  if has_watchers { world.apply(first_lane()) }
   world.set_watchers(has_watchers)
   world.advance(watchers_start)
   world
+}
+
+// The watchers have drawn one lane already, as an example.
+fn first_lane() -> Stroke {
+  var stroke = Stroke(:lane, vec2(2000, 1050), lane_reach)
+  for at in [vec2(2330, 1100), vec2(2640, 1290)] { stroke.extend(at) }
+  stroke
 }
 
 pub fn World.set_marks(edit self, take marks: Marks) {

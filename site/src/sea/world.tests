@@ -1,4 +1,4 @@
-import shading { Vec2, vec2 }
+import shading { Vec2 }
 import ../rules/timetable { Way }
 import ./marks { Pen }
 import ./risk { Tally }
@@ -89,5 +89,5 @@ test "a watchers' zone goes when it's erased, and all go when they're stood down
 
   world.set_watchers(false)
   world.advance(4 * calendar.day)
-  expect world.shipping.chart == Chart.blank() and world.watchers.flight is :grounded
+  expect world.shipping.chart.limits == Chart.blank().limits and world.watchers.flight is :grounded
 }

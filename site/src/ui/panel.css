@@ -10,6 +10,10 @@ aside {
 h1 { margin: 0; font-size: 1.45rem; font-weight: 500; line-height: 1.2; }
 .date, dt, .aim { margin: 0; color: var(--muted-foreground); }
 
+.clock { display: flex; align-items: center; }
+.date { flex: 1; }
+.clock [aria-pressed="true"] { color: var(--calm); background: #ffffff1c; }
+
 .figures { display: grid; grid-template-columns: 1.3fr 1fr auto; margin: 0; }
 dt, .aim { font-size: 12px; }
 dd { margin: 0; font-size: 1.6rem; line-height: 1.2; font-variant-numeric: tabular-nums; }
@@ -21,4 +25,4 @@ dd small { font-size: 1rem; color: var(--brisk); }
 .actual { fill: var(--risk); opacity: 0.8; }
 .aim.met { color: var(--calm); }
 
-.watchers { margin-top: auto; font-size: 13px; font-weight: 400; }
+.watchers { font-size: 13px; font-weight: 400; }

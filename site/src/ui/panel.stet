@@ -1,5 +1,8 @@
 // The panel beside the chart, which says how the whales and the shipping lines are faring.
+import icons { Icon }
 import ../sea/risk { Tally }
+import ./commands
+import ./help { Legend }
 import ./services { Services }
 import ./session
 import ./summary { Summary, signed_percent }
@@ -8,10 +11,11 @@ pub view Panel() {
   <aside>
     <header>
       <h1>"Slow Water for Whales"</h1>
-      <p class="date">{session.summary.date}</p>
+      <Clock/>
     </header>
     <Figures summary={session.summary}/>
     <Services/>
+    <Legend/>
     <label class="watchers">
       <input
         type="checkbox"
@@ -22,6 +26,38 @@ pub view Panel() {
       "Volunteer watchers paint zones too"
     </label>
   </aside>
+}
+
+view Clock() {
+  <div class="clock">
+    <p class="date">{session.summary.date}</p>
+    <button
+      class="ghost icon small"
+      aria-label="Pause"
+      data-tip="Pause"
+      aria-pressed={session.tempo is :paused}
+      on.click={session.toggle(:paused)}
+    >
+      <Icon name={icons.pause}/>
+    </button>
+    <button
+      class="ghost icon small"
+      aria-label="Fast forward"
+      data-tip="Fast forward"
+      aria-pressed={session.tempo is :fast}
+      on.click={session.toggle(:fast)}
+    >
+      <Icon name={icons.fast_forward}/>
+    </button>
+    <button
+      class="ghost icon small"
+      aria-label="How it works"
+      data-tip="How it works"
+      on.click={commands.show_help(true)}
+    >
+      <Icon name={icons.info}/>
+    </button>
+  </div>
 }
 
 view Figures(summary: Summary) {

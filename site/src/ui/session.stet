@@ -9,13 +9,19 @@ import ./news { Situation }
 import ./schedule { Schedule }
 import ./summary { Summary }
 
-const hours_a_second = 7.0
+pub table Tempo | hours_a_second: F64 {
+  paused        | 0
+  steady        | 7
+  fast          | 28
+}
 
 pub var world = World()
 var history = undo.History<Marks>.new(max_steps: 100)
 
 pub var summary = Summary.of(@world)
 pub var schedules = schedules_of(@world)
+pub var tempo = Tempo.steady
+pub var has_drawn = false
 pub var selected: Line? = none
 
 pub live can_undo = @history.can_undo()
@@ -40,17 +46,25 @@ fn schedules_of(shown: World) -> List<Schedule> {
   Line.all.map(line => Schedule.of(line, shown.shipping.services[Int(line)], shown.shipping.now))
 }
 
+// Asking for the tempo that it's already at goes back to the steady one.
+pub fn toggle(wanted: Tempo) {
+  @tempo = if @tempo == wanted { :steady } else { wanted }
+}
+
 pub fn select(line: Line?) { @selected = line }
 
 pub fn set_watchers(is_on_duty: Bool) { @world.set_watchers(is_on_duty) }
 
 pub fn pass_time(seconds: F64) {
-  @world.advance((seconds * hours_a_second * F64(hour)).round().to_int_clamped(0, 100 * hour))
+  @world.advance(
+    (seconds * @tempo.hours_a_second * F64(hour)).round().to_int_clamped(0, 100 * hour)
+  )
 }
 
 pub fn finish(stroke: Stroke) {
   before = copy @world.marks
   @world.apply(stroke)
+  @has_drawn = true
   if @world.marks != before { @history.record(before) }
 }
 

@@ -16,3 +16,20 @@ button { white-space: nowrap; }
 button[aria-pressed="true"] { background: #ffffff22; box-shadow: inset 0 0 0 1px currentColor; }
 .tool-slow { color: var(--calm); }
 .tool-gentle { color: var(--easy); }
+
+.hint {
+  position: absolute;
+  inset: auto 1rem 4.1rem;
+  margin: 0;
+  font: italic 1.1rem var(--font-heading);
+  text-align: center;
+  text-shadow: 0 0 6px var(--night), 0 0 2px var(--night);
+  pointer-events: none;
+}
+
+/* A narrow toolbar keeps the words only for the two brushes, whose icons are the same. */
+@media (max-width: 940px) {
+  button { padding-inline: 0.5rem; }
+  :is(.tool-look, .tool-lane, .tool-eraser) span, :is(.tool-slow, .tool-gentle) :global(svg) { display: none; }
+  .hint { font-size: 0.95rem; }
+}

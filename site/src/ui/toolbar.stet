@@ -4,6 +4,9 @@ import ./hand { Tool }
 import ./session
 
 pub view Toolbar() {
+  if not session.has_drawn {
+    <p class="hint">"Drag over a herd to paint a slow zone, and watch the ships answer."</p>
+  }
   <div class="toolbar" role="toolbar" aria-label="Tools">
     for tool in Tool.all {
       <button
