@@ -1,7 +1,7 @@
 // All of the services, and the chart that they sail by. Other modules can change the chart only by
 // `rechart`, so no ship is ever left with a plan that was made for an older one.
 import ./chart { Chart }
-import ./passage { Passage }
+import ./passage { Passage, routes }
 import ./service { Service }
 import ./timetable { Weeks }
 import ./voyage { Time, heeding_is_enough }
@@ -43,6 +43,7 @@ pub fn Shipping.add_service(
 pub fn Shipping.rechart(edit self, chart: Chart, proposals: [List<Passage>]) {
   require proposals.size == @services.size
   claim @chart == chart and @services.size == old @services.size
+  claim every i, service in @services { service.plan.routes == routes(proposals[i], chart) }
 
   @chart = chart
   for i, edit service in @services { service.replan(proposals[i], chart, @now) }

@@ -46,6 +46,12 @@ pub type Timetable {
   // Every leg has time to be sailed.
   claim every i, leg in @route { @hours[i] >= leg.least_hours() }
 
+// `fits` never turns down a route that some timetable could have sailed.
+pub proof fn every_timetable_fits(timetable: Timetable) {
+  claim timetable.route.sum(leg => leg.least_hours()) + timetable.route.sum(leg => leg.stay)
+    <= timetable.weeks * week_hours
+}
+
 // Each leg gets the hours that it needs, and the rest go one by one to where they save most fuel.
 pub fn Timetable.of(route: Route, weeks: Weeks) -> Timetable? {
   claim (result is not none) == fits(route, weeks)

@@ -1,3 +1,4 @@
+import random
 import shading { Vec2 }
 import ../rules/timetable { Way }
 import ./marks { Pen }
@@ -90,4 +91,26 @@ test "a watchers' zone goes when it's erased, and all go when they're stood down
   world.set_watchers(false)
   world.advance(4 * calendar.day)
   expect world.shipping.chart.limits == Chart.blank().limits and world.watchers.flight is :grounded
+}
+
+test "scribbles of every kind, on and off the chart, never have a ship seen speeding or aground" {
+  set_time_limit(4m)
+  var world = World(), dice = random.new(each(0..4))
+  pens: List<Pen> = [:zone(:slow), :zone(:slow), :zone(:gentle), :lane, :lane, :eraser]
+  for _ in 0..12 {
+    (from, to) = (anywhere(edit dice), anywhere(edit dice))
+    draw(edit world, pens[dice.below(pens.size)], from, to, radius: F32(40 + dice.below(200)))
+    for _ in 0..dice.below(60) {
+      world.advance(hour + 7)
+      for vessel in world.traffic.vessels {
+        limit = world.shipping.chart.limit_at(geography.point_at(vessel.at))
+        expect vessel.knots <= F32(limit.knots)
+        expect geography.offshore(vessel.at) > 0
+      }
+    }
+  }
+}
+
+fn anywhere(edit dice: random.Rng) -> Vec2 {
+  vec2(F32(dice.below(4400) - 400), F32(dice.below(3400) - 400))
 }
