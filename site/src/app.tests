@@ -232,3 +232,13 @@ test "a click on a ship opens its service, and shows its speed" {
   expect watch.tab.texts(css(".open b")) == ["Clipper"] and watch.tab.is_disabled("Undo")
   expect watch.tab.texts(css(".speed")).has("{ship.knots.to_fixed(0)} knots")
 }
+
+test "a ring under the mouse shows the size of the brush" {
+  set_time_limit(8m)
+  var watch = Watch()
+  watch.tab.set_gpu_drawing(false)
+  watch.point_at(quiet_water)
+  watch.run(1)
+  ring = List.filled_by(24, i => watch.color_at(quiet_water + direction(F32(i)) * 123))
+  expect ring.count(color => color.r > 80) >= 12 and is_open_sea(watch.color_at(quiet_water))
+}

@@ -100,3 +100,21 @@ test "the toolbar and the panel fit a phone" {
   expect toolbar.x >= 0 and toolbar.x + toolbar.width <= 360
   expect toolbar.y + toolbar.height <= panel.y and panel.width == 360
 }
+
+test "the risk figure and a service's bar show what the world has worked out" {
+  set_time_limit(4m)
+  var watch = Watch(has_gpu: false)
+  watch.run_unseen(240)
+  watch.tab.click("Pause")
+  wait(1s)
+  change = watch.twin.risk.percent_change()
+  expect change < -10 and watch.tab.texts(css(".risk")) == ["−{-change}%"]
+
+  // Aurora's way is clear, so its bar has a span for each leg, and the first is the laden one.
+  bar = "li:first-child .round-trip"
+  expect watch.tab.count(css("{bar} .marker")) == 2
+    and watch.tab.count(css("{bar} rect[fill]")) == 2
+  hours = watch.twin.shipping.services[0].plan.timetable.hours[0]
+  width = watch.tab.attribute(css("{bar} rect[fill][x='0']"), "width")?.to_float() else 0.0
+  expect hours > 142 and (width - F64(hours) / 336 * 280).abs() < 1
+}
