@@ -78,6 +78,10 @@ test "whales are pale shapes where the herds are, in water that glows" {
     expect color.r > 70 and color.b > 140
   }
 
+  // A body is far longer than it's wide, so this finds it only if it lies the way that it swims.
+  heads = whales.map(whale => watch.color_at(whale.at + direction(whale.heading) * 22))
+  expect heads.all(color => color.r > 60 and color.b > 120)
+
   // The water beside a whale is brighter than it was before the herd came, or will be after.
   beside = whales.map(whale => whale.at + direction(whale.heading).perpendicular() * -45)
   with_whales = beside.sum(place => watch.color_at(place).b)
@@ -101,6 +105,11 @@ test "zones are shaded in their own colors, and can be erased, undone and cleare
   expect slow.g > bare_west.g + 12 and slow.r < bare_west.r + 12
   expect gentle.g > bare_east.g + 8 and gentle.r > bare_east.r + 20
 
+  // The brush reaches 123 miles each way.
+  for side in [vec2(0, 1), vec2(0, -1)] {
+    expect watch.shade_at(east + side * 80).r > 40 and watch.shade_at(east + side * 165).r < 30
+  }
+
   watch.draw(:eraser, west - vec2(90, 0), west + vec2(90, 0))
   watch.run(1)
   expect watch.shade_at(west).g < bare_west.g + 6 and not is_open_sea(watch.shade_at(east))
@@ -123,7 +132,14 @@ test "a stroke shows while it's being made, and a lane stays when it's done" {
   expect watch.shade_at(quiet_water).r > 50
   watch.tab.pointer_up()
 
-  watch.draw(:lane, vec2(1000, 1750), vec2(1400, 1750))
+  watch.tab.set_gpu_drawing(false)
+  watch.tab.click("Lane")
+  watch.point_at(vec2(1000, 1750))
+  watch.tab.pointer_down()
+  watch.point_at(vec2(1400, 1750))
+  watch.run(1)
+  expect watch.shade_at(vec2(1150, 1725)).r > 40
+  watch.tab.pointer_up()
   watch.run(1)
   expect watch.shade_at(vec2(1150, 1725)).r > 40 and is_open_sea(watch.shade_at(vec2(1050, 1850)))
 }
