@@ -1,6 +1,6 @@
 // Each ship's wake, which spreads and fades behind it in the color of the speed that made it.
 import graphics as g
-import shading { Rgb, Rgba, abs, exp, noise, saturate, smoothstep, srgb }
+import shading { Rgb, Rgba, abs, noise, saturate, smoothstep, srgb }
 import ../sea/traffic { Vessel, wake_hours }
 import ./lens { Lens }
 import ./ribbons { Piece, Spot }

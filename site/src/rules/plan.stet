@@ -1,5 +1,5 @@
 // A service's choice among the routes that it compares, and of how many ships to run.
-import ./timetable { Route, Timetable, Weeks, fits, least_hours, week_hours }
+import ./timetable { Route, Timetable, Weeks, fits }
 
 // What a round trip costs, or none if it can't meet its port times in that many weeks.
 fn price(route: Route, weeks: Weeks) -> Int? {

@@ -13,6 +13,7 @@ pub data Ship { id: Int, sailing: Time, leg: Size, ready: Time, voyage: Voyage }
 pub fn Ship.new(id: Int, sailing: Time, leg: Size, ready: Time, timetable: Timetable) -> Ship {
   claim result.voyage.course == timetable.route[leg].course
   claim result.voyage.departs >= ready
+
   // A ship that's ready on time arrives on time.
   claim if ready <= sailing + timetable.departure(leg) * hour {
     result.voyage.departs + result.voyage.course.mileage.seconds(result.voyage.cruising)

@@ -1,6 +1,6 @@
 // One ship's plan for getting from a place to its next port.
 import ./chart { Chart, Miles, Pace, Point }
-import ./course { Course, Stretch }
+import ./course { Course }
 
 // Seconds on the world's clock, which can run for thirty million years.
 pub type Time = Int where 0 <= it <= 1 << 50

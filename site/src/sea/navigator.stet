@@ -5,7 +5,7 @@ import ../rules/chart { Cell, Chart, Limit, Point, cell_count, columns, rows }
 import ../rules/passage { Passage, Track }
 import ./curves { resampled, smoothed, starboard }
 import ./geography { place_of, point_at }
-import ./lines { Line, Port }
+import ./lines { Line }
 import ./pathfinding { cheapest_path }
 
 const stretch_miles = 26
@@ -29,7 +29,8 @@ pub fn Navigator.new(soundings: [F32]) -> Navigator {
   coast_tolls =
     soundings.map(miles => 1 + smoothstep(95, 40, miles) * 1.5 + smoothstep(45, 10, miles) * 40)
   direct = Line.all.map(line => List.filled_by(line.calls().size, leg => {
-    Track { way: :direct, points: find(line, leg, coast_tolls, 1) }
+    (from, to) = (line.calls()[leg].port.berth, line.destination(leg).berth)
+    Track { way: :direct, points: find(from, to, coast_tolls, 1) }
   }))
 
   Navigator { coast_tolls, direct }
@@ -39,23 +40,29 @@ pub fn Navigator.new(soundings: [F32]) -> Navigator {
 pub fn Navigator.propose(self, chart: Chart) -> List<List<Passage>> {
   zone_tolls = List.filled_by(cell_count, cell => @coast_tolls[cell] * zone_toll_near(chart, cell))
   lane_tolls = List.filled_by(cell_count, cell => zone_tolls[cell] * lane_toll_at(chart, cell))
-  has_lanes = chart.is_lane.has(true)
   Line.all.map(line => List.filled_by(line.calls().size, leg => {
-    var tracks: List<Track> = [@direct[Int(line)][leg]]
-    if slowness(tracks[0].points, chart) > 0 {
-      points = find(line, leg, zone_tolls, 1)
-      is_clearer = slowness(points, chart) < slowness(tracks[0].points, chart)
-      if is_clearer { tracks.push(Track { way: :detour, points }) }
-    }
-
-    if has_lanes {
-      points = find(line, leg, lane_tolls, lane_toll)
-      uses_more = in_lanes(points, chart) > in_lanes(tracks[0].points, chart) + 3
-      if uses_more { tracks.push(Track { way: :lane, points }) }
-    }
-
+    direct = @direct[Int(line)][leg]
+    var tracks: List<Track> = [direct]
+    if detour(direct, chart, zone_tolls) is some(track) { tracks.push(track) }
+    if by_lane(direct, chart, lane_tolls) is some(track) { tracks.push(track) }
     Passage { tracks, load: line.calls()[leg].load, stay: line.stay }
   }))
+}
+
+// A detour is worth comparing only if it meets less slow water than the direct track does.
+fn detour(direct: Track, chart: Chart, tolls: [F32]) -> Track? {
+  if slowness(direct.points, chart) == 0 { return none }
+  points = find_another(direct, tolls, 1)
+  if slowness(points, chart) >= slowness(direct.points, chart) { return none }
+  Track { way: :detour, points }
+}
+
+// A track that merely crosses a lane isn't following it.
+fn by_lane(direct: Track, chart: Chart, tolls: [F32]) -> Track? {
+  if not chart.is_lane.has(true) { return none }
+  points = find_another(direct, tolls, lane_toll)
+  if in_lanes(points, chart) <= in_lanes(direct.points, chart) + 3 { return none }
+  Track { way: :lane, points }
 }
 
 fn slowness(points: [Point], chart: Chart) -> Int {
@@ -66,8 +73,12 @@ fn in_lanes(points: [Point], chart: Chart) -> Int {
   points.count(point => chart.is_lane[point.cell()])
 }
 
-fn find(line: Line, leg: Size, tolls: [F32], least_toll: F32) -> List<Point> {
-  (from, to) = (line.calls()[leg].port.berth, line.destination(leg).berth)
+fn find_another(track: Track, tolls: [F32], least_toll: F32) -> List<Point> {
+  (from, to) = (track.points[0], track.points[track.points.size - 1])
+  find(place_of(from), place_of(to), tolls, least_toll)
+}
+
+fn find(from: Vec2, to: Vec2, tolls: [F32], least_toll: F32) -> List<Point> {
   path = smoothed(resampled(cheapest_path(from, to, tolls, least_toll), stretch_miles), 8)
   List.filled_by(path.size, i => {
     from_port = F32(min(i, path.size - 1 - i))

@@ -2,6 +2,7 @@ import shading { vec2 }
 import ../rules/timetable { Way }
 import ./curves { distance_to_segment }
 import ./geography { middle_of, offshore, soundings }
+import ./lines { Port }
 
 fn eastbound_on_aurora(chart: Chart) -> List<Track> {
   Navigator(soundings()).propose(chart)[Int(Line.aurora)][0].tracks

@@ -1,7 +1,6 @@
 // Where fast hulls and whales overlap, and how much they have lately.
 import shading { Vec2, exp, smoothstep }
 import ../rules/chart { cell_count }
-import ../rules/course { hour }
 import ../rules/shipping { Shipping }
 import ./calendar { day }
 import ./geography { middle_of, place_of }

@@ -1,5 +1,6 @@
 import shading { vec2 }
 import ../rules/chart { Chart }
+import ../rules/course { hour }
 import ../rules/passage { Passage, Track }
 import ../rules/samples { banded, eastward }
 import ./geography { cell_at }

@@ -2,7 +2,7 @@
 import shading { Rgb, srgb }
 import extra/data_table
 import ../draw/wakes
-import ../rules/timetable { Way, week_hours }
+import ../rules/timetable { week_hours }
 import ./schedule { Schedule }
 import ./session
 
