@@ -20,7 +20,7 @@ pub view Labels() {
 
 view Herds() {
   for species in Species.all {
-    <Label class="herd" at={middle_of_herd(session.world.whales, species) + vec2(0, 190)} drop={10}>
+    <Label class="herd" at={middle_of_herd(session.world.whales, species) - vec2(0, 200)} drop={-8}>
       {species.label}
     </Label>
   }

@@ -19,11 +19,14 @@ button[aria-pressed="true"] { background: #ffffff22; box-shadow: inset 0 0 0 1px
 
 .hint {
   position: absolute;
-  inset: auto 1rem 4.1rem;
-  margin: 0;
-  font: italic 1.1rem var(--font-heading);
+  inset: auto 1rem 3.9rem;
+  width: fit-content;
+  margin: auto;
+  padding: 0.1rem 0.8rem;
+  border-radius: 1rem;
+  font: italic 1.05rem var(--font-heading);
   text-align: center;
-  text-shadow: 0 0 6px var(--night), 0 0 2px var(--night);
+  background: var(--glass);
   pointer-events: none;
 }
 
