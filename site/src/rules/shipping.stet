@@ -55,3 +55,45 @@ pub fn Shipping.advance(edit self, seconds: Size) {
   @now += seconds
   for edit service in @services { service.sail(@now) }
 }
+
+// The next two are never called. Together they say that changes which are taken back before any
+// time passes leave no trace, however many there were. This one is for going back to a chart that
+// was made in the same instant.
+pub fn only_the_last_change_counts(
+  shipping: Shipping,
+  tried: Chart,
+  tried_proposals: [List<Passage>],
+  last: Chart,
+  last_proposals: [List<Passage>],
+) -> ProofOnly<Bool> {
+  claim result
+
+  var direct = copy shipping, roundabout = copy shipping
+  roundabout.rechart(tried, tried_proposals)
+  roundabout.rechart(last, last_proposals)
+  direct.rechart(last, last_proposals)
+  proof_only(identical(roundabout, direct))
+}
+
+// This one is for going back to the chart that the ships have been sailing by, and its tracks.
+pub fn the_same_chart_changes_nothing(
+  earlier: Shipping,
+  seconds: Size,
+  proposals: [List<Passage>],
+) -> ProofOnly<Bool> {
+  require seconds > 0
+  claim result
+
+  var shipping = copy earlier
+  shipping.advance(seconds)
+  before = copy shipping
+  shipping.rechart(before.chart, proposals)
+  proof_only(
+    every i,
+    service in shipping.services {
+      if service.plan.routes == before.services[i].plan.routes {
+        identical(service, before.services[i])
+      }
+    },
+  )
+}

@@ -1,7 +1,7 @@
 import ./chart { Limit }
 import ./course { hour }
 import ./passage { Track }
-import ./samples { banded, eastward }
+import ./samples { banded, departures_ahead, eastward }
 import ./timetable { week }
 
 // Out for 2,400 miles and back, which takes two weeks in open water.
@@ -98,4 +98,48 @@ fn sail_watching_speeds(edit shipping: Shipping, hours: Int) {
 
     shipping.advance(hour)
   }
+}
+
+// Round three ports by 5,120 miles. That takes two weeks in open water, and up to four in zones.
+fn triangle() -> List<Passage> {
+  legs = [eastward(30), eastward(80)[30..], eastward(80).reversed()]
+  legs.map(points => Passage { tracks: [Track { way: :direct, points }], load: 100, stay: 30 })
+}
+
+data Band { from: Column, to: Column, limit: Limit }
+type Bands = List<Band> where it.size <= 6
+data Spell { band: Band, hours: u8 }
+type Spells = List<Spell> where it.size <= 8
+
+fn Band.chart(self) -> Chart { banded(min(@from, @to), max(@from, @to), @limit) }
+
+// A service that has been through these spells, which may leave ships late, idle or leaving.
+fn after(spells: Spells) -> Shipping {
+  var shipping = Shipping(Chart.blank())
+  shipping.add_service(triangle(), 2, 5 * hour)
+  shipping.advance(week)
+  for spell in spells {
+    shipping.rechart(spell.band.chart(), [triangle()])
+    for _ in 0..spell.hours { shipping.advance(hour) }
+  }
+
+  shipping
+}
+
+test "whatever is tried and taken back at once, every departure is as it would have been" (
+  spells: Spells,
+  tries: [Bands; 2],
+) {
+  untouched = after(spells)
+  var shipping = copy untouched
+  for bands in tries {
+    for band in bands {
+      shipping.rechart(band.chart(), [triangle()])
+      shipping.advance(0)
+    }
+
+    shipping.rechart(untouched.chart, [triangle()])
+  }
+
+  expect departures_ahead(shipping, 6) == departures_ahead(untouched, 6)
 }
