@@ -17,10 +17,11 @@ These are proved for any chart and any proposed tracks, of calls that return.
 - **Its legs and port stays total a whole number of weeks, with one ship for each week.** A ship that's being given up finishes its leg, and isn't counted.
 - **A service runs more than its usual ships only if no compared route would fit with one fewer.**
 - **Every leg has time to be sailed,** and a ship that's ready on time sets out with a plan to arrive on time. A zone that appears on the way can make it late.
+- **Changes that are taken back before any time passes leave no trace,** however many there were. Given the same chart and the same tracks again, every service and ship is just as it was, so no port call is lost or moved.
 
 ## What's only tested
 
-- That strokes become the right cells of the chart, and that open water isn't slowed.
+- That strokes become the right cells of the chart, that open water isn't slowed, and that Undo brings back the same chart and tracks.
 - The fuel and the cost of a route. The proof of the cheapest route uses the same sums as the code does.
 - That the spare hours are divided well. On two-leg trips, no other division saves 1% of the fuel.
 - That the compared routes are good ones, that every mix of the legs' tracks is among them, and that they keep off the land.
@@ -33,6 +34,7 @@ These are proved for any chart and any proposed tracks, of calls that return.
 - Each leg has up to three tracks: direct, round the zones, and by the lanes. A service compares every mix of them.
 - A service adds a ship only when it has to, even if that would save fuel, and gives it up as soon as it can.
 - A zone takes effect when the stroke ends. A ship at sea keeps its course and changes only its speeds. One that's more than two days late for its next round trip waits for the following week's.
+- Changes with no time between them, as when the clock is paused, count as one change, to the last chart.
 - Ships sail at 8 to 22 knots, and those at 10 or less are counted as no risk. No whale is ever killed.
 - The figures compare the sea with an unseen copy that has no zones or lanes. The risk is that of the last three weeks.
 - The year has 24 weeks, and takes about ten minutes. Nothing is kept after a reload.

@@ -6,12 +6,21 @@ import ./service { Service }
 import ./timetable { Weeks }
 import ./voyage { Time, heeding_is_enough }
 
+// The chart and the services as they were when time last passed.
+data Settled { chart: Chart, services: List<Service> }
+
+// `settled` is kept from the first change to the chart until time passes again.
 pub type Shipping {
   pub readonly chart: Chart,
   pub readonly now: Time,
   pub readonly services: List<Service>,
+  settled: Settled? = none,
 }
   claim every service in @services { service.heeds(@chart) }
+  claim if @settled is some(settled) {
+    settled.services.size == @services.size
+      and every service in settled.services { service.heeds(settled.chart) }
+  }
 
 // No ship plans to exceed a slow zone's limit, whether it's in a fleet or on its way out of one.
 pub proof fn no_ship_speeds(shipping: Shipping, service: Size, ship: Size) {
@@ -37,22 +46,42 @@ pub fn Shipping.add_service(
   require passages.size >= 1
 
   @services.push(Service(passages, usual_weeks, first_sailing, @chart))
+  @settled = none
 }
 
-// `proposals` has the passages for each service.
+// `proposals` has the passages for each service. The services answer from where they were when time
+// last passed, so no ship is added, given up or sent off for a chart that has since been replaced.
 pub fn Shipping.rechart(edit self, chart: Chart, proposals: [List<Passage>]) {
   require proposals.size == @services.size
   claim @chart == chart and @services.size == old @services.size
   claim every i, service in @services { service.plan.routes == routes(proposals[i], chart) }
+  claim @now == old @now and identical(@settled, some((old self).last_settled()))
+  claim identical(@services, (old self).last_settled().answer(chart, proposals, @now))
 
-  @chart = chart
-  for i, edit service in @services { service.replan(proposals[i], chart, @now) }
+  settled = @last_settled()
+  @services = settled.answer(chart, proposals, @now)
+  (@chart, @settled) = (chart, settled)
+}
+
+fn Shipping.last_settled(self) -> Settled {
+  @settled else Settled { chart: @chart, services: @services }
+}
+
+fn Settled.answer(self, chart: Chart, proposals: [List<Passage>], now: Time) -> List<Service> {
+  var services = @services
+  for i, edit service in services {
+    is_unchanged = chart == @chart and service.plan.routes == routes(proposals[i], chart)
+    if not is_unchanged { service.replan(proposals[i], chart, now) }
+  }
+
+  services
 }
 
 pub fn Shipping.advance(edit self, seconds: Size) {
   claim @now == old @now + seconds
 
-  @now += seconds
+  if seconds == 0 { return }
+  (@now, @settled) = (@now + seconds, none)
   for edit service in @services { service.sail(@now) }
 }
 

@@ -60,7 +60,8 @@ test "a ship is added when the schedule no longer fits, and goes when it fits ag
 test "a ship at sea stays where it is when the chart changes twice in one instant" {
   var shipping = under_way()
   shipping.advance(6 * hour)
-  for _ in 0..2 { shipping.rechart(Chart.blank(), [shuttle()]) }
+  chart = each(Chart.blank(), banded(30, 35, :gentle))
+  for _ in 0..2 { shipping.rechart(chart, [shuttle()]) }
   places = shipping.services[0].fleet.map(ship => ship.voyage.fix(shipping.now).at.x)
   expect places.sorted() == [16, 2384]
 }
