@@ -66,6 +66,30 @@ test "a ship at sea stays where it is when the chart changes twice in one instan
   expect places.sorted() == [16, 2384]
 }
 
+test "an added ship takes a sailing that a late one in port has just missed" {
+  var shipping = Shipping(Chart.blank())
+  shipping.add_service(shuttle(), 2, 5 * hour)
+  shipping.advance(173 * hour)
+
+  // A zone keeps moving ahead of the first ship, which is due to sail again at hour 341.
+  for from in [60, 45, 30, 15] {
+    shipping.rechart(banded(from, from + 15, :slow), [shuttle()])
+    shipping.advance(46 * hour)
+  }
+
+  shipping.advance(28 * hour)
+  expect shipping.services[0].fleet.any(ship => ship.id == 0 and ship.voyage.departs == 509 * hour)
+  shipping.rechart(banded(0, 50, :slow), [shuttle()])
+  first_port = departures_ahead(shipping, 1).filter(departure => departure.leg == 0)
+  expect first_port.map(departure => departure.time / hour) == [385, 509]
+}
+
+test "ships take the sailings in the order that they come in, however long a step of the clock is" {
+  var shipping = under_way()
+  shipping.advance(each(20, 21) * week)
+  expect departures(edit shipping, each(0, 1)) == [5, 173, 341, 509]
+}
+
 type Column = Int where 0 <= it <= 80
 data Change { from: Column, to: Column, limit: Limit, hours_later: u8 }
 

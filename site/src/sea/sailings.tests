@@ -88,3 +88,19 @@ test "a band that's left in place gives Meridian a third ship, and it still sail
   expect ships_of(world, :meridian) == 3
   expect days_of(departures_ahead(world.shipping, 8), :meridian, 0) == wednesdays
 }
+
+test "a band that's tried ten times while the clock runs doesn't stop Meridian" {
+  var world = opened()
+  marks = copy world.marks
+  for _ in 0..10 {
+    world.apply(band())
+    world.advance(14 * hour)
+    world.set_marks(marks)
+    world.advance(14 * hour)
+  }
+
+  // It's now the second Friday.
+  departures = departures_ahead(world.shipping, 8)
+  expect days_of(departures, :meridian, 0) == wednesdays.map(wednesday => wednesday + 14)
+  expect days_of(departures, :meridian, 2) == thursdays.map(thursday => thursday + 14)
+}
