@@ -11,7 +11,7 @@ import ./voyage { Time }
 const grace = 48 * hour
 
 // The weekly sailings from the first port, which ships take in turn.
-type Sailings { next: Time }
+type Sailings { first: Time, next: Time }
 
 fn Sailings.take_one(edit self, ready: Time) -> Time {
   while @next + grace < ready { @next += week }
@@ -40,6 +40,20 @@ pub spec fn Service.heeds(self, chart: Chart) -> Bool {
     and ships_heed(@leaving, chart)
 }
 
+// No ship waits in the first port for a later sailing while one that's still to come, and that it
+// would be ready for, has no ship.
+pub spec fn Service.sails_in_turn(self, now: Time) -> Bool {
+  every ship in @fleet {
+    every sailing: Time {
+      is_weekly = sailing >= @sailings.first and sailing % week == @sailings.first % week
+      could_make = ship.leg == 0 and ship.ready <= sailing + grace
+      if is_weekly and could_make and now < sailing < ship.sailing {
+        any other in @fleet { other.sailing == sailing }
+      }
+    }
+  }
+}
+
 // Its ships begin in the first port, and leave a week apart.
 pub fn Service.new(
   passages: [Passage],
@@ -53,7 +67,7 @@ pub fn Service.new(
   plan = Plan.choose(routes(passages, chart), usual_weeks)
   weeks = plan.timetable.weeks
   fleet = List.filled_by(weeks, id => Ship(id, first_sailing + id * week, 0, 0, plan.timetable))
-  sailings = Sailings { next: first_sailing + weeks * week }
+  sailings = Sailings { first: first_sailing, next: first_sailing + weeks * week }
   Service { plan, fleet, leaving: [], sailings, next_id: weeks }
 }
 

@@ -17,6 +17,7 @@ pub type Shipping {
   settled: Settled? = none,
 }
   claim every service in @services { service.heeds(@chart) }
+  claim every service in @services { service.sails_in_turn(@now) }
   claim if @settled is some(settled) {
     settled.services.size == @services.size
       and every service in settled.services { service.heeds(settled.chart) }

@@ -168,3 +168,67 @@ test "whatever is tried and taken back at once, every departure is as it would h
 
   expect departures_ahead(shipping, 6) == departures_ahead(untouched, 6)
 }
+
+// `made` has the ship that has been seen to make each sailing.
+fn expect_sailings_in_turn(shipping: Shipping, edit made: Map<Int, Int>) {
+  (service, now) = (shipping.services[0], shipping.now)
+  for ship in service.ships().filter(ship => ship.leg > 0 or ship.is_at_sea(now)) {
+    expect made.get_or_insert(ship.sailing, ship.id) == ship.id
+  }
+
+  waiting = service.fleet.filter(ship => ship.leg == 0 and not ship.is_at_sea(now))
+  for ship in waiting {
+    for earlier in 5 * hour..ship.sailing by week {
+      could_make = max(ship.ready, now) <= earlier + 48 * hour
+      if could_make {
+        expect made.has(earlier) or waiting.any(other => other.sailing == earlier)
+      }
+    }
+  }
+}
+
+test "no ship waits while an earlier sailing that it could make has none, and none is made twice" (
+  spells: Spells,
+) {
+  var shipping = after([]), made = Map<Int, Int>()
+  for spell in spells {
+    shipping.rechart(spell.band.chart(), [triangle()])
+    for _ in 0..spell.hours {
+      expect_sailings_in_turn(shipping, edit made)
+      shipping.advance(hour)
+    }
+  }
+}
+
+type HoursInADay = Int where 1 <= it <= 24
+
+test "a zone that's taken back within a day stops no port call" (
+  hours_before: u8,
+  band: Band,
+  hours_kept: HoursInADay,
+) {
+  var untouched = after([])
+  untouched.advance(Int(hours_before) * hour)
+  var shipping = copy untouched
+  shipping.rechart(band.chart(), [triangle()])
+  shipping.advance(hours_kept * hour)
+  shipping.rechart(Chart.blank(), [triangle()])
+  untouched.advance(hours_kept * hour)
+
+  // A departure may have been made before these begin, if the new timetable had it earlier.
+  calls = departures_ahead(shipping, 5)
+  for due in departures_ahead(untouched, 4).filter(due => due.time > shipping.now + 48 * hour) {
+    expect calls.any(call => call.leg == due.leg and (call.time - due.time).abs() <= 24 * hour)
+  }
+}
+
+test "the ships do the same in one long step of the clock as in many short ones" (
+  spells: Spells,
+  days: u8,
+) {
+  var at_once = after(spells)
+  var daily = copy at_once
+  at_once.advance(Int(days) * 24 * hour)
+  for _ in 0..days { daily.advance(24 * hour) }
+  expect at_once.services == daily.services
+}
