@@ -17,6 +17,7 @@ These are proved for any chart and any proposed tracks, of calls that return.
 - **Its legs and port stays total a whole number of weeks, with one ship for each week.** A ship that's being given up finishes its leg, and isn't counted.
 - **A service runs more than its usual ships only if no compared route would fit with one fewer.**
 - **Every leg has time to be sailed,** and a ship that's ready on time sets out with a plan to arrive on time. A zone that appears on the way can make it late.
+- **The weekly sailings are taken in order.** No ship waits in its first port for a later week while a sailing that's still to come, and that it would be ready for, has no ship.
 - **Changes that are taken back before any time passes leave no trace,** however many there were. Given the same chart and the same tracks again, every service and ship is just as it was, so no port call is lost or moved.
 
 ## What's only tested
@@ -26,13 +27,15 @@ These are proved for any chart and any proposed tracks, of calls that return.
 - That the spare hours are divided well. On two-leg trips, no other division saves 1% of the fuel.
 - That the compared routes are good ones, that every mix of the legs' tracks is among them, and that they keep off the land.
 - That ships move as they plan to, don't jump when the chart changes, and settle back into weekly sailings.
+- That a sailing whose hour has passed is still taken by a ship that can leave within two days of it, and that none is made twice.
+- Which ships are given up, and that a zone on a punctual service's way stops no port call if it's taken back within a day.
 - The whales, the watchers, the risk, and all that's drawn or written on the page. The page's tests look in the picture for each kind of thing. They run on a software GPU, and the page hasn't been tried on a real one.
 
 ## Where the brief was silent
 
 - A route's cost is its fuel, less a rebate of $80 for each mile in a lane. Nothing forces a ship into a lane.
 - Each leg has up to three tracks: direct, round the zones, and by the lanes. A service compares every mix of them.
-- A service adds a ship only when it has to, even if that would save fuel, and gives it up as soon as it can.
+- A service adds a ship only when it has to, even if that would save fuel, and gives one up as soon as it can. That's the last one that's waiting in the first port, if another will be back in time for its sailing, or else the one that's furthest round. An added ship begins in the first port, so once time has passed, the rest of a given-up ship's round trip isn't made.
 - A zone takes effect when the stroke ends. A ship at sea keeps its course and changes only its speeds. One that's more than two days late for its next round trip waits for the following week's.
 - Changes with no time between them, as when the clock is paused, count as one change, to the last chart.
 - Ships sail at 8 to 22 knots, and those at 10 or less are counted as no risk. No whale is ever killed.

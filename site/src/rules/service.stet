@@ -1,23 +1,11 @@
 // A weekly service: its plan, and a ship for each week of the round trip.
 import ./chart { Chart }
-import ./course { hour }
 import ./passage { Passage, all_heed, routes }
 import ./plan { Plan }
+import ./sailings { Sailings, grace, is_taken }
 import ./ship { Ship }
 import ./timetable { Timetable, Weeks, week }
 import ./voyage { Time }
-
-// A ship that's later than this for its next round trip waits for the week after.
-const grace = 48 * hour
-
-// The weekly sailings from the first port, which ships take in turn.
-type Sailings { first: Time, next: Time }
-
-fn Sailings.take_one(edit self, ready: Time) -> Time {
-  while @next + grace < ready { @next += week }
-  @next += week
-  @next - week
-}
 
 // `leaving` has the ships that are no longer needed, until they reach their next port.
 pub type Service {
@@ -29,6 +17,7 @@ pub type Service {
 }
   // There's one ship for each week.
   claim @fleet.size == @plan.timetable.weeks
+  claim @sailings.none_skipped(@fleet)
 
 pub spec fn ships_heed(ships: [Ship], chart: Chart) -> Bool {
   every ship in ships { ship.voyage.course.heeds(chart) }
@@ -45,12 +34,22 @@ pub spec fn Service.heeds(self, chart: Chart) -> Bool {
 pub spec fn Service.sails_in_turn(self, now: Time) -> Bool {
   every ship in @fleet {
     every sailing: Time {
-      is_weekly = sailing >= @sailings.first and sailing % week == @sailings.first % week
       could_make = ship.leg == 0 and ship.ready <= sailing + grace
-      if is_weekly and could_make and now < sailing < ship.sailing {
-        any other in @fleet { other.sailing == sailing }
+      if @sailings.has(sailing) and could_make and now < sailing < ship.sailing {
+        is_taken(sailing, @fleet)
       }
     }
+  }
+}
+
+// No sailing has been made or closed ahead of its time.
+pub spec fn Service.is_as_of(self, now: Time) -> Bool {
+  @sailings.open <= max(@sailings.first, now + week) and none_early(@fleet, now)
+}
+
+spec fn none_early(ships: [Ship], now: Time) -> Bool {
+  every ship in ships {
+    ship.sailing <= ship.voyage.departs and (ship.leg == 0 or ship.sailing <= now)
   }
 }
 
@@ -63,58 +62,143 @@ pub fn Service.new(
 ) -> Service {
   require passages.size >= 1
   claim result.heeds(chart)
+  claim every now: Time { result.is_as_of(now) }
 
   plan = Plan.choose(routes(passages, chart), usual_weeks)
   weeks = plan.timetable.weeks
   fleet = List.filled_by(weeks, id => Ship(id, first_sailing + id * week, 0, 0, plan.timetable))
-  sailings = Sailings { first: first_sailing, next: first_sailing + weeks * week }
-  Service { plan, fleet, leaving: [], sailings, next_id: weeks }
+  prove every sailing: Time {
+    if Sailings(first_sailing).has(sailing) and sailing < first_sailing + weeks * week {
+      fleet[(sailing - first_sailing) / week].sailing == sailing
+    }
+  }
+
+  Service { plan, fleet, leaving: [], sailings: Sailings(first_sailing), next_id: weeks }
 }
 
 // Plans again for a new chart, and adds or gives up ships to match.
 pub fn Service.replan(edit self, passages: [Passage], chart: Chart, now: Time) {
   require passages.size == @plan.timetable.route.size
-  claim @heeds(chart)
+  proved require @is_as_of(now)
+  claim @heeds(chart) and @is_as_of(now)
   claim @plan.routes == routes(passages, chart) and @plan.usual_weeks == old @plan.usual_weeks
 
   plan = Plan.choose(routes(passages, chart), @plan.usual_weeks)
   timetable = plan.timetable
 
-  // The ships that are furthest round are the ones to go.
-  ships = @fleet.sorted_by(ship => -ship.sailing)
-  kept = min(ships.size, timetable.weeks)
-  var fleet = ships[..kept].map(ship => ship.replanned(timetable, chart, now))
-  leaving = @leaving + ships[kept..].filter(ship => ship.is_at_sea(now))
+  // Spare ships in the first port are the first to go, and then those that are furthest round.
+  var ships = without_spares(@fleet, timetable, chart, now)
+  given_up = give_up_furthest(edit ships, edit @sailings, timetable.weeks, now)
+  leaving = @leaving + given_up.filter(ship => ship.is_at_sea(now))
   @leaving = leaving.map(ship => ship.replanned(timetable, chart, now))
+
+  var fleet = ships.map(ship => ship.replanned(timetable, chart, now))
+  prove every i, ship in ships { fleet[i].sailing == ship.sailing }
   while fleet.size < timetable.weeks {
-    fleet.push(Ship(@next_id, @sailings.take_one(now), 0, now, timetable))
+    invariant @sailings.none_skipped(fleet)
+    invariant none_early(fleet, now)
+
+    fleet.push(Ship(@next_id, @sailings.first_free(fleet, now), 0, now, timetable))
     @next_id += 1
   }
 
   (@plan, @fleet) = (plan, fleet)
 }
 
-// Starts each ship that has reached port on its next leg.
+spec fn is_in_order(ships: [Ship]) -> Bool {
+  every later in 0..ships.size {
+    every earlier in 0..later { ships[earlier].sailing <= ships[later].sailing }
+  }
+}
+
+// The rest of the fleet, in the order of its sailings.
+fn without_spares(fleet: [Ship], timetable: Timetable, chart: Chart, now: Time) -> List<Ship> {
+  proved require all_heed(timetable.route, chart) and none_early(fleet, now)
+  claim none_early(result, now)
+  claim every i in 0..result.size - timetable.weeks { result[i].sailing <= now }
+  claim every sailings: Sailings {
+    if sailings.none_skipped(fleet) { sailings.none_skipped(result) }
+  }
+
+  var ships = fleet.sorted_by(ship => ship.sailing)
+  while has_spare(ships, timetable, chart, now) {
+    invariant is_in_order(ships) and none_early(ships, now)
+    invariant every sailings: Sailings {
+      if sailings.none_skipped(fleet) { sailings.none_skipped(ships) }
+    }
+
+    _ = ships.pop()
+  }
+
+  ships
+}
+
+// Takes ships off the front of the list until there's one for each week, and returns them.
+fn give_up_furthest(
+  edit ships: List<Ship>,
+  edit sailings: Sailings,
+  weeks: Weeks,
+  now: Time,
+) -> List<Ship> {
+  proved require sailings.none_skipped(ships) and none_early(ships, now)
+  proved require every i in 0..ships.size - weeks { ships[i].sailing <= now }
+  claim ships.size <= weeks and sailings.none_skipped(ships) and none_early(ships, now)
+  claim sailings.first == old sailings.first and sailings.open <= max(old sailings.open, now + week)
+
+  var given_up = List<Ship>()
+  while ships.size > weeks {
+    invariant sailings.none_skipped(ships)
+
+    sailings.close(ships[0].sailing)
+    given_up.push(ships.remove(0))
+  }
+
+  given_up
+}
+
+// The last of these ships is spare if it hasn't yet sailed, and the one that's a round trip ahead
+// of it can take its sailing.
+fn has_spare(ships: [Ship], timetable: Timetable, chart: Chart, now: Time) -> Bool {
+  proved require all_heed(timetable.route, chart)
+
+  if ships.size <= timetable.weeks { return false }
+  (last, relief) = (ships[ships.size - 1], ships[ships.size - 1 - timetable.weeks])
+  if last.has_sailed(now) { return false }
+  not relief.has_sailed(now)
+    or relief.replanned(timetable, chart, now).ready_to_sail_again(timetable)
+      <= last.sailing + grace
+}
+
+// Starts each ship that has reached port on its next leg, in the order that they came in.
 pub fn Service.sail(edit self, now: Time) {
-  claim identical(@plan, old @plan)
+  proved require @is_as_of(now)
+  claim identical(@plan, old @plan) and @is_as_of(now)
   claim every chart: Chart {
     if (old self).heeds(chart) { @heeds(chart) }
   }
 
-  for edit ship in @fleet {
-    while ship.voyage.arrives() <= now { ship = onward(ship, @plan.timetable, edit @sailings) }
+  while first_in(@fleet, now) is some(i) {
+    @fleet[i] = onward(@fleet[i], @fleet, @plan.timetable, edit @sailings)
   }
 
   @leaving.retain(ship => ship.voyage.arrives() > now)
 }
 
-fn onward(ship: Ship, timetable: Timetable, edit sailings: Sailings) -> Ship {
+// The place in the fleet of the ship that arrived first, if any has by now.
+fn first_in(fleet: [Ship], now: Time) -> Size? {
+  earliest = try fleet.map(ship => ship.voyage.arrives()).min()
+  if earliest > now { return none }
+  fleet.find_where(ship => ship.voyage.arrives() == earliest)
+}
+
+fn onward(ship: Ship, fleet: [Ship], timetable: Timetable, edit sailings: Sailings) -> Ship {
   claim any leg in timetable.route { result.voyage.course == leg.course }
 
-  ready = ship.voyage.arrives() + timetable.route[ship.leg].stay * hour
+  ready = ship.ready_to_go_on(timetable)
   leg = (ship.leg + 1) % timetable.route.size
-  sailing = if leg == 0 { sailings.take_one(ready) } else { ship.sailing }
-  Ship(ship.id, sailing, leg, ready, timetable)
+  if leg > 0 { return Ship(ship.id, ship.sailing, leg, ready, timetable) }
+  sailings.close(ship.sailing)
+  Ship(ship.id, sailings.first_free(fleet, ready), 0, ready, timetable)
 }
 
 pub fn Service.ships(self) -> List<Ship> { @fleet + @leaving }

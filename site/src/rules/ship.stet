@@ -27,11 +27,30 @@ pub fn Ship.new(id: Int, sailing: Time, leg: Size, ready: Time, timetable: Timet
 
 pub fn Ship.is_at_sea(self, now: Time) -> Bool { now >= @voyage.departs }
 
+// Whether it has left the first port on this round trip.
+pub fn Ship.has_sailed(self, now: Time) -> Bool { @leg > 0 or @is_at_sea(now) }
+
+// When its cargo will have been worked in the port at the end of this leg.
+pub fn Ship.ready_to_go_on(self, timetable: Timetable) -> Time {
+  @voyage.arrives() + timetable.route[@leg].stay * hour
+}
+
+// The same for the end of this round trip, if the chart stays as it is.
+pub fn Ship.ready_to_sail_again(self, timetable: Timetable) -> Time {
+  var ready = @ready_to_go_on(timetable)
+  for leg in @leg + 1..timetable.route.size {
+    ready = Ship(@id, @sailing, leg, ready, timetable).ready_to_go_on(timetable)
+  }
+
+  ready
+}
+
 // A ship in port takes the new timetable's course. One at sea finishes the course that it's on, in
 // the time that the new timetable gives it.
 pub fn Ship.replanned(self, timetable: Timetable, chart: Chart, now: Time) -> Ship {
   proved require all_heed(timetable.route, chart)
   claim result.voyage.course.heeds(chart)
+  claim result.sailing == @sailing and result.leg == @leg and result.ready >= @ready
 
   if not @is_at_sea(now) {
     return Ship(@id, @sailing, @leg, max(@ready, now), timetable)

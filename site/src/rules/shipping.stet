@@ -17,10 +17,11 @@ pub type Shipping {
   settled: Settled? = none,
 }
   claim every service in @services { service.heeds(@chart) }
-  claim every service in @services { service.sails_in_turn(@now) }
+  claim every service in @services { service.is_as_of(@now) and service.sails_in_turn(@now) }
   claim if @settled is some(settled) {
-    settled.services.size == @services.size
-      and every service in settled.services { service.heeds(settled.chart) }
+    settled.services.size == @services.size and every service in settled.services {
+      service.heeds(settled.chart) and service.is_as_of(@now)
+    }
   }
 
 // No ship plans to exceed a slow zone's limit, whether it's in a fleet or on its way out of one.
@@ -69,6 +70,20 @@ fn Shipping.last_settled(self) -> Settled {
 }
 
 fn Settled.answer(self, chart: Chart, proposals: [List<Passage>], now: Time) -> List<Service> {
+  proved require proposals.size == @services.size
+  proved require every service in @services { service.heeds(@chart) and service.is_as_of(now) }
+  claim result.size == @services.size
+  claim every service in result { service.heeds(chart) and service.is_as_of(now) }
+  claim every i, service in result {
+    proposals[i].size >= 1 and service.plan.routes == routes(proposals[i], chart)
+  }
+
+  claim every i, service in result {
+    if chart == @chart and service.plan.routes == @services[i].plan.routes {
+      identical(service, @services[i])
+    }
+  }
+
   var services = @services
   for i, edit service in services {
     is_unchanged = chart == @chart and service.plan.routes == routes(proposals[i], chart)
@@ -116,14 +131,11 @@ pub fn the_same_chart_changes_nothing(
 
   var shipping = copy earlier
   shipping.advance(seconds)
-  before = copy shipping
-  shipping.rechart(before.chart, proposals)
-  proof_only(
-    every i,
-    service in shipping.services {
-      if service.plan.routes == before.services[i].plan.routes {
-        identical(service, before.services[i])
-      }
-    },
-  )
+  before = copy shipping.services
+  shipping.rechart(earlier.chart, proposals)
+  spec is_as_before = every i, service in shipping.services {
+    if service.plan.routes == before[i].plan.routes { identical(service, before[i]) }
+  }
+
+  proof_only(is_as_before)
 }

@@ -1,8 +1,8 @@
-import ./chart { Limit }
+import ./chart { Limit, fastest_pace }
 import ./course { hour }
 import ./passage { Track }
 import ./samples { banded, departures_ahead, eastward }
-import ./timetable { week }
+import ./timetable { Timetable, week }
 
 // Out for 2,400 miles and back, which takes two weeks in open water.
 fn shuttle() -> List<Passage> {
@@ -108,7 +108,25 @@ test "whatever the zones do, no ship jumps or speeds, and the weekly sailings co
     sail_watching_speeds(edit shipping, change.hours_later)
   }
 
-  shipping.advance(20 * week - shipping.now % week)
+  weeks = max(20, weeks_to_catch_up(shipping.services[0].plan.timetable))
+  shipping.advance(weeks * week - shipping.now % week)
+  expect departures(edit shipping, 0) == [5, 173, 341, 509]
+}
+
+// A ship may sail two days late, and on each round trip it can make up only the time that's spare.
+fn weeks_to_catch_up(timetable: Timetable) -> Int {
+  flat_out = timetable.route.sum(leg => leg.course.mileage.seconds(fastest_pace))
+  spare = timetable.hours.sum() * hour - flat_out
+  (3 + 48 * hour / spare) * timetable.weeks
+}
+
+test "a late ship catches up even on a timetable that has less than an hour to spare" {
+  var shipping = under_way()
+  shipping.advance(45 * hour)
+  shipping.rechart(banded(0, 41, :gentle), [shuttle()])
+  shipping.advance(20 * week - 45 * hour)
+  expect departures(edit shipping, 0) == [5, 174, 341, 509]
+  shipping.advance(weeks_to_catch_up(shipping.services[0].plan.timetable) * week)
   expect departures(edit shipping, 0) == [5, 173, 341, 509]
 }
 

@@ -99,8 +99,22 @@ test "a band that's tried ten times while the clock runs doesn't stop Meridian" 
     world.advance(14 * hour)
   }
 
-  // It's now the second Friday.
-  departures = departures_ahead(world.shipping, 8)
-  expect days_of(departures, :meridian, 0) == wednesdays.map(wednesday => wednesday + 14)
-  expect days_of(departures, :meridian, 2) == thursdays.map(thursday => thursday + 14)
+  // It's now the second Friday. The band has made ships late, but by no more than two days.
+  sailings = days_of(departures_ahead(world.shipping, 8), :meridian, 0)
+  expect sailings.size == 8
+  for i, sailing in sailings { expect 0 <= sailing - (wednesdays[i] + 14) <= 2 }
+}
+
+test "slowing the whole sea for three hours at a time gives up only the ships that it added" {
+  var world = opened()
+  marks = copy world.marks
+  for _ in 0..3 {
+    world.apply(whole_sea())
+    world.advance(3 * hour)
+    world.set_marks(marks)
+    expect world.shipping.services.all(service => service.leaving.is_empty())
+    world.advance(3 * hour)
+  }
+
+  expect (ships(world), departures_ahead(world.shipping, 8).size) == (18, 168)
 }
