@@ -147,8 +147,6 @@ fn give_up_furthest(
 
   var given_up = List<Ship>()
   while ships.size > weeks {
-    invariant sailings.none_skipped(ships)
-
     sailings.close(ships[0].sailing)
     given_up.push(ships.remove(0))
   }

@@ -86,6 +86,8 @@ fn Settled.answer(self, chart: Chart, proposals: [List<Passage>], now: Time) -> 
 
   var services = @services
   for i, edit service in services {
+    invariant every later in i..services.size { identical(services[later], @services[later]) }
+
     is_unchanged = chart == @chart and service.plan.routes == routes(proposals[i], chart)
     if not is_unchanged { service.replan(proposals[i], chart, now) }
   }
