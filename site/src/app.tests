@@ -234,6 +234,32 @@ test "the chart zooms in and out, and the labels go with it" {
   expect watch.tab.is_disabled("Zoom out")
 }
 
+// A window of 1400 by 850, whose canvas has its middle at (540, 425), after two presses of Zoom in.
+fn zoomed_in() -> Watch {
+  var watch = Watch()
+  watch.tab.set_gpu_drawing(false)
+  watch.tab.resize(1400, 850)
+  watch.run_unseen(2)
+  for _ in 0..2 { watch.tab.click("Zoom in") }
+  watch.run_unseen(1)
+  watch
+}
+
+test "Halfway's name is just above its marker when the chart is zoomed in" {
+  set_time_limit(8m)
+  var watch = zoomed_in()
+  watch.run(1)
+  middle = vec2(540, 425)
+  town = middle + (watch.pixel_of(Port.halfway.town) - middle) * 4
+
+  // The marker's edge is a dark ring, and its glow is outside that.
+  eastward = List.filled_by(24, i => watch.tab.color_at(canvas, F64(town.x) + F64(i), F64(town.y)))
+  radius = eastward.find_last_where(color => color.r < 60) else panic("it has a ring")
+  expect eastward[0].r > 240 and radius == 14
+  label = watch.tab.bounding_box(css(".port", text: "Halfway"))
+  expect 1 < F64(town.y) - F64(radius) - (label.y + label.height) < 6
+}
+
 test "a click on a ship opens its service, and shows its speed" {
   set_time_limit(8m)
   var watch = Watch()
