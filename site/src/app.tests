@@ -1,5 +1,7 @@
 import shading { Vec2, direction }
-import test_tabs { css, open_tab, wait }
+import test_tabs { BoundingBox, css, open_tab, wait }
+import ./draw/lens { Lens }
+import ./draw/ships
 import ./sea/geography { middle_of, place_of }
 import ./sea/lines { Line, Port }
 import ./watching { Watch, canvas, is_open_sea }
@@ -258,6 +260,40 @@ test "Halfway's name is just above its marker when the chart is zoomed in" {
   expect eastward[0].r > 240 and radius == 14
   label = watch.tab.bounding_box(css(".port", text: "Halfway"))
   expect 1 < F64(town.y) - F64(radius) - (label.y + label.height) < 6
+}
+
+// The pixels between a label and something round that's drawn above or below it.
+fn gap(label: BoundingBox, at: Vec2, miles: F32, lens: Lens) -> F64 {
+  (label.y + label.height / 2 - F64(lens.pixel_of(at).y)).abs()
+    - label.height / 2
+    - F64(miles / lens.scale)
+}
+
+test "in any window and at any zoom, a label is close to its port or ship, and doesn't touch it" {
+  set_time_limit(8m)
+  var watch = Watch()
+  watch.run_unseen(1)
+  watch.tab.click("Aurora")
+  for (width, height) in [(360, 740), (1400, 850), (2560, 1440)] {
+    watch.tab.resize(width, height)
+    watch.run_unseen(2)
+    var lens = watch.lens()
+    for _ in 0..4 {
+      for port in Port.all {
+        label = watch.tab.bounding_box(css(".port", text: port.label))
+        expect 1 < gap(label, port.town, ships.marker_radius(lens), lens) < 8
+      }
+
+      ship = watch.twin.traffic.vessels[0]
+      label = watch.tab.bounding_box(css(".herd + .speed"))
+      expect 1 < gap(label, ship.at, ships.half_length(lens), lens) < 8
+      if lens.can_zoom_in() { watch.tab.click("Zoom in") }
+      lens = lens.moved(lens.size / 2, lens.size / 2, 2)
+      watch.run_unseen(1)
+    }
+
+    watch.tab.click("Show all")
+  }
 }
 
 test "a click on a ship opens its service, and shows its speed" {

@@ -41,7 +41,8 @@ pub fn Watch.run(edit self, frames: Int) {
   @twin.advance(frame_seconds)
 }
 
-fn Watch.lens(self) -> Lens {
+// The view of the whole ocean.
+pub fn Watch.lens(self) -> Lens {
   box = @tab.bounding_box(canvas)
   Lens.fitting(vec2(F32(box.width), F32(box.height)))
 }

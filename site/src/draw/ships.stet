@@ -17,11 +17,14 @@ const beam: F32 = 0.23
 
 data Hull { at: Vec2, forward: Vec2, half_length: F32, color: Rgb, presence: F32, seed: i32 }
 
+// How far a ship reaches from its middle, in miles.
+pub fn half_length(lens: Lens) -> F32 { 52 * lens.enlargement() }
+
 pub fn draw(edit pass: g.RenderPass, vessels: [Vessel], lens: Lens) {
   hulls = vessels.map(vessel => Hull {
     at: vessel.at,
     forward: direction(vessel.heading),
-    half_length: 52 * lens.enlargement(),
+    half_length: half_length(lens),
     color: srgb(vessel.line.color),
     presence: vessel.presence,
     seed: i32.wrap(vessel.id * 7 + Int(vessel.line)),
@@ -65,8 +68,11 @@ fn Hull.cargo(self, at: Vec2) -> Rgb {
   @color * ((0.6 + random(stack.to_int_clamped()) * 0.45) * (1 - gap * 0.6))
 }
 
+// The miles from a town to the outside of its marker's ring.
+pub fn marker_radius(lens: Lens) -> F32 { 18.9 * lens.enlargement() }
+
 pub fn draw_ports(edit pass: g.RenderPass, lens: Lens) {
-  radius = 14 * lens.enlargement()
+  radius = marker_radius(lens) / 1.35
   pass.draw_quads(
     gpu.Buffer.of(Port.all.map(port => port.town)),
     :alpha,
