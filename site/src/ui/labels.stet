@@ -1,6 +1,8 @@
 // Names that float over the chart: the ports, the herds, and the speeds of the chosen service's
 // ships.
 import shading { Vec2, vec2 }
+import ../draw/lens { Lens }
+import ../draw/ships
 import ../sea/lines { Port }
 import ../sea/whales { Species, middle_of_herd }
 import ./hand
@@ -10,7 +12,8 @@ pub view Labels() {
   <div class="labels">
     for port in Port.all {
       // A name goes on the landward side of its town, where no ship will cover it.
-      drop = if port.berth.y > port.town.y + 30 { -15 } else { 15 }
+      distance = pixels_clear_of(ships.marker_radius(hand.lens), hand.lens)
+      drop = if port.berth.y > port.town.y + 30 { -distance } else { distance }
       <Label class="port" at={port.town} drop={drop}>{port.label}</Label>
     }
     <Herds/>
@@ -28,16 +31,20 @@ view Herds() {
 
 view Speeds() {
   vessels = session.world.traffic.vessels.filter(vessel => vessel.line == session.selected)
+  drop = -pixels_clear_of(ships.half_length(hand.lens), hand.lens)
 
   for vessel in vessels key vessel.id {
-    <Label class="speed" at={vessel.at} drop={-22}>
+    <Label class="speed" at={vessel.at} drop={drop}>
       if vessel.knots > 0 { "{vessel.knots.to_fixed(0)} knots" } else { "in port" }
     </Label>
   }
 }
 
+// How far a label's middle has to be from that of something which reaches this many miles.
+fn pixels_clear_of(miles: F32, lens: Lens) -> F32 { miles / lens.scale + 10 }
+
 // The label is `drop` pixels below its place.
-view Label(at: Vec2, drop: Int, children: view(), ...span) {
+view Label(at: Vec2, drop: F32, children: view(), ...span) {
   pixel = hand.lens.pixel_of(at)
   <span ... style.transform="translate({F64(pixel.x)}px, {F64(pixel.y) + F64(drop)}px)">
     children()
