@@ -262,6 +262,21 @@ test "Halfway's name is just above its marker when the chart is zoomed in" {
   expect 1 < F64(town.y) - F64(radius) - (label.y + label.height) < 6
 }
 
+test "a zoomed view keeps its zoom and its middle when the window is made shorter" {
+  set_time_limit(8m)
+  var watch = zoomed_in()
+  names = ["Halfway", "Coralie"]
+  before = names.map(name => watch.tab.bounding_box(css(".port", text: name)))
+  watch.tab.resize(1400, 840)
+  watch.run_unseen(2)
+
+  // The middle of the canvas has moved up by five pixels, and so has all that's on it.
+  for i, name in names {
+    label = watch.tab.bounding_box(css(".port", text: name))
+    expect (label.x - before[i].x).abs() < 0.1 and (label.y - before[i].y + 5).abs() < 0.1
+  }
+}
+
 // The pixels between a label and something round that's drawn above or below it.
 fn gap(label: BoundingBox, at: Vec2, miles: F32, lens: Lens) -> F64 {
   (label.y + label.height / 2 - F64(lens.pixel_of(at).y)).abs()
