@@ -29,6 +29,8 @@ pub fn Lens.moved(self, from: Vec2, to: Vec2, growth: F32) -> Lens {
   Lens { center: center.max(home - leeway).min(home + leeway), scale, size: @size }
 }
 
+pub fn Lens.resized(self, size: Vec2) -> Lens { Lens.fitting(size) }
+
 pub fn Lens.camera(self) -> Camera2d {
   Camera2d { top_left: @place_under(Vec2.zero()), size: @size * @scale }
 }

@@ -14,3 +14,43 @@ test "the chart can't be dragged away, or zoomed past its limits" {
   expect closest.can_zoom_out() and not closest.can_zoom_in()
   expect closest.place_under(vec2(0, 0)).x.abs() < 0.01
 }
+
+type Pixels = Int where 200 <= it <= 3000
+type Percent = Int where 101 <= it <= 700
+data Pair { x: Pixels, y: Pixels }
+
+fn Pair.vector(self) -> Vec2 { vec2(F32(@x), F32(@y)) }
+
+test "in a new window, a zoomed view keeps its scale and its middle as far as it can" (
+  before: Pair,
+  after: Pair,
+  pointer: Pair,
+  zoom: Percent,
+) {
+  close = Lens.fitting(before.vector()).moved(pointer.vector(), pointer.vector(), F32(zoom) / 100)
+  resized = close.resized(after.vector())
+  expect resized.size == after.vector()
+  if resized.scale < close.scale { expect not resized.can_zoom_out() }
+  if resized.scale > close.scale { expect not resized.can_zoom_in() }
+
+  // No view can be dragged onto the northernmost 150 miles, which are all land.
+  reach = resized.size * resized.scale / 2
+  (first, last) = (close.center - reach, close.center + reach)
+  shift = (resized.center - close.center).abs()
+  if first.x >= 0 and last.x <= chart_size.x { expect shift.x < 0.01 }
+  if first.y >= 150 and last.y <= chart_size.y { expect shift.y < 0.01 }
+
+  // It's within the limits, so the next touch doesn't make it jump.
+  touched = resized.moved(Vec2.zero(), Vec2.zero(), 1)
+  expect touched.scale == resized.scale and (touched.center - resized.center).length() < 0.01
+}
+
+test "a view of the whole ocean stays whole in a new window, even after zooming in and out" (
+  before: Pair,
+  after: Pair,
+  zoom: Percent,
+) {
+  (opening, middle) = (Lens.fitting(before.vector()), before.vector() / 2)
+  back = opening.moved(middle, middle, F32(zoom) / 100).moved(middle, middle, 100 / F32(zoom))
+  expect each(opening, back).resized(after.vector()) == Lens.fitting(after.vector())
+}

@@ -40,7 +40,7 @@ pub fn viewpoint() -> Viewpoint {
 pub fn pick_up(chosen: Tool) { @tool = chosen }
 
 pub fn resize(size: Vec2) {
-  if size != @lens.size { @lens = Lens.fitting(size) }
+  if size != @lens.size { @lens = @lens.resized(size) }
 }
 
 fn pixel_of(event: PointerEvent) -> Vec2 { vec2(F32(event.x), F32(event.y)) }
