@@ -40,6 +40,7 @@ These are proved for any chart and any proposed tracks, of calls that return.
 - Changes with no time between them, as when the clock is paused, count as one change, to the last chart.
 - Ships sail at 8 to 22 knots, and those at 10 or less are counted as no risk. No whale is ever killed.
 - The figures compare the sea with an unseen copy that has no zones or lanes. The risk is that of the last three weeks.
+- When the window changes size, a zoomed view keeps its miles to the pixel and its middle, within the limits of zooming and dragging. A view of the whole ocean stays whole.
 - The year has 24 weeks, and takes about ten minutes. Nothing is kept after a reload.
 - The volunteers keep up to two zones, for three weeks each. The eraser removes them, but Undo doesn't bring them back.
 

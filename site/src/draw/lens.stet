@@ -29,7 +29,12 @@ pub fn Lens.moved(self, from: Vec2, to: Vec2, growth: F32) -> Lens {
   Lens { center: center.max(home - leeway).min(home + leeway), scale, size: @size }
 }
 
-pub fn Lens.resized(self, size: Vec2) -> Lens { Lens.fitting(size) }
+// A view of the whole ocean stays whole, even if rounding has left it a hair short after zooming in
+// and out. Any other keeps its scale and its middle, within the same limits as when it's moved.
+pub fn Lens.resized(self, size: Vec2) -> Lens {
+  is_whole = @scale > Lens.fitting(@size).scale * 0.999
+  if is_whole { Lens.fitting(size) } else { Lens { ..self, size }.moved(size / 2, size / 2, 1) }
+}
 
 pub fn Lens.camera(self) -> Camera2d {
   Camera2d { top_left: @place_under(Vec2.zero()), size: @size * @scale }
