@@ -28,7 +28,7 @@ These are proved for any chart and any proposed tracks, of calls that return.
 - That the compared routes are good ones, that every mix of the legs' tracks is among them, and that they keep off the land.
 - That ships move as they plan to, don't jump when the chart changes, and settle back into weekly sailings.
 - That a sailing whose hour has passed is still taken by a ship that can leave within two days of it, and that none is made twice.
-- Which ships are given up, and that a zone on a punctual service's way stops no port call if it's taken back within a day.
+- Which ships are given up. On a sample service that's running on time, a zone that's taken back within a day stops no port call.
 - The whales, the watchers, the risk, and all that's drawn or written on the page. The page's tests look in the picture for each kind of thing. They run on a software GPU, and the page hasn't been tried on a real one.
 
 ## Where the brief was silent

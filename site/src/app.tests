@@ -326,6 +326,26 @@ test "a click on a ship opens its service, and shows its speed" {
   expect watch.tab.texts(css(".speed")).has("{ship.knots.to_fixed(0)} knots")
 }
 
+test "after a band is painted and undone five times, both of Meridian's ships sail that week" {
+  set_time_limit(8m)
+  var watch = Watch()
+  watch.tab.set_gpu_drawing(false)
+  watch.tab.click("Pause")
+  watch.tab.click("Volunteer watchers paint zones too")
+  for _ in 0..5 {
+    watch.draw(:slow, vec2(1000, 300), vec2(1000, 2400))
+    wait(300ms)
+    expect watch.tab.texts(css(".figures dd"))[2] == "19 +1"
+    watch.tab.click("Undo")
+  }
+
+  watch.tab.click("Meridian")
+  watch.tab.click("Pause")
+  watch.run_unseen(120)
+  expect watch.tab.texts(css(".date")) == ["Spring, week 3, Thursday"]
+  expect watch.tab.texts(css(".speed")).sorted() == ["20 knots", "21 knots"]
+}
+
 test "a ring under the mouse shows the size of the brush" {
   set_time_limit(8m)
   var watch = Watch()
