@@ -38,7 +38,12 @@ pub fn stricter(a: Limit, b: Limit) -> Limit {
   if a.knots <= b.knots { a } else { b }
 }
 
-pub fn Point.cell(self) -> Cell { @y / cell_miles * columns + @x / cell_miles }
+pub fn Point.cell(self) -> Cell {
+  claim 0 <= @x - result % columns * cell_miles < cell_miles
+  claim 0 <= @y - result / columns * cell_miles < cell_miles
+
+  @y / cell_miles * columns + @x / cell_miles
+}
 
 pub fn center_of(cell: Cell) -> Point {
   claim result.cell() == cell
@@ -75,11 +80,18 @@ pub fn Chart.blank() -> Chart {
 
 pub fn Chart.limit_at(self, point: Point) -> Limit { @limits[point.cell()] }
 
+// Some of the water in the rectangle that has these corners has this limit.
+pub spec fn Chart.has_between(self, a: Point, b: Point, limit: Limit) -> Bool {
+  any point: Point { point.is_between(a, b) and @limit_at(point) == limit }
+}
+
 // The strictest limit in the rectangle that has these corners.
 pub fn Chart.limit_between(self, a: Point, b: Point) -> Limit {
   claim every point: Point {
     if point.is_between(a, b) { result.knots <= @limit_at(point).knots }
   }
+
+  claim result == :open or @has_between(a, b, result)
 
   (left, right) = (min(a.x, b.x) / cell_miles, max(a.x, b.x) / cell_miles)
   (top, bottom) = (min(a.y, b.y) / cell_miles, max(a.y, b.y) / cell_miles)
@@ -91,7 +103,17 @@ pub fn Chart.limit_between(self, a: Point, b: Point) -> Limit {
       }
     }
 
-    strictest = stricter(strictest, @limit_along(row, left, right))
+    invariant strictest == :open or @has_between(a, b, strictest)
+
+    along = @limit_along(row, left, right)
+    prove every column in left..=right { @has_between(a, b, @limits[row * columns + column]) } by {
+      spec x = max(column * cell_miles, min(a.x, b.x))
+      spec y = max(row * cell_miles, min(a.y, b.y))
+      prove Point { x, y }.is_between(a, b) and Point { x, y }.cell() == row * columns + column
+      prove @limit_at(Point { x, y }) == @limits[row * columns + column]
+    }
+
+    strictest = stricter(strictest, along)
   }
 
   strictest
@@ -101,6 +123,8 @@ fn Chart.limit_along(self, row: Int, left: Int, right: Int) -> Limit {
   claim every cell in row * columns + left..=row * columns + right {
     result.knots <= @limits[cell].knots
   }
+
+  claim result == :open or any column in left..=right { result == @limits[row * columns + column] }
 
   @limits[row * columns + left..row * columns + right + 1].min_by(limit => limit.knots) else :open
 }

@@ -18,7 +18,17 @@ pub spec fn Stretch.heeds(self, chart: Chart) -> Bool {
   }
 }
 
+// Nor is it counted as any worse than it is: it's less than a mile too long, and it's slowed only
+// by a zone that's there. It's in a lane just when both of its ends are.
+pub spec fn Stretch.is_true_to(self, chart: Chart) -> Bool {
+  (across, down) = (@to.x - @from.x, @to.y - @from.y)
+  (@miles == 0 or (@miles - 1) * (@miles - 1) < across * across + down * down)
+    and (@limit == :open or chart.has_between(@from, @to, @limit))
+    and @is_lane == (chart.is_lane[@from.cell()] and chart.is_lane[@to.cell()])
+}
+
 fn Stretch.survey(from: Point, to: Point, chart: Chart) -> Stretch {
+  claim result.is_true_to(chart)
   claim result.heeds(chart) and result.from == from and result.to == to
 
   Stretch {
@@ -87,19 +97,31 @@ pub type Course {
   claim every pace: Pace {
     @mileage.seconds(pace) == @stretches.sum(stretch => stretch.seconds(pace))
   }
+  // Each mile is counted once under its own limit, and once more if it's in a lane.
+  claim @mileage.open == miles_under(:open, @stretches)
+  claim @mileage.gentle == miles_under(:gentle, @stretches)
+  claim @mileage.slow == miles_under(:slow, @stretches)
+  claim @lane_miles == @stretches.sum(stretch => if stretch.is_lane { stretch.miles } else { 0 })
+
+pub spec fn miles_under(limit: Limit, stretches: [Stretch]) -> Int {
+  stretches.sum(stretch => if stretch.limit == limit { stretch.miles } else { 0 })
+}
 
 pub spec fn Course.heeds(self, chart: Chart) -> Bool {
   every stretch in @stretches { stretch.heeds(chart) }
 }
 
+// It goes through just these points, and has what the chart says of the water between them.
+pub spec fn Course.measures(self, points: [Point], chart: Chart) -> Bool {
+  @heeds(chart) and @stretches.size == points.size - 1 and every i, stretch in @stretches {
+    stretch.from == points[i] and stretch.to == points[i + 1] and stretch.is_true_to(chart)
+  }
+}
+
 // Measures a line of points against the chart.
 pub fn Course.survey(points: [Point], chart: Chart) -> Course {
   require points.size >= 2
-  claim result.heeds(chart)
-  claim result.stretches.size == points.size - 1
-  claim every i, stretch in result.stretches {
-    stretch.from == points[i] and stretch.to == points[i + 1]
-  }
+  claim result.measures(points, chart)
 
   var stretches = List<Stretch>(), mileage = Mileage {}, lane_miles = 0
   for i in 1..points.size {
