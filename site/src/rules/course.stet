@@ -78,13 +78,48 @@ pub fn Mileage.pace_for(self, seconds: Int) -> Pace {
 }
 
 // The fuel for a mile goes up with the square of the speed, so that for an hour goes up with its
-// cube. This is 60 kg a mile at 10 knots, and 240 kg at 20.
-fn kilograms(miles: Miles, pace: Pace) -> Int { miles * 7_776_000 / (pace * pace) }
+// cube. It's 60 kg a mile at 10 knots, and 240 kg at 20. A pace is `hour / pace` knots.
+spec fn burn(miles: Int, pace: Pace) -> Int { 60 * miles * hour * hour / (10 * 10 * pace * pace) }
+
+fn kilograms(miles: Miles, pace: Pace) -> Int {
+  claim result == burn(miles, pace)
+
+  miles * 7_776_000 / (pace * pace)
+}
+
+// Each mile burns fuel for the speed that it's really sailed at.
+pub spec fn Mileage.burn(self, cruising: Pace) -> Int {
+  burn(@open, cruising)
+    + burn(@gentle, max(cruising, Limit.gentle.pace))
+    + burn(@slow, max(cruising, Limit.slow.pace))
+}
 
 pub fn Mileage.fuel_kilograms(self, cruising: Pace) -> Int {
+  claim result == @burn(cruising)
+
+  // No mile is free, and none burns more than it would flat out.
+  claim 38 * @total() <= result <= 290 * @total()
+
   kilograms(@open, cruising)
     + kilograms(@gentle, max(cruising, Limit.gentle.pace))
     + kilograms(@slow, max(cruising, Limit.slow.pace))
+}
+
+// Hurrying never saves fuel, so no route can be made to look cheap by being short of time.
+pub proof fn slower_never_burns_more(mileage: Mileage, faster: Pace, slower: Pace) {
+  require faster <= slower
+  claim mileage.fuel_kilograms(slower) <= mileage.fuel_kilograms(faster)
+
+  burn_falls(mileage.open, faster, slower)
+  burn_falls(mileage.gentle, max(faster, Limit.gentle.pace), max(slower, Limit.gentle.pace))
+  burn_falls(mileage.slow, max(faster, Limit.slow.pace), max(slower, Limit.slow.pace))
+}
+
+proof fn burn_falls(miles: Miles, faster: Pace, slower: Pace) {
+  require faster <= slower
+  claim burn(miles, slower) <= burn(miles, faster)
+
+  prove faster * faster <= slower * slower
 }
 
 pub type Course {

@@ -91,6 +91,10 @@ pub fn Timetable.pace(self, leg: Size) -> Pace {
   require leg < @route.size
   claim @route[leg].course.stretches.sum(stretch => stretch.seconds(result)) <= @hours[leg] * hour
 
+  // It's no faster than it has to be.
+  claim result == slowest_pace
+    or @route[leg].course.mileage.seconds(result + 1) > @hours[leg] * hour
+
   @route[leg].course.mileage.pace_for(@hours[leg] * hour)
 }
 
@@ -101,10 +105,21 @@ pub fn Timetable.departure(self, leg: Size) -> Int {
 
 pub fn Timetable.arrival(self, leg: Size) -> Int { @departure(leg) + @hours[leg] }
 
+// The kilograms that a leg burns, with its load and at its own pace.
+pub spec fn Timetable.burn_on(self, leg: Int) -> Int {
+  if not (0 <= leg < @route.size) { return 0 }
+  @route[leg].course.mileage.burn(@pace(leg)) * @route[leg].load / 100
+}
+
 // What one round trip burns. One ends every week, so that's also what the fleet burns in a week.
 pub fn Timetable.fuel_tonnes(self) -> Int {
+  claim result == range_list(0, @route.size).sum(i => @burn_on(i)) / 1000
+  claim result >= 0
+
   var kilograms = 0
   for i, leg in @route {
+    invariant kilograms == range_list(0, i).sum(done => @burn_on(done))
+
     kilograms += leg.course.mileage.fuel_kilograms(@pace(i)) * leg.load / 100
   }
 
@@ -113,6 +128,11 @@ pub fn Timetable.fuel_tonnes(self) -> Int {
 
 // The dollars for one round trip: its fuel, less the ports' rebate for keeping to the lanes.
 pub fn Timetable.cost(self) -> Int {
+  claim result == 600 * @fuel_tonnes() - 80 * @route.sum(leg => leg.course.lane_miles)
+
+  // A lane never makes a route dearer than its fuel.
+  claim result <= 600 * @fuel_tonnes()
+
   @fuel_tonnes() * dollars_per_tonne
     - @route.sum(leg => leg.course.lane_miles) * rebate_per_lane_mile
 }
