@@ -9,3 +9,8 @@ test "every mix of the legs' tracks is compared" {
   expect routes(passages, Chart.blank()).map(route => route.map(leg => leg.way.name).join(" "))
     == ["direct direct direct", "direct direct lane", "detour direct direct", "detour direct lane"]
 }
+
+test "four legs of three tracks each make 81 different routes" {
+  found = routes(List.filled(4, passage(Way.all)), Chart.blank())
+  expect found.size == 81 and Set.of(found.map(route => route.map(leg => leg.way))).size == 81
+}
