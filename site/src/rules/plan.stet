@@ -33,6 +33,10 @@ pub fn Plan.choose(routes: List<Route>, usual_weeks: Weeks) -> Plan {
 
   weeks = weeks_needed(routes, usual_weeks)
   prices = routes.map(route => price(route, weeks))
+
+  // Neither of the panics below can happen.
+  prove any price in prices { price is not none }
+  prove every i, route in routes { (prices[i] is not none) == fits(route, weeks) }
   chosen = place_of_cheapest(prices) else panic("the quickest route fits")
   timetable = Timetable.of(routes[chosen], weeks) else panic("a route with a price fits")
   Plan { routes, usual_weeks, prices, chosen, timetable }

@@ -62,6 +62,7 @@ pub fn Service.new(
 ) -> Service {
   require passages.size >= 1
   claim result.heeds(chart)
+  claim result.plan.routes == routes(passages, chart) and result.plan.usual_weeks == usual_weeks
   claim every now: Time { result.is_as_of(now) }
 
   plan = Plan.choose(routes(passages, chart), usual_weeks)

@@ -23,6 +23,11 @@ pub type Shipping {
       service.heeds(settled.chart) and service.is_as_of(@now)
     }
   }
+  claim if @settled is some(settled) {
+    every i, service in @services {
+      service.plan.usual_weeks == settled.services[i].plan.usual_weeks
+    }
+  }
 
 // No ship plans to exceed a slow zone's limit, whether it's in a fleet or on its way out of one.
 pub proof fn no_ship_speeds(shipping: Shipping, service: Size, ship: Size) {
@@ -46,6 +51,11 @@ pub fn Shipping.add_service(
   first_sailing: Time,
 ) {
   require passages.size >= 1
+  claim @chart == old @chart and @now == old @now
+  claim identical(
+    @services,
+    old @services + [Service(passages, usual_weeks, first_sailing, @chart)],
+  )
 
   @services.push(Service(passages, usual_weeks, first_sailing, @chart))
   @settled = none
@@ -57,6 +67,10 @@ pub fn Shipping.rechart(edit self, chart: Chart, proposals: [List<Passage>]) {
   require proposals.size == @services.size
   claim @chart == chart and @services.size == old @services.size
   claim every i, service in @services { service.plan.routes == routes(proposals[i], chart) }
+  claim every i, service in @services {
+    service.plan.usual_weeks == (old @services)[i].plan.usual_weeks
+  }
+
   claim @now == old @now and identical(@settled, some((old self).last_settled()))
   claim identical(@services, (old self).last_settled().answer(chart, proposals, @now))
 
@@ -74,6 +88,7 @@ fn Settled.answer(self, chart: Chart, proposals: [List<Passage>], now: Time) -> 
   proved require every service in @services { service.heeds(@chart) and service.is_as_of(now) }
   claim result.size == @services.size
   claim every service in result { service.heeds(chart) and service.is_as_of(now) }
+  claim every i, service in result { service.plan.usual_weeks == @services[i].plan.usual_weeks }
   claim every i, service in result {
     proposals[i].size >= 1 and service.plan.routes == routes(proposals[i], chart)
   }
@@ -97,6 +112,8 @@ fn Settled.answer(self, chart: Chart, proposals: [List<Passage>], now: Time) -> 
 
 pub fn Shipping.advance(edit self, seconds: Size) {
   claim @now == old @now + seconds
+  claim @chart == old @chart and @services.size == old @services.size
+  claim every i, service in @services { identical(service.plan, (old @services)[i].plan) }
 
   if seconds == 0 { return }
   (@now, @settled) = (@now + seconds, none)

@@ -50,6 +50,7 @@ pub type Timetable {
 pub proof fn every_timetable_fits(timetable: Timetable) {
   claim timetable.route.sum(leg => leg.least_hours()) + timetable.route.sum(leg => leg.stay)
     <= timetable.weeks * week_hours
+  claim if fits(timetable.route, timetable.weeks) returns answer { answer }
 }
 
 // Each leg gets the hours that it needs, and the rest go one by one to where they save most fuel.
