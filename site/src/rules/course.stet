@@ -65,7 +65,12 @@ fn Mileage.add(edit self, stretch: Stretch) {
 
 // The slowest cruising pace that arrives within the time, or flat out if none does.
 pub fn Mileage.pace_for(self, seconds: Int) -> Pace {
-  claim if @seconds(fastest_pace) <= seconds { @seconds(result) <= seconds }
+  claim if @seconds(fastest_pace) <= seconds {
+    @seconds(result) <= seconds
+  } else {
+    result == fastest_pace
+  }
+
   claim result == slowest_pace or @seconds(result + 1) > seconds
 
   var fast_enough: Pace = fastest_pace, too_slow = slowest_pace + 1

@@ -42,6 +42,10 @@ pub spec fn Service.sails_in_turn(self, now: Time) -> Bool {
   }
 }
 
+pub spec fn Service.keeps_time(self, now: Time) -> Bool {
+  every ship in @fleet { ship.keeps_to(@plan.timetable, now) }
+}
+
 // No sailing has been made or closed ahead of its time.
 pub spec fn Service.is_as_of(self, now: Time) -> Bool {
   @sailings.open <= max(@sailings.first, now + week) and none_early(@fleet, now)
@@ -63,7 +67,7 @@ pub fn Service.new(
   require passages.size >= 1
   claim result.heeds(chart)
   claim result.plan.routes == routes(passages, chart) and result.plan.usual_weeks == usual_weeks
-  claim every now: Time { result.is_as_of(now) }
+  claim every now: Time { result.is_as_of(now) and result.keeps_time(now) }
 
   plan = Plan.choose(routes(passages, chart), usual_weeks)
   weeks = plan.timetable.weeks
@@ -81,7 +85,7 @@ pub fn Service.new(
 pub fn Service.replan(edit self, passages: [Passage], chart: Chart, now: Time) {
   require passages.size == @plan.timetable.route.size
   proved require @is_as_of(now)
-  claim @heeds(chart) and @is_as_of(now)
+  claim @heeds(chart) and @is_as_of(now) and @keeps_time(now)
   claim @plan.routes == routes(passages, chart) and @plan.usual_weeks == old @plan.usual_weeks
 
   plan = Plan.choose(routes(passages, chart), @plan.usual_weeks)
@@ -172,6 +176,7 @@ fn has_spare(ships: [Ship], timetable: Timetable, chart: Chart, now: Time) -> Bo
 pub fn Service.sail(edit self, now: Time) {
   proved require @is_as_of(now)
   claim identical(@plan, old @plan) and @is_as_of(now)
+  claim if (old self).keeps_time(now) { @keeps_time(now) }
   claim every chart: Chart {
     if (old self).heeds(chart) { @heeds(chart) }
   }
@@ -192,6 +197,7 @@ fn first_in(fleet: [Ship], now: Time) -> Size? {
 
 fn onward(ship: Ship, fleet: [Ship], timetable: Timetable, edit sailings: Sailings) -> Ship {
   claim any leg in timetable.route { result.voyage.course == leg.course }
+  claim result.sets_out_by(timetable)
 
   ready = ship.ready_to_go_on(timetable)
   leg = (ship.leg + 1) % timetable.route.size

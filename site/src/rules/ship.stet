@@ -9,10 +9,35 @@ import ./voyage { Time, Voyage }
 // ship's cargo is worked, which is the earliest that it can begin this leg.
 pub data Ship { id: Int, sailing: Time, leg: Size, ready: Time, voyage: Voyage }
 
+// It's aiming for the time at which this timetable has it in its next port.
+pub spec fn Ship.aims_by(self, timetable: Timetable) -> Bool {
+  @leg < timetable.route.size and @voyage.due == timetable.due_in(@sailing, @leg)
+}
+
+// It takes the timetable's course for its leg, as soon as it's both ready and due out.
+pub spec fn Ship.sets_out_by(self, timetable: Timetable) -> Bool {
+  @aims_by(timetable)
+    and identical(@voyage.course, timetable.route[@leg].course)
+    and @voyage.departs == max(@ready, timetable.due_out(@sailing, @leg))
+}
+
+// A ship at sea may still be on the course of an earlier timetable.
+pub spec fn Ship.keeps_to(self, timetable: Timetable, now: Time) -> Bool {
+  @aims_by(timetable) and (now >= @voyage.departs or @sets_out_by(timetable))
+}
+
+pub proof fn ready_on_time_is_on_time(ship: Ship, timetable: Timetable) {
+  require ship.sets_out_by(timetable) and ship.ready <= timetable.due_out(ship.sailing, ship.leg)
+  claim ship.voyage.departs == timetable.due_out(ship.sailing, ship.leg)
+  claim ship.voyage.end() <= timetable.due_in(ship.sailing, ship.leg)
+}
+
 // A ship never leaves ahead of the timetable, and a late one still takes its whole stay in port.
 pub fn Ship.new(id: Int, sailing: Time, leg: Size, ready: Time, timetable: Timetable) -> Ship {
   claim result.voyage.course == timetable.route[leg].course
   claim result.voyage.departs >= ready
+  claim result.id == id and result.sailing == sailing and result.leg == leg
+  claim result.ready == ready and result.sets_out_by(timetable)
 
   // A ship that's ready on time arrives on time.
   claim if ready <= sailing + timetable.departure(leg) * hour {
@@ -49,7 +74,7 @@ pub fn Ship.ready_to_sail_again(self, timetable: Timetable) -> Time {
 // the time that the new timetable gives it.
 pub fn Ship.replanned(self, timetable: Timetable, chart: Chart, now: Time) -> Ship {
   proved require all_heed(timetable.route, chart)
-  claim result.voyage.course.heeds(chart)
+  claim result.voyage.course.heeds(chart) and result.keeps_to(timetable, now)
   claim result.sailing == @sailing and result.leg == @leg and result.ready >= @ready
 
   if not @is_at_sea(now) {
@@ -57,5 +82,5 @@ pub fn Ship.replanned(self, timetable: Timetable, chart: Chart, now: Time) -> Sh
   }
 
   due = @sailing + timetable.arrival(@leg) * hour
-  Ship { ..self, voyage: Voyage { ..@voyage, due }.resurveyed(chart, now) }
+  Ship { ..self, voyage: @voyage.resurveyed(chart, now, due) }
 }

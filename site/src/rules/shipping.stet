@@ -1,6 +1,6 @@
 // All of the services, and the chart that they sail by. Other modules can change the chart only by
 // `rechart`, so no ship is ever left with a plan that was made for an older one.
-import ./chart { Chart }
+import ./chart { Chart, fastest_pace }
 import ./passage { Passage, routes }
 import ./service { Service }
 import ./timetable { Weeks }
@@ -18,9 +18,10 @@ pub type Shipping {
 }
   claim every service in @services { service.heeds(@chart) }
   claim every service in @services { service.is_as_of(@now) and service.sails_in_turn(@now) }
+  claim every service in @services { service.keeps_time(@now) }
   claim if @settled is some(settled) {
     settled.services.size == @services.size and every service in settled.services {
-      service.heeds(settled.chart) and service.is_as_of(@now)
+      service.heeds(settled.chart) and service.is_as_of(@now) and service.keeps_time(@now)
     }
   }
   claim if @settled is some(settled) {
@@ -40,6 +41,24 @@ pub proof fn no_ship_speeds(shipping: Shipping, service: Size, ship: Size) {
   claim ships[ship].voyage.never_speeds(shipping.chart)
 
   heeding_is_enough(ships[ship].voyage, shipping.chart)
+}
+
+// Every ship in a fleet is due when its service's timetable says. One that's in port, and will be
+// ready on time, leaves on time and arrives on time.
+pub proof fn ships_keep_their_port_times(shipping: Shipping, service: Size, place: Size) {
+  require service < shipping.services.size and place < shipping.services[service].fleet.size
+
+  spec timetable = shipping.services[service].plan.timetable
+  spec ship = shipping.services[service].fleet[place]
+
+  claim ship.leg < timetable.route.size
+  claim ship.voyage.end() <= timetable.due_in(ship.sailing, ship.leg)
+    or ship.voyage.cruising == fastest_pace
+  claim if shipping.now < ship.voyage.departs
+      and ship.ready <= timetable.due_out(ship.sailing, ship.leg) {
+    ship.voyage.departs == timetable.due_out(ship.sailing, ship.leg)
+      and ship.voyage.end() <= timetable.due_in(ship.sailing, ship.leg)
+  }
 }
 
 pub fn Shipping.new(chart: Chart) -> Shipping { Shipping { chart, now: 0, services: [] } }
@@ -86,6 +105,8 @@ fn Shipping.last_settled(self) -> Settled {
 fn Settled.answer(self, chart: Chart, proposals: [List<Passage>], now: Time) -> List<Service> {
   proved require proposals.size == @services.size
   proved require every service in @services { service.heeds(@chart) and service.is_as_of(now) }
+  proved require every service in @services { service.keeps_time(now) }
+  claim every service in result { service.keeps_time(now) }
   claim result.size == @services.size
   claim every service in result { service.heeds(chart) and service.is_as_of(now) }
   claim every i, service in result { service.plan.usual_weeks == @services[i].plan.usual_weeks }

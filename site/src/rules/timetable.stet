@@ -99,8 +99,38 @@ pub fn Timetable.pace(self, leg: Size) -> Pace {
   @route[leg].course.mileage.pace_for(@hours[leg] * hour)
 }
 
+// When a round trip that begins at `sailing` is due to start a leg, and to finish it.
+pub spec fn Timetable.due_out(self, sailing: Int, leg: Size) -> Int {
+  require leg < @route.size
+
+  sailing + (@hours[..leg].sum() + @route[..leg].sum(earlier => earlier.stay)) * hour
+}
+
+pub spec fn Timetable.due_in(self, sailing: Int, leg: Size) -> Int {
+  require leg < @route.size
+
+  @due_out(sailing, leg) + @hours[leg] * hour
+}
+
+// Each leg is due out one stay after the last is due in, and the final stay ends just as the
+// service's weeks do.
+pub proof fn port_times_join_up(timetable: Timetable, sailing: Int, leg: Size) {
+  require leg < timetable.route.size
+
+  spec worked = timetable.due_in(sailing, leg) + timetable.route[leg].stay * hour
+
+  claim timetable.due_out(sailing, 0) == sailing
+  claim if leg + 1 < timetable.route.size {
+    worked == timetable.due_out(sailing, leg + 1)
+  } else {
+    worked == sailing + timetable.weeks * week
+  }
+}
+
 // The hours from the start of the round trip to the start of a leg.
 pub fn Timetable.departure(self, leg: Size) -> Int {
+  claim if leg < @route.size { result * hour == @due_out(0, leg) }
+
   @hours[..leg].sum() + @route[..leg].sum(earlier => earlier.stay)
 }
 

@@ -1,19 +1,37 @@
 // One ship's plan for getting from a place to its next port.
-import ./chart { Chart, Miles, Pace, Point }
+import ./chart { Chart, Miles, Pace, Point, fastest_pace, slowest_pace }
 import ./course { Course }
 
 // Seconds on the world's clock, which can run for thirty million years.
 pub type Time = Int where 0 <= it <= 1 << 50
 
 // The ship waits at the start of its course until `departs`.
-pub data Voyage { course: Frozen<Course>, departs: Time, due: Time, cruising: Pace }
+pub type Voyage {
+  pub readonly course: Frozen<Course>,
+  pub readonly departs: Time,
+  pub readonly due: Time,
+  pub readonly cruising: Pace,
+}
+  // It's late only if it's going flat out wherever that's allowed.
+  claim @departs + @course.mileage.seconds(@cruising) <= @due or @cruising == fastest_pace
+  // It would be late if it went any slower.
+  claim @cruising == slowest_pace or @departs + @course.mileage.seconds(@cruising + 1) > @due
+
+// When it has sailed the last of its stretches.
+pub spec fn Voyage.end(self) -> Int {
+  @departs + @course.stretches.sum(stretch => stretch.seconds(@cruising))
+}
 
 // It sails no faster than it has to, so a late start or a new zone is made up in open water.
 pub fn Voyage.new(course: Frozen<Course>, departs: Time, due: Time) -> Voyage {
   Voyage { course, departs, due, cruising: course.mileage.pace_for(due - departs) }
 }
 
-pub fn Voyage.arrives(self) -> Time { @departs + @course.mileage.seconds(@cruising) }
+pub fn Voyage.arrives(self) -> Time {
+  claim result == @end()
+
+  @departs + @course.mileage.seconds(@cruising)
+}
 
 // A ship is `done` seconds into a stretch that takes `seconds`.
 pub data Progress { index: Size, done: Time, seconds: Time } where done <= seconds and seconds >= 1
@@ -56,12 +74,12 @@ fn part_way(from: Miles, to: Miles, progress: Progress) -> Int {
 }
 
 // The ship keeps its heading when the chart changes, but plans its speeds again from where it is.
-pub fn Voyage.resurveyed(self, chart: Chart, now: Time) -> Voyage {
-  claim result.course.heeds(chart) and result.due == @due
+pub fn Voyage.resurveyed(self, chart: Chart, now: Time, due: Time) -> Voyage {
+  claim result.course.heeds(chart) and result.due == due
 
   ahead = @course.stretches[@progress(now).index..].map(stretch => stretch.to)
   course = Course.survey([@fix(now).at] + ahead, chart)
-  Voyage(Frozen.of(course), max(now, @departs), @due)
+  Voyage(Frozen.of(course), max(now, @departs), due)
 }
 
 // At no moment, now or later, does the voyage go faster than the limit of the water that it's in.

@@ -13,14 +13,14 @@ test "a ship waits, sails evenly, and stops at the end" {
 }
 
 test "a zone that appears ahead slows the ship there, and speeds it up elsewhere" {
-  voyage = crossing(20).resurveyed(banded(9, 10, :slow), 15 * hour)
+  voyage = crossing(20).resurveyed(banded(9, 10, :slow), 15 * hour, 30 * hour)
   expect voyage.fix(15 * hour) == Fix { at: Point { x: 80, y: 100 }, pace: 175 }
   expect voyage.fix(29 * hour).pace == 360
   expect 29 * hour < voyage.arrives() <= 30 * hour
 }
 
 test "a ship arrives late rather than speed through a zone" {
-  voyage = crossing(20).resurveyed(banded(0, 20, :slow), 15 * hour)
+  voyage = crossing(20).resurveyed(banded(0, 20, :slow), 15 * hour, 30 * hour)
   expect voyage.fix(15 * hour).pace == 360
   expect voyage.arrives() == 39 * hour
 }
