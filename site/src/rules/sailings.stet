@@ -36,7 +36,7 @@ pub spec fn Sailings.none_skipped(self, fleet: [Ship]) -> Bool {
 
 // The earliest that has no ship, for one that's ready at this time.
 pub fn Sailings.first_free(self, fleet: [Ship], ready: Time) -> Time {
-  claim @has(result) and ready <= result + grace and not is_taken(result, fleet)
+  claim result >= @open and @has(result) and ready <= result + grace and not is_taken(result, fleet)
   claim every earlier: Time {
     if @has(earlier) and @open <= earlier < result and ready <= earlier + grace {
       is_taken(earlier, fleet)

@@ -3,7 +3,7 @@ import ./chart { Chart }
 import ./passage { Passage, all_heed, routes }
 import ./plan { Plan }
 import ./sailings { Sailings, grace, is_taken }
-import ./ship { Ship }
+import ./ship { Ship, logs_a_leg, starts_a_logbook }
 import ./timetable { Timetable, Weeks, week }
 import ./voyage { Time }
 
@@ -172,17 +172,40 @@ fn has_spare(ships: [Ship], timetable: Timetable, chart: Chart, now: Time) -> Bo
       <= last.sailing + grace
 }
 
+// Each ship has gone from port to port until it's on a leg that isn't over by now. One that's being
+// given up stays as it was until it reaches port, and then goes.
+pub spec fn Service.has_sailed_from(self, before: Service, now: Time) -> Bool {
+  identical(@plan, before.plan)
+    and identical(@leaving, before.leaving.filter(ship => ship.voyage.end() > now))
+    and @fleet.size == before.fleet.size
+    and every i, ship in @fleet {
+      ship.voyage.end() > now and ship.has_come_from(before.fleet[i], @plan.timetable, now)
+    }
+}
+
 // Starts each ship that has reached port on its next leg, in the order that they came in.
 pub fn Service.sail(edit self, now: Time) {
   proved require @is_as_of(now)
   claim identical(@plan, old @plan) and @is_as_of(now)
+  claim @has_sailed_from(old self, now)
   claim if (old self).keeps_time(now) { @keeps_time(now) }
   claim every chart: Chart {
     if (old self).heeds(chart) { @heeds(chart) }
   }
 
+  prove every ship in @fleet { ship.has_come_from(ship, @plan.timetable, now) } by {
+    starts_a_logbook(ship, @plan.timetable, now)
+  }
+
   while first_in(@fleet, now) is some(i) {
-    @fleet[i] = onward(@fleet[i], @fleet, @plan.timetable, edit @sailings)
+    invariant @fleet.size == old @fleet.size
+    invariant every place, ship in @fleet {
+      ship.has_come_from((old @fleet)[place], @plan.timetable, now)
+    }
+
+    next = onward(@fleet[i], @fleet, @plan.timetable, edit @sailings)
+    proof logs_a_leg((old @fleet)[i], @fleet[i], next, @plan.timetable, now)
+    @fleet[i] = next
   }
 
   @leaving.retain(ship => ship.voyage.arrives() > now)
@@ -190,14 +213,20 @@ pub fn Service.sail(edit self, now: Time) {
 
 // The place in the fleet of the ship that arrived first, if any has by now.
 fn first_in(fleet: [Ship], now: Time) -> Size? {
+  claim if result is some(first) {
+    first < fleet.size
+      and every ship in fleet { fleet[first].voyage.end() <= min(ship.voyage.end(), now) }
+  } else {
+    every ship in fleet { ship.voyage.end() > now }
+  }
+
   earliest = try fleet.map(ship => ship.voyage.arrives()).min()
   if earliest > now { return none }
   fleet.find_where(ship => ship.voyage.arrives() == earliest)
 }
 
 fn onward(ship: Ship, fleet: [Ship], timetable: Timetable, edit sailings: Sailings) -> Ship {
-  claim any leg in timetable.route { result.voyage.course == leg.course }
-  claim result.sets_out_by(timetable)
+  claim result.goes_on_from(ship, timetable)
 
   ready = ship.ready_to_go_on(timetable)
   leg = (ship.leg + 1) % timetable.route.size

@@ -26,6 +26,56 @@ pub spec fn Ship.keeps_to(self, timetable: Timetable, now: Time) -> Bool {
   @aims_by(timetable) and (now >= @voyage.departs or @sets_out_by(timetable))
 }
 
+// It's the ship that came in as `before`. It takes that port's stay, no more and no less, and then
+// sets out on the next leg. After the last leg comes the first, of a later sailing.
+pub spec fn Ship.goes_on_from(self, before: Ship, timetable: Timetable) -> Bool {
+  before.leg < timetable.route.size
+    and @id == before.id
+    and @ready == before.voyage.end() + timetable.route[before.leg].stay * hour
+    and @sets_out_by(timetable)
+    and if before.leg + 1 < timetable.route.size {
+      @leg == before.leg + 1 and @sailing == before.sailing
+    } else {
+      @leg == 0 and @sailing > before.sailing
+    }
+}
+
+// One ship as it was on each of its legs, in order.
+pub spec data Logbook { legs: List<Ship> }
+
+// It leads from `first` to `last`, and each leg was finished by now before the next was begun.
+pub spec fn Logbook.leads(self, first: Ship, last: Ship, timetable: Timetable, now: Time) -> Bool {
+  @legs.size >= 1
+    and identical(@legs[0], first)
+    and identical(@legs[@legs.size - 1], last)
+    and every i in 1..@legs.size {
+      @legs[i - 1].voyage.end() <= now and @legs[i].goes_on_from(@legs[i - 1], timetable)
+    }
+}
+
+// It has got here from `before` port by port, by any number of legs or by none.
+pub spec fn Ship.has_come_from(self, before: Ship, timetable: Timetable, now: Time) -> Bool {
+  any log: Logbook { log.leads(before, self, timetable, now) }
+}
+
+pub proof fn starts_a_logbook(ship: Ship, timetable: Timetable, now: Time) {
+  claim ship.has_come_from(ship, timetable, now)
+
+  prove Logbook { legs: [ship] }.leads(ship, ship, timetable, now)
+}
+
+pub proof fn logs_a_leg(first: Ship, ship: Ship, next: Ship, timetable: Timetable, now: Time) {
+  require ship.has_come_from(first, timetable, now)
+  require ship.voyage.end() <= now and next.goes_on_from(ship, timetable)
+  claim next.has_come_from(first, timetable, now)
+
+  prove every log: Logbook {
+    if log.leads(first, ship, timetable, now) {
+      Logbook { legs: log.legs + [next] }.leads(first, next, timetable, now)
+    }
+  }
+}
+
 pub proof fn ready_on_time_is_on_time(ship: Ship, timetable: Timetable) {
   require ship.sets_out_by(timetable) and ship.ready <= timetable.due_out(ship.sailing, ship.leg)
   claim ship.voyage.departs == timetable.due_out(ship.sailing, ship.leg)

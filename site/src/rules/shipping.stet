@@ -135,6 +135,11 @@ pub fn Shipping.advance(edit self, seconds: Size) {
   claim @now == old @now + seconds
   claim @chart == old @chart and @services.size == old @services.size
   claim every i, service in @services { identical(service.plan, (old @services)[i].plan) }
+  claim if seconds == 0 {
+    identical(self, old self)
+  } else {
+    every i, service in @services { service.has_sailed_from((old @services)[i], @now) }
+  }
 
   if seconds == 0 { return }
   (@now, @settled) = (@now + seconds, none)
