@@ -22,6 +22,19 @@ pub spec fn is_taken(sailing: Time, fleet: [Ship]) -> Bool {
   any ship in fleet { ship.sailing == sailing }
 }
 
+pub spec fn none_shared(ships: [Ship]) -> Bool {
+  every later in 0..ships.size {
+    every earlier in 0..later { ships[earlier].sailing != ships[later].sailing }
+  }
+}
+
+// Each ship has one of these sailings, and in the first port it's ready within the grace of it.
+pub spec fn Sailings.are_kept_by(self, fleet: [Ship]) -> Bool {
+  every ship in fleet {
+    @has(ship.sailing) and (ship.leg > 0 or ship.ready <= ship.sailing + grace)
+  }
+}
+
 // Each open sailing that's earlier than a ship's own, and that it could have made, has a ship.
 pub spec fn Sailings.none_skipped(self, fleet: [Ship]) -> Bool {
   every ship in fleet {

@@ -2,7 +2,7 @@
 import ./chart { Chart }
 import ./passage { Passage, all_heed, routes }
 import ./plan { Plan }
-import ./sailings { Sailings, grace, is_taken }
+import ./sailings { Sailings, grace, is_taken, none_shared }
 import ./ship { Ship, logs_a_leg, starts_a_logbook }
 import ./timetable { Timetable, Weeks, week }
 import ./voyage { Time }
@@ -18,6 +18,9 @@ pub type Service {
   // There's one ship for each week.
   claim @fleet.size == @plan.timetable.weeks
   claim @sailings.none_skipped(@fleet)
+  // No two ships hold the same sailing.
+  claim none_shared(@fleet)
+  claim @sailings.are_kept_by(@fleet)
 
 pub spec fn ships_heed(ships: [Ship], chart: Chart) -> Bool {
   every ship in ships { ship.voyage.course.heeds(chart) }
@@ -46,6 +49,8 @@ pub spec fn Service.keeps_time(self, now: Time) -> Bool {
   every ship in @fleet { ship.keeps_to(@plan.timetable, now) }
 }
 
+pub spec fn Service.first_sailing(self) -> Time { @sailings.first }
+
 // No sailing has been made or closed ahead of its time.
 pub spec fn Service.is_as_of(self, now: Time) -> Bool {
   @sailings.open <= max(@sailings.first, now + week) and none_early(@fleet, now)
@@ -67,6 +72,13 @@ pub fn Service.new(
   require passages.size >= 1
   claim result.heeds(chart)
   claim result.plan.routes == routes(passages, chart) and result.plan.usual_weeks == usual_weeks
+  claim result.first_sailing() == first_sailing and result.leaving.is_empty()
+  claim every i, ship in result.fleet {
+    ship.sailing == first_sailing + i * week
+      and ship.leg == 0
+      and ship.voyage.departs == ship.sailing
+  }
+
   claim every now: Time { result.is_as_of(now) and result.keeps_time(now) }
 
   plan = Plan.choose(routes(passages, chart), usual_weeks)
@@ -84,9 +96,14 @@ pub fn Service.new(
 // Plans again for a new chart, and adds or gives up ships to match.
 pub fn Service.replan(edit self, passages: [Passage], chart: Chart, now: Time) {
   require passages.size == @plan.timetable.route.size
-  proved require @is_as_of(now)
+  proved require @is_as_of(now) and @keeps_time(now)
+  claim @first_sailing() == (old self).first_sailing()
   claim @heeds(chart) and @is_as_of(now) and @keeps_time(now)
   claim @plan.routes == routes(passages, chart) and @plan.usual_weeks == old @plan.usual_weeks
+
+  prove every ship in @fleet {
+    ship.leg > 0 or now >= ship.voyage.departs or now <= ship.sailing + grace
+  }
 
   plan = Plan.choose(routes(passages, chart), @plan.usual_weeks)
   timetable = plan.timetable
@@ -99,9 +116,15 @@ pub fn Service.replan(edit self, passages: [Passage], chart: Chart, now: Time) {
 
   var fleet = ships.map(ship => ship.replanned(timetable, chart, now))
   prove every i, ship in ships { fleet[i].sailing == ship.sailing }
+  prove @sailings.are_kept_by(ships)
+  prove every ship in ships {
+    ship.leg > 0 or now >= ship.voyage.departs or now <= ship.sailing + grace
+  }
+
   while fleet.size < timetable.weeks {
     invariant @sailings.none_skipped(fleet)
-    invariant none_early(fleet, now)
+    invariant none_early(fleet, now) and none_shared(fleet)
+    invariant @sailings.are_kept_by(fleet)
 
     fleet.push(Ship(@next_id, @sailings.first_free(fleet, now), 0, now, timetable))
     @next_id += 1
@@ -120,6 +143,11 @@ spec fn is_in_order(ships: [Ship]) -> Bool {
 fn without_spares(fleet: [Ship], timetable: Timetable, chart: Chart, now: Time) -> List<Ship> {
   proved require all_heed(timetable.route, chart) and none_early(fleet, now)
   claim none_early(result, now)
+  claim if none_shared(fleet) { none_shared(result) }
+  claim every ship in result {
+    any other in fleet { identical(ship, other) }
+  }
+
   claim every i in 0..result.size - timetable.weeks { result[i].sailing <= now }
   claim every sailings: Sailings {
     if sailings.none_skipped(fleet) { sailings.none_skipped(result) }
@@ -148,6 +176,7 @@ fn give_up_furthest(
   proved require sailings.none_skipped(ships) and none_early(ships, now)
   proved require every i in 0..ships.size - weeks { ships[i].sailing <= now }
   claim ships.size <= weeks and sailings.none_skipped(ships) and none_early(ships, now)
+  claim identical(result + ships, old ships)
   claim sailings.first == old sailings.first and sailings.open <= max(old sailings.open, now + week)
 
   var given_up = List<Ship>()
@@ -176,6 +205,7 @@ fn has_spare(ships: [Ship], timetable: Timetable, chart: Chart, now: Time) -> Bo
 // given up stays as it was until it reaches port, and then goes.
 pub spec fn Service.has_sailed_from(self, before: Service, now: Time) -> Bool {
   identical(@plan, before.plan)
+    and @first_sailing() == before.first_sailing()
     and identical(@leaving, before.leaving.filter(ship => ship.voyage.end() > now))
     and @fleet.size == before.fleet.size
     and every i, ship in @fleet {
@@ -227,6 +257,7 @@ fn first_in(fleet: [Ship], now: Time) -> Size? {
 
 fn onward(ship: Ship, fleet: [Ship], timetable: Timetable, edit sailings: Sailings) -> Ship {
   claim result.goes_on_from(ship, timetable)
+  claim result.leg > 0 or not is_taken(result.sailing, fleet)
 
   ready = ship.ready_to_go_on(timetable)
   leg = (ship.leg + 1) % timetable.route.size

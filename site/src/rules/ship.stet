@@ -126,6 +126,7 @@ pub fn Ship.replanned(self, timetable: Timetable, chart: Chart, now: Time) -> Sh
   proved require all_heed(timetable.route, chart)
   claim result.voyage.course.heeds(chart) and result.keeps_to(timetable, now)
   claim result.sailing == @sailing and result.leg == @leg and result.ready >= @ready
+  claim result.ready == if now >= @voyage.departs { @ready } else { max(@ready, now) }
 
   if not @is_at_sea(now) {
     return Ship(@id, @sailing, @leg, max(@ready, now), timetable)
