@@ -93,18 +93,46 @@ pub fn Service.new(
   Service { plan, fleet, leaving: [], sailings: Sailings(first_sailing), next_id: weeks }
 }
 
+spec fn carries_on_in(ships: [Ship], before: Ship, timetable: Timetable, now: Time) -> Bool {
+  any ship in ships { ship.carries_on_from(before, timetable, now) }
+}
+
+// A ship is new only if the fleet has grown, and then it's ready at once in the first port.
+spec fn Service.adds_only_as_needed(self, before: Service, now: Time) -> Bool {
+  every ship in @fleet {
+    is_added = ship.leg == 0 and ship.ready == now and ship.sets_out_by(@plan.timetable)
+    (is_added and @fleet.size > before.fleet.size)
+      or any earlier in before.fleet { ship.carries_on_from(earlier, @plan.timetable, now) }
+  }
+}
+
+// A ship is given up only if the fleet has shrunk, and none vanishes at sea.
+spec fn Service.gives_up_only_as_needed(self, before: Service, now: Time) -> Bool {
+  timetable = @plan.timetable
+  (every ship in before.leaving { carries_on_in(@leaving, ship, timetable, now) })
+    and every ship in before.fleet {
+      is_let_go = now < ship.voyage.departs or carries_on_in(@leaving, ship, timetable, now)
+      carries_on_in(@fleet, ship, timetable, now) or (is_let_go and @fleet.size < before.fleet.size)
+    }
+}
+
+pub spec fn Service.has_replanned_from(self, before: Service, now: Time) -> Bool {
+  opaque
+
+  @first_sailing() == before.first_sailing()
+    and @adds_only_as_needed(before, now)
+    and @gives_up_only_as_needed(before, now)
+}
+
 // Plans again for a new chart, and adds or gives up ships to match.
 pub fn Service.replan(edit self, passages: [Passage], chart: Chart, now: Time) {
   require passages.size == @plan.timetable.route.size
   proved require @is_as_of(now) and @keeps_time(now)
-  claim @first_sailing() == (old self).first_sailing()
+  claim @has_replanned_from(old self, now)
   claim @heeds(chart) and @is_as_of(now) and @keeps_time(now)
   claim @plan.routes == routes(passages, chart) and @plan.usual_weeks == old @plan.usual_weeks
 
-  prove every ship in @fleet {
-    ship.leg > 0 or now >= ship.voyage.departs or now <= ship.sailing + grace
-  }
-
+  prove none_overdue(@fleet, now)
   plan = Plan.choose(routes(passages, chart), @plan.usual_weeks)
   timetable = plan.timetable
 
@@ -112,25 +140,85 @@ pub fn Service.replan(edit self, passages: [Passage], chart: Chart, now: Time) {
   var ships = without_spares(@fleet, timetable, chart, now)
   given_up = give_up_furthest(edit ships, edit @sailings, timetable.weeks, now)
   leaving = @leaving + given_up.filter(ship => ship.is_at_sea(now))
-  @leaving = leaving.map(ship => ship.replanned(timetable, chart, now))
+  @leaving = all_replanned(leaving, timetable, chart, now)
+  prove every ship in old @leaving { carries_on_in(@leaving, ship, timetable, now) }
+  prove every ship in given_up {
+    now < ship.voyage.departs or carries_on_in(@leaving, ship, timetable, now)
+  }
 
-  var fleet = ships.map(ship => ship.replanned(timetable, chart, now))
-  prove every i, ship in ships { fleet[i].sailing == ship.sailing }
-  prove @sailings.are_kept_by(ships)
-  prove every ship in ships {
+  var fleet = fleet_replanned(ships, @sailings, timetable, chart, now)
+  add_ships(edit fleet, edit @next_id, @sailings, timetable, now)
+  prove every i, ship in ships { fleet[i].carries_on_from(ship, timetable, now) }
+  prove every ship in ships { carries_on_in(fleet, ship, timetable, now) }
+  prove ships_heed(fleet, chart)
+  prove every ship in fleet { ship.keeps_to(timetable, now) }
+  (@plan, @fleet) = (plan, fleet)
+}
+
+// What a fleet has to be, as to its sailings.
+spec fn is_rostered(fleet: [Ship], sailings: Sailings, now: Time) -> Bool {
+  sailings.none_skipped(fleet)
+    and sailings.are_kept_by(fleet)
+    and none_shared(fleet)
+    and none_early(fleet, now)
+}
+
+// Those that are waiting in the first port are still within the grace of their sailings.
+spec fn none_overdue(ships: [Ship], now: Time) -> Bool {
+  every ship in ships {
     ship.leg > 0 or now >= ship.voyage.departs or now <= ship.sailing + grace
+  }
+}
+
+fn all_replanned(ships: [Ship], timetable: Timetable, chart: Chart, now: Time) -> List<Ship> {
+  proved require all_heed(timetable.route, chart)
+  claim ships_heed(result, chart) and result.size == ships.size
+  claim every i, ship in result { ship.carries_on_from(ships[i], timetable, now) }
+  claim every ship in ships { carries_on_in(result, ship, timetable, now) }
+
+  ships.map(ship => ship.replanned(timetable, chart, now))
+}
+
+fn fleet_replanned(
+  ships: [Ship],
+  sailings: Sailings,
+  timetable: Timetable,
+  chart: Chart,
+  now: Time,
+) -> List<Ship> {
+  proved require all_heed(timetable.route, chart)
+  proved require is_rostered(ships, sailings, now) and none_overdue(ships, now)
+  claim is_rostered(result, sailings, now) and ships_heed(result, chart)
+  claim result.size == ships.size and every i, ship in result {
+    ship.carries_on_from(ships[i], timetable, now) and ship.keeps_to(timetable, now)
+  }
+
+  fleet = ships.map(ship => ship.replanned(timetable, chart, now))
+  prove every i, ship in ships { fleet[i].sailing == ship.sailing }
+  fleet
+}
+
+// Adds ships in the first port until there's one for each week.
+fn add_ships(
+  edit fleet: List<Ship>,
+  edit next_id: Int,
+  sailings: Sailings,
+  timetable: Timetable,
+  now: Time,
+) {
+  proved require fleet.size <= timetable.weeks and is_rostered(fleet, sailings, now)
+  claim fleet.size == timetable.weeks and is_rostered(fleet, sailings, now)
+  claim every i, ship in old fleet { identical(fleet[i], ship) }
+  claim every i in old fleet.size..fleet.size {
+    fleet[i].leg == 0 and fleet[i].ready == now and fleet[i].sets_out_by(timetable)
   }
 
   while fleet.size < timetable.weeks {
-    invariant @sailings.none_skipped(fleet)
-    invariant none_early(fleet, now) and none_shared(fleet)
-    invariant @sailings.are_kept_by(fleet)
+    invariant is_rostered(fleet, sailings, now)
 
-    fleet.push(Ship(@next_id, @sailings.first_free(fleet, now), 0, now, timetable))
-    @next_id += 1
+    fleet.push(Ship(next_id, sailings.first_free(fleet, now), 0, now, timetable))
+    next_id += 1
   }
-
-  (@plan, @fleet) = (plan, fleet)
 }
 
 spec fn is_in_order(ships: [Ship]) -> Bool {
@@ -144,6 +232,12 @@ fn without_spares(fleet: [Ship], timetable: Timetable, chart: Chart, now: Time) 
   proved require all_heed(timetable.route, chart) and none_early(fleet, now)
   claim none_early(result, now)
   claim if none_shared(fleet) { none_shared(result) }
+  claim min(fleet.size, timetable.weeks) <= result.size <= fleet.size
+  claim every ship in fleet {
+    (now < ship.voyage.departs and fleet.size > timetable.weeks)
+      or any other in result { identical(ship, other) }
+  }
+
   claim every ship in result {
     any other in fleet { identical(ship, other) }
   }
@@ -176,7 +270,7 @@ fn give_up_furthest(
   proved require sailings.none_skipped(ships) and none_early(ships, now)
   proved require every i in 0..ships.size - weeks { ships[i].sailing <= now }
   claim ships.size <= weeks and sailings.none_skipped(ships) and none_early(ships, now)
-  claim identical(result + ships, old ships)
+  claim identical(result + ships, old ships) and ships.size == min(old ships.size, weeks)
   claim sailings.first == old sailings.first and sailings.open <= max(old sailings.open, now + week)
 
   var given_up = List<Ship>()

@@ -120,12 +120,28 @@ pub fn Ship.ready_to_sail_again(self, timetable: Timetable) -> Time {
   ready
 }
 
+// It's the ship that was `before` until the chart changed, on the same leg of the same sailing. In
+// port it's held up no longer than it was, and at sea it goes on from where it is.
+pub spec fn Ship.carries_on_from(self, before: Ship, timetable: Timetable, now: Time) -> Bool {
+  opaque
+
+  @id == before.id
+    and @sailing == before.sailing
+    and @leg == before.leg
+    and if now >= before.voyage.departs {
+      @ready == before.ready and @aims_by(timetable) and @voyage.continues(before.voyage, now)
+    } else {
+      @ready == max(before.ready, now) and @sets_out_by(timetable)
+    }
+}
+
 // A ship in port takes the new timetable's course. One at sea finishes the course that it's on, in
 // the time that the new timetable gives it.
 pub fn Ship.replanned(self, timetable: Timetable, chart: Chart, now: Time) -> Ship {
   proved require all_heed(timetable.route, chart)
   claim result.voyage.course.heeds(chart) and result.keeps_to(timetable, now)
   claim result.sailing == @sailing and result.leg == @leg and result.ready >= @ready
+  claim result.carries_on_from(self, timetable, now)
   claim result.ready == if now >= @voyage.departs { @ready } else { max(@ready, now) }
 
   if not @is_at_sea(now) {

@@ -90,6 +90,11 @@ pub fn Shipping.rechart(edit self, chart: Chart, proposals: [List<Passage>]) {
     service.plan.usual_weeks == (old @services)[i].plan.usual_weeks
   }
 
+  claim every i, service in @services {
+    before = (old self).last_settled().services[i]
+    identical(service, before) or service.has_replanned_from(before, @now)
+  }
+
   claim @now == old @now and identical(@settled, some((old self).last_settled()))
   claim identical(@services, (old self).last_settled().answer(chart, proposals, @now))
 
@@ -108,6 +113,10 @@ fn Settled.answer(self, chart: Chart, proposals: [List<Passage>], now: Time) -> 
   proved require every service in @services { service.keeps_time(now) }
   claim every service in result { service.keeps_time(now) }
   claim result.size == @services.size
+  claim every i, service in result {
+    identical(service, @services[i]) or service.has_replanned_from(@services[i], now)
+  }
+
   claim every service in result { service.heeds(chart) and service.is_as_of(now) }
   claim every i, service in result { service.plan.usual_weeks == @services[i].plan.usual_weeks }
   claim every i, service in result {

@@ -73,9 +73,19 @@ fn part_way(from: Miles, to: Miles, progress: Progress) -> Int {
   from + (to - from) * progress.done / progress.seconds
 }
 
+// It starts now from where the earlier voyage has got to, and makes for the same points.
+pub spec fn Voyage.continues(self, before: Voyage, now: Time) -> Bool {
+  ahead = before.course.stretches[before.progress(now).index..]
+  @departs == max(now, before.departs)
+    and @course.stretches[0].from == before.fix(now).at
+    and @course.stretches.size == ahead.size
+    and every i, stretch in ahead { @course.stretches[i].to == stretch.to }
+}
+
 // The ship keeps its heading when the chart changes, but plans its speeds again from where it is.
 pub fn Voyage.resurveyed(self, chart: Chart, now: Time, due: Time) -> Voyage {
   claim result.course.heeds(chart) and result.due == due
+  claim result.continues(self, now)
 
   ahead = @course.stretches[@progress(now).index..].map(stretch => stretch.to)
   course = Course.survey([@fix(now).at] + ahead, chart)
