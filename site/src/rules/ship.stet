@@ -2,7 +2,7 @@
 import ./chart { Chart }
 import ./course { hour }
 import ./passage { all_heed }
-import ./timetable { Timetable }
+import ./timetable { Timetable, port_times_join_up, week }
 import ./voyage { Time, Voyage }
 
 // `sailing` is when the timetable has this round trip leave its first port. `ready` is when the
@@ -38,6 +38,19 @@ pub spec fn Ship.goes_on_from(self, before: Ship, timetable: Timetable) -> Bool 
     } else {
       @leg == 0 and @sailing > before.sailing
     }
+}
+
+// While the chart stays as it is, a late ship makes up all of each leg's spare time, and never
+// falls further behind. So with no time to spare, it stays exactly as late. This goes on into its
+// next round trip, if that's a whole round trip after the last.
+pub proof fn lateness_falls_by_the_spare_time(ship: Ship, before: Ship, timetable: Timetable) {
+  require before.aims_by(timetable) and ship.goes_on_from(before, timetable)
+  require ship.leg > 0 or ship.sailing == before.sailing + timetable.weeks * week
+  claim ship.voyage.departs == timetable.due_out(ship.sailing, ship.leg) + before.voyage.lateness()
+  claim ship.voyage.lateness() == max(0, before.voyage.lateness() - timetable.spare(ship.leg))
+  claim ship.voyage.lateness() <= before.voyage.lateness()
+
+  port_times_join_up(timetable, before.sailing, before.leg)
 }
 
 // One ship as it was on each of its legs, in order.

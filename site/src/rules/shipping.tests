@@ -1,4 +1,4 @@
-import ./chart { Limit, fastest_pace }
+import ./chart { Limit, Point, fastest_pace }
 import ./course { hour }
 import ./passage { Track }
 import ./samples { banded, departures_ahead, eastward }
@@ -114,6 +114,7 @@ test "whatever the zones do, no ship jumps or speeds, and the weekly sailings co
 }
 
 // A ship may sail two days late, and on each round trip it can make up only the time that's spare.
+// The shuttle always has some, whatever band it crosses. `tight_shuttle` is the one that has none.
 fn weeks_to_catch_up(timetable: Timetable) -> Int {
   flat_out = timetable.route.sum(leg => leg.course.mileage.seconds(fastest_pace))
   spare = timetable.hours.sum() * hour - flat_out
@@ -215,6 +216,84 @@ test "no ship waits while an earlier sailing that it could make has none, and no
       expect_sailings_in_turn(shipping, edit made)
       shipping.advance(hour)
     }
+  }
+}
+
+// Flat out, 2,700 miles take 123 hours to the second, and the stays fill the rest of two weeks.
+fn tight_shuttle() -> List<Passage> {
+  out = List.filled_by(28, i => Point { x: i * 100, y: 100 })
+  [out, out.reversed()].map(points => Passage {
+    tracks: [Track { way: :direct, points }],
+    load: 100,
+    stay: 45,
+  })
+}
+
+// How many seconds late each of the coming weeks' sailings is. There has to be one in every week.
+fn lateness_ahead(shipping: Shipping, weeks: Int) -> List<Int> {
+  sailings = departures_ahead(shipping, weeks).filter(departure => departure.leg == 0)
+  expect shipping.now % week == 0 and sailings.size == weeks
+  List.filled_by(weeks, i => sailings[i].time - (shipping.now + i * week + 5 * hour))
+}
+
+// The first ship makes 109 miles flat out, and 90 at the 9 knots of a four-week timetable. From
+// hour 20, the other 2,501 get it in 21,364 seconds after hour 128.
+test "with no time to spare, a late ship stays just as late, and the other stays on time" {
+  var shipping = Shipping(Chart.blank())
+  shipping.add_service(tight_shuttle(), 2, 5 * hour)
+  shipping.advance(10 * hour)
+  shipping.rechart(banded(0, 112, :slow), [tight_shuttle()])
+  shipping.advance(10 * hour)
+  shipping.rechart(Chart.blank(), [tight_shuttle()])
+  shipping.advance(each(2, 1000) * week - 20 * hour)
+  expect lateness_ahead(shipping, 4) == [21_364, 0, 21_364, 0]
+}
+
+// This is worked out from the chart and the stays, and not from the timetable.
+fn spare_seconds(passages: [Passage], chart: Chart, weeks: Int) -> Int {
+  var spare = weeks * week
+  for passage in passages {
+    points = passage.tracks[0].points
+    spare -= passage.stay * hour
+    for i in 1..points.size {
+      limit = chart.limit_between(points[i - 1], points[i])
+      spare -= points[i - 1].miles_to(points[i]) * limit.pace
+    }
+  }
+
+  spare
+}
+
+type Trip = shuttle | tight_shuttle | triangle
+
+test "once the chart is left alone, each round trip makes up all of its spare time, if it has any" (
+  trip: Trip,
+  spells: Spells,
+  is_cleared: Bool,
+) {
+  passages = match trip {
+    :shuttle => shuttle()
+    :tight_shuttle => tight_shuttle()
+    :triangle => triangle()
+  }
+
+  var shipping = Shipping(Chart.blank())
+  shipping.add_service(passages, 2, 5 * hour)
+  for spell in spells {
+    shipping.rechart(spell.band.chart(), [passages])
+    shipping.advance(Int(spell.hours) * hour)
+  }
+
+  if is_cleared { shipping.rechart(Chart.blank(), [passages]) }
+
+  // Sailings can be missed until every ship has been round.
+  weeks = shipping.services[0].fleet.size
+  shipping.advance((2 * weeks + 1) * week - shipping.now % week)
+  spare = spare_seconds(passages, shipping.chart, weeks)
+  late = lateness_ahead(shipping, 2 * weeks)
+  for i in 0..weeks {
+    expect 0 <= late[i] <= 48 * hour
+    expect late[i + weeks] == max(0, late[i] - spare)
   }
 }
 

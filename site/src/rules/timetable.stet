@@ -112,6 +112,14 @@ pub spec fn Timetable.due_in(self, sailing: Int, leg: Size) -> Int {
   @due_out(sailing, leg) + @hours[leg] * hour
 }
 
+// The seconds that a ship could make up on a leg by going flat out. There may be none.
+pub spec fn Timetable.spare(self, leg: Size) -> Int {
+  require leg < @route.size
+  claim result >= 0
+
+  @hours[leg] * hour - @route[leg].course.stretches.sum(stretch => stretch.seconds(fastest_pace))
+}
+
 // Each leg is due out one stay after the last is due in, and the final stay ends just as the
 // service's weeks do.
 pub proof fn port_times_join_up(timetable: Timetable, sailing: Int, leg: Size) {

@@ -22,6 +22,8 @@ pub spec fn Voyage.end(self) -> Int {
   @departs + @course.stretches.sum(stretch => stretch.seconds(@cruising))
 }
 
+pub spec fn Voyage.lateness(self) -> Int { max(0, @end() - @due) }
+
 // It sails no faster than it has to, so a late start or a new zone is made up in open water.
 pub fn Voyage.new(course: Frozen<Course>, departs: Time, due: Time) -> Voyage {
   Voyage { course, departs, due, cruising: course.mileage.pace_for(due - departs) }
