@@ -2,7 +2,7 @@
 import ./chart { Chart, Limit, Point, cell_count, cell_miles, center_of }
 import ./course { Course, hour }
 import ./shipping { Shipping }
-import ./timetable { Leg, Way }
+import ./timetable { Leg, Timetable, Way }
 
 // Points from west to east along one line, a cell apart.
 pub fn eastward(cells: Int, y: Int = 100) -> List<Point> {
@@ -45,4 +45,34 @@ pub fn departures_ahead(shipping: Shipping, weeks: Int) -> List<Departure> {
   }
 
   found.sorted_by(departure => (departure.service, departure.leg, departure.time))
+}
+
+// The kilograms that a leg burns if it's given these hours.
+pub fn burned(leg: Leg, hours: Int) -> Int {
+  mileage = leg.course.mileage
+  mileage.fuel_kilograms(mileage.pace_for(hours * hour)) * leg.load / 100
+}
+
+// The least that any division of the timetable's hours could burn. It tries them all, a leg at a
+// time: `best[n]` is the least that the legs so far can burn with n spare hours among them.
+pub fn least_burned(timetable: Timetable) -> Int {
+  spare = timetable.weeks * 168 - timetable.route.sum(leg => leg.least_hours() + leg.stay)
+  var best = List.filled(spare + 1, 0)
+  for leg in timetable.route {
+    burns = List.filled_by(spare + 1, given => burned(leg, leg.least_hours() + given))
+    for total in reverse 0..spare + 1 {
+      var least = best[total] + burns[0]
+      for given in 1..=total { least = min(least, best[total - given] + burns[given]) }
+      best[total] = least
+    }
+  }
+
+  best[spare]
+}
+
+// How much of a timetable's fuel the best division of its hours would save, in hundredths of 1%.
+pub fn waste_of(timetable: Timetable) -> Int {
+  var actual = 0
+  for i, leg in timetable.route { actual += burned(leg, timetable.hours[i]) }
+  ((actual - least_burned(timetable)) * 10_000).ceil_div(actual)
 }

@@ -71,9 +71,10 @@ pub fn Timetable.of(route: Route, weeks: Weeks) -> Timetable? {
 }
 
 // A measure of the fuel that one more hour would save, which goes up with the load and with the
-// cube of the speed. A ship that can go no slower would only spend the hour waiting.
+// cube of the speed. That's the speed in the middle of the hour, since a leg with little open water
+// slows down a great deal in the course of one. A ship that can go no slower would only wait.
 fn Leg.saving(self, hours: Int) -> Int {
-  pace = @course.mileage.pace_for(hours * hour)
+  pace = @course.mileage.pace_for(hours * hour + hour / 2)
   if pace == slowest_pace { -hours } else { @load * 1_000_000_000_000 / (pace * pace * pace) }
 }
 

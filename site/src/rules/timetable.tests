@@ -1,4 +1,5 @@
-import ./samples { banded, leg }
+import ./chart { Limit, Point }
+import ./samples { banded, leg, waste_of }
 
 fn timetable(route: Route, weeks: Weeks) -> Timetable {
   Timetable.of(route, weeks) else panic("it should fit")
@@ -59,4 +60,35 @@ test "no other way to divide the hours saves 1% of the fuel" (
     other = Timetable { route, weeks, hours: [first, at_sea - first] }
     expect shared.fuel_tonnes() * 99 / 100 <= other.fuel_tonnes()
   }
+}
+
+// A leg starts at the west of the chart, in a zone that may cover none of it, or all.
+type LegCells = Int where 24 <= it <= 110
+type ZoneColumns = Int where 0 <= it <= 112
+data SampleLeg { cells: LegCells, load: Load, zone: ZoneColumns, limit: Limit }
+type MoreLegs = List<SampleLeg> where it.size <= 2
+
+test "on trips of two, three or four legs, the best division saves less than 1% of the fuel" (
+  legs: [SampleLeg; 2],
+  more: MoreLegs,
+  has_extra_week: Bool,
+) {
+  route = Route((legs + more).map(it => leg(it.cells, banded(0, it.zone, it.limit), it.load)))
+  weeks = least_hours(route).ceil_div(week_hours) + if has_extra_week { 1 } else { 0 }
+  expect waste_of(timetable(route, weeks)) < 100
+}
+
+fn slow_then_open(slow: Int, open: Int, load: Size) -> Leg {
+  points = [2048 - slow, 2048, 2048 + open].map(x => Point { x, y: 100 })
+  course = Course.survey(points, banded(0, 64, :slow))
+  Leg { course: Frozen.of(course), way: :direct, load, stay: 18 }
+}
+
+// These are Monsoon's legs on a chart that can be painted. Only the start of another hour is worth
+// much on the first leg, whose 26 open miles are soon no faster than the rest.
+test "a leg that's nearly all slow isn't given an hour that another could use better" {
+  route: Route = [
+    slow_then_open(798, 26, 85), slow_then_open(790, 1146, 90), slow_then_open(1980, 658, 115),
+  ]
+  expect waste_of(timetable(route, 3)) < 100
 }

@@ -1,8 +1,13 @@
+import random
 import shading { vec2 }
+import ../rules/passage { routes }
+import ../rules/plan { Plan }
+import ../rules/samples { waste_of }
 import ../rules/timetable { Way }
 import ./curves { distance_to_segment }
 import ./geography { middle_of, offshore, soundings }
 import ./lines { Port }
+import ./marks { cells_along }
 
 fn eastbound_on_aurora(chart: Chart) -> List<Track> {
   Navigator(soundings()).propose(chart)[Int(Line.aurora)][0].tracks
@@ -60,5 +65,28 @@ test "every track goes from berth to berth, and keeps off the land" {
         expect track.points.filter(point => offshore(place_of(point)) <= 0) == []
       }
     }
+  }
+}
+
+// Broad strokes of each limit, over a sea that's all of one limit.
+fn scribbled(seed: u32) -> Chart {
+  var dice = random.new(seed), chart = Chart.blank()
+  chart.limits.fill(Limit.all[dice.below(3)])
+  for _ in 0..=dice.below(6) {
+    (from, to) = (middle_of(dice.below(cell_count)), middle_of(dice.below(cell_count)))
+    limit = Limit.all[dice.below(3)]
+    for cell in cells_along(from, to, F32(40 + dice.below(700))) { chart.limits[cell] = limit }
+  }
+
+  chart
+}
+
+test "on any line and any chart, the best division of the hours saves less than 1% of the fuel" (
+  seed: u32,
+) {
+  chart = scribbled(seed)
+  for i, passages in Navigator(soundings()).propose(chart) {
+    plan = Plan.choose(routes(passages, chart), Line.all[i].usual_weeks)
+    expect waste_of(plan.timetable) < 100
   }
 }
