@@ -53,18 +53,64 @@ pub proof fn every_timetable_fits(timetable: Timetable) {
   claim if fits(timetable.route, timetable.weeks) returns answer { answer }
 }
 
+// What another hour is worth to a leg that has these: its load times the cube of the speed.
+spec fn Leg.worth(self, hours: Int) -> Int {
+  opaque
+
+  pace = @course.mileage.pace_for(hours * hour + hour / 2)
+  if pace == slowest_pace { -hours } else { @load * 1_000_000_000_000 / (pace * pace * pace) }
+}
+
+// No spare hour that a leg has would be worth more to another.
+pub spec fn is_well_divided(hours: [Int], route: Route) -> Bool {
+  hours.size == route.size and every from, giver in route {
+    every to, taker in route {
+      if hours[from] > giver.least_hours() {
+        giver.worth(hours[from] - 1) >= taker.worth(hours[to])
+      }
+    }
+  }
+}
+
+proof fn worth_falls(leg: Leg, hours: Int) {
+  require hours >= 0 and (hours + 1) * hour + hour / 2 <= Int.max_value()
+  claim leg.worth(hours + 1) <= leg.worth(hours)
+
+  spec faster = leg.course.mileage.pace_for(hours * hour + hour / 2)
+  spec slower = leg.course.mileage.pace_for((hours + 1) * hour + hour / 2)
+  prove if slower < faster {
+    leg.course.mileage.seconds(slower + 1) <= leg.course.mileage.seconds(faster)
+  }
+
+  prove faster <= slower
+  prove faster * faster <= slower * slower
+  prove faster * faster * faster <= slower * slower * slower
+  share_falls(leg.load * 1_000_000_000_000, faster * faster * faster, slower * slower * slower)
+}
+
+proof fn share_falls(whole: Int, few: Int, many: Int) {
+  require whole >= 0 and 0 < few <= many
+  claim 0 <= whole / many <= whole / few
+}
+
 // Each leg gets the hours that it needs, and the rest go one by one to where they save most fuel.
 pub fn Timetable.of(route: Route, weeks: Weeks) -> Timetable? {
   claim (result is not none) == fits(route, weeks)
   claim if result is some(timetable) { timetable.route == route and timetable.weeks == weeks }
+  claim if result is some(timetable) { is_well_divided(timetable.hours, route) }
 
   if not fits(route, weeks) { return none }
   var hours = route.map(leg => leg.least_hours())
   var savings = route.map(leg => leg.saving(leg.least_hours()))
   for _ in least_hours(route)..weeks * week_hours {
+    invariant savings.size == route.size and hours.size == route.size
+    invariant every i, leg in route { savings[i] == leg.worth(hours[i]) }
+    invariant is_well_divided(hours, route)
+
     neediest = place_of_largest(savings)
     hours[neediest] += 1
     savings[neediest] = route[neediest].saving(hours[neediest])
+    proof worth_falls(route[neediest], hours[neediest] - 1)
   }
 
   Timetable { route, weeks, hours }
@@ -74,11 +120,15 @@ pub fn Timetable.of(route: Route, weeks: Weeks) -> Timetable? {
 // cube of the speed. That's the speed in the middle of the hour, since a leg with little open water
 // slows down a great deal in the course of one. A ship that can go no slower would only wait.
 fn Leg.saving(self, hours: Int) -> Int {
+  claim result == @worth(hours)
+
   pace = @course.mileage.pace_for(hours * hour + hour / 2)
   if pace == slowest_pace { -hours } else { @load * 1_000_000_000_000 / (pace * pace * pace) }
 }
 
 fn place_of_largest(numbers: [Int]) -> Size {
+  claim every number in numbers { result < numbers.size and number <= numbers[result] }
+
   var largest: Size = 0
   for i, number in numbers {
     if number > numbers[largest] { largest = i }
