@@ -41,8 +41,24 @@ pub data Progress { index: Size, done: Time, seconds: Time } where done <= secon
 pub fn Voyage.progress(self, now: Time) -> Progress {
   claim result.index < @course.stretches.size
 
+  // It has sailed each earlier stretch in the time that its pace there takes, and no less.
+  claim if max(now, @departs) < @end() {
+    result.done < result.seconds
+      and result.seconds == @course.stretches[result.index].seconds(@cruising)
+      and max(now - @departs, 0)
+        == @course.stretches[..result.index].sum(stretch => stretch.seconds(@cruising))
+          + result.done
+  }
+
+  claim if now >= @end() {
+    result.index == @course.stretches.size - 1 and result.done == result.seconds
+  }
+
   var left: Time = max(now - @departs, 0)
   for index, stretch in @course.stretches {
+    invariant left + @course.stretches[..index].sum(done => done.seconds(@cruising))
+      == max(now - @departs, 0)
+
     seconds = stretch.seconds(@cruising)
     if left < seconds { return Progress { index, done: left, seconds } }
     left -= seconds
@@ -59,6 +75,10 @@ pub fn Voyage.fix(self, now: Time) -> Fix {
     result.at.is_between(stretch.from, stretch.to) and result.pace >= stretch.limit.pace
   }
 
+  claim if now >= @end() {
+    result.at == @course.stretches[@course.stretches.size - 1].to
+  }
+
   progress = @progress(now)
   stretch = @course.stretches[progress.index]
   at = Point {
@@ -71,6 +91,7 @@ pub fn Voyage.fix(self, now: Time) -> Fix {
 
 fn part_way(from: Miles, to: Miles, progress: Progress) -> Int {
   claim min(from, to) <= result <= max(from, to)
+  claim if progress.done == progress.seconds { result == to }
 
   from + (to - from) * progress.done / progress.seconds
 }

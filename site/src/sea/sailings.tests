@@ -2,8 +2,10 @@
 import shading { vec2 }
 import ../rules/course { hour }
 import ../rules/samples { Departure, departures_ahead }
+import ../rules/ship { Ship }
 import ../rules/timetable { week }
 import ./calendar { day, opening }
+import ./geography { point_at }
 import ./lines { Line }
 import ./marks { Marks, Stroke }
 import ./world { World }
@@ -117,4 +119,52 @@ test "slowing the whole sea for three hours at a time gives up only the ships th
   }
 
   expect (ships(world), departures_ahead(world.shipping, 8).size) == (18, 168)
+}
+
+// This goes by the lines' own ports and stays, which the rules know only as they were passed in.
+fn expect_next_call(line: Line, before: Ship, ship: Ship) {
+  berth = point_at(line.destination(before.leg).berth)
+  expect ship.leg == (before.leg + 1) % line.calls().size
+  expect before.voyage.fix(before.voyage.arrives()).at == berth
+  expect ship.voyage.fix(ship.voyage.departs).at == berth
+  expect ship.ready == before.voyage.arrives() + line.stay * hour
+}
+
+test "as zones come and go, each ship calls at its line's ports in order, and takes each stay" {
+  var world = World(), calls = Set<(Line, Int)>()
+  marks = copy world.marks
+  for stroke in [band(), whole_sea(), band()] {
+    world.set_marks(marks)
+    world.apply(stroke)
+    for _ in 0..200 {
+      earlier = world.shipping.services.map(service => service.ships())
+      world.advance(hour)
+      for i, service in world.shipping.services {
+        ships = service.ships()
+        expect Set.of(ships.map(ship => ship.id)).size == ships.size
+        expect Set.of(ships.map(ship => ship.sailing)).size == ships.size
+        for ship in ships {
+          before = earlier[i].first_where(other => other.id == ship.id) else continue
+          if ship.leg == before.leg { continue }
+          expect_next_call(Line.all[i], before, ship)
+          calls.add((Line.all[i], ship.leg))
+        }
+      }
+    }
+  }
+
+  expect calls.size == Line.all.sum(line => line.calls().size)
+}
+
+test "each line's service has its usual weeks, first hour, loads and stays" {
+  world = World(has_watchers: false)
+  departures = departures_ahead(world.shipping, 1)
+  for i, line in Line.all {
+    plan = world.shipping.services[i].plan
+    expect plan.usual_weeks == line.usual_weeks
+    expect plan.timetable.route.map(leg => (leg.load, leg.stay))
+      == line.calls().map(call => (call.load, line.stay))
+    sailings = departures.filter(departure => departure.service == i and departure.leg == 0)
+    expect sailings.map(departure => departure.time - opening) == [line.first_hour * hour]
+  }
 }
