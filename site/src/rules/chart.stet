@@ -103,14 +103,11 @@ pub fn Chart.limit_between(self, a: Point, b: Point) -> Limit {
       }
     }
 
-    invariant strictest == :open or @has_between(a, b, strictest)
-
     along = @limit_along(row, left, right)
     prove every column in left..=right { @has_between(a, b, @limits[row * columns + column]) } by {
       spec x = max(column * cell_miles, min(a.x, b.x))
       spec y = max(row * cell_miles, min(a.y, b.y))
       prove Point { x, y }.is_between(a, b) and Point { x, y }.cell() == row * columns + column
-      prove @limit_at(Point { x, y }) == @limits[row * columns + column]
     }
 
     strictest = stricter(strictest, along)

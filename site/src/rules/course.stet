@@ -123,8 +123,6 @@ pub proof fn slower_never_burns_more(mileage: Mileage, faster: Pace, slower: Pac
 proof fn burn_falls(miles: Miles, faster: Pace, slower: Pace) {
   require faster <= slower
   claim burn(miles, slower) <= burn(miles, faster)
-
-  prove faster * faster <= slower * slower
 }
 
 pub type Course {

@@ -80,8 +80,6 @@ pub fn add_ships(
   }
 
   while fleet.size < timetable.weeks {
-    invariant is_rostered(fleet, sailings, now)
-
     fleet.push(Ship(next_id, sailings.first_free(fleet, now), 0, now, timetable))
     next_id += 1
   }

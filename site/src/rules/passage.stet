@@ -89,7 +89,6 @@ pub fn routes(passages: [Passage], chart: Chart) -> List<Route> {
 
   var routes: List<Route> = passages[0].legs(chart).map(leg => [leg])
   for next in 1..passages.size {
-    invariant every route in routes { was_proposed(route, passages[..next], chart) }
     invariant has_every_mix(routes, passages[..next], chart)
 
     choices = passages[next].legs(chart)

@@ -34,10 +34,12 @@ pub fn Plan.choose(routes: List<Route>, usual_weeks: Weeks) -> Plan {
   weeks = weeks_needed(routes, usual_weeks)
   prices = routes.map(route => price(route, weeks))
 
-  // Neither of the panics below can happen.
+  // These two steps show that neither panic can happen.
   prove any price in prices { price is not none }
-  prove every i, route in routes { (prices[i] is not none) == fits(route, weeks) }
   chosen = place_of_cheapest(prices) else panic("the quickest route fits")
+
+  // The route that has the least price has a price.
+  prove fits(routes[chosen], weeks)
   timetable = Timetable.of(routes[chosen], weeks) else panic("a route with a price fits")
   Plan { routes, usual_weeks, prices, chosen, timetable }
 }

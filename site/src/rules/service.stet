@@ -140,6 +140,17 @@ pub fn Service.replan(edit self, passages: [Passage], chart: Chart, now: Time) {
   add_ships(edit fleet, edit @next_id, @sailings, timetable, now)
   prove every i, ship in ships { fleet[i].carries_on_from(ship, timetable, now) }
   prove every ship in ships { carries_on_in(fleet, ship, timetable, now) }
+
+  // Each ship that's kept was in the fleet, and each of the others was a spare or was given up.
+  prove every ship in ships {
+    any earlier in @fleet { identical(ship, earlier) }
+  }
+
+  prove every ship in @fleet {
+    is_let_go = now < ship.voyage.departs or carries_on_in(@leaving, ship, timetable, now)
+    carries_on_in(fleet, ship, timetable, now) or (is_let_go and fleet.size < @fleet.size)
+  }
+
   prove ships_heed(fleet, chart)
   prove every ship in fleet { ship.keeps_to(timetable, now) }
   (@plan, @fleet) = (plan, fleet)

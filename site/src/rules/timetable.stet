@@ -82,15 +82,7 @@ proof fn worth_falls(leg: Leg, hours: Int) {
     leg.course.mileage.seconds(slower + 1) <= leg.course.mileage.seconds(faster)
   }
 
-  prove faster <= slower
-  prove faster * faster <= slower * slower
   prove faster * faster * faster <= slower * slower * slower
-  share_falls(leg.load * 1_000_000_000_000, faster * faster * faster, slower * slower * slower)
-}
-
-proof fn share_falls(whole: Int, few: Int, many: Int) {
-  require whole >= 0 and 0 < few <= many
-  claim 0 <= whole / many <= whole / few
 }
 
 // Each leg gets the hours that it needs, and the rest go one by one to where they save most fuel.

@@ -56,9 +56,6 @@ pub fn Voyage.progress(self, now: Time) -> Progress {
 
   var left: Time = max(now - @departs, 0)
   for index, stretch in @course.stretches {
-    invariant left + @course.stretches[..index].sum(done => done.seconds(@cruising))
-      == max(now - @departs, 0)
-
     seconds = stretch.seconds(@cruising)
     if left < seconds { return Progress { index, done: left, seconds } }
     left -= seconds
