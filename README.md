@@ -10,33 +10,46 @@ You're an ocean watcher. Drag to paint a zone of 10 or 14 knots, or to draw a la
 
 ## The rules, and what's proved
 
-These are proved for any chart and any proposed tracks, of calls that return.
+These are proved for any chart and any proposed tracks, of calls that return. The proofs stop at the edge of rules/, so they don't cover the chart, tracks, loads and stays that are passed in, or what's drawn.
+
+**Routes and timetables**
+
+- **A service compares every mix of the tracks that are proposed for its legs,** and nothing else. Each is measured truly: a stretch is less than a mile too long, is slowed only by a zone in the rectangle that it spans, and counts as lane miles just when both of its ends are in a lane.
+- **A service takes the cheapest of its compared routes that meets its port times.** A route meets them if its legs can be sailed within the limits, and its stays made, in the service's number of weeks. Every service chooses again when the chart changes.
+- **A route costs $600 for each tonne of fuel, less $80 for each mile in a lane.** A mile burns 60 kg at 10 knots, which goes up with the load and with the square of the speed that it's sailed at. Hurrying never saves fuel.
+- **Its legs and port stays total a whole number of weeks, with one ship for each week.** Every leg has time to be sailed.
+- **No spare hour would be worth more on another leg,** going by the load times the cube of the speed. How near that comes to the least fuel is only tested.
+- **A service runs more than its usual ships only if no compared route would fit with one fewer,** and its usual number never changes.
+
+**Ships**
 
 - **No ship plans to exceed a slow zone's limit.** At every moment of a ship's voyage, its planned speed is within the limit of the water that it's in. That holds for ships that are at sea when the chart changes, and for those that are leaving service.
-- **A service takes the cheapest of its compared routes that meets its port times.** A route meets them if its legs can be sailed within the limits, and its stays made, in the service's number of weeks. Every service chooses again when the chart changes.
-- **Its legs and port stays total a whole number of weeks, with one ship for each week.** A ship that's being given up finishes its leg, and isn't counted.
-- **A service runs more than its usual ships only if no compared route would fit with one fewer.**
-- **Every leg has time to be sailed,** and a ship that's ready on time sets out with a plan to arrive on time. A zone that appears on the way can make it late.
-- **The weekly sailings are taken in order.** No ship waits in its first port for a later week while a sailing that's still to come, and that it would be ready for, has no ship.
+- **Each ship in a fleet goes from leg to leg in order.** When it arrives, it takes just that port's stay, and sets out as soon as it's both ready and due out. However long a step of the clock is, no ship is left on a leg that it has finished.
+- **A ship that's ready on time leaves on time, with a plan to arrive on time.** A change to the chart can make it late. A ship in a fleet plans to be late only if it's going flat out wherever that's allowed.
+- **While the chart stays as it is, a late ship makes up all of each leg's spare time, and never falls further behind.** So on a timetable with no time to spare, it stays exactly as late. This is proved within a round trip, and into the next if that's the ship's usual turn.
+- **The weekly sailings are taken in order, and no two ships in a fleet hold the same one.** No ship waits in its first port for a later week while a sailing that's still to come, and that it would be ready for, has no ship. None takes a sailing that it would be more than two days late for.
+- **A change to the chart loses no ship at sea, and lengthens no ship's cargo work.** A ship at sea goes on from where it is, by the same points. Ships are added only when the fleet grows, and given up only when it shrinks. One that's given up at sea finishes its leg, and isn't counted.
 - **Changes that are taken back before any time passes leave no trace,** however many there were. Given the same chart and the same tracks again, every service and ship is just as it was, so no port call is lost or moved.
+
+It's checked on each call, and not proved, that the proposals have the right number of services and legs, and that the larger sums don't overflow.
 
 ## What's only tested
 
-- That strokes become the right cells of the chart, that open water isn't slowed, and that Undo brings back the same chart and tracks.
-- The fuel and the cost of a route. The proof of the cheapest route uses the same sums as the code does.
-- That the spare hours are divided well. On two-leg trips, no other division saves 1% of the fuel.
-- That the compared routes are good ones, that every mix of the legs' tracks is among them, and that they keep off the land.
-- That ships move as they plan to, don't jump when the chart changes, and settle back into weekly sailings.
-- That a sailing whose hour has passed is still taken by a ship that can leave within two days of it, and that none is made twice.
+- That strokes become the right cells of the chart, and that Undo brings back the same chart and tracks.
+- That the best division of the spare hours would save less than 1% of the fuel. That's tried on trips of two, three and four legs, and on the seven services under random zones.
+- That the proposed tracks are good ones, that they go from berth to berth and keep off the land, and that each line's own weeks, loads and stays reach the rules.
+- That a ship moves evenly along each stretch.
+- That once the chart is left alone, there's soon a sailing in every week, at most two days late. They come back to their exact hours only if the timetable has time to spare.
+- That a sailing whose hour has passed is still taken by a ship that can leave within two days of it, and that none is made again once its ship is done with it or has been given up.
 - Which ships are given up. On a sample service that's running on time, a zone that's taken back within a day stops no port call.
 - The whales, the watchers, the risk, and all that's drawn or written on the page. The page's tests look in the picture for each kind of thing. They run on a software GPU, and the page hasn't been tried on a real one.
 
 ## Where the brief was silent
 
-- A route's cost is its fuel, less a rebate of $80 for each mile in a lane. Nothing forces a ship into a lane.
+- A lane earns a rebate, and nothing forces a ship into one.
 - Each leg has up to three tracks: direct, round the zones, and by the lanes. A service compares every mix of them.
 - A service adds a ship only when it has to, even if that would save fuel, and gives one up as soon as it can. That's the last one that's waiting in the first port, if another will be back in time for its sailing, or else the one that's furthest round. An added ship begins in the first port, so once time has passed, the rest of a given-up ship's round trip isn't made.
-- A zone takes effect when the stroke ends. A ship at sea keeps its course and changes only its speeds. One that's more than two days late for its next round trip waits for the following week's.
+- A zone takes effect when the stroke ends. A ship at sea keeps its course and changes only its speeds. One that's more than two days late for its next round trip waits for the following week's. One that's less late, on a timetable with no time to spare, stays that late until the chart changes, since a service doesn't add a ship or skip a sailing to catch up.
 - Changes with no time between them, as when the clock is paused, count as one change, to the last chart.
 - Ships sail at 8 to 22 knots, and those at 10 or less are counted as no risk. No whale is ever killed.
 - The figures compare the sea with an unseen copy that has no zones or lanes. The risk is that of the last three weeks.
