@@ -99,6 +99,9 @@ pub fn Timetable.of(route: Route, weeks: Weeks) -> Timetable? {
     invariant every i, leg in route { savings[i] == leg.worth(hours[i]) }
     invariant is_well_divided(hours, route)
 
+    // The prover can do without this, but takes much longer.
+    invariant every given in hours { given >= 0 }
+
     neediest = place_of_largest(savings)
     hours[neediest] += 1
     savings[neediest] = route[neediest].saving(hours[neediest])
