@@ -168,3 +168,25 @@ test "each line's service has its usual weeks, first hour, loads and stays" {
     expect sailings.map(departure => departure.time - opening) == [line.first_hour * hour]
   }
 }
+
+test "when a slow sea is cleared, each ship that has left its first port gets back there" {
+  var world = opened()
+  world.apply(whole_sea())
+  world.advance(8 * week)
+  earlier = copy world.traffic.vessels
+  world.set_marks(Marks())
+
+  var stranded = List<(Line, Int)>(), last_seen = earlier
+  for _ in 0..5 * 168 {
+    world.advance(hour)
+    for vessel in last_seen {
+      has_gone = not world.traffic.vessels.any(it => it.line == vessel.line and it.id == vessel.id)
+      is_home = (vessel.at - vessel.line.calls()[0].port.berth).length() < 25
+      if has_gone and not is_home { stranded.push((vessel.line, vessel.id)) }
+    }
+
+    last_seen = world.traffic.vessels
+  }
+
+  expect (earlier.size, last_seen.size) == (33, 18) and stranded == []
+}
