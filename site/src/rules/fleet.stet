@@ -20,6 +20,30 @@ pub spec fn carries_on_in(ships: [Ship], before: Ship, timetable: Timetable, now
   any ship in ships { ship.carries_on_from(before, timetable, now) }
 }
 
+// It has come port by port from `before`, on the same round trip. It's on a leg that isn't over by
+// now, unless that's the last.
+spec fn is_homeward_from(ship: Ship, before: Ship, timetable: Timetable, now: Time) -> Bool {
+  ship.has_come_from(before, timetable, now)
+    and ship.sailing == before.sailing
+    and (ship.voyage.end() > now or ship.leg + 1 >= timetable.route.size)
+}
+
+// Each of the earlier ships has gone on with its round trip, and is left out only if that's over.
+pub spec fn finish_their_trips(
+  ships: [Ship],
+  earlier: [Ship],
+  timetable: Timetable,
+  now: Time,
+) -> Bool {
+  opaque
+
+  any moved: List<Ship> {
+    identical(ships, moved.filter(ship => ship.voyage.end() > now)[..])
+      and moved.size == earlier.size
+      and every i, ship in moved { is_homeward_from(ship, earlier[i], timetable, now) }
+  }
+}
+
 // What a fleet has to be, as to its sailings.
 pub spec fn is_rostered(fleet: [Ship], sailings: Sailings, now: Time) -> Bool {
   sailings.none_skipped(fleet)

@@ -1,8 +1,8 @@
 // A weekly service: its plan, and a ship for each week of the round trip.
 import ./chart { Chart }
 import ./fleet {
-  add_ships, all_replanned, carries_on_in, first_in, fleet_replanned, give_up_furthest, none_early,
-  none_overdue, onward, ships_heed, without_spares,
+  add_ships, all_replanned, carries_on_in, finish_their_trips, first_in, fleet_replanned,
+  give_up_furthest, none_early, none_overdue, onward, ships_heed, without_spares,
 }
 import ./passage { Passage, all_heed, routes }
 import ./plan { Plan }
@@ -96,12 +96,12 @@ spec fn Service.adds_only_as_needed(self, before: Service, now: Time) -> Bool {
   }
 }
 
-// A ship is given up only if the fleet has shrunk, and none vanishes at sea.
+// A ship is given up only if the fleet has shrunk, and none vanishes in the middle of a round trip.
 spec fn Service.gives_up_only_as_needed(self, before: Service, now: Time) -> Bool {
   timetable = @plan.timetable
   (every ship in before.leaving { carries_on_in(@leaving, ship, timetable, now) })
     and every ship in before.fleet {
-      is_let_go = now < ship.voyage.departs or carries_on_in(@leaving, ship, timetable, now)
+      is_let_go = not ship.has_sailed(now) or carries_on_in(@leaving, ship, timetable, now)
       carries_on_in(@fleet, ship, timetable, now) or (is_let_go and @fleet.size < before.fleet.size)
     }
 }
@@ -157,11 +157,11 @@ pub fn Service.replan(edit self, passages: [Passage], chart: Chart, now: Time) {
 }
 
 // Each ship has gone from port to port until it's on a leg that isn't over by now. One that's being
-// given up stays as it was until it reaches port, and then goes.
+// given up does so until it's back in the first port, and then goes.
 pub spec fn Service.has_sailed_from(self, before: Service, now: Time) -> Bool {
   identical(@plan, before.plan)
     and @first_sailing() == before.first_sailing()
-    and identical(@leaving, before.leaving.filter(ship => ship.voyage.end() > now))
+    and finish_their_trips(@leaving, before.leaving, @plan.timetable, now)
     and @fleet.size == before.fleet.size
     and every i, ship in @fleet {
       ship.voyage.end() > now and ship.has_come_from(before.fleet[i], @plan.timetable, now)
