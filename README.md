@@ -28,7 +28,7 @@ These are proved for any chart and any proposed tracks, of calls that return. Th
 - **A ship that's ready on time leaves on time, with a plan to arrive on time.** A change to the chart can make it late. A ship in a fleet plans to be late only if it's going flat out wherever that's allowed.
 - **While the chart stays as it is, a late ship makes up all of each leg's spare time, and never falls further behind.** So on a timetable with no time to spare, it stays exactly as late. This is proved within a round trip, and into the next if that's the ship's usual turn.
 - **The weekly sailings are taken in order, and no two ships in a fleet hold the same one.** No ship waits in its first port for a later week while a sailing that's still to come, and that it would be ready for, has no ship. None takes a sailing that it would be more than two days late for.
-- **A change to the chart loses no ship at sea, and lengthens no ship's cargo work.** A ship at sea goes on from where it is, by the same points. Ships are added only when the fleet grows, and given up only when it shrinks. One that's given up at sea finishes its leg, and isn't counted.
+- **A change to the chart cuts short no round trip, and lengthens no ship's cargo work.** A ship at sea goes on from where it is, by the same points. Ships are added only when the fleet grows, and given up only when it shrinks. One that's given up after it has sailed calls at the rest of its ports, and isn't counted.
 - **Changes that are taken back before any time passes leave no trace,** however many there were. Given the same chart and the same tracks again, every service and ship is just as it was, so no port call is lost or moved.
 
 It's checked on each call, and not proved, that the proposals have the right number of services and legs, and that the larger sums don't overflow.
@@ -48,7 +48,7 @@ It's checked on each call, and not proved, that the proposals have the right num
 
 - A lane earns a rebate, and nothing forces a ship into one.
 - Each leg has up to three tracks: direct, round the zones, and by the lanes. A service compares every mix of them.
-- A service adds a ship only when it has to, even if that would save fuel, and gives one up as soon as it can. That's the last one that's waiting in the first port, if another will be back in time for its sailing, or else the one that's furthest round. An added ship begins in the first port, so once time has passed, the rest of a given-up ship's round trip isn't made.
+- A service adds a ship only when it has to, even if that would save fuel, and gives one up as soon as it can. That's the last one that's waiting in the first port, if another will be back in time for its sailing, or else the one that's furthest round. An added ship begins in the first port.
 - A zone takes effect when the stroke ends. A ship at sea keeps its course and changes only its speeds. One that's more than two days late for its next round trip waits for the following week's. One that's less late, on a timetable with no time to spare, stays that late until the chart changes, since a service doesn't add a ship or skip a sailing to catch up.
 - Changes with no time between them, as when the clock is paused, count as one change, to the last chart.
 - Ships sail at 8 to 22 knots, and those at 10 or less are counted as no risk. No whale is ever killed.

@@ -2,7 +2,7 @@
 import ./chart { Chart }
 import ./passage { all_heed }
 import ./sailings { Sailings, grace, is_taken, none_shared }
-import ./ship { Ship }
+import ./ship { Ship, logs_a_leg, starts_a_logbook }
 import ./timetable { Timetable, Weeks, week }
 import ./voyage { Time }
 
@@ -23,6 +23,8 @@ pub spec fn carries_on_in(ships: [Ship], before: Ship, timetable: Timetable, now
 // It has come port by port from `before`, on the same round trip. It's on a leg that isn't over by
 // now, unless that's the last.
 spec fn is_homeward_from(ship: Ship, before: Ship, timetable: Timetable, now: Time) -> Bool {
+  opaque
+
   ship.has_come_from(before, timetable, now)
     and ship.sailing == before.sailing
     and (ship.voyage.end() > now or ship.leg + 1 >= timetable.route.size)
@@ -122,7 +124,7 @@ pub fn without_spares(fleet: [Ship], timetable: Timetable, chart: Chart, now: Ti
   claim if none_shared(fleet) { none_shared(result) }
   claim min(fleet.size, timetable.weeks) <= result.size <= fleet.size
   claim every ship in fleet {
-    (now < ship.voyage.departs and fleet.size > timetable.weeks)
+    (not ship.has_sailed(now) and fleet.size > timetable.weeks)
       or any other in result { identical(ship, other) }
   }
 
@@ -206,4 +208,33 @@ pub fn onward(ship: Ship, fleet: [Ship], timetable: Timetable, edit sailings: Sa
   if leg > 0 { return Ship(ship.id, ship.sailing, leg, ready, timetable) }
   sailings.close(ship.sailing)
   Ship(ship.id, sailings.first_free(fleet, ready), 0, ready, timetable)
+}
+
+// Moves on the ships that have been given up, and leaves out those that are back in the first port.
+pub fn still_out(leaving: [Ship], timetable: Timetable, now: Time) -> List<Ship> {
+  claim finish_their_trips(result, leaving, timetable, now)
+  claim every chart: Chart {
+    if ships_heed(leaving, chart) and all_heed(timetable.route, chart) { ships_heed(result, chart) }
+  }
+
+  moved = leaving.map(ship => homeward(ship, timetable, now))
+  out = moved.filter(ship => ship.voyage.arrives() > now)
+  prove identical(out, moved.filter(ship => ship.voyage.end() > now))
+  prove every i, ship in moved { is_homeward_from(ship, leaving[i], timetable, now) }
+  out
+}
+
+fn homeward(before: Ship, timetable: Timetable, now: Time) -> Ship {
+  claim is_homeward_from(result, before, timetable, now)
+  claim identical(result, before) or result.sets_out_by(timetable)
+
+  proof starts_a_logbook(before, timetable, now)
+  var ship = before
+  while ship.voyage.arrives() <= now and ship.leg + 1 < timetable.route.size {
+    next = Ship(ship.id, ship.sailing, ship.leg + 1, ship.ready_to_go_on(timetable), timetable)
+    proof logs_a_leg(before, ship, next, timetable, now)
+    ship = next
+  }
+
+  ship
 }

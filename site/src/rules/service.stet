@@ -2,7 +2,7 @@
 import ./chart { Chart }
 import ./fleet {
   add_ships, all_replanned, carries_on_in, finish_their_trips, first_in, fleet_replanned,
-  give_up_furthest, none_early, none_overdue, onward, ships_heed, without_spares,
+  give_up_furthest, none_early, none_overdue, onward, ships_heed, still_out, without_spares,
 }
 import ./passage { Passage, all_heed, routes }
 import ./plan { Plan }
@@ -11,7 +11,7 @@ import ./ship { Ship, logs_a_leg, starts_a_logbook }
 import ./timetable { Weeks, week }
 import ./voyage { Time }
 
-// `leaving` has the ships that are no longer needed, until they reach their next port.
+// `leaving` has the ships that are no longer needed, until they finish their round trips.
 pub type Service {
   pub readonly plan: Plan,
   pub readonly fleet: List<Ship>,
@@ -129,12 +129,9 @@ pub fn Service.replan(edit self, passages: [Passage], chart: Chart, now: Time) {
   // Spare ships in the first port are the first to go, and then those that are furthest round.
   var ships = without_spares(@fleet, timetable, chart, now)
   given_up = give_up_furthest(edit ships, edit @sailings, timetable.weeks, now)
-  leaving = @leaving + given_up.filter(ship => ship.is_at_sea(now))
-  @leaving = all_replanned(leaving, timetable, chart, now)
+  @leaving = all_replanned(@leaving + given_up[..], timetable, chart, now)
   prove every ship in old @leaving { carries_on_in(@leaving, ship, timetable, now) }
-  prove every ship in given_up {
-    now < ship.voyage.departs or carries_on_in(@leaving, ship, timetable, now)
-  }
+  prove every ship in given_up { carries_on_in(@leaving, ship, timetable, now) }
 
   var fleet = fleet_replanned(ships, @sailings, timetable, chart, now)
   add_ships(edit fleet, edit @next_id, @sailings, timetable, now)
@@ -147,7 +144,7 @@ pub fn Service.replan(edit self, passages: [Passage], chart: Chart, now: Time) {
   }
 
   prove every ship in @fleet {
-    is_let_go = now < ship.voyage.departs or carries_on_in(@leaving, ship, timetable, now)
+    is_let_go = not ship.has_sailed(now) or carries_on_in(@leaving, ship, timetable, now)
     carries_on_in(fleet, ship, timetable, now) or (is_let_go and fleet.size < @fleet.size)
   }
 
@@ -193,7 +190,7 @@ pub fn Service.sail(edit self, now: Time) {
     @fleet[i] = next
   }
 
-  @leaving.retain(ship => ship.voyage.arrives() > now)
+  @leaving = still_out(@leaving, @plan.timetable, now)
 }
 
 pub fn Service.ships(self) -> List<Ship> { @fleet + @leaving }
