@@ -190,3 +190,15 @@ test "when a slow sea is cleared, each ship that has left its first port gets ba
 
   expect (earlier.size, last_seen.size) == (33, 18) and stranded == []
 }
+
+// Meridian has three ships out. The one that's furthest round is the only one that can be back for
+// the next sailing.
+test "when a band is taken away after weeks, Meridian still sails each week" {
+  var world = opened()
+  marks = copy world.marks
+  world.apply(band())
+  world.advance(8 * week)
+  world.set_marks(marks)
+  expect ships_of(world, :meridian) == 2
+  expect days_of(departures_ahead(world.shipping, 8), :meridian, 0) == wednesdays.map(it => it + 56)
+}
