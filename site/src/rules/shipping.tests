@@ -329,3 +329,38 @@ test "the ships do the same in one long step of the clock as in many short ones"
   for _ in 0..days { daily.advance(24 * hour) }
   expect at_once.services == daily.services
 }
+
+// Each leg that's sailed in the coming weeks, with the sailing that it's part of.
+fn legs_sailed(shipping: Shipping, weeks: Int) -> Set<(Int, Int)> {
+  var ahead = copy shipping, found = Set<(Int, Int)>()
+  for _ in 0..weeks * 7 {
+    ahead.advance(24 * hour)
+    for ship in ahead.services[0].ships() {
+      if ship.is_at_sea(ahead.now) { found.add((ship.sailing, ship.leg)) }
+    }
+  }
+
+  found
+}
+
+test "taking zones away never costs a sailing or a port call that would have been made with them" (
+  spells: Spells,
+  last: Band,
+  hours_kept: u8,
+  kept_up_to: Column,
+) {
+  var zoned = after(spells)
+  zoned.rechart(last.chart(), [triangle()])
+  zoned.advance(Int(hours_kept) * 4 * hour)
+  var eased = copy zoned
+  (from, to) = (min(last.from, last.to), max(last.from, last.to))
+  eased.rechart(banded(from, min(to, kept_up_to), last.limit), [triangle()])
+
+  // A leg that's under way may end before it's seen.
+  made = legs_sailed(eased, 10)
+  under_way = zoned.services[0].ships().filter(ship => ship.is_at_sea(zoned.now))
+  for (sailing, leg) in legs_sailed(zoned, 6) {
+    expect made.has((sailing, leg))
+      or under_way.any(ship => ship.sailing == sailing and ship.leg == leg)
+  }
+}
