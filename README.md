@@ -28,7 +28,7 @@ These are proved for any chart and any proposed tracks, of calls that return. Th
 - **A ship that's ready on time leaves on time, with a plan to arrive on time.** A change to the chart can make it late. A ship in a fleet plans to be late only if it's going flat out wherever that's allowed.
 - **While the chart stays as it is, a late ship makes up all of each leg's spare time, and never falls further behind.** So on a timetable with no time to spare, it stays exactly as late. This is proved within a round trip, and into the next if that's the ship's usual turn.
 - **The weekly sailings are taken in order, and no two ships in a fleet hold the same one.** No ship waits in its first port for a later week while a sailing that's still to come, and that it would be ready for, has no ship. None takes a sailing that it would be more than two days late for.
-- **A change to the chart cuts short no round trip, and lengthens no ship's cargo work.** A ship at sea goes on from where it is, by the same points. Ships are added only when the fleet grows, and given up only when it shrinks. One that's given up after it has sailed calls at the rest of its ports, and isn't counted.
+- **A change to the chart cuts short no round trip, and lengthens no ship's cargo work.** A ship at sea goes on from where it is, by the same points. Ships are added only when the fleet grows, and given up only when it shrinks. One that's given up after it has left the first port calls at the rest of its ports, and isn't counted.
 - **Changes that are taken back before any time passes leave no trace,** however many there were. Given the same chart and the same tracks again, every service and ship is just as it was, so no port call is lost or moved.
 
 It's checked on each call, and not proved, that the proposals have the right number of services and legs, and that the larger sums don't overflow.
@@ -41,14 +41,14 @@ It's checked on each call, and not proved, that the proposals have the right num
 - That a ship moves evenly along each stretch.
 - That once the chart is left alone, there's soon a sailing in every week, at most two days late. They come back to their exact hours only if the timetable has time to spare.
 - That a sailing whose hour has passed is still taken by a ship that can leave within two days of it, and that none is made again once its ship is done with it or has been given up.
-- Which ships are given up. On a sample service that's running on time, a zone that's taken back within a day stops no port call.
+- Which ships are given up. On a sample service, taking zones away costs no sailing or port call. If it's running on time, a zone that's taken back within a day stops no port call.
 - The whales, the watchers, the risk, and all that's drawn or written on the page. The page's tests look in the picture for each kind of thing. They run on a software GPU, and the page hasn't been tried on a real one.
 
 ## Where the brief was silent
 
 - A lane earns a rebate, and nothing forces a ship into one.
 - Each leg has up to three tracks: direct, round the zones, and by the lanes. A service compares every mix of them.
-- A service adds a ship only when it has to, even if that would save fuel, and gives one up as soon as it can. That's the last one that's waiting in the first port, if another will be back in time for its sailing, or else the one that's furthest round. An added ship begins in the first port.
+- A service adds a ship only when it has to, even if that would save fuel, and gives one up as soon as it can. That's the last one that's waiting in the first port, if the others will be back in time for every sailing without it, or else the one that sailed last. An added ship begins in the first port.
 - A zone takes effect when the stroke ends. A ship at sea keeps its course and changes only its speeds. One that's more than two days late for its next round trip waits for the following week's. One that's less late, on a timetable with no time to spare, stays that late until the chart changes, since a service doesn't add a ship or skip a sailing to catch up.
 - Changes with no time between them, as when the clock is paused, count as one change, to the last chart.
 - Ships sail at 8 to 22 knots, and those at 10 or less are counted as no risk. No whale is ever killed.

@@ -150,39 +150,59 @@ pub fn without_spares(fleet: [Ship], timetable: Timetable, chart: Chart, now: Ti
   ships
 }
 
-// Takes ships off the front of the list until there's one for each week, and returns them.
-pub fn give_up_furthest(
+// Takes out the ships that sailed last until there's one for each week, and returns them. Those
+// that sailed earlier will be back sooner, so they're the ones that can make the coming sailings.
+pub fn give_up_latest(
   edit ships: List<Ship>,
   edit sailings: Sailings,
   weeks: Weeks,
   now: Time,
 ) -> List<Ship> {
-  proved require sailings.none_skipped(ships) and none_early(ships, now)
+  proved require sailings.none_skipped(ships) and none_early(ships, now) and none_shared(ships)
   proved require every i in 0..ships.size - weeks { ships[i].sailing <= now }
-  claim ships.size <= weeks and sailings.none_skipped(ships) and none_early(ships, now)
-  claim identical(result + ships, old ships) and ships.size == min(old ships.size, weeks)
+  claim sailings.none_skipped(ships) and none_early(ships, now) and none_shared(ships)
+  claim ships.size == min(old ships.size, weeks) and result.size == old ships.size - ships.size
+  claim every ship in ships {
+    any earlier in old ships { identical(ship, earlier) }
+  }
+
+  claim every earlier in old ships {
+    (any ship in ships { identical(ship, earlier) })
+      or any ship in result { identical(ship, earlier) }
+  }
+
   claim sailings.first == old sailings.first and sailings.open <= max(old sailings.open, now + week)
 
   var given_up = List<Ship>()
   while ships.size > weeks {
-    sailings.close(ships[0].sailing)
-    given_up.push(ships.remove(0))
+    latest = ships.find_last_where(ship => ship.sailing <= now) else panic("the first has sailed")
+    sailings.close(ships[latest].sailing)
+    given_up.push(ships.remove(latest))
   }
 
   given_up
 }
 
-// The last of these ships is spare if it hasn't yet sailed, and the one that's a round trip ahead
-// of it can take its sailing.
+// The last of these ships is spare if it hasn't yet sailed, and those ahead of it can take its
+// sailing and the ones after that in turn, for a whole round trip.
 fn has_spare(ships: [Ship], timetable: Timetable, chart: Chart, now: Time) -> Bool {
   proved require all_heed(timetable.route, chart)
+  claim if result { ships.size > timetable.weeks and not ships[ships.size - 1].has_sailed(now) }
+  claim if not result and ships.size > timetable.weeks {
+    any i in ships.size - 1 - timetable.weeks..ships.size { ships[i].has_sailed(now) }
+  }
 
   if ships.size <= timetable.weeks { return false }
-  (last, relief) = (ships[ships.size - 1], ships[ships.size - 1 - timetable.weeks])
+  last = ships[ships.size - 1]
   if last.has_sailed(now) { return false }
-  not relief.has_sailed(now)
-    or relief.replanned(timetable, chart, now).ready_to_sail_again(timetable)
-      <= last.sailing + grace
+  for turn in 0..timetable.weeks {
+    relief = ships[ships.size - 1 - timetable.weeks + turn]
+    if not relief.has_sailed(now) { continue }
+    ready = relief.replanned(timetable, chart, now).ready_to_sail_again(timetable)
+    if ready > last.sailing + turn * week + grace { return false }
+  }
+
+  true
 }
 
 // The place in the fleet of the ship that arrived first, if any has by now.

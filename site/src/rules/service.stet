@@ -2,7 +2,7 @@
 import ./chart { Chart }
 import ./fleet {
   add_ships, all_replanned, carries_on_in, finish_their_trips, first_in, fleet_replanned,
-  give_up_furthest, none_early, none_overdue, onward, ships_heed, still_out, without_spares,
+  give_up_latest, none_early, none_overdue, onward, ships_heed, still_out, without_spares,
 }
 import ./passage { Passage, all_heed, routes }
 import ./plan { Plan }
@@ -126,9 +126,9 @@ pub fn Service.replan(edit self, passages: [Passage], chart: Chart, now: Time) {
   plan = Plan.choose(routes(passages, chart), @plan.usual_weeks)
   timetable = plan.timetable
 
-  // Spare ships in the first port are the first to go, and then those that are furthest round.
+  // Spare ships in the first port are the first to go, and then those that sailed last.
   var ships = without_spares(@fleet, timetable, chart, now)
-  given_up = give_up_furthest(edit ships, edit @sailings, timetable.weeks, now)
+  given_up = give_up_latest(edit ships, edit @sailings, timetable.weeks, now)
   @leaving = all_replanned(@leaving + given_up[..], timetable, chart, now)
   prove every ship in old @leaving { carries_on_in(@leaving, ship, timetable, now) }
   prove every ship in given_up { carries_on_in(@leaving, ship, timetable, now) }

@@ -54,6 +54,8 @@ test "a ship is added when the schedule no longer fits, and goes when it fits ag
   expect (shipping.services[0].fleet.size, shipping.services[0].leaving.size) == (2, 1)
 
   shipping.advance(week)
+  expect shipping.services[0].leaving.map(ship => ship.leg) == [1]
+  shipping.advance(week)
   expect shipping.services[0].leaving.is_empty()
 }
 
@@ -195,7 +197,7 @@ fn expect_sailings_in_turn(shipping: Shipping, edit made: Map<Int, Int>) {
     expect made.get_or_insert(ship.sailing, ship.id) == ship.id
   }
 
-  waiting = service.fleet.filter(ship => ship.leg == 0 and not ship.is_at_sea(now))
+  waiting = service.ships().filter(ship => ship.leg == 0 and not ship.is_at_sea(now))
   for ship in waiting {
     for earlier in 5 * hour..ship.sailing by week {
       could_make = max(ship.ready, now) <= earlier + 48 * hour
@@ -206,9 +208,7 @@ fn expect_sailings_in_turn(shipping: Shipping, edit made: Map<Int, Int>) {
   }
 }
 
-test "no ship waits while an earlier sailing that it could make has none, and none is made twice" (
-  spells: Spells,
-) {
+fn watch_sailings(spells: Spells) {
   var shipping = after([]), made = Map<Int, Int>()
   for spell in spells {
     shipping.rechart(spell.band.chart(), [triangle()])
@@ -217,6 +217,20 @@ test "no ship waits while an earlier sailing that it could make has none, and no
       shipping.advance(hour)
     }
   }
+}
+
+test "no ship waits while an earlier sailing that it could make has none, and none is made twice" (
+  spells: Spells,
+) {
+  watch_sailings(spells)
+}
+
+test "a late ship that's given up in the first port still makes its sailing" {
+  zones = [(52, 178), (10, 163), (0, 1), (4, 48)]
+  watch_sailings(zones.map(((to, hours)) => Spell {
+    band: Band { from: 0, to, limit: :slow },
+    hours: u8(hours),
+  }))
 }
 
 // Flat out, 2,700 miles take 123 hours to the second, and the stays fill the rest of two weeks.

@@ -202,3 +202,18 @@ test "when a band is taken away after weeks, Meridian still sails each week" {
   expect ships_of(world, :meridian) == 2
   expect days_of(departures_ahead(world.shipping, 8), :meridian, 0) == wednesdays.map(it => it + 56)
 }
+
+// One ship can be back for the sailing of the ship that's waiting, but the next would miss its own.
+test "a ship that's waiting to sail is kept if a later week would have no sailing without it" {
+  var world = opened()
+  world.apply(Stroke(:zone(:slow), vec2(1800, 1300), 700))
+  world.advance(week)
+  marks = copy world.marks
+  world.apply(whole_sea())
+  world.advance(8 * day)
+  world.set_marks(marks)
+
+  sailings = days_of(departures_ahead(world.shipping, 8), :meridian, 0)
+  expect sailings.size == 8
+  for i, sailing in sailings { expect 0 <= sailing - (wednesdays[i] + 14) <= 2 }
+}
