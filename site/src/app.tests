@@ -326,6 +326,18 @@ test "a click on a ship opens its service, and shows its speed" {
   expect watch.tab.texts(css(".speed")).has("{ship.knots.to_fixed(0)} knots")
 }
 
+test "a ship's speed is shown to drop when a zone is painted over it with the clock paused" {
+  set_time_limit(8m)
+  var watch = Watch()
+  watch.run_unseen(20)
+  watch.tab.click("Pause")
+  watch.tab.click("Aurora")
+  expect watch.tab.texts(css(".speed")) == ["in port", "17 knots"]
+  watch.draw(:slow, vec2(500, 560), vec2(3000, 560))
+  wait(1s)
+  expect watch.tab.texts(css(".speed"))[..2] == ["in port", "10 knots"]
+}
+
 test "after a band is painted and undone five times, both of Meridian's ships sail that week" {
   set_time_limit(8m)
   var watch = Watch()
