@@ -114,3 +114,34 @@ test "scribbles of every kind, on and off the chart, never have a ship seen spee
 fn anywhere(edit dice: random.Rng) -> Vec2 {
   vec2(F32(dice.below(4400) - 400), F32(dice.below(3400) - 400))
 }
+
+fn expect_seen_as_planned(world: World) {
+  now = world.shipping.now
+  for i, service in world.shipping.services {
+    seen = world.traffic.vessels.filter(it => it.line == Line.all[i] and it.is_in_service)
+    expect seen.size == service.ships().size
+    for ship in service.ships() {
+      vessel = seen.first_where(it => it.id == ship.id) else panic("each ship is seen")
+      fix = ship.voyage.fix(now)
+      expect (geography.place_of(fix.at) - vessel.at).length() < 2
+      expect vessel.knots == if ship.is_at_sea(now) { 3600 / F32(fix.pace) } else { 0 }
+    }
+  }
+}
+
+test "straight after anything that's done to the world, each ship is seen as the rules have it" {
+  set_time_limit(4m)
+  var world = World(), dice = random.new(each(0..3))
+  for _ in 0..20 {
+    (from, to) = (anywhere(edit dice), anywhere(edit dice))
+    match dice.below(6) {
+      0 => world.set_marks(Marks())
+      1 => world.set_watchers(not world.watchers.is_on_duty)
+      2 => world.advance(dice.below(60 * hour))
+      3 => draw(edit world, :eraser, from, to, radius: 300)
+      else => draw(edit world, :zone(:slow), from, to, radius: 300)
+    }
+
+    expect_seen_as_planned(world)
+  }
+}
