@@ -40,7 +40,7 @@ pub fn Traffic.follow(edit self, shipping: Shipping, hours: F32) {
     if not vessel.is_in_service { vessel.knots = 0 }
     change = if vessel.is_in_service { hours } else { -hours }
     vessel.presence = saturate(vessel.presence + change / 6)
-    vessel.leave_wake(hours)
+    if hours > 0 { vessel.leave_wake(hours) }
   }
 
   @vessels.retain(vessel => vessel.is_in_service or vessel.presence > 0)

@@ -79,11 +79,13 @@ pub fn World.set_watchers(edit self, is_on_duty: Bool) {
   @publish_chart()
 }
 
-// Every service and every ship plans again at once.
+// Every service and every ship plans again at once, and is seen to, even if the clock is paused.
 fn World.publish_chart(edit self) {
   var chart = @marks.to_chart()
   @watchers.mark(edit chart)
-  if chart != @shipping.chart { @shipping.rechart(chart, @navigator.propose(chart)) }
+  if chart == @shipping.chart { return }
+  @shipping.rechart(chart, @navigator.propose(chart))
+  @traffic.follow(@shipping, 0)
 }
 
 pub fn World.advance(edit self, seconds: Size) {
