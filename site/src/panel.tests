@@ -118,3 +118,21 @@ test "the risk figure and a service's bar show what the world has worked out" {
   width = watch.tab.attribute(css("{bar} rect[fill][x='0']"), "width")?.to_float() else 0.0
   expect hours > 142 and (width - F64(hours) / 336 * 280).abs() < 1
 }
+
+// Each service's name, with its detours, lanes and ships.
+fn headings(watch: Watch) -> List<Text> {
+  wait(300ms)
+  watch.tab.texts(css(".heading"))
+}
+
+test "Undo brings back a volunteers' zone that was erased, and leaves the stroke before it" {
+  set_time_limit(4m)
+  var watch = Watch(has_gpu: false)
+  watch.tab.click("Pause")
+  watch.draw(:slow, vec2(1100, 560), vec2(1400, 560))
+  (before, theirs) = (headings(watch), watch.twin.watchers.zones[0].from)
+  watch.draw(:eraser, theirs, theirs)
+  expect headings(watch) != before
+  watch.tab.click("Undo")
+  expect headings(watch) == before
+}
