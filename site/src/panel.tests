@@ -3,6 +3,7 @@ import shading { vec2 }
 import test_tabs { css, wait }
 import ./app
 import ./sea/marks { Marks }
+import ./ui/hand { Tool }
 import ./watching { Watch }
 
 with test_tabs
@@ -135,4 +136,33 @@ test "Undo brings back a volunteers' zone that was erased, and leaves the stroke
   expect headings(watch) != before
   watch.tab.click("Undo")
   expect headings(watch) == before
+}
+
+// The figures for fuel and ships, and each service's hours and speeds as its bar has them.
+fn plans(watch: Watch) -> List<Text> {
+  headings(watch) + watch.tab.texts(css(".figures dd")) + List.filled_by(7, i => {
+    bar = css("li:nth-child({i + 1}) .round-trip rect[fill][x='0']")
+    "{watch.tab.attribute(bar, "width") else ""} {watch.tab.attribute(bar, "fill") else ""}"
+  })
+}
+
+test "Undo takes back any tool's stroke, over anyone's zone or lane, and nothing else" {
+  set_time_limit(4m)
+  var watch = Watch(has_gpu: false)
+  watch.tab.click("Pause")
+  opening = plans(watch)
+  watch.draw(:gentle, vec2(1100, 560), vec2(1400, 560))
+  watch.draw(:slow, vec2(1100, 1400), vec2(1400, 1400))
+  before = plans(watch)
+  places = [vec2(1300, 560), vec2(2300, 1100), watch.twin.watchers.zones[0].from]
+  for tool in Tool.all.filter(tool => tool.pen is not none) {
+    for place in places {
+      watch.draw(tool, place, place + vec2(300, 100))
+      watch.tab.click("Undo")
+      expect plans(watch) == before
+    }
+  }
+
+  for _ in 0..2 { watch.tab.click("Undo") }
+  expect plans(watch) == opening and opening != before and watch.tab.is_disabled("Undo")
 }
