@@ -187,7 +187,10 @@ pub fn give_up_latest(
 // sailing and the ones after that in turn, for a whole round trip.
 fn has_spare(ships: [Ship], timetable: Timetable, chart: Chart, now: Time) -> Bool {
   proved require all_heed(timetable.route, chart)
-  claim if result { ships.size > timetable.weeks and not ships[ships.size - 1].has_sailed(now) }
+  claim if result {
+    ships.size > timetable.weeks and not ships[ships.size - 1].has_sailed(now)
+  }
+
   claim if not result and ships.size > timetable.weeks {
     any i in ships.size - 1 - timetable.weeks..ships.size { ships[i].has_sailed(now) }
   }
