@@ -55,7 +55,7 @@ It's checked on each call, and not proved, that the proposals have the right num
 - The figures compare the sea with an unseen copy that has no zones or lanes. The risk is that of the last three weeks.
 - When the window changes size, a zoomed view keeps its miles to the pixel and its middle, within the limits of zooming and dragging. A view of the whole ocean stays whole.
 - The year has 24 weeks, and takes about ten minutes. Nothing is kept after a reload.
-- The volunteers keep up to two zones, for three weeks each. The eraser removes them, but Undo doesn't bring them back.
+- The volunteers keep up to two zones, for three weeks each. The eraser removes them, and Undo brings one back unless it has lapsed or been replaced, or they've been stood down.
 
 ## The code
 

@@ -46,6 +46,18 @@ pub fn Watchers.erase(edit self, stroke: Stroke) {
   @zones.retain(zone => not zone.cells().any(cell => stroke.is_covered[cell]))
 }
 
+// Puts back a zone that was erased, unless it would have gone by now or has been replaced.
+pub fn Watchers.restore(edit self, zone: Zone, now: Time) {
+  if @is_on_duty and now < zone.until and @has_room_for(zone.species) { @zones.push(zone) }
+  if @flight is :outbound(species) | :surveying(species, _) and not @has_room_for(species) {
+    @flight = :homeward
+  }
+}
+
+fn Watchers.has_room_for(self, species: Species) -> Bool {
+  @zones.size < most_zones and not @zones.any(zone => zone.species == species)
+}
+
 fn Zone.cells(self) -> List<Int> { cells_along(@from, @to, zone_radius) }
 
 pub fn Watchers.mark(self, edit chart: Chart) {
@@ -74,7 +86,7 @@ fn Watchers.most_at_risk(self, whales: [Whale], stains: [F32]) -> Species? {
   stained = whales.filter(whale => stains[cell_at(whale.at)] > 1)
   Species.all
     .filter(species => stained.any(whale => whale.species == species))
-    .filter(species => not @zones.any(zone => zone.species == species))
+    .filter(species => @has_room_for(species))
     .max_by(species => stained.sum(whale => if whale.species == species {
       stains[cell_at(whale.at)]
     } else {

@@ -10,7 +10,7 @@ import ./marks { Marks, Stroke, lane_reach }
 import ./navigator { Navigator }
 import ./risk { Risk }
 import ./traffic { Traffic }
-import ./watchers { Watchers }
+import ./watchers { Watchers, Zone }
 import ./whales { Whale, herds, swim }
 
 // Things that steer or turn go wrong if they're moved by much more than this at once.
@@ -68,10 +68,23 @@ pub fn World.set_marks(edit self, take marks: Marks) {
   @publish_chart()
 }
 
-pub fn World.apply(edit self, stroke: Stroke) {
+// What's needed to take a change back: the marks as they were, and any watchers' zones that went.
+pub data Step { marks: Marks, erased: List<Zone> = [] }
+
+// Returns none if the stroke changed nothing.
+pub fn World.apply(edit self, stroke: Stroke) -> ignorable Step? {
+  (marks, zones) = (copy @marks, copy @watchers.zones)
   @marks.apply(stroke)
   if stroke.pen is :eraser { @watchers.erase(stroke) }
   @publish_chart()
+
+  erased = zones.filter(zone => not @watchers.zones.has(zone))
+  if marks == @marks and erased.is_empty() { none } else { Step { marks, erased } }
+}
+
+pub fn World.take_back(edit self, step: Step) {
+  for zone in step.erased { @watchers.restore(zone, @shipping.now) }
+  @set_marks(step.marks)
 }
 
 pub fn World.set_watchers(edit self, is_on_duty: Bool) {

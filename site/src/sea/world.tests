@@ -93,6 +93,30 @@ test "a watchers' zone goes when it's erased, and all go when they're stood down
   expect world.shipping.chart.limits == Chart.blank().limits and world.watchers.flight is :grounded
 }
 
+test "however late an erased zone is put back, the watchers keep up to two, for different herds" {
+  var world = World()
+  world.advance(4 * calendar.day)
+  zone = copy world.watchers.zones[0]
+  step = world.apply(Stroke(:eraser, zone.from, 30)) else panic("it erases the zone")
+  hours = each(0, 10, 30, 100, 600)
+  world.advance(hours * hour)
+  world.take_back(step)
+  expect world.watchers.zones.has(zone) == (hours <= 30)
+  for _ in 0..100 {
+    world.advance(hour)
+    zones = world.watchers.zones
+    expect Set.of(zones.map(it => it.species)).size == zones.size <= 2
+  }
+}
+
+test "a zone that's put back after the watchers have been stood down doesn't return" {
+  var world = World()
+  step = world.apply(Stroke(:eraser, world.watchers.zones[0].from, 30)) else panic("it erases")
+  world.set_watchers(false)
+  world.take_back(step)
+  expect world.shipping.chart.limits == Chart.blank().limits
+}
+
 test "scribbles of every kind, on and off the chart, never have a ship seen speeding or aground" {
   set_time_limit(4m)
   var world = World(), dice = random.new(each(0..4))

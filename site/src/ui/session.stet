@@ -4,7 +4,7 @@ import widgets/toasts
 import ../rules/course { hour }
 import ../sea/lines { Line }
 import ../sea/marks { Marks, Stroke }
-import ../sea/world { World }
+import ../sea/world { Step, World }
 import ./news { Situation }
 import ./schedule { Schedule }
 import ./summary { Summary }
@@ -16,7 +16,7 @@ pub table Tempo | hours_a_second: F64 {
 }
 
 pub var world = World()
-var history = undo.History<Marks>.new(max_steps: 100)
+var history = undo.History<Step>.new(max_steps: 100)
 
 pub var summary = Summary.of(@world)
 pub var schedules = schedules_of(@world)
@@ -62,20 +62,16 @@ pub fn pass_time(seconds: F64) {
 }
 
 pub fn finish(stroke: Stroke) {
-  before = copy @world.marks
-  @world.apply(stroke)
   @has_drawn = true
-  if @world.marks != before { @history.record(before) }
+  if @world.apply(stroke) is some(step) { @history.record(step) }
 }
 
 pub fn clear() {
-  var marks = @world.marks
-  @history.change(edit marks, (edit it) => { it = Marks() })
-  @world.set_marks(marks)
+  if @world.marks != Marks() { @history.record(Step { marks: @world.marks }) }
+  @world.set_marks(Marks())
 }
 
 pub fn undo_last() {
-  var marks = @world.marks
-  @history.undo(edit marks)
-  @world.set_marks(marks)
+  var step = Step { marks: @world.marks }
+  if @history.undo(edit step) { @world.take_back(step) }
 }
