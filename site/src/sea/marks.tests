@@ -41,3 +41,12 @@ test "a tap makes no lane" {
   marks.apply(stroke(:lane, vec2(500, 1000), vec2(500, 1000)))
   expect marks.lanes.is_empty()
 }
+
+test "a lane that's beyond the edge of the chart goes when it's erased, and not before" {
+  var marks = Marks()
+  marks.apply(stroke(:lane, vec2(-300, 500), vec2(-300, 1500)))
+  marks.apply(stroke(:eraser, vec2(60, 1000), vec2(60, 1000)))
+  expect marks.lanes.size == 1
+  marks.apply(stroke(:eraser, vec2(-300, 1000), vec2(-300, 1000)))
+  expect marks.lanes.is_empty()
+}
