@@ -50,3 +50,23 @@ test "a lane that's beyond the edge of the chart goes when it's erased, and not 
   marks.apply(stroke(:eraser, vec2(-300, 1000), vec2(-300, 1000)))
   expect marks.lanes.is_empty()
 }
+
+type Coordinate = Int where -1000 <= it <= 4500
+type Offset = Int where -400 <= it <= 400
+
+test "anywhere in the window, the eraser takes a lane just when it's over the lane's middle line" (
+  x: Coordinate,
+  y: Coordinate,
+  across: Offset,
+  down: Offset,
+) {
+  (start, touch) = (vec2(F32(x), F32(y)), vec2(F32(x + across), F32(y + down)))
+  var marks = Marks()
+  marks.apply(stroke(:lane, start, start + vec2(200, 0)))
+  marks.apply(stroke(:eraser, touch, touch))
+
+  // The eraser reaches 100 miles, and a lane's places are up to 30 miles apart.
+  miles = vec2(F32(across - across.clamp(0, 200)), F32(down)).length()
+  if miles < 98 { expect marks.lanes.is_empty() }
+  if miles > 101 { expect marks.lanes.size == 1 }
+}
