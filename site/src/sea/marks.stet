@@ -28,7 +28,14 @@ pub fn Stroke.extend(edit self, to: Vec2) {
   @places.push(to)
 }
 
-pub fn Stroke.covers(self, at: Vec2) -> Bool { @is_covered[point_at(at).cell()] }
+// This doesn't go by the cells, since a stroke can go beyond the chart.
+fn Stroke.covers(self, at: Vec2) -> Bool {
+  for i in 1..@places.size {
+    if distance_to_segment(at, @places[i - 1], @places[i]) <= @radius { return true }
+  }
+
+  false
+}
 
 // The lane that a stroke would make, with the wobbles of the hand taken out.
 pub fn Stroke.as_lane(self) -> List<Vec2> { smoothed(resampled(@places, 30), 10) }
