@@ -14,3 +14,8 @@ test "services that answer alike share a sentence, and the largest answers come 
   expect news_of([hurrying, hurrying, grown, hurrying])
     == "Monsoon adds a ship. Aurora, Meridian and Albatross speed up to make up time."
 }
+
+test "a service that adds two ships is said to add two" {
+  expect news_of([Stance { ..usual, weeks: 4 }, Stance { ..usual, weeks: 3 }])
+    == "Aurora adds 2 ships. Meridian adds a ship."
+}
