@@ -16,9 +16,10 @@ fn Stance.of(timetable: Timetable) -> Stance {
   }
 }
 
+// The first two go on to say how many ships.
 table Answer | by_one: Str                 | by_several: Str {
-  adds_ship  | "adds a ship"               | "each add a ship"
-  drops_ship | "gives up a ship"           | "each give up a ship"
+  adds_ship  | "adds"                      | "each add"
+  drops_ship | "gives up"                  | "each give up"
   takes_lane | "takes a lane"              | "take a lane"
   detours    | "detours"                   | "detour"
   hurries    | "speeds up to make up time" | "speed up to make up time"
@@ -49,16 +50,27 @@ pub fn Situation.news_since(self, before: Situation) -> Text {
   var sentences = @zones
     .filter(zone => not before.zones.has(zone))
     .map(zone => "Watchers declare a slow zone for the {zone.species.label}.")
+  ships = Line.all.map(line => (@stances[Int(line)].weeks - before.stances[Int(line)].weeks).abs())
   for kind in Answer.all {
     lines = Line.all.filter(line => answer(before.stances[Int(line)], @stances[Int(line)]) == kind)
-    match lines {
-      [] => {}
-      [only] => sentences.push("{only.label} {kind.by_one}.")
-      else => sentences.push("{listed(lines)} {kind.by_several}.")
+    for count in reverse 0..=(ships.max() else 0) {
+      alike = lines.filter(line => ships[Int(line)] == count)
+      if not alike.is_empty() { sentences.push(sentence(alike, kind, count)) }
     }
   }
 
   sentences.join(" ")
+}
+
+fn sentence(lines: [Line], kind: Answer, ships: Int) -> Text {
+  object = match ships {
+    0 => ""
+    1 => " a ship"
+    else => " {ships} ships"
+  }
+
+  if lines is [only] { return "{only.label} {kind.by_one}{object}." }
+  "{listed(lines)} {kind.by_several}{object}."
 }
 
 fn listed(lines: [Line]) -> Text {
