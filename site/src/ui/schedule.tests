@@ -37,3 +37,10 @@ test "a route that misses its port times has no cost" {
 }
 
 expect aurora(50 * hour).ship_hours.map(hours => hours.to_fixed(0)) == ["50", "0"]
+
+// At 8 knots, which is the slowest, a leg of 640 miles takes 80 of its 144 hours.
+test "a ship that has only just left port is at the start of its leg, though it has time to spare" {
+  passage = Passage { tracks: [Track { way: :direct, points: eastward(20) }], load: 100, stay: 24 }
+  service = Service([passage, passage], 2, 0, banded(0, 0, :open))
+  expect Schedule.of(:aurora, service, hour).ship_hours[0] == 1.0
+}
