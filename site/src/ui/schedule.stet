@@ -5,7 +5,7 @@ import ../rules/plan { Plan }
 import ../rules/service { Service }
 import ../rules/ship { Ship }
 import ../rules/timetable { Timetable, Way }
-import ../rules/voyage { Time }
+import ../rules/voyage { Time, Voyage }
 import ../sea/calendar { weekday_at }
 import ../sea/lines { Line }
 
@@ -67,16 +67,30 @@ fn spans(timetable: Timetable) -> List<Span> {
   found
 }
 
-// A ship that's waiting in port stays at the start of its next leg.
+// The hour at which the timetable has a ship where this one is, however early or late it may be.
 fn hours_round(ship: Ship, timetable: Timetable, now: Time) -> F64 {
-  to_go = F64(ship.voyage.arrives() - now) / F64(hour)
-  start = if ship.is_at_sea(now) or ship.leg == 0 {
-    timetable.departure(ship.leg)
-  } else {
-    timetable.arrival(ship.leg - 1)
+  var hours = F64(timetable.departure(ship.leg))
+  if not ship.is_at_sea(now) {
+    stay = if ship.leg == 0 { 0 } else { timetable.route[ship.leg - 1].stay }
+    return hours - min(F64(ship.voyage.departs - now) / F64(hour), F64(stay))
   }
 
-  max(F64(timetable.arrival(ship.leg)) - to_go, F64(start))
+  // The ship may be on an older course, so this goes by the miles that it has left.
+  (course, cruising) = (timetable.route[ship.leg].course, timetable.pace(ship.leg))
+  var made_good = F64(course.mileage.total()) - miles_to_go(ship.voyage, now)
+  for stretch in course.stretches {
+    hours += made_good.clamp(0, F64(stretch.miles)) * F64(stretch.pace(cruising)) / F64(hour)
+    made_good -= F64(stretch.miles)
+  }
+
+  hours
+}
+
+fn miles_to_go(voyage: Voyage, now: Time) -> F64 {
+  progress = voyage.progress(now)
+  ahead = voyage.course.stretches[progress.index..]
+  F64(ahead.sum(stretch => stretch.miles))
+    - F64(ahead[0].miles * progress.done) / F64(progress.seconds)
 }
 
 fn leg_row(line: Line, timetable: Timetable, leg: Size) -> LegRow {
