@@ -7,7 +7,7 @@ import ../rules/timetable { Way }
 import ./curves { distance_to_segment }
 import ./geography { middle_of, offshore, soundings }
 import ./lines { Port }
-import ./marks { cells_along }
+import ./marks { Marks, Pen, Stroke, cells_along }
 
 fn eastbound_on_aurora(chart: Chart) -> List<Track> {
   Navigator(soundings()).propose(chart)[Int(Line.aurora)][0].tracks
@@ -66,6 +66,29 @@ test "every track goes from berth to berth, and keeps off the land" {
       }
     }
   }
+}
+
+fn stroke(pen: Pen, from: Vec2, to: Vec2) -> Stroke {
+  var stroke = Stroke(pen, from, 119)
+  stroke.extend(to)
+  stroke
+}
+
+// The places on any proposed track that are on land, looking every two miles or so.
+fn aground(navigator: Navigator, strokes: [Stroke]) -> List<Vec2> {
+  var marks = Marks()
+  for made in strokes { marks.apply(made) }
+  tracks = navigator.propose(marks.to_chart()).flat_map(line => line.flat_map(leg => leg.tracks))
+  tracks
+    .filter(track => track.way != :direct)
+    .flat_map(track => resampled(track.points.map(place_of), 2))
+    .filter(at => offshore(at) <= 0)
+}
+
+test "a lane over an island, with a zone beside it, doesn't lead Clipper ashore" {
+  zone = stroke(:zone(:slow), vec2(2410, 2198), vec2(3024, 881))
+  lane = stroke(:lane, vec2(2673, 755), vec2(2780, 1190))
+  expect aground(Navigator(soundings()), [zone, lane]) == []
 }
 
 // Broad strokes of each limit, over a sea that's all of one limit.
