@@ -91,6 +91,24 @@ test "a lane over an island, with a zone beside it, doesn't lead Clipper ashore"
   expect aground(Navigator(soundings()), [zone, lane]) == []
 }
 
+fn near(at: Vec2, reach: Int, edit dice: random.Rng) -> Vec2 {
+  at + vec2(F32(dice.below(2 * reach) - reach), F32(dice.below(2 * reach) - reach))
+}
+
+// The smaller reach keeps to the narrows east of that island, and the larger goes anywhere.
+test "no lane and zone can squeeze any part of a track onto the land" {
+  set_time_limit(4m)
+  (navigator, reach) = (Navigator(soundings()), each(50, 2500))
+  var dice = random.new(1)
+  for _ in 0..30 {
+    ends = [vec2(2410, 2198), vec2(3024, 881), vec2(2673, 755), vec2(2780, 1190)].map(
+      at => near(at, reach, edit dice)
+    )
+    strokes = [stroke(:zone(:slow), ends[0], ends[1]), stroke(:lane, ends[2], ends[3])]
+    expect aground(navigator, strokes) == []
+  }
+}
+
 // Broad strokes of each limit, over a sea that's all of one limit.
 fn scribbled(seed: u32) -> Chart {
   var dice = random.new(seed), chart = Chart.blank()
