@@ -4,7 +4,7 @@ import shading { Vec2, smoothstep }
 import ../rules/chart { Cell, Chart, Limit, Point, cell_count, columns, rows }
 import ../rules/passage { Passage, Track }
 import ./curves { resampled, smoothed, starboard }
-import ./geography { place_of, point_at }
+import ./geography { cell_at, offshore, place_of, point_at }
 import ./lines { Line }
 import ./pathfinding { cheapest_path }
 
@@ -45,8 +45,16 @@ pub fn Navigator.propose(self, chart: Chart) -> List<List<Passage>> {
     var tracks: List<Track> = [direct]
     if detour(direct, chart, zone_tolls) is some(track) { tracks.push(track) }
     if by_lane(direct, chart, lane_tolls) is some(track) { tracks.push(track) }
+    tracks.retain(track => track.way == :direct or @is_afloat(track))
     Passage { tracks, load: line.calls()[leg].load, stay: line.stay }
   }))
+}
+
+// The tolls only discourage the coast, and a track can be squeezed onto it by a zone or a lane. The
+// margin covers the water between the places that are looked at.
+fn Navigator.is_afloat(self, track: Track) -> Bool {
+  resampled(track.points.map(place_of), 4)
+    .all(at => @coast_tolls[cell_at(at)] == 1 or offshore(at) > 4)
 }
 
 // A detour is worth comparing only if it meets less slow water than the direct track does.
