@@ -4,7 +4,7 @@ import test_tabs { css, wait }
 import ./app
 import ./sea/marks { Marks }
 import ./ui/hand { Tool }
-import ./watching { Watch }
+import ./watching { Watch, canvas }
 
 with test_tabs
 
@@ -165,4 +165,23 @@ test "Undo takes back any tool's stroke, over anyone's zone or lane, and nothing
 
   for _ in 0..2 { watch.tab.click("Undo") }
   expect plans(watch) == opening and opening != before and watch.tab.is_disabled("Undo")
+}
+
+// Goes round the page by Tab, as someone with no mouse would.
+fn tab_to_chart(watch: Watch) {
+  for _ in 0..40 {
+    watch.tab.press("tab")
+    if watch.tab.is_focused(canvas) { break }
+  }
+
+  expect watch.tab.is_focused(canvas)
+}
+
+test "with only a keyboard, the chart can be zoomed and painted after a button has been used" {
+  set_time_limit(4m)
+  watch = Watch(has_gpu: false)
+  watch.tab.press_in("Pause", "enter")
+  tab_to_chart(watch)
+  for key in ["+", "enter", "shift+right", "enter"] { watch.tab.press(key) }
+  expect not watch.tab.is_disabled("Zoom out") and not watch.tab.is_disabled("Undo")
 }
