@@ -262,6 +262,15 @@ test "Halfway's name is just above its marker when the chart is zoomed in" {
   expect 1 < F64(town.y) - F64(radius) - (label.y + label.height) < 6
 }
 
+test "the arrows move a zoomed view when the chart has the focus" {
+  set_time_limit(8m)
+  var watch = zoomed_in()
+  before = watch.tab.bounding_box(css(".port", text: "Halfway"))
+  watch.tab.press_in(canvas, "left")
+  watch.run_unseen(1)
+  expect (watch.tab.bounding_box(css(".port", text: "Halfway")).x - before.x - 108).abs() < 0.1
+}
+
 test "a zoomed view keeps its zoom and its middle when the window is made shorter" {
   set_time_limit(8m)
   var watch = zoomed_in()

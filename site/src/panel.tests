@@ -185,3 +185,37 @@ test "with only a keyboard, the chart can be zoomed and painted after a button h
   for key in ["+", "enter", "shift+right", "enter"] { watch.tab.press(key) }
   expect not watch.tab.is_disabled("Zoom out") and not watch.tab.is_disabled("Undo")
 }
+
+fn press(watch: Watch, key: Str, times: Int = 1) {
+  for _ in 0..times { watch.tab.press(key) }
+}
+
+// The brush begins in the middle of the view, and each press moves it 64 miles in this window.
+test "each tool does by the keyboard just what it does by the mouse" {
+  set_time_limit(4m)
+  var watch = Watch(has_gpu: false)
+  tool = each(Tool.slow, Tool.gentle, Tool.lane, Tool.eraser)
+  watch.tab.press_in("Pause", "enter")
+  untouched = plans(watch)
+  watch.tab.press_in(tool.label, "enter")
+  tab_to_chart(watch)
+  press(watch, "shift+left", times: 4)
+  press(watch, "shift+down", times: 12)
+  press(watch, "shift+up")
+  press(watch, "enter")
+  press(watch, "shift+right", times: 14)
+  press(watch, "enter")
+  by_keys = plans(watch)
+
+  press(watch, "control+z")
+  expect by_keys != untouched and plans(watch) == untouched
+  watch.draw(tool, vec2(1536, 2134), vec2(2432, 2134))
+  expect plans(watch) == by_keys
+}
+
+test "the keyboard can reach everything that has a tip" {
+  set_time_limit(4m)
+  tab = Watch(has_gpu: false).tab
+  expect tab.count(css("[data-tip]")) >= 14
+  expect tab.count(css("[data-tip]:not(button, [tabindex='0'])")) == 0
+}
