@@ -2,7 +2,7 @@
 
 Seven shipping services keep weekly schedules across an ocean where four herds of whales migrate. A ship burns far more fuel for a little more speed, so each service spreads its spare hours over its legs, takes a detour when that's cheaper, and adds a ship when its schedule no longer fits. Wakes are colored by speed, and a pink stain lasts wherever fast hulls have met whales.
 
-You're an ocean watcher. Drag to paint a zone of 10 or 14 knots, or to draw a lane, and watch the services answer. Open a service to see its timetable and the routes that it compared. A zone in the wrong place sends ships racing through other whales to make up time, and the herds keep moving. Try to cut the risk by 75% with two more ships at most. Volunteers in a plane declare a few zones of their own, unless you stand them down. The wheel or a pinch zooms, and `?` lists the keys.
+You're an ocean watcher. Drag to paint a zone of 10 or 14 knots, or to draw a lane, and watch the services answer. Open a service to see its timetable and the routes that it compared. A zone in the wrong place sends ships racing through other whales to make up time, and the herds keep moving. Try to cut the risk by 75% with two more ships at most. Volunteers in a plane declare a few zones of their own, unless you stand them down. The wheel or a pinch zooms, and `?` lists the keys, which can do all that a mouse can.
 
     stet run      # serves it at http://127.0.0.1:8080, for a browser that has WebGPU
     stet prove    # proves the claims

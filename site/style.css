@@ -22,6 +22,7 @@ main.dark { --background: var(--night); --card: var(--night); background: var(--
 main { position: fixed; inset: 0; display: grid; grid-template-columns: 1fr 320px; }
 .ocean { position: relative; overflow: hidden; }
 canvas { position: absolute; width: 100%; height: 100%; touch-action: none; cursor: crosshair; }
+canvas:focus-visible { outline: 2px solid var(--calm); outline-offset: -2px; }
 canvas.looking { cursor: grab; }
 .zoom { position: absolute; top: 3.4rem; right: 0.25rem; width: 10rem; }
 .no-gpu { position: absolute; inset: 45% 0 auto; text-align: center; }

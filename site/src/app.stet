@@ -59,9 +59,11 @@ view Page() {
   <main class="dark" on.keydown={commands.press(event)}>
     <div class="ocean">
       <canvas
-        role="img"
-        aria-label="A chart of an ocean, with ships and whales. Drag on it to paint slow zones and draw lanes."
+        role="application"
+        tabindex="0"
+        aria-label="A chart of an ocean, with ships and whales. Drag on it to paint slow zones and draw lanes, or use Enter, and Shift with the arrows."
         on.mount={@screen = element}
+        on.keydown={hand.press_key(event)}
         on.pointerdown={hand.press(event)}
         on.pointermove={hand.move(event)}
         on.pointerup={hand.lift(event)}

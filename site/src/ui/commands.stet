@@ -1,5 +1,5 @@
-// What the keyboard can do. The same list fills the help sheet.
-import extra/gestures
+// What the keyboard can do. The same list fills the help sheet. The chart's own keys are in
+// hand.stet.
 import widgets/shortcuts { Command }
 import ./hand { Tool }
 import ./session
@@ -27,8 +27,8 @@ pub fn show_help(is_shown: Bool) { @shows_help = is_shown }
 pub fn press(event: KeyEvent) {
   if @listener.press(event, commands) is some(order) {
     carry_out(order)
-  } else if gestures.key(event, F64(hand.lens.size.x), F64(hand.lens.size.y)) is some(motion) {
-    hand.follow(motion)
+  } else {
+    hand.follow_key(event)
   }
 }
 

@@ -1,10 +1,10 @@
-// The pointer on the chart, and the tool that it holds.
+// The pointer or the keyboard on the chart, and the tool that it holds.
 import shading { Vec2, vec2 }
 import extra/gestures
 import ../draw/lens { Lens }
 import ../draw/overlay { Brush }
 import ../draw/scene { Viewpoint }
-import ../sea/marks { Pen, Stroke }
+import ../sea/marks { Pen, Stroke, lane_reach }
 import ./session
 
 // A tool with no pen moves the chart.
@@ -23,13 +23,13 @@ pub var lens = Lens.fitting(vec2(1, 1))
 var stroke: Stroke? = none
 var pointers = gestures.Pointers.new()
 
-// The pixel that a mouse is over.
+// The pixel that a mouse is over, or that the keys have moved the brush to.
 var hover: Vec2? = none
 
 pub fn viewpoint() -> Viewpoint {
-  is_brush = @tool.pen is some(:zone(_) | :eraser)
-  brush = if is_brush and @hover is some(pixel) {
-    Brush { at: @lens.place_under(pixel), radius: brush_radius(@lens) }
+  brush = if @tool.pen is some(pen) and @hover is some(pixel) {
+    radius = if pen is :lane { lane_reach } else { brush_radius(@lens) }
+    Brush { at: @lens.place_under(pixel), radius }
   } else {
     none
   }
@@ -80,6 +80,50 @@ pub fn cancel(event: PointerEvent) {
 }
 
 pub fn leave() { @hover = none }
+
+const key_pixels = 16
+
+table arrow(key: Str) -> Vec2? {
+  "ArrowLeft"  => some(vec2(-1, 0))
+  "ArrowRight" => some(vec2(1, 0))
+  "ArrowUp"    => some(vec2(0, -1))
+  "ArrowDown"  => some(vec2(0, 1))
+  else         => none
+}
+
+// While the chart has the focus, Shift with an arrow moves the brush, and Enter puts it down or
+// lifts it.
+pub fn press_key(event: KeyEvent) {
+  if event.shift and arrow(event.key) is some(way) {
+    event.prevent_default()
+    pixel = (brush_pixel() + way * key_pixels).max(Vec2.zero()).min(@lens.size)
+    @hover = pixel
+    if edit @stroke is some(made) { made.extend(@lens.place_under(pixel)) }
+  } else if event.key == "Enter" and not event.repeat {
+    put_down_or_lift()
+  } else {
+    follow_key(event)
+  }
+}
+
+// The keys that move the chart also work when nothing has the focus.
+pub fn follow_key(event: KeyEvent) {
+  if gestures.key(event, F64(@lens.size.x), F64(@lens.size.y)) is some(motion) { follow(motion) }
+}
+
+// A stroke goes on from its own end, even if the chart or the mouse has moved.
+fn brush_pixel() -> Vec2 {
+  if @stroke is some(made) and made.places.last() is some(end) { return @lens.pixel_of(end) }
+  @hover else @lens.size / 2
+}
+
+fn put_down_or_lift() {
+  if @stroke.take() is some(made) {
+    session.finish(made)
+  } else if @tool.pen is some(pen) {
+    @stroke = Stroke(pen, @lens.place_under(brush_pixel()), brush_radius(@lens))
+  }
+}
 
 pub fn follow(motion: gestures.Motion) {
   to = vec2(F32(motion.x), F32(motion.y))

@@ -28,6 +28,9 @@ pub view Help() {
     <p>
       "A service compares going straight, going round your zones and following your lanes, where it earns ${rebate_per_lane_mile} a mile. It takes the cheapest route that keeps its port times. If none does, it adds a week and a ship. A ship that's no longer needed finishes its round trip, and isn't counted."
     </p>
+    <p>
+      "With a keyboard, Tab to the chart. The arrows move it, + and − zoom, and 0 shows it all. Shift with an arrow moves the brush, and Enter puts it down and lifts it again."
+    </p>
     <shortcuts.Sheet commands={commands.commands}/>
     <button class="primary" on.click={commands.show_help(false)}>"Back to sea"</button>
   </Dialog>

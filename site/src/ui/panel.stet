@@ -63,15 +63,15 @@ view Clock() {
 view Figures(summary: Summary) {
   <section aria-label="Compared with no zones or lanes">
     <dl class="figures">
-      <div data-tip="Over the last three weeks, compared with no zones or lanes">
+      <div tabindex="0" data-tip="Over the last three weeks, compared with no zones or lanes">
         <dt>"Risk to whales"</dt>
         <dd class="risk">{signed_percent(summary.risk_change)}</dd>
       </div>
-      <div data-tip="In the services' timetables, compared with no zones or lanes">
+      <div tabindex="0" data-tip="In the services' timetables, compared with no zones or lanes">
         <dt>"Fuel"</dt>
         <dd>{signed_percent(summary.fuel_change)}</dd>
       </div>
-      <div data-tip="A service needs one ship for each week of its round trip">
+      <div tabindex="0" data-tip="A service needs one ship for each week of its round trip">
         <dt>"Ships"</dt>
         <dd>
           "{summary.ships}"
@@ -100,6 +100,7 @@ view RiskByWeek(weeks: List<Tally>) {
     viewBox="0 -30 120 30"
     preserveAspectRatio="none"
     role="img"
+    tabindex="0"
     aria-label="The risk in each week"
     data-tip="The risk in each week. Gray is what it would have been"
   >
