@@ -68,9 +68,10 @@ pub fn Voyage.progress(self, now: Time) -> Progress {
 pub data Fix { at: Point, pace: Pace }
 
 pub fn Voyage.fix(self, now: Time) -> Fix {
-  claim any stretch in @course.stretches {
-    result.at.is_between(stretch.from, stretch.to) and result.pace >= stretch.limit.pace
-  }
+  // It's on the stretch that it has got to, at the pace that it really takes over that.
+  spec reached = @course.stretches[@progress(now).index]
+  claim result.at.is_between(reached.from, reached.to) and result.pace >= reached.limit.pace
+  claim result.pace * reached.miles == reached.seconds(@cruising)
 
   claim if now >= @end() {
     result.at == @course.stretches[@course.stretches.size - 1].to
