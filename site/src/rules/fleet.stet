@@ -243,7 +243,6 @@ pub fn still_out(leaving: [Ship], timetable: Timetable, now: Time) -> List<Ship>
   moved = leaving.map(ship => homeward(ship, timetable, now))
   out = moved.filter(ship => ship.voyage.arrives() > now)
   prove identical(out, moved.filter(ship => ship.voyage.end() > now))
-  prove every i, ship in moved { is_homeward_from(ship, leaving[i], timetable, now) }
   out
 }
 

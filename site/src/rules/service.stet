@@ -180,6 +180,7 @@ pub fn Service.sail(edit self, now: Time) {
   }
 
   while first_in(@fleet, now) is some(i) {
+    // The prover can find these itself. They show what each turn of the loop keeps.
     invariant @fleet.size == old @fleet.size
     invariant every place, ship in @fleet {
       ship.has_come_from((old @fleet)[place], @plan.timetable, now)
