@@ -31,4 +31,17 @@ test "the aim can be met by a person who keeps zones over the herds" {
   expect is_met
 }
 
+test "clearing a sea that took 15 more ships to slow earns no praise" {
+  var world = World()
+  world.set_watchers(false)
+  world.apply(Stroke(:zone(:slow), vec2(1800, 1300), 3000))
+  world.advance(56 * day)
+  world.set_marks(Marks())
+  expect (Summary.of(world).risk_change, Summary.of(world).ships) == (-100, 18)
+  for _ in 0..=21 * 24 {
+    expect not Summary.of(world).meets_aim()
+    world.advance(day / 24)
+  }
+}
+
 expect [12, 0, -7].map(signed_percent) == ["+12%", "0%", "−7%"]
