@@ -1,5 +1,15 @@
+import random
 import shading { vec2 }
+import ../rules/course { hour }
 import ../sea/marks { Marks, Stroke }
+
+fn whole_sea() -> Stroke { Stroke(:zone(:slow), vec2(1800, 1300), 3000) }
+
+fn cover_the_whales(edit world: World) {
+  var marks = Marks()
+  for whale in world.whales { marks.apply(Stroke(:zone(:slow), whale.at, 110)) }
+  world.set_marks(marks)
+}
 
 test "with nothing on the chart, nothing differs" {
   summary = Summary.of(World(has_watchers: false))
@@ -11,7 +21,7 @@ test "with nothing on the chart, nothing differs" {
 
 test "slowing the whole ocean ends the risk and saves fuel, but takes too many ships" {
   var world = World(has_watchers: false)
-  world.apply(Stroke(:zone(:slow), vec2(1800, 1300), 3000))
+  world.apply(whole_sea())
   world.advance(22 * day)
   summary = Summary.of(world)
   expect summary.risk_change == -100 and summary.fuel_change < -60 and summary.extra_ships >= 10
@@ -21,9 +31,7 @@ test "slowing the whole ocean ends the risk and saves fuel, but takes too many s
 test "the aim can be met by a person who keeps zones over the herds" {
   var world = World(has_watchers: false), is_met = false
   for _ in 0..12 {
-    var marks = Marks()
-    for whale in world.whales { marks.apply(Stroke(:zone(:slow), whale.at, 110)) }
-    world.set_marks(marks)
+    cover_the_whales(edit world)
     world.advance(4 * day)
     if Summary.of(world).meets_aim() { is_met = true }
   }
@@ -34,13 +42,52 @@ test "the aim can be met by a person who keeps zones over the herds" {
 test "clearing a sea that took 15 more ships to slow earns no praise" {
   var world = World()
   world.set_watchers(false)
-  world.apply(Stroke(:zone(:slow), vec2(1800, 1300), 3000))
+  world.apply(whole_sea())
   world.advance(56 * day)
   world.set_marks(Marks())
   expect (Summary.of(world).risk_change, Summary.of(world).ships) == (-100, 18)
   for _ in 0..=21 * 24 {
     expect not Summary.of(world).meets_aim()
-    world.advance(day / 24)
+    world.advance(hour)
+  }
+}
+
+// A step of the clock, and what the Ships figure said during it.
+data Reading { ends: Int, seconds: Int, extra_ships: Int }
+
+// The risk's three weeks are today so far and the twenty days before it.
+fn expect_fair_verdict(world: World, readings: [Reading]) {
+  recent = readings.filter(reading => reading.ends / day > world.shipping.now / day - 21)
+  seconds = recent.sum(reading => reading.seconds)
+  ship_seconds = recent.sum(reading => reading.seconds * reading.extra_ships)
+  summary = Summary.of(world)
+  is_met_today = summary.risk_change <= -75 and summary.extra_ships <= 2
+  expect summary.meets_aim() == (is_met_today and ship_seconds <= 2 * seconds)
+}
+
+test "whatever is painted and when, the aim is met just when the risk and the ships both allow" {
+  set_time_limit(4m)
+  var world = World(has_watchers: false), dice = random.new(each(0..4))
+  var readings = List.filled_by(world.shipping.now / hour, i => Reading {
+    ends: (i + 1) * hour,
+    seconds: hour,
+    extra_ships: 0,
+  })
+
+  for _ in 0..40 {
+    match dice.below(8) {
+      0 => world.set_marks(Marks())
+      1 | 2 => world.apply(whole_sea())
+      else => cover_the_whales(edit world)
+    }
+
+    // The steps are short under some charts and long under others, and some charts get none.
+    (extra_ships, seconds) = (Summary.of(world).extra_ships, 1 + dice.below(hour))
+    for _ in 0..dice.below(6) * 24 {
+      expect_fair_verdict(world, readings)
+      world.advance(seconds)
+      readings.push(Reading { ends: world.shipping.now, seconds, extra_ships })
+    }
   }
 }
 
