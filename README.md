@@ -2,7 +2,7 @@
 
 Seven shipping services keep weekly schedules across an ocean where four herds of whales migrate. A ship burns far more fuel for a little more speed, so each service spreads its spare hours over its legs, takes a detour when that's cheaper, and adds a ship when its schedule no longer fits. Wakes are colored by speed, and a pink stain lasts wherever fast hulls have met whales.
 
-You're an ocean watcher. Drag to paint a zone of 10 or 14 knots, or to draw a lane, and watch the services answer. Open a service to see its timetable and the routes that it compared. A zone in the wrong place sends ships racing through other whales to make up time, and the herds keep moving. Try to cut the risk by 75% with two more ships at most. Volunteers in a plane declare a few zones of their own, unless you stand them down. The wheel or a pinch zooms, and `?` lists the keys, which can do all that a mouse can.
+You're an ocean watcher. Drag to paint a zone of 10 or 14 knots, or to draw a lane, and watch the services answer. Open a service to see its timetable and the routes that it compared. A zone in the wrong place sends ships racing through other whales to make up time, and the herds keep moving. Try to cut the risk by 75% with two more ships at most, both today and on average over three weeks. Volunteers in a plane declare a few zones of their own, unless you stand them down. The wheel or a pinch zooms, and `?` lists the keys, which can do all that a mouse can.
 
     stet run      # serves it at http://127.0.0.1:8080, for a browser that has WebGPU
     stet prove    # proves the claims
@@ -10,7 +10,6 @@ You're an ocean watcher. Drag to paint a zone of 10 or 14 knots, or to draw a la
 
 ## Questions for the owner
 
-- **Should the aim count ships over the same three weeks as the risk?** It counts today's. So slowing the whole sea with 15 more ships, and then pressing Clear, earns "Well done" for three days.
 - **Should a lane's rebate be capped at the fuel?** Below about 15 knots a lane mile earns more than it burns, so a longer lane can win, and a route's cost can be below zero.
 - **Should a ship that can't make its port time still go flat out?** It does, so when a service drops a week, its ships race home past the whales and may then wait for days. They could aim for their next sailing instead.
 - **Should a late ship catch up when its timetable has no time to spare?** It doesn't, since that would cost a ship or a sailing.
@@ -39,6 +38,10 @@ These are proved for any chart and any proposed tracks, of calls that return. Th
 - **A change to the chart cuts short no round trip, and lengthens no ship's cargo work.** A ship at sea goes on from where it is, by the same points. Ships are added only when the fleet grows, and given up only when it shrinks. One that's given up after it has left the first port calls at the rest of its ports, and isn't counted.
 - **Changes that are taken back before any time passes leave no trace,** however many there were. Given the same chart and the same tracks again, every service and ship is just as it was, so no port call is lost or moved.
 
+**The aim**
+
+- **It's met just when the risk is cut by 75% or more, there are two extra ships at most today, and they average two at most over the days that are passed in.** When only the average fails, it's given rounded up to a tenth. Keeping the daily record is only tested.
+
 It's checked on each call, and not proved, that the proposals have the right number of services and legs, and that the larger sums don't overflow.
 
 ## What's only tested
@@ -50,6 +53,7 @@ It's checked on each call, and not proved, that the proposals have the right num
 - That once the chart is left alone, there's soon a sailing in every week, at most two days late. They come back to their exact hours only if the timetable has time to spare.
 - That a sailing whose hour has passed is still taken by a ship that can leave within two days of it, and that none is made again once its ship is done with it or has been given up.
 - Which ships are given up. On a sample service, taking zones away costs no sailing or port call. If it's running on time, a zone that's taken back within a day stops no port call.
+- That the average of the extra ships goes by time, counts ships as the Ships figure does, and covers the same three weeks as the risk. So a change that's taken back before any time passes adds nothing to it.
 - The whales, the watchers, the risk, and all that's drawn or written on the page. The page's tests look in the picture for each kind of thing. They run on a software GPU, and the page hasn't been tried on a real one.
 
 ## Where the brief was silent
@@ -60,7 +64,7 @@ It's checked on each call, and not proved, that the proposals have the right num
 - A zone takes effect when the stroke ends. A ship at sea keeps its course and changes only its speeds. One that's more than two days late for its next round trip waits for the following week's. One that's less late, on a timetable with no time to spare, stays that late until the chart changes, since a service doesn't add a ship or skip a sailing to catch up.
 - Changes with no time between them, as when the clock is paused, count as one change, to the last chart.
 - Ships sail at 8 to 22 knots, and those at 10 or less are counted as no risk. No whale is ever killed.
-- The figures compare the sea with an unseen copy that has no zones or lanes. The risk is that of the last three weeks.
+- The figures compare the sea with an unseen copy that has no zones or lanes. The risk is that of the last three weeks, which are today so far and the twenty days before it.
 - When the window changes size, a zoomed view keeps its miles to the pixel and its middle, within the limits of zooming and dragging. A view of the whole ocean stays whole.
 - The year has 24 weeks, and takes about ten minutes.
 - The volunteers keep up to two zones, for three weeks each. The eraser removes them, and Undo brings one back unless it has lapsed or been replaced, or they've been stood down.
@@ -69,7 +73,7 @@ It's checked on each call, and not proved, that the proposals have the right num
 
 It's all in site/src, where app.stet is the page.
 
-- **rules/** is in whole numbers, and has all of the claims. Read it from chart.stet up to shipping.stet.
+- **rules/** is in whole numbers, and has all of the claims. Read it from chart.stet up to shipping.stet. aim.stet stands alone.
 - **sea/** is the rest of the world, which world.stet moves on. Its navigator only proposes tracks, and the rules measure them and decide.
 - **draw/** has the shaders, and scene.stet puts them in order. There are no images.
 - **ui/** has the page's state, its tools and its panel.

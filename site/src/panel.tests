@@ -29,6 +29,35 @@ test "the figures follow the chart, and the watchers can be stood down" {
   expect watch.tab.is_visible("Can you cut the risk by 75%, and add two ships at most?")
 }
 
+// One stroke, to and fro, that leaves no cell of the chart unpainted.
+fn slow_the_whole_sea(watch: Watch) {
+  watch.tab.click(Tool.slow.label)
+  watch.point_at(vec2(100, 150))
+  watch.tab.pointer_down()
+  for y in 150..2600 by 150 {
+    for x in [100, 3480] { watch.point_at(vec2(F32(x), F32(y))) }
+  }
+
+  watch.tab.pointer_up()
+}
+
+test "when a slowed sea is cleared, the panel says how many ships it took" {
+  set_time_limit(4m)
+  watch = Watch(has_gpu: false)
+  watch.tab.click("Pause")
+  watch.tab.click("Volunteer watchers paint zones too")
+  slow_the_whole_sea(watch)
+  watch.tab.click("Fast forward")
+  wait(48s)
+  watch.tab.click("Pause")
+  watch.tab.click("Clear")
+  wait(1s)
+  figures = watch.tab.texts(css(".figures dd"))
+  expect (figures[0], figures[2]) == ("−100%", "18") and watch.tab.count(css(".met")) == 0
+  expect watch.tab.texts(css(".aim"))
+    == ["The risk is down, but it took 15.0 more ships on average over these three weeks."]
+}
+
 test "a service opens to show its legs, and the routes that it compared, cheapest first" {
   set_time_limit(4m)
   var watch = Watch(has_gpu: false)

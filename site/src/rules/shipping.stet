@@ -63,6 +63,9 @@ pub proof fn ships_keep_their_port_times(shipping: Shipping, service: Size, plac
 
 pub fn Shipping.new(chart: Chart) -> Shipping { Shipping { chart, now: 0, services: [] } }
 
+// A ship that has been given up isn't counted.
+pub fn Shipping.ship_count(self) -> Int { @services.sum(service => service.fleet.size) }
+
 pub fn Shipping.add_service(
   edit self,
   passages: [Passage],

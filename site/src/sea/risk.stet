@@ -1,8 +1,9 @@
-// Where fast hulls and whales overlap, and how much they have lately.
+// Where fast hulls and whales overlap, how much they have lately, and the extra ships meanwhile.
 import shading { Vec2, exp, smoothstep }
+import ../rules/aim { ShipTime }
 import ../rules/chart { cell_count }
 import ../rules/shipping { Shipping }
-import ./calendar { day }
+import ./calendar { day, hours_in }
 import ./geography { middle_of, place_of }
 import ./marks { cells_along }
 import ./whales { Whale }
@@ -45,11 +46,13 @@ pub Tally is vector
 
 pub data Alarm { whale: Size, age: F32 = 0 }
 
-// `stains` has an entry for each cell, and the last of `days` is today.
+// `stains` has an entry for each cell, and the last of `days` is today. `ship_times` has an entry
+// for each of those days.
 pub type Risk {
   pub readonly stains: List<F32> = List.filled(cell_count, F32(0)),
   pub readonly alarms: List<Alarm> = [],
   pub readonly days: List<Tally> = [Tally {}],
+  ship_times: List<ShipTime> = [ShipTime {}],
   today: Int = 0,
 }
 
@@ -61,9 +64,12 @@ pub fn Risk.record(
   shipping: Shipping,
   unguarded: Shipping,
   whales: [Whale],
-  hours: F32,
+  seconds: Size,
 ) {
   while @today < shipping.now / day { @begin_day() }
+  @ship_times[@days.size - 1].add(seconds, shipping.ship_count() - unguarded.ship_count())
+
+  hours = hours_in(seconds)
   for edit alarm in @alarms { alarm.age += hours }
   @alarms.retain(alarm => alarm.age < alarm_hours)
 
@@ -82,7 +88,12 @@ pub fn Risk.record(
 fn Risk.begin_day(edit self) {
   @today += 1
   @days.push(Tally {})
-  if @days.size > days_kept { _ = @days.remove(0) }
+  @ship_times.push(ShipTime {})
+  if @days.size > days_kept {
+    _ = @days.remove(0)
+    _ = @ship_times.remove(0)
+  }
+
   for edit stain in @stains { stain *= exp(-1 / stain_days) }
 }
 
@@ -98,9 +109,14 @@ pub fn total(days: [Tally]) -> Tally {
   sum
 }
 
+// The last three weeks are today so far, and the twenty days before it.
+fn Risk.first_recent_day(self) -> Size { max(@days.size - 21, 0) }
+
+pub fn Risk.recent_ship_times(self) -> [ShipTime] { @ship_times[@first_recent_day()..] }
+
 // How the last three weeks compare with a sea that has no zones or lanes, as a percentage.
 pub fn Risk.percent_change(self) -> Int {
-  recent = total(@days[max(@days.size - 21, 0)..])
+  recent = total(@days[@first_recent_day()..])
   if recent.unguarded == 0 { return 0 }
   ((recent.actual / recent.unguarded - 1) * 100).round().to_int_clamped()
 }

@@ -24,7 +24,7 @@ fn risk_after(hours: Int, chart: Chart, whale_at: Vec2) -> Risk {
   for _ in 0..hours {
     shipping.advance(hour)
     unguarded.advance(hour)
-    risk.record(shipping, unguarded, whales, 1)
+    risk.record(shipping, unguarded, whales, hour)
   }
 
   risk

@@ -111,7 +111,7 @@ fn World.step(edit self, seconds: Size) {
   hours = hours_in(seconds)
   @traffic.follow(@shipping, hours)
   swim(edit @whales, @soundings, years_at(@shipping.now), hours)
-  @risk.record(@shipping, @unguarded, @whales, hours)
+  @risk.record(@shipping, @unguarded, @whales, seconds)
 
   zones = copy @watchers.zones
   @watchers.step(@whales, @risk.stains, @shipping.now, hours)

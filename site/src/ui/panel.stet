@@ -5,7 +5,7 @@ import ./commands
 import ./help { Legend }
 import ./services { Services }
 import ./session
-import ./summary { Summary, signed_percent }
+import ./summary { Summary, signed_percent, words_for }
 
 pub view Panel() {
   <aside>
@@ -80,13 +80,7 @@ view Figures(summary: Summary) {
       </div>
     </dl>
     <RiskByWeek weeks={summary.weeks}/>
-    <p class="aim" class.met={summary.meets_aim()}>
-      if summary.meets_aim() {
-        "Well done. Now keep it up as the herds move on."
-      } else {
-        "Can you cut the risk by 75%, and add two ships at most?"
-      }
-    </p>
+    <p class="aim" class.met={summary.meets_aim()}>{words_for(summary.verdict)}</p>
   </section>
 }
 

@@ -1,4 +1,5 @@
 // The figures for the whole ocean, each set against a sea with no zones or lanes.
+import ../rules/aim { Verdict }
 import ../rules/shipping { Shipping }
 import ../sea/calendar { date_at, day }
 import ../sea/risk { Tally, total }
@@ -11,21 +12,26 @@ pub data Summary {
   fuel_change: Int,
   ships: Int,
   extra_ships: Int,
+  verdict: Verdict,
   weeks: List<Tally>,
 }
 
 pub fn Summary.of(world: World) -> Summary {
   fuel = F64(fuel_tonnes(world.shipping)) / F64(fuel_tonnes(world.unguarded))
+  risk_change = world.risk.percent_change()
+  ships = world.shipping.ship_count()
+  extra_ships = ships - world.unguarded.ship_count()
 
   // The tallies run up to today, so the first week may have lost some of its days.
   days = world.risk.days
   days_this_week = world.shipping.now / day % 7 + 1
   Summary {
     date: date_at(world.shipping.now),
-    risk_change: world.risk.percent_change(),
+    risk_change,
     fuel_change: ((fuel - 1) * 100).round().to_int_clamped(),
-    ships: ships(world.shipping),
-    extra_ships: ships(world.shipping) - ships(world.unguarded),
+    ships,
+    extra_ships,
+    verdict: Verdict.of(risk_change, extra_ships, world.risk.recent_ship_times()),
     weeks: days[(days.size - days_this_week) % 7..].chunks(7).map(week => total(week)),
   }
 }
@@ -34,9 +40,18 @@ fn fuel_tonnes(shipping: Shipping) -> Int {
   shipping.services.sum(service => service.plan.timetable.fuel_tonnes())
 }
 
-fn ships(shipping: Shipping) -> Int { shipping.services.sum(service => service.fleet.size) }
+pub fn Summary.meets_aim(self) -> Bool { @verdict is :met }
 
-pub fn Summary.meets_aim(self) -> Bool { @risk_change <= -75 and @extra_ships <= 2 }
+pub fn words_for(verdict: Verdict) -> Text {
+  match verdict {
+    :met => "Well done. Now keep it up as the herds move on."
+    :too_costly(tenths) => {
+      average = "{tenths / 10}.{tenths % 10}"
+      "The risk is down, but it took {average} more ships on average over these three weeks."
+    }
+    :not_met => "Can you cut the risk by 75%, and add two ships at most?"
+  }
+}
 
 pub fn signed_percent(percent: Int) -> Text {
   if percent > 0 { "+{percent}%" } else if percent < 0 { "−{-percent}%" } else { "0%" }

@@ -39,6 +39,17 @@ test "the aim can be met by a person who keeps zones over the herds" {
   expect is_met
 }
 
+test "zones that follow the whales take two extra ships at most, and earn praise in 20 days" {
+  var world = World(has_watchers: false)
+  for _ in 0..5 {
+    cover_the_whales(edit world)
+    expect Summary.of(world).extra_ships <= 2
+    world.advance(4 * day)
+  }
+
+  expect words_for(Summary.of(world).verdict) == "Well done. Now keep it up as the herds move on."
+}
+
 test "clearing a sea that took 15 more ships to slow earns no praise" {
   var world = World()
   world.set_watchers(false)
@@ -46,10 +57,32 @@ test "clearing a sea that took 15 more ships to slow earns no praise" {
   world.advance(56 * day)
   world.set_marks(Marks())
   expect (Summary.of(world).risk_change, Summary.of(world).ships) == (-100, 18)
+  expect words_for(Summary.of(world).verdict)
+    == "The risk is down, but it took 15.0 more ships on average over these three weeks."
   for _ in 0..=21 * 24 {
     expect not Summary.of(world).meets_aim()
     world.advance(hour)
   }
+}
+
+fn keep_a_band(edit world: World, radius: F32, extra_ships: Int, days: Int) {
+  var band = Stroke(:zone(:slow), vec2(1000, 300), radius), marks = Marks()
+  band.extend(vec2(1000, 2400))
+  marks.apply(band)
+  world.set_marks(marks)
+  expect Summary.of(world).extra_ships == extra_ships
+  world.advance(days * day)
+}
+
+test "the ships are averaged by time, so a change that's taken back at once adds nothing" {
+  (days, verdict) = each((7, Verdict.met), (14, Verdict.too_costly(24)))
+  var world = World(has_watchers: false)
+  keep_a_band(edit world, 215, 3, days)
+  keep_a_band(edit world, 115, 1, 21 - days)
+  expect Verdict.of(-80, 1, world.risk.recent_ship_times()) == verdict
+
+  world.take_back(world.apply(whole_sea()) else panic("it paints"))
+  expect Verdict.of(-80, 1, world.risk.recent_ship_times()) == verdict
 }
 
 // A step of the clock, and what the Ships figure said during it.
@@ -63,6 +96,9 @@ fn expect_fair_verdict(world: World, readings: [Reading]) {
   summary = Summary.of(world)
   is_met_today = summary.risk_change <= -75 and summary.extra_ships <= 2
   expect summary.meets_aim() == (is_met_today and ship_seconds <= 2 * seconds)
+  if is_met_today and not summary.meets_aim() {
+    expect summary.verdict == :too_costly((10 * ship_seconds).ceil_div(seconds))
+  }
 }
 
 test "whatever is painted and when, the aim is met just when the risk and the ships both allow" {
