@@ -1,6 +1,7 @@
 // Simple charts and courses for the rules' tests, whose answers can be worked out by hand.
 import ./chart { Chart, Limit, Point, cell_count, cell_miles, center_of }
 import ./course { Course, hour }
+import ./ship { Ship }
 import ./shipping { Shipping }
 import ./timetable { Leg, Timetable, Way }
 
@@ -45,6 +46,12 @@ pub fn departures_ahead(shipping: Shipping, weeks: Int) -> List<Departure> {
   }
 
   found.sorted_by(departure => (departure.service, departure.leg, departure.time))
+}
+
+// Whether any of its voyage is faster than the timetable's speed in open water.
+pub fn hurries(ship: Ship, timetable: Timetable) -> Bool {
+  voyage = ship.voyage
+  voyage.course.stretches.any(stretch => stretch.pace(voyage.cruising) < timetable.pace(ship.leg))
 }
 
 // The kilograms that a leg burns if it's given these hours.

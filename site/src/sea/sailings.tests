@@ -1,7 +1,8 @@
 // What becomes of the services' sailings when zones are tried and taken back.
 import shading { vec2 }
+import ../rules/chart { fastest_pace }
 import ../rules/course { hour }
-import ../rules/samples { Departure, departures_ahead }
+import ../rules/samples { Departure, departures_ahead, hurries }
 import ../rules/ship { Ship }
 import ../rules/timetable { week }
 import ./calendar { day, opening }
@@ -216,4 +217,65 @@ test "a ship that's waiting to sail is kept if a later week would have no sailin
   sailings = days_of(departures_ahead(world.shipping, 8), :meridian, 0)
   expect sailings.size == 8
   for i, sailing in sailings { expect 0 <= sailing - (wednesdays[i] + 14) <= 2 }
+}
+
+fn cleared_after_eight_weeks(stroke: Stroke) -> World {
+  var world = opened()
+  world.apply(stroke)
+  world.advance(8 * week)
+  world.set_marks(Marks())
+  world
+}
+
+// The hours from now at which a line's ships leave its first port.
+fn sailings_ahead(world: World, line: Line, weeks: Int) -> List<Int> {
+  departures_ahead(world.shipping, weeks)
+    .filter(departure => departure.service == Int(line) and departure.leg == 0)
+    .map(departure => (departure.time - world.shipping.now).ceil_div(hour))
+}
+
+fn hurrying(world: World, line: Line) -> List<Ship> {
+  service = world.shipping.services[Int(line)]
+  service.ships().filter(ship => hurries(ship, service.plan.timetable))
+}
+
+test "when a slow sea is cleared, no ship hurries, and every sailing and port call is still made" {
+  var world = cleared_after_eight_weeks(whole_sea())
+  expect sailings_ahead(world, :meridian, 5) == [58, 226, 394, 562, 730]
+  for line in Line.all {
+    expect sailings_ahead(world, line, 5) == List.filled_by(5, i => line.first_hour + i * 168)
+  }
+
+  given_up = world.shipping.services.map(service => service.leaving)
+  var calls = Set<(Line, Int, Int)>()
+  for _ in 0..5 * 168 {
+    for i, line in Line.all {
+      expect hurrying(world, line).size == 0
+      for ship in world.shipping.services[i].leaving { calls.add((line, ship.id, ship.leg)) }
+    }
+
+    world.advance(hour)
+  }
+
+  expect given_up.sum(ships => ships.size) == 15
+  for i, line in Line.all {
+    expect world.shipping.services[i].leaving.is_empty()
+    for ship in given_up[i] {
+      for leg in ship.leg..line.calls().size { expect calls.has((line, ship.id, leg)) }
+    }
+  }
+}
+
+test "when a band is cleared, Meridian's ships ease off, and one that can keep its turn races" {
+  var world = cleared_after_eight_weeks(band())
+  meridian = copy world.shipping.services[Int(Line.meridian)]
+  expect (meridian.fleet.size, meridian.leaving.size) == (2, 1)
+  expect sailings_ahead(world, :meridian, 2) == [58, 226]
+
+  to_norhaven = hurrying(world, :zephyr).filter(it => Line.zephyr.destination(it.leg) == :norhaven)
+  expect to_norhaven.map(ship => ship.voyage.cruising) == [fastest_pace]
+  for _ in 0..3 * 168 {
+    expect hurrying(world, :meridian).size == 0
+    world.advance(hour)
+  }
 }
