@@ -1,5 +1,6 @@
 import ./chart { Limit, Point, fastest_pace }
 import ./course { hour }
+import ./haste { expect_no_needless_haste }
 import ./passage { Track }
 import ./samples { banded, departures_ahead, eastward }
 import ./timetable { Timetable, week }
@@ -377,4 +378,14 @@ test "taking zones away never costs a sailing or a port call that would have bee
     expect made.has((sailing, leg))
       or under_way.any(ship => ship.sailing == sailing and ship.leg == leg)
   }
+}
+
+test "no ship hurries for nothing, and easing off loses or delays no sailing" (
+  spells: Spells,
+  last: Band,
+) {
+  var shipping = after(spells)
+  if last.chart() == shipping.chart { return }
+  shipping.rechart(last.chart(), [triangle()])
+  expect_no_needless_haste(shipping)
 }

@@ -1,14 +1,16 @@
 // What becomes of the services' sailings when zones are tried and taken back.
+import random
 import shading { vec2 }
 import ../rules/chart { fastest_pace }
 import ../rules/course { hour }
+import ../rules/haste { expect_no_needless_haste }
 import ../rules/samples { Departure, departures_ahead, hurries }
 import ../rules/ship { Ship }
 import ../rules/timetable { week }
 import ./calendar { day, opening }
 import ./geography { point_at }
 import ./lines { Line }
-import ./marks { Marks, Stroke }
+import ./marks { Marks, Pen, Stroke }
 import ./world { World }
 
 // The page as it opens, on a Monday, with the volunteers stood down.
@@ -277,5 +279,24 @@ test "when a band is cleared, Meridian's ships ease off, and one that can keep i
   for _ in 0..3 * 168 {
     expect hurrying(world, :meridian).size == 0
     world.advance(hour)
+  }
+}
+
+// Unlike the rules' samples, these services detour, which leaves ships on courses of their own.
+test "as zones come and go on the seven services, none hurries for nothing or loses a sailing" {
+  set_time_limit(4m)
+  var world = opened(), dice = random.new(each(0..8))
+  for _ in 0..15 {
+    var marks = Marks()
+    for _ in 0..dice.below(4) {
+      at = vec2(F32(dice.below(3600)), F32(dice.below(2600)))
+      pen: Pen = :zone(if dice.below(4) == 0 { :gentle } else { :slow })
+      marks.apply(Stroke(pen, at, F32(200 + dice.below(1200))))
+    }
+
+    if marks == world.marks { continue }
+    world.set_marks(marks)
+    expect_no_needless_haste(world.shipping)
+    world.advance(1 + dice.below(2 * week))
   }
 }
