@@ -11,7 +11,6 @@ You're an ocean watcher. Drag to paint a zone of 10 or 14 knots, or to draw a la
 ## Questions for the owner
 
 - **Should a lane's rebate be capped at the fuel?** Below about 15 knots a lane mile earns more than it burns, so a longer lane can win, and a route's cost can be below zero.
-- **Should a ship that can't make its port time still go flat out?** It does, so when a service drops a week, its ships race home past the whales and may then wait for days. They could aim for their next sailing instead.
 - **Should a late ship catch up when its timetable has no time to spare?** It doesn't, since that would cost a ship or a sailing.
 - **Should zones and lanes outlast a reload?** They don't, since the herds start again.
 
@@ -30,10 +29,14 @@ These are proved for any chart and any proposed tracks, of calls that return. Th
 
 **Ships**
 
+A ship *hurries* when it sails faster than its timetable's open-water speed for that leg. Its *turn* is the sailing that leaves the first port as many weeks after its present one as the service has ships. It has *lost* its turn if, even flat out, it would be more than two days late for it. That's judged afresh whenever the chart changes.
+
 - **No ship plans to exceed a slow zone's limit.** At every moment of a ship's voyage, its planned speed is within the limit of the water that it's in. That holds for ships that are at sea when the chart changes, and for those that are leaving service.
 - **Each ship in a fleet goes from leg to leg in order.** When it arrives, it takes just that port's stay, and sets out as soon as it's both ready and due out. However long a step of the clock is, no ship is left on a leg that it has finished.
-- **A ship that's ready on time leaves on time, with a plan to arrive on time.** A change to the chart can make it late. A ship in a fleet plans to be late only if it's going flat out wherever that's allowed.
-- **While the chart stays as it is, a late ship makes up all of each leg's spare time, and never falls further behind.** So on a timetable with no time to spare, it stays exactly as late. This is proved within a round trip, and into the next if that's the ship's usual turn.
+- **A ship that's ready on time leaves on time, with a plan to arrive on time.** A change to the chart can make it late. A ship in a fleet that hasn't lost its turn plans to be late only if it's going flat out wherever that's allowed.
+- **While the chart stays as it is, a late ship in a fleet that hasn't lost its turn makes up all of each leg's spare time, and never falls further behind.** So on a timetable with no time to spare, it stays exactly as late. This is proved within a round trip, and into the next if that's the ship's turn.
+- **A ship that has been given up never hurries.** If it's late, it sails at the timetable's speed, and still takes its whole stays.
+- **A ship that has lost its turn hurries only if it would otherwise be late for the sailing that it's needed for.** Then it goes flat out, until a port from which the timetable's speed will do. Otherwise it keeps to that speed. Easing off never makes it late for that sailing, or any later if it's late already. Finding that sailing is only tested.
 - **The weekly sailings are taken in order, and no two ships in a fleet hold the same one.** No ship waits in its first port for a later week while a sailing that's still to come, and that it would be ready for, has no ship. None takes a sailing that it would be more than two days late for.
 - **A change to the chart cuts short no round trip, and lengthens no ship's cargo work.** A ship at sea goes on from where it is, by the same points. Ships are added only when the fleet grows, and given up only when it shrinks. One that's given up after it has left the first port calls at the rest of its ports, and isn't counted.
 - **Changes that are taken back before any time passes leave no trace,** however many there were. Given the same chart and the same tracks again, every service and ship is just as it was, so no port call is lost or moved.
@@ -51,6 +54,7 @@ It's checked on each call, and not proved, that the proposals have the right num
 - That the proposed tracks are good ones, that they go from berth to berth and keep off the land, and that each line's own weeks, loads and stays reach the rules.
 - That a ship moves evenly along each stretch.
 - That once the chart is left alone, there's soon a sailing in every week, at most two days late. They come back to their exact hours only if the timetable has time to spare.
+- That while the chart is left alone, easing off never loses or delays a sailing from a first port, and that a ship which hurries out of its turn would otherwise have been late for the sailing that it then takes. Both are compared with a plain model, on the seven services under random zones and on samples whose ships are bunched.
 - That a sailing whose hour has passed is still taken by a ship that can leave within two days of it, and that none is made again once its ship is done with it or has been given up.
 - Which ships are given up. On a sample service, taking zones away costs no sailing or port call. If it's running on time, a zone that's taken back within a day stops no port call.
 - That the average of the extra ships goes by time, counts ships as the Ships figure does, and covers the same three weeks as the risk. So a change that's taken back before any time passes adds nothing to it.
@@ -62,6 +66,7 @@ It's checked on each call, and not proved, that the proposals have the right num
 - Each leg has up to three tracks: direct, round the zones, and by the lanes. One that would touch the land is left out. A service compares every mix of them.
 - A service adds a ship only when it has to, even if that would save fuel, and gives one up as soon as it can. That's the last one that's waiting in the first port, if the others will be back in time for every sailing without it, or else the one that sailed last. An added ship begins in the first port. One that's given up on its way round is still seen until it's back there, so for a while there can be more hulls than weeks.
 - A zone takes effect when the stroke ends. A ship at sea keeps its course and changes only its speeds. One that's more than two days late for its next round trip waits for the following week's. One that's less late, on a timetable with no time to spare, stays that late until the chart changes, since a service doesn't add a ship or skip a sailing to catch up.
+- A ship that has lost its turn is needed for the first sailing that it could make, and that no other ship would take on time or as soon as it could. So it doesn't race another ship for a sailing. If one of two such ships has to hurry, it's the one that sailed first.
 - Changes with no time between them, as when the clock is paused, count as one change, to the last chart.
 - Ships sail at 8 to 22 knots, and those at 10 or less are counted as no risk. No whale is ever killed.
 - The figures compare the sea with an unseen copy that has no zones or lanes. The risk is that of the last three weeks, which are today so far and the twenty days before it.

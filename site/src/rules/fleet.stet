@@ -1,5 +1,6 @@
 // The steps by which a service adds, gives up, replans and moves on its ships.
 import ./chart { Chart }
+import ./course { hour }
 import ./passage { all_heed }
 import ./sailings { Sailings, grace, is_taken, none_shared }
 import ./ship { Ship, logs_a_leg, starts_a_logbook }
@@ -8,6 +9,10 @@ import ./voyage { Time }
 
 pub spec fn ships_heed(ships: [Ship], chart: Chart) -> Bool {
   every ship in ships { ship.voyage.course.heeds(chart) }
+}
+
+pub spec fn all_given_up(ships: [Ship], timetable: Timetable) -> Bool {
+  every ship in ships { ship.duty is :given_up and ship.aims_by(timetable) }
 }
 
 pub spec fn none_early(ships: [Ship], now: Time) -> Bool {
@@ -61,13 +66,20 @@ pub spec fn none_overdue(ships: [Ship], now: Time) -> Bool {
   }
 }
 
-pub fn all_replanned(ships: [Ship], timetable: Timetable, chart: Chart, now: Time) -> List<Ship> {
+// Plans again for ships that have been given up.
+pub fn leaving_replanned(
+  ships: [Ship],
+  timetable: Timetable,
+  chart: Chart,
+  now: Time,
+) -> List<Ship> {
   proved require all_heed(timetable.route, chart)
   claim ships_heed(result, chart) and result.size == ships.size
+  claim all_given_up(result, timetable)
   claim every i, ship in result { ship.carries_on_from(ships[i], timetable, now) }
   claim every ship in ships { carries_on_in(result, ship, timetable, now) }
 
-  ships.map(ship => ship.replanned(timetable, chart, now))
+  ships.map(ship => ship.replanned(timetable, chart, now).assigned(:given_up, timetable))
 }
 
 // The same for ships that hold sailings, which they keep.
@@ -84,6 +96,8 @@ pub fn fleet_replanned(
   claim result.size == ships.size and every i, ship in result {
     ship.carries_on_from(ships[i], timetable, now) and ship.keeps_to(timetable, now)
   }
+
+  claim every ship in result { ship.duty is :in_turn }
 
   fleet = ships.map(ship => ship.replanned(timetable, chart, now))
   prove every i, ship in ships { fleet[i].sailing == ship.sailing }
@@ -102,12 +116,48 @@ pub fn add_ships(
   claim fleet.size == timetable.weeks and is_rostered(fleet, sailings, now)
   claim every i, ship in old fleet { identical(fleet[i], ship) }
   claim every i in old fleet.size..fleet.size {
-    fleet[i].leg == 0 and fleet[i].ready == now and fleet[i].sets_out_by(timetable)
+    fleet[i].leg == 0
+      and fleet[i].ready == now
+      and fleet[i].sets_out_by(timetable)
+      and fleet[i].duty is :in_turn
   }
 
   while fleet.size < timetable.weeks {
     fleet.push(Ship(next_id, sailings.first_free(fleet, now), 0, now, timetable))
     next_id += 1
+  }
+}
+
+// Tells each ship that has lost its turn when it's needed, so that it hurries only for that. Each
+// answer relies on those before it. The last to have sailed go first, so they're the ones to ease.
+pub fn ease_off(edit fleet: List<Ship>, sailings: Sailings, timetable: Timetable) {
+  proved require every ship in fleet { ship.duty is :in_turn and ship.aims_by(timetable) }
+  claim fleet.size == old fleet.size
+  claim every i, ship in fleet {
+    ship.serves_by(timetable) and ship.only_repaces((old fleet)[i])
+  }
+
+  for i in reverse 0..fleet.size {
+    turn = fleet[i].sailing + timetable.weeks * week
+    if fleet[i].ready_at_best(timetable, true) <= turn + grace { continue }
+    needed = first_needing(i, fleet, sailings, timetable)
+    fleet[i] = fleet[i].assigned(:out_of_turn(needed), timetable)
+  }
+}
+
+// The first sailing that a ship could make, and that none of the others would take on time or as
+// soon as it could. There's no need to look past one that it can make without hurrying.
+fn first_needing(place: Size, fleet: [Ship], sailings: Sailings, timetable: Timetable) -> Time {
+  var others = fleet.list(), ahead = sailings
+  ship = others.remove(place)
+  ahead.close(ship.sailing)
+  (soonest, unhurried) = (ship.ready_at_best(timetable, true), ship.ready_at_best(timetable, false))
+  last_stay = timetable.route[timetable.route.size - 1].stay * hour
+  loop {
+    sailing = ahead.first_free(others, soonest)
+    if sailing >= unhurried { return sailing }
+    next = first_in(others, max(sailing, soonest) - last_stay) else return sailing
+    others[next] = onward(others[next], others, timetable, edit ahead)
   }
 }
 
@@ -226,9 +276,8 @@ pub fn onward(ship: Ship, fleet: [Ship], timetable: Timetable, edit sailings: Sa
   claim result.goes_on_from(ship, timetable)
   claim result.leg > 0 or not is_taken(result.sailing, fleet)
 
+  if ship.leg + 1 < timetable.route.size { return ship.on_next_leg(timetable) }
   ready = ship.ready_to_go_on(timetable)
-  leg = (ship.leg + 1) % timetable.route.size
-  if leg > 0 { return Ship(ship.id, ship.sailing, leg, ready, timetable) }
   sailings.close(ship.sailing)
   Ship(ship.id, sailings.first_free(fleet, ready), 0, ready, timetable)
 }
@@ -236,6 +285,7 @@ pub fn onward(ship: Ship, fleet: [Ship], timetable: Timetable, edit sailings: Sa
 // Moves on the ships that have been given up, and leaves out those that are back in the first port.
 pub fn still_out(leaving: [Ship], timetable: Timetable, now: Time) -> List<Ship> {
   claim finish_their_trips(result, leaving, timetable, now)
+  claim if all_given_up(leaving, timetable) { all_given_up(result, timetable) }
   claim every chart: Chart {
     if ships_heed(leaving, chart) and all_heed(timetable.route, chart) { ships_heed(result, chart) }
   }
@@ -249,11 +299,14 @@ pub fn still_out(leaving: [Ship], timetable: Timetable, now: Time) -> List<Ship>
 fn homeward(before: Ship, timetable: Timetable, now: Time) -> Ship {
   claim is_homeward_from(result, before, timetable, now)
   claim identical(result, before) or result.sets_out_by(timetable)
+  claim result.duty == before.duty
 
   proof starts_a_logbook(before, timetable, now)
   var ship = before
   while ship.voyage.arrives() <= now and ship.leg + 1 < timetable.route.size {
-    next = Ship(ship.id, ship.sailing, ship.leg + 1, ship.ready_to_go_on(timetable), timetable)
+    invariant ship.sailing == before.sailing and ship.duty == before.duty
+
+    next = ship.on_next_leg(timetable)
     proof logs_a_leg(before, ship, next, timetable, now)
     ship = next
   }

@@ -4,8 +4,8 @@ import ./course { Course, hour }
 import ./samples { hurries }
 import ./service { Service }
 import ./ship { Ship }
-import ./shipping { Shipping }
 import ./timetable { Timetable, week }
+import ./voyage { Time }
 
 const two_days = 48 * hour
 const weeks_watched = 10
@@ -27,7 +27,10 @@ fn ready_again(ship: Ship, timetable: Timetable, manner: Manner) -> Int {
   var time = ship.voyage.departs
   for leg in ship.leg..timetable.route.size {
     course = if leg == ship.leg { ship.voyage.course } else { timetable.route[leg].course }
-    if leg > ship.leg { time = max(time, ship.sailing + timetable.departure(leg) * hour) }
+    if leg > ship.leg {
+      time = max(time, ship.sailing + timetable.departure(leg) * hour)
+    }
+
     due = ship.sailing + timetable.arrival(leg) * hour
     pace = pace_of(manner, course, time, due, timetable.pace(leg))
     time += course.stretches.sum(stretch => stretch.seconds(pace))
@@ -64,18 +67,17 @@ fn expect_sailed(ship: Ship, timetable: Timetable, manners: [Manner]) {
 }
 
 // Watches a service from just after a change to the chart, which is then left alone.
-fn watch_service(changed: Shipping, place: Size) {
-  start = changed.services[place]
-  (timetable, until) = (start.plan.timetable, changed.now + weeks_watched * week)
+pub fn expect_no_needless_haste(start: Service, changed: Time) {
+  (timetable, until) = (start.plan.timetable, changed + weeks_watched * week)
   held = start.ships().map(ship => ship.sailing)
   lost = start.fleet.filter(ship => {
     ready_again(ship, timetable, :flat_out) > ship.sailing + timetable.weeks * week + two_days
   })
 
   // `would_be_ready` has each ship that hurried out of its turn, and when it would be back if not.
-  var shipping = copy changed, made = Map<Int, Int>(), would_be_ready = Map<Int, Int>()
-  while shipping.now < until {
-    service = shipping.services[place]
+  var service = copy start, made = Map<Int, Int>(), would_be_ready = Map<Int, Int>()
+  for now in changed..until by 6 * hour {
+    service.sail(now)
     for ship in service.leaving { expect_sailed(ship, timetable, [:unhurried]) }
     for ship in service.fleet {
       if lost.any(it => it.sailing == ship.sailing) {
@@ -91,16 +93,10 @@ fn watch_service(changed: Shipping, place: Size) {
       is_new = ship.leg == 0 and not held.has(ship.sailing) and ship.sailing < until
       if is_new { made[ship.sailing] = ship.voyage.departs }
     }
-
-    shipping.advance(6 * hour)
   }
 
   // The last few days' sailings may not have been taken up yet.
   unchanged = sailings_if_none_eased(start, until - week)
   made.retain((sailing, _) => sailing < until - week)
   expect made == unchanged
-}
-
-pub fn expect_no_needless_haste(just_changed: Shipping) {
-  for place in 0..just_changed.services.size { watch_service(just_changed, place) }
 }

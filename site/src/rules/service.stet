@@ -1,13 +1,16 @@
 // A weekly service: its plan, and a ship for each week of the round trip.
 import ./chart { Chart }
 import ./fleet {
-  add_ships, all_replanned, carries_on_in, finish_their_trips, first_in, fleet_replanned,
-  give_up_latest, none_early, none_overdue, onward, ships_heed, still_out, without_spares,
+  add_ships, all_given_up, carries_on_in, ease_off, finish_their_trips, first_in, fleet_replanned,
+  give_up_latest, leaving_replanned, none_early, none_overdue, onward, ships_heed, still_out,
+  without_spares,
 }
 import ./passage { Passage, all_heed, routes }
 import ./plan { Plan }
 import ./sailings { Sailings, grace, is_taken, none_shared }
-import ./ship { Ship, logs_a_leg, starts_a_logbook }
+import ./ship {
+  Ship, goes_on_serving, logs_a_leg, sailing_within_grace_keeps_turn, starts_a_logbook,
+}
 import ./timetable { Weeks, week }
 import ./voyage { Time }
 
@@ -25,6 +28,8 @@ pub type Service {
   // No two ships hold the same sailing.
   claim none_shared(@fleet)
   claim @sailings.are_kept_by(@fleet)
+  claim every ship in @fleet { ship.serves_by(@plan.timetable) }
+  claim all_given_up(@leaving, @plan.timetable)
 
 pub spec fn Service.heeds(self, chart: Chart) -> Bool {
   all_heed(@plan.timetable.route, chart)
@@ -84,6 +89,10 @@ pub fn Service.new(
     }
   }
 
+  prove every ship in fleet { ship.serves_by(plan.timetable) } by {
+    sailing_within_grace_keeps_turn(ship, plan.timetable)
+  }
+
   Service { plan, fleet, leaving: [], sailings: Sailings(first_sailing), next_id: weeks }
 }
 
@@ -129,12 +138,13 @@ pub fn Service.replan(edit self, passages: [Passage], chart: Chart, now: Time) {
   // Spare ships in the first port are the first to go, and then those that sailed last.
   var ships = without_spares(@fleet, timetable, chart, now)
   given_up = give_up_latest(edit ships, edit @sailings, timetable.weeks, now)
-  @leaving = all_replanned(@leaving + given_up[..], timetable, chart, now)
+  @leaving = leaving_replanned(@leaving + given_up[..], timetable, chart, now)
   prove every ship in old @leaving { carries_on_in(@leaving, ship, timetable, now) }
   prove every ship in given_up { carries_on_in(@leaving, ship, timetable, now) }
 
   var fleet = fleet_replanned(ships, @sailings, timetable, chart, now)
   add_ships(edit fleet, edit @next_id, @sailings, timetable, now)
+  ease_off(edit fleet, @sailings, timetable)
   prove every i, ship in ships { fleet[i].carries_on_from(ship, timetable, now) }
   prove every ship in ships { carries_on_in(fleet, ship, timetable, now) }
 
@@ -188,6 +198,7 @@ pub fn Service.sail(edit self, now: Time) {
 
     next = onward(@fleet[i], @fleet, @plan.timetable, edit @sailings)
     proof logs_a_leg((old @fleet)[i], @fleet[i], next, @plan.timetable, now)
+    proof goes_on_serving(next, @fleet[i], @plan.timetable)
     @fleet[i] = next
   }
 

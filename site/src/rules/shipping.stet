@@ -3,7 +3,7 @@
 import ./chart { Chart, fastest_pace }
 import ./passage { Passage, routes }
 import ./service { Service }
-import ./timetable { Weeks }
+import ./timetable { Weeks, rest_fits }
 import ./voyage { Time, heeding_is_enough }
 
 // The chart and the services as they were when time last passed.
@@ -43,8 +43,9 @@ pub proof fn no_ship_speeds(shipping: Shipping, service: Size, ship: Size) {
   heeding_is_enough(ships[ship].voyage, shipping.chart)
 }
 
-// Every ship in a fleet is due when its service's timetable says. One that's in port, and will be
-// ready on time, leaves on time and arrives on time.
+// Every ship in a fleet is due when its service's timetable says, and goes flat out sooner than be
+// late, unless it has lost its turn. One that's in port, and will be ready on time, leaves on time
+// and arrives on time.
 pub proof fn ships_keep_their_port_times(shipping: Shipping, service: Size, place: Size) {
   require service < shipping.services.size and place < shipping.services[service].fleet.size
 
@@ -54,11 +55,45 @@ pub proof fn ships_keep_their_port_times(shipping: Shipping, service: Size, plac
   claim ship.leg < timetable.route.size
   claim ship.voyage.end() <= timetable.due_in(ship.sailing, ship.leg)
     or ship.voyage.cruising == fastest_pace
+    or ship.has_lost_turn(timetable)
   claim if shipping.now < ship.voyage.departs
       and ship.ready <= timetable.due_out(ship.sailing, ship.leg) {
     ship.voyage.departs == timetable.due_out(ship.sailing, ship.leg)
       and ship.voyage.end() <= timetable.due_in(ship.sailing, ship.leg)
   }
+}
+
+// One that has been given up never hurries, and otherwise makes up what time it can.
+pub proof fn given_up_ships_never_hurry(shipping: Shipping, service: Size, place: Size) {
+  require service < shipping.services.size and place < shipping.services[service].leaving.size
+
+  spec timetable = shipping.services[service].plan.timetable
+  spec ship = shipping.services[service].leaving[place]
+
+  claim ship.leg < timetable.route.size and ship.voyage.cruising >= timetable.pace(ship.leg)
+  claim ship.voyage.end() <= timetable.due_in(ship.sailing, ship.leg)
+    or ship.voyage.cruising == timetable.pace(ship.leg)
+}
+
+// One that has lost its turn goes flat out if it would otherwise be late for the sailing that it's
+// needed for, and at the timetable's speed if it wouldn't.
+pub proof fn ships_out_of_turn_hurry_only_if_needed(
+  shipping: Shipping,
+  service: Size,
+  place: Size,
+) {
+  require service < shipping.services.size and place < shipping.services[service].fleet.size
+
+  spec timetable = shipping.services[service].plan.timetable
+  spec ship = shipping.services[service].fleet[place]
+
+  claim ship.has_lost_turn(timetable) == (ship.duty is :out_of_turn(_))
+  claim if ship.duty is :out_of_turn(needed) {
+    would_be_late = ship.soonest(timetable, false) > needed
+    ship.voyage.cruising == if would_be_late { fastest_pace } else { timetable.pace(ship.leg) }
+  }
+
+  rest_fits(timetable, ship.sailing, ship.leg)
 }
 
 pub fn Shipping.new(chart: Chart) -> Shipping { Shipping { chart, now: 0, services: [] } }

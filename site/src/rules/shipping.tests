@@ -80,11 +80,11 @@ test "an added ship takes a sailing that a late one in port has just missed" {
     shipping.advance(46 * hour)
   }
 
-  shipping.advance(28 * hour)
+  shipping.advance(29 * hour)
   expect shipping.services[0].fleet.any(ship => ship.id == 0 and ship.voyage.departs == 509 * hour)
   shipping.rechart(banded(0, 50, :slow), [shuttle()])
   first_port = departures_ahead(shipping, 1).filter(departure => departure.leg == 0)
-  expect first_port.map(departure => departure.time / hour) == [385, 509]
+  expect first_port.map(departure => departure.time / hour) == [386, 509]
 }
 
 test "ships take the sailings in the order that they come in, however long a step of the clock is" {
@@ -387,5 +387,5 @@ test "no ship hurries for nothing, and easing off loses or delays no sailing" (
   var shipping = after(spells)
   if last.chart() == shipping.chart { return }
   shipping.rechart(last.chart(), [triangle()])
-  expect_no_needless_haste(shipping)
+  expect_no_needless_haste(shipping.services[0], shipping.now)
 }

@@ -34,17 +34,23 @@ pub fn least_hours(route: Route) -> Int {
 
 pub fn fits(route: Route, weeks: Int) -> Bool { least_hours(route) <= weeks * week_hours }
 
-// `hours` has the time at sea for each leg.
+// `hours` has the time at sea for each leg, and `paces` has the slowest pace that makes it.
 pub type Timetable {
   pub readonly route: Route,
   pub readonly weeks: Weeks,
   pub readonly hours: List<Int>,
+  paces: List<Pace>,
 }
-  claim @hours.size == @route.size
+  claim @hours.size == @route.size and @paces.size == @route.size
   // The legs and the port stays total a whole number of weeks.
   claim @hours.sum() + @route.sum(leg => leg.stay) == @weeks * week_hours
   // Every leg has time to be sailed.
   claim every i, leg in @route { @hours[i] >= leg.least_hours() }
+  claim every i, leg in @route {
+    (mileage, seconds) = (leg.course.mileage, @hours[i] * hour)
+    mileage.seconds(@paces[i]) <= seconds
+      and (@paces[i] == slowest_pace or mileage.seconds(@paces[i] + 1) > seconds)
+  }
 
 // `fits` never turns down a route that some timetable could have sailed.
 pub proof fn every_timetable_fits(timetable: Timetable) {
@@ -108,7 +114,11 @@ pub fn Timetable.of(route: Route, weeks: Weeks) -> Timetable? {
     proof worth_falls(route[neediest], hours[neediest] - 1)
   }
 
-  Timetable { route, weeks, hours }
+  Timetable { route, weeks, hours, paces: paces_for(route, hours) }
+}
+
+fn paces_for(route: Route, hours: [Int]) -> List<Pace> {
+  List.filled_by(route.size, i => route[i].course.mileage.pace_for(hours[i] * hour))
 }
 
 // A measure of the fuel that one more hour would save, which goes up with the load and with the
@@ -142,7 +152,60 @@ pub fn Timetable.pace(self, leg: Size) -> Pace {
   claim result == slowest_pace
     or @route[leg].course.mileage.seconds(result + 1) > @hours[leg] * hour
 
-  @route[leg].course.mileage.pace_for(@hours[leg] * hour)
+  @paces[leg]
+}
+
+// A ship hurries when it sails faster than the leg's cruising pace.
+pub fn Timetable.quickest(self, leg: Size, may_hurry: Bool) -> Pace {
+  require leg < @route.size
+
+  if may_hurry { fastest_pace } else { @pace(leg) }
+}
+
+// The seconds that a leg and its stay take, at the quickest pace.
+pub spec fn Timetable.time_on(self, leg: Int, may_hurry: Bool) -> Int {
+  if not (0 <= leg < @route.size) { return 0 }
+  @route[leg].course.mileage.seconds(@quickest(leg, may_hurry)) + @route[leg].stay * hour
+}
+
+pub spec fn Timetable.time_from(self, first: Int, may_hurry: Bool) -> Int {
+  range_list(min(first, @route.size), @route.size).sum(leg => @time_on(leg, may_hurry))
+}
+
+pub proof fn time_from_splits(timetable: Timetable, leg: Size, may_hurry: Bool) {
+  require leg < timetable.route.size
+  claim timetable.time_from(leg, may_hurry)
+    == timetable.time_on(leg, may_hurry) + timetable.time_from(leg + 1, may_hurry)
+
+  range_list_join(leg, leg + 1, timetable.route.size)
+}
+
+pub proof fn hurrying_is_no_slower(timetable: Timetable, leg: Size) {
+  require leg <= timetable.route.size
+  claim timetable.time_from(leg, true) <= timetable.time_from(leg, false)
+
+  if leg < timetable.route.size {
+    time_from_splits(timetable, leg, true)
+    time_from_splits(timetable, leg, false)
+    hurrying_is_no_slower(timetable, leg + 1)
+  }
+}
+
+// From the end of a leg until a ship is ready to sail again, if it never waits for the timetable.
+pub fn Timetable.seconds_after(self, leg: Size, may_hurry: Bool) -> Int {
+  require leg < @route.size
+  claim result == @route[leg].stay * hour + @time_from(leg + 1, may_hurry)
+
+  var seconds = 0
+  for later in reverse leg + 1..@route.size {
+    invariant seconds == @time_from(later, may_hurry)
+
+    proof time_from_splits(self, later, may_hurry)
+    seconds += @route[later].course.mileage.seconds(@quickest(later, may_hurry))
+    seconds += @route[later].stay * hour
+  }
+
+  @route[leg].stay * hour + seconds
 }
 
 // When a round trip that begins at `sailing` is due to start a leg, and to finish it.
@@ -178,6 +241,21 @@ pub proof fn port_times_join_up(timetable: Timetable, sailing: Int, leg: Size) {
     worked == timetable.due_out(sailing, leg + 1)
   } else {
     worked == sailing + timetable.weeks * week
+  }
+}
+
+// A ship that's on time at the end of any leg can be on time for its turn.
+pub proof fn rest_fits(timetable: Timetable, sailing: Int, leg: Size) {
+  require leg < timetable.route.size
+  claim timetable.due_in(sailing, leg)
+      + timetable.route[leg].stay * hour
+      + timetable.time_from(leg + 1, true)
+    <= sailing + timetable.weeks * week
+
+  port_times_join_up(timetable, sailing, leg)
+  if leg + 1 < timetable.route.size {
+    time_from_splits(timetable, leg + 1, true)
+    rest_fits(timetable, sailing, leg + 1)
   }
 }
 

@@ -57,7 +57,8 @@ test "no other way to divide the hours saves 1% of the fuel" (
   at_sea = weeks * week_hours - 48
   shared = timetable(route, weeks)
   for first in route[0].least_hours()..=at_sea - route[1].least_hours() {
-    other = Timetable { route, weeks, hours: [first, at_sea - first] }
+    hours = [first, at_sea - first]
+    other = Timetable { route, weeks, hours, paces: paces_for(route, hours) }
     expect shared.fuel_tonnes() * 99 / 100 <= other.fuel_tonnes()
   }
 }

@@ -5,15 +5,18 @@ import ./course { Course }
 // Seconds on the world's clock, which can run for thirty million years.
 pub type Time = Int where 0 <= it <= 1 << 50
 
-// The ship waits at the start of its course until `departs`.
+// The ship waits at the start of its course until `departs`. `quickest` is the fastest pace that it
+// may take, which is flat out unless it's easing off.
 pub type Voyage {
   pub readonly course: Frozen<Course>,
   pub readonly departs: Time,
   pub readonly due: Time,
+  pub readonly quickest: Pace,
   pub readonly cruising: Pace,
 }
-  // It's late only if it's going flat out wherever that's allowed.
-  claim @departs + @course.mileage.seconds(@cruising) <= @due or @cruising == fastest_pace
+  claim @cruising >= @quickest
+  // It's late only if it's going as fast as it may.
+  claim @departs + @course.mileage.seconds(@cruising) <= @due or @cruising == @quickest
   // It would be late if it went any slower.
   claim @cruising == slowest_pace or @departs + @course.mileage.seconds(@cruising + 1) > @due
 
@@ -25,8 +28,14 @@ pub spec fn Voyage.end(self) -> Int {
 pub spec fn Voyage.lateness(self) -> Int { max(0, @end() - @due) }
 
 // It sails no faster than it has to, so a late start or a new zone is made up in open water.
-pub fn Voyage.new(course: Frozen<Course>, departs: Time, due: Time) -> Voyage {
-  Voyage { course, departs, due, cruising: course.mileage.pace_for(due - departs) }
+pub fn Voyage.new(
+  course: Frozen<Course>,
+  departs: Time,
+  due: Time,
+  quickest: Pace = fastest_pace,
+) -> Voyage {
+  cruising = max(course.mileage.pace_for(due - departs), quickest)
+  Voyage { course, departs, due, quickest, cruising }
 }
 
 pub fn Voyage.arrives(self) -> Time {
@@ -105,7 +114,7 @@ pub spec fn Voyage.continues(self, before: Voyage, now: Time) -> Bool {
 
 // The ship keeps its heading when the chart changes, but plans its speeds again from where it is.
 pub fn Voyage.resurveyed(self, chart: Chart, now: Time, due: Time) -> Voyage {
-  claim result.course.heeds(chart) and result.due == due
+  claim result.course.heeds(chart) and result.due == due and result.quickest == fastest_pace
   claim result.continues(self, now)
 
   ahead = @course.stretches[@progress(now).index..].map(stretch => stretch.to)

@@ -296,7 +296,7 @@ test "as zones come and go on the seven services, none hurries for nothing or lo
 
     if marks == world.marks { continue }
     world.set_marks(marks)
-    expect_no_needless_haste(world.shipping)
+    for service in world.shipping.services { expect_no_needless_haste(service, world.shipping.now) }
     world.advance(1 + dice.below(2 * week))
   }
 }

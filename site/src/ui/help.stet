@@ -26,7 +26,7 @@ pub view Help() {
       "Twice the speed burns four times the fuel for each mile, so a service spreads its spare hours over its legs, and gives most to those where it's deep with cargo. Hours that are lost in a slow zone have to be made up elsewhere, perhaps among other whales."
     </p>
     <p>
-      "A service compares going straight, going round your zones and following your lanes, where it earns ${rebate_per_lane_mile} a mile. It takes the cheapest route that keeps its port times. If none does, it adds a week and a ship. A ship that's no longer needed finishes its round trip, and isn't counted."
+      "A service compares going straight, going round your zones and following your lanes, where it earns ${rebate_per_lane_mile} a mile. It takes the cheapest route that keeps its port times. If none does, it adds a week and a ship. A ship that's no longer needed finishes its round trip without hurrying, and isn't counted."
     </p>
     <p>
       "With a keyboard, Tab to the chart. The arrows move it, + and − zoom, and 0 shows it all. Shift with an arrow moves the brush, and Enter puts it down and lifts it again."
