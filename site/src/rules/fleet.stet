@@ -138,6 +138,12 @@ pub fn ease_off(edit fleet: List<Ship>, sailings: Sailings, timetable: Timetable
   }
 
   for i in reverse 0..fleet.size {
+    invariant fleet.size == old fleet.size
+    invariant every waiting in 0..i { identical(fleet[waiting], (old fleet)[waiting]) }
+    invariant every judged in i..fleet.size {
+      fleet[judged].serves_by(timetable) and fleet[judged].only_repaces((old fleet)[judged])
+    }
+
     turn = fleet[i].sailing + timetable.weeks * week
     if fleet[i].ready_at_best(timetable, true) <= turn + grace { continue }
     needed = first_needing(i, fleet, sailings, timetable)

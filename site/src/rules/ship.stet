@@ -3,9 +3,7 @@ import ./chart { Chart }
 import ./course { hour }
 import ./passage { all_heed }
 import ./sailings { grace }
-import ./timetable {
-  Timetable, hurrying_is_no_slower, port_times_join_up, rest_fits, time_from_splits, week,
-}
+import ./timetable { Timetable, hurrying_is_no_slower, port_times_join_up, rest_fits, week }
 import ./voyage { Time, Voyage }
 
 // A ship that has lost its turn has the first sailing that would be missed or late without it.
@@ -116,7 +114,6 @@ pub proof fn goes_on_serving(ship: Ship, before: Ship, timetable: Timetable) {
   port_times_join_up(timetable, before.sailing, before.leg)
   rest_fits(timetable, ship.sailing, ship.leg)
   rest_fits(timetable, before.sailing, before.leg)
-  time_from_splits(timetable, ship.leg, true)
   if ship.leg == 0 { sailing_within_grace_keeps_turn(ship, timetable) }
 }
 
@@ -138,7 +135,6 @@ pub proof fn easing_off_delays_nothing(
   rest_fits(timetable, before.sailing, before.leg)
   prove before.voyage.cruising == before.voyage.quickest
   prove ship.leg == 0 or ship.voyage.departs == ship.ready
-  time_from_splits(timetable, ship.leg, true)
   hurrying_is_no_slower(timetable, before.leg + 1)
 }
 

@@ -172,23 +172,11 @@ pub spec fn Timetable.time_from(self, first: Int, may_hurry: Bool) -> Int {
   range_list(min(first, @route.size), @route.size).sum(leg => @time_on(leg, may_hurry))
 }
 
-pub proof fn time_from_splits(timetable: Timetable, leg: Size, may_hurry: Bool) {
-  require leg < timetable.route.size
-  claim timetable.time_from(leg, may_hurry)
-    == timetable.time_on(leg, may_hurry) + timetable.time_from(leg + 1, may_hurry)
-
-  range_list_join(leg, leg + 1, timetable.route.size)
-}
-
 pub proof fn hurrying_is_no_slower(timetable: Timetable, leg: Size) {
   require leg <= timetable.route.size
   claim timetable.time_from(leg, true) <= timetable.time_from(leg, false)
 
-  if leg < timetable.route.size {
-    time_from_splits(timetable, leg, true)
-    time_from_splits(timetable, leg, false)
-    hurrying_is_no_slower(timetable, leg + 1)
-  }
+  if leg < timetable.route.size { hurrying_is_no_slower(timetable, leg + 1) }
 }
 
 // From the end of a leg until a ship is ready to sail again, if it never waits for the timetable.
@@ -200,7 +188,6 @@ pub fn Timetable.seconds_after(self, leg: Size, may_hurry: Bool) -> Int {
   for later in reverse leg + 1..@route.size {
     invariant seconds == @time_from(later, may_hurry)
 
-    proof time_from_splits(self, later, may_hurry)
     seconds += @route[later].course.mileage.seconds(@quickest(later, may_hurry))
     seconds += @route[later].stay * hour
   }
@@ -252,11 +239,7 @@ pub proof fn rest_fits(timetable: Timetable, sailing: Int, leg: Size) {
       + timetable.time_from(leg + 1, true)
     <= sailing + timetable.weeks * week
 
-  port_times_join_up(timetable, sailing, leg)
-  if leg + 1 < timetable.route.size {
-    time_from_splits(timetable, leg + 1, true)
-    rest_fits(timetable, sailing, leg + 1)
-  }
+  if leg + 1 < timetable.route.size { rest_fits(timetable, sailing, leg + 1) }
 }
 
 // The hours from the start of the round trip to the start of a leg.
