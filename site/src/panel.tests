@@ -1,6 +1,6 @@
 // What the page says in words and figures. These need no GPU.
 import shading { vec2 }
-import test_tabs { css, wait }
+import test_tabs { BrowserTab, css, wait }
 import ./app
 import ./sea/marks { Marks }
 import ./ui/hand { Tool }
@@ -129,6 +129,27 @@ test "the toolbar and the panel fit a phone" {
   (toolbar, panel) = (tab.bounding_box(css(".toolbar")), tab.bounding_box(css("aside")))
   expect toolbar.x >= 0 and toolbar.x + toolbar.width <= 360
   expect toolbar.y + toolbar.height <= panel.y and panel.width == 360
+}
+
+fn expect_toolbar_within_chart(tab: BrowserTab) {
+  (toolbar, chart) = (tab.bounding_box(css(".toolbar")), tab.bounding_box(canvas))
+  expect chart.x <= toolbar.x and toolbar.x + toolbar.width <= chart.x + chart.width
+  expect chart.y <= toolbar.y and toolbar.y + toolbar.height <= chart.y + chart.height
+}
+
+test "the toolbar fits a phone on its side, and each of its buttons can be pressed" {
+  set_time_limit(4m)
+  tab = Watch(has_gpu: false).tab
+  tab.resize(640, 360)
+  expect_toolbar_within_chart(tab)
+  for tool in Tool.all {
+    tab.click(tool.label)
+    expect tab.attribute(tool.label, "aria-pressed") == "true"
+  }
+
+  tab.click("Clear")
+  tab.click("Undo")
+  expect tab.is_disabled("Undo")
 }
 
 test "the risk figure and a service's bar show what the world has worked out" {
