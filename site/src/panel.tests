@@ -152,6 +152,26 @@ test "the toolbar fits a phone on its side, and each of its buttons can be press
   expect tab.is_disabled("Undo")
 }
 
+test "in a window of any shape, the toolbar is within the chart, clear of the hint, and usable" {
+  set_time_limit(4m)
+  tab = Watch(has_gpu: false).tab
+  tab.click("Pause")
+  on_its_side = [480, 568, 600, 640, 667, 700, 740, 844, 940, 941, 1024].map(width => (width, 320))
+  upright = [280, 320, 360, 760, 761].map(width => (width, 800))
+  for (width, height) in on_its_side + upright {
+    tab.resize(width, height)
+    expect_toolbar_within_chart(tab)
+    (toolbar, hint) = (tab.bounding_box(css(".toolbar")), tab.bounding_box(css(".hint")))
+    expect hint.y + hint.height <= toolbar.y
+    for label in Tool.all.map(tool => tool.label) + ["Undo", "Clear"] {
+      button = tab.bounding_box(label)
+      expect button.width >= 24 and toolbar.x <= button.x
+      expect button.x + button.width <= toolbar.x + toolbar.width
+      if not tab.is_disabled(label) { tab.click(label) }
+    }
+  }
+}
+
 test "the risk figure and a service's bar show what the world has worked out" {
   set_time_limit(4m)
   var watch = Watch(has_gpu: false)
