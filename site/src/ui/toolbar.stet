@@ -4,9 +4,15 @@ import ./hand { Tool }
 import ./session
 
 pub view Toolbar() {
-  if not session.has_drawn {
-    <p class="hint">"Drag over a herd to paint a slow zone, and watch the ships answer."</p>
-  }
+  <div class="tools">
+    if not session.has_drawn {
+      <p class="hint">"Drag over a herd to paint a slow zone, and watch the ships answer."</p>
+    }
+    <Buttons/>
+  </div>
+}
+
+view Buttons() {
   <div class="toolbar" role="toolbar" aria-label="Tools">
     for tool in Tool.all {
       <button
