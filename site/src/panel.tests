@@ -82,6 +82,24 @@ test "a service opens to show its legs, and the routes that it compared, cheapes
   expect watch.tab.count(css(".details")) == 0
 }
 
+// At 10 knots, a mile in a lane earns more than it burns.
+fn slow_sea_with_a_lane() -> Watch {
+  var watch = Watch(has_gpu: false)
+  watch.tab.click("Pause")
+  watch.tab.click("Volunteer watchers paint zones too")
+  slow_the_whole_sea(watch)
+  watch.draw(:lane, vec2(505, 600), vec2(2990, 650))
+  wait(1s)
+  watch
+}
+
+test "a route whose rebate exceeds its fuel has a minus sign before the dollar sign" {
+  set_time_limit(4m)
+  tab = slow_sea_with_a_lane().tab
+  tab.click("Aurora")
+  expect tab.texts(css(".routes .taken")) == ["lane, lane", "5,169", "−$255k"]
+}
+
 test "there's news of what the services do, and of the watchers' zones" {
   set_time_limit(4m)
   var watch = Watch(has_gpu: false)
