@@ -2,6 +2,7 @@
 import shading { vec2 }
 import test_tabs { BrowserTab, css, wait }
 import ./app
+import ./sea/lines { Line }
 import ./sea/marks { Marks }
 import ./ui/hand { Tool }
 import ./watching { Watch, canvas }
@@ -98,6 +99,26 @@ test "a route whose rebate exceeds its fuel has a minus sign before the dollar s
   tab = slow_sea_with_a_lane().tab
   tab.click("Aurora")
   expect tab.texts(css(".routes .taken")) == ["lane, lane", "5,169", "−$255k"]
+}
+
+test "each service's costs read back in order, on both sides of zero, and no figure has a hyphen" {
+  set_time_limit(4m)
+  tab = slow_sea_with_a_lane().tab
+  var seen = List<Int>()
+  for line in Line.all {
+    tab.click(line.label)
+    cells = tab.texts(css(".routes td:nth-child(3)")).filter(cell => cell != "too slow")
+    costs = cells.map(cell => thousands_in(cell) else panic("{cell} isn't a cost"))
+    expect costs == costs.sorted() and not tab.has_text(css("aside"), "-")
+    seen.extend(costs)
+  }
+
+  expect seen.any(cost => cost < 0) and seen.any(cost => cost > 0)
+}
+
+fn thousands_in(cost: Str) -> Int? {
+  if cost.strip_prefix("−") is some(rest) { return -(try thousands_in(rest)) }
+  (try (try cost.strip_prefix("$")).strip_suffix("k")).replace(",", "").parse_digits(10)
 }
 
 test "there's news of what the services do, and of the watchers' zones" {
