@@ -99,13 +99,20 @@ view Details(schedule: Schedule) {
           match field {
             "ways" => "{route.ways}"
             "miles" => "{route.miles.with_commas()}"
-            else => if route.cost is some(cost) { "${cost.with_commas()}k" } else { "too slow" }
+            else => if route.cost is some(cost) { "{dollars(cost)}" } else { "too slow" }
           }
         </span>
       }
     </data_table.Table>
   </div>
 }
+
+fn dollars(thousands: Int) -> Text {
+  sign = if thousands < 0 { "−" } else { "" }
+  "{sign}${thousands.abs().with_commas()}k"
+}
+
+expect [1234, 0, -255].map(dollars) == ["$1,234k", "$0k", "−$255k"]
 
 fn channels(color: Rgb) -> (Int, Int, Int) {
   level = color.to_srgb() * 255
