@@ -8,12 +8,6 @@ You're an ocean watcher. Drag to paint a zone of 10 or 14 knots, or to draw a la
     stet prove    # proves the claims
     stet test     # runs the tests, some of them in Chromium
 
-## Questions for the owner
-
-- **Should a lane's rebate be capped at the fuel?** Below about 15 knots a lane mile earns more than it burns, so a longer lane can win, and a route's cost can be below zero.
-- **Should a late ship catch up when its timetable has no time to spare?** It doesn't, since that would cost a ship or a sailing.
-- **Should zones and lanes outlast a reload?** They don't, since the herds start again.
-
 ## The rules, and what's proved
 
 These are proved for any chart and any proposed tracks, of calls that return. The proofs stop at the edge of rules/, so they don't cover the chart, tracks, loads and stays that are passed in, or what's drawn.
@@ -62,15 +56,16 @@ It's checked on each call, and not proved, that the proposals have the right num
 
 ## Where the brief was silent
 
-- A lane earns a rebate, and nothing forces a ship into one. A stroke of under 150 miles makes no lane. The eraser takes all of a lane whose middle line it touches, and Clear takes the opening's lane too.
+- A lane earns a rebate, and nothing forces a ship into one. The rebate has no cap, since it's what draws a ship to a lane, so a route's cost can be below zero. A stroke of under 150 miles makes no lane. The eraser takes all of a lane whose middle line it touches, and Clear takes the opening's lane too.
 - Each leg has up to three tracks: direct, round the zones, and by the lanes. One that would touch the land is left out. A service compares every mix of them.
 - A service adds a ship only when it has to, even if that would save fuel, and gives one up as soon as it can. That's the last one that's waiting in the first port, if the others will be back in time for every sailing without it, or else the one that sailed last. An added ship begins in the first port. One that's given up on its way round is still seen until it's back there, so for a while there can be more hulls than weeks.
-- A zone takes effect when the stroke ends. A ship at sea keeps its course and changes only its speeds. One that's more than two days late for its next round trip waits for the following week's. One that's less late, on a timetable with no time to spare, stays that late until the chart changes, since a service doesn't add a ship or skip a sailing to catch up.
+- A zone takes effect when the stroke ends. A ship at sea keeps its course and changes only its speeds. One that's more than two days late for its next round trip waits for the following week's. One that's up to two days late, on a timetable with no time to spare, stays that late until the chart changes, since a service doesn't add a ship or skip a sailing to catch up.
 - A ship that has lost its turn is needed for the first sailing that it could make, and that no other ship would take on time or as soon as it could. So it doesn't race another ship for a sailing. If one of two such ships has to hurry, it's the one that sailed first.
 - Changes with no time between them, as when the clock is paused, count as one change, to the last chart.
 - Ships sail at 8 to 22 knots, and those at 10 or less are counted as no risk. No whale is ever killed.
 - The figures compare the sea with an unseen copy that has no zones or lanes. The risk is that of the last three weeks, which are today so far and the twenty days before it.
 - When the window changes size, a zoomed view keeps its miles to the pixel and its middle, within the limits of zooming and dragging. A view of the whole ocean stays whole.
+- A reload starts afresh, without the zones and lanes that were drawn.
 - The year has 24 weeks, and takes about ten minutes.
 - The volunteers keep up to two zones, for three weeks each. The eraser removes them, and Undo brings one back unless it has lapsed or been replaced, or they've been stood down.
 
