@@ -8,6 +8,18 @@ You're an ocean watcher. Drag to paint a zone of 10 or 14 knots, or to draw a la
     stet prove    # proves the claims
     stet test     # runs the tests, some of them in Chromium
 
+## The calendar
+
+The calendar offers "All year", which the page opens on, and twelve fortnights from "Spring 1–2" to "Winter 5–6". It marks today's fortnight, and those that have zones. Choosing changes nothing at sea.
+
+- **Painting.** A zone goes to the choice that was made when its stroke began. A fortnight's zones are in force from 00:00 on its first Monday for exactly two weeks, every year. Lanes are always for all year.
+- **Overlaps.** Within one choice, a later stroke paints over an earlier one. Between the all-year zones, the fortnight's and the volunteers', the lowest limit wins.
+- **The changeover.** The lines learn of a zone only when it comes into force. One fortnight gives way to the next in a single change, at that very second, and they answer as they do to a stroke. If the limits stay the same, nothing happens.
+- **Taking things away.** With a fortnight chosen, Erase and Clear take only its zones. With "All year" chosen, Erase spares the fortnights, and Clear takes all that you've drawn, in every fortnight too. Undo takes back your last change, even after its fortnight has passed, and returns to the choice that it was made in. A changeover can't be undone.
+- **What's drawn.** The zones in force always are. The chosen fortnight's look different until they're in force.
+- **The forecast.** With a fortnight chosen, each herd has a named outline of where it's expected over that fortnight: this time if it's today's, or else the next time that it comes. In each fortnight of the first two years, a herd's whales spend at least 80% of their time within its outline, which covers at most 5% of the chart.
+- **The estimate.** With a fortnight chosen, the page says what ships and fuel it would take, counting the lanes, the all-year zones and its own, but not the volunteers'. That's exactly what Ships and Fuel will show then, if you change nothing more and the volunteers are stood down.
+
 ## The rules, and what's proved
 
 These are proved for any chart and any proposed tracks, of calls that return. The proofs stop at the edge of rules/, so they don't cover the chart, tracks, loads and stays that are passed in, or what's drawn.
