@@ -1,6 +1,8 @@
 // What the person has put on the chart: slow zones and lanes.
 import shading { Vec2 }
 import ../rules/chart { Cell, Chart, Limit, cell_count, cell_miles, columns }
+import ../rules/fortnight { Fortnight }
+import ../rules/zones { Choice, Zones }
 import ./curves { distance_to_segment, length_of, resampled, smoothed }
 import ./geography { middle_of, point_at }
 
@@ -9,16 +11,19 @@ const shortest_lane = 150
 
 pub type Pen = zone(Limit) | lane | eraser
 
-// One drag of the pointer. `is_covered` has an entry for each cell.
+// One drag of the pointer. `choice` is the calendar's when it began, and `is_covered` has an entry
+// for each cell.
 pub type Stroke {
   pub readonly pen: Pen,
+  pub readonly choice: Choice,
   pub readonly places: List<Vec2>,
   pub readonly is_covered: List<Bool>,
   radius: F32,
 }
 
-pub fn Stroke.new(pen: Pen, at: Vec2, radius: F32) -> Stroke {
-  var stroke = Stroke { pen, places: [at], is_covered: List.filled(cell_count, false), radius }
+pub fn Stroke.new(pen: Pen, at: Vec2, radius: F32, choice: Choice = :all_year) -> Stroke {
+  is_covered = List.filled(cell_count, false)
+  var stroke = Stroke { pen, choice, places: [at], is_covered, radius }
   stroke.extend(at)
   stroke
 }
@@ -54,32 +59,24 @@ pub fn cells_along(from: Vec2, to: Vec2, radius: F32) -> List<Cell> {
   cells
 }
 
-pub type Marks { limits: List<Limit>, pub readonly lanes: List<List<Vec2>> }
-  where limits.size == cell_count
+pub type Marks { pub readonly zones: Zones, pub readonly lanes: List<List<Vec2>> }
 
-pub fn Marks.new() -> Marks {
-  Marks { limits: List.filled(cell_count, Limit.open), lanes: [] }
-}
+pub fn Marks.new() -> Marks { Marks { zones: Zones(), lanes: [] } }
 
-// A zone is painted over whatever was there. The eraser takes all of any lane that it touches.
+// A zone is painted over whatever its choice had there. Lanes are for all year, and the all-year
+// eraser takes all of any that it touches.
 pub fn Marks.apply(edit self, stroke: Stroke) {
   match stroke.pen {
-    :zone(limit) => @paint(stroke, limit)
+    :zone(limit) => @zones.paint(stroke.choice, stroke.is_covered, limit)
     :lane => if length_of(stroke.places) >= shortest_lane { @lanes.push(stroke.as_lane()) }
     :eraser => {
-      @paint(stroke, :open)
-      @lanes.retain(lane => not lane.any(at => stroke.covers(at)))
+      @zones.paint(stroke.choice, stroke.is_covered, :open)
+      if stroke.choice is :all_year { @lanes.retain(lane => not lane.any(at => stroke.covers(at))) }
     }
   }
 }
 
-fn Marks.paint(edit self, stroke: Stroke, limit: Limit) {
-  for cell, is_covered in stroke.is_covered {
-    if is_covered { @limits[cell] = limit }
-  }
-}
-
-pub fn Marks.to_chart(self) -> Chart {
+pub fn Marks.to_chart(self, fortnight: Fortnight) -> Chart {
   var is_lane = List.filled(cell_count, false)
   for lane in @lanes {
     for i in 1..lane.size {
@@ -87,5 +84,5 @@ pub fn Marks.to_chart(self) -> Chart {
     }
   }
 
-  Chart { limits: @limits, is_lane }
+  Chart { limits: @zones.in_force(fortnight), is_lane }
 }

@@ -1,14 +1,14 @@
 import shading { vec2 }
 import ./geography { cell_at }
 
-fn stroke(pen: Pen, from: Vec2, to: Vec2) -> Stroke {
-  var stroke = Stroke(pen, from, 100)
+fn stroke(pen: Pen, from: Vec2, to: Vec2, choice: Choice = :all_year) -> Stroke {
+  var stroke = Stroke(pen, from, 100, choice: choice)
   stroke.extend(to)
   stroke
 }
 
-fn limits_at(marks: Marks, places: [Vec2]) -> List<Limit> {
-  places.map(at => marks.to_chart().limits[cell_at(at)])
+fn limits_at(marks: Marks, places: [Vec2], fortnight: Fortnight = :spring_3_4) -> List<Limit> {
+  places.map(at => marks.to_chart(fortnight).limits[cell_at(at)])
 }
 
 test "a quick stroke paints all the way along, over what was there" {
@@ -29,7 +29,7 @@ test "a stroke off the edge of the chart paints only what's on it" {
 test "a lane marks the cells along it, and goes when any of it is erased" {
   var marks = Marks()
   marks.apply(stroke(:lane, vec2(500, 1000), vec2(1500, 1000)))
-  is_lane = marks.to_chart().is_lane
+  is_lane = marks.to_chart(:spring_3_4).is_lane
   expect is_lane[cell_at(vec2(1000, 1030))] and not is_lane[cell_at(vec2(1000, 1090))]
 
   marks.apply(stroke(:eraser, vec2(600, 1000), vec2(600, 1000)))
@@ -49,6 +49,29 @@ test "a lane that's beyond the edge of the chart goes when it's erased, and not 
   expect marks.lanes.size == 1
   marks.apply(stroke(:eraser, vec2(-300, 1000), vec2(-300, 1000)))
   expect marks.lanes.is_empty()
+}
+
+test "a later stroke paints over one in its own choice, and between choices the lower limit wins" {
+  summer: Choice = :during(:summer_1_2)
+  places = [vec2(500, 1000), vec2(1000, 1000), vec2(1500, 1000), vec2(2000, 1000)]
+  var marks = Marks()
+  marks.apply(stroke(:zone(:slow), places[0], places[0]))
+  marks.apply(stroke(:zone(:slow), places[1], places[2], choice: summer))
+  marks.apply(stroke(:zone(:gentle), places[0], places[1], choice: summer))
+  marks.apply(stroke(:zone(:gentle), places[2], places[3]))
+  expect limits_at(marks, places, fortnight: :summer_1_2) == [:slow, :gentle, :slow, :gentle]
+  expect limits_at(marks, places, fortnight: :summer_3_4) == [:slow, :open, :gentle, :gentle]
+}
+
+test "a lane that's drawn in a fortnight is for all year, and only the all-year eraser takes it" {
+  summer: Choice = :during(:summer_1_2)
+  (from, to) = (vec2(500, 1000), vec2(1500, 1000))
+  var marks = Marks()
+  marks.apply(stroke(:lane, from, to, choice: summer))
+  marks.apply(stroke(:eraser, from, to, choice: summer))
+  expect Fortnight.all.all(fortnight => marks.to_chart(fortnight).is_lane[cell_at(to)])
+  marks.apply(stroke(:eraser, from, to))
+  expect marks == Marks()
 }
 
 type Coordinate = Int where -1000 <= it <= 4500

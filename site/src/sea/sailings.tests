@@ -7,6 +7,7 @@ import ../rules/haste { expect_no_needless_haste }
 import ../rules/samples { Departure, departures_ahead, hurries }
 import ../rules/ship { Ship }
 import ../rules/timetable { week }
+import ../rules/zones { Choice }
 import ./calendar { day, opening }
 import ./geography { point_at }
 import ./lines { Line }
@@ -14,15 +15,15 @@ import ./marks { Marks, Pen, Stroke }
 import ./world { World }
 
 // The page as it opens, on a Monday, with the volunteers stood down.
-fn opened() -> World {
+pub fn opened() -> World {
   var world = World()
   world.set_watchers(false)
   world
 }
 
 // From the north coast to the south, just east of the gray whales.
-fn band() -> Stroke {
-  var stroke = Stroke(:zone(:slow), vec2(1000, 300), 115)
+pub fn band(choice: Choice = :all_year, pen: Pen = :zone(:slow)) -> Stroke {
+  var stroke = Stroke(pen, vec2(1000, 300), 115, choice: choice)
   stroke.extend(vec2(1000, 2400))
   stroke
 }

@@ -2,7 +2,9 @@
 import shading { vec2 }
 import ../rules/chart { Chart }
 import ../rules/course { hour }
+import ../rules/fortnight { Fortnight, until_changeover }
 import ../rules/shipping { Shipping }
+import ../rules/voyage { Time }
 import ./calendar { hours_in, opening, years_at }
 import ./geography
 import ./lines { Line }
@@ -75,7 +77,7 @@ pub data Step { marks: Marks, erased: List<Zone> = [] }
 pub fn World.apply(edit self, stroke: Stroke) -> ignorable Step? {
   (marks, zones) = (copy @marks, copy @watchers.zones)
   @marks.apply(stroke)
-  if stroke.pen is :eraser { @watchers.erase(stroke) }
+  if stroke.pen is :eraser and stroke.choice is :all_year { @watchers.erase(stroke) }
   @publish_chart()
 
   erased = zones.filter(zone => not @watchers.zones.has(zone))
@@ -92,10 +94,15 @@ pub fn World.set_watchers(edit self, is_on_duty: Bool) {
   @publish_chart()
 }
 
+fn World.chart_at(self, time: Time) -> Chart {
+  var chart = @marks.to_chart(Fortnight.at(time))
+  @watchers.mark(edit chart)
+  chart
+}
+
 // Every service and every ship plans again at once, and is seen to, even if the clock is paused.
 fn World.publish_chart(edit self) {
-  var chart = @marks.to_chart()
-  @watchers.mark(edit chart)
+  chart = @chart_at(@shipping.now)
   if chart == @shipping.chart { return }
   @shipping.rechart(chart, @navigator.propose(chart))
   @traffic.follow(@shipping, 0)
@@ -105,7 +112,20 @@ pub fn World.advance(edit self, seconds: Size) {
   for done in 0..seconds by longest_step { @step(min(seconds - done, longest_step)) }
 }
 
+// A step stops at a changeover, so that the new zones come in at that very second. It goes straight
+// through one that changes no limit, since even a shorter step would move the whales differently.
 fn World.step(edit self, seconds: Size) {
+  left = until_changeover(@shipping.now)
+  if left < seconds and @chart_at(@shipping.now + left) != @shipping.chart {
+    @move_on(left)
+    @move_on(seconds - left)
+  } else {
+    @move_on(seconds)
+  }
+}
+
+fn World.move_on(edit self, seconds: Size) {
+  ends_fortnight = seconds >= until_changeover(@shipping.now)
   @shipping.advance(seconds)
   @unguarded.advance(seconds)
   hours = hours_in(seconds)
@@ -115,5 +135,5 @@ fn World.step(edit self, seconds: Size) {
 
   zones = copy @watchers.zones
   @watchers.step(@whales, @risk.stains, @shipping.now, hours)
-  if @watchers.zones != zones { @publish_chart() }
+  if ends_fortnight or @watchers.zones != zones { @publish_chart() }
 }
