@@ -1,14 +1,18 @@
 // What happens at sea as one fortnight's zones give way to the next's.
-import shading { vec2 }
-import ../rules/chart { Limit }
+import random
+import shading { Vec2, vec2 }
+import ../rules/chart { Limit, cell_count }
 import ../rules/course { hour }
+import ../rules/fortnight { Fortnight }
+import ../rules/timetable { week }
 import ../rules/zones { Choice }
 import ../ui/summary { Summary }
-import ./calendar { opening }
+import ./calendar { date_at, opening }
+import ./geography { point_at }
 import ./lines { Line }
-import ./marks { Stroke }
+import ./marks { Pen, Stroke, cells_along }
 import ./sailings { band, opened }
-import ./world { World }
+import ./world { Step, World }
 
 // The time counts from the opening.
 pub fn run_to(edit world: World, time: Int) { world.advance(opening + time - world.shipping.now) }
@@ -126,4 +130,140 @@ test "a fortnight's extra ship is counted in the average for just the time that 
   world.apply(band(choice: :during(:spring_5_6)))
   for _ in 0..870 { world.advance(47 * 60) }
   expect world.risk.recent_ship_times().sum(day => day.ship_seconds) == 336 * hour
+}
+
+test "erasing a band takes it only from the choice that it's in, and can be taken back" {
+  var world = opened()
+  world.apply(band(choice: :during(:spring_3_4)))
+  world.apply(band(choice: :during(:spring_5_6)))
+  expect world.apply(band(pen: :eraser)) is none and Summary.of(world).ships == 19
+
+  before = copy world
+  step = world.apply(band(choice: :during(:spring_3_4), pen: :eraser)) else panic("it erases")
+  expect Summary.of(world).ships == 18 and world.marks.zones.has_any(:during(:spring_5_6))
+  world.take_back(step)
+  expect step.choice == :during(:spring_3_4) and world == before
+}
+
+test "erasing or clearing a fortnight spares the lanes, the all-year zones and the volunteers'" {
+  var world = World()
+  world.apply(band())
+  (before, today) = (copy world, Choice.during(:spring_3_4))
+  expect world.apply(Stroke(:eraser, vec2(1800, 1300), 3000, choice: today)) is none
+  expect world.clear(today) is none
+  expect world == before and not world.watchers.zones.is_empty()
+}
+
+test "a stroke can be taken back after its fortnight has passed, and then doesn't come again" {
+  var world = opened()
+  step = world.apply(band(choice: :during(:spring_3_4))) else panic("it paints")
+  run_to(edit world, 400 * hour)
+  shipping = copy world.shipping
+  world.take_back(step)
+  expect world.shipping == shipping and ships_at(edit world, 4100 * hour) == 18
+}
+
+test "a change that's taken back in the very second of a changeover leaves no trace" {
+  var world = opened()
+  world.apply(whole_sea(:gentle, :during(:spring_3_4)))
+  world.apply(band(choice: :during(:spring_5_6)))
+  run_to(edit world, 336 * hour)
+  before = copy world
+  choice = each(Choice.all_year, Choice.during(:spring_5_6))
+  steps = [world.apply(whole_sea(:slow, choice)), world.clear(choice)]
+  for step in steps.reversed() { world.take_back(step else panic("each is a change")) }
+  expect world.shipping == before.shipping and world.marks == before.marks
+}
+
+// A plain model keeps each stroke and each Clear, and goes through them all to find a limit.
+data Deed { choice: Choice, knots: Int, cells: List<Int>, is_for_every_choice: Bool = false }
+
+fn painted(deeds: [Deed], choice: Choice) -> List<Int> {
+  var knots = List.filled(cell_count, 22)
+  for deed in deeds.filter(it => it.choice == choice or it.is_for_every_choice) {
+    for cell in deed.cells { knots[cell] = deed.knots }
+  }
+
+  knots
+}
+
+// This finds the fortnight by the date that the page shows.
+fn expect_lowest_limits(world: World, deeds: [Deed]) {
+  date = date_at(world.shipping.now)
+  today = Fortnight.all.first_where(it => {
+    [0, 1].any(later => date.starts_with("{it.season}, week {it.first_week + later}"))
+  }) else panic("every date is in one")
+
+  (all_year, own) = (painted(deeds, :all_year), painted(deeds, :during(today)))
+  var lowest = List.filled_by(cell_count, cell => min(all_year[cell], own[cell]))
+  for zone in world.watchers.zones {
+    for cell in cells_along(zone.from, zone.to, 175) { lowest[cell] = 10 }
+  }
+
+  expect world.shipping.chart.limits.map(limit => limit.knots) == lowest
+  for vessel in world.traffic.vessels {
+    expect vessel.knots <= F32(lowest[point_at(vessel.at).cell()])
+  }
+}
+
+fn anywhere(edit dice: random.Rng) -> Vec2 { vec2(F32(dice.below(3600)), F32(dice.below(2600))) }
+
+// The fortnights are mostly today's and those near it, so that their strokes meet.
+fn any_choice(edit dice: random.Rng, now: Int) -> Choice {
+  if dice.below(4) == 0 { return :all_year }
+  :during(Fortnight.at(now + (dice.below(4) - 1) * 2 * week))
+}
+
+pub fn any_stroke(edit dice: random.Rng, now: Int) -> Stroke {
+  pens: List<Pen> = [:zone(:slow), :zone(:slow), :zone(:gentle), :zone(:gentle), :lane, :eraser]
+  (pen, choice) = (pens[dice.below(pens.size)], any_choice(edit dice, now))
+  var stroke = Stroke(pen, anywhere(edit dice), F32(60 + dice.below(400)), choice: choice)
+  stroke.extend(anywhere(edit dice))
+  stroke
+}
+
+fn deed_of(stroke: Stroke) -> Deed {
+  cells = List.filled_by(cell_count, cell => cell).filter(cell => stroke.is_covered[cell])
+  match stroke.pen {
+    :zone(limit) => Deed { choice: stroke.choice, knots: limit.knots, cells }
+    :eraser => Deed { choice: stroke.choice, knots: 22, cells }
+    :lane => Deed { choice: stroke.choice, knots: 22, cells: [] }
+  }
+}
+
+test "whatever is done and when, each limit is the lowest in force, and no ship exceeds it" {
+  set_time_limit(4m)
+  var world = World(), dice = random.new(each(0..4))
+  var deeds = List<Deed>(), steps = List<Step>()
+  for _ in 0..120 {
+    match dice.below(12) {
+      0 => {
+        choice = any_choice(edit dice, world.shipping.now)
+        cells = List.filled_by(cell_count, cell => cell)
+        steps.push(world.clear(choice) else continue)
+        deeds.push(Deed { choice, knots: 22, cells, is_for_every_choice: choice is :all_year })
+      }
+      1 | 2 => {
+        step = steps.pop() else continue
+        world.take_back(step)
+        expect deeds.pop()?.choice == step.choice
+      }
+      3 | 4 => world.advance(dice.below(week))
+      5 | 6 => {
+        // This stops a second short of Monday, and then at it or within the hour after.
+        world.advance(week - 1 - world.shipping.now % week)
+        expect_lowest_limits(world, deeds)
+        world.advance(1 + dice.below(2) * dice.below(hour))
+      }
+      else => {
+        stroke = any_stroke(edit dice, world.shipping.now)
+        if world.apply(stroke) is some(step) {
+          steps.push(step)
+          deeds.push(deed_of(stroke))
+        }
+      }
+    }
+
+    expect_lowest_limits(world, deeds)
+  }
 }

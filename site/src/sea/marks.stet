@@ -76,6 +76,14 @@ pub fn Marks.apply(edit self, stroke: Stroke) {
   }
 }
 
+// Clearing all year takes everything, in every fortnight too.
+pub fn Marks.clear(edit self, choice: Choice) {
+  match choice {
+    :all_year => self = Marks()
+    :during(_) => @zones.paint(choice, List.filled(cell_count, true), :open)
+  }
+}
+
 pub fn Marks.to_chart(self, fortnight: Fortnight) -> Chart {
   var is_lane = List.filled(cell_count, false)
   for lane in @lanes {

@@ -5,6 +5,7 @@ import ../rules/course { hour }
 import ../rules/fortnight { Fortnight, until_changeover }
 import ../rules/shipping { Shipping }
 import ../rules/voyage { Time }
+import ../rules/zones { Choice }
 import ./calendar { hours_in, opening, years_at }
 import ./geography
 import ./lines { Line }
@@ -70,8 +71,9 @@ pub fn World.set_marks(edit self, take marks: Marks) {
   @publish_chart()
 }
 
-// What's needed to take a change back: the marks as they were, and any watchers' zones that went.
-pub data Step { marks: Marks, erased: List<Zone> = [] }
+// What's needed to take a change back: the marks as they were, the choice that it was made in, and
+// any watchers' zones that went.
+pub data Step { marks: Marks, choice: Choice, erased: List<Zone> = [] }
 
 // Returns none if the stroke changed nothing.
 pub fn World.apply(edit self, stroke: Stroke) -> ignorable Step? {
@@ -81,7 +83,16 @@ pub fn World.apply(edit self, stroke: Stroke) -> ignorable Step? {
   @publish_chart()
 
   erased = zones.filter(zone => not @watchers.zones.has(zone))
-  if marks == @marks and erased.is_empty() { none } else { Step { marks, erased } }
+  if marks == @marks and erased.is_empty() { return none }
+  Step { marks, choice: stroke.choice, erased }
+}
+
+// Returns none if there was nothing to clear.
+pub fn World.clear(edit self, choice: Choice) -> ignorable Step? {
+  marks = copy @marks
+  @marks.clear(choice)
+  @publish_chart()
+  if marks == @marks { none } else { Step { marks, choice } }
 }
 
 pub fn World.take_back(edit self, step: Step) {

@@ -2,8 +2,9 @@
 import extra/undo
 import widgets/toasts
 import ../rules/course { hour }
+import ../rules/zones { Choice }
 import ../sea/lines { Line }
-import ../sea/marks { Marks, Stroke }
+import ../sea/marks { Stroke }
 import ../sea/world { Step, World }
 import ./news { Situation }
 import ./schedule { Schedule }
@@ -23,6 +24,7 @@ pub var schedules = schedules_of(@world)
 pub var tempo = Tempo.steady
 pub var has_drawn = false
 pub var selected: Line? = none
+pub var choice = Choice.all_year
 
 pub live can_undo = @history.can_undo()
 pub live has_watchers = @world.watchers.is_on_duty
@@ -67,11 +69,12 @@ pub fn finish(stroke: Stroke) {
 }
 
 pub fn clear() {
-  if @world.marks != Marks() { @history.record(Step { marks: @world.marks }) }
-  @world.set_marks(Marks())
+  if @world.clear(@choice) is some(step) { @history.record(step) }
 }
 
 pub fn undo_last() {
-  var step = Step { marks: @world.marks }
-  if @history.undo(edit step) { @world.take_back(step) }
+  var step = Step { marks: @world.marks, choice: @choice }
+  if not @history.undo(edit step) { return }
+  @world.take_back(step)
+  @choice = step.choice
 }
