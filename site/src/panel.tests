@@ -277,7 +277,7 @@ test "Undo takes back any tool's stroke, over anyone's zone or lane, and nothing
 }
 
 // Goes round the page by Tab, as someone with no mouse would.
-fn tab_to_chart(watch: Watch) {
+pub fn tab_to_chart(watch: Watch) {
   for _ in 0..40 {
     watch.tab.press("tab")
     if watch.tab.is_focused(canvas) { break }

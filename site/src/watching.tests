@@ -3,6 +3,7 @@
 import shading { Vec2, vec2 }
 import test_tabs { BrowserTab, TestColor, css, open_blank_tab, wait }
 import ./draw/lens { Lens }
+import ./rules/zones { Choice }
 import ./sea/marks { Stroke }
 import ./sea/world { World }
 import ./ui/hand { Tool, brush_radius }
@@ -13,7 +14,7 @@ pub const canvas = css("canvas")
 const frame = 100ms
 const frame_seconds = 2520
 
-pub data Watch { tab: BrowserTab, twin: World }
+pub data Watch { tab: BrowserTab, twin: World, choice: Choice = :all_year }
 
 pub fn Watch.new(has_gpu: Bool = true) -> Watch {
   tab = open_blank_tab()
@@ -72,6 +73,12 @@ pub fn Watch.point_at(self, place: Vec2) {
   @tab.point_at(canvas, F64(pixel.x), F64(pixel.y))
 }
 
+pub fn Watch.choose(edit self, choice: Choice) {
+  place = choice.fortnight().map(fortnight => Int(fortnight) + 2) else 1
+  @tab.click(css("[role=tab]:nth-child({place})"))
+  @choice = choice
+}
+
 // Drags a tool across the page, and makes the same stroke in the twin.
 pub fn Watch.draw(edit self, tool: Tool, from: Vec2, to: Vec2) {
   @tab.set_gpu_drawing(false)
@@ -81,7 +88,7 @@ pub fn Watch.draw(edit self, tool: Tool, from: Vec2, to: Vec2) {
   @point_at(to)
   @tab.pointer_up()
 
-  var stroke = Stroke(tool.pen else panic("it draws"), from, brush_radius(@lens()))
+  var stroke = Stroke(tool.pen else panic("it draws"), from, brush_radius(@lens()), choice: @choice)
   stroke.extend(to)
   @twin.apply(stroke)
 }

@@ -4,18 +4,18 @@ import ./voyage { Time }
 
 // `first_week` counts from the start of the season.
 pub table Fortnight | season: Str | first_week: Int {
-  spring_1_2 | "Spring" | 1
-  spring_3_4 | "Spring" | 3
-  spring_5_6 | "Spring" | 5
-  summer_1_2 | "Summer" | 1
-  summer_3_4 | "Summer" | 3
-  summer_5_6 | "Summer" | 5
-  autumn_1_2 | "Autumn" | 1
-  autumn_3_4 | "Autumn" | 3
-  autumn_5_6 | "Autumn" | 5
-  winter_1_2 | "Winter" | 1
-  winter_3_4 | "Winter" | 3
-  winter_5_6 | "Winter" | 5
+  spring_1_2        | "Spring"    | 1
+  spring_3_4        | "Spring"    | 3
+  spring_5_6        | "Spring"    | 5
+  summer_1_2        | "Summer"    | 1
+  summer_3_4        | "Summer"    | 3
+  summer_5_6        | "Summer"    | 5
+  autumn_1_2        | "Autumn"    | 1
+  autumn_3_4        | "Autumn"    | 3
+  autumn_5_6        | "Autumn"    | 5
+  winter_1_2        | "Winter"    | 1
+  winter_3_4        | "Winter"    | 3
+  winter_5_6        | "Winter"    | 5
 }
 
 pub const fortnight_seconds = 2 * week

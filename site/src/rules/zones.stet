@@ -59,8 +59,7 @@ pub fn Zones.paint(edit self, choice: Choice, is_covered: [Bool], limit: Limit) 
 // In each cell, the lower of the all-year limit and the fortnight's.
 pub fn Zones.in_force(self, fortnight: Fortnight) -> Layer {
   claim every cell: Cell {
-    result[cell].knots
-      == min(@limit(:all_year, cell).knots, @limit(:during(fortnight), cell).knots)
+    result[cell].knots == min(@limit(:all_year, cell).knots, @limit(:during(fortnight), cell).knots)
   }
 
   (all_year, own) = (@layer(:all_year), @layer(:during(fortnight)))

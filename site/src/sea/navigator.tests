@@ -78,7 +78,8 @@ fn stroke(pen: Pen, from: Vec2, to: Vec2) -> Stroke {
 fn aground(navigator: Navigator, strokes: [Stroke]) -> List<Vec2> {
   var marks = Marks()
   for made in strokes { marks.apply(made) }
-  tracks = navigator.propose(marks.to_chart(:spring_3_4)).flat_map(line => line.flat_map(leg => leg.tracks))
+  tracks = navigator.propose(marks.to_chart(:spring_3_4))
+    .flat_map(line => line.flat_map(leg => leg.tracks))
   tracks
     .filter(track => track.way != :direct)
     .flat_map(track => resampled(track.points.map(place_of), 2))

@@ -4,7 +4,7 @@ import widgets/shortcuts { Command }
 import ./hand { Tool }
 import ./session
 
-pub type Order = pick_up(Tool) | pause | hurry | undo | close_service | help
+pub type Order = pick_up(Tool) | earlier | later | pause | hurry | undo | close_service | help
 
 pub const commands: List<Command<Order>> = [
   Command { id: :pick_up(:look), label: "Look around", keys: "1" },
@@ -12,6 +12,8 @@ pub const commands: List<Command<Order>> = [
   Command { id: :pick_up(:gentle), label: "Paint a 14 knot zone", keys: "3" },
   Command { id: :pick_up(:lane), label: "Draw a lane", keys: "4" },
   Command { id: :pick_up(:eraser), label: "Erase", keys: "5" },
+  Command { id: :earlier, label: "Go back in the calendar", keys: "[" },
+  Command { id: :later, label: "Go on in the calendar", keys: "]" },
   Command { id: :pause, label: "Pause", keys: "p" },
   Command { id: :hurry, label: "Fast forward", keys: "f" },
   Command { id: :undo, label: "Undo", keys: "mod+z" },
@@ -35,6 +37,8 @@ pub fn press(event: KeyEvent) {
 fn carry_out(order: Order) {
   match order {
     :pick_up(tool) => hand.pick_up(tool)
+    :earlier => session.choose_another(-1)
+    :later => session.choose_another(1)
     :pause => session.toggle(:paused)
     :hurry => session.toggle(:fast)
     :undo => session.undo_last()

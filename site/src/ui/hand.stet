@@ -45,11 +45,15 @@ pub fn resize(size: Vec2) {
 
 fn pixel_of(event: PointerEvent) -> Vec2 { vec2(F32(event.x), F32(event.y)) }
 
+fn stroke_from(pixel: Vec2, pen: Pen) -> Stroke {
+  Stroke(pen, @lens.place_under(pixel), brush_radius(@lens), choice: session.choice)
+}
+
 // A second finger, or any button but the main one, moves the chart whatever the tool is.
 pub fn press(event: PointerEvent) {
   @pointers.press(event)
   @stroke = if @pointers.count() == 1 and event.button == 0 and @tool.pen is some(pen) {
-    Stroke(pen, @lens.place_under(pixel_of(event)), brush_radius(@lens))
+    stroke_from(pixel_of(event), pen)
   } else {
     none
   }
@@ -121,7 +125,7 @@ fn put_down_or_lift() {
   if @stroke.take() is some(made) {
     session.finish(made)
   } else if @tool.pen is some(pen) {
-    @stroke = Stroke(pen, @lens.place_under(brush_pixel()), brush_radius(@lens))
+    @stroke = stroke_from(brush_pixel(), pen)
   }
 }
 

@@ -3,6 +3,7 @@ import icons { Icon }
 import ../sea/risk { Tally }
 import ./commands
 import ./help { Legend }
+import ./planner { Planner }
 import ./services { Services }
 import ./session
 import ./summary { Summary, signed_percent, words_for }
@@ -13,6 +14,7 @@ pub view Panel() {
       <h1>"Slow Water for Whales"</h1>
       <Clock/>
     </header>
+    <Planner/>
     <Figures summary={session.summary}/>
     <Services/>
     <Legend/>

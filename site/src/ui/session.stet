@@ -2,6 +2,7 @@
 import extra/undo
 import widgets/toasts
 import ../rules/course { hour }
+import ../rules/fortnight { Fortnight }
 import ../rules/zones { Choice }
 import ../sea/lines { Line }
 import ../sea/marks { Stroke }
@@ -16,6 +17,8 @@ pub table Tempo | hours_a_second: F64 {
   fast          | 28
 }
 
+pub const choices: List<Choice> = [Choice.all_year] + Fortnight.all.map(it => Choice.during(it))
+
 pub var world = World()
 var history = undo.History<Step>.new(max_steps: 100)
 
@@ -25,6 +28,9 @@ pub var tempo = Tempo.steady
 pub var has_drawn = false
 pub var selected: Line? = none
 pub var choice = Choice.all_year
+
+// The fortnights that have zones.
+pub var zoned: List<Fortnight> = []
 
 pub live can_undo = @history.can_undo()
 pub live has_watchers = @world.watchers.is_on_duty
@@ -55,6 +61,19 @@ pub fn toggle(wanted: Tempo) {
 
 pub fn select(line: Line?) { @selected = line }
 
+pub fn choose(choice: Choice) { @choice = choice }
+
+// Goes on or back through the calendar, and round from one end to the other.
+pub fn choose_another(places_on: Int) {
+  place = choices.find(@choice) else panic("every choice is offered")
+  choose(choices[(place + places_on).floor_mod(choices.size)])
+}
+
+// This is too slow for every frame, so it follows each thing that the person does.
+fn take_stock() {
+  @zoned = Fortnight.all.filter(fortnight => @world.marks.zones.has_any(:during(fortnight)))
+}
+
 pub fn set_watchers(is_on_duty: Bool) { @world.set_watchers(is_on_duty) }
 
 pub fn pass_time(seconds: F64) {
@@ -65,11 +84,16 @@ pub fn pass_time(seconds: F64) {
 
 pub fn finish(stroke: Stroke) {
   @has_drawn = true
-  if @world.apply(stroke) is some(step) { @history.record(step) }
+  if @world.apply(stroke) is some(step) { record(step) }
 }
 
 pub fn clear() {
-  if @world.clear(@choice) is some(step) { @history.record(step) }
+  if @world.clear(@choice) is some(step) { record(step) }
+}
+
+fn record(step: Step) {
+  @history.record(step)
+  take_stock()
 }
 
 pub fn undo_last() {
@@ -77,4 +101,5 @@ pub fn undo_last() {
   if not @history.undo(edit step) { return }
   @world.take_back(step)
   @choice = step.choice
+  take_stock()
 }

@@ -1,5 +1,6 @@
 // The figures for the whole ocean, each set against a sea with no zones or lanes.
 import ../rules/aim { Verdict }
+import ../rules/fortnight { Fortnight }
 import ../rules/shipping { Shipping }
 import ../sea/calendar { date_at, day }
 import ../sea/risk { Tally, total }
@@ -8,6 +9,7 @@ import ../sea/world { World }
 // The changes are percentages. `weeks` has the risk for each week, from the oldest.
 pub data Summary {
   date: Text,
+  today: Fortnight,
   risk_change: Int,
   fuel_change: Int,
   ships: Int,
@@ -27,6 +29,7 @@ pub fn Summary.of(world: World) -> Summary {
   days_this_week = world.shipping.now / day % 7 + 1
   Summary {
     date: date_at(world.shipping.now),
+    today: Fortnight.at(world.shipping.now),
     risk_change,
     fuel_change: ((fuel - 1) * 100).round().to_int_clamped(),
     ships,

@@ -13,13 +13,18 @@ pub view Toolbar() {
 }
 
 view Buttons() {
+  // With a fortnight chosen, Erase and Clear take only its zones.
+  only = session.choice.fortnight().map(fortnight => "the zones of {fortnight.label()}")
+
   <div class="toolbar" role="toolbar" aria-label="Tools">
     for tool in Tool.all {
       <button
         class="ghost tool-{tool.name}"
         aria-pressed={hand.tool == tool}
         aria-label={tool.label}
-        data-tip={tool.tip}
+        data-tip={
+          if tool is :eraser and only is some(zones) { "Rub out {zones}" } else { tool.tip }
+        }
         on.click={hand.pick_up(tool)}
       >
         match tool {
@@ -44,7 +49,7 @@ view Buttons() {
     <button
       class="ghost icon"
       aria-label="Clear"
-      data-tip="Clear all that you've drawn"
+      data-tip="Clear {only else "all that you've drawn"}"
       on.click={session.clear()}
     >
       <Icon name={icons.trash_2}/>
