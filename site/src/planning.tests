@@ -28,6 +28,8 @@ fn chosen(watch: Watch) -> List<Text> { watch.tab.texts(css("[aria-selected=true
 
 fn zoned(watch: Watch) -> List<Text> { watch.tab.texts(css(".zoned")) }
 
+fn estimate(watch: Watch) -> List<Text> { watch.tab.texts(css(".estimate")) }
+
 // The figures for fuel and ships.
 fn figures(watch: Watch) -> List<Text> {
   wait(300ms)
@@ -53,6 +55,36 @@ test "the calendar opens on All year, offers twelve fortnights, and choosing cha
   expect watch.tab.is_visible("Winter 5–6 (has zones)")
   watch.tab.reload()
   expect chosen(watch) == ["All year"] and zoned(watch) == []
+}
+
+test "the estimate keeps up with each change while the clock is paused, and the figures wait" {
+  set_time_limit(4m)
+  var watch = opened()
+  expect estimate(watch) == []
+  watch.choose(:during(:spring_5_6))
+  unpainted: List<Text> = ["Spring 5–6 would take 18 ships, with fuel at +1%."]
+  expect estimate(watch) == unpainted
+  band(edit watch)
+  expect estimate(watch) == ["Spring 5–6 would take 19 ships, with fuel at −1%."]
+  expect figures(watch) == ["+1%", "18"]
+  watch.tab.click("Undo")
+  expect estimate(watch) == unpainted
+
+  // A lane is for all year, so the figures follow it too.
+  watch.draw(:lane, vec2(900, 760), vec2(2000, 760))
+  fuel = figures(watch)[0]
+  expect fuel != "+1%"
+    and estimate(watch) == ["Spring 5–6 would take 18 ships, with fuel at {fuel}."]
+  watch.choose(:all_year)
+  expect estimate(watch) == []
+}
+
+test "the estimate for today's fortnight leaves out the volunteers' zones" {
+  set_time_limit(4m)
+  var watch = Watch(has_gpu: false)
+  watch.choose(:during(:spring_3_4))
+  expect figures(watch) == ["+4%", "18"]
+  expect estimate(watch) == ["Spring 3–4 would take 18 ships, with fuel at +1%."]
 }
 
 test "a fortnight's zones come into force with the usual news, and that isn't a change to undo" {
@@ -90,6 +122,8 @@ test "Erase and Clear take what the choice has, and Undo returns to that choice"
   watch.choose(:during(:spring_3_4))
   band(edit watch, tool: :eraser)
   expect figures(watch) == ["+1%", "18"] and zoned(watch) == ["Spring 5–6"]
+  watch.choose(:during(:spring_5_6))
+  expect estimate(watch) == ["Spring 5–6 would take 19 ships, with fuel at −1%."]
   watch.choose(:during(:autumn_1_2))
   watch.tab.click("Undo")
   expect chosen(watch) == ["Spring 3–4"] and figures(watch) == ["−1%", "19 +1"]
@@ -102,8 +136,11 @@ test "Erase and Clear take what the choice has, and Undo returns to that choice"
   watch.choose(:all_year)
   watch.tab.click("Clear")
   expect figures(watch) == ["0%", "18"] and zoned(watch) == []
+  for fortnight in Fortnight.all {
+    watch.choose(:during(fortnight))
+    expect estimate(watch) == ["{fortnight.label()} would take 18 ships, with fuel at 0%."]
+  }
 
-  watch.choose(:during(:winter_1_2))
   watch.tab.click("Undo")
   expect figures(watch) == ["−1%", "19 +1"] and zoned(watch) == ["Spring 3–4", "Spring 5–6"]
   expect chosen(watch) == ["All year"] and watch.tab.texts(css(".tag")).has("lane")

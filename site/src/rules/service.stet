@@ -24,6 +24,8 @@ pub type Service {
 }
   // There's one ship for each week.
   claim @fleet.size == @plan.timetable.weeks
+  // The plan depends only on the routes that are compared, and not on what came before.
+  claim identical(@plan, Plan.choose(@plan.routes, @plan.usual_weeks))
   claim @sailings.none_skipped(@fleet)
   // No two ships hold the same sailing.
   claim none_shared(@fleet)

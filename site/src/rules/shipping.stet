@@ -2,6 +2,7 @@
 // `rechart`, so no ship is ever left with a plan that was made for an older one.
 import ./chart { Chart, fastest_pace }
 import ./passage { Passage, routes }
+import ./plan { Plan }
 import ./service { Service }
 import ./timetable { Weeks, rest_fits }
 import ./voyage { Time, heeding_is_enough }
@@ -100,6 +101,57 @@ pub fn Shipping.new(chart: Chart) -> Shipping { Shipping { chart, now: 0, servic
 
 // A ship that has been given up isn't counted.
 pub fn Shipping.ship_count(self) -> Int { @services.sum(service => service.fleet.size) }
+
+// The ships in all of the fleets, and the fuel that their timetables burn in a week.
+pub data Needs { ships: Int, fuel_tonnes: Int }
+
+fn Needs.of(plans: [Plan]) -> Needs {
+  Needs {
+    ships: plans.sum(plan => plan.timetable.weeks),
+    fuel_tonnes: plans.sum(plan => plan.timetable.fuel_tonnes()),
+  }
+}
+
+pub fn Shipping.needs(self) -> Needs {
+  claim result.ships == @ship_count()
+  claim result.fuel_tonnes == @services.sum(service => service.plan.timetable.fuel_tonnes())
+
+  Needs.of(@services.map(service => service.plan))
+}
+
+// What the services would need on another chart. `proposals` is as for `rechart`.
+pub fn Shipping.needs_on(self, chart: Chart, proposals: [List<Passage>]) -> Needs {
+  require proposals.size == @services.size
+
+  Needs.of(List.filled_by(@services.size, i => {
+    Plan.choose(routes(proposals[i], chart), @services[i].plan.usual_weeks)
+  }))
+}
+
+// This is never called. An estimate for a chart is just what the services need for as long as they
+// sail by it, whatever has happened in between. No change or passing of time alters their usual
+// weeks, which is all that `today` and `later` have to share.
+pub fn an_estimate_comes_true(
+  today: Shipping,
+  later: Shipping,
+  chart: Chart,
+  proposals: [List<Passage>],
+  seconds: Size,
+) -> ProofOnly<Bool> {
+  require later.services.size == today.services.size
+  require every i, service in later.services {
+    service.plan.usual_weeks == today.services[i].plan.usual_weeks
+  }
+
+  claim result
+
+  estimate = today.needs_on(chart, proposals)
+  var shipping = copy later
+  shipping.rechart(chart, proposals)
+  shipping.advance(seconds)
+  needs = shipping.needs()
+  proof_only(needs == estimate)
+}
 
 pub fn Shipping.add_service(
   edit self,

@@ -3,7 +3,7 @@ import shading { vec2 }
 import ../rules/chart { Chart }
 import ../rules/course { hour }
 import ../rules/fortnight { Fortnight, until_changeover }
-import ../rules/shipping { Shipping }
+import ../rules/shipping { Needs, Shipping }
 import ../rules/voyage { Time }
 import ../rules/zones { Choice }
 import ./calendar { hours_in, opening, years_at }
@@ -103,6 +103,12 @@ pub fn World.take_back(edit self, step: Step) {
 pub fn World.set_watchers(edit self, is_on_duty: Bool) {
   @watchers.set_on_duty(is_on_duty)
   @publish_chart()
+}
+
+// What the services would need in a fortnight, with none of the watchers' zones.
+pub fn World.needs_in(self, fortnight: Fortnight) -> Needs {
+  chart = @marks.to_chart(fortnight)
+  @shipping.needs_on(chart, @navigator.propose(chart))
 }
 
 fn World.chart_at(self, time: Time) -> Chart {

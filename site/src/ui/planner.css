@@ -36,3 +36,4 @@ small { display: block; font-size: 10px; font-weight: 400; color: inherit; }
 .zoned::after { inset: auto 7px 2px; height: 3px; border-radius: 2px; background: var(--calm); }
 
 p { margin: 0; font-size: 12px; color: var(--muted-foreground); }
+.estimate { color: var(--foreground); }

@@ -20,7 +20,9 @@ pub view Planner() {
       }
     </tabs.Tabs>
     <tabs.Panel id="calendar">
-      if session.choice is :all_year { <p>"Choose a fortnight to plan its zones."</p> }
+      <p role="status" class.estimate={session.estimate is not none}>
+        {session.estimate else "Choose a fortnight to plan its zones."}
+      </p>
     </tabs.Panel>
   </section>
 }

@@ -9,7 +9,7 @@ import ../sea/marks { Stroke }
 import ../sea/world { Step, World }
 import ./news { Situation }
 import ./schedule { Schedule }
-import ./summary { Summary }
+import ./summary { Summary, estimate_for }
 
 pub table Tempo | hours_a_second: F64 {
   paused        | 0
@@ -29,8 +29,9 @@ pub var has_drawn = false
 pub var selected: Line? = none
 pub var choice = Choice.all_year
 
-// The fortnights that have zones.
+// The fortnights that have zones, and what the chosen one would take.
 pub var zoned: List<Fortnight> = []
+pub var estimate: Text? = none
 
 pub live can_undo = @history.can_undo()
 pub live has_watchers = @world.watchers.is_on_duty
@@ -61,7 +62,10 @@ pub fn toggle(wanted: Tempo) {
 
 pub fn select(line: Line?) { @selected = line }
 
-pub fn choose(choice: Choice) { @choice = choice }
+pub fn choose(choice: Choice) {
+  @choice = choice
+  take_stock()
+}
 
 // Goes on or back through the calendar, and round from one end to the other.
 pub fn choose_another(places_on: Int) {
@@ -72,6 +76,7 @@ pub fn choose_another(places_on: Int) {
 // This is too slow for every frame, so it follows each thing that the person does.
 fn take_stock() {
   @zoned = Fortnight.all.filter(fortnight => @world.marks.zones.has_any(:during(fortnight)))
+  @estimate = @choice.fortnight().map(fortnight => estimate_for(fortnight, @world))
 }
 
 pub fn set_watchers(is_on_duty: Bool) { @world.set_watchers(is_on_duty) }
@@ -100,6 +105,5 @@ pub fn undo_last() {
   var step = Step { marks: @world.marks, choice: @choice }
   if not @history.undo(edit step) { return }
   @world.take_back(step)
-  @choice = step.choice
-  take_stock()
+  choose(step.choice)
 }

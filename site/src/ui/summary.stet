@@ -1,7 +1,7 @@
 // The figures for the whole ocean, each set against a sea with no zones or lanes.
 import ../rules/aim { Verdict }
 import ../rules/fortnight { Fortnight }
-import ../rules/shipping { Shipping }
+import ../rules/shipping { Needs }
 import ../sea/calendar { date_at, day }
 import ../sea/risk { Tally, total }
 import ../sea/world { World }
@@ -19,10 +19,9 @@ pub data Summary {
 }
 
 pub fn Summary.of(world: World) -> Summary {
-  fuel = F64(fuel_tonnes(world.shipping)) / F64(fuel_tonnes(world.unguarded))
+  needs = world.shipping.needs()
   risk_change = world.risk.percent_change()
-  ships = world.shipping.ship_count()
-  extra_ships = ships - world.unguarded.ship_count()
+  extra_ships = needs.ships - world.unguarded.ship_count()
 
   // The tallies run up to today, so the first week may have lost some of its days.
   days = world.risk.days
@@ -31,16 +30,23 @@ pub fn Summary.of(world: World) -> Summary {
     date: date_at(world.shipping.now),
     today: Fortnight.at(world.shipping.now),
     risk_change,
-    fuel_change: ((fuel - 1) * 100).round().to_int_clamped(),
-    ships,
+    fuel_change: fuel_change(needs, world),
+    ships: needs.ships,
     extra_ships,
     verdict: Verdict.of(risk_change, extra_ships, world.risk.recent_ship_times()),
     weeks: days[(days.size - days_this_week) % 7..].chunks(7).map(week => total(week)),
   }
 }
 
-fn fuel_tonnes(shipping: Shipping) -> Int {
-  shipping.services.sum(service => service.plan.timetable.fuel_tonnes())
+fn fuel_change(needs: Needs, world: World) -> Int {
+  fuel = F64(needs.fuel_tonnes) / F64(world.unguarded.needs().fuel_tonnes)
+  ((fuel - 1) * 100).round().to_int_clamped()
+}
+
+pub fn estimate_for(fortnight: Fortnight, world: World) -> Text {
+  needs = world.needs_in(fortnight)
+  fuel = signed_percent(fuel_change(needs, world))
+  "{fortnight.label()} would take {needs.ships} ships, with fuel at {fuel}."
 }
 
 pub fn Summary.meets_aim(self) -> Bool { @verdict is :met }

@@ -1,6 +1,8 @@
 import random
 import shading { vec2 }
 import ../rules/course { hour }
+import ../rules/fortnight { until_changeover }
+import ../sea/changeovers { any_stroke }
 import ../sea/marks { Marks, Stroke }
 
 fn whole_sea() -> Stroke { Stroke(:zone(:slow), vec2(1800, 1300), 3000) }
@@ -123,6 +125,28 @@ test "whatever is painted and when, the aim is met just when the risk and the sh
       expect_fair_verdict(world, readings)
       world.advance(seconds)
       readings.push(Reading { ends: world.shipping.now, seconds, extra_ships })
+    }
+  }
+}
+
+test "each fortnight's estimate is what the figures say from its first second to its last" {
+  set_time_limit(4m)
+  var world = World(), dice = random.new(each(0..4))
+  for _ in 0..40 {
+    world.apply(any_stroke(edit dice, world.shipping.now))
+    world.advance(dice.below(7 * day))
+  }
+
+  // The volunteers' zones are still there when the estimates are made.
+  estimates = Fortnight.all.map(fortnight => estimate_for(fortnight, world))
+  expect not world.watchers.zones.is_empty()
+  world.set_watchers(false)
+  for _ in 0..13 {
+    for seconds in [until_changeover(world.shipping.now) - 1, 1] {
+      Summary { today, ships, fuel_change, .. } = Summary.of(world)
+      expect estimates[Int(today)]
+        == "{today.label()} would take {ships} ships, with fuel at {signed_percent(fuel_change)}."
+      world.advance(seconds)
     }
   }
 }
