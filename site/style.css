@@ -8,6 +8,7 @@
   --night: #08131f;
   --glass: #08131fd9;
   --risk: #ff6cba;
+  --expected: #c9bcff;
   --edge: #ffffff1f;
 
   /* The colors of wakes at 10, 14, 18 and 22 knots, as in draw/wakes.stet. */

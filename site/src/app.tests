@@ -2,6 +2,7 @@ import shading { Vec2, direction }
 import test_tabs { BoundingBox, css, open_tab, wait }
 import ./draw/lens { Lens }
 import ./draw/ships
+import ./sea/forecast { Outline, forecast }
 import ./sea/geography { middle_of, place_of }
 import ./sea/lines { Line, Port }
 import ./watching { Watch, canvas, is_open_sea }
@@ -375,4 +376,51 @@ test "a ring under the mouse shows the size of the brush" {
   watch.run(1)
   ring = List.filled_by(24, i => watch.color_at(quiet_water + direction(F32(i)) * 123))
   expect ring.count(color => color.r > 80) >= 12 and is_open_sea(watch.color_at(quiet_water))
+}
+
+// The percentage of an outline's edge that's violet, where no ship, wake or whale is over it.
+fn violet_round(watch: Watch, outline: Outline) -> Int {
+  edge = List.filled_by(24, i => {
+    var at = outline.middle()
+    while outline.distance(at) < -4.5 { at += direction(F32(i) * 0.26) }
+    at
+  })
+
+  colors = edge.filter(at => watch.is_clear(at)).map(at => watch.color_at(at))
+  colors.count(color => color.b > 180 and color.b > color.r > color.g) * 100 / colors.size
+}
+
+fn expect_named(watch: Watch, outline: Outline) {
+  label = watch.tab.bounding_box(css(".forecast", text: "{outline.species.label} Spring 3–4"))
+  middle = watch.pixel_of(outline.middle())
+  expect (label.x + label.width / 2 - F64(middle.x)).abs() < 1
+  expect (label.y + label.height / 2 - F64(middle.y)).abs() < 1
+}
+
+test "a chosen fortnight has a named outline for each herd, which moves on when it has passed" {
+  set_time_limit(8m)
+  var watch = Watch()
+  watch.tab.set_gpu_drawing(false)
+  watch.choose(:during(:spring_3_4))
+  watch.run(1)
+  this_years = forecast(:spring_3_4, watch.twin.shipping.now)
+  expect watch.tab.count(css(".forecast")) == 4
+  expect not watch.tab.texts(css(".herd")).has("blue whales")
+  for outline in this_years {
+    expect violet_round(watch, outline) >= 85
+    expect_named(watch, outline)
+  }
+
+  watch.run(480)
+  next_years = forecast(:spring_3_4, watch.twin.shipping.now)
+  expect next_years != this_years and watch.tab.texts(css(".herd")).has("blue whales")
+  for outline in next_years {
+    expect violet_round(watch, outline) >= 85
+    expect_named(watch, outline)
+  }
+
+  watch.choose(:all_year)
+  watch.run(1)
+  expect watch.tab.count(css(".forecast")) == 0
+  expect next_years.all(outline => violet_round(watch, outline) < 10)
 }

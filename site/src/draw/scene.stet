@@ -2,6 +2,8 @@
 import browser
 import graphics as g
 import shading { Rgb, Rgba, Vec2, black, smoothstep }
+import ../rules/fortnight { Fortnight }
+import ../sea/forecast { forecast }
 import ../sea/lines { Line }
 import ../sea/marks { Stroke }
 import ../sea/world { World }
@@ -16,8 +18,15 @@ import ./wakes
 import ./water
 import ./whales
 
-// What the person is looking at, and what they're in the middle of drawing.
-pub data Viewpoint { lens: Lens, stroke: Stroke?, brush: Brush?, selected: Line? }
+// What the person is looking at, and what they're in the middle of drawing. `fortnight` is
+// the one that's chosen in the calendar.
+pub data Viewpoint {
+  lens: Lens,
+  stroke: Stroke?,
+  brush: Brush?,
+  selected: Line?,
+  fortnight: Fortnight?,
+}
 
 // All that's kept on the GPU. It can be made again at any time, so a lost GPU loses nothing.
 // `time` is in seconds of watching, and goes on while the world is paused.
@@ -43,6 +52,10 @@ pub fn Scene.draw(
       pixel => backdrop(pixel.sample(ground, pixel.uv), blurred, pixel.position_2d(), lens, time)
     )
     whales.draw_grounds(edit pass, world.whales, time)
+    if view.fortnight is some(fortnight) {
+      whales.draw_forecast(edit pass, forecast(fortnight, world.shipping.now), lens)
+    }
+
     lanes.draw(edit pass, world.marks.lanes + drafted_lanes(view.stroke), lens)
     routes.draw(edit pass, world.shipping, view.selected, lens, time)
     whales.draw(edit pass, world.whales, lens)

@@ -7,12 +7,14 @@ import shading {
   srgb, vec2,
 }
 import ../sea/curves { distance_to_segment }
+import ../sea/forecast { Outline }
 import ../sea/risk { Alarm, alarm_hours }
 import ../sea/whales { Species, Whale }
 import ./lens { Lens }
 
 const plankton = srgb(0x4f9fd8)
 const depths = srgb(0x2a6c9c)
+const expected = srgb(0xc9bcff)
 const warning = srgb(0xff7cc4)
 const spray = srgb(0xf2fbff)
 
@@ -71,6 +73,21 @@ pub fn draw_grounds(edit pass: g.RenderPass, whales: [Whale], time: F32) {
       nearness = smoothstep(170, 0, (pixel.position_2d() - at).length())
       bloom = noise(pixel.position_2d() / 55 + time * 0.06)
       plankton.with_alpha(nearness * nearness * (0.02 + bloom * 0.05))
+    },
+  )
+}
+
+// A line round where each herd is expected, with a faint glow on its inner side.
+pub fn draw_forecast(edit pass: g.RenderPass, outlines: [Outline], lens: Lens) {
+  pass.draw_quads(
+    gpu.Buffer.of(outlines.map(outline => (outline, outline.extent()))),
+    :alpha,
+    ((outline, extent)) => Quad.square(outline.middle(), extent + lens.scale),
+    (pixel, shape) => {
+      distance = shape.0.distance(pixel.position_2d())
+      line = lens.cover(abs(distance + lens.scale) - lens.scale)
+      glow = lens.cover(distance) * saturate(1 + distance / 50).powi(2)
+      expected.with_alpha(max(line * 0.8, glow * 0.08))
     },
   )
 }

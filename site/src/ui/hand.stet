@@ -34,7 +34,8 @@ pub fn viewpoint() -> Viewpoint {
     none
   }
 
-  Viewpoint { lens: @lens, stroke: @stroke, brush, selected: session.selected }
+  fortnight = session.choice.fortnight()
+  Viewpoint { lens: @lens, stroke: @stroke, brush, selected: session.selected, fortnight }
 }
 
 pub fn pick_up(chosen: Tool) { @tool = chosen }

@@ -1,8 +1,9 @@
-// Names that float over the chart: the ports, the herds, and the speeds of the chosen service's
-// ships.
+// Names that float over the chart: the ports, the herds, their forecasts, and the speeds of the
+// chosen service's ships.
 import shading { Vec2, vec2 }
 import ../draw/lens { Lens }
 import ../draw/ships
+import ../sea/forecast { forecast }
 import ../sea/lines { Port }
 import ../sea/whales { Species, middle_of_herd }
 import ./hand
@@ -22,10 +23,24 @@ pub view Labels() {
 }
 
 view Herds() {
+  chosen = session.choice.fortnight()
+  outlines = chosen.map(fortnight => forecast(fortnight, session.world.shipping.now)) else []
+
   for species in Species.all {
-    <Label class="herd" at={middle_of_herd(session.world.whales, species) - vec2(0, 200)} drop={-8}>
-      {species.label}
-    </Label>
+    at = middle_of_herd(session.world.whales, species) - vec2(0, 200)
+    outline = outlines.first_where(it => it.species == species)
+    if outline is some(expected) and chosen is some(fortnight) {
+      <Label class="forecast" at={expected.middle()} drop={0}>
+        "{species.label} "
+        <small>{fortnight.label()}</small>
+      </Label>
+
+      // Where the two names would run together, the outline's serves for both.
+      apart = ((at - expected.middle()) / hand.lens.scale - vec2(0, 8)).abs()
+      if apart.x < 100 and apart.y < 22 { continue }
+    }
+
+    <Label class="herd" at={at} drop={-8}>{species.label}</Label>
   }
 }
 
