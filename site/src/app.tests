@@ -1,7 +1,8 @@
 import shading { Vec2, direction }
-import test_tabs { BoundingBox, css, open_tab, wait }
+import test_tabs { BoundingBox, TestColor, css, open_tab, wait }
 import ./draw/lens { Lens }
 import ./draw/ships
+import ./rules/zones { Choice }
 import ./sea/forecast { Outline, forecast }
 import ./sea/geography { middle_of, place_of }
 import ./sea/lines { Line, Port }
@@ -423,4 +424,47 @@ test "a chosen fortnight has a named outline for each herd, which moves on when 
   watch.run(1)
   expect watch.tab.count(css(".forecast")) == 0
   expect next_years.all(outline => violet_round(watch, outline) < 10)
+}
+
+// A square of pixels, which has room for just one cross or dash.
+fn patch_at(watch: Watch, place: Vec2) -> List<TestColor> {
+  corner = watch.pixel_of(place) - 6
+  List.filled_by(144, i => {
+    watch.tab.color_at(canvas, F64(corner.x) + F64(i % 12), F64(corner.y) + F64(i / 12))
+  })
+}
+
+test "planned zones are marks on bare water while they're chosen, and are washes when in force" {
+  set_time_limit(8m)
+  var watch = Watch()
+  watch.tab.set_gpu_drawing(false)
+  watch.tab.click("Volunteer watchers paint zones too")
+  watch.twin.set_watchers(false)
+  watch.run_unseen(460)
+  (west, east) = (quiet_water, vec2(3200, 2000))
+  watch.choose(:during(:spring_5_6))
+  watch.draw(:slow, west - vec2(90, 0), west + vec2(90, 0))
+  watch.draw(:gentle, east - vec2(90, 0), east + vec2(90, 0))
+  watch.run(1)
+  (slow, gentle) = (patch_at(watch, west), patch_at(watch, east))
+  crosses = slow.count(color => color.g > 130 and color.r < 80)
+  dashes = gentle.count(color => color.g > 130 and color.r > color.b)
+  expect crosses > dashes >= 4
+  expect slow.count(is_open_sea) > 100 and gentle.count(is_open_sea) > 100
+
+  watch.choose(:during(:summer_1_2))
+  watch.run(1)
+  (bare_slow, bare_gentle) = (patch_at(watch, west), patch_at(watch, east))
+  expect (bare_slow + bare_gentle).all(color => color.g < 130)
+
+  // Once they're in force, they look the same whether they're chosen or not.
+  watch.run_unseen(20)
+  for choice in [Choice.during(:summer_1_2), :during(:spring_5_6), :all_year] {
+    watch.choose(choice)
+    watch.run(1)
+    (slow_wash, gentle_wash) = (patch_at(watch, west), patch_at(watch, east))
+    expect (slow_wash + gentle_wash).all(color => color.g < 130)
+    expect slow_wash.sum(color => color.g) > bare_slow.sum(color => color.g) + 12 * 144
+    expect gentle_wash.sum(color => color.r) > bare_gentle.sum(color => color.r) + 20 * 144
+  }
 }

@@ -26,7 +26,7 @@ fn band(edit watch: Watch, tool: Tool = :slow) {
 
 fn chosen(watch: Watch) -> List<Text> { watch.tab.texts(css("[aria-selected=true] .dates")) }
 
-fn zoned(watch: Watch) -> List<Text> { watch.tab.texts(css(".zoned")) }
+fn zoned(watch: Watch) -> List<Text> { watch.tab.texts(css(".dates.zoned")) }
 
 fn estimate(watch: Watch) -> List<Text> { watch.tab.texts(css(".estimate")) }
 
@@ -44,7 +44,7 @@ test "the calendar opens on All year, offers twelve fortnights, and choosing cha
   )
   expect watch.tab.texts(css(".dates")) == ["All year"] + names
   expect chosen(watch) == ["All year"] and zoned(watch) == []
-  expect watch.tab.texts(css(".today")) == ["Spring 3–4"]
+  expect watch.tab.texts(css(".dates.today")) == ["Spring 3–4"]
   for i, fortnight in Fortnight.all {
     watch.choose(:during(fortnight))
     expect chosen(watch) == [names[i]] and figures(watch) == ["+1%", "18"]
@@ -99,10 +99,10 @@ test "a fortnight's zones come into force with the usual news, and that isn't a 
   wait(1s)
   expect figures(watch) == ["−1%", "19 +1"]
   expect watch.tab.has_text(css(".toasts"), "Meridian adds a ship.")
-  expect watch.tab.texts(css(".today")) == ["Spring 5–6"]
+  expect watch.tab.texts(css(".dates.today")) == ["Spring 5–6"]
 
   wait(12s)
-  expect figures(watch) == ["+1%", "18"] and watch.tab.texts(css(".today")) == ["Summer 1–2"]
+  expect figures(watch) == ["+1%", "18"] and watch.tab.texts(css(".dates.today")) == ["Summer 1–2"]
   watch.choose(:all_year)
   watch.tab.click("Undo")
   expect chosen(watch) == ["Spring 5–6"] and zoned(watch) == [] and watch.tab.is_disabled("Undo")
@@ -193,5 +193,18 @@ test "on a phone, either way up, all of the calendar and the figures show withou
 
     box = watch.tab.bounding_box(css(".figures"))
     expect box.y + box.height <= F64(height) and not watch.tab.overflows_horizontally(css("aside"))
+  }
+}
+
+test "the key and the help explain the calendar" {
+  set_time_limit(4m)
+  tab = opened().tab
+  for words in ["planned and not in force", "Where a herd is expected", "Today's fortnight"] {
+    expect tab.has_text(css(".legend"), words)
+  }
+
+  tab.press("?")
+  for words in ["the lowest limit wins", "The estimate", "Go on in the calendar"] {
+    expect tab.has_text(css("dialog"), words)
   }
 }

@@ -3,10 +3,11 @@
 import gpu
 import graphics as g
 import shading {
-  Quad, Rgb, Rgba, Vec2, abs, direction, floor, fract, rgba, saturate, smoothstep, srgb,
+  Quad, Rgb, Rgba, Vec2, abs, direction, floor, fract, rgba, saturate, sin, smoothstep, srgb,
   transparent,
 }
 import ../rules/chart { cell_count, cell_miles, columns, rows }
+import ../rules/fortnight { Fortnight }
 import ../sea/marks { Stroke }
 import ../sea/world { World }
 import ./lens { Lens, chart_size }
@@ -38,6 +39,20 @@ pub fn blur(edit frame: g.Frame, world: World, stroke: Stroke?, seconds: F32) ->
     pass.fill_with_alpha(:replace, pixel => {
       pixel.sample(before, pixel.uv).mix(spline(cells, pixel.uv), saturate(seconds * 11))
     })
+  })
+}
+
+// The chosen fortnight's zones, unless they're in force. Red is 10 knots, and green is 14.
+pub fn blur_planned(edit frame: g.Frame, world: World, chosen: Fortnight?) -> g.Texture? {
+  fortnight = try chosen
+  if fortnight == Fortnight.at(world.shipping.now) { return none }
+  cells = gpu.Buffer.of(world.marks.zones.layer(:during(fortnight)).value.map(limit => {
+    rgba(level(limit == :slow), level(limit == :gentle), 0, 0).to_bytes()
+  }))
+
+  (width, height) = (columns * texels_per_cell, rows * texels_per_cell)
+  frame.render_to_texture(width, height, transparent, (edit pass) => {
+    pass.fill_with_alpha(:replace, pixel => spline(cells, pixel.uv))
   })
 }
 
@@ -91,6 +106,28 @@ fn zone(distance: F32, hatching: F32, lens: Lens) -> F32 {
   outline = lens.cover(abs(distance) - min(lens.scale * 0.6, 5))
   outline * 0.6
     + lens.cover(distance) * (0.03 + hatching * 0.085 + saturate(1 + distance / 22) * 0.05)
+}
+
+// A zone that isn't in force has a broken edge, and no wash or hatching. It's strewn with crosses
+// for 10 knots, or dashes for 14, which can be seen over the zones that are in force.
+pub fn planned_ink(blurred: g.Texture, at: Vec2, lens: Lens) -> Rgba {
+  cell = blurred.sample(at / chart_size)
+  pixel = at / lens.scale
+  from_mark = ((pixel / 12).map(fract) - 0.5).abs() * 12
+  dash = smoothstep(0.5, -0.5, max(from_mark.x - 2.5, from_mark.y - 0.6))
+  upright = smoothstep(0.5, -0.5, max(from_mark.y - 2.5, from_mark.x - 0.6))
+
+  // A checkerboard breaks the edge. It's turned, so that it doesn't line up with the cells.
+  checks = pixel.rotate(direction(0.4)) * 0.55
+  unbroken = smoothstep(-0.1, 0.1, sin(checks.x) * sin(checks.y))
+  slow = planned_zone(edge(cell.r), max(dash, upright), unbroken, lens)
+  gentle = planned_zone(edge(cell.g), dash, unbroken, lens)
+  (if slow > gentle { slow_green } else { gentle_green }).with_alpha(max(slow, gentle))
+}
+
+fn planned_zone(distance: F32, mark: F32, unbroken: F32, lens: Lens) -> F32 {
+  outline = lens.cover(abs(distance) - min(lens.scale, 9))
+  max(outline * unbroken * 0.9, lens.cover(distance) * mark * 0.55)
 }
 
 pub data Brush { at: Vec2, radius: F32 }

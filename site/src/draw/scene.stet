@@ -45,12 +45,21 @@ pub fn Scene.draw(
   var frame = g.Frame.new(canvas)
   @terrain.follow(frame.width, frame.height, view.lens)
   blurred = overlay.blur(edit frame, world, view.stroke, seconds)
+  planned = overlay.blur_planned(edit frame, world, view.fortnight)
   (ground, lens, time) = (@terrain.texture, view.lens, @time)
   frame.render_to_screen(black, (edit pass) => {
     pass.camera = lens.camera()
     pass.fill(
       pixel => backdrop(pixel.sample(ground, pixel.uv), blurred, pixel.position_2d(), lens, time)
     )
+    if planned is some(zones) {
+      pass.fill_with_alpha(:alpha, pixel => {
+        at = pixel.position_2d()
+        ink = overlay.planned_ink(zones, at, lens)
+        ink.rgb().with_alpha(ink.a * charted(pixel.sample(ground, pixel.uv), at, lens))
+      })
+    }
+
     whales.draw_grounds(edit pass, world.whales, time)
     if view.fortnight is some(fortnight) {
       whales.draw_forecast(edit pass, forecast(fortnight, world.shipping.now), lens)
@@ -68,14 +77,21 @@ pub fn Scene.draw(
   })
 }
 
-// Nothing is shaded on land, and what's beyond the chart is left in shadow.
+// What's beyond the chart is left in shadow.
 fn backdrop(ground: Rgba, blurred: g.Texture, at: Vec2, lens: Lens, time: F32) -> Rgb {
   surface = water.surface(ground, at, time)
+  shaded = surface.mix(overlay.tint(surface, blurred, at, lens), charted(ground, at, lens))
+  shaded * (1 - smoothstep(-120, 420, miles_beyond(at)) * 0.72)
+}
+
+// Nothing is shaded on land, or beyond the chart.
+fn charted(ground: Rgba, at: Vec2, lens: Lens) -> F32 {
+  lens.cover(max(miles_beyond(at), -ground.a))
+}
+
+fn miles_beyond(at: Vec2) -> F32 {
   past_edges = (at - chart_size / 2).abs() - chart_size / 2
-  beyond = max(past_edges.x, past_edges.y)
-  charted =
-    surface.mix(overlay.tint(surface, blurred, at, lens), lens.cover(max(beyond, -ground.a)))
-  charted * (1 - smoothstep(-120, 420, beyond) * 0.72)
+  max(past_edges.x, past_edges.y)
 }
 
 fn drafted_lanes(stroke: Stroke?) -> List<List<Vec2>> {

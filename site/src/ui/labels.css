@@ -25,4 +25,5 @@ span { position: absolute; top: 0; left: 0; translate: -50% -50%; white-space: n
 @media (max-width: 760px) {
   .port { font-size: 8px; letter-spacing: 0; }
   .herd, .forecast { font-size: 10px; }
+  .forecast small { display: none; }
 }
