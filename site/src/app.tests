@@ -468,3 +468,13 @@ test "planned zones are marks on bare water while they're chosen, and are washes
     expect gentle_wash.sum(color => color.r) > bare_gentle.sum(color => color.r) + 20 * 144
   }
 }
+
+test "the arrows choose in the calendar without moving a zoomed view" {
+  set_time_limit(8m)
+  var watch = zoomed_in()
+  before = watch.tab.bounding_box(css(".port", text: "Halfway"))
+  watch.tab.press_in("All year", "right")
+  watch.run_unseen(1)
+  expect watch.tab.attribute("Spring 1–2", "aria-selected") == "true"
+  expect watch.tab.bounding_box(css(".port", text: "Halfway")) == before
+}
