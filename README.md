@@ -2,7 +2,7 @@
 
 Seven shipping services keep weekly schedules across an ocean where four herds of whales migrate. A ship burns far more fuel for a little more speed, so each service spreads its spare hours over its legs, takes a detour when that's cheaper, and adds a ship when its schedule no longer fits. Wakes are colored by speed, and a pink stain lasts wherever fast hulls have met whales.
 
-You're an ocean watcher. Drag to paint a zone of 10 or 14 knots, or to draw a lane, and watch the services answer. Open a service to see its timetable and the routes that it compared. A zone in the wrong place sends ships racing through other whales to make up time, and the herds keep moving. Try to cut the risk by 75% with two more ships at most, both today and on average over three weeks. Volunteers in a plane declare a few zones of their own, unless you stand them down. The wheel or a pinch zooms, and `?` lists the keys, which can do all that a mouse can.
+You're an ocean watcher. Drag to paint a zone of 10 or 14 knots, or to draw a lane, and watch the services answer. Open a service to see its timetable and the routes that it compared. A zone in the wrong place sends ships racing through other whales to make up time, and the herds keep moving, so the calendar lets you plan each fortnight's zones by a forecast. Try to cut the risk by 75% with two more ships at most, both today and on average over three weeks. Volunteers in a plane declare a few zones of their own, unless you stand them down. The wheel or a pinch zooms, and `?` lists the keys, which can do all that a mouse can.
 
     stet run      # serves it at http://127.0.0.1:8080, for a browser that has WebGPU
     stet prove    # proves the claims
@@ -10,13 +10,13 @@ You're an ocean watcher. Drag to paint a zone of 10 or 14 knots, or to draw a la
 
 ## The calendar
 
-The calendar offers "All year", which the page opens on, and twelve fortnights from "Spring 1–2" to "Winter 5–6". It marks today's fortnight, and those that have zones. Choosing changes nothing at sea.
+The calendar offers "All year", which the page opens on, and twelve fortnights from "Spring 1–2" to "Winter 5–6". It marks today's fortnight, and those that have zones. Choosing changes nothing at sea, and `[` and `]` go through the choices.
 
 - **Painting.** A zone goes to the choice that was made when its stroke began. A fortnight's zones are in force from 00:00 on its first Monday for exactly two weeks, every year. Lanes are always for all year.
 - **Overlaps.** Within one choice, a later stroke paints over an earlier one. Between the all-year zones, the fortnight's and the volunteers', the lowest limit wins.
 - **The changeover.** The lines learn of a zone only when it comes into force. One fortnight gives way to the next in a single change, at that very second, and they answer as they do to a stroke. If the limits stay the same, nothing happens.
 - **Taking things away.** With a fortnight chosen, Erase and Clear take only its zones. With "All year" chosen, Erase spares the fortnights, and Clear takes all that you've drawn, in every fortnight too. Undo takes back your last change, even after its fortnight has passed, and returns to the choice that it was made in. A changeover can't be undone.
-- **What's drawn.** The zones in force always are. The chosen fortnight's look different until they're in force.
+- **What's drawn.** The zones in force always are. When the chosen fortnight's aren't in force, they have broken edges, with crosses for 10 knots and dashes for 14.
 - **The forecast.** With a fortnight chosen, each herd has a named outline of where it's expected over that fortnight: this time if it's today's, or else the next time that it comes. In each fortnight of the first two years, a herd's whales spend at least 80% of their time within its outline, which covers at most 5% of the chart.
 - **The estimate.** With a fortnight chosen, the page says what ships and fuel it would take, counting the lanes, the all-year zones and its own, but not the volunteers'. That's exactly what Ships and Fuel will show then, if you change nothing more and the volunteers are stood down.
 
@@ -47,6 +47,13 @@ A ship *hurries* when it sails faster than its timetable's open-water speed for 
 - **A change to the chart cuts short no round trip, and lengthens no ship's cargo work.** A ship at sea goes on from where it is, by the same points. Ships are added only when the fleet grows, and given up only when it shrinks. One that's given up after it has left the first port calls at the rest of its ports, and isn't counted.
 - **Changes that are taken back before any time passes leave no trace,** however many there were. Given the same chart and the same tracks again, every service and ship is just as it was, so no port call is lost or moved.
 
+**Fortnights**
+
+- **Every second is in just one fortnight,** which lasts exactly two weeks and comes round every 24. The time to the next changeover is exact, and so is the start of a fortnight's present or next turn.
+- **Painting or erasing changes only the cells that are covered, and only in its own choice.**
+- **A fortnight's limit at each place is the lower of its own and the all-year one.** So nothing that's painted or erased in a fortnight changes a limit outside its dates, or lifts an all-year limit. Adding the volunteers' zones, and giving the lines the new chart at the changeover, are only tested.
+- **The ships and the tonnes of fuel that are estimated for a chart are just what the services have while they sail by it,** given the same tracks, whatever has happened in between. That the estimate is made for the right chart and tracks, and rounded as the Fuel figure is, is only tested.
+
 **The aim**
 
 - **It's met just when the risk is cut by 75% or more, there are two extra ships at most today, and they average two at most over the days that are passed in.** When only the average fails, it's given rounded up to a tenth. Keeping the daily record is only tested.
@@ -56,6 +63,8 @@ It's checked on each call, and not proved, that the proposals have the right num
 ## What's only tested
 
 - That strokes become the right cells of the chart, and that Undo brings back the same chart and tracks.
+- That at every moment the lines' chart has the lowest of the limits in force, through strokes, Clears, Undos and changeovers. That's compared with a plain model. Also that the ships are the same however the clock's steps fall, and that a changeover which alters no limit alters nothing.
+- The forecast's 80% and 5%, for two years at three sizes of the clock's step.
 - That the best division of the spare hours would save less than 1% of the fuel. That's tried on trips of two, three and four legs, and on the seven services under random zones.
 - That the proposed tracks are good ones, that they go from berth to berth and keep off the land, and that each line's own weeks, loads and stays reach the rules.
 - That a ship moves evenly along each stretch.
@@ -68,7 +77,7 @@ It's checked on each call, and not proved, that the proposals have the right num
 
 ## Where the brief was silent
 
-- A lane earns a rebate, and nothing forces a ship into one. The rebate has no cap, since it's what draws a ship to a lane, so a route's cost can be below zero. A stroke of under 150 miles makes no lane. The eraser takes all of a lane whose middle line it touches, and Clear takes the opening's lane too.
+- A lane earns a rebate, and nothing forces a ship into one. The rebate has no cap, since it's what draws a ship to a lane, so a route's cost can be below zero. A stroke of under 150 miles makes no lane. The eraser takes all of a lane whose middle line it touches, and Clear takes the opening's lane too. Both need "All year" to be chosen.
 - Each leg has up to three tracks: direct, round the zones, and by the lanes. One that would touch the land is left out. A service compares every mix of them.
 - A service adds a ship only when it has to, even if that would save fuel, and gives one up as soon as it can. That's the last one that's waiting in the first port, if the others will be back in time for every sailing without it, or else the one that sailed last. An added ship begins in the first port. One that's given up on its way round is still seen until it's back there, so for a while there can be more hulls than weeks.
 - A zone takes effect when the stroke ends. A ship at sea keeps its course and changes only its speeds. One that's more than two days late for its next round trip waits for the following week's. One that's up to two days late, on a timetable with no time to spare, stays that late until the chart changes, since a service doesn't add a ship or skip a sailing to catch up.
@@ -78,16 +87,18 @@ It's checked on each call, and not proved, that the proposals have the right num
 - The figures compare the sea with an unseen copy that has no zones or lanes. The risk is that of the last three weeks, which are today so far and the twenty days before it.
 - When the window changes size, a zoomed view keeps its miles to the pixel and its middle, within the limits of zooming and dragging. A view of the whole ocean stays whole.
 - A reload starts afresh, without the zones and lanes that were drawn.
+- An outline takes in all that's within 200 miles of where the herd's ground will go, land included. Where a herd's name would run into its outline's, only the outline's is shown.
+- A lane that's drawn with a fortnight chosen is for all year, but undoing it returns to that fortnight.
 - The year has 24 weeks, and takes about ten minutes.
-- The volunteers keep up to two zones, for three weeks each. The eraser removes them, and Undo brings one back unless it has lapsed or been replaced, or they've been stood down.
+- The volunteers keep up to two zones, for three weeks each. With "All year" chosen the eraser removes them, and Undo brings one back unless it has lapsed or been replaced, or they've been stood down.
 
 ## The code
 
 It's all in site/src, where app.stet is the page.
 
-- **rules/** is in whole numbers, and has all of the claims. Read it from chart.stet up to shipping.stet. aim.stet stands alone.
+- **rules/** is in whole numbers, and has all of the claims. Read it from chart.stet up to shipping.stet. aim.stet stands alone, and fortnight.stet and zones.stet have the calendar.
 - **sea/** is the rest of the world, which world.stet moves on. Its navigator only proposes tracks, and the rules measure them and decide.
 - **draw/** has the shaders, and scene.stet puts them in order. There are no images.
 - **ui/** has the page's state, its tools and its panel.
 
-The page uses Stet's look, icons, data_table, dialog, toasts, tooltips, shortcuts, gestures, undo and zoomable's buttons. It leaves Zoomable itself, which scales markup, since the chart has to be drawn again for each view and a drag has to paint. It leaves panes too, since the panel needs only one width.
+The page uses Stet's look, icons, data_table, dialog, tabs, toasts, tooltips, shortcuts, gestures, undo and zoomable's buttons. It leaves Zoomable itself, which scales markup, since the chart has to be drawn again for each view and a drag has to paint. It leaves panes too, since the panel needs only one width.
