@@ -2,11 +2,24 @@
 
 Seven shipping services keep weekly schedules across an ocean where four herds of whales migrate. A ship burns far more fuel for a little more speed, so each service spreads its spare hours over its legs, takes a detour when that's cheaper, and adds a ship when its schedule no longer fits. Wakes are colored by speed, and a pink stain lasts wherever fast hulls have met whales.
 
-You're an ocean watcher. Drag to paint a zone of 10 or 14 knots, or to draw a lane, and watch the services answer. Open a service to see its timetable and the routes that it compared. A zone in the wrong place sends ships racing through other whales to make up time, and the herds keep moving, so the calendar lets you plan each fortnight's zones by a forecast. Try to cut the risk by 75% with two more ships at most, both today and on average over three weeks. Volunteers in a plane declare a few zones of their own, unless you stand them down. The wheel or a pinch zooms, and `?` lists the keys, which can do all that a mouse can.
+You're an ocean watcher. Drag to paint a zone of 10 or 14 knots, or to draw a lane, and watch the services answer. Open a service to see its timetable and the routes that it compared, or to choose how many ships it runs. A zone in the wrong place sends ships racing through other whales to make up time, and the herds keep moving, so the calendar lets you plan each fortnight's zones by a forecast. Try to cut the risk by 75% with two more ships at most, both today and on average over three weeks. Volunteers in a plane declare a few zones of their own, unless you stand them down. The wheel or a pinch zooms, and `?` lists the keys, which can do all that a mouse can.
 
     stet run      # serves it at http://127.0.0.1:8080, for a browser that has WebGPU
     stet prove    # proves the claims
     stet test     # runs the tests, some of them in Chromium
+
+## A question for the owner
+
+- **What should a service do when the number that you chose is too few for your zones?** The ticket says that it runs that many, but the brief says that no ship exceeds a limit, that a route meets its port times, and that there's a ship for each week. With Meridian on 2 and a 10 knot band across the sea, those can't all hold. The brief's rules are kept, so Meridian runs 3 for as long as it has to, and says why.
+
+## Choosing ships
+
+An open service offers "Auto", and each number from its usual one up to three more. Every service starts on "Auto", and the list marks those that aren't on it.
+
+- **The number.** On "Auto" a service runs its usual ships, and given a number it runs that many, in every fortnight, until you choose again. Either way, while no route fits in that many weeks, it runs the fewest ships with which one does.
+- **The change.** A choice takes effect at once, even while paused. The service plans again, and adds or gives up ships as it does after a stroke, with the usual news. The other services aren't affected.
+- **The figures.** The ships count in Ships, in the aim and in each fortnight's estimate. The unseen sea keeps the usual numbers.
+- **Taking it back.** Undo takes back a choice of ships in order with your other changes. Choosing what's already chosen isn't a change, but going from "Auto" to the usual number is. Erase and Clear leave the numbers alone, and a reload puts every service back on "Auto".
 
 ## The calendar
 
@@ -79,7 +92,7 @@ It's checked on each call, and not proved, that the proposals have the right num
 
 - A lane earns a rebate, and nothing forces a ship into one. The rebate has no cap, since it's what draws a ship to a lane, so a route's cost can be below zero. A stroke of under 150 miles makes no lane. The eraser takes all of a lane whose middle line it touches, and Clear takes the opening's lane too. Both need "All year" to be chosen.
 - Each leg has up to three tracks: direct, round the zones, and by the lanes. One that would touch the land is left out. A service compares every mix of them.
-- A service adds a ship only when it has to, even if that would save fuel, and gives one up as soon as it can. That's the last one that's waiting in the first port, if the others will be back in time for every sailing without it, or else the one that sailed last. An added ship begins in the first port. One that's given up on its way round is still seen until it's back there, so for a while there can be more hulls than weeks.
+- Beyond those that you've chosen, a service adds a ship only when it has to, even if that would save fuel, and gives one up as soon as it can. That's the last one that's waiting in the first port, if the others will be back in time for every sailing without it, or else the one that sailed last. An added ship begins in the first port. One that's given up on its way round is still seen until it's back there, so for a while there can be more hulls than weeks.
 - A zone takes effect when the stroke ends. A ship at sea keeps its course and changes only its speeds. One that's more than two days late for its next round trip waits for the following week's. One that's up to two days late, on a timetable with no time to spare, stays that late until the chart changes, since a service doesn't add a ship or skip a sailing to catch up.
 - A ship that has lost its turn is needed for the first sailing that it could make, and that no other ship would take on time or as soon as it could. So it doesn't race another ship for a sailing. If one of two such ships has to hurry, it's the one that sailed first.
 - Changes with no time between them, as when the clock is paused, count as one change, to the last chart.
@@ -88,7 +101,7 @@ It's checked on each call, and not proved, that the proposals have the right num
 - When the window changes size, a zoomed view keeps its miles to the pixel and its middle, within the limits of zooming and dragging. A view of the whole ocean stays whole.
 - A reload starts afresh, without the zones and lanes that were drawn.
 - An outline takes in all that's within 200 miles of where the herd's ground will go, land included. Where a herd's name would run into its outline's, only the outline's is shown.
-- A lane that's drawn with a fortnight chosen is for all year, but undoing it returns to that fortnight.
+- A lane that's drawn or a number of ships that's picked with a fortnight chosen is for all year, but undoing it returns to that fortnight.
 - The year has 24 weeks, and takes about ten minutes.
 - The volunteers keep up to two zones, for three weeks each. With "All year" chosen the eraser removes them, and Undo brings one back unless it has lapsed or been replaced, or they've been stood down.
 
