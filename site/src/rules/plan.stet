@@ -6,11 +6,11 @@ fn price(route: Route, weeks: Weeks) -> Int? {
   Timetable.of(route, weeks).map(timetable => timetable.cost())
 }
 
-// `usual_weeks` is how long the service likes a round trip to take, and it never takes less.
+// `wanted_weeks` is how long a round trip is meant to take, and it never takes less.
 // `prices` has an entry for each route.
 pub type Plan {
   pub readonly routes: List<Route>,
-  pub readonly usual_weeks: Weeks,
+  pub readonly wanted_weeks: Weeks,
   pub readonly prices: List<Int?>,
   pub readonly chosen: Size,
   pub readonly timetable: Timetable,
@@ -23,15 +23,15 @@ pub type Plan {
     if Timetable.of(route, @timetable.weeks) is some(other) { @timetable.cost() <= other.cost() }
   }
   // A week, and so a ship, is added only if no route would fit without it.
-  claim @timetable.weeks >= @usual_weeks
-  claim @timetable.weeks == @usual_weeks
+  claim @timetable.weeks >= @wanted_weeks
+  claim @timetable.weeks == @wanted_weeks
     or every route in @routes { not fits(route, @timetable.weeks - 1) }
 
-pub fn Plan.choose(routes: List<Route>, usual_weeks: Weeks) -> Plan {
+pub fn Plan.choose(routes: List<Route>, wanted_weeks: Weeks) -> Plan {
   require routes.size >= 1
-  claim result.routes == routes and result.usual_weeks == usual_weeks
+  claim result.routes == routes and result.wanted_weeks == wanted_weeks
 
-  weeks = weeks_needed(routes, usual_weeks)
+  weeks = weeks_needed(routes, wanted_weeks)
   prices = routes.map(route => price(route, weeks))
 
   // These two steps show that neither panic can happen.
@@ -41,14 +41,14 @@ pub fn Plan.choose(routes: List<Route>, usual_weeks: Weeks) -> Plan {
   // The route that has the least price has a price.
   prove fits(routes[chosen], weeks)
   timetable = Timetable.of(routes[chosen], weeks) else panic("a route with a price fits")
-  Plan { routes, usual_weeks, prices, chosen, timetable }
+  Plan { routes, wanted_weeks, prices, chosen, timetable }
 }
 
-fn weeks_needed(routes: [Route], usual_weeks: Weeks) -> Weeks {
-  claim result >= usual_weeks and any route in routes { fits(route, result) }
-  claim result == usual_weeks or every route in routes { not fits(route, result - 1) }
+fn weeks_needed(routes: [Route], wanted_weeks: Weeks) -> Weeks {
+  claim result >= wanted_weeks and any route in routes { fits(route, result) }
+  claim result == wanted_weeks or every route in routes { not fits(route, result - 1) }
 
-  var weeks = usual_weeks
+  var weeks = wanted_weeks
   while not routes.any(route => fits(route, weeks)) { weeks += 1 }
   weeks
 }

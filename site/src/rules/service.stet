@@ -25,7 +25,7 @@ pub type Service {
   // There's one ship for each week.
   claim @fleet.size == @plan.timetable.weeks
   // The plan depends only on the routes that are compared, and not on what came before.
-  claim identical(@plan, Plan.choose(@plan.routes, @plan.usual_weeks))
+  claim identical(@plan, Plan.choose(@plan.routes, @plan.wanted_weeks))
   claim @sailings.none_skipped(@fleet)
   // No two ships hold the same sailing.
   claim none_shared(@fleet)
@@ -66,13 +66,13 @@ pub spec fn Service.is_as_of(self, now: Time) -> Bool {
 // Its ships begin in the first port, and leave a week apart.
 pub fn Service.new(
   passages: [Passage],
-  usual_weeks: Weeks,
+  wanted_weeks: Weeks,
   first_sailing: Time,
   chart: Chart,
 ) -> Service {
   require passages.size >= 1
   claim result.heeds(chart)
-  claim result.plan.routes == routes(passages, chart) and result.plan.usual_weeks == usual_weeks
+  claim result.plan.routes == routes(passages, chart) and result.plan.wanted_weeks == wanted_weeks
   claim result.first_sailing() == first_sailing and result.leaving.is_empty()
   claim every i, ship in result.fleet {
     ship.sailing == first_sailing + i * week
@@ -82,7 +82,7 @@ pub fn Service.new(
 
   claim every now: Time { result.is_as_of(now) and result.keeps_time(now) }
 
-  plan = Plan.choose(routes(passages, chart), usual_weeks)
+  plan = Plan.choose(routes(passages, chart), wanted_weeks)
   weeks = plan.timetable.weeks
   fleet = List.filled_by(weeks, id => Ship(id, first_sailing + id * week, 0, 0, plan.timetable))
   prove every sailing: Time {
@@ -125,16 +125,22 @@ pub spec fn Service.has_replanned_from(self, before: Service, now: Time) -> Bool
     and @gives_up_only_as_needed(before, now)
 }
 
-// Plans again for a new chart, and adds or gives up ships to match.
-pub fn Service.replan(edit self, passages: [Passage], chart: Chart, now: Time) {
+// Plans again for a new chart or number of weeks, and adds or gives up ships to match.
+pub fn Service.replan(
+  edit self,
+  passages: [Passage],
+  wanted_weeks: Weeks,
+  chart: Chart,
+  now: Time,
+) {
   require passages.size == @plan.timetable.route.size
   proved require @is_as_of(now) and @keeps_time(now)
   claim @has_replanned_from(old self, now)
   claim @heeds(chart) and @is_as_of(now) and @keeps_time(now)
-  claim @plan.routes == routes(passages, chart) and @plan.usual_weeks == old @plan.usual_weeks
+  claim @plan.routes == routes(passages, chart) and @plan.wanted_weeks == wanted_weeks
 
   prove none_overdue(@fleet, now)
-  plan = Plan.choose(routes(passages, chart), @plan.usual_weeks)
+  plan = Plan.choose(routes(passages, chart), wanted_weeks)
   timetable = plan.timetable
 
   // Spare ships in the first port are the first to go, and then those that sailed last.

@@ -23,6 +23,6 @@ test "however its ships are bunched, none hurries for nothing, and no sailing su
     service.fleet[i] = Ship(i, i * week, delay.leg, ready, service.plan.timetable)
   }
 
-  service.replan(passages, Chart.blank(), now)
+  service.replan(passages, 3, Chart.blank(), now)
   expect_no_needless_haste(service, now)
 }

@@ -1,6 +1,7 @@
 // All of the services, and the chart that they sail by. Other modules can change the chart only by
 // `rechart`, so no ship is ever left with a plan that was made for an older one.
 import ./chart { Chart, fastest_pace }
+import ./fleet_size { FleetSize }
 import ./passage { Passage, routes }
 import ./plan { Plan }
 import ./service { Service }
@@ -10,24 +11,23 @@ import ./voyage { Time, heeding_is_enough }
 // The chart and the services as they were when time last passed.
 data Settled { chart: Chart, services: List<Service> }
 
-// `settled` is kept from the first change to the chart until time passes again.
+// `sizes` has an entry for each service. `settled` is kept from the first change to the chart or to
+// a size until time passes again.
 pub type Shipping {
   pub readonly chart: Chart,
   pub readonly now: Time,
   pub readonly services: List<Service>,
+  pub readonly sizes: List<FleetSize>,
   settled: Settled? = none,
 }
+  claim @sizes.size == @services.size
+  claim every i, service in @services { service.plan.wanted_weeks == @sizes[i].wanted() }
   claim every service in @services { service.heeds(@chart) }
   claim every service in @services { service.is_as_of(@now) and service.sails_in_turn(@now) }
   claim every service in @services { service.keeps_time(@now) }
   claim if @settled is some(settled) {
     settled.services.size == @services.size and every service in settled.services {
       service.heeds(settled.chart) and service.is_as_of(@now) and service.keeps_time(@now)
-    }
-  }
-  claim if @settled is some(settled) {
-    every i, service in @services {
-      service.plan.usual_weeks == settled.services[i].plan.usual_weeks
     }
   }
 
@@ -97,7 +97,9 @@ pub proof fn ships_out_of_turn_hurry_only_if_needed(
   rest_fits(timetable, ship.sailing, ship.leg)
 }
 
-pub fn Shipping.new(chart: Chart) -> Shipping { Shipping { chart, now: 0, services: [] } }
+pub fn Shipping.new(chart: Chart) -> Shipping {
+  Shipping { chart, now: 0, services: [], sizes: [] }
+}
 
 // A ship that has been given up isn't counted.
 pub fn Shipping.ship_count(self) -> Int { @services.sum(service => service.fleet.size) }
@@ -124,13 +126,13 @@ pub fn Shipping.needs_on(self, chart: Chart, proposals: [List<Passage>]) -> Need
   require proposals.size == @services.size
 
   Needs.of(List.filled_by(@services.size, i => {
-    Plan.choose(routes(proposals[i], chart), @services[i].plan.usual_weeks)
+    Plan.choose(routes(proposals[i], chart), @sizes[i].wanted())
   }))
 }
 
 // This is never called. An estimate for a chart is just what the services need for as long as they
-// sail by it, whatever has happened in between. No change or passing of time alters their usual
-// weeks, which is all that `today` and `later` have to share.
+// sail by it, whatever has happened in between. Only a choice of ships alters their sizes,
+// which are all that `today` and `later` have to share.
 pub fn an_estimate_comes_true(
   today: Shipping,
   later: Shipping,
@@ -138,11 +140,7 @@ pub fn an_estimate_comes_true(
   proposals: [List<Passage>],
   seconds: Size,
 ) -> ProofOnly<Bool> {
-  require later.services.size == today.services.size
-  require every i, service in later.services {
-    service.plan.usual_weeks == today.services[i].plan.usual_weeks
-  }
-
+  require later.sizes == today.sizes
   claim result
 
   estimate = today.needs_on(chart, proposals)
@@ -161,12 +159,14 @@ pub fn Shipping.add_service(
 ) {
   require passages.size >= 1
   claim @chart == old @chart and @now == old @now
+  claim @sizes == old @sizes + [FleetSize(usual_weeks)]
   claim identical(
     @services,
     old @services + [Service(passages, usual_weeks, first_sailing, @chart)],
   )
 
   @services.push(Service(passages, usual_weeks, first_sailing, @chart))
+  @sizes.push(FleetSize(usual_weeks))
   @settled = none
 }
 
@@ -176,63 +176,92 @@ pub fn Shipping.rechart(edit self, chart: Chart, proposals: [List<Passage>]) {
   require proposals.size == @services.size
   claim @chart == chart and @services.size == old @services.size
   claim every i, service in @services { service.plan.routes == routes(proposals[i], chart) }
-  claim every i, service in @services {
-    service.plan.usual_weeks == (old @services)[i].plan.usual_weeks
-  }
-
+  claim identical(@sizes, old @sizes)
   claim every i, service in @services {
     before = (old self).last_settled().services[i]
     identical(service, before) or service.has_replanned_from(before, @now)
   }
 
   claim @now == old @now and identical(@settled, some((old self).last_settled()))
-  claim identical(@services, (old self).last_settled().answer(chart, proposals, @now))
+  claim identical(@services, (old self).last_settled().answer(chart, proposals, @sizes, @now))
 
   settled = @last_settled()
-  @services = settled.answer(chart, proposals, @now)
+  @services = settled.answer(chart, proposals, @sizes, @now)
   (@chart, @settled) = (chart, settled)
+}
+
+// `ships` is none for "Auto". The service answers as it does to a new chart, and no other does.
+pub fn Shipping.choose_ships(edit self, place: Size, ships: Weeks?, passages: [Passage]) {
+  require place < @services.size
+  claim @chart == old @chart and @now == old @now and @services.size == old @services.size
+  claim @sizes[place].chosen == ships and @sizes[place].usual == (old @sizes)[place].usual
+  claim @services[place].plan.routes == routes(passages, @chart)
+  claim every i, service in @services {
+    i == place or (identical(service, (old @services)[i]) and @sizes[i] == (old @sizes)[i])
+  }
+
+  spec before = (old self).last_settled().services[place]
+  claim identical(@services[place], before) or @services[place].has_replanned_from(before, @now)
+
+  settled = @last_settled()
+  @sizes[place].choose(ships)
+  @services[place] = settled.answer_by(place, @chart, passages, @sizes[place].wanted(), @now)
+  @settled = settled
 }
 
 fn Shipping.last_settled(self) -> Settled {
   @settled else Settled { chart: @chart, services: @services }
 }
 
-fn Settled.answer(self, chart: Chart, proposals: [List<Passage>], now: Time) -> List<Service> {
-  proved require proposals.size == @services.size
+fn Settled.answer(
+  self,
+  chart: Chart,
+  proposals: [List<Passage>],
+  sizes: [FleetSize],
+  now: Time,
+) -> List<Service> {
+  proved require proposals.size == @services.size and sizes.size == @services.size
   proved require every service in @services { service.heeds(@chart) and service.is_as_of(now) }
   proved require every service in @services { service.keeps_time(now) }
-  claim every service in result { service.keeps_time(now) }
-  claim result.size == @services.size
-  claim every i, service in result {
-    identical(service, @services[i]) or service.has_replanned_from(@services[i], now)
+
+  List.filled_by(@services.size, i => @answer_by(i, chart, proposals[i], sizes[i].wanted(), now))
+}
+
+fn Settled.answer_by(
+  self,
+  place: Size,
+  chart: Chart,
+  passages: [Passage],
+  wanted_weeks: Weeks,
+  now: Time,
+) -> Service {
+  proved require place < @services.size
+
+  spec before = @services[place]
+
+  proved require before.heeds(@chart) and before.is_as_of(now) and before.keeps_time(now)
+  claim result.heeds(chart) and result.is_as_of(now) and result.keeps_time(now)
+  claim identical(result, before) or result.has_replanned_from(before, now)
+  claim passages.size >= 1 and result.plan.routes == routes(passages, chart)
+  claim result.plan.wanted_weeks == wanted_weeks
+  claim if chart == @chart
+      and result.plan.routes == before.plan.routes
+      and wanted_weeks == before.plan.wanted_weeks {
+    identical(result, before)
   }
 
-  claim every service in result { service.heeds(chart) and service.is_as_of(now) }
-  claim every i, service in result { service.plan.usual_weeks == @services[i].plan.usual_weeks }
-  claim every i, service in result {
-    proposals[i].size >= 1 and service.plan.routes == routes(proposals[i], chart)
-  }
-
-  claim every i, service in result {
-    if chart == @chart and service.plan.routes == @services[i].plan.routes {
-      identical(service, @services[i])
-    }
-  }
-
-  var services = @services
-  for i, edit service in services {
-    invariant every later in i..services.size { identical(services[later], @services[later]) }
-
-    is_unchanged = chart == @chart and service.plan.routes == routes(proposals[i], chart)
-    if not is_unchanged { service.replan(proposals[i], chart, now) }
-  }
-
-  services
+  var service = @services[place]
+  is_unchanged = chart == @chart
+    and service.plan.wanted_weeks == wanted_weeks
+    and service.plan.routes == routes(passages, chart)
+  if not is_unchanged { service.replan(passages, wanted_weeks, chart, now) }
+  service
 }
 
 pub fn Shipping.advance(edit self, seconds: Size) {
   claim @now == old @now + seconds
   claim @chart == old @chart and @services.size == old @services.size
+  claim identical(@sizes, old @sizes)
   claim every i, service in @services { identical(service.plan, (old @services)[i].plan) }
   claim if seconds == 0 {
     identical(self, old self)

@@ -389,3 +389,81 @@ test "no ship hurries for nothing, and easing off loses or delays no sailing" (
   shipping.rechart(last.chart(), [triangle()])
   expect_no_needless_haste(shipping.services[0], shipping.now)
 }
+
+test "a service runs the ships that are chosen, and more only while no route fits" {
+  var shipping = under_way()
+  ships = each(2, 3, 4, 5)
+  shipping.choose_ships(0, ships, shuttle())
+  expect shipping.ship_count() == ships
+  shipping.rechart(banded(0, 50, :slow), [shuttle()])
+  expect shipping.ship_count() == max(ships, 3) and shipping.sizes[0].chosen == ships
+  sail_watching_speeds(edit shipping, 300)
+  shipping.rechart(Chart.blank(), [shuttle()])
+  expect shipping.ship_count() == ships
+  shipping.choose_ships(0, none, shuttle())
+  expect shipping.ship_count() == 2
+}
+
+type Ships = Int where 2 <= it <= 5
+type Deed = paint(Band) | choose(Ships?)
+data Move { deed: Deed, hours: u8 }
+type Moves = List<Move> where it.size <= 8
+
+fn carry_out(edit shipping: Shipping, deed: Deed) {
+  match deed {
+    :paint(band) => shipping.rechart(band.chart(), [triangle()])
+    :choose(ships) => shipping.choose_ships(0, ships.map(it => Weeks(it)), triangle())
+  }
+}
+
+fn after_moves(moves: Moves) -> Shipping {
+  var shipping = after([])
+  for move in moves {
+    carry_out(edit shipping, move.deed)
+    shipping.advance(Int(move.hours) * 2 * hour)
+  }
+
+  shipping
+}
+
+test "whatever ships are chosen, the sailings are made in turn, and soon there's one each week" (
+  moves: Moves,
+) {
+  var shipping = after([]), made = Map<Int, Int>()
+  for move in moves {
+    carry_out(edit shipping, move.deed)
+    for _ in 0..move.hours {
+      expect_sailings_in_turn(shipping, edit made)
+      sail_watching_speeds(edit shipping, 1)
+    }
+  }
+
+  weeks = shipping.ship_count()
+  shipping.advance((2 * weeks + 1) * week - shipping.now % week)
+  expect lateness_ahead(shipping, weeks).all(late => 0 <= late <= 48 * hour)
+}
+
+test "after a choice of ships, none hurries for nothing, and easing off loses no sailing" (
+  moves: Moves,
+  ships: Ships,
+) {
+  var shipping = after_moves(moves)
+  shipping.advance(hour)
+  if ships == shipping.sizes[0].wanted() { return }
+  carry_out(edit shipping, :choose(ships))
+  expect_no_needless_haste(shipping.services[0], shipping.now)
+}
+
+test "choices and zones that are taken back at once, in either order, leave every ship as it was" (
+  moves: Moves,
+  tries: [Deed; 4],
+  is_chart_first: Bool,
+) {
+  untouched = after_moves(moves)
+  var shipping = copy untouched
+  for deed in tries { carry_out(edit shipping, deed) }
+  if is_chart_first { shipping.rechart(untouched.chart, [triangle()]) }
+  shipping.choose_ships(0, untouched.sizes[0].chosen, triangle())
+  if not is_chart_first { shipping.rechart(untouched.chart, [triangle()]) }
+  expect shipping.services == untouched.services and shipping.sizes == untouched.sizes
+}

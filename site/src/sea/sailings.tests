@@ -165,7 +165,8 @@ test "each line's service has its usual weeks, first hour, loads and stays" {
   departures = departures_ahead(world.shipping, 1)
   for i, line in Line.all {
     plan = world.shipping.services[i].plan
-    expect plan.usual_weeks == line.usual_weeks
+    expect plan.wanted_weeks == line.usual_weeks
+      and world.shipping.sizes[i].usual == line.usual_weeks
     expect plan.timetable.route.map(leg => (leg.load, leg.stay))
       == line.calls().map(call => (call.load, line.stay))
     sailings = departures.filter(departure => departure.service == i and departure.leg == 0)
