@@ -130,5 +130,7 @@ test "on any line and any chart, the best division of the hours saves less than 
   for i, passages in Navigator(soundings()).propose(chart) {
     plan = Plan.choose(routes(passages, chart), Line.all[i].usual_weeks)
     expect waste_of(plan.timetable) < 100
+    chosen = Plan.choose(plan.routes, Line.all[i].usual_weeks + 1 + seed % 3)
+    expect waste_of(chosen.timetable) < 100
   }
 }

@@ -4,6 +4,7 @@ import ../rules/chart { Chart }
 import ../rules/course { hour }
 import ../rules/fortnight { Fortnight, until_changeover }
 import ../rules/shipping { Needs, Shipping }
+import ../rules/timetable { Weeks }
 import ../rules/voyage { Time }
 import ../rules/zones { Choice }
 import ./calendar { hours_in, opening, years_at }
@@ -20,7 +21,8 @@ import ./whales { Whale, herds, swim }
 const longest_step = hour
 const watchers_start = 72 * hour
 
-// `unguarded` is the same services on a blank chart. It's never seen, and is only for comparison.
+// `unguarded` is the same services on a blank chart, with their usual ships. It's never seen, and
+// is only for comparison.
 pub type World {
   soundings: List<F32>,
   navigator: Navigator,
@@ -71,9 +73,14 @@ pub fn World.set_marks(edit self, take marks: Marks) {
   @publish_chart()
 }
 
-// What's needed to take a change back: the marks as they were, the choice that it was made in, and
-// any watchers' zones that went.
-pub data Step { marks: Marks, choice: Choice, erased: List<Zone> = [] }
+// What's needed to take a change back: the marks as they were, the choice that it was made in, any
+// watchers' zones that went, and what a line was on before its ships were chosen.
+pub data Step {
+  marks: Marks,
+  choice: Choice,
+  erased: List<Zone> = [],
+  ships: (Line, Weeks?)? = none,
+}
 
 // Returns none if the stroke changed nothing.
 pub fn World.apply(edit self, stroke: Stroke) -> ignorable Step? {
@@ -95,7 +102,26 @@ pub fn World.clear(edit self, choice: Choice) -> ignorable Step? {
   if marks == @marks { none } else { Step { marks, choice } }
 }
 
+// `ships` is none for "Auto". Returns none if that's what was chosen already.
+pub fn World.choose_ships(
+  edit self,
+  line: Line,
+  ships: Weeks?,
+  choice: Choice = :all_year,
+) -> ignorable Step? {
+  before = @shipping.sizes[Int(line)].chosen
+  if ships == before { return none }
+  @set_ships(line, ships)
+  Step { marks: @marks, choice, ships: (line, before) }
+}
+
+fn World.set_ships(edit self, line: Line, ships: Weeks?) {
+  @shipping.choose_ships(Int(line), ships, @navigator.propose(@shipping.chart)[Int(line)])
+  @traffic.follow(@shipping, 0)
+}
+
 pub fn World.take_back(edit self, step: Step) {
+  if step.ships is some((line, ships)) { @set_ships(line, ships) }
   for zone in step.erased { @watchers.restore(zone, @shipping.now) }
   @set_marks(step.marks)
 }

@@ -169,3 +169,12 @@ test "straight after anything that's done to the world, each ship is seen as the
     expect_seen_as_planned(world)
   }
 }
+
+test "straight after ships are chosen, or that's undone, each is seen as the rules have it" {
+  var world = World(), line = each(Line.aurora, Line.petrel)
+  step = world.choose_ships(line, line.usual_weeks + 3) else panic("it's a change")
+  expect_seen_as_planned(world)
+  world.advance(each(0, 30, 900) * hour)
+  world.take_back(step)
+  expect_seen_as_planned(world)
+}
