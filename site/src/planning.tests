@@ -11,7 +11,7 @@ with test_tabs
 
 // The page as it opens, paused, with the volunteers stood down. In this window, the brush's radius
 // is 115 miles.
-fn opened() -> Watch {
+pub fn opened() -> Watch {
   watch = Watch(has_gpu: false)
   watch.tab.click("Pause")
   watch.tab.click("Volunteer watchers paint zones too")
@@ -20,18 +20,18 @@ fn opened() -> Watch {
   watch
 }
 
-fn band(edit watch: Watch, tool: Tool = :slow) {
+pub fn band(edit watch: Watch, tool: Tool = :slow) {
   watch.draw(tool, vec2(1000, 300), vec2(1000, 2400))
 }
 
-fn chosen(watch: Watch) -> List<Text> { watch.tab.texts(css("[aria-selected=true] .dates")) }
+pub fn chosen(watch: Watch) -> List<Text> { watch.tab.texts(css("[aria-selected=true] .dates")) }
 
 fn zoned(watch: Watch) -> List<Text> { watch.tab.texts(css(".dates.zoned")) }
 
-fn estimate(watch: Watch) -> List<Text> { watch.tab.texts(css(".estimate")) }
+pub fn estimate(watch: Watch) -> List<Text> { watch.tab.texts(css(".estimate")) }
 
 // The figures for fuel and ships.
-fn figures(watch: Watch) -> List<Text> {
+pub fn figures(watch: Watch) -> List<Text> {
   wait(300ms)
   watch.tab.texts(css(".figures dd"))[1..]
 }

@@ -41,13 +41,16 @@ pub view Help() {
       "A service compares going straight, going round your zones and following your lanes, where it earns ${rebate_per_lane_mile} a mile. It takes the cheapest route that keeps its port times. If none does, it adds a week and a ship. A ship that's no longer needed finishes its round trip without hurrying, and isn't counted."
     </p>
     <p>
+      "Another ship gives a service another week, so it can slow down. Open a service to choose its ships: “Auto”, or a number from its usual one up to three more. It then runs that many in every fortnight, and more only while your zones leave it no route that keeps its port times. Undo takes a choice back, but Erase and Clear leave it alone."
+    </p>
+    <p>
       "The calendar says when the zones that you paint are in force: all year, or for one fortnight of every year. Where zones overlap, the lowest limit wins, and the lines learn of each only when it comes into force. Until then, the chosen fortnight's zones have broken edges, with crosses for 10 knots and dashes for 14. Lanes are always for all year."
     </p>
     <p>
       "Choose a fortnight to see an outline of where each herd is expected: this time if it's today's, or else the next time that it comes. The estimate under the calendar counts the lanes, the all-year zones and that fortnight's, but not the volunteers'. Erase and Clear then take only that fortnight's zones. With “All year” chosen, Erase spares the fortnights, and Clear takes all that you've drawn. Undo returns to the choice that a change was made in."
     </p>
     <p>
-      "With a keyboard, Tab to the chart. The arrows move it, + and − zoom, and 0 shows it all. Shift with an arrow moves the brush, and Enter puts it down and lifts it again. In the calendar, Left and Right choose."
+      "With a keyboard, Tab to the chart. The arrows move it, + and − zoom, and 0 shows it all. Shift with an arrow moves the brush, and Enter puts it down and lifts it again. In the calendar, Left and Right choose. Enter opens a service, and Tab goes on to its numbers of ships."
     </p>
     <shortcuts.Sheet commands={commands.commands}/>
     <button class="primary" on.click={commands.show_help(false)}>"Back to sea"</button>

@@ -3,6 +3,7 @@ import shading { Rgb, srgb }
 import extra/data_table
 import ../draw/wakes
 import ../rules/timetable { week_hours }
+import ../sea/lines { Line }
 import ./schedule { Schedule }
 import ./session
 
@@ -10,14 +11,16 @@ pub view Services() {
   <ul class="services" aria-label="Services">
     for schedule in session.schedules {
       is_open = session.selected == schedule.line
+      setting = session.sizes[Int(schedule.line)].chosen.map(ships => "set to {ships}")
       <li class.open={is_open}>
         <button
           class="plain service"
           aria-label={schedule.line.label}
+          aria-description={setting}
           aria-expanded={is_open}
           on.click={session.select(if is_open { none } else { schedule.line })}
         >
-          <Heading schedule={schedule}/>
+          <Heading schedule={schedule} setting={setting}/>
           <RoundTrip schedule={schedule}/>
         </button>
         if is_open { <Details schedule={schedule}/> }
@@ -26,7 +29,8 @@ pub view Services() {
   </ul>
 }
 
-view Heading(schedule: Schedule) {
+// `setting` is none for a service that's on "Auto".
+view Heading(schedule: Schedule, setting: Text?) {
   (red, green, blue) = channels(srgb(schedule.line.color))
 
   <span class="heading">
@@ -36,6 +40,7 @@ view Heading(schedule: Schedule) {
     <b>{schedule.line.label}</b>
     if schedule.ways.has(:detour) { <span class="tag">"detour"</span> }
     if schedule.ways.has(:lane) { <span class="tag">"lane"</span> }
+    if setting is some(words) { <span class="tag setting">{words}</span> }
     <span class="fleet" class.grown={schedule.extra_ships > 0}>
       "{schedule.weeks} ships"
       if schedule.extra_ships > 0 { " (+{schedule.extra_ships})" }
@@ -92,6 +97,7 @@ view Details(schedule: Schedule) {
   )
 
   <div class="details">
+    <ShipChooser line={schedule.line}/>
     <data_table.Table table={@legs} label="Legs" class="legs" cards={false}/>
     <data_table.Table table={@routes} label="Routes" class="routes" cards={false}>
       view cell(route, field) {
@@ -104,6 +110,31 @@ view Details(schedule: Schedule) {
         </span>
       }
     </data_table.Table>
+  </div>
+}
+
+view ShipChooser(line: Line) {
+  // The schedules are a moment behind a choice, so this goes by the world itself.
+  live running = session.world.shipping.services[Int(line)].fleet.size
+  size = session.sizes[Int(line)]
+
+  <div class="chooser">
+    <span>"Ships to run"</span>
+    <div class="segmented" role="group" aria-label="Ships for {line.label}">
+      <button aria-pressed={size.chosen is none} on.click={session.choose_ships(line, none)}>
+        "Auto"
+      </button>
+      for ships in size.offers() {
+        <button aria-pressed={size.chosen == ships} on.click={session.choose_ships(line, ships)}>
+          "{ships}"
+        </button>
+      }
+    </div>
+    <p role="status">
+      if size.chosen is some(ships) and @running > ships {
+        "With the zones in force, {ships} ships can't keep the port times, so it runs {@running}."
+      }
+    </p>
   </div>
 }
 

@@ -3,6 +3,7 @@ import extra/undo
 import widgets/toasts
 import ../rules/course { hour }
 import ../rules/fortnight { Fortnight }
+import ../rules/timetable { Weeks }
 import ../rules/zones { Choice }
 import ../sea/lines { Line }
 import ../sea/marks { Stroke }
@@ -35,6 +36,7 @@ pub var estimate: Text? = none
 
 pub live can_undo = @history.can_undo()
 pub live has_watchers = @world.watchers.is_on_duty
+pub live sizes = @world.shipping.sizes
 
 // The world changes on every frame, which is more often than anyone can read about it.
 task keep_figures_fresh {
@@ -94,6 +96,11 @@ pub fn finish(stroke: Stroke) {
 
 pub fn clear() {
   if @world.clear(@choice) is some(step) { record(step) }
+}
+
+// `ships` is none for "Auto".
+pub fn choose_ships(line: Line, ships: Weeks?) {
+  if @world.choose_ships(line, ships, choice: @choice) is some(step) { record(step) }
 }
 
 fn record(step: Step) {

@@ -1,0 +1,161 @@
+// Choosing a service's ships on the page, and what it then says. These need no GPU.
+import shading { vec2 }
+import test_tabs { css, wait }
+import ./app
+import ./planning { band, chosen, estimate, figures, opened }
+import ./sea/lines { Line }
+import ./watching { Watch }
+
+with test_tabs
+
+fn choose(watch: Watch, line: Line, ships: Str) {
+  if watch.tab.attribute(line.label, "aria-expanded") != "true" { watch.tab.click(line.label) }
+  watch.tab.click(ships)
+}
+
+fn pressed(watch: Watch) -> List<Text> { watch.tab.texts(css(".chooser [aria-pressed=true]")) }
+
+// The services that the list marks as not on "Auto".
+fn marked(watch: Watch) -> List<Text> {
+  watch.tab.texts(css(".heading:has(.setting) :is(b, .setting)"))
+}
+
+fn news(watch: Watch) -> List<Text> {
+  wait(300ms)
+  watch.tab.texts(css(".toast"))
+}
+
+fn expect_news(watch: Watch, words: Str) { expect news(watch).any(told => told.starts_with(words)) }
+
+test "a service offers Auto and four numbers, and a choice takes effect while paused, with news" {
+  set_time_limit(4m)
+  watch = opened()
+  wait(7s)
+  watch.tab.click("Petrel")
+  expect watch.tab.texts(css(".chooser button")) == ["Auto", "4", "5", "6", "7"]
+  watch.tab.click("Meridian")
+  expect watch.tab.texts(css(".chooser button")) == ["Auto", "2", "3", "4", "5"]
+  expect pressed(watch) == ["Auto"] and marked(watch) == []
+
+  watch.tab.click("3")
+  expect_news(watch, "Meridian adds a ship.")
+  expect pressed(watch) == ["3"] and figures(watch) == ["−9%", "19 +1"]
+  expect watch.tab.texts(css(".legs td:nth-child(3)")) == ["124", "103", "211"]
+  expect watch.tab.texts(css(".legs td:nth-child(5)")) == ["12.0", "12.4", "12.9"]
+  expect watch.tab.texts(css(".open .fleet")) == ["3 ships (+1)"]
+
+  watch.tab.click("Auto")
+  expect_news(watch, "Meridian gives up a ship.")
+  expect pressed(watch) == ["Auto"] and marked(watch) == [] and figures(watch) == ["+1%", "18"]
+}
+
+test "Undo takes back choices of ships and strokes in order" {
+  set_time_limit(4m)
+  var watch = opened()
+  choose(watch, :meridian, "4")
+  expect figures(watch) == ["−12%", "20 +2"]
+  band(edit watch)
+  expect figures(watch) == ["−4%", "20 +2"]
+  choose(watch, :meridian, "Auto")
+  expect figures(watch) == ["−1%", "19 +1"]
+  for (fuel, ships, on) in [("−4%", "20 +2", "4"), ("−12%", "20 +2", "4"), ("+1%", "18", "Auto")] {
+    watch.tab.click("Undo")
+    expect figures(watch) == [fuel, ships] and pressed(watch) == [on]
+  }
+
+  expect watch.tab.is_disabled("Undo")
+}
+
+test "the estimate follows a choice of ships, and its Undo" {
+  set_time_limit(4m)
+  var watch = opened()
+  watch.choose(:during(:spring_5_6))
+  band(edit watch)
+  choose(watch, :aurora, "3")
+  expect estimate(watch) == ["Spring 5–6 would take 20 ships, with fuel at −10%."]
+  expect figures(watch) == ["−6%", "19 +1"]
+  watch.choose(:all_year)
+  watch.tab.click("Undo")
+  expect chosen(watch) == ["Spring 5–6"]
+  expect estimate(watch) == ["Spring 5–6 would take 19 ships, with fuel at −1%."]
+}
+
+test "Clear leaves the numbers alone, and a reload puts every service back on Auto" {
+  set_time_limit(4m)
+  watch = opened()
+  choose(watch, :aurora, "3")
+  watch.tab.click("Clear")
+  expect figures(watch) == ["−7%", "19 +1"] and marked(watch) == ["Aurora", "set to 3"]
+  watch.tab.reload()
+  expect figures(watch)[1] == "18" and marked(watch) == []
+}
+
+test "the usual number is marked in the list, makes no news, and is one change to undo" {
+  set_time_limit(4m)
+  watch = opened()
+  wait(7s)
+  for _ in 0..2 { choose(watch, :meridian, "2") }
+  watch.tab.click("Meridian")
+  expect news(watch) == [] and figures(watch) == ["+1%", "18"]
+  expect marked(watch) == ["Meridian", "set to 2"]
+  expect watch.tab.attribute("Meridian", "aria-description") == "set to 2"
+  watch.tab.click("Undo")
+  expect marked(watch) == [] and watch.tab.is_disabled("Undo")
+}
+
+test "a service says why it runs more than its number, for just as long as it does" {
+  set_time_limit(4m)
+  var watch = opened()
+  reason = css(".chooser [role=status]")
+  choose(watch, :meridian, "2")
+  band(edit watch)
+  expect figures(watch) == ["−1%", "19 +1"] and pressed(watch) == ["2"]
+  expect watch.tab.texts(reason)
+    == ["With the zones in force, 2 ships can't keep the port times, so it runs 3."]
+  for ships in ["5", "3", "Auto"] {
+    watch.tab.click(ships)
+    expect not watch.tab.has_text(reason, "can't")
+  }
+}
+
+test "with only a keyboard, a service can be opened, and its ships chosen and taken back" {
+  set_time_limit(4m)
+  watch = opened()
+  watch.tab.press_in("Meridian", "enter")
+  for key in ["tab", "tab", "tab", "enter"] { watch.tab.press(key) }
+  expect figures(watch) == ["−9%", "19 +1"] and watch.tab.is_focused("3")
+  for key in ["tab", "space"] { watch.tab.press(key) }
+  expect pressed(watch) == ["4"]
+  watch.tab.press("control+z")
+  expect pressed(watch) == ["3"]
+}
+
+test "on a phone, either way up, each number can be pressed, and the list's marks fit" {
+  set_time_limit(4m)
+  var watch = opened()
+  band(edit watch)
+  watch.draw(:lane, vec2(2000, 1680), vec2(2600, 1600))
+  for (width, height) in [(640, 360), (360, 740), (320, 568)] {
+    watch.tab.resize(width, height)
+    panel = watch.tab.bounding_box(css("aside"))
+    for ships in ["Auto", "5", "4", "2", "3"] {
+      choose(watch, :meridian, ships)
+      box = watch.tab.bounding_box(ships)
+      expect pressed(watch) == [ships] and box.width >= 24 and box.height >= 24
+      expect panel.x <= box.x and box.x + box.width <= F64(width)
+    }
+
+    // It has every tag, and an extra ship.
+    wait(300ms)
+    expect watch.tab.texts(css(".open .tag")) == ["detour", "lane", "set to 3"]
+    expect not watch.tab.overflows_horizontally(css(".open .heading"))
+    expect not watch.tab.overflows_horizontally(css("aside"))
+  }
+}
+
+test "the help explains choosing ships" {
+  set_time_limit(4m)
+  tab = opened().tab
+  tab.press("?")
+  expect tab.has_text(css("dialog"), "Open a service to choose its ships")
+}
