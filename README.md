@@ -40,15 +40,16 @@ These are proved for any chart and any proposed tracks, of calls that return. Th
 **Routes and timetables**
 
 - **A service compares every mix of the tracks that are proposed for its legs,** and nothing else. Each is measured truly: a stretch is less than a mile too long, is slowed only by a zone in the rectangle that it spans, and counts as lane miles just when both of its ends are in a lane.
-- **A service takes the cheapest of its compared routes that meets its port times.** A route meets them if its legs can be sailed within the limits, and its stays made, in the service's number of weeks. Every service chooses again when the chart changes.
+- **A service takes the cheapest of its compared routes that meets its port times.** A route meets them if its legs can be sailed within the limits, and its stays made, in the service's number of weeks. Every service chooses again when the chart changes, and one does when its number of ships does.
 - **A route costs $600 for each tonne of fuel, less $80 for each mile in a lane.** A mile burns 60 kg at 10 knots, which goes up with the load and with the square of the speed that it's sailed at. Hurrying never saves fuel.
 - **Its legs and port stays total a whole number of weeks, with one ship for each week.** Every leg has time to be sailed.
 - **No spare hour would be worth more on another leg,** going by the load times the cube of the speed. How near that comes to the least fuel is only tested.
-- **A service runs more than its usual ships only if no compared route would fit with one fewer,** and its usual number never changes.
+- **A service runs just the ships that you chose, or its usual ones on "Auto", if any compared route fits in that many weeks.** Otherwise it runs the fewest with which one does. A chosen number is from the usual one to three more, and only another choice changes it. The usual number never changes.
+- **Choosing one service's ships leaves every other service just as it was.**
 
 **Ships**
 
-A ship *hurries* when it sails faster than its timetable's open-water speed for that leg. Its *turn* is the sailing that leaves the first port as many weeks after its present one as the service has ships. It has *lost* its turn if, even flat out, it would be more than two days late for it. That's judged afresh whenever the chart changes.
+A ship *hurries* when it sails faster than its timetable's open-water speed for that leg. Its *turn* is the sailing that leaves the first port as many weeks after its present one as the service has ships. It has *lost* its turn if, even flat out, it would be more than two days late for it. That's judged afresh whenever the chart changes. In this part, and under "What's only tested", choosing a different number of ships counts as a change to that service's chart.
 
 - **No ship plans to exceed a slow zone's limit.** At every moment of a ship's voyage, its planned speed is within the limit of the water that it's in. That holds for ships that are at sea when the chart changes, and for those that are leaving service.
 - **Each ship in a fleet goes from leg to leg in order.** When it arrives, it takes just that port's stay, and sets out as soon as it's both ready and due out. However long a step of the clock is, no ship is left on a leg that it has finished.
@@ -58,27 +59,28 @@ A ship *hurries* when it sails faster than its timetable's open-water speed for 
 - **A ship that has lost its turn hurries only if it would otherwise be late for the sailing that it's needed for.** Then it goes flat out, until a port from which the timetable's speed will do. Otherwise it keeps to that speed. Easing off never makes it late for that sailing, or any later if it's late already. Finding that sailing is only tested.
 - **The weekly sailings are taken in order, and no two ships in a fleet hold the same one.** No ship waits in its first port for a later week while a sailing that's still to come, and that it would be ready for, has no ship. None takes a sailing that it would be more than two days late for.
 - **A change to the chart cuts short no round trip, and lengthens no ship's cargo work.** A ship at sea goes on from where it is, by the same points. Ships are added only when the fleet grows, and given up only when it shrinks. One that's given up after it has left the first port calls at the rest of its ports, and isn't counted.
-- **Changes that are taken back before any time passes leave no trace,** however many there were. Given the same chart and the same tracks again, every service and ship is just as it was, so no port call is lost or moved.
+- **Changes that are taken back before any time passes leave no trace,** however many there were. Given the same chart, tracks and numbers of ships again, every service and ship is just as it was, so no port call is lost or moved. Going between "Auto" and the usual number changes no service or ship either. For a choice of ships, that's proved of one service's at a time, and undoing several is only tested.
 
 **Fortnights**
 
 - **Every second is in just one fortnight,** which lasts exactly two weeks and comes round every 24. The time to the next changeover is exact, and so is the start of a fortnight's present or next turn.
 - **Painting or erasing changes only the cells that are covered, and only in its own choice.**
 - **A fortnight's limit at each place is the lower of its own and the all-year one.** So nothing that's painted or erased in a fortnight changes a limit outside its dates, or lifts an all-year limit. Adding the volunteers' zones, and giving the lines the new chart at the changeover, are only tested.
-- **The ships and the tonnes of fuel that are estimated for a chart are just what the services have while they sail by it,** given the same tracks, whatever has happened in between. That the estimate is made for the right chart and tracks, and rounded as the Fuel figure is, is only tested.
+- **The ships and the tonnes of fuel that are estimated for a chart are just what the services have while they sail by it,** given the same tracks and choices of ships, whatever has happened in between. That the estimate is made for the right chart and tracks, and rounded as the Fuel figure is, is only tested.
 
 **The aim**
 
 - **It's met just when the risk is cut by 75% or more, there are two extra ships at most today, and they average two at most over the days that are passed in.** When only the average fails, it's given rounded up to a tenth. Keeping the daily record is only tested.
 
-It's checked on each call, and not proved, that the proposals have the right number of services and legs, and that the larger sums don't overflow.
+It's checked on each call, and not proved, that the proposals have the right number of services and legs, that a chosen number is one of those offered, and that the larger sums don't overflow.
 
 ## What's only tested
 
-- That strokes become the right cells of the chart, and that Undo brings back the same chart and tracks.
+- That strokes become the right cells of the chart, and that Undo brings back the same chart, tracks and choices of ships.
+- That a choice of ships reaches the right service, outlasts strokes, Clears and changeovers, counts in the aim, and leaves the unseen sea alone.
 - That at every moment the lines' chart has the lowest of the limits in force, through strokes, Clears, Undos and changeovers. That's compared with a plain model. Also that the ships are the same however the clock's steps fall, and that a changeover which alters no limit alters nothing.
 - The forecast's 80% and 5%, for two years at three sizes of the clock's step.
-- That the best division of the spare hours would save less than 1% of the fuel. That's tried on trips of two, three and four legs, and on the seven services under random zones.
+- That the best division of the spare hours would save less than 1% of the fuel. That's tried on trips of two, three and four legs, and on the seven services under random zones, with and without ships added.
 - That the proposed tracks are good ones, that they go from berth to berth and keep off the land, and that each line's own weeks, loads and stays reach the rules.
 - That a ship moves evenly along each stretch.
 - That once the chart is left alone, there's soon a sailing in every week, at most two days late. They come back to their exact hours only if the timetable has time to spare.
@@ -95,11 +97,12 @@ It's checked on each call, and not proved, that the proposals have the right num
 - Beyond those that you've chosen, a service adds a ship only when it has to, even if that would save fuel, and gives one up as soon as it can. That's the last one that's waiting in the first port, if the others will be back in time for every sailing without it, or else the one that sailed last. An added ship begins in the first port. One that's given up on its way round is still seen until it's back there, so for a while there can be more hulls than weeks.
 - A zone takes effect when the stroke ends. A ship at sea keeps its course and changes only its speeds. One that's more than two days late for its next round trip waits for the following week's. One that's up to two days late, on a timetable with no time to spare, stays that late until the chart changes, since a service doesn't add a ship or skip a sailing to catch up.
 - A ship that has lost its turn is needed for the first sailing that it could make, and that no other ship would take on time or as soon as it could. So it doesn't race another ship for a sailing. If one of two such ships has to hurry, it's the one that sailed first.
-- Changes with no time between them, as when the clock is paused, count as one change, to the last chart.
+- Changes with no time between them, as when the clock is paused, count as one change, to the last chart and numbers of ships.
 - Ships sail at 8 to 22 knots, and those at 10 or less are counted as no risk. No whale is ever killed.
 - The figures compare the sea with an unseen copy that has no zones or lanes. The risk is that of the last three weeks, which are today so far and the twenty days before it.
 - When the window changes size, a zoomed view keeps its miles to the pixel and its middle, within the limits of zooming and dragging. A view of the whole ocean stays whole.
 - A reload starts afresh, without the zones and lanes that were drawn.
+- A ship that has more time than it needs at 8 knots arrives early, and waits in port until it's due out.
 - An outline takes in all that's within 200 miles of where the herd's ground will go, land included. Where a herd's name would run into its outline's, only the outline's is shown.
 - A lane that's drawn or a number of ships that's picked with a fortnight chosen is for all year, but undoing it returns to that fortnight.
 - The year has 24 weeks, and takes about ten minutes.
@@ -109,9 +112,9 @@ It's checked on each call, and not proved, that the proposals have the right num
 
 It's all in site/src, where app.stet is the page.
 
-- **rules/** is in whole numbers, and has all of the claims. Read it from chart.stet up to shipping.stet. aim.stet stands alone, and fortnight.stet and zones.stet have the calendar.
+- **rules/** is in whole numbers, and has all of the claims. Read it from chart.stet up to shipping.stet. aim.stet stands alone, and fortnight.stet and zones.stet have the calendar. fleet_size.stet has a service's choice of ships.
 - **sea/** is the rest of the world, which world.stet moves on. Its navigator only proposes tracks, and the rules measure them and decide.
 - **draw/** has the shaders, and scene.stet puts them in order. There are no images.
 - **ui/** has the page's state, its tools and its panel.
 
-The page uses Stet's look, icons, data_table, dialog, tabs, toasts, tooltips, shortcuts, gestures, undo and zoomable's buttons. It leaves Zoomable itself, which scales markup, since the chart has to be drawn again for each view and a drag has to paint. It leaves panes too, since the panel needs only one width.
+The page uses Stet's look, icons, data_table, dialog, tabs, toasts, tooltips, shortcuts, gestures, undo and zoomable's buttons. It leaves Zoomable itself, which scales markup, since the chart has to be drawn again for each view and a drag has to paint. It leaves panes too, since the panel needs only one width. A service's ships are the look's segmented buttons, and not tabs or radio buttons, whose arrows would make a change of each number on the way.

@@ -5,7 +5,7 @@ import ./fleet_size { FleetSize }
 import ./passage { Passage, routes }
 import ./plan { Plan }
 import ./service { Service }
-import ./timetable { Weeks, rest_fits }
+import ./timetable { Weeks, fits, rest_fits }
 import ./voyage { Time, heeding_is_enough }
 
 // The chart and the services as they were when time last passed.
@@ -97,6 +97,24 @@ pub proof fn ships_out_of_turn_hurry_only_if_needed(
   rest_fits(timetable, ship.sailing, ship.leg)
 }
 
+// A service runs just the ships that were chosen, or its usual ones on "Auto", if any of its routes
+// fits in that many weeks. If none does, it runs the fewest with which one does.
+pub proof fn services_run_what_was_chosen(shipping: Shipping, place: Size) {
+  require place < shipping.services.size
+
+  spec size = shipping.sizes[place]
+  spec asked = if size.chosen is some(number) { number } else { size.usual }
+  spec ships = shipping.services[place].fleet.size
+  spec compared = shipping.services[place].plan.routes
+
+  claim ships >= asked >= size.usual
+  claim every route in compared {
+    if fits(route, asked) returns has_room { not has_room or ships == asked }
+  }
+
+  claim ships == asked or every route in compared { not fits(route, ships - 1) }
+}
+
 pub fn Shipping.new(chart: Chart) -> Shipping {
   Shipping { chart, now: 0, services: [], sizes: [] }
 }
@@ -151,6 +169,27 @@ pub fn an_estimate_comes_true(
   proof_only(needs == estimate)
 }
 
+// Nor is this, which says the same when ships are chosen while that chart is already in force.
+pub fn an_estimate_counts_a_choice(
+  earlier: Shipping,
+  chart: Chart,
+  proposals: [List<Passage>],
+  place: Size,
+  ships: Weeks?,
+) -> ProofOnly<Bool> {
+  claim result
+
+  var shipping = copy earlier
+  shipping.rechart(chart, proposals)
+  shipping.choose_ships(place, ships, proposals[place])
+  prove every i, service in shipping.services {
+    identical(service.plan, Plan.choose(routes(proposals[i], chart), shipping.sizes[i].wanted()))
+  }
+
+  (estimate, needs) = (shipping.needs_on(chart, proposals), shipping.needs())
+  proof_only(needs == estimate)
+}
+
 pub fn Shipping.add_service(
   edit self,
   passages: [Passage],
@@ -202,6 +241,7 @@ pub fn Shipping.choose_ships(edit self, place: Size, ships: Weeks?, passages: [P
 
   spec before = (old self).last_settled().services[place]
   claim identical(@services[place], before) or @services[place].has_replanned_from(before, @now)
+  claim identical(@settled, some((old self).last_settled()))
 
   settled = @last_settled()
   @sizes[place].choose(ships)
@@ -274,7 +314,7 @@ pub fn Shipping.advance(edit self, seconds: Size) {
   for edit service in @services { service.sail(@now) }
 }
 
-// The next two are never called. Together they say that changes which are taken back before any
+// The rest are never called. Together they say that changes which are taken back before any
 // time passes leave no trace, however many there were. This one is for going back to a chart that
 // was made in the same instant.
 pub fn only_the_last_change_counts(
@@ -311,4 +351,49 @@ pub fn the_same_chart_changes_nothing(
   }
 
   proof_only(is_as_before)
+}
+
+// These two say the same of choices of ships. A change to the chart is answered in the same way
+// whether or not a choice was tried first, even if it was taken back only after another change.
+pub fn a_choice_that_is_taken_back_does_not_count(
+  shipping: Shipping,
+  place: Size,
+  tried: Weeks?,
+  tried_chart: Chart,
+  tried_proposals: [List<Passage>],
+  last: Chart,
+  last_proposals: [List<Passage>],
+) -> ProofOnly<Bool> {
+  claim result
+
+  var direct = copy shipping, roundabout = copy shipping
+  roundabout.choose_ships(place, tried, tried_proposals[place])
+  roundabout.rechart(tried_chart, tried_proposals)
+  roundabout.rechart(last, last_proposals)
+  roundabout.choose_ships(place, shipping.sizes[place].chosen, last_proposals[place])
+  direct.rechart(last, last_proposals)
+  proof_only(identical(roundabout, direct))
+}
+
+// And a choice that asks for the ships that a service has been sailing by changes nothing, whatever
+// was tried first. That covers going from "Auto" to the usual number.
+pub fn the_same_ships_change_nothing(
+  earlier: Shipping,
+  seconds: Size,
+  place: Size,
+  tried: Weeks?,
+  last: Weeks?,
+  passages: [Passage],
+) -> ProofOnly<Bool> {
+  require seconds > 0
+  claim result
+
+  var shipping = copy earlier
+  shipping.advance(seconds)
+  before = copy shipping.services
+  shipping.choose_ships(place, tried, passages)
+  shipping.choose_ships(place, last, passages)
+  spec is_same_question = shipping.sizes[place].wanted() == earlier.sizes[place].wanted()
+    and shipping.services[place].plan.routes == before[place].plan.routes
+  proof_only(not is_same_question or identical(shipping.services, before))
 }
