@@ -138,6 +138,7 @@ pub fn ease_off(edit fleet: List<Ship>, sailings: Sailings, timetable: Timetable
   }
 
   for i in reverse 0..fleet.size {
+    // The prover needs only the second of these. The others show what each turn of the loop keeps.
     invariant fleet.size == old fleet.size
     invariant every waiting in 0..i { identical(fleet[waiting], (old fleet)[waiting]) }
     invariant every judged in i..fleet.size {

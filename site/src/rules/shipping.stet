@@ -353,8 +353,8 @@ pub fn the_same_chart_changes_nothing(
   proof_only(is_as_before)
 }
 
-// These two say the same of choices of ships. A change to the chart is answered in the same way
-// whether or not a choice was tried first, even if it was taken back only after another change.
+// The last three say the same of choices of ships. A change to the chart is answered in the same
+// way whether or not a choice was tried first, even if it was taken back only after another change.
 pub fn a_choice_that_is_taken_back_does_not_count(
   shipping: Shipping,
   place: Size,
@@ -373,6 +373,26 @@ pub fn a_choice_that_is_taken_back_does_not_count(
   roundabout.choose_ships(place, shipping.sizes[place].chosen, last_proposals[place])
   direct.rechart(last, last_proposals)
   proof_only(identical(roundabout, direct))
+}
+
+// It stays as it was answered if a choice is tried and taken back afterward.
+pub fn a_later_choice_can_be_taken_back(
+  earlier: Shipping,
+  chart: Chart,
+  proposals: [List<Passage>],
+  place: Size,
+  tried: Weeks?,
+) -> ProofOnly<Bool> {
+  claim result
+
+  var shipping = copy earlier
+  shipping.rechart(chart, proposals)
+  before = copy shipping
+  shipping.choose_ships(place, tried, proposals[place])
+  shipping.choose_ships(place, before.sizes[place].chosen, proposals[place])
+  prove identical(shipping.sizes[place], before.sizes[place])
+  prove identical(shipping.services[place], before.services[place])
+  proof_only(identical(shipping, before))
 }
 
 // And a choice that asks for the ships that a service has been sailing by changes nothing, whatever
