@@ -375,13 +375,15 @@ pub fn a_choice_that_is_taken_back_does_not_count(
   proof_only(identical(roundabout, direct))
 }
 
-// It stays as it was answered if a choice is tried and taken back afterward.
+// It stays as it was answered if a choice is tried afterward, and then the same ships are asked
+// for again, by number or by "Auto".
 pub fn a_later_choice_can_be_taken_back(
   earlier: Shipping,
   chart: Chart,
   proposals: [List<Passage>],
   place: Size,
   tried: Weeks?,
+  last: Weeks?,
 ) -> ProofOnly<Bool> {
   claim result
 
@@ -389,10 +391,12 @@ pub fn a_later_choice_can_be_taken_back(
   shipping.rechart(chart, proposals)
   before = copy shipping
   shipping.choose_ships(place, tried, proposals[place])
-  shipping.choose_ships(place, before.sizes[place].chosen, proposals[place])
-  prove identical(shipping.sizes[place], before.sizes[place])
-  prove identical(shipping.services[place], before.services[place])
-  proof_only(identical(shipping, before))
+  shipping.choose_ships(place, last, proposals[place])
+  spec asks_the_same = shipping.sizes[place].wanted() == before.sizes[place].wanted()
+  prove if asks_the_same { identical(shipping.services[place], before.services[place]) }
+  spec is_as_before = (not asks_the_same or identical(shipping.services, before.services))
+    and (last != before.sizes[place].chosen or identical(shipping, before))
+  proof_only(is_as_before)
 }
 
 // And a choice that asks for the ships that a service has been sailing by changes nothing, whatever
