@@ -35,15 +35,17 @@ The calendar offers "All year", which the page opens on, and twelve fortnights f
 
 ## The rules, and what's proved
 
-These are proved for any chart and any proposed tracks, of calls that return. The proofs stop at the edge of rules/, so they don't cover the chart, tracks, loads and stays that are passed in, or what's drawn.
+These are proved for any zones and lanes, and any *tracks*, which are the ways that are proposed for each leg of a round trip. The proofs don't cover turning your strokes into the chart, giving each service its loads and stays, or what's drawn, and they don't say that every calculation finishes.
+
+Nor do they cover finding the tracks. So "cheapest" and "fewest ships" are proved only among the routes that a service compares. A better route can be missed, and then a service pays more or adds a ship that it could have done without. REVIEWS.md has cases of both.
 
 **Routes and timetables**
 
-- **A service compares every mix of the tracks that are proposed for its legs,** and nothing else. Each is measured truly: a stretch is less than a mile too long, is slowed only by a zone in the rectangle that it spans, and counts as lane miles just when both of its ends are in a lane.
+- **A service compares every mix of the tracks that are proposed for its legs,** and nothing else. A track is measured in short, straight stretches. Each is counted as less than a mile too long, is slowed only by a zone in the rectangle around it, and is in a lane just when both of its ends are.
 - **A service takes the cheapest of its compared routes that meets its port times.** A route meets them if its legs can be sailed within the limits, and its stays made, in the service's number of weeks. Every service chooses again when the chart changes, and one does when its number of ships does.
 - **A route costs $600 for each tonne of fuel, less $80 for each mile in a lane.** A mile burns 60 kg at 10 knots, which goes up with the load and with the square of the speed that it's sailed at. Hurrying never saves fuel.
 - **Its legs and port stays total a whole number of weeks, with one ship for each week.** Every leg has time to be sailed.
-- **No spare hour would be worth more on another leg,** going by the load times the cube of the speed. How near that comes to the least fuel is only tested.
+- **No spare hour would be worth more on another leg,** where an hour's worth is the leg's load times the cube of its speed. That this comes near to the least fuel is only tested.
 - **A service runs just the ships that you chose, or its usual ones on "Auto", if any compared route fits in that many weeks.** Otherwise it runs the fewest with which one does. A chosen number is from the usual one to three more, and only another choice changes it. The usual number never changes.
 - **Choosing one service's ships leaves every other service just as it was.**
 
@@ -57,20 +59,21 @@ A ship *hurries* when it sails faster than its timetable's open-water speed for 
 - **While the chart stays as it is, a late ship in a fleet that hasn't lost its turn makes up all of each leg's spare time, and never falls further behind.** So on a timetable with no time to spare, it stays exactly as late. This is proved within a round trip, and into the next if that's the ship's turn.
 - **A ship that has been given up never hurries.** If it's late, it sails at the timetable's speed, and still takes its whole stays.
 - **A ship that has lost its turn hurries only if it would otherwise be late for the sailing that it's needed for.** Then it goes flat out, until a port from which the timetable's speed will do. Otherwise it keeps to that speed. Easing off never makes it late for that sailing, or any later if it's late already. Finding that sailing is only tested.
-- **The weekly sailings are taken in order, and no two ships in a fleet hold the same one.** No ship waits in its first port for a later week while a sailing that's still to come, and that it would be ready for, has no ship. None takes a sailing that it would be more than two days late for.
+- **The weekly sailings are taken in order, and no two ships in a fleet hold the same one.** No ship waits in its first port for a later week while a sailing that's still to come, and that it would be ready for, has no ship. None takes a sailing that it would be more than two days late for. It isn't proved that every week has a sailing.
 - **A change to the chart cuts short no round trip, and lengthens no ship's cargo work.** A ship at sea goes on from where it is, by the same points. Ships are added only when the fleet grows, and given up only when it shrinks. One that's given up after it has left the first port calls at the rest of its ports, and isn't counted.
-- **Changes that are taken back before any time passes leave no trace,** however many there were. Given the same chart, tracks and numbers of ships again, every service and ship is just as it was, so no port call is lost or moved. Going between "Auto" and the usual number changes no service or ship either. For a choice of ships, that's proved of one service's at a time, and undoing several is only tested.
+- **Changes that are taken back before any time passes leave no trace.** Given the same chart, tracks and numbers of ships again, every service and ship is just as it was, so no port call is lost or moved. That's proved for any number of changes to the chart, and for one service's ships at a time. Undoing several services' choices is only tested, and so is Undo itself, which keeps your last 100 changes.
+- **Going between "Auto" and the usual number changes no service or ship.**
 
 **Fortnights**
 
 - **Every second is in just one fortnight,** which lasts exactly two weeks and comes round every 24. The time to the next changeover is exact, and so is the start of a fortnight's present or next turn.
-- **Painting or erasing changes only the cells that are covered, and only in its own choice.**
+- **Painting or erasing changes your zones only where the brush covers, and only in the calendar's choice that it's made for.** This isn't about lanes or the volunteers' zones, which the eraser takes whole.
 - **A fortnight's limit at each place is the lower of its own and the all-year one.** So nothing that's painted or erased in a fortnight changes a limit outside its dates, or lifts an all-year limit. Adding the volunteers' zones, and giving the lines the new chart at the changeover, are only tested.
-- **The ships and the tonnes of fuel that are estimated for a chart are just what the services have while they sail by it,** given the same tracks and choices of ships, whatever has happened in between. That the estimate is made for the right chart and tracks, and rounded as the Fuel figure is, is only tested.
+- **An estimate of ships and fuel comes true** whenever the services have the chart, tracks and choices of ships that it was made for, whatever has happened in between. Making it for the right chart and tracks, and rounding it as the Fuel figure is rounded, are only tested.
 
 **The aim**
 
-- **It's met just when the risk is cut by 75% or more, there are two extra ships at most today, and they average two at most over the days that are passed in.** When only the average fails, it's given rounded up to a tenth. Keeping the daily record is only tested.
+- **It's met just when the risk is cut by 75% or more, there are two extra ships at most today, and they average two at most over the last three weeks.** The risk is the panel's figure, to the nearest percent. When only the average fails, it's given rounded up to a tenth. Measuring the risk, and keeping the three weeks' record of ships, are only tested.
 
 It's checked on each call, and not proved, that the proposals have the right number of services and legs, that a chosen number is one of those offered, and that the larger sums don't overflow.
 
@@ -81,7 +84,7 @@ It's checked on each call, and not proved, that the proposals have the right num
 - That at every moment the lines' chart has the lowest of the limits in force, through strokes, Clears, Undos and changeovers. That's compared with a plain model. Also that the ships are the same however the clock's steps fall, and that a changeover which alters no limit alters nothing.
 - The forecast's 80% and 5%, for two years at three sizes of the clock's step.
 - That the best division of the spare hours would save less than 1% of the fuel. That's tried on trips of two, three and four legs, and on the seven services under random zones, with and without ships added.
-- That the proposed tracks are good ones, that they go from berth to berth and keep off the land, and that each line's own weeks, loads and stays reach the rules.
+- That the proposed tracks go from berth to berth and keep off the land, that a sample zone brings a detour and a sample lane is followed, and that each line's own weeks, loads and stays reach the rules. Nothing checks that the best way round a zone or along a lane is proposed.
 - That a ship moves evenly along each stretch.
 - That once the chart is left alone, there's soon a sailing in every week, at most two days late. They come back to their exact hours only if the timetable has time to spare.
 - That while the chart is left alone, easing off never loses or delays a sailing from a first port, and that a ship which hurries out of its turn would otherwise have been late for the sailing that it then takes. Both are compared with a plain model, on the seven services under random zones and on samples whose ships are bunched.
