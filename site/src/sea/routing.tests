@@ -1,13 +1,20 @@
 // What the services make of the navigator's tracks, where a missing one would cost a ship or money.
+import random
 import shading { Vec2, vec2 }
+import ../rules/chart { Chart, Limit }
+import ../rules/passage { routes }
+import ../rules/plan { Plan }
+import ../rules/timetable { least_hours }
 import ../rules/zones { Choice }
 import ../ui/news { Situation }
 import ../ui/schedule { RouteRow, Schedule }
 import ../ui/summary { estimate_for }
 import ./changeovers { run_to }
 import ../rules/course { hour }
+import ./geography { soundings }
 import ./lines { Line }
-import ./marks { Pen, Stroke }
+import ./marks { Marks, Pen, Stroke }
+import ./navigator { Navigator }
 import ./sailings { opened }
 import ./world { World }
 
@@ -52,4 +59,45 @@ test "Clipper and Aurora keep two ships under 14 knot strokes, all year or in a 
   expect estimate_for(:spring_5_6, planned).starts_with("Spring 5–6 would take 18 ships,")
   run_to(edit planned, 336 * hour)
   expect planned.shipping.chart == all_year.shipping.chart and planned.shipping.ship_count() == 18
+}
+
+fn among_the_routes(edit dice: random.Rng) -> Vec2 {
+  vec2(F32(300 + dice.below(2900)), F32(400 + dice.below(1950)))
+}
+
+// Up to five dabs and strokes, each with one of these pens.
+fn scribble(edit marks: Marks, pens: [Pen], edit dice: random.Rng) {
+  for _ in 0..=dice.below(5) {
+    (from, toward) = (among_the_routes(edit dice), among_the_routes(edit dice))
+    var stroke = Stroke(pens[dice.below(pens.size)], from, F32(70 + dice.below(130)))
+    stroke.extend(from.mix(toward, F32(dice.below(4)) / 3))
+    marks.apply(stroke)
+  }
+}
+
+// Each line's plan on "Auto".
+fn plans(navigator: Navigator, chart: Chart) -> List<Plan> {
+  proposals = navigator.propose(chart)
+  Line.all.map(line => Plan.choose(routes(proposals[Int(line)], chart), line.usual_weeks))
+}
+
+fn quickest_hours(plan: Plan) -> Int { plan.routes.map(least_hours).min() else panic("it has one") }
+
+// Few charts bring a service to the brink of another ship, so this looks at the hours as well.
+test "no service needs more hours or ships than it would if every zone were of 10 knots" {
+  set_time_limit(4m)
+  navigator = Navigator(soundings())
+  var dice = random.new(each(0..4))
+  for _ in 0..25 {
+    var marks = Marks()
+    scribble(edit marks, [:lane, :zone(:gentle), :zone(:slow)], edit dice)
+    scribble(edit marks, [:zone(:gentle)], edit dice)
+    chart = marks.to_chart(:spring_3_4)
+    limits = chart.limits.map(limit => if limit == :gentle { Limit.slow } else { limit })
+    strict_plans = plans(navigator, Chart { ..chart, limits })
+    for i, plan in plans(navigator, chart) {
+      expect plan.timetable.weeks <= strict_plans[i].timetable.weeks
+      expect quickest_hours(plan) <= quickest_hours(strict_plans[i])
+    }
+  }
 }
