@@ -11,6 +11,6 @@ test "every mix of the legs' tracks is compared" {
 }
 
 test "four legs of three tracks each make 81 different routes" {
-  found = routes(List.filled(4, passage(Way.all)), Chart.blank())
+  found = routes(List.filled(4, passage([:direct, :detour, :lane])), Chart.blank())
   expect found.size == 81 and Set.of(found.map(route => route.map(leg => leg.way))).size == 81
 }

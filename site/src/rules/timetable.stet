@@ -11,8 +11,15 @@ pub const rebate_per_lane_mile = 80
 
 pub type Weeks = Int where it >= 1
 
-// How a leg's course was found: straight there, around the slow zones, or along the lanes.
-pub type Way = direct | detour | lane
+// How a leg's course was found: straight there, around the slow zones, or along the lanes. A wide
+// one was found as if every zone were of 10 knots.
+pub table Way | label: Str    | is_detour: Bool | is_lane: Bool {
+  direct      | "direct"      | false           | false
+  detour      | "detour"      | true            | false
+  wide_detour | "wide detour" | true            | false
+  lane        | "lane"        | false           | true
+  wide_lane   | "wide lane"   | false           | true
+}
 
 // `load` is a percentage of the usual fuel burn, which is higher for a ship that's deep with cargo.
 // `stay` is the hours in the port at the end of the leg.

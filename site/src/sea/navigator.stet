@@ -1,7 +1,8 @@
 // Proposes tracks for each leg: straight there, around the slow zones, and along the lanes. It only
 // suggests them. The rules measure each one, and decide which to take.
 import shading { Vec2, smoothstep }
-import ../rules/chart { Cell, Chart, Limit, Point, cell_count, columns, rows }
+import ../rules/chart { Cell, Chart, Limit, Point, cell_count, columns, fastest_pace, rows }
+import ../rules/course { Course, hour }
 import ../rules/passage { Passage, Track }
 import ./curves { resampled, smoothed, starboard }
 import ./geography { cell_at, offshore, place_of, point_at }
@@ -36,18 +37,50 @@ pub fn Navigator.new(soundings: [F32]) -> Navigator {
   Navigator { coast_tolls, direct }
 }
 
-// The passages of each line.
+// A chart, and what a mile in each of its cells is worth on a detour and by the lanes.
+data Tolls { chart: Chart, round_zones: List<F32>, by_lanes: List<F32> }
+
+fn Navigator.tolls_on(self, chart: Chart) -> Tolls {
+  round_zones = List.filled_by(cell_count, cell => @coast_tolls[cell] * zone_toll_near(chart, cell))
+  by_lanes = List.filled_by(cell_count, cell => round_zones[cell] * lane_toll_at(chart, cell))
+  Tolls { chart, round_zones, by_lanes }
+}
+
+// The passages of each line. None is slower than it would be if every zone were of 10 knots, so a
+// milder zone never costs a ship.
 pub fn Navigator.propose(self, chart: Chart) -> List<List<Passage>> {
-  zone_tolls = List.filled_by(cell_count, cell => @coast_tolls[cell] * zone_toll_near(chart, cell))
-  lane_tolls = List.filled_by(cell_count, cell => zone_tolls[cell] * lane_toll_at(chart, cell))
+  tolls = @tolls_on(chart)
+  strict_tolls = if chart.limits.has(:gentle) { @tolls_on(at_ten_knots(chart)) } else { none }
   Line.all.map(line => List.filled_by(line.calls().size, leg => {
     direct = @direct[Int(line)][leg]
-    var tracks: List<Track> = [direct]
-    if detour(direct, chart, zone_tolls) is some(track) { tracks.push(track) }
-    if by_lane(direct, chart, lane_tolls) is some(track) { tracks.push(track) }
-    tracks.retain(track => track.way == :direct or @is_afloat(track))
+    var tracks = [direct] + @other_tracks(direct, tolls)
+    strict = strict_tolls.map(it => @other_tracks(direct, it)) else []
+    if wide_if_quicker(strict, tracks, chart) is some(track) { tracks.push(track) }
     Passage { tracks, load: line.calls()[leg].load, stay: line.stay }
   }))
+}
+
+fn Navigator.other_tracks(self, direct: Track, tolls: Tolls) -> List<Track> {
+  [detour(direct, tolls), by_lane(direct, tolls)]
+    .filter_map(track => track)
+    .filter(track => @is_afloat(track))
+}
+
+fn at_ten_knots(chart: Chart) -> Chart {
+  Chart { ..chart, limits: chart.limits.map(limit => if limit == :open { limit } else { :slow }) }
+}
+
+// Only a leg's quickest track decides how many ships are needed, and each one that's added
+// multiplies the routes. So of those for 10 knot zones, this keeps one at most.
+fn wide_if_quicker(strict: [Track], usual: [Track], chart: Chart) -> Track? {
+  quickest = try strict.min_by(track => least_hours(track, chart))
+  hours = least_hours(quickest, chart)
+  if usual.any(track => least_hours(track, chart) <= hours) { return none }
+  Track { ..quickest, way: if quickest.way.is_lane { :wide_lane } else { :wide_detour } }
+}
+
+fn least_hours(track: Track, chart: Chart) -> Int {
+  Course.survey(track.points, chart).mileage.seconds(fastest_pace).ceil_div(hour)
 }
 
 // The tolls only discourage the coast, and a track can be squeezed onto it by a zone or a lane. The
@@ -58,18 +91,18 @@ fn Navigator.is_afloat(self, track: Track) -> Bool {
 }
 
 // A detour is worth comparing only if it meets less slow water than the direct track does.
-fn detour(direct: Track, chart: Chart, tolls: [F32]) -> Track? {
-  if slowness(direct.points, chart) == 0 { return none }
-  points = find_another(direct, tolls, 1)
-  if slowness(points, chart) >= slowness(direct.points, chart) { return none }
+fn detour(direct: Track, tolls: Tolls) -> Track? {
+  if slowness(direct.points, tolls.chart) == 0 { return none }
+  points = find_another(direct, tolls.round_zones, 1)
+  if slowness(points, tolls.chart) >= slowness(direct.points, tolls.chart) { return none }
   Track { way: :detour, points }
 }
 
 // A track that merely crosses a lane isn't following it.
-fn by_lane(direct: Track, chart: Chart, tolls: [F32]) -> Track? {
-  if not chart.is_lane.has(true) { return none }
-  points = find_another(direct, tolls, lane_toll)
-  if in_lanes(points, chart) <= in_lanes(direct.points, chart) + 3 { return none }
+fn by_lane(direct: Track, tolls: Tolls) -> Track? {
+  if not tolls.chart.is_lane.has(true) { return none }
+  points = find_another(direct, tolls.by_lanes, lane_toll)
+  if in_lanes(points, tolls.chart) <= in_lanes(direct.points, tolls.chart) + 3 { return none }
   Track { way: :lane, points }
 }
 

@@ -10,8 +10,8 @@ data Stance { weeks: Int, detours: Int, lanes: Int, fuel: Int }
 fn Stance.of(timetable: Timetable) -> Stance {
   Stance {
     weeks: timetable.weeks,
-    detours: timetable.route.count(leg => leg.way == :detour),
-    lanes: timetable.route.count(leg => leg.way == :lane),
+    detours: timetable.route.count(leg => leg.way.is_detour),
+    lanes: timetable.route.count(leg => leg.way.is_lane),
     fuel: timetable.fuel_tonnes(),
   }
 }

@@ -109,7 +109,7 @@ fn leg_row(line: Line, timetable: Timetable, leg: Size) -> LegRow {
 
 fn route_rows(plan: Plan) -> List<RouteRow> {
   List.filled_by(plan.routes.size, i => RouteRow {
-    ways: plan.routes[i].map(leg => leg.way.name).join(", "),
+    ways: plan.routes[i].map(leg => leg.way.label).join(", "),
     miles: plan.routes[i].sum(leg => leg.course.mileage.total()),
     cost: plan.prices[i].map(dollars => (dollars + 500).floor_div(1000)),
     is_taken: i == plan.chosen,

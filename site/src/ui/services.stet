@@ -38,8 +38,8 @@ view Heading(schedule: Schedule, setting: Text?) {
       <circle cx="5" cy="5" r="5" fill="rgb({red} {green} {blue})"/>
     </svg>
     <b>{schedule.line.label}</b>
-    if schedule.ways.has(:detour) { <span class="tag">"detour"</span> }
-    if schedule.ways.has(:lane) { <span class="tag">"lane"</span> }
+    if schedule.ways.any(way => way.is_detour) { <span class="tag">"detour"</span> }
+    if schedule.ways.any(way => way.is_lane) { <span class="tag">"lane"</span> }
     if setting is some(words) { <span class="tag setting">{words}</span> }
     <span class="fleet" class.grown={schedule.extra_ships > 0}>
       "{schedule.weeks} ships"
