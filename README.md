@@ -8,15 +8,11 @@ You're an ocean watcher. Drag to paint a zone of 10 or 14 knots, or to draw a la
     stet prove    # proves the claims
     stet test     # runs the tests, some of them in Chromium
 
-## A question for the owner
-
-- **What should a service do when the number that you chose is too few for your zones?** The ticket says that it runs that many, but the brief says that no ship exceeds a limit, that a route meets its port times, and that there's a ship for each week. With Meridian on 2 and a 10 knot band across the sea, those can't all hold. The brief's rules are kept, so Meridian runs 3 for as long as it has to, and says why.
-
 ## Choosing ships
 
 An open service offers "Auto", and each number from its usual one up to three more. Every service starts on "Auto", and the list marks those that aren't on it.
 
-- **The number.** On "Auto" a service runs its usual ships, and given a number it runs that many, in every fortnight, until you choose again. Either way, while no route fits in that many weeks, it runs the fewest ships with which one does.
+- **The number.** On "Auto" a service runs its usual ships, and given a number it runs that many, in every fortnight, until you choose again. Either way, while it finds no route that fits in that many weeks, it runs the fewest ships with which one does. If you chose the number, it says why, and goes back to yours as soon as it can.
 - **The change.** A choice takes effect at once, even while paused. The service plans again, and adds or gives up ships as it does after a stroke, with the usual news. The other services aren't affected.
 - **The figures.** The ships count in Ships, in the aim and in each fortnight's estimate. The unseen sea keeps the usual numbers.
 - **Taking it back.** Undo takes back a choice of ships in order with your other changes. Choosing what's already chosen isn't a change, but going from "Auto" to the usual number is. Erase and Clear leave the numbers alone, and a reload puts every service back on "Auto".

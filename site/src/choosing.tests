@@ -110,11 +110,15 @@ test "a service says why it runs more than its number, for just as long as it do
   choose(watch, :meridian, "2")
   band(edit watch)
   expect figures(watch) == ["−1%", "19 +1"] and pressed(watch) == ["2"]
-  expect watch.tab.texts(reason)
-    == ["With the zones in force, 2 ships can't keep the port times, so it runs 3."]
+  words = "With the zones in force, it found no route that keeps the port times with 2 ships"
+  expect watch.tab.texts(reason) == ["{words}, so it runs 3."]
+  watch.tab.click("Undo")
+  expect figures(watch) == ["+1%", "18"] and not watch.tab.has_text(reason, "no route")
+
+  band(edit watch)
   for ships in ["5", "3", "Auto"] {
     watch.tab.click(ships)
-    expect not watch.tab.has_text(reason, "can't")
+    expect not watch.tab.has_text(reason, "no route")
   }
 }
 

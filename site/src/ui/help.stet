@@ -41,7 +41,7 @@ pub view Help() {
       "A service compares going straight, going round your zones and following your lanes, where it earns ${rebate_per_lane_mile} a mile. A wide detour or lane keeps as clear of 14 knot zones as of 10 knot ones. The service takes the cheapest route that keeps its port times. If none does, it adds a week and a ship. A ship that's no longer needed finishes its round trip without hurrying, and isn't counted."
     </p>
     <p>
-      "Another ship gives a service another week, so it can slow down. Open a service to choose its ships: “Auto”, or a number from its usual one up to three more. It then runs that many in every fortnight, and more only while your zones leave it no route that keeps its port times. Undo takes a choice back, but Erase and Clear leave it alone."
+      "Another ship gives a service another week, so it can slow down. Open a service to choose its ships: “Auto”, or a number from its usual one up to three more. It then runs that many in every fortnight, and more only while it finds no route through your zones that keeps its port times. Undo takes a choice back, but Erase and Clear leave it alone."
     </p>
     <p>
       "The calendar says when the zones that you paint are in force: all year, or for one fortnight of every year. Where zones overlap, the lowest limit wins, and the lines learn of each only when it comes into force. Until then, the chosen fortnight's zones have broken edges, with crosses for 10 knots and dashes for 14. Lanes are always for all year."

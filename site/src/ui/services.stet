@@ -132,7 +132,7 @@ view ShipChooser(line: Line) {
     </div>
     <p role="status">
       if size.chosen is some(ships) and @running > ships {
-        "With the zones in force, {ships} ships can't keep the port times, so it runs {@running}."
+        "With the zones in force, it found no route that keeps the port times with {ships} ships, so it runs {@running}."
       }
     </p>
   </div>
