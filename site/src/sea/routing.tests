@@ -4,7 +4,7 @@ import shading { Vec2, vec2 }
 import ../rules/chart { Chart, Limit }
 import ../rules/passage { routes }
 import ../rules/plan { Plan }
-import ../rules/timetable { least_hours }
+import ../rules/timetable { Way, least_hours }
 import ../rules/zones { Choice }
 import ../ui/news { Situation }
 import ../ui/schedule { RouteRow, Schedule }
@@ -100,4 +100,27 @@ test "no service needs more hours or ships than it would if every zone were of 1
       expect quickest_hours(plan) <= quickest_hours(strict_plans[i])
     }
   }
+}
+
+// Aurora's ways out and back, and its cost.
+fn auroras_route(world: World) -> (List<Way>, Int) {
+  (schedule(world, :aurora).ways, cost(world, :aurora))
+}
+
+test "Aurora stays in a lane that's slowed to 10 knots, unless that's too slow for its ships" {
+  var world = opened()
+  (from, to) = (vec2(800, 800), vec2(2500, 750))
+  world.choose_ships(:aurora, 5)
+  for pen in [Pen.lane, :zone(:slow)] {
+    draw(edit world, pen, from, to)
+    expect auroras_route(world) == ([:lane, :lane], -159)
+    expect schedule(world, :aurora).legs.map(leg => leg.knots) == ["8.0", "8.0"]
+  }
+
+  world.choose_ships(:aurora, 4)
+  expect auroras_route(world) == ([:lane, :lane], -141)
+  world.choose_ships(:aurora, 3)
+  expect auroras_route(world) == ([:lane, :direct], 114)
+  world.choose_ships(:aurora, none)
+  expect auroras_route(world) == ([:direct, :direct], 613) and schedule(world, :aurora).weeks == 2
 }
