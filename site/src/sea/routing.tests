@@ -1,16 +1,16 @@
 // What the services make of the navigator's tracks, where a missing one would cost a ship or money.
 import random
 import shading { Vec2, vec2 }
-import ../rules/chart { Chart, Limit }
+import ../rules/chart { Chart, Limit, Point }
 import ../rules/passage { routes }
 import ../rules/plan { Plan }
-import ../rules/timetable { Way, least_hours }
+import ../rules/timetable { Timetable, Way, Weeks, least_hours }
 import ../rules/zones { Choice }
 import ../ui/news { Situation }
 import ../ui/schedule { RouteRow, Schedule }
 import ../ui/summary { estimate_for }
 import ./changeovers { run_to }
-import ../rules/course { hour }
+import ../rules/course { Stretch, hour }
 import ./geography { soundings }
 import ./lines { Line }
 import ./marks { Marks, Pen, Stroke }
@@ -123,4 +123,57 @@ test "Aurora stays in a lane that's slowed to 10 knots, unless that's too slow f
   expect auroras_route(world) == ([:lane, :direct], 114)
   world.choose_ships(:aurora, none)
   expect auroras_route(world) == ([:direct, :direct], 613) and schedule(world, :aurora).weeks == 2
+}
+
+test "whatever the zones, a leg still has each track that it has without them" {
+  set_time_limit(4m)
+  navigator = Navigator(soundings())
+  var dice = random.new(each(0..4))
+  for _ in 0..15 {
+    var marks = Marks()
+    scribble(edit marks, [:lane], edit dice)
+    unzoned = navigator.propose(marks.to_chart(:spring_3_4)).flat_map(line => line)
+    scribble(edit marks, [:zone(:gentle), :zone(:slow)], edit dice)
+    for i, passage in navigator.propose(marks.to_chart(:spring_3_4)).flat_map(line => line) {
+      expect unzoned[i].tracks.filter(track => not passage.tracks.has(track)).map(it => it.way)
+        == []
+
+      // The list of routes tells them apart by their ways alone.
+      expect Set.of(passage.tracks.map(track => track.way.label)).size == passage.tracks.size
+    }
+  }
+}
+
+// Opens just the water where a zone would slow these ships, so that the rest lies hard by them.
+fn spare(edit chart: Chart, timetable: Timetable) {
+  for i, leg in timetable.route {
+    for stretch in leg.course.stretches {
+      Stretch { from, to, .. } = stretch
+      for corner in [from, to, Point { x: from.x, y: to.y }, Point { x: to.x, y: from.y }] {
+        if chart.limit_at(corner).pace > timetable.pace(i) { chart.limits[corner.cell()] = :open }
+      }
+    }
+  }
+}
+
+test "zones that wouldn't slow a service on its route never make it pay more" {
+  set_time_limit(4m)
+  (navigator, line) = (Navigator(soundings()), Line.all[each(0..7)])
+  var dice = random.new(Int(line))
+  for i in 0..12 {
+    var marks = Marks()
+    scribble(edit marks, [:lane], edit dice)
+    weeks = line.usual_weeks + i % 4
+    unzoned = plan_on(marks.to_chart(:spring_3_4), navigator, line, weeks).timetable
+
+    scribble(edit marks, [:zone(:gentle), :zone(:slow)], edit dice)
+    var chart = marks.to_chart(:spring_3_4)
+    spare(edit chart, unzoned)
+    zoned = plan_on(chart, navigator, line, weeks).timetable
+    expect zoned.weeks == weeks and zoned.cost() <= unzoned.cost()
+  }
+}
+
+fn plan_on(chart: Chart, navigator: Navigator, line: Line, weeks: Weeks) -> Plan {
+  Plan.choose(routes(navigator.propose(chart)[Int(line)], chart), weeks)
 }
