@@ -82,6 +82,7 @@ It's checked on each call, and not proved, that the proposals have the right num
 - That the best division of the spare hours would save less than 1% of the fuel. That's tried on trips of two, three and four legs, and on the seven services under random zones, with and without ships added.
 - That the proposed tracks go from berth to berth and keep off the land, that a sample zone brings a detour and a sample lane is followed, and that each line's own weeks, loads and stays reach the rules. Nothing checks that the best way round a zone or along a lane is proposed.
 - That no service needs more hours or ships than it would if every zone in force were a 10 knot one. That's tried on random zones and lanes.
+- That a leg always has the tracks that it would have with no zones, and that zones which wouldn't slow a service on the route that it takes without them never make it pay more. Both are tried on random zones and lanes.
 - That a ship moves evenly along each stretch.
 - That once the chart is left alone, there's soon a sailing in every week, at most two days late. They come back to their exact hours only if the timetable has time to spare.
 - That while the chart is left alone, easing off never loses or delays a sailing from a first port, and that a ship which hurries out of its turn would otherwise have been late for the sailing that it then takes. Both are compared with a plain model, on the seven services under random zones and on samples whose ships are bunched.
@@ -93,7 +94,7 @@ It's checked on each call, and not proved, that the proposals have the right num
 ## Where the brief was silent
 
 - A lane earns a rebate, and nothing forces a ship into one. The rebate has no cap, since it's what draws a ship to a lane, so a route's cost can be below zero. A stroke of under 150 miles makes no lane. The eraser takes all of a lane whose middle line it touches, and Clear takes the opening's lane too. Both need "All year" to be chosen.
-- Each leg has a *direct* track, and may have a *detour* round the zones and a *lane* track by the lanes. If one of those that it would have with every zone at 10 knots is quicker than them all, it has that too, as a *wide detour* or a *wide lane*. One that would touch the land is left out. A service compares every mix of them.
+- Each leg has a *direct* track, and may have a *lane* track, which follows the lanes whatever the zones, a *detour* round the zones, and a *bent lane*, which does both. If one of those that it would have with every zone at 10 knots is quicker than them all, it has that too, as a *wide detour* or a *wide lane*. One that would touch the land is left out. A service compares every mix of them.
 - Beyond those that you've chosen, a service adds a ship only when it has to, even if that would save fuel, and gives one up as soon as it can. That's the last one that's waiting in the first port, if the others will be back in time for every sailing without it, or else the one that sailed last. An added ship begins in the first port. One that's given up on its way round is still seen until it's back there, so for a while there can be more hulls than weeks.
 - A zone takes effect when the stroke ends. A ship at sea keeps its course and changes only its speeds. One that's more than two days late for its next round trip waits for the following week's. One that's up to two days late, on a timetable with no time to spare, stays that late until the chart changes, since a service doesn't add a ship or skip a sailing to catch up.
 - A ship that has lost its turn is needed for the first sailing that it could make, and that no other ship would take on time or as soon as it could. So it doesn't race another ship for a sailing. If one of two such ships has to hurry, it's the one that sailed first.

@@ -11,13 +11,14 @@ pub const rebate_per_lane_mile = 80
 
 pub type Weeks = Int where it >= 1
 
-// How a leg's course was found: straight there, around the slow zones, or along the lanes. A wide
-// one was found as if every zone were of 10 knots.
+// How a leg's course was found: straight there, around the slow zones, or along the lanes. A bent
+// lane leaves them to go round zones, and a wide way was found as if every zone were of 10 knots.
 pub table Way | label: Str    | is_detour: Bool | is_lane: Bool {
   direct      | "direct"      | false           | false
   detour      | "detour"      | true            | false
   wide_detour | "wide detour" | true            | false
   lane        | "lane"        | false           | true
+  bent_lane | "bent lane" | false | true
   wide_lane   | "wide lane"   | false           | true
 }
 

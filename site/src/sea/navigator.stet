@@ -4,6 +4,7 @@ import shading { Vec2, smoothstep }
 import ../rules/chart { Cell, Chart, Limit, Point, cell_count, columns, fastest_pace, rows }
 import ../rules/course { Course, hour }
 import ../rules/passage { Passage, Track }
+import ../rules/timetable { Way }
 import ./curves { resampled, smoothed, starboard }
 import ./geography { cell_at, offshore, place_of, point_at }
 import ./lines { Line }
@@ -40,30 +41,43 @@ pub fn Navigator.new(soundings: [F32]) -> Navigator {
 // A chart, and what a mile in each of its cells is worth on a detour and by the lanes.
 data Tolls { chart: Chart, round_zones: List<F32>, by_lanes: List<F32> }
 
-fn Navigator.tolls_on(self, chart: Chart) -> Tolls {
+// Returns none if the chart has no zones.
+fn Navigator.tolls_on(self, chart: Chart) -> Tolls? {
+  if chart.limits.all(limit => limit == :open) { return none }
   round_zones = List.filled_by(cell_count, cell => @coast_tolls[cell] * zone_toll_near(chart, cell))
-  by_lanes = List.filled_by(cell_count, cell => round_zones[cell] * lane_toll_at(chart, cell))
-  Tolls { chart, round_zones, by_lanes }
+  Tolls { chart, round_zones, by_lanes: with_lanes(round_zones, chart) }
 }
 
-// The passages of each line. None is slower than it would be if every zone were of 10 knots, so a
-// milder zone never costs a ship.
+fn with_lanes(tolls: [F32], chart: Chart) -> List<F32> {
+  List.filled_by(cell_count, cell => tolls[cell] * lane_toll_at(chart, cell))
+}
+
+// The passages of each line. Each has the tracks that it would have with no zones, and none is
+// slower than it would be if every zone were of 10 knots.
 pub fn Navigator.propose(self, chart: Chart) -> List<List<Passage>> {
+  lane_tolls = with_lanes(@coast_tolls, chart)
   tolls = @tolls_on(chart)
   strict_tolls = if chart.limits.has(:gentle) { @tolls_on(at_ten_knots(chart)) } else { none }
   Line.all.map(line => List.filled_by(line.calls().size, leg => {
     direct = @direct[Int(line)][leg]
-    var tracks = [direct] + @other_tracks(direct, tolls)
-    strict = strict_tolls.map(it => @other_tracks(direct, it)) else []
+    var tracks: List<Track> = [direct]
+    if @by_lane(direct, :lane, chart, lane_tolls) is some(track) { tracks.push(track) }
+    for track in @for_zones(direct, tolls) {
+      if tracks.all(other => other.points != track.points) { tracks.push(track) }
+    }
+
+    strict = @for_zones(direct, strict_tolls)
     if wide_if_quicker(strict, tracks, chart) is some(track) { tracks.push(track) }
     Passage { tracks, load: line.calls()[leg].load, stay: line.stay }
   }))
 }
 
-fn Navigator.other_tracks(self, direct: Track, tolls: Tolls) -> List<Track> {
-  [detour(direct, tolls), by_lane(direct, tolls)]
-    .filter_map(track => track)
-    .filter(track => @is_afloat(track))
+// The tracks that go round the zones, with and without the lanes.
+fn Navigator.for_zones(self, direct: Track, tolls: Tolls?) -> List<Track> {
+  Tolls { chart, round_zones, by_lanes } = tolls else return []
+  [@detour(direct, chart, round_zones), @by_lane(direct, :bent_lane, chart, by_lanes)].filter_map(
+    track => track
+  )
 }
 
 fn at_ten_knots(chart: Chart) -> Chart {
@@ -85,25 +99,24 @@ fn least_hours(track: Track, chart: Chart) -> Int {
 
 // The tolls only discourage the coast, and a track can be squeezed onto it by a zone or a lane. The
 // margin covers the water between the places that are looked at.
-fn Navigator.is_afloat(self, track: Track) -> Bool {
-  resampled(track.points.map(place_of), 4)
-    .all(at => @coast_tolls[cell_at(at)] == 1 or offshore(at) > 4)
+fn Navigator.is_afloat(self, points: [Point]) -> Bool {
+  resampled(points.map(place_of), 4).all(at => @coast_tolls[cell_at(at)] == 1 or offshore(at) > 4)
 }
 
 // A detour is worth comparing only if it meets less slow water than the direct track does.
-fn detour(direct: Track, tolls: Tolls) -> Track? {
-  if slowness(direct.points, tolls.chart) == 0 { return none }
-  points = find_another(direct, tolls.round_zones, 1)
-  if slowness(points, tolls.chart) >= slowness(direct.points, tolls.chart) { return none }
-  Track { way: :detour, points }
+fn Navigator.detour(self, direct: Track, chart: Chart, tolls: [F32]) -> Track? {
+  if slowness(direct.points, chart) == 0 { return none }
+  points = find_another(direct, tolls, 1)
+  if slowness(points, chart) >= slowness(direct.points, chart) { return none }
+  if @is_afloat(points) { Track { way: :detour, points } } else { none }
 }
 
 // A track that merely crosses a lane isn't following it.
-fn by_lane(direct: Track, tolls: Tolls) -> Track? {
-  if not tolls.chart.is_lane.has(true) { return none }
-  points = find_another(direct, tolls.by_lanes, lane_toll)
-  if in_lanes(points, tolls.chart) <= in_lanes(direct.points, tolls.chart) + 3 { return none }
-  Track { way: :lane, points }
+fn Navigator.by_lane(self, direct: Track, way: Way, chart: Chart, tolls: [F32]) -> Track? {
+  if not chart.is_lane.has(true) { return none }
+  points = find_another(direct, tolls, lane_toll)
+  if in_lanes(points, chart) <= in_lanes(direct.points, chart) + 3 { return none }
+  if @is_afloat(points) { Track { way, points } } else { none }
 }
 
 fn slowness(points: [Point], chart: Chart) -> Int {

@@ -38,7 +38,7 @@ pub view Help() {
       "Twice the speed burns four times the fuel for each mile, so a service spreads its spare hours over its legs, and gives most to those where it's deep with cargo. Hours that are lost in a slow zone have to be made up elsewhere, perhaps among other whales."
     </p>
     <p>
-      "A service compares going straight, going round your zones and following your lanes, where it earns ${rebate_per_lane_mile} a mile. A wide detour or lane keeps as clear of 14 knot zones as of 10 knot ones. The service takes the cheapest route that keeps its port times. If none does, it adds a week and a ship. A ship that's no longer needed finishes its round trip without hurrying, and isn't counted."
+      "A service compares going straight, going round your zones and following your lanes, where it earns ${rebate_per_lane_mile} a mile. A bent lane follows them but gives way to your zones, and a wide detour or lane keeps as clear of 14 knot zones as of 10 knot ones. The service takes the cheapest route that keeps its port times. If none does, it adds a week and a ship. A ship that's no longer needed finishes its round trip without hurrying, and isn't counted."
     </p>
     <p>
       "Another ship gives a service another week, so it can slow down. Open a service to choose its ships: “Auto”, or a number from its usual one up to three more. It then runs that many in every fortnight, and more only while it finds no route through your zones that keeps its port times. Undo takes a choice back, but Erase and Clear leave it alone."
