@@ -3,7 +3,8 @@ import shading { Vec2 }
 import ../rules/chart { Cell, cell_count, cell_miles, columns, rows }
 import ./geography { cell_at, middle_of }
 
-data Move { across: Int, down: Int, miles: F32 }
+type Offset = Int where -2 <= it <= 2
+data Move { across: Offset, down: Offset, miles: F32 }
 
 // A knight's moves are allowed as well as a king's, so that paths don't favor the grid's
 // directions.
@@ -41,10 +42,13 @@ fn search(start: Cell, end: Cell, tolls: [F32], least_toll: F32) -> List<Cell> {
   leads.push(Lead { cell: end, promise: 0 }, is_better)
   while leads.pop(is_better) is some(lead) and lead.cell != start {
     if replace(edit is_settled[lead.cell], true) { continue }
+    (column, row) = (lead.cell % columns, lead.cell / columns)
+    (so_far, toll) = (cost[lead.cell], tolls[lead.cell])
     for move in moves {
-      cell = neighbor(lead.cell, move) else continue
-      through = cost[lead.cell] + move.miles * (tolls[cell] + tolls[lead.cell]) / 2
-      if is_settled[cell] or through >= cost[cell] { continue }
+      cell = cell_in(column + move.across, row + move.down) else continue
+      if is_settled[cell] { continue }
+      through = so_far + move.miles * (tolls[cell] + toll) / 2
+      if through >= cost[cell] { continue }
       (cost[cell], next[cell]) = (through, lead.cell)
       promise = through + (middle_of(cell) - goal).length() * least_toll
       leads.push(Lead { cell, promise }, is_better)
@@ -62,8 +66,7 @@ fn search(start: Cell, end: Cell, tolls: [F32], least_toll: F32) -> List<Cell> {
 
 fn is_better(a: Lead, b: Lead) -> Bool { a.promise < b.promise }
 
-fn neighbor(cell: Cell, move: Move) -> Cell? {
-  (column, row) = (cell % columns + move.across, cell / columns + move.down)
+fn cell_in(column: Int, row: Int) -> Cell? {
   if 0 <= column < columns and 0 <= row < rows { row * columns + column } else { none }
 }
 
