@@ -24,8 +24,14 @@ table zone_toll(limit: Limit) -> F32 {
   :slow   => 1.7
 }
 
-// The direct tracks never change, so they're found once, for each leg of each line.
-pub type Navigator { coast_tolls: List<F32>, direct: List<List<Track>> }
+// The direct tracks never change, so they're found once, for each leg of each line. `by_lanes` has
+// the best ways by the lanes in `is_lane` when there are no zones, and is kept until those change.
+pub type Navigator {
+  coast_tolls: List<F32>,
+  direct: List<List<Track>>,
+  is_lane: List<Bool>,
+  by_lanes: List<List<Track>>,
+}
 
 pub fn Navigator.new(soundings: [F32]) -> Navigator {
   coast_tolls =
@@ -35,7 +41,20 @@ pub fn Navigator.new(soundings: [F32]) -> Navigator {
     Track { way: :direct, points: find(from, to, coast_tolls, 1) }
   }))
 
-  Navigator { coast_tolls, direct }
+  Navigator { coast_tolls, direct, is_lane: Chart.blank().is_lane, by_lanes: direct }
+}
+
+// This only saves time, and makes no difference to what's proposed.
+pub fn Navigator.remember_lanes(edit self, chart: Chart) {
+  (@is_lane, @by_lanes) = (chart.is_lane, @ways_by_lanes(chart))
+}
+
+// For a leg that no lane is near, the best way is much like the direct one.
+fn Navigator.ways_by_lanes(self, chart: Chart) -> List<List<Track>> {
+  if chart.is_lane == @is_lane { return @by_lanes }
+  if not chart.is_lane.has(true) { return @direct }
+  tolls = with_lanes(@coast_tolls, chart)
+  @direct.map(legs => legs.map(direct => find_another(direct, :lane, tolls)))
 }
 
 // A chart, and what a mile in each of its cells is worth on a detour and by the lanes.
@@ -55,29 +74,26 @@ fn with_lanes(tolls: [F32], chart: Chart) -> List<F32> {
 // The passages of each line. Each has the tracks that it would have with no zones, and none is
 // slower than it would be if every zone were of 10 knots.
 pub fn Navigator.propose(self, chart: Chart) -> List<List<Passage>> {
-  lane_tolls = with_lanes(@coast_tolls, chart)
-  tolls = @tolls_on(chart)
+  (by_lanes, tolls) = (@ways_by_lanes(chart), @tolls_on(chart))
   strict_tolls = if chart.limits.has(:gentle) { @tolls_on(at_ten_knots(chart)) } else { none }
   Line.all.map(line => List.filled_by(line.calls().size, leg => {
-    direct = @direct[Int(line)][leg]
+    (direct, by_lane) = (@direct[Int(line)][leg], by_lanes[Int(line)][leg])
     var tracks: List<Track> = [direct]
-    if @by_lane(direct, :lane, chart, lane_tolls) is some(track) { tracks.push(track) }
-    for track in @for_zones(direct, tolls) {
+    if @follows_lanes(by_lane, direct, chart) { tracks.push(by_lane) }
+    for track in @for_zones(direct, by_lane, tolls) {
       if tracks.all(other => other.points != track.points) { tracks.push(track) }
     }
 
-    strict = @for_zones(direct, strict_tolls)
+    strict = @for_zones(direct, by_lane, strict_tolls)
     if wide_if_quicker(strict, tracks, chart) is some(track) { tracks.push(track) }
     Passage { tracks, load: line.calls()[leg].load, stay: line.stay }
   }))
 }
 
 // The tracks that go round the zones, with and without the lanes.
-fn Navigator.for_zones(self, direct: Track, tolls: Tolls?) -> List<Track> {
-  Tolls { chart, round_zones, by_lanes } = tolls else return []
-  [@detour(direct, chart, round_zones), @by_lane(direct, :bent_lane, chart, by_lanes)].filter_map(
-    track => track
-  )
+fn Navigator.for_zones(self, direct: Track, by_lane: Track, tolls: Tolls?) -> List<Track> {
+  known = tolls else return []
+  [@detour(direct, known), @bent_lane(direct, by_lane, known)].filter_map(track => track)
 }
 
 fn at_ten_knots(chart: Chart) -> Chart {
@@ -99,24 +115,30 @@ fn least_hours(track: Track, chart: Chart) -> Int {
 
 // The tolls only discourage the coast, and a track can be squeezed onto it by a zone or a lane. The
 // margin covers the water between the places that are looked at.
-fn Navigator.is_afloat(self, points: [Point]) -> Bool {
-  resampled(points.map(place_of), 4).all(at => @coast_tolls[cell_at(at)] == 1 or offshore(at) > 4)
+fn Navigator.is_afloat(self, track: Track) -> Bool {
+  resampled(track.points.map(place_of), 4)
+    .all(at => @coast_tolls[cell_at(at)] == 1 or offshore(at) > 4)
 }
 
 // A detour is worth comparing only if it meets less slow water than the direct track does.
-fn Navigator.detour(self, direct: Track, chart: Chart, tolls: [F32]) -> Track? {
-  if slowness(direct.points, chart) == 0 { return none }
-  points = find_another(direct, tolls, 1)
-  if slowness(points, chart) >= slowness(direct.points, chart) { return none }
-  if @is_afloat(points) { Track { way: :detour, points } } else { none }
+fn Navigator.detour(self, direct: Track, tolls: Tolls) -> Track? {
+  if slowness(direct.points, tolls.chart) == 0 { return none }
+  track = find_another(direct, :detour, tolls.round_zones)
+  is_clearer = slowness(track.points, tolls.chart) < slowness(direct.points, tolls.chart)
+  if is_clearer and @is_afloat(track) { track } else { none }
 }
 
-// A track that merely crosses a lane isn't following it.
-fn Navigator.by_lane(self, direct: Track, way: Way, chart: Chart, tolls: [F32]) -> Track? {
-  if not chart.is_lane.has(true) { return none }
-  points = find_another(direct, tolls, lane_toll)
-  if in_lanes(points, chart) <= in_lanes(direct.points, chart) + 3 { return none }
-  if @is_afloat(points) { Track { way, points } } else { none }
+// The best way by the lanes has no need to bend unless it comes near a zone.
+fn Navigator.bent_lane(self, direct: Track, by_lane: Track, tolls: Tolls) -> Track? {
+  if not tolls.chart.is_lane.has(true) { return none }
+  if by_lane.points.all(point => zone_toll_near(tolls.chart, point.cell()) == 1) { return none }
+  track = find_another(direct, :bent_lane, tolls.by_lanes)
+  if @follows_lanes(track, direct, tolls.chart) { track } else { none }
+}
+
+// A track that merely crosses a lane isn't following it, and none can follow one ashore.
+fn Navigator.follows_lanes(self, track: Track, direct: Track, chart: Chart) -> Bool {
+  in_lanes(track.points, chart) > in_lanes(direct.points, chart) + 3 and @is_afloat(track)
 }
 
 fn slowness(points: [Point], chart: Chart) -> Int {
@@ -127,9 +149,10 @@ fn in_lanes(points: [Point], chart: Chart) -> Int {
   points.count(point => chart.is_lane[point.cell()])
 }
 
-fn find_another(track: Track, tolls: [F32], least_toll: F32) -> List<Point> {
+fn find_another(track: Track, way: Way, tolls: [F32]) -> Track {
   (from, to) = (track.points[0], track.points[track.points.size - 1])
-  find(place_of(from), place_of(to), tolls, least_toll)
+  least_toll: F32 = if way.is_lane { lane_toll } else { 1 }
+  Track { way, points: find(place_of(from), place_of(to), tolls, least_toll) }
 }
 
 fn find(from: Vec2, to: Vec2, tolls: [F32], least_toll: F32) -> List<Point> {

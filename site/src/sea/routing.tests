@@ -177,3 +177,16 @@ test "zones that wouldn't slow a service on its route never make it pay more" {
 fn plan_on(chart: Chart, navigator: Navigator, line: Line, weeks: Weeks) -> Plan {
   Plan.choose(routes(navigator.propose(chart)[Int(line)], chart), weeks)
 }
+
+test "what's proposed doesn't depend on which lanes the navigator remembers" {
+  fresh = Navigator(soundings())
+  var navigator = copy fresh, marks = Marks(), dice = random.new(1)
+  for i in 0..8 {
+    if i == 5 { marks = Marks() }
+    scribble(edit marks, if i % 2 == 0 { [Pen.lane] } else { [Pen.zone(:gentle)] }, edit dice)
+    chart = marks.to_chart(:spring_3_4)
+    expect navigator.propose(chart) == fresh.propose(chart)
+    navigator.remember_lanes(chart)
+    expect navigator.propose(chart) == fresh.propose(chart)
+  }
+}

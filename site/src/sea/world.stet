@@ -147,6 +147,7 @@ fn World.chart_at(self, time: Time) -> Chart {
 fn World.publish_chart(edit self) {
   chart = @chart_at(@shipping.now)
   if chart == @shipping.chart { return }
+  @navigator.remember_lanes(chart)
   @shipping.rechart(chart, @navigator.propose(chart))
   @traffic.follow(@shipping, 0)
 }
