@@ -1,11 +1,12 @@
 // What the eraser leaves behind has to be seen in the picture, however little it is.
-import shading { Vec2, vec2 }
+import random
+import shading { Vec2, direction, vec2 }
 import test_tabs { css }
 import ./app
 import ./draw/lens { Lens }
 import ./rules/chart { Limit, cell_count }
 import ./rules/zones { Choice }
-import ./sea/geography { middle_of }
+import ./sea/geography { middle_of, offshore }
 import ./ui/hand { Tool }
 import ./watching { Watch, canvas }
 
@@ -110,4 +111,35 @@ test "one click of Erase on that cell leaves bare water, and Aurora goes direct"
   watch.run(3)
   expect ink_at(watch, watch.lens(), scrap, :slow) == 0
   expect watch.tab.texts(css(".routes .taken")) is ["direct, direct", _, "$613k"]
+}
+
+// An eighth or more of the cell that has this middle is water.
+fn has_water(middle: Vec2) -> Bool {
+  List
+      .filled_by(16, i => middle - 12 + vec2(F32(i % 4), F32(i / 4)) * 8)
+      .count(at => offshore(at) > 0)
+    >= 2
+}
+
+// The clicks are spread over sea, shore and land, and leave specks, chains and thin crescents.
+test "every cell that's left over water has its zone's color on it or hard by it" {
+  set_time_limit(8m)
+  var watch = opened(), dice = random.new(1)
+  for i in 0..40 {
+    watch.choose(if i % 2 == 0 { Choice.all_year } else { planned })
+    at = vec2(F32(200 + i % 10 * 340 + dice.below(60)), F32(420 + i / 10 * 560 + dice.below(200)))
+    offset = direction(F32(dice.below(628)) / 100) * F32(4 + dice.below(36))
+    leave_a_scrap(edit watch, if dice.below(2) == 0 { :slow } else { :gentle }, at, offset)
+  }
+
+  watch.tab.click("Look")
+  watch.run(1)
+  lens = watch.lens()
+  left = (zoned_places(watch, :all_year) + zoned_places(watch, planned)).filter(
+    ((at, _)) => has_water(at)
+  )
+  expect left.size > 100 and left.count(((at, _)) => offshore(at) < 0) >= 3
+  for (at, limit) in left {
+    expect pixels_across(at, lens).any(pixel => is_ink(watch, pixel, limit))
+  }
 }
