@@ -25,7 +25,7 @@ The calendar offers "All year", which the page opens on, and twelve fortnights f
 - **Overlaps.** Within one choice, a later stroke paints over an earlier one. Between the all-year zones, the fortnight's and the volunteers', the lowest limit wins.
 - **The changeover.** The lines learn of a zone only when it comes into force. One fortnight gives way to the next in a single change, at that very second, and they answer as they do to a stroke. If the limits stay the same, nothing happens.
 - **Taking things away.** With a fortnight chosen, Erase and Clear take only its zones. With "All year" chosen, Erase spares the fortnights, and Clear takes all that you've drawn, in every fortnight too. Undo takes back your last change, even after its fortnight has passed, and returns to the choice that it was made in. A changeover can't be undone.
-- **What's drawn.** The zones in force always are. When the chosen fortnight's aren't in force, they have broken edges, with crosses for 10 knots and dashes for 14.
+- **What's drawn.** The zones in force always are. When the chosen fortnight's aren't in force, they have broken edges, with crosses for 10 knots and dashes for 14. A piece that's too small to shade, with fewer than nine cells of the chart afloat, is drawn as square tiles, over ships and whales and never less than 12 pixels wide. A zone on land isn't drawn, and a cell that's less than about a twentieth water counts as land.
 - **The forecast.** With a fortnight chosen, each herd has a named outline of where it's expected over that fortnight: this time if it's today's, or else the next time that it comes. In each fortnight of the first two years, a herd's whales spend at least 80% of their time within its outline, which covers at most 5% of the chart.
 - **The estimate.** With a fortnight chosen, the page says what ships and fuel it would take, counting the lanes, the all-year zones and its own, but not the volunteers'. That's exactly what Ships and Fuel will show then, if you change nothing more and the volunteers are stood down.
 
@@ -89,6 +89,7 @@ It's checked on each call, and not proved, that the proposals have the right num
 - That a sailing whose hour has passed is still taken by a ship that can leave within two days of it, and that none is made again once its ship is done with it or has been given up.
 - Which ships are given up. On a sample service, taking zones away costs no sailing or port call. If it's running on time, a zone that's taken back within a day stops no port call.
 - That the average of the extra ships goes by time, counts ships as the Ships figure does, and covers the same three weeks as the risk. So a change that's taken back before any time passes adds nothing to it.
+- That every piece of zone over water can be seen. The picture is searched for random scraps in the view of the whole ocean, and for single cells at each zoom.
 - The whales, the watchers, the risk, and all that's drawn or written on the page. The page's tests look in the picture for each kind of thing. They run on a software GPU, and the page hasn't been tried on a real one.
 
 ## Where the brief was silent

@@ -6,14 +6,13 @@ import shading {
   Quad, Rgb, Rgba, Vec2, abs, direction, floor, fract, rgba, saturate, sin, smoothstep, srgb,
   transparent,
 }
-import ../rules/chart { cell_count, cell_miles, columns, rows }
-import ../rules/fortnight { Fortnight }
+import ../rules/chart { Limit, cell_count, cell_miles, columns, rows }
 import ../sea/marks { Stroke }
 import ../sea/world { World }
 import ./lens { Lens, chart_size }
 
-const slow_green = srgb(0x3fe8d2)
-const gentle_green = srgb(0xc4ee84)
+pub const slow_green = srgb(0x3fe8d2)
+pub const gentle_green = srgb(0xc4ee84)
 const bruise = srgb(0x8c1f86)
 const wound = srgb(0xff4fae)
 const chalk = srgb(0xffffff)
@@ -25,8 +24,13 @@ const deep_stain: F32 = 420
 
 // Red is the slow zones, green is zones of either kind, blue is the risk, and alpha is the stroke
 // that's being made. Each frame moves toward the new picture, so that zones swell and shrink.
-pub fn blur(edit frame: g.Frame, world: World, stroke: Stroke?, seconds: F32) -> g.Texture {
-  limits = world.shipping.chart.limits
+pub fn blur(
+  edit frame: g.Frame,
+  limits: [Limit],
+  world: World,
+  stroke: Stroke?,
+  seconds: F32,
+) -> g.Texture {
   cells = gpu.Buffer.of(List.filled_by(cell_count, cell => {
     is_drafted = stroke is some(made) and made.pen is not :lane and made.is_covered[cell]
     risk = world.risk.stains[cell] / (world.risk.stains[cell] + deep_stain / 2)
@@ -42,11 +46,9 @@ pub fn blur(edit frame: g.Frame, world: World, stroke: Stroke?, seconds: F32) ->
   })
 }
 
-// The chosen fortnight's zones, unless they're in force. Red is 10 knots, and green is 14.
-pub fn blur_planned(edit frame: g.Frame, world: World, chosen: Fortnight?) -> g.Texture? {
-  fortnight = try chosen
-  if fortnight == Fortnight.at(world.shipping.now) { return none }
-  cells = gpu.Buffer.of(world.marks.zones.layer(:during(fortnight)).value.map(limit => {
+// Red is the planned zones of 10 knots, and green is those of 14.
+pub fn blur_planned(edit frame: g.Frame, limits: [Limit]) -> g.Texture {
+  cells = gpu.Buffer.of(limits.map(limit => {
     rgba(level(limit == :slow), level(limit == :gentle), 0, 0).to_bytes()
   }))
 
@@ -82,13 +84,17 @@ fn weight(offset: F32) -> F32 {
 // Shades the water at one place.
 pub fn tint(water: Rgb, blurred: g.Texture, at: Vec2, lens: Lens) -> Rgb {
   cell = blurred.sample(at / chart_size)
-  stripe = abs(fract((at.x + at.y) / lens.scale / 11) - 0.5) * 11
-  hatching = smoothstep(1.2, 0.2, stripe)
+  hatching = hatching_at(at, lens)
   (slow, gentle, draft) = (edge(cell.r), edge(cell.g - cell.r), edge(cell.a))
   zoned = water
     .mix(gentle_green, zone(gentle, hatching * 0.4, lens))
     .mix(slow_green, zone(slow, hatching, lens))
   stained(zoned, cell.b, at, lens).mix(chalk, zone(draft, 0, lens) + lens.cover(draft) * 0.04)
+}
+
+pub fn hatching_at(at: Vec2, lens: Lens) -> F32 {
+  stripe = abs(fract((at.x + at.y) / lens.scale / 11) - 0.5) * 11
+  smoothstep(1.2, 0.2, stripe)
 }
 
 // Risk is a wash of purple under a screen of dots, which swell where it's greater.

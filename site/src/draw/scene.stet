@@ -4,6 +4,7 @@ import graphics as g
 import shading { Rgb, Rgba, Vec2, black, smoothstep }
 import ../rules/fortnight { Fortnight }
 import ../sea/forecast { forecast }
+import ../sea/geography { Ground }
 import ../sea/lines { Line }
 import ../sea/marks { Stroke }
 import ../sea/world { World }
@@ -12,6 +13,7 @@ import ./lens { Lens, chart_size }
 import ./overlay { Brush }
 import ./plane
 import ./routes
+import ./scraps { Parts }
 import ./ships
 import ./terrain { Terrain }
 import ./wakes
@@ -30,9 +32,11 @@ pub data Viewpoint {
 
 // All that's kept on the GPU. It can be made again at any time, so a lost GPU loses nothing.
 // `time` is in seconds of watching, and goes on while the world is paused.
-pub type Scene { terrain: Terrain, time: F32 = 0 }
+pub type Scene { terrain: Terrain, grounds: List<Ground>, time: F32 = 0 }
 
-pub fn Scene.new(lens: Lens) -> Scene { Scene { terrain: Terrain(1, 1, lens) } }
+pub fn Scene.new(lens: Lens) -> Scene {
+  Scene { terrain: Terrain(1, 1, lens), grounds: geography.grounds() }
+}
 
 pub fn Scene.draw(
   edit self,
@@ -44,15 +48,17 @@ pub fn Scene.draw(
   @time += seconds
   var frame = g.Frame.new(canvas)
   @terrain.follow(frame.width, frame.height, view.lens)
-  blurred = overlay.blur(edit frame, world, view.stroke, seconds)
-  planned = overlay.blur_planned(edit frame, world, view.fortnight)
+  in_force = Parts.of(world.shipping.chart.limits, @grounds)
+  planned = @planned_zones(world, view.fortnight)
+  blurred = overlay.blur(edit frame, in_force.shaded, world, view.stroke, seconds)
+  blurred_plans = planned.map(parts => overlay.blur_planned(edit frame, parts.shaded))
   (ground, lens, time) = (@terrain.texture, view.lens, @time)
   frame.render_to_screen(black, (edit pass) => {
     pass.camera = lens.camera()
     pass.fill(
       pixel => backdrop(pixel.sample(ground, pixel.uv), blurred, pixel.position_2d(), lens, time)
     )
-    if planned is some(zones) {
+    if blurred_plans is some(zones) {
       pass.fill_with_alpha(:alpha, pixel => {
         at = pixel.position_2d()
         ink = overlay.planned_ink(zones, at, lens)
@@ -73,8 +79,19 @@ pub fn Scene.draw(
     ships.draw_ports(edit pass, lens)
     ships.draw(edit pass, world.traffic.vessels, lens)
     plane.draw(edit pass, world.watchers, lens)
+
+    // These are so small that a ship or a whale would hide them.
+    scraps.draw(edit pass, in_force, false, lens)
+    if planned is some(parts) { scraps.draw(edit pass, parts, true, lens) }
     if view.brush is some(brush) { overlay.draw_brush(edit pass, brush, lens) }
   })
+}
+
+// The chosen fortnight's zones, unless they're in force.
+fn Scene.planned_zones(self, world: World, chosen: Fortnight?) -> Parts? {
+  fortnight = try chosen
+  if fortnight == Fortnight.at(world.shipping.now) { return none }
+  Parts.of(world.marks.zones.layer(:during(fortnight)).value, @grounds)
 }
 
 // What's beyond the chart is left in shadow.

@@ -45,6 +45,11 @@ pub fn Point.cell(self) -> Cell {
   @y / cell_miles * columns + @x / cell_miles
 }
 
+// It's none if that's off the chart.
+pub fn cell_in(column: Int, row: Int) -> Cell? {
+  if 0 <= column < columns and 0 <= row < rows { row * columns + column } else { none }
+}
+
 pub fn center_of(cell: Cell) -> Point {
   claim result.cell() == cell
 

@@ -18,7 +18,7 @@ pub table Way | label: Str    | is_detour: Bool | is_lane: Bool {
   detour      | "detour"      | true            | false
   wide_detour | "wide detour" | true            | false
   lane        | "lane"        | false           | true
-  bent_lane | "bent lane" | false | true
+  bent_lane   | "bent lane"   | false           | true
   wide_lane   | "wide lane"   | false           | true
 }
 

@@ -85,3 +85,17 @@ pub fn middle_of(cell: Cell) -> Vec2 { place_of(center_of(cell)) }
 pub fn soundings() -> List<F32> {
   List.filled_by(cell_count, cell => offshore(middle_of(cell)))
 }
+
+// A cell on the shore has some water, but not at its middle. One that has only a corner of surf,
+// which is less than a twentieth of it, counts as land.
+pub type Ground = land | shore | sea
+
+pub fn grounds() -> List<Ground> { List.filled_by(cell_count, ground_in) }
+
+fn ground_in(cell: Cell) -> Ground {
+  miles = offshore(middle_of(cell))
+  if miles > 0 { return :sea }
+  if miles < -80 { return :land }
+  samples = List.filled_by(64, i => middle_of(cell) - 14 + vec2(F32(i % 8), F32(i / 8)) * 4)
+  if samples.count(at => offshore(at) > 0) >= 3 { :shore } else { :land }
+}

@@ -1,6 +1,6 @@
 // Finds a cheap path over a grid of tolls, each of which is the cost of a mile in one cell.
 import shading { Vec2 }
-import ../rules/chart { Cell, cell_count, cell_miles, columns, rows }
+import ../rules/chart { Cell, cell_count, cell_in, cell_miles, columns }
 import ./geography { cell_at, middle_of }
 
 type Offset = Int where -2 <= it <= 2
@@ -65,10 +65,6 @@ fn search(start: Cell, end: Cell, tolls: [F32], least_toll: F32) -> List<Cell> {
 }
 
 fn is_better(a: Lead, b: Lead) -> Bool { a.promise < b.promise }
-
-fn cell_in(column: Int, row: Int) -> Cell? {
-  if 0 <= column < columns and 0 <= row < rows { row * columns + column } else { none }
-}
 
 // Drops each corner that a straight line can skip at no extra cost.
 fn straightened(path: [Vec2], tolls: [F32]) -> List<Vec2> {

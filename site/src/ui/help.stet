@@ -44,7 +44,7 @@ pub view Help() {
       "Another ship gives a service another week, so it can slow down. Open a service to choose its ships: “Auto”, or a number from its usual one up to three more. It then runs that many in every fortnight, and more only while it finds no route through your zones that keeps its port times. Undo takes a choice back, but Erase and Clear leave it alone."
     </p>
     <p>
-      "The calendar says when the zones that you paint are in force: all year, or for one fortnight of every year. Where zones overlap, the lowest limit wins, and the lines learn of each only when it comes into force. Until then, the chosen fortnight's zones have broken edges, with crosses for 10 knots and dashes for 14. Lanes are always for all year."
+      "The calendar says when the zones that you paint are in force: all year, or for one fortnight of every year. Where zones overlap, the lowest limit wins, and the lines learn of each only when it comes into force. Until then, the chosen fortnight's zones have broken edges, with crosses for 10 knots and dashes for 14. The smallest pieces of any zone are drawn as squares. Lanes are always for all year."
     </p>
     <p>
       "Choose a fortnight to see an outline of where each herd is expected: this time if it's today's, or else the next time that it comes. The estimate under the calendar counts the lanes, the all-year zones and that fortnight's, but not the volunteers'. Erase and Clear then take only that fortnight's zones. With “All year” chosen, Erase spares the fortnights, and Clear takes all that you've drawn. Undo returns to the choice that a change was made in."
