@@ -54,3 +54,15 @@ test "a view of the whole ocean stays whole in a new window, even after zooming 
   back = opening.moved(middle, middle, F32(zoom) / 100).moved(middle, middle, 100 / F32(zoom))
   expect each(opening, back).resized(after.vector()) == Lens.fitting(after.vector())
 }
+
+// The brush reaches past the edge of the view, so a zone can be left anywhere.
+test "in any window, a view at twice the size or closer can be dragged to each edge of the chart" (
+  window: Pair,
+  zoom: Percent,
+) {
+  (opening, growth) = (Lens.fitting(window.vector()), 1 + F32(zoom) / 100)
+  northwest = opening.moved(Vec2.zero(), vec2(99_999, 99_999), growth).place_under(Vec2.zero())
+  southeast = opening.moved(vec2(99_999, 99_999), Vec2.zero(), growth).place_under(opening.size)
+  expect northwest.x < 0.01 and northwest.y < 0.01
+  expect southeast.x > chart_size.x - 0.01 and southeast.y > chart_size.y - 0.01
+}
