@@ -103,6 +103,7 @@ It's checked on each call, and not proved, that the proposals have the right num
 - Ships sail at 8 to 22 knots, and those at 10 or less are counted as no risk. No whale is ever killed.
 - The figures compare the sea with an unseen copy that has no zones or lanes. The risk is that of the last three weeks, which are today so far and the twenty days before it.
 - When the window changes size, a zoomed view keeps its miles to the pixel and its middle, within the limits of zooming and dragging. A view of the whole ocean stays whole.
+- In a wide window, the view of the whole ocean leaves out the chart's northernmost 150 miles, where the brush can still reach. A zoomed view can be dragged there.
 - A reload starts afresh, without the zones and lanes that were drawn.
 - A ship that has more time than it needs at 8 knots arrives early, and waits in port until it's due out.
 - An outline takes in all that's within 200 miles of where the herd's ground will go, land included. Where a herd's name would run into its outline's, only the outline's is shown.

@@ -8,7 +8,8 @@ pub const chart_size = vec2(F32(chart.width), F32(chart.height))
 pub data Lens { center: Vec2, scale: F32, size: Vec2 }
 
 // The view is set a little to the south, so that the toolbar doesn't cover the ships there.
-const home = chart_size / 2 + vec2(0, 150)
+const southing: F32 = 150
+const home = chart_size / 2 + vec2(0, southing)
 const most_zoom = 6
 
 // Shows as much as there is to see.
@@ -26,7 +27,10 @@ pub fn Lens.moved(self, from: Vec2, to: Vec2, growth: F32) -> Lens {
   scale = (@scale / max(growth, 0.001)).clamp(widest / most_zoom, widest)
   center = @place_under(from) - (to - @size / 2) * scale
   leeway = chart_size / 2 * (1 - scale / widest)
-  Lens { center: center.max(home - leeway).min(home + leeway), scale, size: @size }
+
+  // A zoomed view can make up for being set to the south, since there can be zones in the north.
+  northwest = home - leeway - vec2(0, min(leeway.y, southing))
+  Lens { center: center.max(northwest).min(home + leeway), scale, size: @size }
 }
 
 // A view of the whole ocean stays whole, even if rounding has left it a hair short after zooming in

@@ -33,7 +33,7 @@ test "in a new window, a zoomed view keeps its scale and its middle as far as it
   if resized.scale < close.scale { expect not resized.can_zoom_out() }
   if resized.scale > close.scale { expect not resized.can_zoom_in() }
 
-  // No view can be dragged onto the northernmost 150 miles, which are beyond the islands.
+  // A view that's nearly whole can't be dragged onto all of the northernmost 150 miles.
   reach = resized.size * resized.scale / 2
   (first, last) = (close.center - reach, close.center + reach)
   shift = (resized.center - close.center).abs()
