@@ -1,3 +1,7 @@
+import shading { vec2 }
+import ../sea/routing { draw, schedule }
+import ../sea/sailings { opened }
+
 const usual = Stance { weeks: 2, detours: 0, lanes: 0, fuel: 1000 }
 
 fn news_of(changes: [Stance]) -> Text {
@@ -41,4 +45,45 @@ test "whatever the fleets do, the news gives each one's change in ships" (
 
   news = situations[1].news_since(situations[0])
   for i, line in Line.all { expect ships_told(news, line) == after[i] - before[i] }
+}
+
+fn knots(world: World, line: Line) -> List<Text> {
+  schedule(world, line).legs.map(leg => leg.knots)
+}
+
+// The highest of the Knots in a line's table, in tenths.
+fn top_speed(world: World, line: Line) -> Int {
+  knots(world, line).filter_map(shown => shown.replace(".", "").to_int()).max() else panic("a leg")
+}
+
+// What the news says of a line, without the names.
+fn said_of(line: Line, before: World, after: World) -> Text {
+  news = Situation.of(after).news_since(Situation.of(before))
+  sentence = news.split('.').list().first_where(it => it.contains(line.label)) else return ""
+  if sentence.contains("up to make up time") { return "speeds up" }
+  if sentence.ends_with(" off") { "eases off" } else { "something else" }
+}
+
+test "Albatross is said to speed up when it leaves the lane and all of its legs get faster" {
+  var world = opened()
+  draw(edit world, :zone(:gentle), vec2(3100, 2100), vec2(1800, 900))
+  expect knots(opened(), :albatross) == ["16.4", "17.0", "19.8"]
+  expect knots(world, :albatross) == ["17.1", "18.0", "20.6"]
+  expect said_of(:albatross, opened(), world) == "speeds up"
+}
+
+test "of three services whose top speeds change, only the one that gains half a knot is news" {
+  var world = opened()
+  draw(edit world, :zone(:gentle), vec2(2200, 2400), vec2(800, 2000))
+  draw(edit world, :zone(:gentle), vec2(600, 600), vec2(1000, 1300))
+  before = copy world
+  draw(edit world, :zone(:slow), vec2(1800, 600), vec2(1500, 1300))
+  lines = [Line.zephyr, :meridian, :petrel]
+  expect lines.map(line => top_speed(before, line)) == [201, 220, 205]
+  expect lines.map(line => top_speed(world, line)) == [212, 217, 209]
+  expect lines.map(line => said_of(line, before, world)) == ["speeds up", "", ""]
+
+  painted = copy world
+  world.set_marks(before.marks)
+  expect lines.map(line => said_of(line, painted, world)) == ["eases off", "", ""]
 }
