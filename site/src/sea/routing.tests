@@ -66,7 +66,7 @@ fn among_the_routes(edit dice: random.Rng) -> Vec2 {
 }
 
 // Up to five dabs and strokes, each with one of these pens.
-fn scribble(edit marks: Marks, pens: [Pen], edit dice: random.Rng) {
+pub fn scribble(edit marks: Marks, pens: [Pen], edit dice: random.Rng) {
   for _ in 0..=dice.below(5) {
     (from, toward) = (among_the_routes(edit dice), among_the_routes(edit dice))
     var stroke = Stroke(pens[dice.below(pens.size)], from, F32(70 + dice.below(130)))

@@ -1,5 +1,7 @@
+import random
 import shading { vec2 }
-import ../sea/routing { draw, schedule }
+import ../sea/marks { Marks }
+import ../sea/routing { draw, schedule, scribble }
 import ../sea/sailings { opened }
 
 const usual = Stance { weeks: 2, detours: 0, lanes: 0, fuel: 1000 }
@@ -86,4 +88,34 @@ test "of three services whose top speeds change, only the one that gains half a 
   painted = copy world
   world.set_marks(before.marks)
   expect lines.map(line => said_of(line, painted, world)) == ["eases off", "", ""]
+}
+
+// It has another number of ships, or more legs that follow a lane or make a detour.
+fn has_larger_news(line: Line, before: World, after: World) -> Bool {
+  (was, now) = (schedule(before, line), schedule(after, line))
+  was.weeks != now.weeks or ["lane", "detour"].any(word => {
+    now.ways.count(way => way.label.ends_with(word))
+      > was.ways.count(way => way.label.ends_with(word))
+  })
+}
+
+test "whatever is drawn or taken away, the news of each service's speed agrees with its table" {
+  set_time_limit(4m)
+  var dice = random.new(each(0..4)), heard = Set<Text>(), plain = opened()
+  for _ in 0..15 {
+    var marks = copy plain.marks, marked = copy plain
+    scribble(edit marks, [:lane, :zone(:gentle), :zone(:slow)], edit dice)
+    marked.set_marks(marks)
+    for (before, after) in [(plain, marked), (marked, plain)] {
+      for line in Line.all {
+        rise = top_speed(after, line) - top_speed(before, line)
+        of_speed = if rise >= 5 { "speeds up" } else if rise <= -5 { "eases off" } else { "" }
+        expected = if has_larger_news(line, before, after) { "something else" } else { of_speed }
+        expect said_of(line, before, after) == expected
+        heard.add(expected)
+      }
+    }
+  }
+
+  expect heard.size == 4
 }
