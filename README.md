@@ -17,6 +17,10 @@ An open service offers "Auto", and each number from its usual one up to three mo
 - **The figures.** The ships count in Ships, in the aim and in each fortnight's estimate. The unseen sea keeps the usual numbers.
 - **Taking it back.** Undo takes back a choice of ships in order with your other changes. Choosing what's already chosen isn't a change, but going from "Auto" to the usual number is. Erase and Clear leave the numbers alone, and a reload puts every service back on "Auto".
 
+## The news
+
+The news gives the largest part of each service's answer to a change: ships that it adds or gives up, then a lane that it takes, and then a detour. Failing those, it goes by the service's top speed, which is the highest of the Knots in its table. It "speeds up to make up time" when that rises by 0.5 or more, and "eases off" when it falls by 0.5 or more.
+
 ## The calendar
 
 The calendar offers "All year", which the page opens on, and twelve fortnights from "Spring 1–2" to "Winter 5–6". It marks today's fortnight, and those that have zones. Choosing changes nothing at sea, and `[` and `]` go through the choices.
@@ -89,6 +93,7 @@ It's checked on each call, and not proved, that the proposals have the right num
 - That a sailing whose hour has passed is still taken by a ship that can leave within two days of it, and that none is made again once its ship is done with it or has been given up.
 - Which ships are given up. On a sample service, taking zones away costs no sailing or port call. If it's running on time, a zone that's taken back within a day stops no port call.
 - That the average of the extra ships goes by time, counts ships as the Ships figure does, and covers the same three weeks as the risk. So a change that's taken back before any time passes adds nothing to it.
+- That the news of a service's speed agrees with its table, on random zones and lanes.
 - That every piece of zone over water can be seen. The picture is searched for random scraps in the view of the whole ocean, and for single cells at each zoom.
 - The whales, the watchers, the risk, and all that's drawn or written on the page. The page's tests look in the picture for each kind of thing. They run on a software GPU, and the page hasn't been tried on a real one.
 

@@ -3,16 +3,21 @@ import ../rules/timetable { Timetable }
 import ../sea/lines { Line }
 import ../sea/watchers { Zone }
 import ../sea/world { World }
+import ./schedule { tenths_of_knots }
 
-// `detours` and `lanes` count the legs that are sailed that way.
-data Stance { weeks: Int, detours: Int, lanes: Int, fuel: Int }
+const half_a_knot = 5
+
+// `detours` and `lanes` count the legs that are sailed that way. `top_speed` is the highest of the
+// Knots in the service's table, in tenths.
+data Stance { weeks: Int, detours: Int, lanes: Int, top_speed: Int }
 
 fn Stance.of(timetable: Timetable) -> Stance {
+  speeds = List.filled_by(timetable.route.size, leg => tenths_of_knots(timetable, leg))
   Stance {
     weeks: timetable.weeks,
     detours: timetable.route.count(leg => leg.way.is_detour),
     lanes: timetable.route.count(leg => leg.way.is_lane),
-    fuel: timetable.fuel_tonnes(),
+    top_speed: speeds.max() else panic("a route has a leg"),
   }
 }
 
@@ -32,8 +37,8 @@ fn answer(before: Stance, after: Stance) -> Answer? {
   if after.weeks < before.weeks { return :drops_ship }
   if after.lanes > before.lanes { return :takes_lane }
   if after.detours > before.detours { return :detours }
-  if after.fuel * 100 > before.fuel * 103 { return :hurries }
-  if after.fuel * 103 < before.fuel * 100 { return :eases }
+  if after.top_speed >= before.top_speed + half_a_knot { return :hurries }
+  if after.top_speed <= before.top_speed - half_a_knot { return :eases }
   none
 }
 

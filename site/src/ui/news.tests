@@ -1,10 +1,9 @@
 import random
 import shading { vec2 }
-import ../sea/marks { Marks }
 import ../sea/routing { draw, schedule, scribble }
 import ../sea/sailings { opened }
 
-const usual = Stance { weeks: 2, detours: 0, lanes: 0, fuel: 1000 }
+const usual = Stance { weeks: 2, detours: 0, lanes: 0, top_speed: 180 }
 
 fn news_of(changes: [Stance]) -> Text {
   before = Situation { stances: List.filled(7, usual), zones: [] }
@@ -12,11 +11,11 @@ fn news_of(changes: [Stance]) -> Text {
   Situation { stances, zones: [] }.news_since(before)
 }
 
-expect news_of([Stance { ..usual, fuel: 1020 }]) == ""
-expect news_of([usual, Stance { ..usual, fuel: 900 }]) == "Meridian eases off."
+expect news_of([Stance { ..usual, top_speed: 184 }, Stance { ..usual, top_speed: 176 }]) == ""
+expect news_of([usual, Stance { ..usual, top_speed: 175 }]) == "Meridian eases off."
 
 test "services that answer alike share a sentence, and the largest answers come first" {
-  (hurrying, grown) = (Stance { ..usual, fuel: 1200 }, Stance { ..usual, weeks: 3, detours: 1 })
+  (hurrying, grown) = (Stance { ..usual, top_speed: 185 }, Stance { ..usual, weeks: 3, detours: 1 })
   expect news_of([hurrying, hurrying, grown, hurrying])
     == "Monsoon adds a ship. Aurora, Meridian and Albatross speed up to make up time."
 }

@@ -93,17 +93,23 @@ fn miles_to_go(voyage: Voyage, now: Time) -> F64 {
     - F64(ahead[0].miles * progress.done) / F64(progress.seconds)
 }
 
-fn leg_row(line: Line, timetable: Timetable, leg: Size) -> LegRow {
+// A leg's top speed, to the nearest tenth of a knot.
+pub fn tenths_of_knots(timetable: Timetable, leg: Size) -> Int {
   fastest = timetable.route[leg].course.stretches
       .map(stretch => stretch.pace(timetable.pace(leg)))
       .min()
     else panic("a course has a stretch")
+  (10 * hour + fastest / 2) / fastest
+}
+
+fn leg_row(line: Line, timetable: Timetable, leg: Size) -> LegRow {
+  tenths = tenths_of_knots(timetable, leg)
   LegRow {
     label: line.destination(leg).label,
     leaves: weekday_at((line.first_hour + timetable.departure(leg)) * hour).first_bytes(3),
     hours: timetable.hours[leg],
     spare: timetable.hours[leg] - timetable.route[leg].least_hours(),
-    knots: (3600 / F64(fastest)).to_fixed(1),
+    knots: "{tenths / 10}.{tenths % 10}",
   }
 }
 
