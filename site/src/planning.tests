@@ -11,8 +11,9 @@ with test_tabs
 
 // The page as it opens, paused, with the volunteers stood down. In this window, the brush's radius
 // is 115 miles.
-pub fn opened() -> Watch {
-  watch = Watch(has_gpu: false)
+pub fn opened(has_gpu: Bool = false) -> Watch {
+  watch = Watch(has_gpu: has_gpu)
+  watch.tab.set_gpu_drawing(false)
   watch.tab.click("Pause")
   watch.tab.click("Volunteer watchers paint zones too")
   watch.tab.resize(1344, 740)
