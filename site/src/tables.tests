@@ -4,6 +4,7 @@ import shading { vec2 }
 import test_tabs { BrowserTab, css, wait }
 import ./app
 import ./planning { opened }
+import ./sea/lines { Line }
 
 with test_tabs
 
@@ -32,4 +33,39 @@ test "a long list of routes shows the whole of Petrel's cost, with or without sc
     expect tab.texts(css(".routes td:last-child .taken")) == ["$1,079k"]
     expect tab.texts(css(".routes th:last-child")) == ["Cost"] and not scrolls_sideways(tab)
   }
+}
+
+// Nothing is cut off by its own cell, or by the edge of the box that the table scrolls in.
+fn expect_whole(tab: BrowserTab) {
+  expect not scrolls_sideways(tab) and not tab.overflows_horizontally(css(".details td"))
+  for part in [".legs", ".routes"] {
+    headings = tab.bounding_boxes(css("{part} th"))
+    for i, words in tab.bounding_boxes(css("{part} th span")) {
+      expect headings[i].x <= words.x and words.x + words.width <= headings[i].x + headings[i].width
+    }
+  }
+}
+
+// These strokes bring long names of ways, routes that are too slow, and costs on both sides of
+// zero.
+test "every figure and heading of every service shows whole, in a panel of any width" {
+  set_time_limit(4m)
+  var watch = opened(), seen = Text()
+  watch.draw(:lane, vec2(800, 800), vec2(2500, 750))
+  watch.draw(:gentle, vec2(600, 900), vec2(1100, 1400))
+  watch.draw(:gentle, vec2(1900, 700), vec2(3000, 1800))
+  watch.draw(:slow, vec2(1800, 1900), vec2(2100, 2200))
+  tab = watch.tab
+  for line in Line.all {
+    tab.click(line.label)
+    if line == :aurora { tab.click("5") }
+    wait(300ms)
+    seen.add(tab.texts(css(".routes td")).join(" "))
+    for width in [280, panel_width - scroll_bars, panel_width, 360 - scroll_bars, 760, 1344] {
+      tab.resize(width, 800)
+      expect_whole(tab)
+    }
+  }
+
+  expect ["wide detour", "bent lane", "too slow", "−$", "$1,"].all(words => seen.contains(words))
 }
