@@ -95,6 +95,7 @@ It's checked on each call, and not proved, that the proposals have the right num
 - That the average of the extra ships goes by time, counts ships as the Ships figure does, and covers the same three weeks as the risk. So a change that's taken back before any time passes adds nothing to it.
 - That the news of a service's speed agrees with its table, on random zones and lanes.
 - That every piece of zone over water can be seen. The picture is searched for random scraps in the view of the whole ocean, and for single cells at each zoom.
+- That a service's two tables show whole. The tests' browser has no scroll bars that take up room, so narrower windows stand in for them.
 - The whales, the watchers, the risk, and all that's drawn or written on the page. The page's tests look in the picture for each kind of thing. They run on a software GPU, and the page hasn't been tried on a real one.
 
 ## Where the brief was silent

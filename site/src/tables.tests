@@ -35,17 +35,6 @@ test "a long list of routes shows the whole of Petrel's cost, with or without sc
   }
 }
 
-// Nothing is cut off by its own cell, or by the edge of the box that the table scrolls in.
-fn expect_whole(tab: BrowserTab) {
-  expect not scrolls_sideways(tab) and not tab.overflows_horizontally(css(".details td"))
-  for part in [".legs", ".routes"] {
-    headings = tab.bounding_boxes(css("{part} th"))
-    for i, words in tab.bounding_boxes(css("{part} th span")) {
-      expect headings[i].x <= words.x and words.x + words.width <= headings[i].x + headings[i].width
-    }
-  }
-}
-
 // These strokes bring long names of ways, routes that are too slow, and costs on both sides of
 // zero.
 test "every figure and heading of every service shows whole, in a panel of any width" {
@@ -63,7 +52,8 @@ test "every figure and heading of every service shows whole, in a panel of any w
     seen.add(tab.texts(css(".routes td")).join(" "))
     for width in [280, panel_width - scroll_bars, panel_width, 360 - scroll_bars, 760, 1344] {
       tab.resize(width, 800)
-      expect_whole(tab)
+      expect not scrolls_sideways(tab)
+      expect not tab.overflows_horizontally(css(".details :is(th, td)"))
     }
   }
 

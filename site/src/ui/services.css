@@ -19,8 +19,13 @@ b { font-weight: 500; }
 .details :global(tr) { --row-background: var(--night); }
 .details :global(.routes) { max-height: 10.5rem; }
 .details :global(:is(table, th, td, th button)) { font-size: 12px; }
-.details :global(:is(th, td)) { height: auto; padding: 0.2rem 0.35rem; }
-.details :global(th button) { min-height: 0; height: auto; padding-block: 0; }
+.details :global(:is(th, td)) { height: auto; padding: 0.2rem 0.25rem; }
+.details :global(th button) { min-height: 0; height: auto; margin: 0; padding: 0; }
+
+/* Each figure takes the width that it needs, and the first column wraps in whatever is left. */
+.details :global(table) { table-layout: auto; width: 100%; min-width: 0; }
+.details :global(:is(th, td)) { width: auto; min-width: 0; max-width: none; }
+.details :global(th:first-child) { white-space: normal; }
 
 .chooser { display: flex; flex-wrap: wrap; align-items: center; justify-content: space-between; font-size: 12px; }
 .chooser button { min-width: 36px; }

@@ -76,16 +76,16 @@ view RoundTrip(schedule: Schedule) {
 
 view Details(schedule: Schedule) {
   live leg_columns = [
-    data_table.column("label", "Bound for", sortable: false, width: 88),
-    data_table.column("leaves", "Sails", sortable: false, width: 48),
-    data_table.column("hours", "Hours", sortable: false, width: 48),
-    data_table.column("spare", "Spare", sortable: false, width: 48),
-    data_table.column("knots", "Knots", sortable: false, width: 48, numeric: true),
+    data_table.column("label", "Bound for", sortable: false, cell_class: "wrap"),
+    data_table.column("leaves", "Sails", sortable: false),
+    data_table.column("hours", "Hours", sortable: false),
+    data_table.column("spare", "Spare", sortable: false),
+    data_table.column("knots", "Knots", sortable: false, numeric: true),
   ]
   live route_columns = [
-    data_table.column("ways", "Routes compared", sortable: false, width: 156, cell_class: "wrap"),
-    data_table.column("miles", "Miles", width: 60),
-    data_table.column("cost", "Cost", width: 64),
+    data_table.column("ways", "Routes compared", sortable: false, cell_class: "wrap"),
+    data_table.column("miles", "Miles"),
+    data_table.column("cost", "Cost"),
   ]
   live legs = data_table.table(schedule.legs, leg => leg.label, @leg_columns, is_paged: false)
   live routes = data_table.table(
