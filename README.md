@@ -123,7 +123,7 @@ It's all in site/src, where app.stet is the page.
 
 - **rules/** is in whole numbers, and has all of the claims. Read it from chart.stet up to shipping.stet. aim.stet stands alone, and fortnight.stet and zones.stet have the calendar. fleet_size.stet has a service's choice of ships.
 - **sea/** is the rest of the world, which world.stet moves on. Its navigator only proposes tracks, and the rules measure them and decide.
-- **draw/** has the shaders, and scene.stet puts them in order. There are no images.
+- **draw/** has the shaders, and scene.stet puts them in order. overlay.stet shades the zones, and scraps.stet draws their smallest pieces. There are no images.
 - **ui/** has the page's state, its tools and its panel.
 
 The page uses Stet's look, icons, data_table, dialog, tabs, toasts, tooltips, shortcuts, gestures, undo and zoomable's buttons. It leaves Zoomable itself, which scales markup, since the chart has to be drawn again for each view and a drag has to paint. It leaves panes too, since the panel needs only one width. A service's ships are the look's segmented buttons, and not tabs or radio buttons, whose arrows would make a change of each number on the way.
