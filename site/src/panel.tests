@@ -98,7 +98,7 @@ test "a route whose rebate exceeds its fuel has a minus sign before the dollar s
   set_time_limit(4m)
   tab = slow_sea_with_a_lane().tab
   tab.click("Aurora")
-  expect tab.texts(css(".routes .taken")) == ["lane, lane", "5,169", "−$255k"]
+  expect tab.texts(css(".routes .taken")) == ["bent lane, bent lane", "5,169", "−$255k"]
 }
 
 test "each service's costs read back in order, on both sides of zero, and no figure has a hyphen" {
