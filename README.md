@@ -117,6 +117,16 @@ It's checked on each call, and not proved, that the proposals have the right num
 - The year has 24 weeks, and takes about ten minutes.
 - The volunteers keep up to two zones, for three weeks each. With "All year" chosen the eraser removes them, and Undo brings one back unless it has lapsed or been replaced, or they've been stood down.
 
+## Known limits
+
+- The page doesn't say that Undo keeps only your last 100 changes.
+- Trying a number of ships for a day or two makes sailings late. If you choose 5 for Meridian as the page opens, and "Auto" at hour 48, its next three sailings are about 29, 19 and 8 hours late.
+- More ships leave a gap at a service's later ports, though its first port loses no sailing. If you choose 5 for Aurora as the page opens, it next leaves Norhaven at hour 262, and not at 22 and 190.
+- A ship that's added while the clock is paused isn't drawn until time passes, so its "in port" floats over empty water. The figures and the list do change at once.
+- A zone on land isn't drawn, but the calendar still marks its fortnight as having zones.
+- Escape doesn't abandon a stroke, which is painted when you let go. Undo takes it back.
+- Holding P down pauses and resumes with each repeat of the key.
+
 ## The code
 
 It's all in site/src, where app.stet is the page.
