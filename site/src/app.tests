@@ -6,7 +6,7 @@ import ./rules/zones { Choice }
 import ./sea/forecast { Outline, forecast }
 import ./sea/geography { middle_of, place_of }
 import ./sea/lines { Line, Port }
-import ./watching { Watch, canvas, is_open_sea }
+import ./helpers/watching { Watch, canvas, is_open_sea }
 
 with test_tabs
 

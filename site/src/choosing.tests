@@ -4,7 +4,7 @@ import test_tabs { css, wait }
 import ./app
 import ./planning { band, chosen, estimate, figures, opened }
 import ./sea/lines { Line }
-import ./watching { Watch }
+import ./helpers/watching { Watch }
 
 with test_tabs
 

@@ -8,7 +8,7 @@ import ./rules/chart { Limit, cell_count }
 import ./rules/zones { Choice }
 import ./sea/geography { middle_of, offshore }
 import ./ui/hand { Tool }
-import ./watching { Watch, canvas }
+import ./helpers/watching { Watch, canvas }
 
 with test_tabs
 

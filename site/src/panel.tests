@@ -5,7 +5,7 @@ import ./app
 import ./sea/lines { Line }
 import ./sea/marks { Marks }
 import ./ui/hand { Tool }
-import ./watching { Watch, canvas }
+import ./helpers/watching { Watch, canvas }
 
 with test_tabs
 

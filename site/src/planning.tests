@@ -5,7 +5,7 @@ import ./app
 import ./panel { tab_to_chart }
 import ./rules/fortnight { Fortnight }
 import ./ui/hand { Tool }
-import ./watching { Watch, canvas }
+import ./helpers/watching { Watch, canvas }
 
 with test_tabs
 

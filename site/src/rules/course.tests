@@ -1,4 +1,4 @@
-import ./samples { banded, eastward }
+import ../helpers/samples { banded, eastward }
 
 expect Point { x: 0, y: 0 }.miles_to(Point { x: 30, y: 40 }) == 50
 expect Point { x: 1, y: 1 }.miles_to(Point { x: 0, y: 0 }) == 2

@@ -1,4 +1,4 @@
-import ./samples { leg }
+import ../helpers/samples { leg }
 import ./ship { Duty }
 
 // Each leg takes 144 hours at a pace of 216, or 109⅓ flat out at 164, and then there's a day in

@@ -1,4 +1,4 @@
-import ./samples { eastward }
+import ../helpers/samples { eastward }
 
 fn passage(ways: [Way]) -> Passage {
   Passage { tracks: ways.map(way => Track { way, points: eastward(3) }), load: 100, stay: 24 }

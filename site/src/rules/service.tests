@@ -1,7 +1,7 @@
 import ./course { hour }
-import ./haste { expect_no_needless_haste }
+import ../helpers/haste { expect_no_needless_haste }
 import ./passage { Track }
-import ./samples { eastward }
+import ../helpers/samples { eastward }
 
 type LaterLeg = Int where 1 <= it <= 3
 data Delay { leg: LaterLeg, hours: u8 }

@@ -1,8 +1,8 @@
 import ./chart { Limit, Point, fastest_pace }
 import ./course { hour }
-import ./haste { expect_no_needless_haste }
+import ../helpers/haste { expect_no_needless_haste }
 import ./passage { Track }
-import ./samples { banded, departures_ahead, eastward }
+import ../helpers/samples { banded, departures_ahead, eastward }
 import ./timetable { Timetable, week }
 
 // Out for 2,400 miles and back, which takes two weeks in open water.

@@ -1,5 +1,5 @@
 import ./course { hour }
-import ./samples { banded, eastward }
+import ../helpers/samples { banded, eastward }
 
 // 320 miles, leaving at the tenth hour.
 fn crossing(hours: Int) -> Voyage {

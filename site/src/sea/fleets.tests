@@ -2,8 +2,8 @@
 import random
 import ../rules/course { hour }
 import ../rules/fortnight { Fortnight, until_changeover }
-import ../rules/haste { expect_no_needless_haste }
-import ../rules/samples { departures_ahead }
+import ../helpers/haste { expect_no_needless_haste }
+import ../helpers/samples { departures_ahead }
 import ../rules/service { Service }
 import ../rules/timetable { Weeks, week }
 import ../ui/schedule { Schedule }

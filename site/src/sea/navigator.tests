@@ -2,7 +2,7 @@ import random
 import shading { vec2 }
 import ../rules/passage { routes }
 import ../rules/plan { Plan }
-import ../rules/samples { waste_of }
+import ../helpers/samples { waste_of }
 import ../rules/timetable { Way }
 import ./curves { distance_to_segment }
 import ./geography { middle_of, offshore, soundings }

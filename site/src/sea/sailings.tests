@@ -3,8 +3,8 @@ import random
 import shading { vec2 }
 import ../rules/chart { fastest_pace }
 import ../rules/course { hour }
-import ../rules/haste { expect_no_needless_haste }
-import ../rules/samples { Departure, departures_ahead, hurries }
+import ../helpers/haste { expect_no_needless_haste }
+import ../helpers/samples { Departure, departures_ahead, hurries }
 import ../rules/ship { Ship }
 import ../rules/timetable { week }
 import ../rules/zones { Choice }

@@ -1,9 +1,9 @@
 // Simple charts and courses for the rules' tests, whose answers can be worked out by hand.
-import ./chart { Chart, Limit, Point, cell_count, cell_miles, center_of }
-import ./course { Course, hour }
-import ./ship { Ship }
-import ./shipping { Shipping }
-import ./timetable { Leg, Timetable, Way }
+import ../rules/chart { Chart, Limit, Point, cell_count, cell_miles, center_of }
+import ../rules/course { Course, hour }
+import ../rules/ship { Ship }
+import ../rules/shipping { Shipping }
+import ../rules/timetable { Leg, Timetable, Way }
 
 // Points from west to east along one line, a cell apart.
 pub fn eastward(cells: Int, y: Int = 100) -> List<Point> {

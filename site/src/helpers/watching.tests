@@ -2,11 +2,11 @@
 // twin, moves that on in step with the page, and asks it where to look.
 import shading { Vec2, vec2 }
 import test_tabs { BrowserTab, TestColor, css, open_blank_tab, wait }
-import ./draw/lens { Lens }
-import ./rules/zones { Choice }
-import ./sea/marks { Stroke }
-import ./sea/world { World }
-import ./ui/hand { Tool, brush_radius }
+import ../draw/lens { Lens }
+import ../rules/zones { Choice }
+import ../sea/marks { Stroke }
+import ../sea/world { World }
+import ../ui/hand { Tool, brush_radius }
 
 pub const canvas = css("canvas")
 

@@ -1,11 +1,11 @@
 // A plain model of which ships may hurry, and of the sailings that would be made if none eased off.
-import ./chart { Pace, fastest_pace }
-import ./course { Course, hour }
+import ../rules/chart { Pace, fastest_pace }
+import ../rules/course { Course, hour }
 import ./samples { hurries }
-import ./service { Service }
-import ./ship { Ship }
-import ./timetable { Timetable, week }
-import ./voyage { Time }
+import ../rules/service { Service }
+import ../rules/ship { Ship }
+import ../rules/timetable { Timetable, week }
+import ../rules/voyage { Time }
 
 const two_days = 48 * hour
 const weeks_watched = 10
