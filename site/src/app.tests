@@ -2,11 +2,11 @@ import shading { Vec2, direction }
 import test_tabs { BoundingBox, TestColor, css, open_tab, wait }
 import ./draw/lens { Lens }
 import ./draw/ships
+import ./helpers/watching { Watch, canvas, is_open_sea }
 import ./rules/zones { Choice }
 import ./sea/forecast { Outline, forecast }
 import ./sea/geography { middle_of, place_of }
 import ./sea/lines { Line, Port }
-import ./helpers/watching { Watch, canvas, is_open_sea }
 
 with test_tabs
 

@@ -2,9 +2,9 @@
 import shading { vec2 }
 import test_tabs { css, wait }
 import ./app
+import ./helpers/watching { Watch }
 import ./planning { band, chosen, estimate, figures, opened }
 import ./sea/lines { Line }
-import ./helpers/watching { Watch }
 
 with test_tabs
 

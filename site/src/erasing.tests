@@ -4,11 +4,11 @@ import shading { Vec2, direction, vec2 }
 import test_tabs { css }
 import ./app
 import ./draw/lens { Lens }
+import ./helpers/watching { Watch, canvas }
 import ./rules/chart { Limit, cell_count }
 import ./rules/zones { Choice }
 import ./sea/geography { middle_of, offshore }
 import ./ui/hand { Tool }
-import ./helpers/watching { Watch, canvas }
 
 with test_tabs
 

@@ -2,10 +2,10 @@
 import shading { vec2 }
 import test_tabs { BrowserTab, css, wait }
 import ./app
+import ./helpers/watching { Watch, canvas }
 import ./sea/lines { Line }
 import ./sea/marks { Marks }
 import ./ui/hand { Tool }
-import ./helpers/watching { Watch, canvas }
 
 with test_tabs
 

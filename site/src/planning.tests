@@ -2,10 +2,10 @@
 import shading { vec2 }
 import test_tabs { css, wait }
 import ./app
+import ./helpers/watching { Watch }
 import ./panel { tab_to_chart }
 import ./rules/fortnight { Fortnight }
 import ./ui/hand { Tool }
-import ./helpers/watching { Watch, canvas }
 
 with test_tabs
 

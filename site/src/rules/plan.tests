@@ -1,5 +1,5 @@
-import ./chart { Chart }
 import ../helpers/samples { banded, leg }
+import ./chart { Chart }
 
 // Two weeks leave 288 hours at sea, and these two legs could be sailed in 219.
 fn through(zone: Chart) -> Route { [leg(75, zone), leg(75)] }

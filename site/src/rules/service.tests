@@ -1,7 +1,7 @@
-import ./course { hour }
 import ../helpers/haste { expect_no_needless_haste }
-import ./passage { Track }
 import ../helpers/samples { eastward }
+import ./course { hour }
+import ./passage { Track }
 
 type LaterLeg = Int where 1 <= it <= 3
 data Delay { leg: LaterLeg, hours: u8 }

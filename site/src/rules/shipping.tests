@@ -1,8 +1,8 @@
+import ../helpers/haste { expect_no_needless_haste }
+import ../helpers/samples { banded, departures_ahead, eastward }
 import ./chart { Limit, Point, fastest_pace }
 import ./course { hour }
-import ../helpers/haste { expect_no_needless_haste }
 import ./passage { Track }
-import ../helpers/samples { banded, departures_ahead, eastward }
 import ./timetable { Timetable, week }
 
 // Out for 2,400 miles and back, which takes two weeks in open water.

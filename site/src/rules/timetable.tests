@@ -1,5 +1,5 @@
-import ./chart { Limit, Point }
 import ../helpers/samples { banded, leg, waste_of }
+import ./chart { Limit, Point }
 
 fn timetable(route: Route, weeks: Weeks) -> Timetable {
   Timetable.of(route, weeks) else panic("it should fit")

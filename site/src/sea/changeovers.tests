@@ -1,7 +1,7 @@
 // What happens at sea as one fortnight's zones give way to the next's.
 import random
-import shading { Vec2, vec2 }
-import ../rules/chart { Limit, cell_count }
+import ../helpers/strokes { any_choice, any_stroke, band, whole_sea }
+import ../rules/chart { cell_count }
 import ../rules/course { hour }
 import ../rules/fortnight { Fortnight }
 import ../rules/timetable { week }
@@ -10,8 +10,8 @@ import ../ui/summary { Summary }
 import ./calendar { date_at, opening }
 import ./geography { point_at }
 import ./lines { Line }
-import ./marks { Pen, Stroke, cells_along }
-import ./sailings { band, opened }
+import ./marks { Stroke, cells_along }
+import ./sailings { opened }
 import ./world { Step, World }
 
 // The time counts from the opening.
@@ -24,10 +24,6 @@ fn ships_at(edit world: World, time: Int) -> Int {
 
 pub fn figures(world: World) -> (Int, Int) {
   (Summary.of(world).ships, Summary.of(world).fuel_change)
-}
-
-fn whole_sea(limit: Limit, choice: Choice) -> Stroke {
-  Stroke(:zone(limit), vec2(1800, 1300), 3000, choice: choice)
 }
 
 test "a band in Spring 5–6 is unknown until hour 336, lasts two weeks, and is back next year" {
@@ -103,18 +99,18 @@ test "a band in the fortnight that has just ended waits for next year" {
 
 test "a slower fortnight takes effect at once if it's today's, and gives way to the all-year zone" {
   var world = opened()
-  world.apply(whole_sea(:gentle, :all_year))
+  world.apply(whole_sea(pen: :zone(:gentle)))
   expect figures(world) == (25, -56)
-  world.apply(whole_sea(:slow, :during(:spring_3_4)))
+  world.apply(whole_sea(choice: :during(:spring_3_4)))
   expect figures(world) == (33, -77)
   expect ships_at(edit world, 336 * hour - 1) == 33 and ships_at(edit world, 336 * hour) == 25
 }
 
 test "a fortnight that changes no limit changes nothing at all, even for the whales" {
   var plain = opened()
-  plain.apply(whole_sea(:slow, :all_year))
+  plain.apply(whole_sea())
   var world = copy plain
-  world.apply(whole_sea(:gentle, :during(:spring_3_4)))
+  world.apply(whole_sea(pen: :zone(:gentle), choice: :during(:spring_3_4)))
   for _ in 0..500 {
     expect Summary.of(world).ships == 33
     world.advance(47 * 60)
@@ -139,7 +135,7 @@ test "erasing a band takes it only from the choice that it's in, and can be take
   expect world.apply(band(pen: :eraser)) is none and Summary.of(world).ships == 19
 
   before = copy world
-  step = world.apply(band(choice: :during(:spring_3_4), pen: :eraser)) else panic("it erases")
+  step = world.apply(band(pen: :eraser, choice: :during(:spring_3_4))) else panic("it erases")
   expect Summary.of(world).ships == 18 and world.marks.zones.has_any(:during(:spring_5_6))
   world.take_back(step)
   expect step.choice == :during(:spring_3_4) and world == before
@@ -149,7 +145,7 @@ test "erasing or clearing a fortnight spares the lanes, the all-year zones and t
   var world = World()
   world.apply(band())
   (before, today) = (copy world, Choice.during(:spring_3_4))
-  expect world.apply(Stroke(:eraser, vec2(1800, 1300), 3000, choice: today)) is none
+  expect world.apply(whole_sea(pen: :eraser, choice: today)) is none
   expect world.clear(today) is none
   expect world == before and not world.watchers.zones.is_empty()
 }
@@ -165,12 +161,12 @@ test "a stroke can be taken back after its fortnight has passed, and then doesn'
 
 test "a change that's taken back in the very second of a changeover leaves no trace" {
   var world = opened()
-  world.apply(whole_sea(:gentle, :during(:spring_3_4)))
+  world.apply(whole_sea(pen: :zone(:gentle), choice: :during(:spring_3_4)))
   world.apply(band(choice: :during(:spring_5_6)))
   run_to(edit world, 336 * hour)
   before = copy world
   choice = each(Choice.all_year, Choice.during(:spring_5_6))
-  steps = [world.apply(whole_sea(:slow, choice)), world.clear(choice)]
+  steps = [world.apply(whole_sea(choice: choice)), world.clear(choice)]
   for step in steps.reversed() { world.take_back(step else panic("each is a change")) }
   expect world.shipping == before.shipping and world.marks == before.marks
 }
@@ -204,22 +200,6 @@ fn expect_lowest_limits(world: World, deeds: [Deed]) {
   for vessel in world.traffic.vessels {
     expect vessel.knots <= F32(lowest[point_at(vessel.at).cell()])
   }
-}
-
-fn anywhere(edit dice: random.Rng) -> Vec2 { vec2(F32(dice.below(3600)), F32(dice.below(2600))) }
-
-// The fortnights are mostly today's and those near it, so that their strokes meet.
-fn any_choice(edit dice: random.Rng, now: Int) -> Choice {
-  if dice.below(4) == 0 { return :all_year }
-  :during(Fortnight.at(now + (dice.below(4) - 1) * 2 * week))
-}
-
-pub fn any_stroke(edit dice: random.Rng, now: Int) -> Stroke {
-  pens: List<Pen> = [:zone(:slow), :zone(:slow), :zone(:gentle), :zone(:gentle), :lane, :eraser]
-  (pen, choice) = (pens[dice.below(pens.size)], any_choice(edit dice, now))
-  var stroke = Stroke(pen, anywhere(edit dice), F32(60 + dice.below(400)), choice: choice)
-  stroke.extend(anywhere(edit dice))
-  stroke
 }
 
 fn deed_of(stroke: Stroke) -> Deed {

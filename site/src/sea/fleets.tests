@@ -1,17 +1,18 @@
 // What happens at sea, and to the figures, when a service's ships are chosen.
 import random
-import ../rules/course { hour }
-import ../rules/fortnight { Fortnight, until_changeover }
 import ../helpers/haste { expect_no_needless_haste }
 import ../helpers/samples { departures_ahead }
+import ../helpers/strokes { any_stroke, band }
+import ../rules/course { hour }
+import ../rules/fortnight { Fortnight, until_changeover }
 import ../rules/service { Service }
 import ../rules/timetable { Weeks, week }
 import ../ui/schedule { Schedule }
 import ../ui/summary { Summary, estimate_for, signed_percent }
 import ./calendar { day, opening }
-import ./changeovers { any_stroke, figures, run_to }
+import ./changeovers { figures, run_to }
 import ./lines { Line }
-import ./sailings { band, opened }
+import ./sailings { opened }
 import ./world { Step, World }
 
 fn service_of(world: World, line: Line) -> read Service { world.shipping.services[Int(line)] }
@@ -139,13 +140,13 @@ test "a number that's too few for a fortnight's zones is exceeded for just that 
   }
 }
 
-fn any_choice(edit dice: random.Rng) -> (Line, Weeks?) {
+fn any_ships(edit dice: random.Rng) -> (Line, Weeks?) {
   (line, added) = (Line.all[dice.below(7)], dice.below(5))
   (line, if added == 4 { none } else { Weeks(line.usual_weeks + added) })
 }
 
 fn any_change(edit world: World, edit dice: random.Rng) -> Step? {
-  (line, ships) = any_choice(edit dice)
+  (line, ships) = any_ships(edit dice)
   match dice.below(8) {
     0 => world.clear(:all_year)
     1..=3 => world.apply(any_stroke(edit dice, world.shipping.now))
@@ -170,7 +171,7 @@ test "whatever is done and when, a service has the ships last chosen, or those o
       }
       2 | 3 => world.advance(dice.below(2 * week))
       else => {
-        (line, ships) = any_choice(edit dice)
+        (line, ships) = any_ships(edit dice)
         before = copy world
         steps.push(world.choose_ships(line, ships) else continue)
         choices.push((line, ships))
@@ -213,7 +214,7 @@ test "on the seven services, a choice of ships has none hurry for nothing or los
   for _ in 0..30 {
     _ = any_change(edit world, edit dice)
     world.advance(1 + dice.below(2 * week))
-    (line, ships) = any_choice(edit dice)
+    (line, ships) = any_ships(edit dice)
     wanted = service_of(world, line).plan.wanted_weeks
     world.choose_ships(line, ships)
     if service_of(world, line).plan.wanted_weeks == wanted { continue }
@@ -226,7 +227,7 @@ test "with ships chosen, each fortnight's estimate is what the figures say throu
   var world = World(), dice = random.new(each(0..4))
   for _ in 0..40 {
     world.apply(any_stroke(edit dice, world.shipping.now))
-    (line, ships) = any_choice(edit dice)
+    (line, ships) = any_ships(edit dice)
     world.choose_ships(line, ships)
     world.advance(dice.below(7 * day))
   }

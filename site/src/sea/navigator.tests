@@ -1,13 +1,14 @@
 import random
 import shading { vec2 }
+import ../helpers/samples { waste_of }
+import ../helpers/strokes { straight }
 import ../rules/passage { routes }
 import ../rules/plan { Plan }
-import ../helpers/samples { waste_of }
 import ../rules/timetable { Way }
 import ./curves { distance_to_segment }
 import ./geography { middle_of, offshore, soundings }
 import ./lines { Port }
-import ./marks { Marks, Pen, Stroke, cells_along }
+import ./marks { Marks, Stroke, cells_along }
 
 fn eastbound_on_aurora(chart: Chart) -> List<Track> {
   Navigator(soundings()).propose(chart)[Int(Line.aurora)][0].tracks
@@ -68,12 +69,6 @@ test "every track goes from berth to berth, and keeps off the land" {
   }
 }
 
-fn stroke(pen: Pen, from: Vec2, to: Vec2) -> Stroke {
-  var stroke = Stroke(pen, from, 119)
-  stroke.extend(to)
-  stroke
-}
-
 // The places on any proposed track that are on land, looking every two miles or so.
 fn aground(navigator: Navigator, strokes: [Stroke]) -> List<Vec2> {
   var marks = Marks()
@@ -87,8 +82,8 @@ fn aground(navigator: Navigator, strokes: [Stroke]) -> List<Vec2> {
 }
 
 test "a lane over an island, with a zone beside it, doesn't lead Clipper ashore" {
-  zone = stroke(:zone(:slow), vec2(2410, 2198), vec2(3024, 881))
-  lane = stroke(:lane, vec2(2673, 755), vec2(2780, 1190))
+  zone = straight(:zone(:slow), vec2(2410, 2198), vec2(3024, 881), radius: 119)
+  lane = straight(:lane, vec2(2673, 755), vec2(2780, 1190), radius: 119)
   expect aground(Navigator(soundings()), [zone, lane]) == []
 }
 
@@ -105,8 +100,9 @@ test "no lane and zone can squeeze any part of a track onto the land" {
     ends = [vec2(2410, 2198), vec2(3024, 881), vec2(2673, 755), vec2(2780, 1190)].map(
       at => near(at, reach, edit dice)
     )
-    strokes = [stroke(:zone(:slow), ends[0], ends[1]), stroke(:lane, ends[2], ends[3])]
-    expect aground(navigator, strokes) == []
+    zone = straight(:zone(:slow), ends[0], ends[1], radius: 119)
+    lane = straight(:lane, ends[2], ends[3], radius: 119)
+    expect aground(navigator, [zone, lane]) == []
   }
 }
 

@@ -1,8 +1,8 @@
 import shading { vec2 }
+import ../helpers/samples { banded, eastward }
 import ../rules/chart { Chart }
 import ../rules/course { hour }
 import ../rules/passage { Passage, Track }
-import ../helpers/samples { banded, eastward }
 import ./geography { cell_at }
 
 // One ship leaves at once along y = 100, and makes 16.7 knots unless the chart slows it.

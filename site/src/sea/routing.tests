@@ -1,29 +1,22 @@
 // What the services make of the navigator's tracks, where a missing one would cost a ship or money.
 import random
 import shading { Vec2, vec2 }
+import ../helpers/strokes { scribble, straight }
 import ../rules/chart { Chart, Limit, Point }
+import ../rules/course { Stretch, hour }
 import ../rules/passage { routes }
 import ../rules/plan { Plan }
 import ../rules/timetable { Timetable, Way, Weeks, least_hours }
-import ../rules/zones { Choice }
 import ../ui/news { Situation }
-import ../ui/schedule { RouteRow, Schedule }
+import ../ui/schedule { Schedule }
 import ../ui/summary { estimate_for }
 import ./changeovers { run_to }
-import ../rules/course { Stretch, hour }
 import ./geography { soundings }
 import ./lines { Line }
-import ./marks { Marks, Pen, Stroke }
+import ./marks { Marks, Pen }
 import ./navigator { Navigator }
 import ./sailings { opened }
 import ./world { World }
-
-// The brush is as it is in a window of 1344 by 740.
-pub fn draw(edit world: World, pen: Pen, from: Vec2, to: Vec2, choice: Choice = :all_year) {
-  var stroke = Stroke(pen, from, 115, choice: choice)
-  stroke.extend(to)
-  world.apply(stroke)
-}
 
 pub fn schedule(world: World, line: Line) -> Schedule {
   Schedule.of(line, world.shipping.services[Int(line)], world.shipping.now)
@@ -37,12 +30,12 @@ fn cost(world: World, line: Line) -> Int {
 test "Meridian keeps two ships under a 14 knot stroke, as it does when that's 10 knots" {
   var world = opened()
   if each(true, false) { world.choose_ships(:meridian, 2) }
-  draw(edit world, :zone(:gentle), vec2(600, 900), vec2(1100, 1400))
+  world.apply(straight(:zone(:gentle), vec2(600, 900), vec2(1100, 1400)))
   expect schedule(world, :meridian).weeks == 2 and world.shipping.ship_count() == 18
   expect cost(world, :meridian) <= 888
 
   before = Situation.of(world)
-  draw(edit world, :zone(:slow), vec2(600, 900), vec2(1100, 1400))
+  world.apply(straight(:zone(:slow), vec2(600, 900), vec2(1100, 1400)))
   expect not Situation.of(world).news_since(before).contains("ship")
 }
 
@@ -52,27 +45,13 @@ test "Clipper and Aurora keep two ships under 14 knot strokes, all year or in a 
     (Line.aurora, vec2(300, 1000), vec2(2700, 500)),
   )
   var all_year = opened(), planned = opened()
-  draw(edit all_year, :zone(:gentle), from, to)
+  all_year.apply(straight(:zone(:gentle), from, to))
   expect schedule(all_year, line).weeks == 2
 
-  draw(edit planned, :zone(:gentle), from, to, choice: :during(:spring_5_6))
+  planned.apply(straight(:zone(:gentle), from, to, choice: :during(:spring_5_6)))
   expect estimate_for(:spring_5_6, planned).starts_with("Spring 5–6 would take 18 ships,")
   run_to(edit planned, 336 * hour)
   expect planned.shipping.chart == all_year.shipping.chart and planned.shipping.ship_count() == 18
-}
-
-fn among_the_routes(edit dice: random.Rng) -> Vec2 {
-  vec2(F32(300 + dice.below(2900)), F32(400 + dice.below(1950)))
-}
-
-// Up to five dabs and strokes, each with one of these pens.
-pub fn scribble(edit marks: Marks, pens: [Pen], edit dice: random.Rng) {
-  for _ in 0..=dice.below(5) {
-    (from, toward) = (among_the_routes(edit dice), among_the_routes(edit dice))
-    var stroke = Stroke(pens[dice.below(pens.size)], from, F32(70 + dice.below(130)))
-    stroke.extend(from.mix(toward, F32(dice.below(4)) / 3))
-    marks.apply(stroke)
-  }
 }
 
 // Each line's plan on "Auto".
@@ -112,7 +91,7 @@ test "Aurora stays in a lane that's slowed to 10 knots, unless that's too slow f
   (from, to) = (vec2(800, 800), vec2(2500, 750))
   world.choose_ships(:aurora, 5)
   for pen in [Pen.lane, :zone(:slow)] {
-    draw(edit world, pen, from, to)
+    world.apply(straight(pen, from, to))
     expect auroras_route(world) == ([:lane, :lane], -159)
     expect schedule(world, :aurora).legs.map(leg => leg.knots) == ["8.0", "8.0"]
   }

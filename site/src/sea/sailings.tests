@@ -1,13 +1,13 @@
 // What becomes of the services' sailings when zones are tried and taken back.
 import random
 import shading { vec2 }
-import ../rules/chart { fastest_pace }
-import ../rules/course { hour }
 import ../helpers/haste { expect_no_needless_haste }
 import ../helpers/samples { Departure, departures_ahead, hurries }
+import ../helpers/strokes { anywhere, band, whole_sea }
+import ../rules/chart { fastest_pace }
+import ../rules/course { hour }
 import ../rules/ship { Ship }
 import ../rules/timetable { week }
-import ../rules/zones { Choice }
 import ./calendar { day, opening }
 import ./geography { point_at }
 import ./lines { Line }
@@ -20,15 +20,6 @@ pub fn opened() -> World {
   world.set_watchers(false)
   world
 }
-
-// From the north coast to the south, just east of the gray whales.
-pub fn band(choice: Choice = :all_year, pen: Pen = :zone(:slow)) -> Stroke {
-  var stroke = Stroke(pen, vec2(1000, 300), 115, choice: choice)
-  stroke.extend(vec2(1000, 2400))
-  stroke
-}
-
-fn whole_sea() -> Stroke { Stroke(:zone(:slow), vec2(1800, 1300), 3000) }
 
 fn ships(world: World) -> Int { world.shipping.services.sum(service => service.fleet.size) }
 
@@ -291,7 +282,7 @@ test "as zones come and go on the seven services, none hurries for nothing or lo
   for _ in 0..15 {
     var marks = Marks()
     for _ in 0..dice.below(4) {
-      at = vec2(F32(dice.below(3600)), F32(dice.below(2600)))
+      at = anywhere(edit dice)
       pen: Pen = :zone(if dice.below(4) == 0 { :gentle } else { :slow })
       marks.apply(Stroke(pen, at, F32(200 + dice.below(1200))))
     }

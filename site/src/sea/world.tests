@@ -1,14 +1,9 @@
 import random
 import shading { Vec2 }
+import ../helpers/strokes { straight }
 import ../rules/timetable { Way }
 import ./marks { Pen }
 import ./risk { Tally }
-
-fn draw(edit world: World, pen: Pen, from: Vec2, to: Vec2, radius: F32 = 120) {
-  var stroke = Stroke(pen, from, radius)
-  stroke.extend(to)
-  world.apply(stroke)
-}
 
 fn ways(world: World, line: Line) -> List<Way> {
   world.shipping.services[Int(line)].plan.timetable.route.map(leg => leg.way)
@@ -37,16 +32,16 @@ test "each ship is seen where the rules have it" {
 
 test "a service goes round a small zone" {
   var world = World(has_watchers: false)
-  draw(edit world, :zone(:slow), vec2(1100, 560), vec2(1400, 560))
+  world.apply(straight(:zone(:slow), vec2(1100, 560), vec2(1400, 560), radius: 120))
   expect ways(world, :aurora) == [:detour, :detour]
   expect world.shipping.services[Int(Line.aurora)].fleet.size == 2
 }
 
 test "a zone that can't be avoided is crossed slowly, and a wide one takes another ship" {
   var world = World(has_watchers: false)
-  draw(edit world, :zone(:slow), vec2(1300, 0), vec2(1300, 2560), radius: 60)
+  world.apply(straight(:zone(:slow), vec2(1300, 0), vec2(1300, 2560), radius: 60))
   expect world.shipping.services[Int(Line.aurora)].fleet.size == 2
-  draw(edit world, :zone(:slow), vec2(1300, 0), vec2(1300, 2560), radius: 350)
+  world.apply(straight(:zone(:slow), vec2(1300, 0), vec2(1300, 2560), radius: 350))
   expect world.shipping.services[Int(Line.aurora)].fleet.size == 3
 
   world.advance(12 * hour)
@@ -55,9 +50,9 @@ test "a zone that can't be avoided is crossed slowly, and a wide one takes anoth
 
 test "a service takes a lane that's near its way, and not one that's far off" {
   var world = World(has_watchers: false)
-  draw(edit world, :lane, vec2(800, 1500), vec2(1400, 1500))
+  world.apply(straight(:lane, vec2(800, 1500), vec2(1400, 1500), radius: 120))
   expect ways(world, :aurora) == [:direct, :direct]
-  draw(edit world, :lane, vec2(900, 760), vec2(2000, 760))
+  world.apply(straight(:lane, vec2(900, 760), vec2(2000, 760), radius: 120))
   expect ways(world, :aurora) == [:lane, :lane]
 }
 
@@ -85,7 +80,8 @@ test "a watchers' zone goes when it's erased, and all go when they're stood down
   var world = World()
   world.advance(4 * calendar.day)
   expect world.watchers.zones.size == 2
-  draw(edit world, :eraser, world.watchers.zones[0].from, world.watchers.zones[0].from, radius: 30)
+  theirs = world.watchers.zones[0].from
+  world.apply(straight(:eraser, theirs, theirs, radius: 30))
   expect world.watchers.zones.size == 1
 
   world.set_watchers(false)
@@ -122,8 +118,9 @@ test "scribbles of every kind, on and off the chart, never have a ship seen spee
   var world = World(), dice = random.new(each(0..4))
   pens: List<Pen> = [:zone(:slow), :zone(:slow), :zone(:gentle), :lane, :lane, :eraser]
   for _ in 0..12 {
-    (from, to) = (anywhere(edit dice), anywhere(edit dice))
-    draw(edit world, pens[dice.below(pens.size)], from, to, radius: F32(40 + dice.below(200)))
+    (from, to) = (on_or_off_the_chart(edit dice), on_or_off_the_chart(edit dice))
+    (pen, radius) = (pens[dice.below(pens.size)], F32(40 + dice.below(200)))
+    world.apply(straight(pen, from, to, radius: radius))
     for _ in 0..dice.below(60) {
       world.advance(hour + 7)
       for vessel in world.traffic.vessels {
@@ -135,7 +132,7 @@ test "scribbles of every kind, on and off the chart, never have a ship seen spee
   }
 }
 
-fn anywhere(edit dice: random.Rng) -> Vec2 {
+fn on_or_off_the_chart(edit dice: random.Rng) -> Vec2 {
   vec2(F32(dice.below(4400) - 400), F32(dice.below(3400) - 400))
 }
 
@@ -157,13 +154,13 @@ test "straight after anything that's done to the world, each ship is seen as the
   set_time_limit(4m)
   var world = World(), dice = random.new(each(0..3))
   for _ in 0..20 {
-    (from, to) = (anywhere(edit dice), anywhere(edit dice))
+    (from, to) = (on_or_off_the_chart(edit dice), on_or_off_the_chart(edit dice))
     match dice.below(6) {
       0 => world.set_marks(Marks())
       1 => world.set_watchers(not world.watchers.is_on_duty)
       2 => world.advance(dice.below(60 * hour))
-      3 => draw(edit world, :eraser, from, to, radius: 300)
-      else => draw(edit world, :zone(:slow), from, to, radius: 300)
+      3 => world.apply(straight(:eraser, from, to, radius: 300))
+      else => world.apply(straight(:zone(:slow), from, to, radius: 300))
     }
 
     expect_seen_as_planned(world)

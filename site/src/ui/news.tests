@@ -1,6 +1,7 @@
 import random
 import shading { vec2 }
-import ../sea/routing { draw, schedule, scribble }
+import ../helpers/strokes { scribble, straight }
+import ../sea/routing { schedule }
 import ../sea/sailings { opened }
 
 const usual = Stance { weeks: 2, detours: 0, lanes: 0, top_speed: 180 }
@@ -67,7 +68,7 @@ fn said_of(line: Line, before: World, after: World) -> Text {
 
 test "Albatross is said to speed up when it leaves the lane and all of its legs get faster" {
   var world = opened()
-  draw(edit world, :zone(:gentle), vec2(3100, 2100), vec2(1800, 900))
+  world.apply(straight(:zone(:gentle), vec2(3100, 2100), vec2(1800, 900)))
   expect knots(opened(), :albatross) == ["16.4", "17.0", "19.8"]
   expect knots(world, :albatross) == ["17.1", "18.0", "20.6"]
   expect said_of(:albatross, opened(), world) == "speeds up"
@@ -75,10 +76,10 @@ test "Albatross is said to speed up when it leaves the lane and all of its legs 
 
 test "of three services whose top speeds change, only the one that gains half a knot is news" {
   var world = opened()
-  draw(edit world, :zone(:gentle), vec2(2200, 2400), vec2(800, 2000))
-  draw(edit world, :zone(:gentle), vec2(600, 600), vec2(1000, 1300))
+  world.apply(straight(:zone(:gentle), vec2(2200, 2400), vec2(800, 2000)))
+  world.apply(straight(:zone(:gentle), vec2(600, 600), vec2(1000, 1300)))
   before = copy world
-  draw(edit world, :zone(:slow), vec2(1800, 600), vec2(1500, 1300))
+  world.apply(straight(:zone(:slow), vec2(1800, 600), vec2(1500, 1300)))
   lines = [Line.zephyr, :meridian, :petrel]
   expect lines.map(line => top_speed(before, line)) == [201, 220, 205]
   expect lines.map(line => top_speed(world, line)) == [212, 217, 209]

@@ -1,6 +1,6 @@
+import ../helpers/samples { banded, eastward }
 import ../rules/chart { Chart, Limit }
 import ../rules/passage { Passage, Track }
-import ../helpers/samples { banded, eastward }
 import ../rules/shipping { Shipping }
 
 // Each leg is 2,400 miles, of which 192 are slow. The way out has a detour of 3,520 miles.

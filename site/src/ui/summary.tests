@@ -1,11 +1,8 @@
 import random
-import shading { vec2 }
+import ../helpers/strokes { any_stroke, band, whole_sea }
 import ../rules/course { hour }
 import ../rules/fortnight { until_changeover }
-import ../sea/changeovers { any_stroke }
 import ../sea/marks { Marks, Stroke }
-
-fn whole_sea() -> Stroke { Stroke(:zone(:slow), vec2(1800, 1300), 3000) }
 
 fn cover_the_whales(edit world: World) {
   var marks = Marks()
@@ -68,9 +65,8 @@ test "clearing a sea that took 15 more ships to slow earns no praise" {
 }
 
 fn keep_a_band(edit world: World, radius: F32, extra_ships: Int, days: Int) {
-  var band = Stroke(:zone(:slow), vec2(1000, 300), radius), marks = Marks()
-  band.extend(vec2(1000, 2400))
-  marks.apply(band)
+  var marks = Marks()
+  marks.apply(band(radius: radius))
   world.set_marks(marks)
   expect Summary.of(world).extra_ships == extra_ships
   world.advance(days * day)
