@@ -1,35 +1,27 @@
 // What happens at sea as one fortnight's zones give way to the next's.
 import random
 import ../helpers/strokes { any_choice, any_stroke, band, whole_sea }
+import ../helpers/worlds { opened, run_to, service_of, ships_and_fuel }
 import ../rules/chart { cell_count }
 import ../rules/course { hour }
 import ../rules/fortnight { Fortnight }
 import ../rules/timetable { week }
 import ../rules/zones { Choice }
 import ../ui/summary { Summary }
-import ./calendar { date_at, opening }
+import ./calendar { date_at }
 import ./geography { point_at }
-import ./lines { Line }
 import ./marks { Stroke, cells_along }
-import ./sailings { opened }
 import ./world { Step, World }
-
-// The time counts from the opening.
-pub fn run_to(edit world: World, time: Int) { world.advance(opening + time - world.shipping.now) }
 
 fn ships_at(edit world: World, time: Int) -> Int {
   run_to(edit world, time)
   Summary.of(world).ships
 }
 
-pub fn figures(world: World) -> (Int, Int) {
-  (Summary.of(world).ships, Summary.of(world).fuel_change)
-}
-
 test "a band in Spring 5–6 is unknown until hour 336, lasts two weeks, and is back next year" {
   var world = opened(), unpainted = opened()
   world.apply(band(choice: :during(:spring_5_6)))
-  expect figures(world) == (18, 1)
+  expect ships_and_fuel(world) == (18, 1)
   for hours in 1..=336 {
     run_to(edit world, hours * hour - 1)
     run_to(edit unpainted, hours * hour - 1)
@@ -37,9 +29,9 @@ test "a band in Spring 5–6 is unknown until hour 336, lasts two weeks, and is 
   }
 
   world.advance(1)
-  expect figures(world) == (19, -1) and world.shipping.services[Int(Line.meridian)].fleet.size == 3
+  expect ships_and_fuel(world) == (19, -1) and service_of(world, :meridian).fleet.size == 3
   run_to(edit world, 672 * hour)
-  expect figures(world) == (18, 1)
+  expect ships_and_fuel(world) == (18, 1)
   for hours in 672..=4800 {
     expect ships_at(edit world, hours * hour) == if 4368 <= hours < 4704 { 19 } else { 18 }
   }
@@ -100,9 +92,9 @@ test "a band in the fortnight that has just ended waits for next year" {
 test "a slower fortnight takes effect at once if it's today's, and gives way to the all-year zone" {
   var world = opened()
   world.apply(whole_sea(pen: :zone(:gentle)))
-  expect figures(world) == (25, -56)
+  expect ships_and_fuel(world) == (25, -56)
   world.apply(whole_sea(choice: :during(:spring_3_4)))
-  expect figures(world) == (33, -77)
+  expect ships_and_fuel(world) == (33, -77)
   expect ships_at(edit world, 336 * hour - 1) == 33 and ships_at(edit world, 336 * hour) == 25
 }
 

@@ -1,32 +1,21 @@
 // What happens at sea, and to the figures, when a service's ships are chosen.
 import random
 import ../helpers/haste { expect_no_needless_haste }
-import ../helpers/samples { departures_ahead }
 import ../helpers/strokes { any_stroke, band }
+import ../helpers/worlds {
+  departures_of, expect_estimates_come_true, opened, run_to, schedule_of, service_of,
+  ships_and_fuel,
+}
 import ../rules/course { hour }
-import ../rules/fortnight { Fortnight, until_changeover }
-import ../rules/service { Service }
 import ../rules/timetable { Weeks, week }
-import ../ui/schedule { Schedule }
-import ../ui/summary { Summary, estimate_for, signed_percent }
-import ./calendar { day, opening }
-import ./changeovers { figures, run_to }
+import ../ui/summary { Summary, estimate_for }
+import ./calendar { day }
 import ./lines { Line }
-import ./sailings { opened }
 import ./world { Step, World }
-
-fn service_of(world: World, line: Line) -> read Service { world.shipping.services[Int(line)] }
 
 // Each leg's hours and knots.
 fn legs(world: World, line: Line) -> List<(Int, Text)> {
-  Schedule.of(line, service_of(world, line), 0).legs.map(leg => (leg.hours, leg.knots))
-}
-
-// The seconds from the opening at which a line's ships leave its first port in the coming weeks.
-fn sailings(world: World, line: Line, weeks: Int) -> List<Int> {
-  departures_ahead(world.shipping, weeks)
-    .filter(departure => departure.service == Int(line) and departure.leg == 0)
-    .map(departure => departure.time - opening)
+  schedule_of(world, line).legs.map(leg => (leg.hours, leg.knots))
 }
 
 fn weekly_from(first_hour: Int, weeks: Int) -> List<Int> {
@@ -44,7 +33,7 @@ fn expect_others_as_they_were(world: World, before: World, chosen: Line) {
 test "a third ship slows Meridian, and the other services are just as they were" {
   var world = opened()
   world.choose_ships(:meridian, 3)
-  expect figures(world) == (19, -9)
+  expect ships_and_fuel(world) == (19, -9)
   expect legs(world, :meridian) == [(124, "12.0"), (103, "12.4"), (211, "12.9")]
   expect world.traffic.vessels.count(vessel => vessel.line == :meridian) == 3
   expect_others_as_they_were(world, opened(), :meridian)
@@ -53,24 +42,25 @@ test "a third ship slows Meridian, and the other services are just as they were"
 test "Meridian sails at the same hour of every week, with a third ship and then back on Auto" {
   var world = opened()
   world.choose_ships(:meridian, 3)
-  with_three = sailings(world, :meridian, 4)
+  with_three = departures_of(world, :meridian, 4)
   run_to(edit world, 672 * hour)
   world.choose_ships(:meridian, none)
-  expect figures(world) == (18, 1) and legs(world, :meridian).map(leg => leg.0) == [76, 64, 130]
-  expect with_three + sailings(world, :meridian, 4) == weekly_from(58, 8)
+  expect ships_and_fuel(world) == (18, 1)
+    and legs(world, :meridian).map(leg => leg.0) == [76, 64, 130]
+  expect with_three + departures_of(world, :meridian, 4) == weekly_from(58, 8)
 }
 
 test "choices and strokes are taken back in order, and leave no trace" {
   var world = opened(), steps = List<Step>()
   steps.push(world.choose_ships(:meridian, 4) else panic("it's a change"))
-  expect figures(world) == (20, -12)
+  expect ships_and_fuel(world) == (20, -12)
   steps.push(world.apply(band()) else panic("it paints"))
-  expect figures(world) == (20, -4)
+  expect ships_and_fuel(world) == (20, -4)
   steps.push(world.choose_ships(:meridian, none) else panic("it's a change"))
-  expect figures(world) == (19, -1)
+  expect ships_and_fuel(world) == (19, -1)
   for i, expected in [(20, -4), (20, -12), (18, 1)] {
     world.take_back(steps[2 - i])
-    expect figures(world) == expected
+    expect ships_and_fuel(world) == expected
   }
 
   expect world == opened()
@@ -84,7 +74,7 @@ test "a chosen ship counts in a fortnight's estimate, and stays through its chan
   expect estimate_for(:spring_5_6, world) == "Spring 5–6 would take 20 ships, with fuel at −10%."
   for (hours, expected) in [(0, (19, -6)), (336, (20, -10)), (672, (19, -6))] {
     run_to(edit world, hours * hour)
-    expect figures(world) == expected
+    expect ships_and_fuel(world) == expected
   }
 }
 
@@ -92,7 +82,7 @@ test "Clear and Erase leave the numbers alone" {
   var world = opened()
   world.choose_ships(:aurora, 3)
   world.clear(:all_year)
-  expect world.marks.lanes.is_empty() and figures(world) == (19, -7)
+  expect world.marks.lanes.is_empty() and ships_and_fuel(world) == (19, -7)
   expect world.clear(:all_year) is none and world.apply(band(pen: :eraser)) is none
   expect world.shipping.sizes[Int(Line.aurora)].chosen == 3
 }
@@ -100,8 +90,8 @@ test "Clear and Erase leave the numbers alone" {
 test "with five ships Aurora goes as slowly as a ship can, and still sails on the hour each week" {
   var world = opened()
   world.choose_ships(:aurora, 5)
-  expect figures(world) == (21, -8) and legs(world, :aurora) == [(394, "8.0"), (394, "8.0")]
-  expect sailings(world, :aurora, 16) == weekly_from(10, 16)
+  expect ships_and_fuel(world) == (21, -8) and legs(world, :aurora) == [(394, "8.0"), (394, "8.0")]
+  expect departures_of(world, :aurora, 16) == weekly_from(10, 16)
 }
 
 test "choosing the usual number changes nothing at sea, and choosing it again isn't a change" {
@@ -117,7 +107,7 @@ test "choosing the usual number changes nothing at sea, and choosing it again is
 test "three more ships for every service end the risk, but don't meet the aim" {
   var world = opened()
   for line in Line.all { world.choose_ships(line, line.usual_weeks + 3) }
-  expect figures(world) == (39, -81) and world.unguarded.ship_count() == 18
+  expect ships_and_fuel(world) == (39, -81) and world.unguarded.ship_count() == 18
   run_to(edit world, 504 * hour)
   expect Summary.of(world).risk_change == -100 and not Summary.of(world).meets_aim()
 
@@ -232,14 +222,5 @@ test "with ships chosen, each fortnight's estimate is what the figures say throu
     world.advance(dice.below(7 * day))
   }
 
-  estimates = Fortnight.all.map(fortnight => estimate_for(fortnight, world))
-  world.set_watchers(false)
-  for _ in 0..13 {
-    for seconds in [until_changeover(world.shipping.now) - 1, 1] {
-      Summary { today, ships, fuel_change, .. } = Summary.of(world)
-      expect estimates[Int(today)]
-        == "{today.label()} would take {ships} ships, with fuel at {signed_percent(fuel_change)}."
-      world.advance(seconds)
-    }
-  }
+  expect_estimates_come_true(edit world)
 }

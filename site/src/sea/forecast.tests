@@ -1,11 +1,11 @@
 import shading { vec2 }
+import ../helpers/worlds { opened }
 import ../rules/chart { cell_count }
 import ../rules/course { hour }
 import ../ui/summary { Summary, words_for }
 import ./calendar { day, opening }
 import ./geography { middle_of }
 import ./marks { Stroke }
-import ./sailings { opened }
 import ./whales { middle_of_herd }
 
 test "Summer 1–2's outlines have the herds' middles, and are next year's once it has passed" {

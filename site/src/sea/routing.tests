@@ -2,36 +2,31 @@
 import random
 import shading { Vec2, vec2 }
 import ../helpers/strokes { scribble, straight }
+import ../helpers/worlds { opened, run_to, schedule_of }
 import ../rules/chart { Chart, Limit, Point }
 import ../rules/course { Stretch, hour }
 import ../rules/passage { routes }
 import ../rules/plan { Plan }
 import ../rules/timetable { Timetable, Way, Weeks, least_hours }
 import ../ui/news { Situation }
-import ../ui/schedule { Schedule }
 import ../ui/summary { estimate_for }
-import ./changeovers { run_to }
 import ./geography { soundings }
 import ./lines { Line }
 import ./marks { Marks, Pen }
 import ./navigator { Navigator }
-import ./sailings { opened }
 import ./world { World }
-
-pub fn schedule(world: World, line: Line) -> Schedule {
-  Schedule.of(line, world.shipping.services[Int(line)], world.shipping.now)
-}
 
 // In thousands of dollars.
 fn cost(world: World, line: Line) -> Int {
-  schedule(world, line).routes.first_where(route => route.is_taken)?.cost else panic("it has one")
+  schedule_of(world, line).routes.first_where(route => route.is_taken)?.cost
+    else panic("it has one")
 }
 
 test "Meridian keeps two ships under a 14 knot stroke, as it does when that's 10 knots" {
   var world = opened()
   if each(true, false) { world.choose_ships(:meridian, 2) }
   world.apply(straight(:zone(:gentle), vec2(600, 900), vec2(1100, 1400)))
-  expect schedule(world, :meridian).weeks == 2 and world.shipping.ship_count() == 18
+  expect schedule_of(world, :meridian).weeks == 2 and world.shipping.ship_count() == 18
   expect cost(world, :meridian) <= 888
 
   before = Situation.of(world)
@@ -46,7 +41,7 @@ test "Clipper and Aurora keep two ships under 14 knot strokes, all year or in a 
   )
   var all_year = opened(), planned = opened()
   all_year.apply(straight(:zone(:gentle), from, to))
-  expect schedule(all_year, line).weeks == 2
+  expect schedule_of(all_year, line).weeks == 2
 
   planned.apply(straight(:zone(:gentle), from, to, choice: :during(:spring_5_6)))
   expect estimate_for(:spring_5_6, planned).starts_with("Spring 5–6 would take 18 ships,")
@@ -83,7 +78,7 @@ test "no service needs more hours or ships than it would if every zone were of 1
 
 // Aurora's ways out and back, and its cost.
 fn auroras_route(world: World) -> (List<Way>, Int) {
-  (schedule(world, :aurora).ways, cost(world, :aurora))
+  (schedule_of(world, :aurora).ways, cost(world, :aurora))
 }
 
 test "Aurora stays in a lane that's slowed to 10 knots, unless that's too slow for its ships" {
@@ -93,7 +88,7 @@ test "Aurora stays in a lane that's slowed to 10 knots, unless that's too slow f
   for pen in [Pen.lane, :zone(:slow)] {
     world.apply(straight(pen, from, to))
     expect auroras_route(world) == ([:lane, :lane], -159)
-    expect schedule(world, :aurora).legs.map(leg => leg.knots) == ["8.0", "8.0"]
+    expect schedule_of(world, :aurora).legs.map(leg => leg.knots) == ["8.0", "8.0"]
   }
 
   world.choose_ships(:aurora, 4)
@@ -101,7 +96,8 @@ test "Aurora stays in a lane that's slowed to 10 knots, unless that's too slow f
   world.choose_ships(:aurora, 3)
   expect auroras_route(world) == ([:lane, :direct], 114)
   world.choose_ships(:aurora, none)
-  expect auroras_route(world) == ([:direct, :direct], 613) and schedule(world, :aurora).weeks == 2
+  expect auroras_route(world) == ([:direct, :direct], 613)
+    and schedule_of(world, :aurora).weeks == 2
 }
 
 test "whatever the zones, a leg still has each track that it has without them" {

@@ -2,35 +2,25 @@
 import random
 import shading { vec2 }
 import ../helpers/haste { expect_no_needless_haste }
-import ../helpers/samples { Departure, departures_ahead, hurries }
+import ../helpers/samples { departures_ahead, hurries }
 import ../helpers/strokes { anywhere, band, whole_sea }
+import ../helpers/worlds { departures_of, opened, service_of }
 import ../rules/chart { fastest_pace }
 import ../rules/course { hour }
 import ../rules/ship { Ship }
 import ../rules/timetable { week }
-import ./calendar { day, opening }
+import ./calendar { day }
 import ./geography { point_at }
 import ./lines { Line }
 import ./marks { Marks, Pen, Stroke }
 import ./world { World }
 
-// The page as it opens, on a Monday, with the volunteers stood down.
-pub fn opened() -> World {
-  var world = World()
-  world.set_watchers(false)
-  world
-}
-
 fn ships(world: World) -> Int { world.shipping.services.sum(service => service.fleet.size) }
 
-fn ships_of(world: World, line: Line) -> Int { world.shipping.services[Int(line)].fleet.size }
+fn ships_of(world: World, line: Line) -> Int { service_of(world, line).fleet.size }
 
-// The days on which a line's ships begin a leg. The page opens on day 0.
-fn days_of(departures: [Departure], line: Line, leg: Size) -> List<Int> {
-  departures
-    .filter(departure => departure.service == Int(line) and departure.leg == leg)
-    .map(departure => (departure.time - opening) / day)
-}
+// The page opens on day 0.
+fn days_of(times: [Int]) -> List<Int> { times.map(time => time / day) }
 
 const wednesdays = List.filled_by(8, i => 2 + 7 * i)
 const thursdays = List.filled_by(8, i => 3 + 7 * i)
@@ -45,9 +35,8 @@ test "a band that's painted and undone five times leaves Meridian's weekly saili
   }
 
   expect ships_of(world, :meridian) == 2
-  departures = departures_ahead(world.shipping, 8)
-  expect days_of(departures, :meridian, 0) == wednesdays
-  expect days_of(departures, :meridian, 2) == thursdays
+  expect days_of(departures_of(world, :meridian, 8)) == wednesdays
+  expect days_of(departures_of(world, :meridian, 8, leg: 2)) == thursdays
 }
 
 test "slowing the whole sea and taking it back loses no departure" {
@@ -62,7 +51,7 @@ test "slowing the whole sea and taking it back loses no departure" {
   departures = departures_ahead(world.shipping, 8)
   expect (ships(world), departures.size) == (18, 168)
   expect departures == untouched
-  expect days_of(departures, :aurora, 0)[0] == 0
+  expect days_of(departures_of(world, :aurora, 8))[0] == 0
 }
 
 test "clearing a slow sea and undoing that loses no departure" {
@@ -83,7 +72,7 @@ test "a band that's left in place gives Meridian a third ship, and it still sail
   var world = opened()
   world.apply(band())
   expect ships_of(world, :meridian) == 3
-  expect days_of(departures_ahead(world.shipping, 8), :meridian, 0) == wednesdays
+  expect days_of(departures_of(world, :meridian, 8)) == wednesdays
 }
 
 test "a band that's tried ten times while the clock runs doesn't stop Meridian" {
@@ -97,7 +86,7 @@ test "a band that's tried ten times while the clock runs doesn't stop Meridian" 
   }
 
   // It's now the second Friday. The band has made ships late, but by no more than two days.
-  sailings = days_of(departures_ahead(world.shipping, 8), :meridian, 0)
+  sailings = days_of(departures_of(world, :meridian, 8))
   expect sailings.size == 8
   for i, sailing in sailings { expect 0 <= sailing - (wednesdays[i] + 14) <= 2 }
 }
@@ -153,15 +142,13 @@ test "as zones come and go, each ship calls at its line's ports in order, and ta
 
 test "each line's service has its usual weeks, first hour, loads and stays" {
   world = World(has_watchers: false)
-  departures = departures_ahead(world.shipping, 1)
   for i, line in Line.all {
     plan = world.shipping.services[i].plan
     expect plan.wanted_weeks == line.usual_weeks
       and world.shipping.sizes[i].usual == line.usual_weeks
     expect plan.timetable.route.map(leg => (leg.load, leg.stay))
       == line.calls().map(call => (call.load, line.stay))
-    sailings = departures.filter(departure => departure.service == i and departure.leg == 0)
-    expect sailings.map(departure => departure.time - opening) == [line.first_hour * hour]
+    expect departures_of(world, line, 1) == [line.first_hour * hour]
   }
 }
 
@@ -196,7 +183,7 @@ test "when a band is taken away after weeks, Meridian still sails each week" {
   world.advance(8 * week)
   world.set_marks(marks)
   expect ships_of(world, :meridian) == 2
-  expect days_of(departures_ahead(world.shipping, 8), :meridian, 0) == wednesdays.map(it => it + 56)
+  expect days_of(departures_of(world, :meridian, 8)) == wednesdays.map(it => it + 56)
 }
 
 // One ship can be back for the sailing of the ship that's waiting, but the next would miss its own.
@@ -209,7 +196,7 @@ test "a ship that's waiting to sail is kept if a later week would have no sailin
   world.advance(8 * day)
   world.set_marks(marks)
 
-  sailings = days_of(departures_ahead(world.shipping, 8), :meridian, 0)
+  sailings = days_of(departures_of(world, :meridian, 8))
   expect sailings.size == 8
   for i, sailing in sailings { expect 0 <= sailing - (wednesdays[i] + 14) <= 2 }
 }
@@ -222,23 +209,21 @@ fn cleared_after_eight_weeks(stroke: Stroke) -> World {
   world
 }
 
-// The hours from now at which a line's ships leave its first port.
-fn sailings_ahead(world: World, line: Line, weeks: Int) -> List<Int> {
-  departures_ahead(world.shipping, weeks)
-    .filter(departure => departure.service == Int(line) and departure.leg == 0)
-    .map(departure => (departure.time - world.shipping.now).ceil_div(hour))
+fn hours_since_cleared(times: [Int]) -> List<Int> {
+  times.map(time => (time - 8 * week).ceil_div(hour))
 }
 
 fn hurrying(world: World, line: Line) -> List<Ship> {
-  service = world.shipping.services[Int(line)]
+  service = service_of(world, line)
   service.ships().filter(ship => hurries(ship, service.plan.timetable))
 }
 
 test "when a slow sea is cleared, no ship hurries, and every sailing and port call is still made" {
   var world = cleared_after_eight_weeks(whole_sea())
-  expect sailings_ahead(world, :meridian, 5) == [58, 226, 394, 562, 730]
+  expect hours_since_cleared(departures_of(world, :meridian, 5)) == [58, 226, 394, 562, 730]
   for line in Line.all {
-    expect sailings_ahead(world, line, 5) == List.filled_by(5, i => line.first_hour + i * 168)
+    expect hours_since_cleared(departures_of(world, line, 5))
+      == List.filled_by(5, i => line.first_hour + i * 168)
   }
 
   given_up = world.shipping.services.map(service => service.leaving)
@@ -263,9 +248,9 @@ test "when a slow sea is cleared, no ship hurries, and every sailing and port ca
 
 test "when a band is cleared, Meridian's ships ease off, and one that can keep its turn races" {
   var world = cleared_after_eight_weeks(band())
-  meridian = copy world.shipping.services[Int(Line.meridian)]
+  meridian = copy service_of(world, :meridian)
   expect (meridian.fleet.size, meridian.leaving.size) == (2, 1)
-  expect sailings_ahead(world, :meridian, 2) == [58, 226]
+  expect hours_since_cleared(departures_of(world, :meridian, 2)) == [58, 226]
 
   to_norhaven = hurrying(world, :zephyr).filter(it => Line.zephyr.destination(it.leg) == :norhaven)
   expect to_norhaven.map(ship => ship.voyage.cruising) == [fastest_pace]

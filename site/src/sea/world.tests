@@ -1,12 +1,13 @@
 import random
 import shading { Vec2 }
 import ../helpers/strokes { straight }
+import ../helpers/worlds { service_of }
 import ../rules/timetable { Way }
 import ./marks { Pen }
 import ./risk { Tally }
 
 fn ways(world: World, line: Line) -> List<Way> {
-  world.shipping.services[Int(line)].plan.timetable.route.map(leg => leg.way)
+  service_of(world, line).plan.timetable.route.map(leg => leg.way)
 }
 
 test "with no zones, each line runs its usual fleet at between 15 and 21 knots" {
@@ -24,7 +25,7 @@ test "each ship is seen where the rules have it" {
     world.advance(7 * hour + 13)
     expect world.traffic.vessels.size == 18
     for vessel in world.traffic.vessels {
-      ship = world.shipping.services[Int(vessel.line)].fleet[vessel.id]
+      ship = service_of(world, vessel.line).fleet[vessel.id]
       expect (geography.place_of(ship.voyage.fix(world.shipping.now).at) - vessel.at).length() < 2
     }
   }
@@ -34,15 +35,15 @@ test "a service goes round a small zone" {
   var world = World(has_watchers: false)
   world.apply(straight(:zone(:slow), vec2(1100, 560), vec2(1400, 560), radius: 120))
   expect ways(world, :aurora) == [:detour, :detour]
-  expect world.shipping.services[Int(Line.aurora)].fleet.size == 2
+  expect service_of(world, :aurora).fleet.size == 2
 }
 
 test "a zone that can't be avoided is crossed slowly, and a wide one takes another ship" {
   var world = World(has_watchers: false)
   world.apply(straight(:zone(:slow), vec2(1300, 0), vec2(1300, 2560), radius: 60))
-  expect world.shipping.services[Int(Line.aurora)].fleet.size == 2
+  expect service_of(world, :aurora).fleet.size == 2
   world.apply(straight(:zone(:slow), vec2(1300, 0), vec2(1300, 2560), radius: 350))
-  expect world.shipping.services[Int(Line.aurora)].fleet.size == 3
+  expect service_of(world, :aurora).fleet.size == 3
 
   world.advance(12 * hour)
   expect world.traffic.vessels.count(vessel => vessel.line == :aurora) == 3

@@ -1,8 +1,7 @@
 import random
 import shading { vec2 }
 import ../helpers/strokes { scribble, straight }
-import ../sea/routing { schedule }
-import ../sea/sailings { opened }
+import ../helpers/worlds { opened, schedule_of }
 
 const usual = Stance { weeks: 2, detours: 0, lanes: 0, top_speed: 180 }
 
@@ -50,7 +49,7 @@ test "whatever the fleets do, the news gives each one's change in ships" (
 }
 
 fn knots(world: World, line: Line) -> List<Text> {
-  schedule(world, line).legs.map(leg => leg.knots)
+  schedule_of(world, line).legs.map(leg => leg.knots)
 }
 
 // The highest of the Knots in a line's table, in tenths.
@@ -92,7 +91,7 @@ test "of three services whose top speeds change, only the one that gains half a 
 
 // It has another number of ships, or more legs that follow a lane or make a detour.
 fn has_larger_news(line: Line, before: World, after: World) -> Bool {
-  (was, now) = (schedule(before, line), schedule(after, line))
+  (was, now) = (schedule_of(before, line), schedule_of(after, line))
   was.weeks != now.weeks or ["lane", "detour"].any(word => {
     now.ways.count(way => way.label.ends_with(word))
       > was.ways.count(way => way.label.ends_with(word))

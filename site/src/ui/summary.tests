@@ -1,7 +1,7 @@
 import random
 import ../helpers/strokes { any_stroke, band, whole_sea }
+import ../helpers/worlds { expect_estimates_come_true, opened }
 import ../rules/course { hour }
-import ../rules/fortnight { until_changeover }
 import ../sea/marks { Marks, Stroke }
 
 fn cover_the_whales(edit world: World) {
@@ -50,8 +50,7 @@ test "zones that follow the whales take two extra ships at most, and earn praise
 }
 
 test "clearing a sea that took 15 more ships to slow earns no praise" {
-  var world = World()
-  world.set_watchers(false)
+  var world = opened()
   world.apply(whole_sea())
   world.advance(56 * day)
   world.set_marks(Marks())
@@ -134,17 +133,8 @@ test "each fortnight's estimate is what the figures say from its first second to
   }
 
   // The volunteers' zones are still there when the estimates are made.
-  estimates = Fortnight.all.map(fortnight => estimate_for(fortnight, world))
   expect not world.watchers.zones.is_empty()
-  world.set_watchers(false)
-  for _ in 0..13 {
-    for seconds in [until_changeover(world.shipping.now) - 1, 1] {
-      Summary { today, ships, fuel_change, .. } = Summary.of(world)
-      expect estimates[Int(today)]
-        == "{today.label()} would take {ships} ships, with fuel at {signed_percent(fuel_change)}."
-      world.advance(seconds)
-    }
-  }
+  expect_estimates_come_true(edit world)
 }
 
 expect [12, 0, -7].map(signed_percent) == ["+12%", "0%", "−7%"]
