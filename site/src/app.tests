@@ -354,9 +354,9 @@ test "after a band is painted and undone five times, both of Meridian's ships sa
   var watch = Watch()
   watch.tab.set_gpu_drawing(false)
   watch.tab.click("Pause")
-  watch.tab.click("Volunteer watchers paint zones too")
+  watch.stand_down_volunteers()
   for _ in 0..5 {
-    watch.draw(:slow, vec2(1000, 300), vec2(1000, 2400))
+    watch.draw_band()
     wait(300ms)
     expect watch.tab.texts(css(".figures dd"))[2] == "19 +1"
     watch.tab.click("Undo")
@@ -438,8 +438,7 @@ test "planned zones are marks on bare water while they're chosen, and are washes
   set_time_limit(8m)
   var watch = Watch()
   watch.tab.set_gpu_drawing(false)
-  watch.tab.click("Volunteer watchers paint zones too")
-  watch.twin.set_watchers(false)
+  watch.stand_down_volunteers()
   watch.run_unseen(460)
   (west, east) = (quiet_water, vec2(3200, 2000))
   watch.choose(:during(:spring_5_6))

@@ -3,7 +3,6 @@ import shading { vec2 }
 import test_tabs { css, wait }
 import ./app
 import ./helpers/watching { Watch }
-import ./planning { band, chosen, estimate, figures, opened }
 import ./sea/lines { Line }
 
 with test_tabs
@@ -29,7 +28,7 @@ fn expect_news(watch: Watch, words: Str) { expect news(watch).any(told => told.s
 
 test "a service offers Auto and four numbers, and a choice takes effect while paused, with news" {
   set_time_limit(4m)
-  watch = opened()
+  watch = Watch.paused()
   wait(7s)
   watch.tab.click("Petrel")
   expect watch.tab.texts(css(".chooser button")) == ["Auto", "4", "5", "6", "7"]
@@ -39,28 +38,30 @@ test "a service offers Auto and four numbers, and a choice takes effect while pa
 
   watch.tab.click("3")
   expect_news(watch, "Meridian adds a ship.")
-  expect pressed(watch) == ["3"] and figures(watch) == ["−9%", "19 +1"]
+  expect pressed(watch) == ["3"] and watch.ships_and_fuel() == ["19 +1", "−9%"]
   expect watch.tab.texts(css(".legs td:nth-child(3)")) == ["124", "103", "211"]
   expect watch.tab.texts(css(".legs td:nth-child(5)")) == ["12.0", "12.4", "12.9"]
   expect watch.tab.texts(css(".open .fleet")) == ["3 ships (+1)"]
 
   watch.tab.click("Auto")
   expect_news(watch, "Meridian gives up a ship.")
-  expect pressed(watch) == ["Auto"] and marked(watch) == [] and figures(watch) == ["+1%", "18"]
+  expect pressed(watch) == ["Auto"]
+    and marked(watch) == []
+    and watch.ships_and_fuel() == ["18", "+1%"]
 }
 
 test "Undo takes back choices of ships and strokes in order" {
   set_time_limit(4m)
-  var watch = opened()
+  var watch = Watch.paused()
   choose(watch, :meridian, "4")
-  expect figures(watch) == ["−12%", "20 +2"]
-  band(edit watch)
-  expect figures(watch) == ["−4%", "20 +2"]
+  expect watch.ships_and_fuel() == ["20 +2", "−12%"]
+  watch.draw_band()
+  expect watch.ships_and_fuel() == ["20 +2", "−4%"]
   choose(watch, :meridian, "Auto")
-  expect figures(watch) == ["−1%", "19 +1"]
-  for (fuel, ships, on) in [("−4%", "20 +2", "4"), ("−12%", "20 +2", "4"), ("+1%", "18", "Auto")] {
+  expect watch.ships_and_fuel() == ["19 +1", "−1%"]
+  for (ships, fuel, on) in [("20 +2", "−4%", "4"), ("20 +2", "−12%", "4"), ("18", "+1%", "Auto")] {
     watch.tab.click("Undo")
-    expect figures(watch) == [fuel, ships] and pressed(watch) == [on]
+    expect watch.ships_and_fuel() == [ships, fuel] and pressed(watch) == [on]
   }
 
   expect watch.tab.is_disabled("Undo")
@@ -68,35 +69,35 @@ test "Undo takes back choices of ships and strokes in order" {
 
 test "the estimate follows a choice of ships, and its Undo" {
   set_time_limit(4m)
-  var watch = opened()
+  var watch = Watch.paused()
   watch.choose(:during(:spring_5_6))
-  band(edit watch)
+  watch.draw_band()
   choose(watch, :aurora, "3")
-  expect estimate(watch) == ["Spring 5–6 would take 20 ships, with fuel at −10%."]
-  expect figures(watch) == ["−6%", "19 +1"]
+  expect watch.estimate() == ["Spring 5–6 would take 20 ships, with fuel at −10%."]
+  expect watch.ships_and_fuel() == ["19 +1", "−6%"]
   watch.choose(:all_year)
   watch.tab.click("Undo")
-  expect chosen(watch) == ["Spring 5–6"]
-  expect estimate(watch) == ["Spring 5–6 would take 19 ships, with fuel at −1%."]
+  expect watch.chosen() == ["Spring 5–6"]
+  expect watch.estimate() == ["Spring 5–6 would take 19 ships, with fuel at −1%."]
 }
 
 test "Clear leaves the numbers alone, and a reload puts every service back on Auto" {
   set_time_limit(4m)
-  watch = opened()
+  watch = Watch.paused()
   choose(watch, :aurora, "3")
   watch.tab.click("Clear")
-  expect figures(watch) == ["−7%", "19 +1"] and marked(watch) == ["Aurora", "set to 3"]
+  expect watch.ships_and_fuel() == ["19 +1", "−7%"] and marked(watch) == ["Aurora", "set to 3"]
   watch.tab.reload()
-  expect figures(watch)[1] == "18" and marked(watch) == []
+  expect watch.ships_and_fuel()[0] == "18" and marked(watch) == []
 }
 
 test "the usual number is marked in the list, makes no news, and is one change to undo" {
   set_time_limit(4m)
-  watch = opened()
+  watch = Watch.paused()
   wait(7s)
   for _ in 0..2 { choose(watch, :meridian, "2") }
   watch.tab.click("Meridian")
-  expect news(watch) == [] and figures(watch) == ["+1%", "18"]
+  expect news(watch) == [] and watch.ships_and_fuel() == ["18", "+1%"]
   expect marked(watch) == ["Meridian", "set to 2"]
   expect watch.tab.attribute("Meridian", "aria-description") == "set to 2"
   watch.tab.click("Undo")
@@ -105,17 +106,17 @@ test "the usual number is marked in the list, makes no news, and is one change t
 
 test "a service says why it runs more than its number, for just as long as it does" {
   set_time_limit(4m)
-  var watch = opened()
+  var watch = Watch.paused()
   reason = css(".chooser [role=status]")
   choose(watch, :meridian, "2")
-  band(edit watch)
-  expect figures(watch) == ["−1%", "19 +1"] and pressed(watch) == ["2"]
+  watch.draw_band()
+  expect watch.ships_and_fuel() == ["19 +1", "−1%"] and pressed(watch) == ["2"]
   words = "With the zones in force, it found no route that keeps the port times with 2 ships"
   expect watch.tab.texts(reason) == ["{words}, so it runs 3."]
   watch.tab.click("Undo")
-  expect figures(watch) == ["+1%", "18"] and not watch.tab.has_text(reason, "no route")
+  expect watch.ships_and_fuel() == ["18", "+1%"] and not watch.tab.has_text(reason, "no route")
 
-  band(edit watch)
+  watch.draw_band()
   for ships in ["5", "3", "Auto"] {
     watch.tab.click(ships)
     expect not watch.tab.has_text(reason, "no route")
@@ -124,10 +125,10 @@ test "a service says why it runs more than its number, for just as long as it do
 
 test "with only a keyboard, a service can be opened, and its ships chosen and taken back" {
   set_time_limit(4m)
-  watch = opened()
+  watch = Watch.paused()
   watch.tab.press_in("Meridian", "enter")
   for key in ["tab", "tab", "tab", "enter"] { watch.tab.press(key) }
-  expect figures(watch) == ["−9%", "19 +1"] and watch.tab.is_focused("3")
+  expect watch.ships_and_fuel() == ["19 +1", "−9%"] and watch.tab.is_focused("3")
   for key in ["tab", "space"] { watch.tab.press(key) }
   expect pressed(watch) == ["4"]
   watch.tab.press("control+z")
@@ -136,8 +137,8 @@ test "with only a keyboard, a service can be opened, and its ships chosen and ta
 
 test "on a phone, either way up, each number can be pressed, and the list's marks fit" {
   set_time_limit(4m)
-  var watch = opened()
-  band(edit watch)
+  var watch = Watch.paused()
+  watch.draw_band()
   watch.draw(:lane, vec2(2000, 1680), vec2(2600, 1600))
   for (width, height) in [(640, 360), (360, 740), (320, 568)] {
     watch.tab.resize(width, height)
@@ -159,7 +160,7 @@ test "on a phone, either way up, each number can be pressed, and the list's mark
 
 test "the help explains choosing ships" {
   set_time_limit(4m)
-  tab = opened().tab
+  tab = Watch.paused().tab
   tab.press("?")
   expect tab.has_text(css("dialog"), "Open a service to choose its ships")
 }

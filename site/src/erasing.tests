@@ -14,18 +14,6 @@ with test_tabs
 
 const planned = Choice.during(:spring_5_6)
 
-// The page as it opens, paused, with the volunteers stood down and a brush of 115 miles.
-fn opened() -> Watch {
-  var watch = Watch()
-  watch.tab.click("Pause")
-  watch.tab.click("Volunteer watchers paint zones too")
-  watch.twin.set_watchers(false)
-  watch.tab.resize(1344, 740)
-  watch.run(1)
-  watch.tab.set_gpu_drawing(false)
-  watch
-}
-
 // Clicks with the brush, and then with the eraser a little way off.
 fn leave_a_scrap(edit watch: Watch, limit: Limit, at: Vec2, offset: Vec2) {
   watch.draw(if limit == :slow { Tool.slow } else { Tool.gentle }, at, at)
@@ -78,7 +66,7 @@ fn zoom_in_on(watch: Watch, place: Vec2, edit lens: Lens) {
 
 test "one cell of zone is plain at every zoom, at either limit, in force or planned" {
   set_time_limit(8m)
-  var watch = opened()
+  var watch = Watch.paused(has_gpu: true)
   for choice in [Choice.all_year, planned] {
     y: F32 = if choice == planned { 796 } else { 700 }
     watch.choose(choice)
@@ -99,7 +87,7 @@ test "one cell of zone is plain at every zoom, at either limit, in force or plan
 
 test "one click of Erase on that cell leaves bare water, and Aurora goes direct" {
   set_time_limit(8m)
-  var watch = opened()
+  var watch = Watch.paused(has_gpu: true)
   scrap = vec2(1616, 624)
   watch.tab.click("Aurora")
   leave_a_scrap(edit watch, :slow, vec2(1700, 700), vec2(7, 0))
@@ -124,7 +112,7 @@ fn has_water(middle: Vec2) -> Bool {
 // The clicks are spread over sea, shore and land, and leave specks, chains and thin crescents.
 test "every cell that's left over water has its zone's color on it or hard by it" {
   set_time_limit(8m)
-  var watch = opened(), dice = random.new(1)
+  var watch = Watch.paused(has_gpu: true), dice = random.new(1)
   for i in 0..40 {
     watch.choose(if i % 2 == 0 { Choice.all_year } else { planned })
     at = vec2(F32(200 + i % 10 * 340 + dice.below(60)), F32(420 + i / 10 * 560 + dice.below(200)))

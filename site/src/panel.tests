@@ -12,9 +12,8 @@ with test_tabs
 test "the figures follow the chart, and the watchers can be stood down" {
   set_time_limit(4m)
   var watch = Watch(has_gpu: false)
-  watch.tab.click("Volunteer watchers paint zones too")
+  watch.stand_down_volunteers()
   watch.tab.click("Clear")
-  watch.twin.set_watchers(false)
   watch.twin.set_marks(Marks())
   watch.run_unseen(4)
   expect watch.tab.texts(css(".date")) == ["Spring, week 3, Monday"]
@@ -44,9 +43,9 @@ fn slow_the_whole_sea(watch: Watch) {
 
 test "when a slowed sea is cleared, the panel says how many ships it took" {
   set_time_limit(4m)
-  watch = Watch(has_gpu: false)
+  var watch = Watch(has_gpu: false)
   watch.tab.click("Pause")
-  watch.tab.click("Volunteer watchers paint zones too")
+  watch.stand_down_volunteers()
   slow_the_whole_sea(watch)
   watch.tab.click("Fast forward")
   wait(48s)
@@ -87,7 +86,7 @@ test "a service opens to show its legs, and the routes that it compared, cheapes
 fn slow_sea_with_a_lane() -> Watch {
   var watch = Watch(has_gpu: false)
   watch.tab.click("Pause")
-  watch.tab.click("Volunteer watchers paint zones too")
+  watch.stand_down_volunteers()
   slow_the_whole_sea(watch)
   watch.draw(:lane, vec2(505, 600), vec2(2990, 650))
   wait(1s)
@@ -276,21 +275,11 @@ test "Undo takes back any tool's stroke, over anyone's zone or lane, and nothing
   expect plans(watch) == opening and opening != before and watch.tab.is_disabled("Undo")
 }
 
-// Goes round the page by Tab, as someone with no mouse would.
-pub fn tab_to_chart(watch: Watch) {
-  for _ in 0..40 {
-    watch.tab.press("tab")
-    if watch.tab.is_focused(canvas) { break }
-  }
-
-  expect watch.tab.is_focused(canvas)
-}
-
 test "with only a keyboard, the chart can be zoomed and painted after a button has been used" {
   set_time_limit(4m)
   watch = Watch(has_gpu: false)
   watch.tab.press_in("Pause", "enter")
-  tab_to_chart(watch)
+  watch.tab_to_chart()
   for key in ["+", "enter", "shift+right", "enter"] { watch.tab.press(key) }
   expect not watch.tab.is_disabled("Zoom out") and not watch.tab.is_disabled("Undo")
 }
@@ -307,7 +296,7 @@ test "each tool does by the keyboard just what it does by the mouse" {
   watch.tab.press_in("Pause", "enter")
   untouched = plans(watch)
   watch.tab.press_in(tool.label, "enter")
-  tab_to_chart(watch)
+  watch.tab_to_chart()
   press(watch, "shift+left", times: 4)
   press(watch, "shift+down", times: 12)
   press(watch, "shift+up")

@@ -3,189 +3,163 @@ import shading { vec2 }
 import test_tabs { css, wait }
 import ./app
 import ./helpers/watching { Watch }
-import ./panel { tab_to_chart }
 import ./rules/fortnight { Fortnight }
-import ./ui/hand { Tool }
 
 with test_tabs
 
-// The page as it opens, paused, with the volunteers stood down. In this window, the brush's radius
-// is 115 miles.
-pub fn opened(has_gpu: Bool = false) -> Watch {
-  watch = Watch(has_gpu: has_gpu)
-  watch.tab.set_gpu_drawing(false)
-  watch.tab.click("Pause")
-  watch.tab.click("Volunteer watchers paint zones too")
-  watch.tab.resize(1344, 740)
-  wait(200ms)
-  watch
-}
-
-pub fn band(edit watch: Watch, tool: Tool = :slow) {
-  watch.draw(tool, vec2(1000, 300), vec2(1000, 2400))
-}
-
-pub fn chosen(watch: Watch) -> List<Text> { watch.tab.texts(css("[aria-selected=true] .dates")) }
-
 fn zoned(watch: Watch) -> List<Text> { watch.tab.texts(css(".dates.zoned")) }
-
-pub fn estimate(watch: Watch) -> List<Text> { watch.tab.texts(css(".estimate")) }
-
-// The figures for fuel and ships.
-pub fn figures(watch: Watch) -> List<Text> {
-  wait(300ms)
-  watch.tab.texts(css(".figures dd"))[1..]
-}
 
 test "the calendar opens on All year, offers twelve fortnights, and choosing changes nothing" {
   set_time_limit(4m)
-  var watch = opened()
+  var watch = Watch.paused()
   names = ["Spring", "Summer", "Autumn", "Winter"].flat_map(
     season => ["1–2", "3–4", "5–6"].map(weeks => "{season} {weeks}")
   )
   expect watch.tab.texts(css(".dates")) == ["All year"] + names
-  expect chosen(watch) == ["All year"] and zoned(watch) == []
+  expect watch.chosen() == ["All year"] and zoned(watch) == []
   expect watch.tab.texts(css(".dates.today")) == ["Spring 3–4"]
   for i, fortnight in Fortnight.all {
     watch.choose(:during(fortnight))
-    expect chosen(watch) == [names[i]] and figures(watch) == ["+1%", "18"]
+    expect watch.chosen() == [names[i]] and watch.ships_and_fuel() == ["18", "+1%"]
   }
 
   expect watch.tab.is_disabled("Undo")
-  band(edit watch)
+  watch.draw_band()
   expect watch.tab.is_visible("Winter 5–6 (has zones)")
   watch.tab.reload()
-  expect chosen(watch) == ["All year"] and zoned(watch) == []
+  expect watch.chosen() == ["All year"] and zoned(watch) == []
 }
 
 test "the estimate keeps up with each change while the clock is paused, and the figures wait" {
   set_time_limit(4m)
-  var watch = opened()
-  expect estimate(watch) == []
+  var watch = Watch.paused()
+  expect watch.estimate() == []
   watch.choose(:during(:spring_5_6))
   unpainted: List<Text> = ["Spring 5–6 would take 18 ships, with fuel at +1%."]
-  expect estimate(watch) == unpainted
-  band(edit watch)
-  expect estimate(watch) == ["Spring 5–6 would take 19 ships, with fuel at −1%."]
-  expect figures(watch) == ["+1%", "18"]
+  expect watch.estimate() == unpainted
+  watch.draw_band()
+  expect watch.estimate() == ["Spring 5–6 would take 19 ships, with fuel at −1%."]
+  expect watch.ships_and_fuel() == ["18", "+1%"]
   watch.tab.click("Undo")
-  expect estimate(watch) == unpainted
+  expect watch.estimate() == unpainted
 
   // A lane is for all year, so the figures follow it too.
   watch.draw(:lane, vec2(900, 760), vec2(2000, 760))
-  fuel = figures(watch)[0]
+  fuel = watch.ships_and_fuel()[1]
   expect fuel != "+1%"
-    and estimate(watch) == ["Spring 5–6 would take 18 ships, with fuel at {fuel}."]
+    and watch.estimate() == ["Spring 5–6 would take 18 ships, with fuel at {fuel}."]
   watch.choose(:all_year)
-  expect estimate(watch) == []
+  expect watch.estimate() == []
 }
 
 test "the estimate for today's fortnight leaves out the volunteers' zones" {
   set_time_limit(4m)
   var watch = Watch(has_gpu: false)
   watch.choose(:during(:spring_3_4))
-  expect figures(watch) == ["+4%", "18"]
-  expect estimate(watch) == ["Spring 3–4 would take 18 ships, with fuel at +1%."]
+  expect watch.ships_and_fuel() == ["18", "+4%"]
+  expect watch.estimate() == ["Spring 3–4 would take 18 ships, with fuel at +1%."]
 }
 
 test "a fortnight's zones come into force with the usual news, and that isn't a change to undo" {
   set_time_limit(4m)
-  var watch = opened()
+  var watch = Watch.paused()
   watch.choose(:during(:spring_5_6))
-  band(edit watch)
-  expect figures(watch) == ["+1%", "18"] and zoned(watch) == ["Spring 5–6"]
+  watch.draw_band()
+  expect watch.ships_and_fuel() == ["18", "+1%"] and zoned(watch) == ["Spring 5–6"]
   watch.tab.click("Fast forward")
   wait(11s)
-  expect figures(watch) == ["+1%", "18"] and not watch.tab.has_text(css(".toasts"), "Meridian")
+  expect watch.ships_and_fuel() == ["18", "+1%"]
+    and not watch.tab.has_text(css(".toasts"), "Meridian")
   wait(1s)
-  expect figures(watch) == ["−1%", "19 +1"]
+  expect watch.ships_and_fuel() == ["19 +1", "−1%"]
   expect watch.tab.has_text(css(".toasts"), "Meridian adds a ship.")
   expect watch.tab.texts(css(".dates.today")) == ["Spring 5–6"]
 
   wait(12s)
-  expect figures(watch) == ["+1%", "18"] and watch.tab.texts(css(".dates.today")) == ["Summer 1–2"]
+  expect watch.ships_and_fuel() == ["18", "+1%"]
+    and watch.tab.texts(css(".dates.today")) == ["Summer 1–2"]
   watch.choose(:all_year)
   watch.tab.click("Undo")
-  expect chosen(watch) == ["Spring 5–6"] and zoned(watch) == [] and watch.tab.is_disabled("Undo")
+  expect watch.chosen() == ["Spring 5–6"] and zoned(watch) == [] and watch.tab.is_disabled("Undo")
 }
 
 test "Erase and Clear take what the choice has, and Undo returns to that choice" {
   set_time_limit(4m)
-  var watch = opened()
+  var watch = Watch.paused()
   for fortnight in [Fortnight.spring_3_4, :spring_5_6] {
     watch.choose(:during(fortnight))
-    band(edit watch)
+    watch.draw_band()
   }
 
   watch.choose(:all_year)
-  band(edit watch, tool: :eraser)
-  expect figures(watch) == ["−1%", "19 +1"]
+  watch.draw_band(tool: :eraser)
+  expect watch.ships_and_fuel() == ["19 +1", "−1%"]
   watch.choose(:during(:spring_3_4))
-  band(edit watch, tool: :eraser)
-  expect figures(watch) == ["+1%", "18"] and zoned(watch) == ["Spring 5–6"]
+  watch.draw_band(tool: :eraser)
+  expect watch.ships_and_fuel() == ["18", "+1%"] and zoned(watch) == ["Spring 5–6"]
   watch.choose(:during(:spring_5_6))
-  expect estimate(watch) == ["Spring 5–6 would take 19 ships, with fuel at −1%."]
+  expect watch.estimate() == ["Spring 5–6 would take 19 ships, with fuel at −1%."]
   watch.choose(:during(:autumn_1_2))
   watch.tab.click("Undo")
-  expect chosen(watch) == ["Spring 3–4"] and figures(watch) == ["−1%", "19 +1"]
+  expect watch.chosen() == ["Spring 3–4"] and watch.ships_and_fuel() == ["19 +1", "−1%"]
 
   watch.choose(:during(:spring_5_6))
   expect watch.tab.attribute("Clear", "data-tip") == "Clear the zones of Spring 5–6"
   watch.tab.click("Clear")
-  expect figures(watch) == ["−1%", "19 +1"] and zoned(watch) == ["Spring 3–4"]
+  expect watch.ships_and_fuel() == ["19 +1", "−1%"] and zoned(watch) == ["Spring 3–4"]
   watch.tab.click("Undo")
   watch.choose(:all_year)
   watch.tab.click("Clear")
-  expect figures(watch) == ["0%", "18"] and zoned(watch) == []
+  expect watch.ships_and_fuel() == ["18", "0%"] and zoned(watch) == []
   for fortnight in Fortnight.all {
     watch.choose(:during(fortnight))
-    expect estimate(watch) == ["{fortnight.label()} would take 18 ships, with fuel at 0%."]
+    expect watch.estimate() == ["{fortnight.label()} would take 18 ships, with fuel at 0%."]
   }
 
   watch.tab.click("Undo")
-  expect figures(watch) == ["−1%", "19 +1"] and zoned(watch) == ["Spring 3–4", "Spring 5–6"]
-  expect chosen(watch) == ["All year"] and watch.tab.texts(css(".tag")).has("lane")
+  expect watch.ships_and_fuel() == ["19 +1", "−1%"] and zoned(watch) == ["Spring 3–4", "Spring 5–6"]
+  expect watch.chosen() == ["All year"] and watch.tab.texts(css(".tag")).has("lane")
 }
 
 test "a stroke goes to the choice that was made when it began, by the mouse or the keys" {
   set_time_limit(4m)
-  var watch = opened()
+  var watch = Watch.paused()
   watch.choose(:during(:summer_1_2))
   watch.point_at(vec2(1000, 1000))
   watch.tab.pointer_down()
   watch.tab.press("]")
   watch.tab.pointer_up()
-  expect chosen(watch) == ["Summer 3–4"] and zoned(watch) == ["Summer 1–2"]
+  expect watch.chosen() == ["Summer 3–4"] and zoned(watch) == ["Summer 1–2"]
 
-  tab_to_chart(watch)
+  watch.tab_to_chart()
   for key in ["enter", "]", "shift+right", "enter"] { watch.tab.press(key) }
-  expect chosen(watch) == ["Summer 5–6"] and zoned(watch) == ["Summer 1–2", "Summer 3–4"]
+  expect watch.chosen() == ["Summer 5–6"] and zoned(watch) == ["Summer 1–2", "Summer 3–4"]
   watch.tab.press("control+z")
-  expect chosen(watch) == ["Summer 3–4"] and zoned(watch) == ["Summer 1–2"]
+  expect watch.chosen() == ["Summer 3–4"] and zoned(watch) == ["Summer 1–2"]
 }
 
 test "the keys go through the calendar, and round from one end to the other" {
   set_time_limit(4m)
-  watch = opened()
+  watch = Watch.paused()
   watch.tab.press("[")
-  expect chosen(watch) == ["Winter 5–6"]
+  expect watch.chosen() == ["Winter 5–6"]
   watch.tab.press("]")
-  expect chosen(watch) == ["All year"]
+  expect watch.chosen() == ["All year"]
 
   watch.tab.focus("How it works")
   for key in ["tab", "right", "right"] { watch.tab.press(key) }
-  expect chosen(watch) == ["Spring 3–4"]
+  expect watch.chosen() == ["Spring 3–4"]
 }
 
 test "on a phone, either way up, all of the calendar and the figures show without scrolling" {
   set_time_limit(4m)
-  var watch = opened()
+  var watch = Watch.paused()
   for (width, height) in [(640, 360), (360, 740), (320, 568)] {
     watch.tab.resize(width, height)
     panel = watch.tab.bounding_box(css("aside"))
     for fortnight in Fortnight.all {
       watch.choose(:during(fortnight))
-      expect chosen(watch) == [fortnight.label()]
+      expect watch.chosen() == [fortnight.label()]
       box = watch.tab.bounding_box(css("[aria-selected=true]"))
       expect box.width >= 24 and box.height >= 24
       expect panel.x <= box.x and box.x + box.width <= F64(width) and panel.y <= box.y
@@ -199,7 +173,7 @@ test "on a phone, either way up, all of the calendar and the figures show withou
 
 test "the key and the help explain the calendar" {
   set_time_limit(4m)
-  tab = opened().tab
+  tab = Watch.paused().tab
   for words in ["planned and not in force", "Where a herd is expected", "Today's fortnight"] {
     expect tab.has_text(css(".legend"), words)
   }

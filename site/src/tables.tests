@@ -3,7 +3,7 @@
 import shading { vec2 }
 import test_tabs { BrowserTab, css, wait }
 import ./app
-import ./planning { opened }
+import ./helpers/watching { Watch }
 import ./sea/lines { Line }
 
 with test_tabs
@@ -20,7 +20,7 @@ test "a long list of routes shows the whole of Petrel's cost, with or without sc
   set_time_limit(8m)
 
   // With no GPU, the page's notice would be in the way of a click.
-  var watch = opened(has_gpu: true)
+  var watch = Watch.paused(has_gpu: true)
   for (x, y) in [(1300, 750), (850, 1300), (1800, 1900), (2100, 2200), (2150, 950)] {
     watch.draw(:slow, vec2(F32(x), F32(y)), vec2(F32(x), F32(y)))
   }
@@ -39,7 +39,7 @@ test "a long list of routes shows the whole of Petrel's cost, with or without sc
 // zero.
 test "every figure and heading of every service shows whole, in a panel of any width" {
   set_time_limit(4m)
-  var watch = opened(), seen = Text()
+  var watch = Watch.paused(), seen = Text()
   watch.draw(:lane, vec2(800, 800), vec2(2500, 750))
   watch.draw(:gentle, vec2(600, 900), vec2(1100, 1400))
   watch.draw(:gentle, vec2(1900, 700), vec2(3000, 1800))

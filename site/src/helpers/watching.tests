@@ -4,9 +4,9 @@ import shading { Vec2, vec2 }
 import test_tabs { BrowserTab, TestColor, css, open_blank_tab, wait }
 import ../draw/lens { Lens }
 import ../rules/zones { Choice }
-import ../sea/marks { Stroke }
 import ../sea/world { World }
 import ../ui/hand { Tool, brush_radius }
+import ./strokes { band_north, band_south, straight }
 
 pub const canvas = css("canvas")
 
@@ -26,6 +26,23 @@ pub fn Watch.new(has_gpu: Bool = true) -> Watch {
   var twin = World()
   for _ in 0..2 { twin.advance(frame_seconds) }
   Watch { tab, twin }
+}
+
+// The page as it opens, paused, with the volunteers stood down. In this window, the brush's radius
+// is 115 miles.
+pub fn Watch.paused(has_gpu: Bool = false) -> Watch {
+  var watch = Watch(has_gpu: has_gpu)
+  watch.tab.set_gpu_drawing(false)
+  watch.tab.click("Pause")
+  watch.stand_down_volunteers()
+  watch.tab.resize(1344, 740)
+  wait(200ms)
+  watch
+}
+
+pub fn Watch.stand_down_volunteers(edit self) {
+  @tab.click("Volunteer watchers paint zones too")
+  @twin.set_watchers(false)
 }
 
 pub fn Watch.run_unseen(edit self, frames: Int) {
@@ -88,9 +105,30 @@ pub fn Watch.draw(edit self, tool: Tool, from: Vec2, to: Vec2) {
   @point_at(to)
   @tab.pointer_up()
 
-  var stroke = Stroke(tool.pen else panic("it draws"), from, brush_radius(@lens()), choice: @choice)
-  stroke.extend(to)
-  @twin.apply(stroke)
+  pen = tool.pen else panic("it draws")
+  @twin.apply(straight(pen, from, to, radius: brush_radius(@lens()), choice: @choice))
+}
+
+pub fn Watch.draw_band(edit self, tool: Tool = :slow) { @draw(tool, band_north, band_south) }
+
+// Goes round the page by Tab, as someone with no mouse would.
+pub fn Watch.tab_to_chart(self) {
+  for _ in 0..40 {
+    @tab.press("tab")
+    if @tab.is_focused(canvas) { break }
+  }
+
+  expect @tab.is_focused(canvas)
+}
+
+pub fn Watch.chosen(self) -> List<Text> { @tab.texts(css("[aria-selected=true] .dates")) }
+
+pub fn Watch.estimate(self) -> List<Text> { @tab.texts(css(".estimate")) }
+
+// The panel's figures for Ships and Fuel, once they've caught up with the world.
+pub fn Watch.ships_and_fuel(self) -> List<Text> {
+  wait(300ms)
+  @tab.texts(css(".figures dd"))[1..].reversed()
 }
 
 // The mean color of a few pixels in a row, which evens out hatching and ripples.
