@@ -19,17 +19,14 @@ fn marked(watch: Watch) -> List<Text> {
   watch.tab.texts(css(".heading:has(.setting) :is(b, .setting)"))
 }
 
-fn news(watch: Watch) -> List<Text> {
-  wait(300ms)
-  watch.tab.texts(css(".toast"))
+fn expect_news(watch: Watch, words: Str) {
+  expect watch.news().any(told => told.starts_with(words))
 }
-
-fn expect_news(watch: Watch, words: Str) { expect news(watch).any(told => told.starts_with(words)) }
 
 test "a service offers Auto and four numbers, and a choice takes effect while paused, with news" {
   set_time_limit(4m)
   watch = Watch.paused()
-  wait(7s)
+  watch.let_news_go()
   watch.tab.click("Petrel")
   expect watch.tab.texts(css(".chooser button")) == ["Auto", "4", "5", "6", "7"]
   watch.tab.click("Meridian")
@@ -67,6 +64,21 @@ test "Undo takes back choices of ships and strokes in order" {
   expect watch.tab.is_disabled("Undo")
 }
 
+test "Undo keeps the last 100 changes, and no more" {
+  set_time_limit(8m)
+  watch = Watch.paused()
+  choose(watch, :meridian, "3")
+  for i in 0..100 {
+    watch.tab.click(if i % 2 == 0 { "4" } else { "5" })
+  }
+
+  for _ in 0..99 { watch.tab.click("Undo") }
+  expect not watch.tab.is_disabled("Undo")
+  watch.tab.click("Undo")
+  expect watch.tab.is_disabled("Undo") and pressed(watch) == ["3"]
+  expect watch.ships_and_fuel() == ["19 +1", "−9%"]
+}
+
 test "the estimate follows a choice of ships, and its Undo" {
   set_time_limit(4m)
   var watch = Watch.paused()
@@ -94,10 +106,10 @@ test "Clear leaves the numbers alone, and a reload puts every service back on Au
 test "the usual number is marked in the list, makes no news, and is one change to undo" {
   set_time_limit(4m)
   watch = Watch.paused()
-  wait(7s)
+  watch.let_news_go()
   for _ in 0..2 { choose(watch, :meridian, "2") }
   watch.tab.click("Meridian")
-  expect news(watch) == [] and watch.ships_and_fuel() == ["18", "+1%"]
+  expect watch.news() == [] and watch.ships_and_fuel() == ["18", "+1%"]
   expect marked(watch) == ["Meridian", "set to 2"]
   expect watch.tab.attribute("Meridian", "aria-description") == "set to 2"
   watch.tab.click("Undo")

@@ -138,6 +138,15 @@ test "a stroke goes to the choice that was made when it began, by the mouse or t
   expect watch.chosen() == ["Summer 3–4"] and zoned(watch) == ["Summer 1–2"]
 }
 
+test "a zone on land marks its fortnight as having zones, and takes no ship or fuel" {
+  set_time_limit(4m)
+  var watch = Watch.paused()
+  watch.choose(:during(:spring_5_6))
+  watch.draw(:slow, vec2(20, 1900), vec2(20, 1900))
+  expect zoned(watch) == ["Spring 5–6"]
+  expect watch.estimate() == ["Spring 5–6 would take 18 ships, with fuel at +1%."]
+}
+
 test "the keys go through the calendar, and round from one end to the other" {
   set_time_limit(4m)
   watch = Watch.paused()

@@ -125,6 +125,17 @@ pub fn Watch.chosen(self) -> List<Text> { @tab.texts(css("[aria-selected=true] .
 
 pub fn Watch.estimate(self) -> List<Text> { @tab.texts(css(".estimate")) }
 
+// The words of each toast, without its button.
+pub fn Watch.news(self) -> List<Text> {
+  wait(300ms)
+  @tab.texts(css(".toast")).map(toast => toast.replace(" ×", ""))
+}
+
+pub fn Watch.let_news_go(self) {
+  wait(7s)
+  expect @tab.count(css(".toast")) == 0
+}
+
 // The panel's figures for Ships and Fuel, once they've caught up with the world.
 pub fn Watch.ships_and_fuel(self) -> List<Text> {
   wait(300ms)

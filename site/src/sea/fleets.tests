@@ -94,6 +94,26 @@ test "with five ships Aurora goes as slowly as a ship can, and still sails on th
   expect departures_of(world, :aurora, 16) == weekly_from(10, 16)
 }
 
+test "five ships for two days make Meridian's next three sailings late, and then it's on time" {
+  var world = opened()
+  world.choose_ships(:meridian, 5)
+  run_to(edit world, 48 * hour)
+  world.choose_ships(:meridian, none)
+  sailings = departures_of(world, :meridian, 6)
+  expect sailings[..3].map(time => (F64(time) / F64(hour)).to_fixed(1))
+    == ["86.7", "245.2", "402.0"]
+  expect sailings[3..] == weekly_from(562, 3)
+}
+
+test "five ships leave Aurora's sailings as they are on Auto, but a gap at Norhaven" {
+  var world = opened()
+  expect departures_of(world, :aurora, 4) == weekly_from(10, 4)
+  expect departures_of(world, :aurora, 4, leg: 1) == weekly_from(22, 4)
+  world.choose_ships(:aurora, 5)
+  expect departures_of(world, :aurora, 4) == weekly_from(10, 4)
+  expect departures_of(world, :aurora, 4, leg: 1) == weekly_from(262, 3)
+}
+
 test "choosing the usual number changes nothing at sea, and choosing it again isn't a change" {
   var world = opened()
   world.advance(each(0, 100) * hour)
