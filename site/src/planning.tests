@@ -2,8 +2,10 @@
 import shading { vec2 }
 import test_tabs { css, wait }
 import ./app
+import ./helpers/strokes { band_north }
 import ./helpers/watching { Watch }
 import ./rules/fortnight { Fortnight }
+import ./rules/zones { Choice }
 
 with test_tabs
 
@@ -119,6 +121,32 @@ test "Erase and Clear take what the choice has, and Undo returns to that choice"
   watch.tab.click("Undo")
   expect watch.ships_and_fuel() == ["19 +1", "−1%"] and zoned(watch) == ["Spring 3–4", "Spring 5–6"]
   expect watch.chosen() == ["All year"] and watch.tab.texts(css(".tag")).has("lane")
+}
+
+test "Undo returns to the calendar's tab that each kind of change was made in" {
+  set_time_limit(8m)
+  var watch = Watch.paused()
+  tabs = [Choice.all_year, :during(:spring_3_4), :during(:winter_5_6)]
+  labels: List<Text> = ["All year", "Spring 3–4", "Winter 5–6"]
+  watch.tab.click("Aurora")
+  for i, tab in tabs {
+    watch.choose(tab)
+    watch.draw_band()
+    watch.draw(:eraser, band_north, band_north)
+    watch.draw_band(tool: :lane)
+    watch.tab.click("Clear")
+    watch.tab.click("{3 + i}")
+  }
+
+  for label in labels.reversed() {
+    for _ in 0..5 {
+      watch.choose(:during(:autumn_1_2))
+      watch.tab.click("Undo")
+      expect watch.chosen() == [label]
+    }
+  }
+
+  expect watch.tab.is_disabled("Undo") and watch.ships_and_fuel() == ["18", "+1%"]
 }
 
 test "a stroke goes to the choice that was made when it began, by the mouse or the keys" {
