@@ -1,10 +1,10 @@
 // A plain model of which ships may hurry, and of the sailings that would be made if none eased off.
 import ../rules/chart { Pace, fastest_pace }
-import ../rules/course { Course, hour }
+import ../rules/clock { Time, hour, week }
+import ../rules/course { Course }
 import ../rules/service { Service }
 import ../rules/ship { Ship }
-import ../rules/timetable { Timetable, week }
-import ../rules/voyage { Time }
+import ../rules/timetable { Timetable }
 import ./samples { hurries }
 
 const two_days = 48 * hour

@@ -1,6 +1,7 @@
 // Simple charts and courses for the rules' tests, whose answers can be worked out by hand.
 import ../rules/chart { Chart, Limit, Point, cell_count, cell_miles, center_of }
-import ../rules/course { Course, hour }
+import ../rules/clock { hour }
+import ../rules/course { Course }
 import ../rules/ship { Ship }
 import ../rules/shipping { Shipping }
 import ../rules/timetable { Leg, Timetable, Way }

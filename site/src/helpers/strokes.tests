@@ -1,8 +1,8 @@
 // Strokes for the tests to make: straight ones, some that many tests share, and random ones.
 import random
 import shading { Vec2, vec2 }
+import ../rules/clock { week }
 import ../rules/fortnight { Fortnight }
-import ../rules/timetable { week }
 import ../rules/zones { Choice }
 import ../sea/marks { Marks, Pen, Stroke }
 

@@ -1,7 +1,6 @@
 // A course is a ship's way through the water, in short stretches that each have one speed limit.
 import ./chart { Chart, Limit, Miles, Pace, Point, fastest_pace, slowest_pace }
-
-pub const hour = 3600
+import ./clock { hour }
 
 pub data Stretch { from: Point, to: Point, miles: Miles, limit: Limit, is_lane: Bool }
 

@@ -1,11 +1,10 @@
 // The steps by which a service adds, gives up, replans and moves on its ships.
 import ./chart { Chart }
-import ./course { hour }
+import ./clock { Time, hour, week }
 import ./passage { all_heed }
 import ./sailings { Sailings, grace, is_taken, none_shared }
 import ./ship { Ship, logs_a_leg, starts_a_logbook }
-import ./timetable { Timetable, Weeks, week }
-import ./voyage { Time }
+import ./timetable { Timetable, Weeks }
 
 pub spec fn ships_heed(ships: [Ship], chart: Chart) -> Bool {
   every ship in ships { ship.voyage.course.heeds(chart) }

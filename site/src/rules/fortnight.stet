@@ -1,6 +1,5 @@
 // The twelve fortnights of the year, and when each one comes round.
-import ./timetable { week }
-import ./voyage { Time }
+import ./clock { Time, week }
 
 // `first_week` counts from the start of the season.
 pub table Fortnight | season: Str | first_week: Int {

@@ -1,8 +1,6 @@
 // A service's weekly sailings from its first port, and which of them a ship should take.
-import ./course { hour }
+import ./clock { Time, hour, week }
 import ./ship { Ship }
-import ./timetable { week }
-import ./voyage { Time }
 
 // A ship that's later than this for its next round trip waits for the week after.
 pub const grace = 48 * hour

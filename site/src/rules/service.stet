@@ -1,5 +1,6 @@
 // A weekly service: its plan, and a ship for each week of the round trip.
 import ./chart { Chart }
+import ./clock { Time, week }
 import ./fleet {
   add_ships, all_given_up, carries_on_in, ease_off, finish_their_trips, first_in, fleet_replanned,
   give_up_latest, leaving_replanned, none_early, none_overdue, onward, ships_heed, still_out,
@@ -11,8 +12,7 @@ import ./sailings { Sailings, grace, is_taken, none_shared }
 import ./ship {
   Ship, goes_on_serving, logs_a_leg, sailing_within_grace_keeps_turn, starts_a_logbook,
 }
-import ./timetable { Weeks, week }
-import ./voyage { Time }
+import ./timetable { Weeks }
 
 // `leaving` has the ships that are no longer needed, until they finish their round trips.
 pub type Service {

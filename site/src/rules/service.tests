@@ -1,6 +1,6 @@
 import ../helpers/haste { expect_no_needless_haste }
 import ../helpers/samples { eastward }
-import ./course { hour }
+import ./clock { hour }
 import ./passage { Track }
 
 type LaterLeg = Int where 1 <= it <= 3

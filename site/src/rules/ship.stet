@@ -1,10 +1,10 @@
 // A ship of a service, which works its way round the timetable one voyage at a time.
 import ./chart { Chart }
-import ./course { hour }
+import ./clock { Time, hour, week }
 import ./passage { all_heed }
 import ./sailings { grace }
-import ./timetable { Timetable, hurrying_is_no_slower, port_times_join_up, rest_fits, week }
-import ./voyage { Time, Voyage }
+import ./timetable { Timetable, hurrying_is_no_slower, port_times_join_up, rest_fits }
+import ./voyage { Voyage }
 
 // A ship that has lost its turn has the first sailing that would be missed or late without it.
 pub type Duty = in_turn | out_of_turn(needed: Time) | given_up

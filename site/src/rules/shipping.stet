@@ -1,12 +1,13 @@
 // All of the services, and the chart that they sail by. Other modules can change the chart only by
 // `rechart`, so no ship is ever left with a plan that was made for an older one.
 import ./chart { Chart, fastest_pace }
+import ./clock { Time }
 import ./fleet_size { FleetSize }
 import ./passage { Passage, routes }
 import ./plan { Plan }
 import ./service { Service }
 import ./timetable { Weeks, fits, rest_fits }
-import ./voyage { Time, heeding_is_enough }
+import ./voyage { heeding_is_enough }
 
 // The chart and the services as they were when time last passed.
 data Settled { chart: Chart, services: List<Service> }

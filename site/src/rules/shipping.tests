@@ -1,9 +1,9 @@
 import ../helpers/haste { expect_no_needless_haste }
 import ../helpers/samples { banded, departures_ahead, eastward }
 import ./chart { Limit, Point, fastest_pace }
-import ./course { hour }
+import ./clock { hour, week }
 import ./passage { Track }
-import ./timetable { Timetable, week }
+import ./timetable { Timetable }
 
 // Out for 2,400 miles and back, which takes two weeks in open water.
 fn shuttle() -> List<Passage> {

@@ -1,10 +1,8 @@
 // A timetable fits one round trip into a whole number of weeks, so that each port is called at on
 // the same day of every week.
 import ./chart { Pace, fastest_pace, slowest_pace }
-import ./course { Course, hour }
-
-pub const week_hours = 168
-pub const week = week_hours * hour
+import ./clock { hour, week, week_hours }
+import ./course { Course }
 
 const dollars_per_tonne = 600
 pub const rebate_per_lane_mile = 80

@@ -1,9 +1,7 @@
 // One ship's plan for getting from a place to its next port.
 import ./chart { Chart, Miles, Pace, Point, fastest_pace, slowest_pace }
+import ./clock { Time }
 import ./course { Course }
-
-// Seconds on the world's clock, which can run for thirty million years.
-pub type Time = Int where 0 <= it <= 1 << 50
 
 // The ship waits at the start of its course until `departs`. `quickest` is the fastest pace that it
 // may take, which is flat out unless it's easing off.

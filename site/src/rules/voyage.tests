@@ -1,5 +1,5 @@
 import ../helpers/samples { banded, eastward }
-import ./course { hour }
+import ./clock { hour }
 
 // 320 miles, leaving at the tenth hour.
 fn crossing(hours: Int) -> Voyage {

@@ -1,7 +1,7 @@
 // The slow zones that the person has painted, for all year and for each fortnight.
 import ./chart { Cell, Limit, cell_count, stricter }
+import ./clock { Time }
 import ./fortnight { Fortnight }
-import ./voyage { Time }
 
 // When a zone is in force.
 pub type Choice = all_year | during(Fortnight)

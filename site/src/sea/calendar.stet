@@ -1,10 +1,7 @@
 // The world's year is short, so that a whole migration can be watched in a few minutes.
-import ../rules/course { hour }
-import ../rules/timetable { week }
-import ../rules/voyage { Time }
+import ../rules/clock { Time, day, hour, week }
 
 pub const year_weeks = 24
-pub const day = 24 * hour
 
 // The clock starts at midwinter, and the ships and whales have this long to spread out before
 // anyone is watching.

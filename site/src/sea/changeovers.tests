@@ -3,9 +3,8 @@ import random
 import ../helpers/strokes { any_choice, any_stroke, band, whole_sea }
 import ../helpers/worlds { opened, run_to, service_of, ships_and_fuel }
 import ../rules/chart { cell_count }
-import ../rules/course { hour }
+import ../rules/clock { hour, week }
 import ../rules/fortnight { Fortnight }
-import ../rules/timetable { week }
 import ../rules/zones { Choice }
 import ../ui/summary { Summary }
 import ./calendar { date_at }

@@ -6,10 +6,9 @@ import ../helpers/worlds {
   departures_of, expect_estimates_come_true, opened, run_to, schedule_of, service_of,
   ships_and_fuel,
 }
-import ../rules/course { hour }
-import ../rules/timetable { Weeks, week }
+import ../rules/clock { day, hour, week }
+import ../rules/timetable { Weeks }
 import ../ui/summary { Summary, estimate_for }
-import ./calendar { day }
 import ./lines { Line }
 import ./world { Step, World }
 

@@ -1,7 +1,7 @@
 // Where each herd is expected over a fortnight.
 import shading { Vec2 }
+import ../rules/clock { Time }
 import ../rules/fortnight { Fortnight, fortnight_seconds }
-import ../rules/voyage { Time }
 import ./calendar { years_at }
 import ./curves { distance_to_segment }
 import ./whales { Species }

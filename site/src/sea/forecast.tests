@@ -1,9 +1,9 @@
 import shading { vec2 }
 import ../helpers/worlds { opened }
 import ../rules/chart { cell_count }
-import ../rules/course { hour }
+import ../rules/clock { day, hour }
 import ../ui/summary { Summary, words_for }
-import ./calendar { day, opening }
+import ./calendar { opening }
 import ./geography { middle_of }
 import ./marks { Stroke }
 import ./whales { middle_of_herd }

@@ -2,7 +2,8 @@
 // suggests them. The rules measure each one, and decide which to take.
 import shading { Vec2, smoothstep }
 import ../rules/chart { Cell, Chart, Limit, Point, cell_count, columns, fastest_pace, rows }
-import ../rules/course { Course, hour }
+import ../rules/clock { hour }
+import ../rules/course { Course }
 import ../rules/passage { Passage, Track }
 import ../rules/timetable { Way }
 import ./curves { resampled, smoothed, starboard }

@@ -2,8 +2,9 @@
 import shading { Vec2, exp, smoothstep }
 import ../rules/aim { ShipTime }
 import ../rules/chart { cell_count }
+import ../rules/clock { day }
 import ../rules/shipping { Shipping }
-import ./calendar { day, hours_in }
+import ./calendar { hours_in }
 import ./geography { middle_of, place_of }
 import ./marks { cells_along }
 import ./whales { Whale }

@@ -1,7 +1,7 @@
 import shading { vec2 }
 import ../helpers/samples { banded, eastward }
 import ../rules/chart { Chart }
-import ../rules/course { hour }
+import ../rules/clock { hour }
 import ../rules/passage { Passage, Track }
 import ./geography { cell_at }
 

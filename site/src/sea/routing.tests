@@ -4,7 +4,8 @@ import shading { Vec2, vec2 }
 import ../helpers/strokes { scribble, straight }
 import ../helpers/worlds { opened, run_to, schedule_of }
 import ../rules/chart { Chart, Limit, Point }
-import ../rules/course { Stretch, hour }
+import ../rules/clock { hour }
+import ../rules/course { Stretch }
 import ../rules/passage { routes }
 import ../rules/plan { Plan }
 import ../rules/timetable { Timetable, Way, Weeks, least_hours }

@@ -6,10 +6,8 @@ import ../helpers/samples { departures_ahead, hurries }
 import ../helpers/strokes { anywhere, band, whole_sea }
 import ../helpers/worlds { departures_of, opened, service_of }
 import ../rules/chart { fastest_pace }
-import ../rules/course { hour }
+import ../rules/clock { day, hour, week }
 import ../rules/ship { Ship }
-import ../rules/timetable { week }
-import ./calendar { day }
 import ./geography { point_at }
 import ./lines { Line }
 import ./marks { Marks, Pen, Stroke }

@@ -1,9 +1,9 @@
 // The ships as they're seen. The rules say where each one is, and this adds what the eye needs: a
 // wake, a heading that swings round, and a ship that fades in or out when the fleet changes.
 import shading { Vec2, direction, exp, saturate }
+import ../rules/clock { Time }
 import ../rules/ship { Ship }
 import ../rules/shipping { Shipping }
-import ../rules/voyage { Time }
 import ./geography { place_of }
 import ./lines { Line }
 

@@ -3,9 +3,8 @@
 import math { tau }
 import shading { Vec2, direction }
 import ../rules/chart { Chart }
-import ../rules/timetable { week }
-import ../rules/voyage { Time }
-import ./calendar { day, years_at }
+import ../rules/clock { Time, day, week }
+import ./calendar { years_at }
 import ./geography { cell_at }
 import ./lines { Port }
 import ./marks { Stroke, cells_along }

@@ -1,11 +1,10 @@
 // The whole ocean, and all that moves on it. There's nothing here about drawing or the page.
 import shading { vec2 }
 import ../rules/chart { Chart }
-import ../rules/course { hour }
+import ../rules/clock { Time, hour }
 import ../rules/fortnight { Fortnight, until_changeover }
 import ../rules/shipping { Needs, Shipping }
 import ../rules/timetable { Weeks }
-import ../rules/voyage { Time }
 import ../rules/zones { Choice }
 import ./calendar { hours_in, opening, years_at }
 import ./geography

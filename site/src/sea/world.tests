@@ -2,6 +2,7 @@ import random
 import shading { Vec2 }
 import ../helpers/strokes { straight }
 import ../helpers/worlds { service_of }
+import ../rules/clock { day }
 import ../rules/timetable { Way }
 import ./marks { Pen }
 import ./risk { Tally }
@@ -61,7 +62,7 @@ test "left alone for a year, the watchers keep up to two zones, over whales, and
   var world = World(), declared = 0, year = Tally {}
   for _ in 0..calendar.year_weeks * 7 {
     before = copy world.watchers.zones
-    world.advance(calendar.day)
+    world.advance(day)
     year += world.risk.days[world.risk.days.size - 2]
     expect world.watchers.zones.size <= 2
     for zone in world.watchers.zones.filter(zone => not before.has(zone)) {
@@ -79,20 +80,20 @@ test "left alone for a year, the watchers keep up to two zones, over whales, and
 
 test "a watchers' zone goes when it's erased, and all go when they're stood down" {
   var world = World()
-  world.advance(4 * calendar.day)
+  world.advance(4 * day)
   expect world.watchers.zones.size == 2
   theirs = world.watchers.zones[0].from
   world.apply(straight(:eraser, theirs, theirs, radius: 30))
   expect world.watchers.zones.size == 1
 
   world.set_watchers(false)
-  world.advance(4 * calendar.day)
+  world.advance(4 * day)
   expect world.shipping.chart.limits == Chart.blank().limits and world.watchers.flight is :grounded
 }
 
 test "however late an erased zone is put back, the watchers keep up to two, for different herds" {
   var world = World()
-  world.advance(4 * calendar.day)
+  world.advance(4 * day)
   zone = copy world.watchers.zones[0]
   step = world.apply(Stroke(:eraser, zone.from, 30)) else panic("it erases the zone")
   hours = each(0, 10, 30, 100, 600)

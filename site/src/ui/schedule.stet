@@ -1,11 +1,11 @@
 // One service's plan, in the terms that the panel shows it in.
 import fields
-import ../rules/course { hour }
+import ../rules/clock { Time, hour }
 import ../rules/plan { Plan }
 import ../rules/service { Service }
 import ../rules/ship { Ship }
 import ../rules/timetable { Timetable, Way }
-import ../rules/voyage { Time, Voyage }
+import ../rules/voyage { Voyage }
 import ../sea/calendar { weekday_at }
 import ../sea/lines { Line }
 

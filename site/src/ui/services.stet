@@ -2,7 +2,7 @@
 import shading { Rgb, srgb }
 import extra/data_table
 import ../draw/wakes
-import ../rules/timetable { week_hours }
+import ../rules/clock { week_hours }
 import ../sea/lines { Line }
 import ./schedule { Schedule }
 import ./session

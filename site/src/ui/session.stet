@@ -1,7 +1,7 @@
 // The world that's being watched, and what the person has done to it.
 import extra/undo
 import widgets/toasts
-import ../rules/course { hour }
+import ../rules/clock { hour }
 import ../rules/fortnight { Fortnight }
 import ../rules/timetable { Weeks }
 import ../rules/zones { Choice }

@@ -1,8 +1,9 @@
 // The figures for the whole ocean, each set against a sea with no zones or lanes.
 import ../rules/aim { Verdict }
+import ../rules/clock { day }
 import ../rules/fortnight { Fortnight }
 import ../rules/shipping { Needs }
-import ../sea/calendar { date_at, day }
+import ../sea/calendar { date_at }
 import ../sea/risk { Tally, total }
 import ../sea/world { World }
 

@@ -1,7 +1,7 @@
 import random
 import ../helpers/strokes { any_stroke, band, whole_sea }
 import ../helpers/worlds { expect_estimates_come_true, opened }
-import ../rules/course { hour }
+import ../rules/clock { hour }
 import ../sea/marks { Marks, Stroke }
 
 fn cover_the_whales(edit world: World) {
