@@ -6,8 +6,8 @@ import ./calendar { years_at }
 import ./curves { distance_to_segment }
 import ./whales { Species }
 
-// Whales stray from the middle of their ground. This takes in over 85% of their time, and leaves
-// the longest outline under 5% of the chart.
+// Whales stray from the middle of their ground. An outline has to take in at least 80% of their
+// time, and cover at most 5% of the chart. This many miles does both.
 const reach: F32 = 200
 const stages = 8
 
