@@ -8,6 +8,7 @@ import ../rules/shipping { Shipping }
 import ../rules/timetable { Leg }
 import ../sea/geography { place_of }
 import ../sea/lines { Line }
+import ../sea/motion { knots_at }
 import ./lens { Lens }
 import ./ribbons { Piece }
 import ./wakes
@@ -39,7 +40,7 @@ fn draw_taken(edit pass: g.RenderPass, plan: Plan, lens: Lens) {
     (stretches, cruising) = (leg.course.stretches, plan.timetable.pace(i))
     ribbons.add(edit pieces, leg.course.points().map(place_of), at => {
       pace = stretches[min(at, stretches.size - 1)].pace(cruising)
-      (lens.scale * 2, wakes.color_of(3600 / F32(pace)).opaque())
+      (lens.scale * 2, wakes.color_of(knots_at(pace)).opaque())
     })
   }
 

@@ -7,6 +7,7 @@ import ../rules/shipping { Shipping }
 import ./calendar { hours_in }
 import ./geography { middle_of, place_of }
 import ./marks { cells_along }
+import ./motion { knots_at }
 import ./whales { Whale }
 
 // A whale is at some risk within `reach` miles of a ship, and it's a close call within `near_miss`.
@@ -28,7 +29,7 @@ fn encounters(shipping: Shipping, whales: [Whale]) -> List<Encounter> {
   for ship in shipping.services.flat_map(service => service.ships()) {
     if not ship.is_at_sea(shipping.now) { continue }
     fix = ship.voyage.fix(shipping.now)
-    (hull, knots) = (place_of(fix.at), 3600 / F32(fix.pace))
+    (hull, knots) = (place_of(fix.at), knots_at(fix.pace))
     for i, whale in whales {
       miles = (whale.at - hull).length()
       rate = smoothstep(reach, 0, miles) * danger(knots) * knots

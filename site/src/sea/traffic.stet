@@ -1,11 +1,12 @@
 // The ships as they're seen. The rules say where each one is, and this adds what the eye needs: a
 // wake, a heading that swings round, and a ship that fades in or out when the fleet changes.
-import shading { Vec2, direction, exp, saturate }
+import shading { Vec2, exp, saturate }
 import ../rules/clock { Time }
 import ../rules/ship { Ship }
 import ../rules/shipping { Shipping }
 import ./geography { place_of }
 import ./lines { Line }
+import ./motion { knots_at, turn_between }
 
 pub const wake_hours: F32 = 54
 const ripple_spacing = 20
@@ -59,7 +60,7 @@ fn Traffic.track(edit self, line: Line, ship: Ship, now: Time, hours: F32) {
 
   edit vessel = @vessels[place]
   (vessel.at, vessel.is_in_service) = (at, true)
-  vessel.knots = if ship.is_at_sea(now) { 3600 / F32(ship.voyage.fix(now).pace) } else { 0 }
+  vessel.knots = if ship.is_at_sea(now) { knots_at(ship.voyage.fix(now).pace) } else { 0 }
 
   // The last mile of a stretch is too short to give a true bearing.
   if stretch.miles > 8 {
@@ -78,10 +79,4 @@ fn Vessel.leave_wake(edit self, hours: F32) {
   }
 
   @wake.push(Ripple { at: @at, knots: @knots })
-}
-
-// The shorter way round from one angle to another.
-pub fn turn_between(from: F32, to: F32) -> F32 {
-  turn = direction(to - from)
-  turn.y.atan2(turn.x)
 }

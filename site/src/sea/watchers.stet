@@ -8,7 +8,7 @@ import ./calendar { years_at }
 import ./geography { cell_at }
 import ./lines { Port }
 import ./marks { Stroke, cells_along }
-import ./traffic { turn_between }
+import ./motion { turn_between }
 import ./whales { Species, Whale, middle_of_herd }
 
 const most_zones = 2

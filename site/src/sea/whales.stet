@@ -2,8 +2,8 @@
 import math { tau }
 import shading { Vec2, cos, direction, fract, mix, noise, random, saturate, smoothstep, vec2 }
 import ./geography { cell_at }
+import ./motion { turn_between }
 import ./pathfinding { cheapest_path }
-import ./traffic { turn_between }
 
 const turning_miles = 32
 

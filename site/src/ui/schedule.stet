@@ -8,6 +8,7 @@ import ../rules/timetable { Timetable, Way }
 import ../rules/voyage { Voyage }
 import ../sea/calendar { weekday_at }
 import ../sea/lines { Line }
+import ../sea/motion { knots_at }
 
 // A part of the round trip that's sailed at one speed, in hours from its start.
 pub data Span { from: F64, to: F64, knots: F32 }
@@ -53,7 +54,7 @@ fn spans(timetable: Timetable) -> List<Span> {
     var from = F64(timetable.departure(i))
     for stretch in leg.course.stretches {
       to = from + F64(stretch.seconds(cruising)) / F64(hour)
-      knots = 3600 / F32(stretch.pace(cruising))
+      knots = knots_at(stretch.pace(cruising))
       if found.last() is some(last) and last.to == from and last.knots == knots {
         found[found.size - 1].to = to
       } else {
