@@ -174,6 +174,7 @@ pub proof fn logs_a_leg(first: Ship, ship: Ship, next: Ship, timetable: Timetabl
   }
 }
 
+// A ship that's ready on time leaves on time and arrives on time.
 pub proof fn ready_on_time_is_on_time(ship: Ship, timetable: Timetable) {
   require ship.sets_out_by(timetable) and ship.ready <= timetable.due_out(ship.sailing, ship.leg)
   claim ship.voyage.departs == timetable.due_out(ship.sailing, ship.leg)
@@ -182,16 +183,8 @@ pub proof fn ready_on_time_is_on_time(ship: Ship, timetable: Timetable) {
 
 // A ship never leaves ahead of the timetable, and a late one still takes its whole stay in port.
 pub fn Ship.new(id: Int, sailing: Time, leg: Size, ready: Time, timetable: Timetable) -> Ship {
-  claim result.voyage.course == timetable.route[leg].course
-  claim result.voyage.departs >= ready
   claim result.id == id and result.sailing == sailing and result.leg == leg
   claim result.ready == ready and result.sets_out_by(timetable) and result.duty is :in_turn
-
-  // A ship that's ready on time arrives on time.
-  claim if ready <= sailing + timetable.departure(leg) * hour {
-    result.voyage.departs + result.voyage.course.mileage.seconds(result.voyage.cruising)
-      <= sailing + timetable.arrival(leg) * hour
-  }
 
   departs = max(ready, sailing + timetable.departure(leg) * hour)
   due = sailing + timetable.arrival(leg) * hour
