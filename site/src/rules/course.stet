@@ -171,6 +171,9 @@ pub fn Course.survey(points: [Point], chart: Chart) -> Course {
   Course { stretches, mileage, lane_miles }
 }
 
+// The fewest whole hours in which it can be sailed, going flat out wherever that's allowed.
+pub fn Course.least_hours(self) -> Int { @mileage.seconds(fastest_pace).ceil_div(hour) }
+
 pub fn Course.points(self) -> List<Point> {
   [@stretches[0].from] + @stretches.map(stretch => stretch.to)
 }

@@ -27,11 +27,10 @@ pub data Leg { course: Frozen<Course>, way: Way, load: Size, stay: Size }
 // The legs of a round trip, in order.
 pub type Route = List<Leg> where it.size >= 1
 
-// The fewest whole hours in which it can be sailed, going flat out wherever that's allowed.
 pub fn Leg.least_hours(self) -> Int {
   claim (result - 1) * hour < @course.mileage.seconds(fastest_pace) <= result * hour
 
-  @course.mileage.seconds(fastest_pace).ceil_div(hour)
+  @course.least_hours()
 }
 
 pub fn least_hours(route: Route) -> Int {

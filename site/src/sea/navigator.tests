@@ -70,7 +70,7 @@ test "every track goes from berth to berth, and keeps off the land" {
 }
 
 // The places on any proposed track that are on land, looking every two miles or so.
-fn aground(navigator: Navigator, strokes: [Stroke]) -> List<Vec2> {
+fn aground(edit navigator: Navigator, strokes: [Stroke]) -> List<Vec2> {
   var marks = Marks()
   for made in strokes { marks.apply(made) }
   tracks = navigator.propose(marks.to_chart(:spring_3_4))
@@ -84,7 +84,8 @@ fn aground(navigator: Navigator, strokes: [Stroke]) -> List<Vec2> {
 test "a lane over an island, with a zone beside it, doesn't lead Clipper ashore" {
   zone = straight(:zone(:slow), vec2(2410, 2198), vec2(3024, 881), radius: 119)
   lane = straight(:lane, vec2(2673, 755), vec2(2780, 1190), radius: 119)
-  expect aground(Navigator(soundings()), [zone, lane]) == []
+  var navigator = Navigator(soundings())
+  expect aground(edit navigator, [zone, lane]) == []
 }
 
 fn near(at: Vec2, reach: Int, edit dice: random.Rng) -> Vec2 {
@@ -94,15 +95,15 @@ fn near(at: Vec2, reach: Int, edit dice: random.Rng) -> Vec2 {
 // The smaller reach keeps to the narrows east of that island, and the larger goes anywhere.
 test "no lane and zone can squeeze any part of a track onto the land" {
   set_time_limit(4m)
-  (navigator, reach) = (Navigator(soundings()), each(50, 2500))
-  var dice = random.new(1)
+  reach = each(50, 2500)
+  var navigator = Navigator(soundings()), dice = random.new(1)
   for _ in 0..30 {
     ends = [vec2(2410, 2198), vec2(3024, 881), vec2(2673, 755), vec2(2780, 1190)].map(
       at => near(at, reach, edit dice)
     )
     zone = straight(:zone(:slow), ends[0], ends[1], radius: 119)
     lane = straight(:lane, ends[2], ends[3], radius: 119)
-    expect aground(navigator, [zone, lane]) == []
+    expect aground(edit navigator, [zone, lane]) == []
   }
 }
 

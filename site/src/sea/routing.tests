@@ -51,7 +51,7 @@ test "Clipper and Aurora keep two ships under 14 knot strokes, all year or in a 
 }
 
 // Each line's plan on "Auto".
-fn plans(navigator: Navigator, chart: Chart) -> List<Plan> {
+fn plans(edit navigator: Navigator, chart: Chart) -> List<Plan> {
   proposals = navigator.propose(chart)
   Line.all.map(line => Plan.choose(routes(proposals[Int(line)], chart), line.usual_weeks))
 }
@@ -61,16 +61,15 @@ fn quickest_hours(plan: Plan) -> Int { plan.routes.map(least_hours).min() else p
 // Few charts bring a service to the brink of another ship, so this looks at the hours as well.
 test "no service needs more hours or ships than it would if every zone were of 10 knots" {
   set_time_limit(4m)
-  navigator = Navigator(soundings())
-  var dice = random.new(each(0..4))
+  var navigator = Navigator(soundings()), dice = random.new(each(0..4))
   for _ in 0..25 {
     var marks = Marks()
     scribble(edit marks, [:lane, :zone(:gentle), :zone(:slow)], edit dice)
     scribble(edit marks, [:zone(:gentle)], edit dice)
     chart = marks.to_chart(:spring_3_4)
     limits = chart.limits.map(limit => if limit == :gentle { Limit.slow } else { limit })
-    strict_plans = plans(navigator, Chart { ..chart, limits })
-    for i, plan in plans(navigator, chart) {
+    strict_plans = plans(edit navigator, Chart { ..chart, limits })
+    for i, plan in plans(edit navigator, chart) {
       expect plan.timetable.weeks <= strict_plans[i].timetable.weeks
       expect quickest_hours(plan) <= quickest_hours(strict_plans[i])
     }
@@ -103,8 +102,7 @@ test "Aurora stays in a lane that's slowed to 10 knots, unless that's too slow f
 
 test "whatever the zones, a leg still has each track that it has without them" {
   set_time_limit(4m)
-  navigator = Navigator(soundings())
-  var dice = random.new(each(0..4))
+  var navigator = Navigator(soundings()), dice = random.new(each(0..4))
   for _ in 0..15 {
     var marks = Marks()
     scribble(edit marks, [:lane], edit dice)
@@ -134,23 +132,23 @@ fn spare(edit chart: Chart, timetable: Timetable) {
 
 test "zones that wouldn't slow a service on its route never make it pay more" {
   set_time_limit(4m)
-  (navigator, line) = (Navigator(soundings()), Line.all[each(0..7)])
-  var dice = random.new(Int(line))
+  line = Line.all[each(0..7)]
+  var navigator = Navigator(soundings()), dice = random.new(Int(line))
   for i in 0..12 {
     var marks = Marks()
     scribble(edit marks, [:lane], edit dice)
     weeks = line.usual_weeks + i % 4
-    unzoned = plan_on(marks.to_chart(:spring_3_4), navigator, line, weeks).timetable
+    unzoned = plan_on(marks.to_chart(:spring_3_4), edit navigator, line, weeks).timetable
 
     scribble(edit marks, [:zone(:gentle), :zone(:slow)], edit dice)
     var chart = marks.to_chart(:spring_3_4)
     spare(edit chart, unzoned)
-    zoned = plan_on(chart, navigator, line, weeks).timetable
+    zoned = plan_on(chart, edit navigator, line, weeks).timetable
     expect zoned.weeks == weeks and zoned.cost() <= unzoned.cost()
   }
 }
 
-fn plan_on(chart: Chart, navigator: Navigator, line: Line, weeks: Weeks) -> Plan {
+fn plan_on(chart: Chart, edit navigator: Navigator, line: Line, weeks: Weeks) -> Plan {
   Plan.choose(routes(navigator.propose(chart)[Int(line)], chart), weeks)
 }
 
@@ -161,8 +159,10 @@ test "what's proposed doesn't depend on which lanes the navigator remembers" {
     if i == 5 { marks = Marks() }
     scribble(edit marks, if i % 2 == 0 { [Pen.lane] } else { [Pen.zone(:gentle)] }, edit dice)
     chart = marks.to_chart(:spring_3_4)
-    expect navigator.propose(chart) == fresh.propose(chart)
-    navigator.remember_lanes(chart)
-    expect navigator.propose(chart) == fresh.propose(chart)
+    var unused = copy fresh
+    expected = unused.propose(chart)
+
+    // The navigator has the last chart's lanes the first time, and this one's the second.
+    for _ in 0..2 { expect navigator.propose(chart) == expected }
   }
 }

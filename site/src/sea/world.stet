@@ -36,8 +36,7 @@ pub type World {
 
 pub fn World.new(has_watchers: Bool = true) -> World {
   soundings = geography.soundings()
-  navigator = Navigator(soundings)
-  var shipping = Shipping(Chart.blank())
+  var navigator = Navigator(soundings), shipping = Shipping(Chart.blank())
   for i, passages in navigator.propose(shipping.chart) {
     shipping.add_service(passages, Line.all[i].usual_weeks, Line.all[i].first_hour * hour)
   }
@@ -133,7 +132,8 @@ pub fn World.set_watchers(edit self, is_on_duty: Bool) {
 // What the services would need in a fortnight, with none of the watchers' zones.
 pub fn World.needs_in(self, fortnight: Fortnight) -> Needs {
   chart = @marks.to_chart(fortnight)
-  @shipping.needs_on(chart, @navigator.propose(chart))
+  var navigator = copy @navigator
+  @shipping.needs_on(chart, navigator.propose(chart))
 }
 
 fn World.chart_at(self, time: Time) -> Chart {
@@ -146,7 +146,6 @@ fn World.chart_at(self, time: Time) -> Chart {
 fn World.publish_chart(edit self) {
   chart = @chart_at(@shipping.now)
   if chart == @shipping.chart { return }
-  @navigator.remember_lanes(chart)
   @shipping.rechart(chart, @navigator.propose(chart))
   @traffic.follow(@shipping, 0)
 }
