@@ -3,7 +3,7 @@ import test_tabs { BoundingBox, TestColor, css, open_tab, wait }
 import ./draw/lens { Lens }
 import ./draw/ships
 import ./helpers/watching { Watch, canvas, is_open_sea }
-import ./rules/zones { Choice }
+import ./rules/zones { Period }
 import ./sea/forecast { Outline, forecast }
 import ./sea/geography { middle_of, place_of }
 import ./sea/lines { Line, Port }
@@ -402,7 +402,7 @@ test "a chosen fortnight has a named outline for each herd, which moves on when 
   set_time_limit(8m)
   var watch = Watch()
   watch.tab.set_gpu_drawing(false)
-  watch.choose(:during(:spring_3_4))
+  watch.set_period(:during(:spring_3_4))
   watch.run(1)
   this_years = forecast(:spring_3_4, watch.twin.shipping.now)
   expect watch.tab.count(css(".forecast")) == 4
@@ -420,7 +420,7 @@ test "a chosen fortnight has a named outline for each herd, which moves on when 
     expect_named(watch, outline)
   }
 
-  watch.choose(:all_year)
+  watch.set_period(:all_year)
   watch.run(1)
   expect watch.tab.count(css(".forecast")) == 0
   expect next_years.all(outline => violet_round(watch, outline) < 10)
@@ -441,7 +441,7 @@ test "planned zones are marks on bare water while they're chosen, and are washes
   watch.stand_down_volunteers()
   watch.run_unseen(460)
   (west, east) = (quiet_water, vec2(3200, 2000))
-  watch.choose(:during(:spring_5_6))
+  watch.set_period(:during(:spring_5_6))
   watch.draw(:slow, west - vec2(90, 0), west + vec2(90, 0))
   watch.draw(:gentle, east - vec2(90, 0), east + vec2(90, 0))
   watch.run(1)
@@ -451,15 +451,15 @@ test "planned zones are marks on bare water while they're chosen, and are washes
   expect crosses > dashes >= 4
   expect slow.count(is_open_sea) > 100 and gentle.count(is_open_sea) > 100
 
-  watch.choose(:during(:summer_1_2))
+  watch.set_period(:during(:summer_1_2))
   watch.run(1)
   (bare_slow, bare_gentle) = (patch_at(watch, west), patch_at(watch, east))
   expect (bare_slow + bare_gentle).all(color => color.g < 130)
 
   // Once they're in force, they look the same whether they're chosen or not.
   watch.run_unseen(20)
-  for choice in [Choice.during(:summer_1_2), :during(:spring_5_6), :all_year] {
-    watch.choose(choice)
+  for period in [Period.during(:summer_1_2), :during(:spring_5_6), :all_year] {
+    watch.set_period(period)
     watch.run(1)
     (slow_wash, gentle_wash) = (patch_at(watch, west), patch_at(watch, east))
     expect (slow_wash + gentle_wash).all(color => color.g < 130)

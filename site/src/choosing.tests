@@ -7,7 +7,7 @@ import ./sea/lines { Line }
 
 with test_tabs
 
-fn choose(watch: Watch, line: Line, ships: Str) {
+fn choose_ships(watch: Watch, line: Line, ships: Str) {
   if watch.tab.attribute(line.label, "aria-expanded") != "true" { watch.tab.click(line.label) }
   watch.tab.click(ships)
 }
@@ -50,11 +50,11 @@ test "a service offers Auto and four numbers, and a choice takes effect while pa
 test "Undo takes back choices of ships and strokes in order" {
   set_time_limit(4m)
   var watch = Watch.paused()
-  choose(watch, :meridian, "4")
+  choose_ships(watch, :meridian, "4")
   expect watch.ships_and_fuel() == ["20 +2", "−12%"]
   watch.draw_band()
   expect watch.ships_and_fuel() == ["20 +2", "−4%"]
-  choose(watch, :meridian, "Auto")
+  choose_ships(watch, :meridian, "Auto")
   expect watch.ships_and_fuel() == ["19 +1", "−1%"]
   for (ships, fuel, on) in [("20 +2", "−4%", "4"), ("20 +2", "−12%", "4"), ("18", "+1%", "Auto")] {
     watch.tab.click("Undo")
@@ -67,7 +67,7 @@ test "Undo takes back choices of ships and strokes in order" {
 test "Undo keeps the last 100 changes, and no more" {
   set_time_limit(8m)
   watch = Watch.paused()
-  choose(watch, :meridian, "3")
+  choose_ships(watch, :meridian, "3")
   for i in 0..100 {
     watch.tab.click(if i % 2 == 0 { "4" } else { "5" })
   }
@@ -82,21 +82,21 @@ test "Undo keeps the last 100 changes, and no more" {
 test "the estimate follows a choice of ships, and its Undo" {
   set_time_limit(4m)
   var watch = Watch.paused()
-  watch.choose(:during(:spring_5_6))
+  watch.set_period(:during(:spring_5_6))
   watch.draw_band()
-  choose(watch, :aurora, "3")
+  choose_ships(watch, :aurora, "3")
   expect watch.estimate() == ["Spring 5–6 would take 20 ships, with fuel at −10%."]
   expect watch.ships_and_fuel() == ["19 +1", "−6%"]
-  watch.choose(:all_year)
+  watch.set_period(:all_year)
   watch.tab.click("Undo")
-  expect watch.chosen() == ["Spring 5–6"]
+  expect watch.period_shown() == ["Spring 5–6"]
   expect watch.estimate() == ["Spring 5–6 would take 19 ships, with fuel at −1%."]
 }
 
 test "Clear leaves the numbers alone, and a reload puts every service back on Auto" {
   set_time_limit(4m)
   watch = Watch.paused()
-  choose(watch, :aurora, "3")
+  choose_ships(watch, :aurora, "3")
   watch.tab.click("Clear")
   expect watch.ships_and_fuel() == ["19 +1", "−7%"] and marked(watch) == ["Aurora", "set to 3"]
   watch.tab.reload()
@@ -107,7 +107,7 @@ test "the usual number is marked in the list, makes no news, and is one change t
   set_time_limit(4m)
   watch = Watch.paused()
   watch.let_news_go()
-  for _ in 0..2 { choose(watch, :meridian, "2") }
+  for _ in 0..2 { choose_ships(watch, :meridian, "2") }
   watch.tab.click("Meridian")
   expect watch.news() == [] and watch.ships_and_fuel() == ["18", "+1%"]
   expect marked(watch) == ["Meridian", "set to 2"]
@@ -120,7 +120,7 @@ test "a service says why it runs more than its number, for just as long as it do
   set_time_limit(4m)
   var watch = Watch.paused()
   reason = css(".chooser [role=status]")
-  choose(watch, :meridian, "2")
+  choose_ships(watch, :meridian, "2")
   watch.draw_band()
   expect watch.ships_and_fuel() == ["19 +1", "−1%"] and pressed(watch) == ["2"]
   words = "With the zones in force, it found no route that keeps the port times with 2 ships"
@@ -156,7 +156,7 @@ test "on a phone, either way up, each number can be pressed, and the list's mark
     watch.tab.resize(width, height)
     panel = watch.tab.bounding_box(css("aside"))
     for ships in ["Auto", "5", "4", "2", "3"] {
-      choose(watch, :meridian, ships)
+      choose_ships(watch, :meridian, ships)
       box = watch.tab.bounding_box(ships)
       expect pressed(watch) == [ships] and box.width >= 24 and box.height >= 24
       expect panel.x <= box.x and box.x + box.width <= F64(width)

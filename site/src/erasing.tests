@@ -6,13 +6,13 @@ import ./app
 import ./draw/lens { Lens }
 import ./helpers/watching { Watch, canvas }
 import ./rules/chart { Limit, cell_count }
-import ./rules/zones { Choice }
+import ./rules/zones { Period }
 import ./sea/geography { middle_of, offshore }
 import ./ui/hand { Tool }
 
 with test_tabs
 
-const planned = Choice.during(:spring_5_6)
+const planned = Period.during(:spring_5_6)
 
 // Clicks with the brush, and then with the eraser a little way off.
 fn leave_a_scrap(edit watch: Watch, limit: Limit, at: Vec2, offset: Vec2) {
@@ -20,9 +20,9 @@ fn leave_a_scrap(edit watch: Watch, limit: Limit, at: Vec2, offset: Vec2) {
   watch.draw(:eraser, at + offset, at + offset)
 }
 
-fn zoned_places(watch: Watch, choice: Choice) -> List<(Vec2, Limit)> {
+fn zoned_places(watch: Watch, period: Period) -> List<(Vec2, Limit)> {
   List
-    .filled_by(cell_count, cell => (middle_of(cell), watch.twin.marks.zones.limit(choice, cell)))
+    .filled_by(cell_count, cell => (middle_of(cell), watch.twin.marks.zones.limit(period, cell)))
     .filter(((_, limit)) => limit != :open)
 }
 
@@ -67,9 +67,9 @@ fn zoom_in_on(watch: Watch, place: Vec2, edit lens: Lens) {
 test "one cell of zone is plain at every zoom, at either limit, in force or planned" {
   set_time_limit(8m)
   var watch = Watch.paused(has_gpu: true)
-  for choice in [Choice.all_year, planned] {
-    y: F32 = if choice == planned { 796 } else { 700 }
-    watch.choose(choice)
+  for period in [Period.all_year, planned] {
+    y: F32 = if period == planned { 796 } else { 700 }
+    watch.set_period(period)
     leave_a_scrap(edit watch, :slow, vec2(1700, y), vec2(7, 0))
     leave_a_scrap(edit watch, :gentle, vec2(1796, y), vec2(7, 0))
   }
@@ -114,7 +114,7 @@ test "every cell that's left over water has its zone's color on it or hard by it
   set_time_limit(8m)
   var watch = Watch.paused(has_gpu: true), dice = random.new(1)
   for i in 0..40 {
-    watch.choose(if i % 2 == 0 { Choice.all_year } else { planned })
+    watch.set_period(if i % 2 == 0 { Period.all_year } else { planned })
     at = vec2(F32(200 + i % 10 * 340 + dice.below(60)), F32(420 + i / 10 * 560 + dice.below(200)))
     offset = direction(F32(dice.below(628)) / 100) * F32(4 + dice.below(36))
     leave_a_scrap(edit watch, if dice.below(2) == 0 { :slow } else { :gentle }, at, offset)

@@ -13,10 +13,10 @@ import ./lens { Lens }
 import ./ribbons { Piece }
 import ./wakes
 
-pub fn draw(edit pass: g.RenderPass, shipping: Shipping, selected: Line?, lens: Lens, time: F32) {
+pub fn draw(edit pass: g.RenderPass, shipping: Shipping, open_line: Line?, lens: Lens, time: F32) {
   var pieces = List<Piece>()
   for i, service in shipping.services {
-    color = srgb(Line.all[i].color).with_alpha(if selected is none { 0.45 } else { 0.15 })
+    color = srgb(Line.all[i].color).with_alpha(if open_line is none { 0.45 } else { 0.15 })
     for leg in service.plan.timetable.route {
       ribbons.add(edit pieces, leg.course.points().map(place_of), _ => (lens.scale * 1.5, color))
     }
@@ -28,7 +28,7 @@ pub fn draw(edit pass: g.RenderPass, shipping: Shipping, selected: Line?, lens: 
     spot.color.rgb().with_alpha(spot.color.a * dot)
   })
 
-  if selected is some(line) {
+  if open_line is some(line) {
     draw_rejected(edit pass, shipping.services[Int(line)].plan, lens)
     draw_taken(edit pass, shipping.services[Int(line)].plan, lens)
   }

@@ -26,7 +26,7 @@ pub data Viewpoint {
   lens: Lens,
   stroke: Stroke?,
   brush: Brush?,
-  selected: Line?,
+  open_line: Line?,
   fortnight: Fortnight?,
 }
 
@@ -72,7 +72,7 @@ pub fn Scene.draw(
     }
 
     lanes.draw(edit pass, world.marks.lanes + drafted_lanes(view.stroke), lens)
-    routes.draw(edit pass, world.shipping, view.selected, lens, time)
+    routes.draw(edit pass, world.shipping, view.open_line, lens, time)
     whales.draw(edit pass, world.whales, lens)
     wakes.draw(edit pass, world.traffic.vessels, lens)
     whales.draw_alarms(edit pass, world.risk.alarms, world.whales, lens)

@@ -3,7 +3,7 @@ import random
 import shading { Vec2, vec2 }
 import ../rules/clock { week }
 import ../rules/fortnight { Fortnight }
-import ../rules/zones { Choice }
+import ../rules/zones { Period }
 import ../sea/marks { Marks, Pen, Stroke }
 
 // The brush's radius in a window of 1344 by 740.
@@ -14,9 +14,9 @@ pub fn straight(
   from: Vec2,
   to: Vec2,
   radius: F32 = usual_radius,
-  choice: Choice = :all_year,
+  period: Period = :all_year,
 ) -> Stroke {
-  var stroke = Stroke(pen, from, radius, choice: choice)
+  var stroke = Stroke(pen, from, radius, period: period)
   stroke.extend(to)
   stroke
 }
@@ -28,13 +28,13 @@ pub const band_south = vec2(1000, 2400)
 pub fn band(
   pen: Pen = :zone(:slow),
   radius: F32 = usual_radius,
-  choice: Choice = :all_year,
+  period: Period = :all_year,
 ) -> Stroke {
-  straight(pen, band_north, band_south, radius: radius, choice: choice)
+  straight(pen, band_north, band_south, radius: radius, period: period)
 }
 
-pub fn whole_sea(pen: Pen = :zone(:slow), choice: Choice = :all_year) -> Stroke {
-  Stroke(pen, vec2(1800, 1300), 3000, choice: choice)
+pub fn whole_sea(pen: Pen = :zone(:slow), period: Period = :all_year) -> Stroke {
+  Stroke(pen, vec2(1800, 1300), 3000, period: period)
 }
 
 pub fn anywhere(edit dice: random.Rng) -> Vec2 {
@@ -42,16 +42,16 @@ pub fn anywhere(edit dice: random.Rng) -> Vec2 {
 }
 
 // The fortnights are mostly today's and those near it, so that their strokes meet.
-pub fn any_choice(edit dice: random.Rng, now: Int) -> Choice {
+pub fn any_period(edit dice: random.Rng, now: Int) -> Period {
   if dice.below(4) == 0 { return :all_year }
   :during(Fortnight.at(now + (dice.below(4) - 1) * 2 * week))
 }
 
 pub fn any_stroke(edit dice: random.Rng, now: Int) -> Stroke {
   pens: List<Pen> = [:zone(:slow), :zone(:slow), :zone(:gentle), :zone(:gentle), :lane, :eraser]
-  (pen, choice) = (pens[dice.below(pens.size)], any_choice(edit dice, now))
+  (pen, period) = (pens[dice.below(pens.size)], any_period(edit dice, now))
   (from, radius, to) = (anywhere(edit dice), F32(60 + dice.below(400)), anywhere(edit dice))
-  straight(pen, from, to, radius: radius, choice: choice)
+  straight(pen, from, to, radius: radius, period: period)
 }
 
 fn among_the_routes(edit dice: random.Rng) -> Vec2 {

@@ -3,7 +3,7 @@
 import shading { Vec2, vec2 }
 import test_tabs { BrowserTab, TestColor, css, open_blank_tab, wait }
 import ../draw/lens { Lens }
-import ../rules/zones { Choice }
+import ../rules/zones { Period }
 import ../sea/world { World }
 import ../ui/hand { Tool, brush_radius }
 import ./strokes { band_north, band_south, straight }
@@ -14,7 +14,7 @@ pub const canvas = css("canvas")
 const frame = 100ms
 const frame_seconds = 2520
 
-pub data Watch { tab: BrowserTab, twin: World, choice: Choice = :all_year }
+pub data Watch { tab: BrowserTab, twin: World, period: Period = :all_year }
 
 pub fn Watch.new(has_gpu: Bool = true) -> Watch {
   tab = open_blank_tab()
@@ -90,10 +90,10 @@ pub fn Watch.point_at(self, place: Vec2) {
   @tab.point_at(canvas, F64(pixel.x), F64(pixel.y))
 }
 
-pub fn Watch.choose(edit self, choice: Choice) {
-  place = choice.fortnight().map(fortnight => Int(fortnight) + 2) else 1
+pub fn Watch.set_period(edit self, period: Period) {
+  place = period.fortnight().map(fortnight => Int(fortnight) + 2) else 1
   @tab.click(css("[role=tab]:nth-child({place})"))
-  @choice = choice
+  @period = period
 }
 
 // Drags a tool across the page, and makes the same stroke in the twin.
@@ -106,7 +106,7 @@ pub fn Watch.draw(edit self, tool: Tool, from: Vec2, to: Vec2) {
   @tab.pointer_up()
 
   pen = tool.pen else panic("it draws")
-  @twin.apply(straight(pen, from, to, radius: brush_radius(@lens()), choice: @choice))
+  @twin.apply(straight(pen, from, to, radius: brush_radius(@lens()), period: @period))
 }
 
 pub fn Watch.draw_band(edit self, tool: Tool = :slow) { @draw(tool, band_north, band_south) }
@@ -121,7 +121,7 @@ pub fn Watch.tab_to_chart(self) {
   expect @tab.is_focused(canvas)
 }
 
-pub fn Watch.chosen(self) -> List<Text> { @tab.texts(css("[aria-selected=true] .dates")) }
+pub fn Watch.period_shown(self) -> List<Text> { @tab.texts(css("[aria-selected=true] .dates")) }
 
 pub fn Watch.estimate(self) -> List<Text> { @tab.texts(css(".estimate")) }
 

@@ -3,14 +3,14 @@ import ./chart { Cell, Limit, cell_count, stricter }
 import ./clock { Time }
 import ./fortnight { Fortnight }
 
-// When a zone is in force.
-pub type Choice = all_year | during(Fortnight)
+// When a zone is in force. The calendar has a tab for each period.
+pub type Period = all_year | during(Fortnight)
 
-pub fn Choice.fortnight(self) -> Fortnight? {
+pub fn Period.fortnight(self) -> Fortnight? {
   if self is :during(fortnight) { fortnight } else { none }
 }
 
-// The limits that have been painted in one choice.
+// The limits that have been painted in one period.
 pub type Layer = List<Limit> where it.size == cell_count
 
 // The layers are frozen, so that the steps that Undo keeps can share them.
@@ -18,39 +18,39 @@ pub type Zones { all_year: Frozen<Layer>, fortnights: List<Frozen<Layer>> }
   where fortnights.size == 12
 
 pub fn Zones.new() -> Zones {
-  claim every choice: Choice { not result.has_any(choice) }
+  claim every period: Period { not result.has_any(period) }
 
   blank = Frozen.of(Layer(List.filled(cell_count, Limit.open)))
   Zones { all_year: blank, fortnights: List.filled(12, blank) }
 }
 
-pub fn Zones.layer(self, choice: Choice) -> Frozen<Layer> {
-  if choice is :during(fortnight) { @fortnights[Int(fortnight)] } else { @all_year }
+pub fn Zones.layer(self, period: Period) -> Frozen<Layer> {
+  if period is :during(fortnight) { @fortnights[Int(fortnight)] } else { @all_year }
 }
 
-pub fn Zones.limit(self, choice: Choice, cell: Cell) -> Limit { @layer(choice).value[cell] }
+pub fn Zones.limit(self, period: Period, cell: Cell) -> Limit { @layer(period).value[cell] }
 
-pub fn Zones.has_any(self, choice: Choice) -> Bool {
-  claim result == any cell: Cell { @limit(choice, cell) != :open }
+pub fn Zones.has_any(self, period: Period) -> Bool {
+  claim result == any cell: Cell { @limit(period, cell) != :open }
 
-  @layer(choice).value.any(limit => limit != :open)
+  @layer(period).value.any(limit => limit != :open)
 }
 
-// Paints over whatever the same choice had in those cells, and touches nothing else.
-pub fn Zones.paint(edit self, choice: Choice, is_covered: [Bool], limit: Limit) {
+// Paints over whatever the same period had in those cells, and touches nothing else.
+pub fn Zones.paint(edit self, period: Period, is_covered: [Bool], limit: Limit) {
   require is_covered.size == cell_count
-  claim every other: Choice {
+  claim every other: Period {
     every cell: Cell {
-      is_painted = other == choice and is_covered[cell]
+      is_painted = other == period and is_covered[cell]
       @limit(other, cell) == if is_painted { limit } else { (old self).limit(other, cell) }
     }
   }
 
   layer = Frozen.of(Layer(List.filled_by(cell_count, cell => {
-    if is_covered[cell] { limit } else { @limit(choice, cell) }
+    if is_covered[cell] { limit } else { @limit(period, cell) }
   })))
 
-  match choice {
+  match period {
     :all_year => @all_year = layer
     :during(fortnight) => @fortnights[Int(fortnight)] = layer
   }

@@ -1,11 +1,11 @@
 // What happens at sea as one fortnight's zones give way to the next's.
 import random
-import ../helpers/strokes { any_choice, any_stroke, band, whole_sea }
+import ../helpers/strokes { any_period, any_stroke, band, whole_sea }
 import ../helpers/worlds { opened, run_to, service_of, ships_and_fuel }
 import ../rules/chart { cell_count }
 import ../rules/clock { hour, week }
 import ../rules/fortnight { Fortnight }
-import ../rules/zones { Choice }
+import ../rules/zones { Period }
 import ../ui/summary { Summary }
 import ./calendar { date_at }
 import ./geography { point_at }
@@ -19,7 +19,7 @@ fn ships_at(edit world: World, time: Int) -> Int {
 
 test "a band in Spring 5–6 is unknown until hour 336, lasts two weeks, and is back next year" {
   var world = opened(), unpainted = opened()
-  world.apply(band(choice: :during(:spring_5_6)))
+  world.apply(band(period: :during(:spring_5_6)))
   expect ships_and_fuel(world) == (18, 1)
   for hours in 1..=336 {
     run_to(edit world, hours * hour - 1)
@@ -38,8 +38,8 @@ test "a band in Spring 5–6 is unknown until hour 336, lasts two weeks, and is 
 
 test "a band in two fortnights running is just like one that's painted and undone by hand" {
   var planned = opened(), by_hand = opened()
-  planned.apply(band(choice: :during(:spring_5_6)))
-  planned.apply(band(choice: :during(:summer_1_2)))
+  planned.apply(band(period: :during(:spring_5_6)))
+  planned.apply(band(period: :during(:summer_1_2)))
   marks = copy by_hand.marks
   step = each(hour, 47 * 60)
   for time in step..=8 * 168 * hour by step {
@@ -59,8 +59,8 @@ test "a band in two fortnights running is just like one that's painted and undon
 
 test "the services and ships are the same however the clock's steps fall" {
   var hourly = opened()
-  hourly.apply(band(choice: :during(:spring_5_6)))
-  hourly.apply(band(choice: :during(:summer_1_2)))
+  hourly.apply(band(period: :during(:spring_5_6)))
+  hourly.apply(band(period: :during(:summer_1_2)))
   var uneven = copy hourly
   step = each(47 * 60, 100 * hour + 1, 8 * 168 * hour)
   for time in step..=8 * 168 * hour by step {
@@ -74,7 +74,7 @@ test "the services and ships are the same however the clock's steps fall" {
 
 test "a band that spans midwinter is in force from its first second to its last" {
   var world = opened()
-  world.apply(band(choice: :during(:winter_3_4)))
+  world.apply(band(period: :during(:winter_3_4)))
   expect ships_at(edit world, 3024 * hour - 1) == 18
   for hours in 3024..3360 { expect ships_at(edit world, hours * hour) == 19 }
   expect ships_at(edit world, 3360 * hour - 1) == 19
@@ -83,7 +83,7 @@ test "a band that spans midwinter is in force from its first second to its last"
 
 test "a band in the fortnight that has just ended waits for next year" {
   var world = opened()
-  world.apply(band(choice: :during(:spring_1_2)))
+  world.apply(band(period: :during(:spring_1_2)))
   for hours in 0..3696 { expect ships_at(edit world, hours * hour) == 18 }
   expect ships_at(edit world, 3696 * hour - 1) == 18 and ships_at(edit world, 3696 * hour) == 19
 }
@@ -92,7 +92,7 @@ test "a slower fortnight takes effect at once if it's today's, and gives way to 
   var world = opened()
   world.apply(whole_sea(pen: :zone(:gentle)))
   expect ships_and_fuel(world) == (25, -56)
-  world.apply(whole_sea(choice: :during(:spring_3_4)))
+  world.apply(whole_sea(period: :during(:spring_3_4)))
   expect ships_and_fuel(world) == (33, -77)
   expect ships_at(edit world, 336 * hour - 1) == 33 and ships_at(edit world, 336 * hour) == 25
 }
@@ -101,7 +101,7 @@ test "a fortnight that changes no limit changes nothing at all, even for the wha
   var plain = opened()
   plain.apply(whole_sea())
   var world = copy plain
-  world.apply(whole_sea(pen: :zone(:gentle), choice: :during(:spring_3_4)))
+  world.apply(whole_sea(pen: :zone(:gentle), period: :during(:spring_3_4)))
   for _ in 0..500 {
     expect Summary.of(world).ships == 33
     world.advance(47 * 60)
@@ -114,36 +114,36 @@ test "a fortnight that changes no limit changes nothing at all, even for the wha
 
 test "a fortnight's extra ship is counted in the average for just the time that it's there" {
   var world = opened()
-  world.apply(band(choice: :during(:spring_5_6)))
+  world.apply(band(period: :during(:spring_5_6)))
   for _ in 0..870 { world.advance(47 * 60) }
   expect world.risk.recent_ship_times().sum(day => day.ship_seconds) == 336 * hour
 }
 
-test "erasing a band takes it only from the choice that it's in, and can be taken back" {
+test "erasing a band takes it only from the period that it's in, and can be taken back" {
   var world = opened()
-  world.apply(band(choice: :during(:spring_3_4)))
-  world.apply(band(choice: :during(:spring_5_6)))
+  world.apply(band(period: :during(:spring_3_4)))
+  world.apply(band(period: :during(:spring_5_6)))
   expect world.apply(band(pen: :eraser)) is none and Summary.of(world).ships == 19
 
   before = copy world
-  step = world.apply(band(pen: :eraser, choice: :during(:spring_3_4))) else panic("it erases")
+  step = world.apply(band(pen: :eraser, period: :during(:spring_3_4))) else panic("it erases")
   expect Summary.of(world).ships == 18 and world.marks.zones.has_any(:during(:spring_5_6))
   world.take_back(step)
-  expect step.choice == :during(:spring_3_4) and world == before
+  expect step.period == :during(:spring_3_4) and world == before
 }
 
 test "erasing or clearing a fortnight spares the lanes, the all-year zones and the volunteers'" {
   var world = World()
   world.apply(band())
-  (before, today) = (copy world, Choice.during(:spring_3_4))
-  expect world.apply(whole_sea(pen: :eraser, choice: today)) is none
+  (before, today) = (copy world, Period.during(:spring_3_4))
+  expect world.apply(whole_sea(pen: :eraser, period: today)) is none
   expect world.clear(today) is none
   expect world == before and not world.watchers.zones.is_empty()
 }
 
 test "a stroke can be taken back after its fortnight has passed, and then doesn't come again" {
   var world = opened()
-  step = world.apply(band(choice: :during(:spring_3_4))) else panic("it paints")
+  step = world.apply(band(period: :during(:spring_3_4))) else panic("it paints")
   run_to(edit world, 400 * hour)
   shipping = copy world.shipping
   world.take_back(step)
@@ -152,22 +152,22 @@ test "a stroke can be taken back after its fortnight has passed, and then doesn'
 
 test "a change that's taken back in the very second of a changeover leaves no trace" {
   var world = opened()
-  world.apply(whole_sea(pen: :zone(:gentle), choice: :during(:spring_3_4)))
-  world.apply(band(choice: :during(:spring_5_6)))
+  world.apply(whole_sea(pen: :zone(:gentle), period: :during(:spring_3_4)))
+  world.apply(band(period: :during(:spring_5_6)))
   run_to(edit world, 336 * hour)
   before = copy world
-  choice = each(Choice.all_year, Choice.during(:spring_5_6))
-  steps = [world.apply(whole_sea(choice: choice)), world.clear(choice)]
+  period = each(Period.all_year, Period.during(:spring_5_6))
+  steps = [world.apply(whole_sea(period: period)), world.clear(period)]
   for step in steps.reversed() { world.take_back(step else panic("each is a change")) }
   expect world.shipping == before.shipping and world.marks == before.marks
 }
 
 // A plain model keeps each stroke and each Clear, and goes through them all to find a limit.
-data Deed { choice: Choice, knots: Int, cells: List<Int>, is_for_every_choice: Bool = false }
+data Deed { period: Period, knots: Int, cells: List<Int>, is_for_every_period: Bool = false }
 
-fn painted(deeds: [Deed], choice: Choice) -> List<Int> {
+fn painted(deeds: [Deed], period: Period) -> List<Int> {
   var knots = List.filled(cell_count, 22)
-  for deed in deeds.filter(it => it.choice == choice or it.is_for_every_choice) {
+  for deed in deeds.filter(it => it.period == period or it.is_for_every_period) {
     for cell in deed.cells { knots[cell] = deed.knots }
   }
 
@@ -196,9 +196,9 @@ fn expect_lowest_limits(world: World, deeds: [Deed]) {
 fn deed_of(stroke: Stroke) -> Deed {
   cells = List.filled_by(cell_count, cell => cell).filter(cell => stroke.is_covered[cell])
   match stroke.pen {
-    :zone(limit) => Deed { choice: stroke.choice, knots: limit.knots, cells }
-    :eraser => Deed { choice: stroke.choice, knots: 22, cells }
-    :lane => Deed { choice: stroke.choice, knots: 22, cells: [] }
+    :zone(limit) => Deed { period: stroke.period, knots: limit.knots, cells }
+    :eraser => Deed { period: stroke.period, knots: 22, cells }
+    :lane => Deed { period: stroke.period, knots: 22, cells: [] }
   }
 }
 
@@ -209,15 +209,15 @@ test "whatever is done and when, each limit is the lowest in force, and no ship 
   for _ in 0..120 {
     match dice.below(12) {
       0 => {
-        choice = any_choice(edit dice, world.shipping.now)
+        period = any_period(edit dice, world.shipping.now)
         cells = List.filled_by(cell_count, cell => cell)
-        steps.push(world.clear(choice) else continue)
-        deeds.push(Deed { choice, knots: 22, cells, is_for_every_choice: choice is :all_year })
+        steps.push(world.clear(period) else continue)
+        deeds.push(Deed { period, knots: 22, cells, is_for_every_period: period is :all_year })
       }
       1 | 2 => {
         step = steps.pop() else continue
         world.take_back(step)
-        expect deeds.pop()?.choice == step.choice
+        expect deeds.pop()?.period == step.period
       }
       3 | 4 => world.advance(dice.below(week))
       5 | 6 => {

@@ -67,7 +67,7 @@ test "choices and strokes are taken back in order, and leave no trace" {
 
 test "a chosen ship counts in a fortnight's estimate, and stays through its changeovers" {
   var world = opened()
-  world.apply(band(choice: :during(:spring_5_6)))
+  world.apply(band(period: :during(:spring_5_6)))
   expect estimate_for(:spring_5_6, world) == "Spring 5–6 would take 19 ships, with fuel at −1%."
   world.choose_ships(:aurora, 3)
   expect estimate_for(:spring_5_6, world) == "Spring 5–6 would take 20 ships, with fuel at −10%."
@@ -138,8 +138,8 @@ test "three more ships for every service end the risk, but don't meet the aim" {
 test "a number that's too few for a fortnight's zones is exceeded for just that fortnight" {
   var world = opened(), on_auto = opened()
   world.choose_ships(:meridian, 2)
-  world.apply(band(choice: :during(:spring_5_6)))
-  on_auto.apply(band(choice: :during(:spring_5_6)))
+  world.apply(band(period: :during(:spring_5_6)))
+  on_auto.apply(band(period: :during(:spring_5_6)))
   expect estimate_for(:spring_5_6, world) == "Spring 5–6 would take 19 ships, with fuel at −1%."
   for (hours, ships) in [(335, 2), (336, 3), (671, 3), (672, 2)] {
     run_to(edit world, hours * hour)

@@ -57,7 +57,7 @@ test "zones that follow the herds each fortnight meet the aim all year, with not
   for _ in 0..12 {
     today = Fortnight.at(ahead.shipping.now)
     var strokes = Species.all.map(species => {
-      Stroke(:zone(:slow), middle_of_herd(ahead.whales, species), 170, choice: :during(today))
+      Stroke(:zone(:slow), middle_of_herd(ahead.whales, species), 170, period: :during(today))
     })
 
     for _ in 0..14 {

@@ -2,7 +2,7 @@
 import shading { Vec2 }
 import ../rules/chart { Cell, Chart, Limit, cell_count, cell_miles, columns }
 import ../rules/fortnight { Fortnight }
-import ../rules/zones { Choice, Zones }
+import ../rules/zones { Period, Zones }
 import ./curves { distance_to_segment, length_of, resampled, smoothed }
 import ./geography { middle_of, point_at }
 
@@ -11,19 +11,19 @@ const shortest_lane = 150
 
 pub type Pen = zone(Limit) | lane | eraser
 
-// One drag of the pointer. `choice` is the calendar's when it began, and `is_covered` has an entry
+// One drag of the pointer. `period` is the calendar's when it began, and `is_covered` has an entry
 // for each cell.
 pub type Stroke {
   pub readonly pen: Pen,
-  pub readonly choice: Choice,
+  pub readonly period: Period,
   pub readonly places: List<Vec2>,
   pub readonly is_covered: List<Bool>,
   radius: F32,
 }
 
-pub fn Stroke.new(pen: Pen, at: Vec2, radius: F32, choice: Choice = :all_year) -> Stroke {
+pub fn Stroke.new(pen: Pen, at: Vec2, radius: F32, period: Period = :all_year) -> Stroke {
   is_covered = List.filled(cell_count, false)
-  var stroke = Stroke { pen, choice, places: [at], is_covered, radius }
+  var stroke = Stroke { pen, period, places: [at], is_covered, radius }
   stroke.extend(at)
   stroke
 }
@@ -63,24 +63,24 @@ pub type Marks { pub readonly zones: Zones, pub readonly lanes: List<List<Vec2>>
 
 pub fn Marks.new() -> Marks { Marks { zones: Zones(), lanes: [] } }
 
-// A zone is painted over whatever its choice had there. Lanes are for all year, and the all-year
+// A zone is painted over whatever its period had there. Lanes are for all year, and the all-year
 // eraser takes all of any that it touches.
 pub fn Marks.apply(edit self, stroke: Stroke) {
   match stroke.pen {
-    :zone(limit) => @zones.paint(stroke.choice, stroke.is_covered, limit)
+    :zone(limit) => @zones.paint(stroke.period, stroke.is_covered, limit)
     :lane => if length_of(stroke.places) >= shortest_lane { @lanes.push(stroke.as_lane()) }
     :eraser => {
-      @zones.paint(stroke.choice, stroke.is_covered, :open)
-      if stroke.choice is :all_year { @lanes.retain(lane => not lane.any(at => stroke.covers(at))) }
+      @zones.paint(stroke.period, stroke.is_covered, :open)
+      if stroke.period is :all_year { @lanes.retain(lane => not lane.any(at => stroke.covers(at))) }
     }
   }
 }
 
 // Clearing all year takes everything, in every fortnight too.
-pub fn Marks.clear(edit self, choice: Choice) {
-  match choice {
+pub fn Marks.clear(edit self, period: Period) {
+  match period {
     :all_year => self = Marks()
-    :during(_) => @zones.paint(choice, List.filled(cell_count, true), :open)
+    :during(_) => @zones.paint(period, List.filled(cell_count, true), :open)
   }
 }
 

@@ -48,24 +48,24 @@ test "a lane that's beyond the edge of the chart goes when it's erased, and not 
   expect marks.lanes.is_empty()
 }
 
-test "a later stroke paints over one in its own choice, and between choices the lower limit wins" {
-  summer: Choice = :during(:summer_1_2)
+test "a later stroke paints over one in its own period, and between periods the lower limit wins" {
+  summer: Period = :during(:summer_1_2)
   places = [vec2(500, 1000), vec2(1000, 1000), vec2(1500, 1000), vec2(2000, 1000)]
   var marks = Marks()
   marks.apply(straight(:zone(:slow), places[0], places[0], radius: radius))
-  marks.apply(straight(:zone(:slow), places[1], places[2], radius: radius, choice: summer))
-  marks.apply(straight(:zone(:gentle), places[0], places[1], radius: radius, choice: summer))
+  marks.apply(straight(:zone(:slow), places[1], places[2], radius: radius, period: summer))
+  marks.apply(straight(:zone(:gentle), places[0], places[1], radius: radius, period: summer))
   marks.apply(straight(:zone(:gentle), places[2], places[3], radius: radius))
   expect limits_at(marks, places, fortnight: :summer_1_2) == [:slow, :gentle, :slow, :gentle]
   expect limits_at(marks, places, fortnight: :summer_3_4) == [:slow, :open, :gentle, :gentle]
 }
 
 test "a lane that's drawn in a fortnight is for all year, and only the all-year eraser takes it" {
-  summer: Choice = :during(:summer_1_2)
+  summer: Period = :during(:summer_1_2)
   (from, to) = (vec2(500, 1000), vec2(1500, 1000))
   var marks = Marks()
-  marks.apply(straight(:lane, from, to, radius: radius, choice: summer))
-  marks.apply(straight(:eraser, from, to, radius: radius, choice: summer))
+  marks.apply(straight(:lane, from, to, radius: radius, period: summer))
+  marks.apply(straight(:eraser, from, to, radius: radius, period: summer))
   expect Fortnight.all.all(fortnight => marks.to_chart(fortnight).is_lane[cell_at(to)])
   marks.apply(straight(:eraser, from, to, radius: radius))
   expect marks == Marks()

@@ -44,7 +44,7 @@ test "Clipper and Aurora keep two ships under 14 knot strokes, all year or in a 
   all_year.apply(straight(:zone(:gentle), from, to))
   expect schedule_of(all_year, line).weeks == 2
 
-  planned.apply(straight(:zone(:gentle), from, to, choice: :during(:spring_5_6)))
+  planned.apply(straight(:zone(:gentle), from, to, period: :during(:spring_5_6)))
   expect estimate_for(:spring_5_6, planned).starts_with("Spring 5–6 would take 18 ships,")
   run_to(edit planned, 336 * hour)
   expect planned.shipping.chart == all_year.shipping.chart and planned.shipping.ship_count() == 18

@@ -5,7 +5,7 @@ import ../rules/clock { Time, hour }
 import ../rules/fortnight { Fortnight, until_changeover }
 import ../rules/shipping { Needs, Shipping }
 import ../rules/timetable { Weeks }
-import ../rules/zones { Choice }
+import ../rules/zones { Period }
 import ./calendar { hours_in, opening, years_at }
 import ./geography
 import ./lines { Line }
@@ -71,11 +71,11 @@ pub fn World.set_marks(edit self, take marks: Marks) {
   @publish_chart()
 }
 
-// What's needed to take a change back: the marks as they were, the choice that it was made in, any
+// What's needed to take a change back: the marks as they were, the period that it was made in, any
 // watchers' zones that went, and what a line was on before its ships were chosen.
 pub data Step {
   marks: Marks,
-  choice: Choice,
+  period: Period,
   erased: List<Zone> = [],
   ships: (Line, Weeks?)? = none,
 }
@@ -84,20 +84,20 @@ pub data Step {
 pub fn World.apply(edit self, stroke: Stroke) -> ignorable Step? {
   (marks, zones) = (copy @marks, copy @watchers.zones)
   @marks.apply(stroke)
-  if stroke.pen is :eraser and stroke.choice is :all_year { @watchers.erase(stroke) }
+  if stroke.pen is :eraser and stroke.period is :all_year { @watchers.erase(stroke) }
   @publish_chart()
 
   erased = zones.filter(zone => not @watchers.zones.has(zone))
   if marks == @marks and erased.is_empty() { return none }
-  Step { marks, choice: stroke.choice, erased }
+  Step { marks, period: stroke.period, erased }
 }
 
 // Returns none if there was nothing to clear.
-pub fn World.clear(edit self, choice: Choice) -> ignorable Step? {
+pub fn World.clear(edit self, period: Period) -> ignorable Step? {
   marks = copy @marks
-  @marks.clear(choice)
+  @marks.clear(period)
   @publish_chart()
-  if marks == @marks { none } else { Step { marks, choice } }
+  if marks == @marks { none } else { Step { marks, period } }
 }
 
 // `ships` is none for "Auto". Returns none if that's what was chosen already.
@@ -105,12 +105,12 @@ pub fn World.choose_ships(
   edit self,
   line: Line,
   ships: Weeks?,
-  choice: Choice = :all_year,
+  period: Period = :all_year,
 ) -> ignorable Step? {
   before = @shipping.sizes[Int(line)].chosen
   if ships == before { return none }
   @set_ships(line, ships)
-  Step { marks: @marks, choice, ships: (line, before) }
+  Step { marks: @marks, period, ships: (line, before) }
 }
 
 fn World.set_ships(edit self, line: Line, ships: Weeks?) {

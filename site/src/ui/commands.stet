@@ -37,12 +37,12 @@ pub fn press(event: KeyEvent) {
 fn carry_out(order: Order) {
   match order {
     :pick_up(tool) => hand.pick_up(tool)
-    :earlier => session.choose_another(-1)
-    :later => session.choose_another(1)
+    :earlier => session.shift_period(-1)
+    :later => session.shift_period(1)
     :pause => session.toggle(:paused)
     :hurry => session.toggle(:fast)
     :undo => session.undo_last()
-    :close_service => session.select(none)
+    :close_service => session.set_open_line(none)
     :help => @shows_help = true
   }
 }

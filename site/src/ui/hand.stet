@@ -34,8 +34,8 @@ pub fn viewpoint() -> Viewpoint {
     none
   }
 
-  fortnight = session.choice.fortnight()
-  Viewpoint { lens: @lens, stroke: @stroke, brush, selected: session.selected, fortnight }
+  fortnight = session.period.fortnight()
+  Viewpoint { lens: @lens, stroke: @stroke, brush, open_line: session.open_line, fortnight }
 }
 
 pub fn pick_up(chosen: Tool) { @tool = chosen }
@@ -47,7 +47,7 @@ pub fn resize(size: Vec2) {
 fn pixel_of(event: PointerEvent) -> Vec2 { vec2(F32(event.x), F32(event.y)) }
 
 fn stroke_from(pixel: Vec2, pen: Pen) -> Stroke {
-  Stroke(pen, @lens.place_under(pixel), brush_radius(@lens), choice: session.choice)
+  Stroke(pen, @lens.place_under(pixel), brush_radius(@lens), period: session.period)
 }
 
 // A second finger, or any button but the main one, moves the chart whatever the tool is.
@@ -75,7 +75,7 @@ pub fn lift(event: PointerEvent) {
   if @stroke.take() is some(made) {
     session.finish(made)
   } else if is_tap {
-    select_ship_near(@lens.place_under(pixel_of(event)))
+    open_service_near(@lens.place_under(pixel_of(event)))
   }
 }
 
@@ -139,9 +139,9 @@ pub fn zoom(growth: F64) {
   @lens = @lens.moved(@lens.size / 2, @lens.size / 2, F32(growth))
 }
 
-fn select_ship_near(place: Vec2) {
+fn open_service_near(place: Vec2) {
   near = session.world.traffic.vessels.filter(
     vessel => (vessel.at - place).length() < 95 * @lens.enlargement()
   )
-  session.select(near.min_by(vessel => (vessel.at - place).length())?.line)
+  session.set_open_line(near.min_by(vessel => (vessel.at - place).length())?.line)
 }

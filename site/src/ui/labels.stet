@@ -1,5 +1,5 @@
 // Names that float over the chart: the ports, the herds, their forecasts, and the speeds of the
-// chosen service's ships.
+// open service's ships.
 import shading { Vec2, vec2 }
 import ../draw/lens { Lens }
 import ../draw/ships
@@ -23,7 +23,7 @@ pub view Labels() {
 }
 
 view Herds() {
-  chosen = session.choice.fortnight()
+  chosen = session.period.fortnight()
   outlines = chosen.map(fortnight => forecast(fortnight, session.world.shipping.now)) else []
 
   for species in Species.all {
@@ -45,7 +45,7 @@ view Herds() {
 }
 
 view Speeds() {
-  vessels = session.world.traffic.vessels.filter(vessel => vessel.line == session.selected)
+  vessels = session.world.traffic.vessels.filter(vessel => vessel.line == session.open_line)
   drop = -pixels_clear_of(ships.half_length(hand.lens), hand.lens)
 
   for vessel in vessels key vessel.id {

@@ -8,12 +8,12 @@ pub view Planner() {
     <tabs.Tabs
       id="calendar"
       aria-label="When to paint zones for"
-      items={session.choices}
-      selected={session.choice}
-      on.select={session.choose(value)}
+      items={session.periods}
+      selected={session.period}
+      on.select={session.set_period(value)}
     >
-      view label(choice) {
-        match choice {
+      view label(period) {
+        match period {
           :all_year => <span class="dates">"All year"</span>
           :during(fortnight) => <Dates fortnight={fortnight}/>
         }

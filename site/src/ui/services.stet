@@ -10,7 +10,7 @@ import ./session
 pub view Services() {
   <ul class="services" aria-label="Services">
     for schedule in session.schedules {
-      is_open = session.selected == schedule.line
+      is_open = session.open_line == schedule.line
       setting = session.sizes[Int(schedule.line)].chosen.map(ships => "set to {ships}")
       <li class.open={is_open}>
         <button
@@ -18,7 +18,7 @@ pub view Services() {
           aria-label={schedule.line.label}
           aria-description={setting}
           aria-expanded={is_open}
-          on.click={session.select(if is_open { none } else { schedule.line })}
+          on.click={session.set_open_line(if is_open { none } else { schedule.line })}
         >
           <Heading schedule={schedule} setting={setting}/>
           <RoundTrip schedule={schedule}/>

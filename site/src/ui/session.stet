@@ -4,7 +4,7 @@ import widgets/toasts
 import ../rules/clock { hour }
 import ../rules/fortnight { Fortnight }
 import ../rules/timetable { Weeks }
-import ../rules/zones { Choice }
+import ../rules/zones { Period }
 import ../sea/lines { Line }
 import ../sea/marks { Stroke }
 import ../sea/world { Step, World }
@@ -18,7 +18,7 @@ pub table Tempo | hours_a_second: F64 {
   fast          | 28
 }
 
-pub const choices: List<Choice> = [Choice.all_year] + Fortnight.all.map(it => Choice.during(it))
+pub const periods: List<Period> = [Period.all_year] + Fortnight.all.map(it => Period.during(it))
 
 pub var world = World()
 var history = undo.History<Step>.new(max_steps: 100)
@@ -27,8 +27,10 @@ pub var summary = Summary.of(@world)
 pub var schedules = schedules_of(@world)
 pub var tempo = Tempo.steady
 pub var has_drawn = false
-pub var selected: Line? = none
-pub var choice = Choice.all_year
+
+// The line whose service is open in the list, and the calendar's tab.
+pub var open_line: Line? = none
+pub var period = Period.all_year
 
 // The fortnights that have zones, and what the chosen one would take.
 pub var zoned: List<Fortnight> = []
@@ -62,23 +64,23 @@ pub fn toggle(wanted: Tempo) {
   @tempo = if @tempo == wanted { :steady } else { wanted }
 }
 
-pub fn select(line: Line?) { @selected = line }
+pub fn set_open_line(line: Line?) { @open_line = line }
 
-pub fn choose(choice: Choice) {
-  @choice = choice
+pub fn set_period(period: Period) {
+  @period = period
   take_stock()
 }
 
 // Goes on or back through the calendar, and round from one end to the other.
-pub fn choose_another(places_on: Int) {
-  place = choices.find(@choice) else panic("every choice is offered")
-  choose(choices[(place + places_on).floor_mod(choices.size)])
+pub fn shift_period(places_on: Int) {
+  place = periods.find(@period) else panic("every period is offered")
+  set_period(periods[(place + places_on).floor_mod(periods.size)])
 }
 
 // This is too slow for every frame, so it follows each thing that the person does.
 fn take_stock() {
   @zoned = Fortnight.all.filter(fortnight => @world.marks.zones.has_any(:during(fortnight)))
-  @estimate = @choice.fortnight().map(fortnight => estimate_for(fortnight, @world))
+  @estimate = @period.fortnight().map(fortnight => estimate_for(fortnight, @world))
 }
 
 pub fn set_watchers(is_on_duty: Bool) { @world.set_watchers(is_on_duty) }
@@ -95,12 +97,12 @@ pub fn finish(stroke: Stroke) {
 }
 
 pub fn clear() {
-  if @world.clear(@choice) is some(step) { record(step) }
+  if @world.clear(@period) is some(step) { record(step) }
 }
 
 // `ships` is none for "Auto".
 pub fn choose_ships(line: Line, ships: Weeks?) {
-  if @world.choose_ships(line, ships, choice: @choice) is some(step) { record(step) }
+  if @world.choose_ships(line, ships, period: @period) is some(step) { record(step) }
 }
 
 fn record(step: Step) {
@@ -109,8 +111,8 @@ fn record(step: Step) {
 }
 
 pub fn undo_last() {
-  var step = Step { marks: @world.marks, choice: @choice }
+  var step = Step { marks: @world.marks, period: @period }
   if not @history.undo(edit step) { return }
   @world.take_back(step)
-  choose(step.choice)
+  set_period(step.period)
 }

@@ -14,7 +14,7 @@ pub view Toolbar() {
 
 view Buttons() {
   // With a fortnight chosen, Erase and Clear take only its zones.
-  only = session.choice.fortnight().map(fortnight => "the zones of {fortnight.label()}")
+  only = session.period.fortnight().map(fortnight => "the zones of {fortnight.label()}")
 
   <div class="toolbar" role="toolbar" aria-label="Tools">
     for tool in Tool.all {
