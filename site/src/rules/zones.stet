@@ -13,7 +13,7 @@ pub fn Period.fortnight(self) -> Fortnight? {
 // The limits that have been painted in one period.
 pub type Layer = List<Limit> where it.size == cell_count
 
-// The layers are frozen, so that the steps that Undo keeps can share them.
+// The layers are frozen, so that the changes that Undo keeps can share them.
 pub type Zones { all_year: Frozen<Layer>, fortnights: List<Frozen<Layer>> }
   where fortnights.size == 12
 

@@ -10,7 +10,7 @@ import ../ui/summary { Summary }
 import ./calendar { date_at }
 import ./geography { point_at }
 import ./marks { Stroke, cells_along }
-import ./world { Step, World }
+import ./world { Change, World }
 
 fn ships_at(edit world: World, time: Int) -> Int {
   run_to(edit world, time)
@@ -126,10 +126,10 @@ test "erasing a band takes it only from the period that it's in, and can be take
   expect world.apply(band(pen: :eraser)) is none and Summary.of(world).ships == 19
 
   before = copy world
-  step = world.apply(band(pen: :eraser, period: :during(:spring_3_4))) else panic("it erases")
+  change = world.apply(band(pen: :eraser, period: :during(:spring_3_4))) else panic("it erases")
   expect Summary.of(world).ships == 18 and world.marks.zones.has_any(:during(:spring_5_6))
-  world.take_back(step)
-  expect step.period == :during(:spring_3_4) and world == before
+  world.take_back(change)
+  expect world == before
 }
 
 test "erasing or clearing a fortnight spares the lanes, the all-year zones and the volunteers'" {
@@ -143,10 +143,10 @@ test "erasing or clearing a fortnight spares the lanes, the all-year zones and t
 
 test "a stroke can be taken back after its fortnight has passed, and then doesn't come again" {
   var world = opened()
-  step = world.apply(band(period: :during(:spring_3_4))) else panic("it paints")
+  change = world.apply(band(period: :during(:spring_3_4))) else panic("it paints")
   run_to(edit world, 400 * hour)
   shipping = copy world.shipping
-  world.take_back(step)
+  world.take_back(change)
   expect world.shipping == shipping and ships_at(edit world, 4100 * hour) == 18
 }
 
@@ -157,8 +157,8 @@ test "a change that's taken back in the very second of a changeover leaves no tr
   run_to(edit world, 336 * hour)
   before = copy world
   period = each(Period.all_year, Period.during(:spring_5_6))
-  steps = [world.apply(whole_sea(period: period)), world.clear(period)]
-  for step in steps.reversed() { world.take_back(step else panic("each is a change")) }
+  changes = [world.apply(whole_sea(period: period)), world.clear(period)]
+  for change in changes.reversed() { world.take_back(change else panic("each is a change")) }
   expect world.shipping == before.shipping and world.marks == before.marks
 }
 
@@ -205,19 +205,18 @@ fn deed_of(stroke: Stroke) -> Deed {
 test "whatever is done and when, each limit is the lowest in force, and no ship exceeds it" {
   set_time_limit(4m)
   var world = World(), dice = random.new(each(0..4))
-  var deeds = List<Deed>(), steps = List<Step>()
+  var deeds = List<Deed>(), changes = List<Change>()
   for _ in 0..120 {
     match dice.below(12) {
       0 => {
         period = any_period(edit dice, world.shipping.now)
         cells = List.filled_by(cell_count, cell => cell)
-        steps.push(world.clear(period) else continue)
+        changes.push(world.clear(period) else continue)
         deeds.push(Deed { period, knots: 22, cells, is_for_every_period: period is :all_year })
       }
       1 | 2 => {
-        step = steps.pop() else continue
-        world.take_back(step)
-        expect deeds.pop()?.period == step.period
+        world.take_back(changes.pop() else continue)
+        _ = deeds.pop()
       }
       3 | 4 => world.advance(dice.below(week))
       5 | 6 => {
@@ -228,8 +227,8 @@ test "whatever is done and when, each limit is the lowest in force, and no ship 
       }
       else => {
         stroke = any_stroke(edit dice, world.shipping.now)
-        if world.apply(stroke) is some(step) {
-          steps.push(step)
+        if world.apply(stroke) is some(change) {
+          changes.push(change)
           deeds.push(deed_of(stroke))
         }
       }

@@ -10,7 +10,7 @@ import ../rules/clock { day, hour, week }
 import ../rules/timetable { Weeks }
 import ../ui/summary { Summary, estimate_for }
 import ./lines { Line }
-import ./world { Step, World }
+import ./world { Change, World }
 
 // Each leg's hours and knots.
 fn legs(world: World, line: Line) -> List<(Int, Text)> {
@@ -50,15 +50,15 @@ test "Meridian sails at the same hour of every week, with a third ship and then 
 }
 
 test "choices and strokes are taken back in order, and leave no trace" {
-  var world = opened(), steps = List<Step>()
-  steps.push(world.choose_ships(:meridian, 4) else panic("it's a change"))
+  var world = opened(), changes = List<Change>()
+  changes.push(world.choose_ships(:meridian, 4) else panic("it's a change"))
   expect ships_and_fuel(world) == (20, -12)
-  steps.push(world.apply(band()) else panic("it paints"))
+  changes.push(world.apply(band()) else panic("it paints"))
   expect ships_and_fuel(world) == (20, -4)
-  steps.push(world.choose_ships(:meridian, none) else panic("it's a change"))
+  changes.push(world.choose_ships(:meridian, none) else panic("it's a change"))
   expect ships_and_fuel(world) == (19, -1)
   for i, expected in [(20, -4), (20, -12), (18, 1)] {
-    world.take_back(steps[2 - i])
+    world.take_back(changes[2 - i])
     expect ships_and_fuel(world) == expected
   }
 
@@ -154,7 +154,7 @@ fn any_ships(edit dice: random.Rng) -> (Line, Weeks?) {
   (line, if added == 4 { none } else { Weeks(line.usual_weeks + added) })
 }
 
-fn any_change(edit world: World, edit dice: random.Rng) -> Step? {
+fn any_change(edit world: World, edit dice: random.Rng) -> Change? {
   (line, ships) = any_ships(edit dice)
   match dice.below(8) {
     0 => world.clear(:all_year)
@@ -167,22 +167,22 @@ fn any_change(edit world: World, edit dice: random.Rng) -> Step? {
 test "whatever is done and when, a service has the ships last chosen, or those of Auto if more" {
   set_time_limit(4m)
   var world = opened(), on_auto = opened(), dice = random.new(each(0..4))
-  var choices = List<(Line, Weeks?)?>(), steps = List<Step>()
+  var choices = List<(Line, Weeks?)?>(), changes = List<Change>()
   for _ in 0..80 {
     match dice.below(6) {
       0 => {
-        world.take_back(steps.pop() else continue)
+        world.take_back(changes.pop() else continue)
         _ = choices.pop()
       }
       1 => {
-        steps.push(world.apply(any_stroke(edit dice, world.shipping.now)) else continue)
+        changes.push(world.apply(any_stroke(edit dice, world.shipping.now)) else continue)
         choices.push(none)
       }
       2 | 3 => world.advance(dice.below(2 * week))
       else => {
         (line, ships) = any_ships(edit dice)
         before = copy world
-        steps.push(world.choose_ships(line, ships) else continue)
+        changes.push(world.choose_ships(line, ships) else continue)
         choices.push((line, ships))
         expect_others_as_they_were(world, before, line)
       }
@@ -206,9 +206,12 @@ test "any run of choices and strokes that's undone before time passes leaves no 
   for _ in 0..10 {
     _ = any_change(edit world, edit dice)
     world.advance(dice.below(3) * dice.below(week))
-    var tried = copy world, steps = List<Step>()
-    for _ in 0..4 { steps.push(any_change(edit tried, edit dice) else continue) }
-    while steps.pop() is some(step) { tried.take_back(step) }
+    var tried = copy world, changes = List<Change>()
+    for _ in 0..4 {
+      changes.push(any_change(edit tried, edit dice) else continue)
+    }
+
+    while changes.pop() is some(change) { tried.take_back(change) }
     expect tried.shipping.services == world.shipping.services
 
     world.advance(hour)

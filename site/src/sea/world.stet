@@ -71,17 +71,12 @@ pub fn World.set_marks(edit self, take marks: Marks) {
   @publish_chart()
 }
 
-// What's needed to take a change back: the marks as they were, the period that it was made in, any
-// watchers' zones that went, and what a line was on before its ships were chosen.
-pub data Step {
-  marks: Marks,
-  period: Period,
-  erased: List<Zone> = [],
-  ships: (Line, Weeks?)? = none,
-}
+// A change that the person has made, with what's needed to take it back. `erased` has the watchers'
+// zones that went with it.
+pub type Change = to_marks(before: Marks, erased: List<Zone>) | to_ships(line: Line, before: Weeks?)
 
 // Returns none if the stroke changed nothing.
-pub fn World.apply(edit self, stroke: Stroke) -> ignorable Step? {
+pub fn World.apply(edit self, stroke: Stroke) -> ignorable Change? {
   (marks, zones) = (copy @marks, copy @watchers.zones)
   @marks.apply(stroke)
   if stroke.pen is :eraser and stroke.period is :all_year { @watchers.erase(stroke) }
@@ -89,39 +84,35 @@ pub fn World.apply(edit self, stroke: Stroke) -> ignorable Step? {
 
   erased = zones.filter(zone => not @watchers.zones.has(zone))
   if marks == @marks and erased.is_empty() { return none }
-  Step { marks, period: stroke.period, erased }
+  Change.to_marks(marks, erased)
 }
 
 // Returns none if there was nothing to clear.
-pub fn World.clear(edit self, period: Period) -> ignorable Step? {
+pub fn World.clear(edit self, period: Period) -> ignorable Change? {
   marks = copy @marks
   @marks.clear(period)
   @publish_chart()
-  if marks == @marks { none } else { Step { marks, period } }
+  if marks == @marks { none } else { Change.to_marks(marks, []) }
 }
 
 // `ships` is none for "Auto". Returns none if that's what was chosen already.
-pub fn World.choose_ships(
-  edit self,
-  line: Line,
-  ships: Weeks?,
-  period: Period = :all_year,
-) -> ignorable Step? {
+pub fn World.choose_ships(edit self, line: Line, ships: Weeks?) -> ignorable Change? {
   before = @shipping.sizes[Int(line)].chosen
   if ships == before { return none }
-  @set_ships(line, ships)
-  Step { marks: @marks, period, ships: (line, before) }
-}
-
-fn World.set_ships(edit self, line: Line, ships: Weeks?) {
   @shipping.choose_ships(Int(line), ships, @navigator.propose(@shipping.chart)[Int(line)])
   @traffic.follow(@shipping, 0)
+  Change.to_ships(line, before)
 }
 
-pub fn World.take_back(edit self, step: Step) {
-  if step.ships is some((line, ships)) { @set_ships(line, ships) }
-  for zone in step.erased { @watchers.restore(zone, @shipping.now) }
-  @set_marks(step.marks)
+// Changes have to be taken back in order, from the latest.
+pub fn World.take_back(edit self, change: Change) {
+  match change {
+    :to_marks(before, erased) => {
+      for zone in erased { @watchers.restore(zone, @shipping.now) }
+      @set_marks(before)
+    }
+    :to_ships(line, before) => @choose_ships(line, before)
+  }
 }
 
 pub fn World.set_watchers(edit self, is_on_duty: Bool) {

@@ -95,10 +95,10 @@ test "however late an erased zone is put back, the watchers keep up to two, for 
   var world = World()
   world.advance(4 * day)
   zone = copy world.watchers.zones[0]
-  step = world.apply(Stroke(:eraser, zone.from, 30)) else panic("it erases the zone")
+  change = world.apply(Stroke(:eraser, zone.from, 30)) else panic("it erases the zone")
   hours = each(0, 10, 30, 100, 600)
   world.advance(hours * hour)
-  world.take_back(step)
+  world.take_back(change)
   expect world.watchers.zones.has(zone) == (hours <= 30)
   for _ in 0..100 {
     world.advance(hour)
@@ -109,9 +109,9 @@ test "however late an erased zone is put back, the watchers keep up to two, for 
 
 test "a zone that's put back after the watchers have been stood down doesn't return" {
   var world = World()
-  step = world.apply(Stroke(:eraser, world.watchers.zones[0].from, 30)) else panic("it erases")
+  change = world.apply(Stroke(:eraser, world.watchers.zones[0].from, 30)) else panic("it erases")
   world.set_watchers(false)
-  world.take_back(step)
+  world.take_back(change)
   expect world.shipping.chart.limits == Chart.blank().limits
 }
 
@@ -171,9 +171,9 @@ test "straight after anything that's done to the world, each ship is seen as the
 
 test "straight after ships are chosen, or that's undone, each is seen as the rules have it" {
   var world = World(), line = each(Line.aurora, Line.petrel)
-  step = world.choose_ships(line, line.usual_weeks + 3) else panic("it's a change")
+  change = world.choose_ships(line, line.usual_weeks + 3) else panic("it's a change")
   expect_seen_as_planned(world)
   world.advance(each(0, 30, 900) * hour)
-  world.take_back(step)
+  world.take_back(change)
   expect_seen_as_planned(world)
 }

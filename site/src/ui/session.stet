@@ -7,7 +7,7 @@ import ../rules/timetable { Weeks }
 import ../rules/zones { Period }
 import ../sea/lines { Line }
 import ../sea/marks { Stroke }
-import ../sea/world { Step, World }
+import ../sea/world { Change, World }
 import ./news { Situation }
 import ./schedule { Schedule }
 import ./summary { Summary, estimate_for }
@@ -20,8 +20,11 @@ pub table Tempo | hours_a_second: F64 {
 
 pub const periods: List<Period> = [Period.all_year] + Fortnight.all.map(it => Period.during(it))
 
+// Undo takes back the change, and returns the calendar to the period that it was made in.
+data Undoable { change: Change, made_in: Period }
+
 pub var world = World()
-var history = undo.History<Step>.new(max_steps: 100)
+var history = undo.History<Undoable?>.new(max_steps: 100)
 
 pub var summary = Summary.of(@world)
 pub var schedules = schedules_of(@world)
@@ -93,26 +96,28 @@ pub fn pass_time(seconds: F64) {
 
 pub fn finish(stroke: Stroke) {
   @has_drawn = true
-  if @world.apply(stroke) is some(step) { record(step) }
+  if @world.apply(stroke) is some(change) { record(change, stroke.period) }
 }
 
 pub fn clear() {
-  if @world.clear(@period) is some(step) { record(step) }
+  if @world.clear(@period) is some(change) { record(change, @period) }
 }
 
 // `ships` is none for "Auto".
 pub fn choose_ships(line: Line, ships: Weeks?) {
-  if @world.choose_ships(line, ships, period: @period) is some(step) { record(step) }
+  if @world.choose_ships(line, ships) is some(change) { record(change, @period) }
 }
 
-fn record(step: Step) {
-  @history.record(step)
+fn record(change: Change, made_in: Period) {
+  @history.record(Undoable { change, made_in })
   take_stock()
 }
 
 pub fn undo_last() {
-  var step = Step { marks: @world.marks, period: @period }
-  if not @history.undo(edit step) { return }
-  @world.take_back(step)
-  set_period(step.period)
+  // The history swaps its last entry for one to keep for Redo. There's no Redo, so it's given none.
+  var last: Undoable? = none
+  @history.undo(edit last)
+  Undoable { change, made_in } = last else return
+  @world.take_back(change)
+  set_period(made_in)
 }
