@@ -139,7 +139,7 @@ test "as zones come and go, each ship calls at its line's ports in order, and ta
 }
 
 test "each line's service has its usual weeks, first hour, loads and stays" {
-  world = World(has_watchers: false)
+  world = World.blank()
   for i, line in Line.all {
     plan = world.shipping.services[i].plan
     expect plan.wanted_weeks == line.usual_weeks

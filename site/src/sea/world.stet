@@ -34,7 +34,18 @@ pub type World {
   pub readonly watchers: Watchers,
 }
 
-pub fn World.new(has_watchers: Bool = true) -> World {
+// The world as the page opens. The watchers start a little before that, so that their first zone is
+// in place and the second is on its way.
+pub fn World.new() -> World {
+  var world = World.blank(now: opening - watchers_start)
+  world.apply(first_lane())
+  world.set_watchers(true)
+  world.advance(watchers_start)
+  world
+}
+
+// A world that has had no zones, no lanes and no watchers on duty.
+pub fn World.blank(now: Time = opening) -> World {
   soundings = geography.soundings()
   var navigator = Navigator(soundings), shipping = Shipping(Chart.blank())
   for i, passages in navigator.propose(shipping.chart) {
@@ -51,11 +62,7 @@ pub fn World.new(has_watchers: Bool = true) -> World {
     watchers: Watchers(false),
   }
 
-  // The watchers start late, so that their first zone is in place and the second is on its way.
-  world.advance(opening - watchers_start)
-  if has_watchers { world.apply(first_lane()) }
-  world.set_watchers(has_watchers)
-  world.advance(watchers_start)
+  world.advance(now)
   world
 }
 

@@ -12,7 +12,7 @@ fn ways(world: World, line: Line) -> List<Way> {
 }
 
 test "with no zones, each line runs its usual fleet at between 15 and 21 knots" {
-  world = World(has_watchers: false)
+  world = World.blank()
   for i, service in world.shipping.services {
     timetable = service.plan.timetable
     expect service.fleet.size == Line.all[i].usual_weeks
@@ -21,7 +21,7 @@ test "with no zones, each line runs its usual fleet at between 15 and 21 knots" 
 }
 
 test "each ship is seen where the rules have it" {
-  var world = World(has_watchers: false)
+  var world = World.blank()
   for _ in 0..30 {
     world.advance(7 * hour + 13)
     expect world.traffic.vessels.size == 18
@@ -33,14 +33,14 @@ test "each ship is seen where the rules have it" {
 }
 
 test "a service goes round a small zone" {
-  var world = World(has_watchers: false)
+  var world = World.blank()
   world.apply(straight(:zone(:slow), vec2(1100, 560), vec2(1400, 560), radius: 120))
   expect ways(world, :aurora) == [:detour, :detour]
   expect service_of(world, :aurora).fleet.size == 2
 }
 
 test "a zone that can't be avoided is crossed slowly, and a wide one takes another ship" {
-  var world = World(has_watchers: false)
+  var world = World.blank()
   world.apply(straight(:zone(:slow), vec2(1300, 0), vec2(1300, 2560), radius: 60))
   expect service_of(world, :aurora).fleet.size == 2
   world.apply(straight(:zone(:slow), vec2(1300, 0), vec2(1300, 2560), radius: 350))
@@ -51,7 +51,7 @@ test "a zone that can't be avoided is crossed slowly, and a wide one takes anoth
 }
 
 test "a service takes a lane that's near its way, and not one that's far off" {
-  var world = World(has_watchers: false)
+  var world = World.blank()
   world.apply(straight(:lane, vec2(800, 1500), vec2(1400, 1500), radius: 120))
   expect ways(world, :aurora) == [:direct, :direct]
   world.apply(straight(:lane, vec2(900, 760), vec2(2000, 760), radius: 120))

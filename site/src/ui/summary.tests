@@ -11,7 +11,7 @@ fn cover_the_whales(edit world: World) {
 }
 
 test "with nothing on the chart, nothing differs" {
-  summary = Summary.of(World(has_watchers: false))
+  summary = Summary.of(World.blank())
   expect (summary.risk_change, summary.fuel_change, summary.ships, summary.extra_ships)
     == (0, 0, 18, 0)
   expect summary.date == "Spring, week 3, Monday" and summary.weeks.size == 6
@@ -19,7 +19,7 @@ test "with nothing on the chart, nothing differs" {
 }
 
 test "slowing the whole ocean ends the risk and saves fuel, but takes too many ships" {
-  var world = World(has_watchers: false)
+  var world = World.blank()
   world.apply(whole_sea())
   world.advance(22 * day)
   summary = Summary.of(world)
@@ -28,7 +28,7 @@ test "slowing the whole ocean ends the risk and saves fuel, but takes too many s
 }
 
 test "the aim can be met by a person who keeps zones over the herds" {
-  var world = World(has_watchers: false), is_met = false
+  var world = World.blank(), is_met = false
   for _ in 0..12 {
     cover_the_whales(edit world)
     world.advance(4 * day)
@@ -39,7 +39,7 @@ test "the aim can be met by a person who keeps zones over the herds" {
 }
 
 test "zones that follow the whales take two extra ships at most, and earn praise in 20 days" {
-  var world = World(has_watchers: false)
+  var world = World.blank()
   for _ in 0..5 {
     cover_the_whales(edit world)
     expect Summary.of(world).extra_ships <= 2
@@ -73,7 +73,7 @@ fn keep_a_band(edit world: World, radius: F32, extra_ships: Int, days: Int) {
 
 test "the ships are averaged by time, so a change that's taken back at once adds nothing" {
   (days, verdict) = each((7, Verdict.met), (14, Verdict.too_costly(24)))
-  var world = World(has_watchers: false)
+  var world = World.blank()
   keep_a_band(edit world, 215, 3, days)
   keep_a_band(edit world, 115, 1, 21 - days)
   expect Verdict.of(-80, 1, world.risk.recent_ship_times()) == verdict
@@ -100,7 +100,7 @@ fn expect_fair_verdict(world: World, readings: [Reading]) {
 
 test "whatever is painted and when, the aim is met just when the risk and the ships both allow" {
   set_time_limit(4m)
-  var world = World(has_watchers: false), dice = random.new(each(0..4))
+  var world = World.blank(), dice = random.new(each(0..4))
   var readings = List.filled_by(world.shipping.now / hour, i => Reading {
     ends: (i + 1) * hour,
     seconds: hour,
