@@ -8,7 +8,6 @@ import shading {
 }
 import ../rules/chart { Limit, cell_count, cell_miles, columns, rows }
 import ../sea/marks { Stroke }
-import ../sea/world { World }
 import ./lens { Lens, chart_size }
 
 pub const slow_green = srgb(0x3fe8d2)
@@ -18,42 +17,52 @@ const wound = srgb(0xff4fae)
 const chalk = srgb(0xffffff)
 
 const texels_per_cell = 4
+const texture_width = columns * texels_per_cell
+const texture_height = rows * texels_per_cell
 
 // A stain this deep is about two thirds as bright as one can be.
 const deep_stain: F32 = 420
 
-// Red is the slow zones, green is zones of either kind, blue is the risk, and alpha is the stroke
-// that's being made. Each frame moves toward the new picture, so that zones swell and shrink.
-pub fn blur(
+// A cell's color, for either of the blurred textures. Red is a zone of 10 knots, green is one of
+// 14, blue is the risk, and alpha is the stroke that's being made.
+fn color_of(limit: Limit, risk: F32 = 0, is_drafted: Bool = false) -> u32 {
+  rgba(level(limit == :slow), level(limit == :gentle), risk, level(is_drafted)).to_bytes()
+}
+
+// What a blurred texture has at a place. `slow`, `gentle` and `draft` are the miles to the edges of
+// the 10 knot zones, the 14 knot zones and the stroke.
+data Reading { slow: F32, gentle: F32, draft: F32, risk: F32 }
+
+fn Reading.at(blurred: g.Texture, at: Vec2) -> Reading {
+  texel = blurred.sample(at / chart_size)
+  Reading { slow: edge(texel.r), gentle: edge(texel.g), draft: edge(texel.a), risk: texel.b }
+}
+
+// Each frame moves toward the new picture, so that zones swell and shrink.
+pub fn blur_in_force(
   edit frame: g.Frame,
   limits: [Limit],
-  world: World,
+  stains: [F32],
   stroke: Stroke?,
   seconds: F32,
 ) -> g.Texture {
   cells = gpu.Buffer.of(List.filled_by(cell_count, cell => {
     is_drafted = stroke is some(made) and made.pen is not :lane and made.is_covered[cell]
-    risk = world.risk.stains[cell] / (world.risk.stains[cell] + deep_stain / 2)
-    rgba(level(limits[cell] == :slow), level(limits[cell] != :open), risk, level(is_drafted))
-      .to_bytes()
+    risk = stains[cell] / (stains[cell] + deep_stain / 2)
+    color_of(limits[cell], risk: risk, is_drafted: is_drafted)
   }))
 
-  (width, height) = (columns * texels_per_cell, rows * texels_per_cell)
-  frame.render_to_persistent_texture(0, width, height, (edit pass, before) => {
+  frame.render_to_persistent_texture(0, texture_width, texture_height, (edit pass, before) => {
     pass.fill_with_alpha(:replace, pixel => {
       pixel.sample(before, pixel.uv).mix(spline(cells, pixel.uv), saturate(seconds * 11))
     })
   })
 }
 
-// Red is the planned zones of 10 knots, and green is those of 14.
+// A fortnight's zones come and go at once, as it's chosen in the calendar.
 pub fn blur_planned(edit frame: g.Frame, limits: [Limit]) -> g.Texture {
-  cells = gpu.Buffer.of(limits.map(limit => {
-    rgba(level(limit == :slow), level(limit == :gentle), 0, 0).to_bytes()
-  }))
-
-  (width, height) = (columns * texels_per_cell, rows * texels_per_cell)
-  frame.render_to_texture(width, height, transparent, (edit pass) => {
+  cells = gpu.Buffer.of(limits.map(limit => color_of(limit)))
+  frame.render_to_texture(texture_width, texture_height, transparent, (edit pass) => {
     pass.fill_with_alpha(:replace, pixel => spline(cells, pixel.uv))
   })
 }
@@ -83,13 +92,12 @@ fn weight(offset: F32) -> F32 {
 
 // Shades the water at one place.
 pub fn tint(water: Rgb, blurred: g.Texture, at: Vec2, lens: Lens) -> Rgb {
-  cell = blurred.sample(at / chart_size)
+  Reading { slow, gentle, draft, risk } = Reading.at(blurred, at)
   hatching = hatching_at(at, lens)
-  (slow, gentle, draft) = (edge(cell.r), edge(cell.g - cell.r), edge(cell.a))
   zoned = water
     .mix(gentle_green, zone(gentle, hatching * 0.4, lens))
     .mix(slow_green, zone(slow, hatching, lens))
-  stained(zoned, cell.b, at, lens).mix(chalk, zone(draft, 0, lens) + lens.cover(draft) * 0.04)
+  stained(zoned, risk, at, lens).mix(chalk, zone(draft, 0, lens) + lens.cover(draft) * 0.04)
 }
 
 pub fn hatching_at(at: Vec2, lens: Lens) -> F32 {
@@ -117,7 +125,7 @@ fn zone(distance: F32, hatching: F32, lens: Lens) -> F32 {
 // A zone that isn't in force has a broken edge, and no wash or hatching. It's strewn with crosses
 // for 10 knots, or dashes for 14, which can be seen over the zones that are in force.
 pub fn planned_ink(blurred: g.Texture, at: Vec2, lens: Lens) -> Rgba {
-  cell = blurred.sample(at / chart_size)
+  reading = Reading.at(blurred, at)
   pixel = at / lens.scale
   from_mark = ((pixel / 12).map(fract) - 0.5).abs() * 12
   dash = smoothstep(0.5, -0.5, max(from_mark.x - 2.5, from_mark.y - 0.6))
@@ -126,8 +134,8 @@ pub fn planned_ink(blurred: g.Texture, at: Vec2, lens: Lens) -> Rgba {
   // A checkerboard breaks the edge. It's turned, so that it doesn't line up with the cells.
   checks = pixel.rotate(direction(0.4)) * 0.55
   unbroken = smoothstep(-0.1, 0.1, sin(checks.x) * sin(checks.y))
-  slow = planned_zone(edge(cell.r), max(dash, upright), unbroken, lens)
-  gentle = planned_zone(edge(cell.g), dash, unbroken, lens)
+  slow = planned_zone(reading.slow, max(dash, upright), unbroken, lens)
+  gentle = planned_zone(reading.gentle, dash, unbroken, lens)
   (if slow > gentle { slow_green } else { gentle_green }).with_alpha(max(slow, gentle))
 }
 

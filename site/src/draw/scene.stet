@@ -4,7 +4,7 @@ import graphics as g
 import shading { Rgb, Rgba, Vec2, black, smoothstep }
 import ../rules/fortnight { Fortnight }
 import ../sea/forecast { forecast }
-import ../sea/geography { Ground }
+import ../sea/geography { CellKind }
 import ../sea/lines { Line }
 import ../sea/marks { Stroke }
 import ../sea/world { World }
@@ -13,7 +13,7 @@ import ./lens { Lens, chart_size }
 import ./overlay { Brush }
 import ./plane
 import ./routes
-import ./scraps { Parts }
+import ./scraps { SplitZones }
 import ./ships
 import ./terrain { Terrain }
 import ./wakes
@@ -32,10 +32,10 @@ pub data Viewpoint {
 
 // All that's kept on the GPU. It can be made again at any time, so a lost GPU loses nothing.
 // `time` is in seconds of watching, and goes on while the world is paused.
-pub type Scene { terrain: Terrain, grounds: List<Ground>, time: F32 = 0 }
+pub type Scene { terrain: Terrain, cell_kinds: List<CellKind>, time: F32 = 0 }
 
 pub fn Scene.new(lens: Lens) -> Scene {
-  Scene { terrain: Terrain(1, 1, lens), grounds: geography.grounds() }
+  Scene { terrain: Terrain(1, 1, lens), cell_kinds: geography.cell_kinds() }
 }
 
 pub fn Scene.draw(
@@ -48,21 +48,24 @@ pub fn Scene.draw(
   @time += seconds
   var frame = g.Frame.new(canvas)
   @terrain.follow(frame.width, frame.height, view.lens)
-  in_force = Parts.of(world.shipping.chart.limits, @grounds)
+  in_force = SplitZones.of(world.shipping.chart.limits, @cell_kinds)
   planned = @planned_zones(world, view.fortnight)
-  blurred = overlay.blur(edit frame, in_force.shaded, world, view.stroke, seconds)
-  blurred_plans = planned.map(parts => overlay.blur_planned(edit frame, parts.shaded))
-  (ground, lens, time) = (@terrain.texture, view.lens, @time)
+  blurred =
+    overlay.blur_in_force(edit frame, in_force.shaded, world.risk.stains, view.stroke, seconds)
+  blurred_plans = planned.map(zones => overlay.blur_planned(edit frame, zones.shaded))
+  (terrain_texture, lens, time) = (@terrain.texture, view.lens, @time)
   frame.render_to_screen(black, (edit pass) => {
     pass.camera = lens.camera()
-    pass.fill(
-      pixel => backdrop(pixel.sample(ground, pixel.uv), blurred, pixel.position_2d(), lens, time)
-    )
-    if blurred_plans is some(zones) {
+    pass.fill(pixel => {
+      texel = pixel.sample(terrain_texture, pixel.uv)
+      backdrop(texel, blurred, pixel.position_2d(), lens, time)
+    })
+
+    if blurred_plans is some(plans) {
       pass.fill_with_alpha(:alpha, pixel => {
         at = pixel.position_2d()
-        ink = overlay.planned_ink(zones, at, lens)
-        ink.rgb().with_alpha(ink.a * charted(pixel.sample(ground, pixel.uv), at, lens))
+        ink = overlay.planned_ink(plans, at, lens)
+        ink.rgb().with_alpha(ink.a * charted(pixel.sample(terrain_texture, pixel.uv), at, lens))
       })
     }
 
@@ -82,29 +85,27 @@ pub fn Scene.draw(
 
     // These are so small that a ship or a whale would hide them.
     scraps.draw(edit pass, in_force, false, lens)
-    if planned is some(parts) { scraps.draw(edit pass, parts, true, lens) }
+    if planned is some(zones) { scraps.draw(edit pass, zones, true, lens) }
     if view.brush is some(brush) { overlay.draw_brush(edit pass, brush, lens) }
   })
 }
 
 // The chosen fortnight's zones, unless they're in force.
-fn Scene.planned_zones(self, world: World, chosen: Fortnight?) -> Parts? {
+fn Scene.planned_zones(self, world: World, chosen: Fortnight?) -> SplitZones? {
   fortnight = try chosen
   if fortnight == Fortnight.at(world.shipping.now) { return none }
-  Parts.of(world.marks.zones.layer(:during(fortnight)).value, @grounds)
+  SplitZones.of(world.marks.zones.layer(:during(fortnight)).value, @cell_kinds)
 }
 
-// What's beyond the chart is left in shadow.
-fn backdrop(ground: Rgba, blurred: g.Texture, at: Vec2, lens: Lens, time: F32) -> Rgb {
-  surface = water.surface(ground, at, time)
-  shaded = surface.mix(overlay.tint(surface, blurred, at, lens), charted(ground, at, lens))
+// `texel` is the terrain's at this place. What's beyond the chart is left in shadow.
+fn backdrop(texel: Rgba, blurred: g.Texture, at: Vec2, lens: Lens, time: F32) -> Rgb {
+  surface = water.surface(texel, at, time)
+  shaded = surface.mix(overlay.tint(surface, blurred, at, lens), charted(texel, at, lens))
   shaded * (1 - smoothstep(-120, 420, miles_beyond(at)) * 0.72)
 }
 
-// Nothing is shaded on land, or beyond the chart.
-fn charted(ground: Rgba, at: Vec2, lens: Lens) -> F32 {
-  lens.cover(max(miles_beyond(at), -ground.a))
-}
+// Nothing is shaded on land, or beyond the chart. The terrain's alpha is the miles offshore.
+fn charted(texel: Rgba, at: Vec2, lens: Lens) -> F32 { lens.cover(max(miles_beyond(at), -texel.a)) }
 
 fn miles_beyond(at: Vec2) -> F32 {
   past_edges = (at - chart_size / 2).abs() - chart_size / 2

@@ -4,7 +4,7 @@ import gpu
 import graphics as g
 import shading { Quad, Rgba, Vec2, abs, black, vec2 }
 import ../rules/chart { Cell, Limit, cell_count, cell_in, cell_miles, columns }
-import ../sea/geography { Ground, middle_of }
+import ../sea/geography { CellKind, middle_of }
 import ./lens { Lens }
 import ./overlay { gentle_green, hatching_at, slow_green }
 
@@ -14,29 +14,30 @@ const fewest_shaded = 9
 // A tile is as wide as its cell, but never fewer pixels than this.
 const least_pixels: F32 = 12
 
-// A layer's zones, in two parts. `shaded` has a limit for each cell, and is open under the tiles.
-pub data Parts { shaded: List<Limit>, tiles: List<(Cell, Limit)> }
+// A layer's zones, split by how they're drawn. `shaded` has the larger pieces, as a limit for each
+// cell. `tiles` has each cell of the smaller ones, and `shaded` is open there.
+pub data SplitZones { shaded: List<Limit>, tiles: List<(Cell, Limit)> }
 
-pub fn Parts.of(limits: [Limit], grounds: [Ground]) -> Parts {
-  var parts = Parts { shaded: limits, tiles: [] }, is_found = List.filled(cell_count, false)
+pub fn SplitZones.of(limits: [Limit], kinds: [CellKind]) -> SplitZones {
+  var zones = SplitZones { shaded: limits, tiles: [] }, is_found = List.filled(cell_count, false)
   for first, limit in limits {
-    if limit == :open or is_found[first] or grounds[first] == :land { continue }
-    piece = piece_from(first, limits, grounds, edit is_found)
-    if piece.count(cell => grounds[cell] == :sea) >= fewest_shaded { continue }
+    if limit == :open or is_found[first] or kinds[first] == :land { continue }
+    piece = piece_from(first, limits, kinds, edit is_found)
+    if piece.count(cell => kinds[cell] == :sea) >= fewest_shaded { continue }
     for cell in piece {
-      parts.shaded[cell] = :open
-      parts.tiles.push((cell, limit))
+      zones.shaded[cell] = :open
+      zones.tiles.push((cell, limit))
     }
   }
 
-  parts
+  zones
 }
 
 // The cells that have water and the same limit, and are joined to the first by their sides.
 fn piece_from(
   first: Cell,
   limits: [Limit],
-  grounds: [Ground],
+  kinds: [CellKind],
   edit is_found: [Bool],
 ) -> List<Cell> {
   var piece: List<Cell> = [first], done = 0
@@ -45,7 +46,7 @@ fn piece_from(
     (column, row) = (piece[done] % columns, piece[done] / columns)
     for (across, down) in [(-1, 0), (1, 0), (0, -1), (0, 1)] {
       cell = cell_in(column + across, row + down) else continue
-      if is_found[cell] or limits[cell] != limits[first] or grounds[cell] == :land { continue }
+      if is_found[cell] or limits[cell] != limits[first] or kinds[cell] == :land { continue }
       is_found[cell] = true
       piece.push(cell)
     }
@@ -58,8 +59,8 @@ fn piece_from(
 
 data Tile { at: Vec2, is_slow: Bool }
 
-pub fn draw(edit pass: g.RenderPass, parts: Parts, is_planned: Bool, lens: Lens) {
-  tiles = parts.tiles.map(((cell, limit)) => Tile { at: middle_of(cell), is_slow: limit == :slow })
+pub fn draw(edit pass: g.RenderPass, zones: SplitZones, is_planned: Bool, lens: Lens) {
+  tiles = zones.tiles.map(((cell, limit)) => Tile { at: middle_of(cell), is_slow: limit == :slow })
   half_width = max(F32(cell_miles), least_pixels * lens.scale) / 2
   pass.draw_quads(
     gpu.Buffer.of(tiles),

@@ -70,16 +70,16 @@ fn land(at: Vec2, inland: F32) -> Rgb {
   rise = smoothstep(0, 260, inland) * 0.55 + smoothstep(0, 70, inland) * 0.45
   peaks = crags(at)
   south = at.y / chart_size.y + roughness(at / 300 + 5) * 0.7
-  ground = tundra
+  color = tundra
     .mix(forest, smoothstep(0.05, 0.3, south))
     .mix(savanna, smoothstep(0.5, 0.85, south))
     .mix(rock, smoothstep(0.45, 0.75, peaks * rise))
     .mix(snow, smoothstep(0.74, 0.9, peaks * rise + 0.2 - max(south, 0.05) * 0.9))
     .mix(sand, smoothstep(9, 1, inland) * 0.8)
 
-  // The sun is in the northwest, so ground that's higher than what lies that way is lit.
+  // The sun is in the northwest, so land that's higher than what lies that way is lit.
   slope = (peaks - crags(at - vec2(4, 4))) * rise
-  ground * (0.62 + (slope * 5.5).clamp(-0.36, 0.42))
+  color * (0.62 + (slope * 5.5).clamp(-0.36, 0.42))
 }
 
 // Folding noise at its middle makes sharp crests.

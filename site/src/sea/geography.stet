@@ -1,6 +1,6 @@
 // The shape of the ocean. Ships and whales steer by the same formula that the shaders draw.
 import shading { Vec2, noise, saturate, vec2 }
-import ../rules/chart { Cell, Point, cell_count, center_of }
+import ../rules/chart { Cell, Point, cell_count, cell_miles, center_of }
 import ./curves { distance_to_segment }
 
 // Land is built from thick strokes, whose edges are then roughened.
@@ -87,15 +87,29 @@ pub fn soundings() -> List<F32> {
 }
 
 // A cell on the shore has some water, but not at its middle. One that has only a corner of surf,
-// which is less than a twentieth of it, counts as land.
-pub type Ground = land | shore | sea
+// which is less than about a twentieth of it, counts as land.
+pub type CellKind = land | shore | sea
 
-pub fn grounds() -> List<Ground> { List.filled_by(cell_count, ground_in) }
+// A cell whose middle is this many miles inland has no water, so it needn't be sampled.
+const far_inland: F32 = 80
 
-fn ground_in(cell: Cell) -> Ground {
+// A cell is sampled in a square grid. Three of its 64 samples are about a twentieth.
+const samples_across = 8
+const fewest_wet_samples = 3
+
+pub fn cell_kinds() -> List<CellKind> { List.filled_by(cell_count, kind_of) }
+
+fn kind_of(cell: Cell) -> CellKind {
   miles = offshore(middle_of(cell))
   if miles > 0 { return :sea }
-  if miles < -80 { return :land }
-  samples = List.filled_by(64, i => middle_of(cell) - 14 + vec2(F32(i % 8), F32(i / 8)) * 4)
-  if samples.count(at => offshore(at) > 0) >= 3 { :shore } else { :land }
+  if miles < -far_inland { return :land }
+  if samples_in(cell).count(at => offshore(at) > 0) >= fewest_wet_samples { :shore } else { :land }
+}
+
+fn samples_in(cell: Cell) -> List<Vec2> {
+  spacing = F32(cell_miles) / F32(samples_across)
+  northwest = middle_of(cell) - (F32(cell_miles) - spacing) / 2
+  List.filled_by(samples_across * samples_across, i => {
+    northwest + vec2(F32(i % samples_across), F32(i / samples_across)) * spacing
+  })
 }
