@@ -7,6 +7,35 @@ import ./helpers/watching { Watch }
 
 with test_tabs
 
+test "the example in README.md runs as it's shown" {
+  set_time_limit(4m)
+  var watch = Watch(has_gpu: false)
+  (width, height) = each((1344, 740), (1920, 1000))
+  watch.tab.resize(width, height)
+
+  // Measuring the chart moves the test to a real browser, where the brush has its true size.
+  expect watch.lens().size.y == F32(height)
+  watch.press("p")
+  watch.stand_down_volunteers()
+  watch.let_news_go()
+  expect watch.ships_and_fuel() == ["18", "+1%"]
+
+  watch.tab_to_chart()
+  watch.press("shift+left", times: 50)
+  watch.press("enter")
+  watch.press("shift+right", times: 100)
+  watch.press("enter")
+  expect watch.news()
+    == ["Meridian and Clipper each add a ship. Albatross, Zephyr and Petrel detour."]
+  expect watch.ships_and_fuel() == ["20 +2", "−10%"]
+
+  watch.tab.click("Meridian")
+  expect watch.tab.texts(css(".open .fleet")) == ["3 ships (+1)"]
+  expect watch.tab.texts(css(".legs td:nth-child(5)")) == ["12.9", "13.4", "13.8"]
+  watch.tab.click("Undo")
+  expect watch.ships_and_fuel() == ["18", "+1%"]
+}
+
 test "Meridian takes a wide lane past a 14 knot zone, and compares it with just one other route" {
   set_time_limit(4m)
   var watch = Watch.paused()

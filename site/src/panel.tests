@@ -284,10 +284,6 @@ test "with only a keyboard, the chart can be zoomed and painted after a button h
   expect not watch.tab.is_disabled("Zoom out") and not watch.tab.is_disabled("Undo")
 }
 
-fn press(watch: Watch, key: Str, times: Int = 1) {
-  for _ in 0..times { watch.tab.press(key) }
-}
-
 // The brush begins in the middle of the view, and each press moves it 64 miles in this window.
 test "each tool does by the keyboard just what it does by the mouse" {
   set_time_limit(4m)
@@ -297,15 +293,15 @@ test "each tool does by the keyboard just what it does by the mouse" {
   untouched = plans(watch)
   watch.tab.press_in(tool.label, "enter")
   watch.tab_to_chart()
-  press(watch, "shift+left", times: 4)
-  press(watch, "shift+down", times: 12)
-  press(watch, "shift+up")
-  press(watch, "enter")
-  press(watch, "shift+right", times: 14)
-  press(watch, "enter")
+  watch.press("shift+left", times: 4)
+  watch.press("shift+down", times: 12)
+  watch.press("shift+up")
+  watch.press("enter")
+  watch.press("shift+right", times: 14)
+  watch.press("enter")
   by_keys = plans(watch)
 
-  press(watch, "control+z")
+  watch.press("control+z")
   expect by_keys != untouched and plans(watch) == untouched
   watch.draw(tool, vec2(1536, 2134), vec2(2432, 2134))
   expect plans(watch) == by_keys

@@ -111,6 +111,10 @@ pub fn Watch.draw(edit self, tool: Tool, from: Vec2, to: Vec2) {
 
 pub fn Watch.draw_band(edit self, tool: Tool = :slow) { @draw(tool, band_north, band_south) }
 
+pub fn Watch.press(self, key: Str, times: Int = 1) {
+  for _ in 0..times { @tab.press(key) }
+}
+
 // Goes round the page by Tab, as someone with no mouse would.
 pub fn Watch.tab_to_chart(self) {
   for _ in 0..40 {
