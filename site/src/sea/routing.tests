@@ -1,6 +1,6 @@
 // What the services make of the navigator's tracks, where a missing one would cost a ship or money.
 import random
-import shading { Vec2, vec2 }
+import shading { vec2 }
 import ../helpers/strokes { scribble, straight }
 import ../helpers/worlds { opened, run_to, schedule_of }
 import ../rules/chart { Chart, Limit, Point }
